@@ -1,0 +1,20 @@
+// How much water wood holds once it has settled in air of a given humidity.
+
+// Relative humidity, in tenths of a percent.
+pub type Humidity = i32 where 0 <= it <= 1000
+
+// The weight of water in the wood, in thousandths of a percent of its dry weight.
+pub type Moisture = i32 where 0 <= it <= 30_000
+
+// The Hailwood-Horrobin curve, with the Wood Handbook's constants for 21 degrees Celsius.
+fn hailwood_horrobin(humidity: Int) -> Moisture {
+  kh = 0.8193 * F64(humidity) / 1000.0
+  single = 5.937 * kh
+  double = 2.638 * kh * single
+  percent = 1800.0 / 382.2 * (kh / (1.0 - kh) + (single + 2.0 * double) / (1.0 + single + double))
+  Moisture((percent * 1000.0).round().to_int() else panic("the curve is finite up to 100%"))
+}
+
+const curve: List<Moisture> = List.filled_by(1001, hailwood_horrobin)
+
+pub fn settled_moisture(humidity: Humidity) -> Moisture { curve[humidity] }
