@@ -10,6 +10,9 @@ pub type Strain = i32 where 0 <= it <= 1_000_000
 pub const rate_bits = 16
 pub type Rate = i32 where 1 <= it <= 1 << rate_bits
 
+// A share's Moisture with rate_bits of fraction, so that a slow share's tiny steps still add up.
+pub type Water = i32 where 0 <= it < 30_001 << rate_bits
+
 // The Strain that one unit of Moisture in a share adds, times 1 << gain_bits.
 pub const gain_bits = 11
 pub type Gain = i32 where 0 <= it <= 16_384

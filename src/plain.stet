@@ -1,11 +1,8 @@
 // The plain simulation, of one panel an hour at a time. It defines what a forecast means.
-import ./panel { Hour, Outcome, Panel, Rate, gain_bits, max_hours, rate_bits }
+import ./panel { Hour, Outcome, Panel, Rate, Water, gain_bits, max_hours, rate_bits }
 import ./sorption { Moisture }
 
 const one = 1 << rate_bits
-
-// A share's Moisture with rate_bits of fraction, so that a slow share's tiny steps still add up.
-pub type Water = i32 where 0 <= it < 30_001 * one
 
 pub data State { water: [Water; 4], outcome: Outcome }
 
