@@ -1,0 +1,58 @@
+// Reads a CSV file a row at a time, and says what's wrong with a cell in the restorer's terms.
+import csv
+
+pub data Mistake { line: Int, message: Text }
+
+// The file, at its current row. Case and outer spaces don't matter in a column's name.
+pub type Sheet { reader: csv.Reader }
+
+fn malformed(error: csv.ParseError) -> Mistake {
+  Mistake { line: error.line, message: "{error.kind.message()}" }
+}
+
+pub fn open(text: Str, required_columns: [Str]) -> Sheet {
+  var reader = csv.named_reader(text, ',') catch e { fail malformed(e) }
+  reader.rename_columns(name => name.trim().lower_ascii()) catch e { fail malformed(e) }
+  sheet = Sheet { reader }
+  for column in required_columns {
+    if not sheet.columns().any(name => name == column) {
+      fail sheet.mistake("there's no column named {column}")
+    }
+  }
+
+  sheet
+}
+
+pub fn Sheet.columns(self) -> [Text] { @reader.names }
+
+// Returns false after the last row. Skips the rows of bare commas that spreadsheets leave.
+pub fn Sheet.next(edit self) -> Bool {
+  while (@reader.next() catch e { fail malformed(e) }) {
+    if not @reader.row.all(cell => cell.is_blank()) { return true }
+  }
+
+  false
+}
+
+pub fn Sheet.mistake(self, take message: Text) -> Mistake {
+  Mistake { line: @reader.line, message }
+}
+
+// A column that the file leaves out has blank cells.
+pub fn Sheet.cell(self, column: Str) -> Str { (@reader.get(column) else "").trim() }
+
+pub fn Sheet.bad_cell(self, column: Str, expected: Str) -> Mistake {
+  cell = @cell(column)
+  found = if cell.is_empty() { "blank" } else { "\"{cell}\"" }
+  @mistake("{column} is {found}, but has to be {expected}")
+}
+
+pub fn Sheet.number(self, column: Str, low: F64, high: F64) -> F64 {
+  if @cell(column).to_float() is some(number) and low <= number <= high { return number }
+  fail @bad_cell(column, "a number from {low} to {high}")
+}
+
+// Returns the number times `scale`, to the nearest whole number.
+pub fn Sheet.scaled(self, column: Str, low: F64, high: F64, scale: F64) -> Int {
+  (@number(column, low, high) * scale).round().to_int() else panic("the range is finite")
+}
