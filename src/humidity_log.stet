@@ -17,6 +17,9 @@ pub fn HumidityLog.day_of(self, hour: Hour) -> time.Date {
   @first_day.plus_days(hour / 24) else panic("the hour is in the log")
 }
 
+pub fn HumidityLog.driest(self) -> Humidity { @hours.min() else panic("a log has hours") }
+pub fn HumidityLog.dampest(self) -> Humidity { @hours.max() else panic("a log has hours") }
+
 // `second` counts from the start of 1970, by the clock on the wall.
 data Reading { second: Int, humidity: Humidity }
 

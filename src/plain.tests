@@ -1,16 +1,5 @@
 import ./diffusion
-
-// It follows the air at once, and swells by 3 millionths for each unit of moisture.
-const quick = Panel {
-  start: 10_000,
-  rates: [65_536; 4],
-  gains: [1536; 4],
-  joint: :fixed,
-  swell_room: 0,
-  shrink_room: 0,
-  crush_limit: 4000,
-  strain_limit: 9000,
-}
+import ./samples { quick }
 
 test "a fixed panel may reach its limit, and is over it a unit later" {
   expect simulate(quick, [9000, 7000, 6999, 5000, 10_000])

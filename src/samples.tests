@@ -3,6 +3,18 @@ import random
 import ./panel { Gain, Panel, Rate, Strain }
 import ./sorption { Moisture }
 
+// It follows the air at once, and swells by 3 millionths for each unit of moisture.
+pub const quick = Panel {
+  start: 10_000,
+  rates: [65_536; 4],
+  gains: [1536; 4],
+  joint: :fixed,
+  swell_room: 0,
+  shrink_room: 0,
+  crush_limit: 4000,
+  strain_limit: 9000,
+}
+
 fn some_room(edit rng: random.Rng) -> Strain {
   if rng.below(3) == 0 { 0 } else { Strain(rng.below(20_000)) }
 }

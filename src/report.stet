@@ -1,0 +1,106 @@
+// Runs the forecast, and puts it into words.
+import unicode
+import ./humidity_log { HumidityLog }
+import ./lanes
+import ./panel { Outcome }
+import ./parts { Part }
+import ./risks { Risk }
+import ./sorption { Humidity }
+
+fn percent(humidity: Humidity) -> Text { "{F64(humidity) / 10.0}%" }
+
+fn millimeters(micrometers: Int) -> Text {
+  exact = F64(micrometers) / 1000.0
+  if micrometers % 100 == 0 { exact.to_fixed(1) } else { "{exact}" }
+}
+
+fn across(part: Part, strain: Int) -> Text { millimeters(parts.length_of(strain, part.width)) }
+
+// Rounds up, so that a panel that's over its limit never shows 100%.
+fn share_of_limit(part: Part, outcome: Outcome) -> Text {
+  "{(outcome.most_tension * 100).ceil_div(part.panel.strain_limit)}%"
+}
+
+fn heading(count: Size, log: HumidityLog) -> Text {
+  days = (log.hours.size / 24).with_noun("day", "days")
+  last_day = log.day_of(log.hours.size - 1)
+  var text =
+    "{count.with_noun("panel", "panels")} over {days}, from {log.first_day} to {last_day}\n"
+  text.add("Logged humidity: {percent(log.driest())} to {percent(log.dampest())}\n")
+  if log.longest_silence > 48h {
+    silence = log.longest_silence.seconds().ceil_div(24 * 3600)
+    text.add("Careful: readings are up to {silence} days apart, and each holds until the next.\n")
+  }
+
+  if log.hours.size < 365 * 24 {
+    text.add("Careful: the log is shorter than a year, so it may miss the worst season.\n")
+  }
+
+  text
+}
+
+fn describe(risk: Risk, part: Part, outcome: Outcome, log: HumidityLog) -> Text {
+  match risk {
+    :splits(hour) => "may split: over its strain limit on {log.day_of(hour)}, and peaks at {share_of_limit(part, outcome)} of it"
+    :near_limit =>
+      "comes close to splitting, at {share_of_limit(part, outcome)} of its strain limit"
+    :binds(hour) => "binds, first on {log.day_of(hour)}"
+    :gaps(hour) =>
+      "opens a gap of up to {across(part, outcome.widest_gap)} mm, first on {log.day_of(hour)}"
+    :crushed =>
+      "is crushed by its frame, and stays up to {across(part, outcome.crushed)} mm narrower"
+  }
+}
+
+fn indented(rows: [List<Text>], alignments: [unicode.Align]) -> Text {
+  unicode.format_table(rows, alignments).lines().map(line => "  {line}\n").join("")
+}
+
+fn joints_at_risk(title: Str, list: [Part], outcomes: [Outcome], log: HumidityLog) -> Text {
+  var rows = List<List<Text>>(), count = 0
+  for i, part in list {
+    found = risks.of(part.panel, outcomes[i])
+    if not found.is_empty() { count += 1 }
+    for n, risk in found {
+      rows.push([if n == 0 { part.name } else { "" }, describe(risk, part, outcomes[i], log)])
+    }
+  }
+
+  if count == 0 {
+    "{title}: none\n"
+  } else {
+    "{title}: {count} of {list.size}\n{indented(rows, [])}"
+  }
+}
+
+fn clearances(list: [Part], outcomes: [Outcome]) -> Text {
+  var rows: List<List<Text>> = [
+    ["panel", "joint", "to swell", "has", "to shrink", "has", "of strain limit"],
+  ]
+  for i, part in list {
+    rows.push([
+      part.name,
+      part.panel.joint.name,
+      across(part, outcomes[i].most_swelling),
+      millimeters(part.swell_room),
+      across(part, outcomes[i].most_shrinkage),
+      millimeters(part.shrink_room),
+      if part.panel.joint is :fixed { share_of_limit(part, outcomes[i]) } else { "-" },
+    ])
+  }
+
+  body = indented(rows, [:left, :left, :right, :right, :right, :right, :right])
+  "Clearance that each joint needs to move freely, in mm\n{body}"
+}
+
+pub fn write(list: [Part], log: HumidityLog) -> Text {
+  panels = list.map(part => part.panel)
+  outcomes = lanes.simulate(panels, log.hours.map(sorption.settled_moisture))
+  sections = [
+    heading(list.size, log),
+    joints_at_risk("Joints at risk", list, outcomes, log),
+    clearances(list, outcomes),
+  ]
+
+  sections.join("\n")
+}
