@@ -18,3 +18,12 @@ Clearance that each joint needs to move freely, in mm
   door panel     floating       1.0  1.5        2.7  4.0                -
   drawer side    floating       1.4  0.3        3.3  5.0                -
   drawer bottom  fixed          1.8  0.0        3.9  1.5              63%
+
+Recommended humidity: 43% to 61%
+  Below 43%, left side is at risk of splitting.
+  Above 61%, left side is at risk of being crushed.
+  The logged room is too dry on 178 days, and too damp on 44 days.
+  Replayed within this range, the log keeps every panel under its strain limit.
+
+Joints still at risk within that range: 1 of 6
+  drawer side  binds, first on 2026-06-07

@@ -20,6 +20,16 @@ pub fn HumidityLog.day_of(self, hour: Hour) -> time.Date {
 pub fn HumidityLog.driest(self) -> Humidity { @hours.min() else panic("a log has hours") }
 pub fn HumidityLog.dampest(self) -> Humidity { @hours.max() else panic("a log has hours") }
 
+// Counts the days that have such an hour.
+pub fn HumidityLog.days_with(self, test: fn(Humidity) -> Bool) -> Int {
+  var days = 0
+  for day in @hours.chunks(24) {
+    if day.any(test) { days += 1 }
+  }
+
+  days
+}
+
 // `second` counts from the start of 1970, by the clock on the wall.
 data Reading { second: Int, humidity: Humidity }
 

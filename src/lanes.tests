@@ -35,7 +35,7 @@ test "the largest numbers and exact ties match" {
     swell_room: limit,
     shrink_room: each(0, limit),
     crush_limit: each(0, limit),
-    strain_limit: limit,
+    strain_limit: max(limit, 1),
   }
 
   air: List<Moisture> = [30_000, 0, 0, 30_000, 0]

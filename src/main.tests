@@ -23,7 +23,7 @@ fn with_tool(scene: fn()) {
   scenarios.run(main, autostart: false, files: [("panels.csv", panels), ("log.csv", log)], scene)
 }
 
-test "the report names each risk, its first day and each clearance" with scenarios {
+test "the report names each risk, its first day, each clearance and the range" with scenarios {
   expected = """
     4 panels over 5 days, from 2027-01-01 to 2027-01-05
     Logged humidity: 30% to 70%
@@ -43,10 +43,40 @@ test "the report names each risk, its first day and each clearance" with scenari
       tight   floating       1.2  1.0        1.0  0.25                -
       loose   floating       1.2  5.0        1.0   5.0                -
 
+    Recommended humidity: 35% to 57%
+      Below 35%, glued is at risk of splitting.
+      Above 57%, glued is at risk of being crushed.
+      The logged room is too dry on 1 day, and too damp on 3 days.
+      Replayed within this range, the log keeps every panel under its strain limit.
+
+    Joints still at risk within that range: 1 of 4
+      tight  opens a gap of up to 0.5 mm, first on 2027-01-05
+
     """
 
   with_tool(() => {
     expect run_command("panels.csv log.csv") == CommandResult { stdout: expected }
+  })
+}
+
+test "panels that no air suits get no range, and a damp range gets a warning" with scenarios {
+  from_church = "church,0.3,1,1000,0.1,bare,bare,fixed,0,0,85"
+  conflict = """
+    No humidity range is safe for every panel
+      Below 79%, church is at risk of splitting.
+      Above 57%, glued is at risk of being crushed.
+      Give one of them the clearance that it needs, and forecast again.
+
+    """
+
+  with_tool(() => {
+    scenarios.write_file("mixed.csv", "{panels}\n{from_church}")
+    expect run_command("mixed.csv log.csv").stdout.ends_with(conflict)
+
+    scenarios.write_file("church.csv", "{panels.lines()[0]}\n{from_church}")
+    alone = run_command("church.csv log.csv").stdout
+    expect alone.contains("Recommended humidity: 79% to 85%") and alone.contains("invites mold")
+    expect alone.ends_with("Joints still at risk within that range: none\n")
   })
 }
 

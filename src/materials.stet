@@ -1,5 +1,5 @@
 // Typical properties of furniture woods and finishes. A list of panels can override a wood's.
-import ./panel { Strain }
+import ./panel { Limit }
 
 // How the board was sawn. Wood moves about twice as far along its growth rings as across them.
 pub type Cut = flat | rift | quarter
@@ -32,8 +32,8 @@ pub fn Wood.swelling(self, cut: Cut) -> F64 {
 }
 
 // Across the grain, most woods yield and break at about the same strains.
-pub const usual_crush_limit: Strain = 4000
-pub const usual_strain_limit: Strain = 9000
+pub const usual_crush_limit: Limit = 4000
+pub const usual_strain_limit: Limit = 9000
 
 // `conductance` is how readily water crosses the face from still air, in mm an hour.
 pub table Finish | conductance: F64 {

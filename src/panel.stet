@@ -5,6 +5,7 @@ import ./sorption { Moisture }
 
 // A change of width, in millionths of the width that was measured.
 pub type Strain = i32 where 0 <= it <= 1_000_000
+pub type Limit = Strain where it > 0
 
 // The part of its distance to the air that a share closes in an hour, out of 1 << rate_bits.
 pub const rate_bits = 16
@@ -32,8 +33,8 @@ pub data Panel {
   joint: Joint,
   swell_room: Strain,
   shrink_room: Strain,
-  crush_limit: Strain,   // Any more squeezing than this is lasting.
-  strain_limit: Strain,  // Any more stretching than this may split it.
+  crush_limit: Strain,  // Any more squeezing than this is lasting.
+  strain_limit: Limit,  // Any more stretching than this may split it.
 }
 
 // What happened to a panel over a log.

@@ -2,7 +2,7 @@
 import arrays
 import ./diffusion { Board }
 import ./materials { Cut, Finish, Wood }
-import ./panel { Joint, Panel, Strain }
+import ./panel { Joint, Limit, Panel, Strain }
 import ./sheet { Mistake, Sheet }
 import ./sorption { Humidity }
 
@@ -85,12 +85,8 @@ fn read_board(row: Sheet) -> Board {
 }
 
 // Limits are written as percentages of the width.
-fn read_limit(row: Sheet, column: Str, usual: Strain) -> Strain {
-  if row.cell(column).is_empty() {
-    usual
-  } else {
-    Strain(row.scaled(column, 0.01, 100.0, 10_000.0))
-  }
+fn read_limit(row: Sheet, column: Str, usual: Limit) -> Limit {
+  if row.cell(column).is_empty() { usual } else { Limit(row.scaled(column, 0.01, 100.0, 10_000.0)) }
 }
 
 fn read_room(row: Sheet, column: Str, width: Width) -> Length {

@@ -23,6 +23,11 @@ pub fn swelling(panel: Panel, water: [Water; 4]) -> Int {
   total >> gain_bits
 }
 
+// The same, once the panel has taken on one moisture all the way through.
+pub fn settled_swelling(panel: Panel, moisture: Moisture) -> Int {
+  swelling(panel, [Water(moisture * one); 4])
+}
+
 fn first_time(so_far: Hour?, happens: Bool, hour: Hour) -> Hour? {
   if so_far is none and happens { hour } else { so_far }
 }

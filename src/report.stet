@@ -1,8 +1,9 @@
 // Runs the forecast, and puts it into words.
 import unicode
+import ./advice { End }
 import ./humidity_log { HumidityLog }
 import ./lanes
-import ./panel { Outcome }
+import ./panel { Outcome, Panel }
 import ./parts { Part }
 import ./risks { Risk }
 import ./sorption { Humidity }
@@ -93,6 +94,47 @@ fn clearances(list: [Part], outcomes: [Outcome]) -> Text {
   "Clearance that each joint needs to move freely, in mm\n{body}"
 }
 
+// Above this, mold can grow and hide glue softens. The simulation knows nothing of either.
+const moldy_percent = 70
+
+fn reasons(list: [Part], low: End, high: End) -> Text {
+  var text = ""
+  if low.set_by is some(i) {
+    text.add("  Below {low.percent}%, {list[i].name} is at risk of splitting.\n")
+  }
+
+  if high.set_by is some(i) {
+    text.add("  Above {high.percent}%, {list[i].name} is at risk of being crushed.\n")
+  }
+
+  text
+}
+
+fn days_outside(log: HumidityLog, low: End, high: End) -> Text {
+  too_dry = log.days_with(humidity => humidity < low.percent * 10).with_noun("day", "days")
+  too_damp = log.days_with(humidity => humidity > high.percent * 10).with_noun("day", "days")
+  "  The logged room is too dry on {too_dry}, and too damp on {too_damp}.\n"
+}
+
+fn recommendation(list: [Part], panels: [Panel], log: HumidityLog) -> Text {
+  searched = advice.range_around(list.map(part => part.measured_at) + [log.driest(), log.dampest()])
+  match advice.advise(panels, log.hours, searched) {
+    :no_range(low, high) => "No humidity range is safe for every panel\n{reasons(list, low, high)}"
+      + "  Give one of them the clearance that it needs, and forecast again.\n"
+    :keep_within(low, high, replay) => {
+      var text = "Recommended humidity: {low.percent}% to {high.percent}%\n"
+      text.add(reasons(list, low, high))
+      text.add(days_outside(log, low, high))
+      text.add("  Replayed within this range, the log keeps every panel under its strain limit.\n")
+      if high.percent > moldy_percent {
+        text.add("  Careful: air above {moldy_percent}% also invites mold, which isn't forecast.\n")
+      }
+
+      "{text}\n{joints_at_risk("Joints still at risk within that range", list, replay, log)}"
+    }
+  }
+}
+
 pub fn write(list: [Part], log: HumidityLog) -> Text {
   panels = list.map(part => part.panel)
   outcomes = lanes.simulate(panels, log.hours.map(sorption.settled_moisture))
@@ -100,6 +142,7 @@ pub fn write(list: [Part], log: HumidityLog) -> Text {
     heading(list.size, log),
     joints_at_risk("Joints at risk", list, outcomes, log),
     clearances(list, outcomes),
+    recommendation(list, panels, log),
   ]
 
   sections.join("\n")
