@@ -1,152 +1,158 @@
 // The fast simulation. Each lane of a vector steps one panel through the whole log, so a block's
 // state stays in registers, and the blocks are shared among the cores.
+part one_lane
+
 import parallel
-import ./panel { Gain, Hour, Outcome, Panel, Rate, Strain, Water, gain_bits, max_hours, rate_bits }
+import cpu/simd512
+import ./panel {
+  Gain, Hour, Outcome, Panel, Rate, Strain, TwoStrains, Water, gain_bits, max_hours, rate_bits,
+}
 import ./plain
 import ./sorption { Moisture }
 
 const lane_count = 16
 
-// These ranges show that nothing in the hot loop overflows, so it has no guards.
-type TwoStrains = i32 where 0 <= it <= 2_000_000
-type Total = i32 where 0 <= it <= 4 * 16_384 * 30_000  // of each share's Gain times its Moisture
-
-// The panels' numbers, with one panel in each lane.
+// A Setup and a Lane for each of sixteen panels, turned so that each field is a vector.
 data Block {
-  start: [Moisture; lane_count],
-  rates: [[Rate; lane_count]; 4],
-  gains: [[Gain; lane_count]; 4],
-  presses_above: [TwoStrains; lane_count],
-  crushes_above: [TwoStrains; lane_count],
-  fails_above: [TwoStrains; lane_count],  // the narrowing at which it gaps or passes its limit
+  rates: [[Rate; lane_count]; 4] = [[1; lane_count]; 4],
+  gains: [[Gain; lane_count]; 4] = [[0; lane_count]; 4],
+  total_at_start: [Total; lane_count] = [0; lane_count],
+  presses_above: [Strain; lane_count] = [0; lane_count],
+  crushes_above: [TwoStrains; lane_count] = [0; lane_count],
+  fails_above: [TwoStrains; lane_count] = [0; lane_count],
+  water: [[Water; lane_count]; 4] = [[0; lane_count]; 4],
+  swelling: [Strain; lane_count] = [0; lane_count],
+  shrinkage: [Strain; lane_count] = [0; lane_count],
+  narrowing: [TwoStrains; lane_count] = [0; lane_count],
+  hours_unpressed: [Hours; lane_count] = [0; lane_count],
+  hours_sound: [Hours; lane_count] = [0; lane_count],
 }
 
-// All of an Outcome follows from these. An extreme never falls back, so the number of hours for
-// which it was within a threshold is also the first hour at which it wasn't. That takes no branch.
-data Extremes {
-  swelling: [Strain; lane_count],
-  shrinkage: [Strain; lane_count],
-  narrowing: [TwoStrains; lane_count],  // shrinkage and lasting compression together
-  hours_unpressed: [i32; lane_count],
-  hours_sound: [i32; lane_count],
-}
+type Index = Int where 0 <= it < lane_count
 
-fn failure_threshold(panel: Panel) -> TwoStrains {
-  match panel.joint {
-    :fixed => panel.shrink_room + panel.strain_limit
-    :floating => panel.shrink_room
+inline fn Block.setup(self, k: Index) -> Setup {
+  Setup {
+    rates: [@rates[0][k], @rates[1][k], @rates[2][k], @rates[3][k]],
+    gains: [@gains[0][k], @gains[1][k], @gains[2][k], @gains[3][k]],
+    total_at_start: @total_at_start[k],
+    presses_above: @presses_above[k],
+    crushes_above: @crushes_above[k],
+    fails_above: @fails_above[k],
   }
+}
+
+inline fn Block.lane(self, k: Index) -> Lane {
+  Lane {
+    water: [@water[0][k], @water[1][k], @water[2][k], @water[3][k]],
+    swelling: @swelling[k],
+    shrinkage: @shrinkage[k],
+    narrowing: @narrowing[k],
+    hours_unpressed: @hours_unpressed[k],
+    hours_sound: @hours_sound[k],
+  }
+}
+
+inline fn Block.set_setup(edit self, k: Index, setup: Setup) {
+  (@rates[0][k], @rates[1][k]) = (setup.rates[0], setup.rates[1])
+  (@rates[2][k], @rates[3][k]) = (setup.rates[2], setup.rates[3])
+  (@gains[0][k], @gains[1][k]) = (setup.gains[0], setup.gains[1])
+  (@gains[2][k], @gains[3][k]) = (setup.gains[2], setup.gains[3])
+  @total_at_start[k] = setup.total_at_start
+  @presses_above[k] = setup.presses_above
+  @crushes_above[k] = setup.crushes_above
+  @fails_above[k] = setup.fails_above
+}
+
+inline fn Block.set_lane(edit self, k: Index, lane: Lane) {
+  (@water[0][k], @water[1][k]) = (lane.water[0], lane.water[1])
+  (@water[2][k], @water[3][k]) = (lane.water[2], lane.water[3])
+  @swelling[k] = lane.swelling
+  @shrinkage[k] = lane.shrinkage
+  @narrowing[k] = lane.narrowing
+  @hours_unpressed[k] = lane.hours_unpressed
+  @hours_sound[k] = lane.hours_sound
 }
 
 // Spare lanes repeat the last panel.
 fn pack(panels: [Panel]) -> Block {
   require panels.size > 0
-
-  var block = Block {
-    start: [0; lane_count],
-    rates: [[1; lane_count]; 4],
-    gains: [[0; lane_count]; 4],
-    presses_above: [0; lane_count],
-    crushes_above: [0; lane_count],
-    fails_above: [0; lane_count],
+  claim every k in 0..lane_count {
+    result.setup(k) == setup_of(panels[min(k, panels.size - 1)])
+      and result.lane(k) == at_rest(panels[min(k, panels.size - 1)])
   }
 
+  var block = Block {}
   for k in 0..lane_count {
-    panel = panels[min(k, panels.size - 1)]
-    block.start[k] = panel.start
-    for share in 0..4 {
-      block.rates[share][k] = panel.rates[share]
-      block.gains[share][k] = panel.gains[share]
+    invariant every j in 0..k {
+      block.setup(j) == setup_of(panels[min(j, panels.size - 1)])
+        and block.lane(j) == at_rest(panels[min(j, panels.size - 1)])
     }
 
-    block.presses_above[k] = panel.swell_room
-    block.crushes_above[k] = panel.swell_room + panel.crush_limit
-    block.fails_above[k] = failure_threshold(panel)
+    panel = panels[min(k, panels.size - 1)]
+    block.set_setup(k, setup_of(panel))
+    block.set_lane(k, at_rest(panel))
   }
 
   block
 }
 
-inline fn soak(water: Water, air: Moisture, rate: Rate) -> Water {
-  water + (air - (water >> rate_bits)) * rate
-}
-
-simd fn run(block: Block, air: [Moisture]) -> Extremes {
+// The inner loop becomes straight vector code. It only writes the Lanes, so they stay in registers.
+simd fn run(start: Block, air: [Moisture]) -> Block {
   require air.size <= max_hours
-
-  var water = [[Water(0); lane_count]; 4], at_start = [Total(0); lane_count]
-  for k in 0..lane_count {
-    for share in 0..4 {
-      water[share][k] = (block.start[k] << rate_bits) + (1 << (rate_bits - 1))
-    }
-
-    at_start[k] = (block.gains[0][k] + block.gains[1][k] + block.gains[2][k] + block.gains[3][k])
-      * block.start[k]
+  proved require every k in 0..lane_count {
+    start.hours_unpressed[k] == 0 and start.hours_sound[k] == 0
   }
 
-  var swelling = [Strain(0); lane_count], shrinkage = [Strain(0); lane_count]
-  var narrowing = [TwoStrains(0); lane_count]
-  var hours_unpressed = [i32(0); lane_count], hours_sound = [i32(0); lane_count]
+  claim every k in 0..lane_count {
+    result.lane(k) == lane_after(start.setup(k), start.lane(k), air, air.size)
+  }
+
+  simd512.enable()
+  var block = start
   for hour, moisture in air {
     invariant every k in 0..lane_count {
-      0 <= hours_unpressed[k] <= hour and 0 <= hours_sound[k] <= hour
+      block.hours_unpressed[k] <= hour and block.hours_sound[k] <= hour
+    }
+
+    invariant every k in 0..lane_count {
+      block.lane(k) == lane_after(start.setup(k), start.lane(k), air, hour)
     }
 
     for k in 0..lane_count {
-      water[0][k] = soak(water[0][k], moisture, block.rates[0][k])
-      water[1][k] = soak(water[1][k], moisture, block.rates[1][k])
-      water[2][k] = soak(water[2][k], moisture, block.rates[2][k])
-      water[3][k] = soak(water[3][k], moisture, block.rates[3][k])
-      total = block.gains[0][k] * (water[0][k] >> rate_bits)
-        + block.gains[1][k] * (water[1][k] >> rate_bits)
-        + block.gains[2][k] * (water[2][k] >> rate_bits)
-        + block.gains[3][k] * (water[3][k] >> rate_bits)
-      swollen = (total - at_start[k]) >> gain_bits
-      swelling[k] = max(swelling[k], swollen)
-      shrinkage[k] = max(shrinkage[k], -swollen)
-      crushed = max(swelling[k] - block.crushes_above[k], 0)
-      narrowing[k] = max(narrowing[k], crushed - swollen)
-      hours_unpressed[k] += if swelling[k] <= block.presses_above[k] { 1 } else { 0 }
-      hours_sound[k] += if narrowing[k] <= block.fails_above[k] { 1 } else { 0 }
+      invariant every j in 0..lane_count {
+        block.hours_unpressed[j] <= hour + Int(j < k) and block.hours_sound[j] <= hour + Int(j < k)
+      }
+
+      invariant every j in 0..lane_count {
+        block.lane(j) == lane_after(start.setup(j), start.lane(j), air, hour + Int(j < k))
+      }
+
+      block.set_lane(k, advance(start.setup(k), block.lane(k), moisture))
     }
   }
 
-  Extremes { swelling, shrinkage, narrowing, hours_unpressed, hours_sound }
-}
-
-fn unpack(panel: Panel, extremes: Extremes, lane: Int, hours: Size) -> Outcome {
-  require 0 <= lane < lane_count
-
-  squeezed = max(Int(extremes.swelling[lane]) - panel.swell_room, 0)
-  too_narrow = max(Int(extremes.narrowing[lane]) - panel.shrink_room, 0)
-  pressed = extremes.hours_unpressed[lane]
-  failed = extremes.hours_sound[lane]
-  first_failure: Hour? = if failed < hours { Hour(failed) } else { none }
-  either = Outcome {
-    most_swelling: extremes.swelling[lane],
-    most_shrinkage: extremes.shrinkage[lane],
-    crushed: max(squeezed - panel.crush_limit, 0),
-    most_compression: min(squeezed, Int(panel.crush_limit)),
-    first_pressed: if pressed < hours { Hour(pressed) } else { none },
-  }
-
-  match panel.joint {
-    :fixed => Outcome { ..either, most_tension: too_narrow, first_over_limit: first_failure }
-    :floating => Outcome { ..either, widest_gap: too_narrow, first_gap: first_failure }
-  }
+  block
 }
 
 fn simulate_block(panels: [Panel], air: [Moisture]) -> List<Outcome> {
   require 0 < panels.size <= lane_count, air.size <= max_hours
+  claim result.size == panels.size
+  claim every k in 0..panels.size { result[k] == plain.after(panels[k], air, air.size).outcome }
 
-  extremes = run(pack(panels), air)
-  List.filled_by(panels.size, lane => unpack(panels[lane], extremes, lane, air.size))
+  block = run(pack(panels), air)
+  prove every k in 0..panels.size {
+    tracks(panels[k], block.lane(k), plain.after(panels[k], air, air.size), air.size)
+  } by {
+    every_hour_agrees(panels[k], air, air.size)
+  }
+
+  List.filled_by(panels.size, k => outcome_of(panels[k], block.lane(k), air.size))
 }
 
 pub fn simulate(panels: [Panel], air: [Moisture]) -> List<Outcome> {
   require air.size <= max_hours
-  tested claim result.size == panels.size
-  tested claim every i in 0..panels.size { result[i] == plain.simulate(panels[i], air) }
+  claim result.size == panels.size
+  claim every i in 0..panels.size { result[i] == plain.simulate(panels[i], air) }
 
   blocks = parallel.filled_by(panels.size.ceil_div(lane_count), block => {
     simulate_block(panels[block * lane_count..].first_items(lane_count), air)

@@ -5,6 +5,7 @@ import ./sorption { Moisture }
 
 // A change of width, in millionths of the width that was measured.
 pub type Strain = i32 where 0 <= it <= 1_000_000
+pub type TwoStrains = i32 where 0 <= it <= 2_000_000
 pub type Limit = Strain where it > 0
 
 // The part of its distance to the air that a share closes in an hour, out of 1 << rate_bits.
@@ -39,12 +40,12 @@ pub data Panel {
 
 // What happened to a panel over a log.
 pub data Outcome {
-  most_swelling: Int = 0,   // as it would be with no frame
-  most_shrinkage: Int = 0,  // the same
-  crushed: Int = 0,         // the lasting compression at the end
-  most_compression: Int = 0,
-  most_tension: Int = 0,
-  widest_gap: Int = 0,
+  most_swelling: Strain = 0,   // as it would be with no frame
+  most_shrinkage: Strain = 0,  // the same
+  crushed: Strain = 0,         // the lasting compression at the end
+  most_compression: Strain = 0,
+  most_tension: TwoStrains = 0,
+  widest_gap: TwoStrains = 0,
   first_pressed: Hour? = none,
   first_gap: Hour? = none,
   first_over_limit: Hour? = none,

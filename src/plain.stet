@@ -4,6 +4,8 @@ import ./sorption { Moisture }
 
 const one = 1 << rate_bits
 
+pub type Swelling = i32 where -960_000 <= it <= 960_000
+
 pub data State { water: [Water; 4], outcome: Outcome }
 
 pub fn at_rest(panel: Panel) -> State {
@@ -15,16 +17,16 @@ fn soak(water: Water, air: Moisture, rate: Rate) -> Water {
 }
 
 // How much wider than it was measured the panel would be with no frame. It's negative if narrower.
-pub fn swelling(panel: Panel, water: [Water; 4]) -> Int {
+pub fn swelling(panel: Panel, water: [Water; 4]) -> Swelling {
   total = Int(panel.gains[0]) * (water[0] / one - panel.start)
     + Int(panel.gains[1]) * (water[1] / one - panel.start)
     + Int(panel.gains[2]) * (water[2] / one - panel.start)
     + Int(panel.gains[3]) * (water[3] / one - panel.start)
-  total >> gain_bits
+  Swelling(total >> gain_bits)
 }
 
 // The same, once the panel has taken on one moisture all the way through.
-pub fn settled_swelling(panel: Panel, moisture: Moisture) -> Int {
+pub fn settled_swelling(panel: Panel, moisture: Moisture) -> Swelling {
   swelling(panel, [Water(moisture * one); 4])
 }
 
@@ -45,14 +47,12 @@ pub fn step(panel: Panel, state: State, air: Moisture, hour: Hour) -> State {
 
   // Wood springs back from squeezing up to its crush limit, and stays smaller by the rest.
   squeezed = max(swollen - before.crushed - panel.swell_room, 0)
-  compression = min(squeezed, Int(panel.crush_limit))
+  compression = min(squeezed, panel.crush_limit)
   crushed = before.crushed + squeezed - compression
 
   too_narrow = max(crushed - swollen - panel.shrink_room, 0)
-  (tension, gap) = match panel.joint {
-    :fixed => (too_narrow, 0)
-    :floating => (0, too_narrow)
-  }
+  tension = if panel.joint is :fixed { too_narrow } else { 0 }
+  gap = if panel.joint is :floating { too_narrow } else { 0 }
 
   outcome = Outcome {
     most_swelling: max(before.most_swelling, swollen),
@@ -69,10 +69,22 @@ pub fn step(panel: Panel, state: State, air: Moisture, hour: Hour) -> State {
   State { water, outcome }
 }
 
+// The state after the first `hours` of the air.
+pub spec fn after(panel: Panel, air: [Moisture], hours: Int) -> State {
+  if not (0 < hours <= min(air.size, max_hours)) { return at_rest(panel) }
+  step(panel, after(panel, air, hours - 1), air[hours - 1], hours - 1)
+}
+
 pub fn simulate(panel: Panel, air: [Moisture]) -> Outcome {
   require air.size <= max_hours
+  claim result == after(panel, air, air.size).outcome
 
   var state = at_rest(panel)
-  for hour, moisture in air { state = step(panel, state, moisture, hour) }
+  for hour, moisture in air {
+    invariant state == after(panel, air, hour)
+
+    state = step(panel, state, moisture, hour)
+  }
+
   state.outcome
 }
