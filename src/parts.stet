@@ -2,7 +2,7 @@
 import arrays
 import ./diffusion { Board }
 import ./materials { Cut, Finish, Wood }
-import ./panel { Joint, Limit, Panel, Strain }
+import ./panel { Joint, Limit, Panel, Strain, TwoStrains }
 import ./sheet { Mistake, Sheet }
 import ./sorption { Humidity }
 
@@ -29,8 +29,8 @@ pub fn strain_of(length: Length, width: Width) -> Strain {
 }
 
 // Rounds up to a tenth of a millimeter, so that a clearance of this size is enough.
-pub fn length_of(strain: Int, width: Width) -> Int {
-  (strain * width).ceil_div(100 * million) * 100
+pub fn length_of(strain: TwoStrains, width: Width) -> Int {
+  (width * strain).ceil_div(100 * million) * 100
 }
 
 const required_columns: [Str] = [

@@ -1,4 +1,5 @@
 import ./plain
+import ./samples
 
 const side: List<(Text, Text)> = [
   ("name", "side"),
@@ -105,4 +106,19 @@ expect read(list_with([]).lines()[0]) fails Mistake { line: 1, message: "there a
 expect read(list_with([]) + list_with([]).lines()[1]) fails Mistake {
   line: 3,
   message: `there's already a panel named "side"`,
+}
+
+test "the reported clearance frees a glued panel, and a tenth of a millimeter less doesn't" {
+  air = samples.air(each(1, 2, 3), 2000, 5000, 14_000)
+  glued = side_with([("joint", "fixed"), ("swell_room_mm", "0"), ("shrink_room_mm", "0")])
+  moved = plain.simulate(glued.panel, air)
+  less = each(0, 100)
+  refitted = side_with([
+    ("joint", "fixed"),
+    ("swell_room_mm", "{F64(length_of(moved.most_swelling, glued.width) - less) / 1000.0}"),
+    ("shrink_room_mm", "{F64(length_of(moved.most_shrinkage, glued.width) - less) / 1000.0}"),
+  ])
+
+  outcome = plain.simulate(refitted.panel, air)
+  expect (outcome.most_compression > 0, outcome.most_tension > 0) == (less > 0, less > 0)
 }

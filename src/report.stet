@@ -3,7 +3,7 @@ import unicode
 import ./advice { End }
 import ./humidity_log { HumidityLog }
 import ./lanes
-import ./panel { Outcome, Panel }
+import ./panel { Outcome, Panel, TwoStrains }
 import ./parts { Part }
 import ./risks { Risk }
 import ./sorption { Humidity }
@@ -15,7 +15,9 @@ fn millimeters(micrometers: Int) -> Text {
   if micrometers % 100 == 0 { exact.to_fixed(1) } else { "{exact}" }
 }
 
-fn across(part: Part, strain: Int) -> Text { millimeters(parts.length_of(strain, part.width)) }
+fn across(part: Part, strain: TwoStrains) -> Text {
+  millimeters(parts.length_of(strain, part.width))
+}
 
 // Rounds up, so that a panel that's over its limit never shows 100%.
 fn share_of_limit(part: Part, outcome: Outcome) -> Text {
