@@ -2,8 +2,10 @@
 //
 // The search asks what each panel could bear if the air stayed at one end of the range for good, so
 // its answer doesn't depend on this year's weather. A replay of the log then has the last word.
+part advice_proof
+
 import ./lanes
-import ./panel { Outcome, Panel, max_hours }
+import ./panel { Hour, Outcome, Panel, Water, max_hours }
 import ./plain
 import ./risks
 import ./sorption { Humidity, Moisture, settled_moisture }
@@ -43,6 +45,8 @@ fn bears_damp(panel: Panel, percent: Percent) -> Bool {
 }
 
 fn low_end(panels: [Panel], from: Percent) -> End {
+  claim every panel in panels { bears_dry(panel, result.percent) }
+
   var end = End { percent: from, set_by: none }
   while panels.find_where(panel => not bears_dry(panel, end.percent)) is some(weak) {
     end = End { percent: end.percent + 1, set_by: weak }
@@ -52,6 +56,8 @@ fn low_end(panels: [Panel], from: Percent) -> End {
 }
 
 fn high_end(panels: [Panel], from: Percent) -> End {
+  claim every panel in panels { bears_damp(panel, result.percent) }
+
   var end = End { percent: from, set_by: none }
   while panels.find_where(panel => not bears_damp(panel, end.percent)) is some(weak) {
     end = End { percent: end.percent - 1, set_by: weak }
@@ -63,12 +69,37 @@ fn high_end(panels: [Panel], from: Percent) -> End {
 // The log's air, as a humidifier and a dehumidifier that were set to the range would leave it.
 pub fn held_within(hours: [Humidity], low: Percent, high: Percent) -> List<Moisture> {
   require low <= high
+  claim result.size == hours.size
+  claim every i in 0..hours.size {
+    result[i] == settled_moisture(min(max(hours[i], low * 10), high * 10))
+  }
 
   hours.map(humidity => settled_moisture(humidity.clamp(low * 10, high * 10)))
 }
 
+pub spec fn is_unharmed(panel: Panel, outcome: Outcome) -> Bool {
+  outcome.most_tension < panel.strain_limit
+    and outcome.first_over_limit is none
+    and outcome.crushed == 0
+}
+
 pub fn advise(panels: [Panel], hours: [Humidity], searched: Range) -> Advice {
   require hours.size <= max_hours
+
+  // The replay is of this log, held within the range, and every panel comes through it.
+  claim if result is :keep_within(low, high, replay) {
+    low.percent <= high.percent and replay.size == panels.size and every i in 0..panels.size {
+      replay[i] == plain.simulate(panels[i], held_within(hours, low.percent, high.percent))
+        and replay[i].most_tension < panels[i].strain_limit
+    }
+  }
+
+  // advice_proof.stet shows that this covers any other weather too.
+  claim if result is :keep_within(low, high, _) {
+    every panel in panels {
+      bears_dry(panel, low.percent) and bears_damp(panel, high.percent)
+    }
+  }
 
   low = low_end(panels, searched.low)
   high = high_end(panels, searched.high)

@@ -51,7 +51,7 @@ inline fn soak(water: Water, air: Moisture, rate: Rate) -> Water {
 }
 
 inline fn advance(setup: Setup, lane: Lane, air: Moisture) -> Lane {
-  require lane.hours_unpressed < max_hours, lane.hours_sound < max_hours
+  proved require lane.hours_unpressed < max_hours, lane.hours_sound < max_hours
 
   water = [
     soak(lane.water[0], air, setup.rates[0]),

@@ -15,6 +15,13 @@ fn hailwood_horrobin(humidity: Int) -> Moisture {
   Moisture((percent * 1000.0).round().to_int() else panic("the curve is finite up to 100%"))
 }
 
-const curve: List<Moisture> = List.filled_by(1001, hailwood_horrobin)
+type Curve = List<Moisture> where it.size == 1001 and it.is_sorted()
+
+const curve: Curve = List.filled_by(1001, hailwood_horrobin)
 
 pub fn settled_moisture(humidity: Humidity) -> Moisture { curve[humidity] }
+
+pub proof fn damper_air_wets_more(drier: Humidity, damper: Humidity) {
+  require drier <= damper
+  claim settled_moisture(drier) <= settled_moisture(damper)
+}

@@ -1,0 +1,86 @@
+// Why no weather inside a recommended range can harm a panel.
+part of advice
+
+// A share only moves toward the air, so it stays between its start and the ends of the range.
+spec fn stays_between(water: [Water; 4], driest: Int, dampest: Int) -> Bool {
+  every share in 0..4 { driest <= water[share] / 65_536 <= dampest }
+}
+
+proof fn an_hour_stays_between(
+  panel: Panel,
+  state: plain.State,
+  air: Moisture,
+  hour: Hour,
+  driest: Moisture,
+  dampest: Moisture,
+) {
+  require stays_between(state.water, driest, dampest), driest <= air <= dampest
+  claim stays_between(plain.step(panel, state, air, hour).water, driest, dampest)
+}
+
+proof fn wetter_is_wider(panel: Panel, water: [Water; 4], driest: Moisture, dampest: Moisture) {
+  require stays_between(water, driest, dampest)
+  claim plain.settled_swelling(panel, driest) <= plain.swelling(panel, water)
+  claim plain.swelling(panel, water) <= plain.settled_swelling(panel, dampest)
+}
+
+proof fn borne_ends_cover_any_air(
+  panel: Panel,
+  low: Percent,
+  high: Percent,
+  air: [Moisture],
+  hours: Size,
+) {
+  require bears_dry(panel, low), bears_damp(panel, high), hours <= air.size <= max_hours
+  require every moisture in air {
+    settled_moisture(low * 10) <= moisture <= settled_moisture(high * 10)
+  }
+
+  spec driest = min(panel.start, settled_moisture(low * 10))
+  spec dampest = max(panel.start, settled_moisture(high * 10))
+  claim stays_between(plain.after(panel, air, hours).water, driest, dampest)
+  claim is_unharmed(panel, plain.after(panel, air, hours).outcome)
+
+  if hours > 0 {
+    borne_ends_cover_any_air(panel, low, high, air, hours - 1)
+    an_hour_stays_between(
+      panel,
+      plain.after(panel, air, hours - 1),
+      air[hours - 1],
+      hours - 1,
+      driest,
+      dampest,
+    )
+    wetter_is_wider(panel, plain.after(panel, air, hours).water, driest, dampest)
+  }
+}
+
+// `weather` is any other log, of any length, that stays inside the recommended range.
+pub proof fn any_weather_in_the_range_is_safe(
+  panels: [Panel],
+  hours: [Humidity],
+  searched: Range,
+  low: End,
+  high: End,
+  i: Size,
+  weather: [Humidity],
+  air: [Moisture],
+) {
+  require hours.size <= max_hours, air.size == weather.size <= max_hours, i < panels.size
+  require advise(panels, hours, searched) is :keep_within(a, b, _) and a == low and b == high
+  require every hour in 0..air.size {
+    low.percent * 10 <= weather[hour] <= high.percent * 10
+      and air[hour] == settled_moisture(weather[hour])
+  }
+
+  claim is_unharmed(panels[i], plain.simulate(panels[i], air))
+
+  prove every hour in 0..air.size {
+    settled_moisture(low.percent * 10) <= air[hour] <= settled_moisture(high.percent * 10)
+  } by {
+    sorption.damper_air_wets_more(low.percent * 10, weather[hour])
+    sorption.damper_air_wets_more(weather[hour], high.percent * 10)
+  }
+
+  borne_ends_cover_any_air(panels[i], low.percent, high.percent, air, air.size)
+}
