@@ -75,6 +75,7 @@ pub proof fn any_weather_in_the_range_is_safe(
 
   claim is_unharmed(panels[i], plain.simulate(panels[i], air))
 
+  // The sorption curve only rises, so a range of humidity is a range of moisture.
   prove every hour in 0..air.size {
     settled_moisture(low.percent * 10) <= air[hour] <= settled_moisture(high.percent * 10)
   } by {

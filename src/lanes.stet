@@ -83,11 +83,6 @@ fn pack(panels: [Panel]) -> Block {
 
   var block = Block {}
   for k in 0..lane_count {
-    invariant every j in 0..k {
-      block.setup(j) == setup_of(panels[min(j, panels.size - 1)])
-        and block.lane(j) == at_rest(panels[min(j, panels.size - 1)])
-    }
-
     panel = panels[min(k, panels.size - 1)]
     block.set_setup(k, setup_of(panel))
     block.set_lane(k, at_rest(panel))
@@ -96,13 +91,9 @@ fn pack(panels: [Panel]) -> Block {
   block
 }
 
-// The inner loop becomes straight vector code. It only writes the Lanes, so they stay in registers.
+// The inner loop becomes straight vector code. A guard in it would make it four times slower.
 simd fn run(start: Block, air: [Moisture]) -> Block {
   require air.size <= max_hours
-  proved require every k in 0..lane_count {
-    start.hours_unpressed[k] == 0 and start.hours_sound[k] == 0
-  }
-
   claim every k in 0..lane_count {
     result.lane(k) == lane_after(start.setup(k), start.lane(k), air, air.size)
   }
@@ -110,24 +101,17 @@ simd fn run(start: Block, air: [Moisture]) -> Block {
   simd512.enable()
   var block = start
   for hour, moisture in air {
-    invariant every k in 0..lane_count {
-      block.hours_unpressed[k] <= hour and block.hours_sound[k] <= hour
-    }
-
+    // Between hours, each lane is where it would be if it ran alone.
     invariant every k in 0..lane_count {
       block.lane(k) == lane_after(start.setup(k), start.lane(k), air, hour)
     }
 
     for k in 0..lane_count {
       invariant every j in 0..lane_count {
-        block.hours_unpressed[j] <= hour + Int(j < k) and block.hours_sound[j] <= hour + Int(j < k)
-      }
-
-      invariant every j in 0..lane_count {
         block.lane(j) == lane_after(start.setup(j), start.lane(j), air, hour + Int(j < k))
       }
 
-      block.set_lane(k, advance(start.setup(k), block.lane(k), moisture))
+      block.set_lane(k, advance(start.setup(k), block.lane(k), moisture, hour))
     }
   }
 

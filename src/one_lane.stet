@@ -50,9 +50,7 @@ inline fn soak(water: Water, air: Moisture, rate: Rate) -> Water {
   water + (air - (water >> rate_bits)) * rate
 }
 
-inline fn advance(setup: Setup, lane: Lane, air: Moisture) -> Lane {
-  proved require lane.hours_unpressed < max_hours, lane.hours_sound < max_hours
-
+inline fn advance(setup: Setup, lane: Lane, air: Moisture, hour: Hour) -> Lane {
   water = [
     soak(lane.water[0], air, setup.rates[0]),
     soak(lane.water[1], air, setup.rates[1]),
@@ -67,13 +65,14 @@ inline fn advance(setup: Setup, lane: Lane, air: Moisture) -> Lane {
   swelling = max(lane.swelling, swollen)
   crushed = max(swelling - setup.crushes_above, 0)
   narrowing = max(lane.narrowing, crushed - swollen)
+  hours = Hours(hour + 1)
   Lane {
     water,
     swelling,
     shrinkage: max(lane.shrinkage, -swollen),
     narrowing,
-    hours_unpressed: lane.hours_unpressed + if swelling <= setup.presses_above { 1 } else { 0 },
-    hours_sound: lane.hours_sound + if narrowing <= setup.fails_above { 1 } else { 0 },
+    hours_unpressed: if swelling <= setup.presses_above { hours } else { lane.hours_unpressed },
+    hours_sound: if narrowing <= setup.fails_above { hours } else { lane.hours_sound },
   }
 }
 
@@ -99,10 +98,8 @@ fn outcome_of(panel: Panel, lane: Lane, hours: Size) -> Outcome {
 
 // The lane after the first `hours` of the air.
 spec fn lane_after(setup: Setup, start: Lane, air: [Moisture], hours: Int) -> Lane {
-  if not (0 < hours <= air.size) { return start }
-  before = lane_after(setup, start, air, hours - 1)
-  if before.hours_unpressed >= max_hours or before.hours_sound >= max_hours { return before }
-  advance(setup, before, air[hours - 1])
+  if not (0 < hours <= min(air.size, max_hours)) { return start }
+  advance(setup, lane_after(setup, start, air, hours - 1), air[hours - 1], hours - 1)
 }
 
 // A lane holds all that the plain simulation does, and each count stops once its threshold is
@@ -121,7 +118,7 @@ proof fn an_hour_agrees(panel: Panel, lane: Lane, state: plain.State, air: Moist
   require tracks(panel, lane, state, hour)
   claim tracks(
     panel,
-    advance(setup_of(panel), lane, air),
+    advance(setup_of(panel), lane, air, hour),
     plain.step(panel, state, air, hour),
     hour + 1,
   )
