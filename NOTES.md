@@ -17,3 +17,18 @@
 5. A joint that's given the clearance that the report asks for doesn't bind, gap or strain its panel
    in the logged year.
 6. A mistake in the list or the log is refused with its line, and never turned into a forecast.
+
+## Other rules
+- A fixed panel is at risk once it's stretched past four fifths of its limit, and the recommended
+  range keeps every panel within that. A fixed panel that only presses on its frame isn't at risk.
+- A panel starts with no stress. After it passes its limit, it's still simulated as one piece.
+- Lengths in the report are rounded up to 0.1 mm, and shares of the limit up to a whole percent.
+- The range is in whole percents. It reaches no further than the log and the humidities that panels
+  were measured at, or 40% to 60% if that's wider. One that goes above 70% comes with a warning.
+- If no range suits every panel, the report names the panel that sets each end, and gives no range.
+- Each reading holds until the next, and the first and last fill out their days. Readings with the
+  same time are averaged. The simulation and the report see each hour's mean, to 0.1%.
+- A time's zone is ignored, so the report's days are those written in the log.
+- The report warns of a log that's shorter than 365 days, or has readings over 48 hours apart.
+- A blank reading, an unknown column in the list of panels, or more room than the panel is wide, is
+  a mistake. Case doesn't matter in the names of columns, woods, cuts, finishes and joints.
