@@ -79,7 +79,10 @@ pub proof fn any_weather_in_the_range_is_safe(
   prove every hour in 0..air.size {
     settled_moisture(low.percent * 10) <= air[hour] <= settled_moisture(high.percent * 10)
   } by {
+    // The air is no drier than the low end,
     sorption.damper_air_wets_more(low.percent * 10, weather[hour])
+
+    // and no damper than the high one.
     sorption.damper_air_wets_more(weather[hour], high.percent * 10)
   }
 
