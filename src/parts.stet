@@ -1,8 +1,7 @@
 // Reads the restorer's list of panels, and converts between millimeters and strains.
-import arrays
-import ./diffusion { Board }
+import ./diffusion { Board, share_count }
 import ./materials { Cut, Finish, Wood }
-import ./panel { Joint, Limit, Panel, Strain, TwoStrains }
+import ./panel { Gain, Joint, Limit, Panel, Rate, Strain, TwoStrains }
 import ./sheet { Mistake, Sheet }
 import ./sorption { Humidity }
 
@@ -104,11 +103,15 @@ fn read_part(row: Sheet) -> Part {
   shrink_room = read_room(row, "shrink_room_mm", width)
   measured_at = Humidity(row.scaled("measured_at_rh", 0.0, 100.0, 10.0))
   swelling = read_swelling(row)
-  shares = read_board(row).shares()
+  var rates = [Rate(1); share_count], gains = [Gain(0); share_count]
+  for i, share in read_board(row).shares() {
+    (rates[i], gains[i]) = (panel.hourly_rate(share), panel.gain(share, swelling))
+  }
+
   simulated = Panel {
     start: sorption.settled_moisture(measured_at),
-    rates: arrays.map(shares, share => panel.hourly_rate(share)),
-    gains: arrays.map(shares, share => panel.gain(share, swelling)),
+    rates,
+    gains,
     joint: read_joint(row),
     swell_room: strain_of(swell_room, width),
     shrink_room: strain_of(shrink_room, width),
