@@ -1,6 +1,8 @@
 // These tests run the real main on a simulated machine.
 import tasks
 import server/scenarios { CommandResult, run_command, start_command }
+import ./plain_report
+import ./samples
 
 // Boards this thin settle within the hour, so the expected figures can be worked out by hand. Wood
 // holds 6.170% water at 30% humidity, 9.243% at 50% and 13.089% at 70%.
@@ -77,6 +79,14 @@ test "panels that no air suits get no range, and a damp range gets a warning" wi
     alone = run_command("church.csv log.csv").stdout
     expect alone.contains("Recommended humidity: 79% to 85%") and alone.contains("invites mold")
     expect alone.ends_with("Joints still at risk within that range: none\n")
+  })
+}
+
+test "any list and log get the plain version's report" (seed: u64, count: u8) with scenarios {
+  (list, readings) = (samples.list(seed, 1 + count % 40), samples.log(seed, count % 9))
+  expected = plain_report.write(parts.read(list), humidity_log.read(readings))
+  scenarios.run(main, autostart: false, files: [("list.csv", list), ("log.csv", readings)], () => {
+    expect run_command("list.csv log.csv") == CommandResult { stdout: expected }
   })
 }
 

@@ -1,5 +1,6 @@
 // Panels and weather for the tests. Generated numbers seldom come near a threshold, and these do.
 import random
+import ./materials { Cut, Finish, Wood }
 import ./panel { Gain, Panel, Rate, Strain }
 import ./sorption { Moisture }
 
@@ -53,4 +54,60 @@ pub fn air(seed: u64, hours: Size, driest: Moisture, dampest: Moisture) -> List<
 
   made.truncate(hours)
   made
+}
+
+fn pick(edit rng: random.Rng, choices: [Str]) -> Text { choices[rng.below(choices.size)] }
+
+// A number from `low` to `high`, written with up to four places.
+fn some_number(edit rng: random.Rng, low: F64, high: F64) -> Text {
+  written = (low + rng.float() * (high - low)).to_fixed(rng.below(5))
+  if written.to_float() is some(number) and low <= number <= high { written } else { "{low}" }
+}
+
+// A valid list of panels. One list in three has the widest ranges that a list may have.
+pub fn list(seed: u64, count: Size) -> Text {
+  var rng = random.new(seed)
+  is_wild = rng.below(3) == 0
+  var text = "name,wood,cut,width_mm,thickness_mm,front,back,joint,swell_room_mm,shrink_room_mm,"
+    + "measured_at_rh,swelling,diffusivity,crush_limit,strain_limit\n"
+  for i in 0..count {
+    name = pick(edit rng, ["lid", "left side", "c\u{f4}t\u{e9}", "\u{5929}\u{677f}", "\u{feff}top"])
+    width = if is_wild { some_number(edit rng, 9.0, 10_000.0) } else { "{60 + rng.below(840)}" }
+    cells: List<Text> = [
+      "{name} {i}",
+      Wood.all[rng.below(Wood.all.size)].name,
+      Cut.all[rng.below(Cut.all.size)].name,
+      width,
+      some_number(edit rng, 0.1, if is_wild and rng.below(4) == 0 { 1000.0 } else { 20.0 }),
+      Finish.all[rng.below(Finish.all.size)].name,
+      Finish.all[rng.below(Finish.all.size)].name,
+      pick(edit rng, ["fixed", "floating"]),
+      some_number(edit rng, 0.0, if rng.below(2) == 0 { 0.0 } else { 3.0 }),
+      some_number(edit rng, 0.0, if rng.below(2) == 0 { 0.0 } else { 9.0 }),
+      if is_wild { some_number(edit rng, 0.0, 100.0) } else { some_number(edit rng, 45.0, 55.0) },
+      if rng.below(4) == 0 { some_number(edit rng, 0.01, 0.8) } else { "" },
+      if rng.below(4) == 0 { some_number(edit rng, 0.001, 100.0) } else { "" },
+      if is_wild { some_number(edit rng, 0.01, 1.0) } else { "" },
+      if is_wild { some_number(edit rng, 0.01, 2.0) } else { "" },
+    ]
+
+    text.add("{cells.join(",")}\n")
+  }
+
+  text
+}
+
+// A valid log of up to 28 days. Some days have many readings, and others have one or none.
+pub fn log(seed: u64, days: Size) -> Text {
+  var rng = random.new(seed), text = "time,humidity\n2027-02-01,50\n"
+  for day in 1..=days {
+    date = "2027-02-{day.zero_pad(2)}"
+    if rng.below(2) == 0 { text.add("{date},{some_number(edit rng, 10.0, 90.0)}\n") }
+    for _ in 0..rng.below(2) * 12 {
+      clock = "{rng.below(24).zero_pad(2)}:{rng.below(60).zero_pad(2)}"
+      text.add("{date} {clock},{some_number(edit rng, 20.0, 80.0)}\n")
+    }
+  }
+
+  text
 }

@@ -1,0 +1,175 @@
+// The whole forecast, the plain way: one panel at a time, with the library's tables and floats. The
+// tests hold the real report to this one, byte for byte.
+import unicode
+import ./advice { End }
+import ./humidity_log { HumidityLog }
+import ./panel { Outcome, Panel, TwoStrains }
+import ./parts { Part }
+import ./plain
+import ./risks { Risk }
+import ./sorption { Humidity, settled_moisture }
+
+fn simulate(list: [Part], hours: [Humidity]) -> List<Outcome> {
+  air = hours.map(settled_moisture)
+  list.map(part => plain.simulate(part.panel, air))
+}
+
+fn percent(humidity: Humidity) -> Text { "{F64(humidity) / 10.0}%" }
+
+fn millimeters(micrometers: Int) -> Text {
+  exact = F64(micrometers) / 1000.0
+  if micrometers % 100 == 0 { exact.to_fixed(1) } else { "{exact}" }
+}
+
+fn across(part: Part, strain: TwoStrains) -> Text {
+  millimeters(parts.length_of(strain, part.width))
+}
+
+// Rounds up, so that a panel that's over its limit never shows 100%.
+fn share_of_limit(part: Part, outcome: Outcome) -> Text {
+  "{(outcome.most_tension * 100).ceil_div(part.panel.strain_limit)}%"
+}
+
+fn heading(count: Size, log: HumidityLog) -> Text {
+  days = (log.hours.size / 24).with_noun("day", "days")
+  last_day = log.day_of(log.hours.size - 1)
+  var text =
+    "{count.with_noun("panel", "panels")} over {days}, from {log.first_day} to {last_day}\n"
+  text.add("Logged humidity: {percent(log.driest())} to {percent(log.dampest())}\n")
+  if log.longest_silence > 48h {
+    silence = log.longest_silence.seconds().ceil_div(24 * 3600)
+    text.add("Careful: readings are up to {silence} days apart, and each holds until the next.\n")
+  }
+
+  if log.hours.size < 365 * 24 {
+    text.add("Careful: the log is shorter than a year, so it may miss the worst season.\n")
+  }
+
+  text
+}
+
+fn describe(risk: Risk, part: Part, outcome: Outcome, log: HumidityLog) -> Text {
+  match risk {
+    :splits(hour) => "may split: over its strain limit on {log.day_of(hour)}, and peaks at {share_of_limit(part, outcome)} of it"
+    :near_limit =>
+      "comes close to splitting, at {share_of_limit(part, outcome)} of its strain limit"
+    :binds(hour) => "binds, first on {log.day_of(hour)}"
+    :gaps(hour) =>
+      "opens a gap of up to {across(part, outcome.widest_gap)} mm, first on {log.day_of(hour)}"
+    :crushed =>
+      "is crushed by its frame, and stays up to {across(part, outcome.crushed)} mm narrower"
+  }
+}
+
+fn indented(rows: [List<Text>], alignments: [unicode.Align]) -> Text {
+  unicode.format_table(rows, alignments).lines().map(line => "  {line}\n").join("")
+}
+
+fn joints_at_risk(title: Str, list: [Part], outcomes: [Outcome], log: HumidityLog) -> Text {
+  var rows = List<List<Text>>(), count = 0
+  for i, part in list {
+    found = risks.of(part.panel, outcomes[i])
+    if not found.is_empty() { count += 1 }
+    for n, risk in found {
+      rows.push([if n == 0 { part.name } else { "" }, describe(risk, part, outcomes[i], log)])
+    }
+  }
+
+  if count == 0 {
+    "{title}: none\n"
+  } else {
+    "{title}: {count} of {list.size}\n{indented(rows, [])}"
+  }
+}
+
+fn clearances(list: [Part], outcomes: [Outcome]) -> Text {
+  var rows: List<List<Text>> = [
+    ["panel", "joint", "to swell", "has", "to shrink", "has", "of strain limit"],
+  ]
+  for i, part in list {
+    rows.push([
+      part.name,
+      part.panel.joint.name,
+      across(part, outcomes[i].most_swelling),
+      millimeters(part.swell_room),
+      across(part, outcomes[i].most_shrinkage),
+      millimeters(part.shrink_room),
+      if part.panel.joint is :fixed { share_of_limit(part, outcomes[i]) } else { "-" },
+    ])
+  }
+
+  body = indented(rows, [:left, :left, :right, :right, :right, :right, :right])
+  "Clearance that each joint needs to move freely, in mm\n{body}"
+}
+
+// Above this, mold can grow and hide glue softens. The simulation knows nothing of either.
+const moldy_percent = 70
+
+fn reasons(list: [Part], low: End, high: End) -> Text {
+  var text = ""
+  if low.set_by is some(i) {
+    text.add("  Below {low.percent}%, {list[i].name} is at risk of splitting.\n")
+  }
+
+  if high.set_by is some(i) {
+    text.add("  Above {high.percent}%, {list[i].name} is at risk of being crushed.\n")
+  }
+
+  text
+}
+
+fn days_outside(log: HumidityLog, low: End, high: End) -> Text {
+  too_dry = log.days_with(humidity => humidity < low.percent * 10).with_noun("day", "days")
+  too_damp = log.days_with(humidity => humidity > high.percent * 10).with_noun("day", "days")
+  "  The logged room is too dry on {too_dry}, and too damp on {too_damp}.\n"
+}
+
+fn is_too_dry(panel: Panel, humidity: Humidity) -> Bool {
+  shrinkage = -plain.settled_swelling(panel, settled_moisture(humidity))
+  panel.joint is :fixed and shrinkage - panel.shrink_room > risks.safe_tension(panel)
+}
+
+fn is_too_damp(panel: Panel, humidity: Humidity) -> Bool {
+  plain.settled_swelling(panel, settled_moisture(humidity)) - panel.swell_room > panel.crush_limit
+}
+
+fn recommendation(list: [Part], log: HumidityLog) -> Text {
+  searched = advice.range_around(list.map(part => part.measured_at) + [log.driest(), log.dampest()])
+  var low = End { percent: searched.low, set_by: none }
+  while list.find_where(part => is_too_dry(part.panel, low.percent * 10)) is some(weak) {
+    low = End { percent: low.percent + 1, set_by: weak }
+  }
+
+  var high = End { percent: searched.high, set_by: none }
+  while list.find_where(part => is_too_damp(part.panel, high.percent * 10)) is some(weak) {
+    high = End { percent: high.percent - 1, set_by: weak }
+  }
+
+  if low.percent > high.percent {
+    return "No humidity range is safe for every panel\n{reasons(list, low, high)}"
+      + "  Give one of them the clearance that it needs, and forecast again.\n"
+  }
+
+  var text = "Recommended humidity: {low.percent}% to {high.percent}%\n"
+  text.add(reasons(list, low, high))
+  text.add(days_outside(log, low, high))
+  text.add("  Replayed within this range, the log keeps every panel under its strain limit.\n")
+  if high.percent > moldy_percent {
+    text.add("  Careful: air above {moldy_percent}% also invites mold, which isn't forecast.\n")
+  }
+
+  replay = simulate(list, log.hours.map(hour => hour.clamp(low.percent * 10, high.percent * 10)))
+  "{text}\n{joints_at_risk("Joints still at risk within that range", list, replay, log)}"
+}
+
+pub fn write(list: [Part], log: HumidityLog) -> Text {
+  outcomes = simulate(list, log.hours)
+  sections = [
+    heading(list.size, log),
+    joints_at_risk("Joints at risk", list, outcomes, log),
+    clearances(list, outcomes),
+    recommendation(list, log),
+  ]
+
+  sections.join("\n")
+}
