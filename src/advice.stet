@@ -4,7 +4,6 @@
 // its answer doesn't depend on this year's weather. A replay of the log then has the last word.
 part advice_proof
 
-import ./lanes
 import ./panel { Hour, Outcome, Panel, Water, max_hours }
 import ./plain
 import ./risks
@@ -18,9 +17,14 @@ pub data Range { low: Percent, high: Percent } where low <= high
 // such panel if the search went as far as it was asked to.
 pub data End { percent: Percent, set_by: Size? }
 
-pub type Advice =
-  | keep_within(low: End, high: End, replay: List<Outcome>)
-  | no_range(low: End, high: End)  // The low end is above the high one.
+fn End.moved(self, by: Size) -> End {
+  End { percent: @percent, set_by: @set_by.map(position => Size(position + by)) }
+}
+
+pub data Ends { low: End, high: End }
+
+// If no air suits every panel, the low end is above the high one.
+pub fn Ends.is_range(self) -> Bool { @low.percent <= @high.percent }
 
 // The range to search, which has ordinary room air and each of these humidities in it. Nothing is
 // gained by advising air that's drier or damper than any that the piece will meet or has known.
@@ -45,22 +49,22 @@ fn bears_damp(panel: Panel, percent: Percent) -> Bool {
 }
 
 fn low_end(panels: [Panel], from: Percent) -> End {
-  claim every panel in panels { bears_dry(panel, result.percent) }
+  tested claim every panel in panels { bears_dry(panel, result.percent) }
 
   var end = End { percent: from, set_by: none }
-  while panels.find_where(panel => not bears_dry(panel, end.percent)) is some(weak) {
-    end = End { percent: end.percent + 1, set_by: weak }
+  for i, panel in panels {
+    while not bears_dry(panel, end.percent) { end = End { percent: end.percent + 1, set_by: i } }
   }
 
   end
 }
 
 fn high_end(panels: [Panel], from: Percent) -> End {
-  claim every panel in panels { bears_damp(panel, result.percent) }
+  tested claim every panel in panels { bears_damp(panel, result.percent) }
 
   var end = End { percent: from, set_by: none }
-  while panels.find_where(panel => not bears_damp(panel, end.percent)) is some(weak) {
-    end = End { percent: end.percent - 1, set_by: weak }
+  for i, panel in panels {
+    while not bears_damp(panel, end.percent) { end = End { percent: end.percent - 1, set_by: i } }
   }
 
   end
@@ -83,34 +87,20 @@ pub spec fn is_unharmed(panel: Panel, outcome: Outcome) -> Bool {
     and outcome.crushed == 0
 }
 
-pub fn advise(panels: [Panel], hours: [Humidity], searched: Range) -> Advice {
-  require hours.size <= max_hours
-
-  // The replay is of this log, held within the range, and every panel comes through it.
-  claim if result is :keep_within(low, high, replay) {
-    low.percent <= high.percent and replay.size == panels.size and every i in 0..panels.size {
-      replay[i] == plain.simulate(panels[i], held_within(hours, low.percent, high.percent))
-        and replay[i].most_tension < panels[i].strain_limit
-    }
+pub fn ends(panels: [Panel], searched: Range) -> Ends {
+  // advice_proof.stet shows that this covers any weather between them.
+  tested claim every panel in panels {
+    bears_dry(panel, result.low.percent) and bears_damp(panel, result.high.percent)
   }
 
-  // advice_proof.stet shows that this covers any other weather too.
-  claim if result is :keep_within(low, high, _) {
-    every panel in panels {
-      bears_dry(panel, low.percent) and bears_damp(panel, high.percent)
-    }
-  }
+  Ends { low: low_end(panels, searched.low), high: high_end(panels, searched.high) }
+}
 
-  low = low_end(panels, searched.low)
-  high = high_end(panels, searched.high)
-  if low.percent > high.percent { return :no_range(low, high) }
+// Takes in the ends of some more panels, which have `before` others ahead of them on the list.
+pub fn Ends.narrow(edit self, later: Ends, before: Size) {
+  claim @low.percent == max(old @low.percent, later.low.percent)
+  claim @high.percent == min(old @high.percent, later.high.percent)
 
-  replay = lanes.simulate(panels, held_within(hours, low.percent, high.percent))
-  for i, panel in panels {
-    if replay[i].most_tension >= panel.strain_limit or replay[i].crushed > 0 {
-      panic("air inside the range can't do more than air that stays at its ends")
-    }
-  }
-
-  :keep_within(low, high, replay)
+  if later.low.percent > @low.percent { @low = later.low.moved(before) }
+  if later.high.percent < @high.percent { @high = later.high.moved(before) }
 }

@@ -58,7 +58,6 @@ proof fn borne_ends_cover_any_air(
 // `weather` is any other log, of any length, that stays inside the recommended range.
 pub proof fn any_weather_in_the_range_is_safe(
   panels: [Panel],
-  hours: [Humidity],
   searched: Range,
   low: End,
   high: End,
@@ -66,8 +65,11 @@ pub proof fn any_weather_in_the_range_is_safe(
   weather: [Humidity],
   air: [Moisture],
 ) {
-  require hours.size <= max_hours, air.size == weather.size <= max_hours, i < panels.size
-  require advise(panels, hours, searched) is :keep_within(a, b, _) and a == low and b == high
+  require air.size == weather.size <= max_hours, i < panels.size
+
+  // The panels are one batch, and the others may have narrowed its ends.
+  require ends(panels, searched).low.percent <= low.percent
+  require high.percent <= ends(panels, searched).high.percent
   require every hour in 0..air.size {
     low.percent * 10 <= weather[hour] <= high.percent * 10
       and air[hour] == settled_moisture(weather[hour])

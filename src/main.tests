@@ -1,4 +1,5 @@
 // These tests run the real main on a simulated machine.
+import system { FakeStdout }
 import tasks
 import server/scenarios { CommandResult, run_command, start_command }
 import ./plain_report
@@ -130,9 +131,10 @@ fn damaged(text: Str, position: u16, new_byte: u8?) -> Text {
   bytes.utf8_lossy()
 }
 
-test "a damaged list is refused or forecast, with no panic or hang" (position: u16, new_byte: u8?) {
+test "a damaged list is refused or forecast, with no panic or hang" (position: u16, new_byte: u8?)
+    with Stdout = FakeStdout.new() {
   list = damaged(panels, position, new_byte)
-  _ = tasks.isolated(limits: tasks.Limits { cpu: :total(5s), memory: 1 << 28 }, () => {
-    report.write(parts.read(list), humidity_log.read(log)).size catch Mistake(_) { 0 }
+  tasks.isolated(limits: tasks.Limits { cpu: :total(5s), memory: 1 << 28 }, () => {
+    report.print(batch.split(parts.read(list)), humidity_log.read(log)) catch Mistake(_) {}
   })
 }

@@ -1,28 +1,15 @@
-// Runs the forecast, and puts it into words.
-import unicode
-import ./advice { End }
+// Runs the forecast on all cores, and prints it a batch at a time.
+import cores
+import io
+import parallel
+import ./advice { End, Ends }
+import ./batch { Batch }
+import ./forecast { Forecast, Replay, Tally }
 import ./humidity_log { HumidityLog }
-import ./lanes
-import ./panel { Outcome, Panel, TwoStrains }
-import ./parts { Part }
-import ./risks { Risk }
-import ./sorption { Humidity }
+import ./sorption { Humidity, Moisture }
+import ./tables { AtRisk, Calendar, Widths }
 
 fn percent(humidity: Humidity) -> Text { "{F64(humidity) / 10.0}%" }
-
-fn millimeters(micrometers: Int) -> Text {
-  exact = F64(micrometers) / 1000.0
-  if micrometers % 100 == 0 { exact.to_fixed(1) } else { "{exact}" }
-}
-
-fn across(part: Part, strain: TwoStrains) -> Text {
-  millimeters(parts.length_of(strain, part.width))
-}
-
-// Rounds up, so that a panel that's over its limit never shows 100%.
-fn share_of_limit(part: Part, outcome: Outcome) -> Text {
-  "{(outcome.most_tension * 100).ceil_div(part.panel.strain_limit)}%"
-}
 
 fn heading(count: Size, log: HumidityLog) -> Text {
   days = (log.hours.size / 24).with_noun("day", "days")
@@ -42,71 +29,28 @@ fn heading(count: Size, log: HumidityLog) -> Text {
   text
 }
 
-fn describe(risk: Risk, part: Part, outcome: Outcome, log: HumidityLog) -> Text {
-  match risk {
-    :splits(hour) => "may split: over its strain limit on {log.day_of(hour)}, and peaks at {share_of_limit(part, outcome)} of it"
-    :near_limit =>
-      "comes close to splitting, at {share_of_limit(part, outcome)} of its strain limit"
-    :binds(hour) => "binds, first on {log.day_of(hour)}"
-    :gaps(hour) =>
-      "opens a gap of up to {across(part, outcome.widest_gap)} mm, first on {log.day_of(hour)}"
-    :crushed =>
-      "is crushed by its frame, and stays up to {across(part, outcome.crushed)} mm narrower"
-  }
-}
-
-fn indented(rows: [List<Text>], alignments: [unicode.Align]) -> Text {
-  unicode.format_table(rows, alignments).lines().map(line => "  {line}\n").join("")
-}
-
-fn joints_at_risk(title: Str, list: [Part], outcomes: [Outcome], log: HumidityLog) -> Text {
-  var rows = List<List<Text>>(), count = 0
-  for i, part in list {
-    found = risks.of(part.panel, outcomes[i])
-    if not found.is_empty() { count += 1 }
-    for n, risk in found {
-      rows.push([if n == 0 { part.name } else { "" }, describe(risk, part, outcomes[i], log)])
-    }
-  }
-
-  if count == 0 {
-    "{title}: none\n"
-  } else {
-    "{title}: {count} of {list.size}\n{indented(rows, [])}"
-  }
-}
-
-fn clearances(list: [Part], outcomes: [Outcome]) -> Text {
-  var rows: List<List<Text>> = [
-    ["panel", "joint", "to swell", "has", "to shrink", "has", "of strain limit"],
-  ]
-  for i, part in list {
-    rows.push([
-      part.name,
-      part.panel.joint.name,
-      across(part, outcomes[i].most_swelling),
-      millimeters(part.swell_room),
-      across(part, outcomes[i].most_shrinkage),
-      millimeters(part.shrink_room),
-      if part.panel.joint is :fixed { share_of_limit(part, outcomes[i]) } else { "-" },
-    ])
-  }
-
-  body = indented(rows, [:left, :left, :right, :right, :right, :right, :right])
-  "Clearance that each joint needs to move freely, in mm\n{body}"
-}
-
 // Above this, mold can grow and hide glue softens. The simulation knows nothing of either.
 const moldy_percent = 70
 
-fn reasons(list: [Part], low: End, high: End) -> Text {
+// `position` counts through all the batches.
+fn name_at(batches: [Batch], position: Size) -> Text {
+  var rest = position
+  for batch in batches {
+    if rest < batch.size { return batch.name(batch.rows[rest]).utf8_lossy() }
+    rest -= batch.size
+  }
+
+  panic("the panel is on the list")
+}
+
+fn reasons(batches: [Batch], low: End, high: End) -> Text {
   var text = ""
   if low.set_by is some(i) {
-    text.add("  Below {low.percent}%, {list[i].name} is at risk of splitting.\n")
+    text.add("  Below {low.percent}%, {name_at(batches, i)} is at risk of splitting.\n")
   }
 
   if high.set_by is some(i) {
-    text.add("  Above {high.percent}%, {list[i].name} is at risk of being crushed.\n")
+    text.add("  Above {high.percent}%, {name_at(batches, i)} is at risk of being crushed.\n")
   }
 
   text
@@ -118,34 +62,132 @@ fn days_outside(log: HumidityLog, low: End, high: End) -> Text {
   "  The logged room is too dry on {too_dry}, and too damp on {too_damp}.\n"
 }
 
-fn recommendation(list: [Part], panels: [Panel], log: HumidityLog) -> Text {
-  searched = advice.range_around(list.map(part => part.measured_at) + [log.driest(), log.dampest()])
-  match advice.advise(panels, log.hours, searched) {
-    :no_range(low, high) => "No humidity range is safe for every panel\n{reasons(list, low, high)}"
-      + "  Give one of them the clearance that it needs, and forecast again.\n"
-    :keep_within(low, high, replay) => {
-      var text = "Recommended humidity: {low.percent}% to {high.percent}%\n"
-      text.add(reasons(list, low, high))
-      text.add(days_outside(log, low, high))
-      text.add("  Replayed within this range, the log keeps every panel under its strain limit.\n")
-      if high.percent > moldy_percent {
-        text.add("  Careful: air above {moldy_percent}% also invites mold, which isn't forecast.\n")
-      }
+fn no_range(batches: [Batch], ends: Ends) -> Text {
+  "No humidity range is safe for every panel\n{reasons(batches, ends.low, ends.high)}"
+    + "  Give one of them the clearance that it needs, and forecast again.\n"
+}
 
-      "{text}\n{joints_at_risk("Joints still at risk within that range", list, replay, log)}"
-    }
+fn recommendation(batches: [Batch], ends: Ends, replays: [Replay], log: HumidityLog) -> Text {
+  require replays.size == batches.size
+
+  Ends { low, high } = ends
+  var text = "Recommended humidity: {low.percent}% to {high.percent}%\n"
+  text.add(reasons(batches, low, high))
+  text.add(days_outside(log, low, high))
+  text.add("  Replayed within this range, the log keeps every panel under its strain limit.\n")
+  if high.percent > moldy_percent {
+    text.add("  Careful: air above {moldy_percent}% also invites mold, which isn't forecast.\n")
+  }
+
+  text
+}
+
+// What the heading of a table of risks and its lines need to know of all the batches.
+data RiskTable { count: Int, name_width: Int, first_batch: Size? }
+
+fn RiskTable.of(tallies: [Tally]) -> RiskTable {
+  RiskTable {
+    count: tallies.sum(tally => tally.count),
+    name_width: tallies.map(tally => tally.name_width).max() else 0,
+    first_batch: tallies.find_where(tally => tally.count > 0),
   }
 }
 
-pub fn write(list: [Part], log: HumidityLog) -> Text {
-  panels = list.map(part => part.panel)
-  outcomes = lanes.simulate(panels, log.hours.map(sorption.settled_moisture))
-  sections = [
-    heading(list.size, log),
-    joints_at_risk("Joints at risk", list, outcomes, log),
-    clearances(list, outcomes),
-    recommendation(list, panels, log),
-  ]
+fn RiskTable.heading(self, title: Str, panel_count: Size) -> Text {
+  if @count == 0 { "\n{title}: none\n" } else { "\n{title}: {@count} of {panel_count}\n" }
+}
 
-  sections.join("\n")
+fn RiskTable.lines(
+  self,
+  batches: [Batch],
+  i: Size,
+  at_risk: [AtRisk],
+  calendar: Calendar,
+) -> List<u8> {
+  var lines = tables.risks(batches[i], batches[i].rows, at_risk, @name_width, calendar)
+
+  // A byte-order mark that would begin the table is left out.
+  if @first_batch == i and lines.starts_with("  \u{feff}") { lines.remove_range(2, 5) }
+  lines
+}
+
+// Prints each batch's lines in order. Only one core can write at a time, so the others run the
+// replays that `replay` asks for meanwhile, and those are returned.
+fn print_table(
+  batch_count: Size,
+  lines: concurrent fn(Size) -> List<u8>,
+  replay: concurrent fn(Size) -> Replay?,
+) -> List<Replay> {
+  cores.fold(
+    List.filled_by(batch_count, i => Size(i)),
+    :in_order,
+    List<Replay>(),
+    i => (replay(i), lines(i)),
+    (edit replays, take done) => {
+      io.write_stdout(done.1)
+      if done.0 is some(replayed) { replays.push(replayed) }
+    },
+  )
+}
+
+fn common_ends(batches: [Batch], forecasts: [Forecast], searched: advice.Range) -> Ends {
+  var ends = advice.ends([], searched), before: Size = 0
+  for i, forecast in forecasts {
+    ends.narrow(forecast.ends, before)
+    before += batches[i].size
+  }
+
+  ends
+}
+
+pub fn print(batches: [Batch], log: HumidityLog) {
+  panel_count = Size(batches.sum(batch => batch.size))
+  measured = batches.flat_map(batch => [batch.driest, batch.dampest])
+  searched = advice.range_around(measured + [log.driest(), log.dampest()])
+  air = log.hours.map(sorption.settled_moisture)
+  forecasts = parallel.map(batches, batch => forecast.of(batch, air, searched))
+
+  ends = common_ends(batches, forecasts, searched)
+  held_air: List<Moisture>? = if ends.is_range() {
+    advice.held_within(log.hours, ends.low.percent, ends.high.percent)
+  } else {
+    none
+  }
+
+  // The first two tables are about as long as each other, so each hides half of the replays.
+  calendar = Calendar(log, panel_count)
+  risks = RiskTable.of(forecasts.map(forecast => forecast.tally))
+  io.write_stdout(heading(panel_count, log) + risks.heading("Joints at risk", panel_count))
+  var replays = print_table(
+    batches.size,
+    i => risks.lines(batches, i, forecast.at_risk(forecasts[i].findings), calendar),
+    i => if i % 2 == 0 { forecast.replay(i, batches[i], try held_air) } else { none },
+  )
+
+  var widths = Widths {}
+  for forecast in forecasts { widths.widen(forecast.widths) }
+  io.write_stdout(
+    "\nClearance that each joint needs to move freely, in mm\n{tables.clearance_headings(widths)}"
+  )
+  replays.append(
+    print_table(
+      batches.size,
+      i => tables.clearances(batches[i], batches[i].rows, forecasts[i].findings, widths),
+      i => if i % 2 == 1 { forecast.replay(i, batches[i], try held_air) } else { none },
+    )
+  )
+
+  if not ends.is_range() { return io.write_stdout("\n{no_range(batches, ends)}") }
+
+  replays.sort_by(replay => replay.batch_number)
+  remaining = RiskTable.of(replays.map(replay => replay.tally))
+  io.write_stdout(
+    "\n{recommendation(batches, ends, replays, log)}"
+      + remaining.heading("Joints still at risk within that range", panel_count)
+  )
+  _ = print_table(
+    batches.size,
+    i => remaining.lines(batches, i, replays[i].at_risk, calendar),
+    _ => none,
+  )
 }

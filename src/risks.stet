@@ -4,8 +4,10 @@ import ./panel { Hour, Outcome, Panel, Strain }
 pub type Risk = splits(first: Hour) | near_limit | binds(first: Hour) | gaps(first: Hour) | crushed
 
 // No two boards are alike, so anything over four fifths of the limit counts as a risk.
+pub const safe_percent = 80
 pub fn safe_tension(panel: Panel) -> Strain { panel.strain_limit * 4 / 5 }
 
+// This defines the risks. The report works them out from a Finding, and is tested against it.
 pub fn of(panel: Panel, outcome: Outcome) -> List<Risk> {
   var risks = List<Risk>()
   if outcome.first_over_limit is some(hour) {

@@ -1,0 +1,48 @@
+// What the report says of a panel, which is its outcome rounded to days, percents and tenths of a
+// millimeter. Every rounding is up, so a figure is 0 only if nothing happened.
+import ./batch { Row }
+import ./panel { Hour, Outcome, TwoStrains, max_hours }
+import ./parts { Width }
+import ./risks
+
+pub type Tenths = i32 where 0 <= it <= 200_000  // of a millimeter
+pub type Day = i32 where 0 <= it < max_hours / 24
+
+// The harm that comes to a panel, if any.
+pub data Harm {
+  tension: i32 = 0,  // in percent of the strain limit
+  gap: Tenths = 0,
+  crushed: Tenths = 0,
+  binds_on: Day? = none,
+  fails_on: Day? = none,  // when it passes its strain limit, or if it floats, when a gap opens
+}
+
+pub data Finding { to_swell: Tenths, to_shrink: Tenths, harm: Harm }
+
+inline fn tenths(strain: TwoStrains, width: Width) -> Tenths {
+  Tenths(parts.length_of(strain, width) / 100)
+}
+
+inline fn day_of(hour: Hour?) -> Day? { Day((try hour) / 24) }
+
+pub inline fn of(row: Row, outcome: Outcome) -> Finding {
+  Finding {
+    to_swell: tenths(outcome.most_swelling, row.width),
+    to_shrink: tenths(outcome.most_shrinkage, row.width),
+    harm: Harm {
+      tension: (outcome.most_tension * 100).ceil_div(row.strain_limit),
+      gap: tenths(outcome.widest_gap, row.width),
+      crushed: tenths(outcome.crushed, row.width),
+      // A fixed panel isn't meant to move, so pressing on its frame does no harm until it's
+      // crushed.
+      binds_on: if row.joint is :floating { day_of(outcome.first_pressed) } else { none },
+      fails_on: day_of(outcome.first_over_limit else outcome.first_gap),
+    },
+  }
+}
+
+pub inline fn Harm.is_near_limit(self) -> Bool { @tension > risks.safe_percent }
+
+pub inline fn Harm.is_risk(self) -> Bool {
+  @is_near_limit() | (@gap > 0) | (@crushed > 0) | (@binds_on is not none)
+}

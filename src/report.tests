@@ -1,0 +1,31 @@
+import system { FakeStdout }
+import ./parts
+import ./plain_report
+import ./samples
+
+with Stdout = FakeStdout.new()
+
+fn expect_plain_report(list: Str, readings: Str, batch_size: Size) {
+  (panels, log) = (parts.read(list), humidity_log.read(readings))
+  print(batch.split(panels, batch_size), log)
+  expect Stdout.out.utf8_lossy() == plain_report.write(panels, log)
+}
+
+test "the report is the same however the list is cut into batches" (
+  seed: u64,
+  count: u8,
+  size: u8,
+) {
+  expect_plain_report(samples.list(seed, 1 + count % 20), samples.log(seed, 4), 1 + size % 7)
+}
+
+test "the largest and smallest figures and odd names keep their columns" {
+  list = """
+    name,swelling,diffusivity,width_mm,thickness_mm,front,back,joint,swell_room_mm,shrink_room_mm,measured_at_rh,crush_limit,strain_limit
+    free,0.01,1,1,1000,paint,paint,fixed,0.001,0.01,50,,
+    {each("\u{feff}x", "\u{feff}\u{feff}x", "e\u{301}", "\u{1f469}\u{200d}\u{1f527}")},0.8,100,10000,0.1,bare,bare,fixed,0,0,50,0.01,0.01
+    \u{feff}y,0.8,100,10000,0.1,bare,bare,{each("fixed", "floating")},0.12,9999.999,0,0.01,100
+    z,0.8,100,10000,0.1,bare,bare,fixed,10000,0,100,100,0.01
+    """
+  expect_plain_report(list, "time,humidity\n0000-01-01,100\n0000-01-09,0\n", each(1, 9))
+}

@@ -1,0 +1,211 @@
+// Writes a batch's lines of the report's tables, straight into bytes.
+import time
+import ./batch { Batch, Row }
+import ./finding { Day, Finding, Harm, Tenths }
+import ./humidity_log { HumidityLog }
+import ./parts { Length }
+
+// Two spaces come before each column.
+const gutter = 2
+
+inline fn digit_count(number: Size) -> Size {
+  var count: Size = 1, rest = number
+  while rest >= 10 { (count, rest) = (count + 1, rest / 10) }
+  count
+}
+
+// Each `put` writes a cell so that it ends at `end`.
+inline fn put_number(edit line: [u8], end: Int, number: Size) {
+  var at = end, rest = number
+  loop {
+    at -= 1
+    line[at] = '0' + u8(rest % 10)
+    rest /= 10
+    if rest == 0 { break }
+  }
+}
+
+inline fn put_tenths(edit line: [u8], end: Int, tenths: Size) {
+  (line[end - 2], line[end - 1]) = ('.', '0' + u8(tenths % 10))
+  put_number(edit line, end - 2, tenths / 10)
+}
+
+// A room is shown in millimeters, with as many places as it needs, and at least one.
+inline fn places_in(room: Length) -> Size {
+  if room % 100 == 0 { 1 } else if room % 10 == 0 { 2 } else { 3 }
+}
+
+inline fn room_width(room: Length) -> Size { digit_count(room / 1000) + 1 + places_in(room) }
+
+inline fn put_room(edit line: [u8], end: Int, room: Length) {
+  places = places_in(room)
+  if places > 1 { line[end - places + 1] = '0' + u8(room / 10 % 10) }
+  if places > 2 { line[end - 1] = '0' + u8(room % 10) }
+  put_tenths(edit line, end - places + 1, room / 100)
+}
+
+const headings: [Str] = ["panel", "joint", "to swell", "has", "to shrink", "has", "of strain limit"]
+
+// The columns of the table of clearances that can be wider than their headings.
+pub data Widths { name: Int = 5, joint: Int = 5, swell_room: Int = 3, shrink_room: Int = 3 }
+
+pub fn Widths.widen(edit self, other: Widths) {
+  (@name, @joint) = (max(@name, other.name), max(@joint, other.joint))
+  @swell_room = max(@swell_room, other.swell_room)
+  @shrink_room = max(@shrink_room, other.shrink_room)
+}
+
+pub fn Widths.of(batch: Batch, rows: [Row]) -> Widths {
+  var widths = Widths {}
+  for row in rows {
+    widths.widen(Widths {
+      name: batch.name_width(row),
+      joint: row.joint.name.size,
+      swell_room: room_width(row.swell_room),
+      shrink_room: room_width(row.shrink_room),
+    })
+  }
+
+  widths
+}
+
+// Where each column after the name ends, counted from the end of the name's column.
+fn Widths.ends(self) -> [Int; 6] {
+  var ends = [@joint, 0, @swell_room, 0, @shrink_room, 0], end = 0
+  for i, edit column in ends {
+    end += gutter + max(column, headings[i + 1].size)
+    column = end
+  }
+
+  ends
+}
+
+pub fn clearance_headings(widths: Widths) -> Text {
+  ends = widths.ends()
+  var line = "  {headings[0].pad_end(widths.name)}  {headings[1].pad_end(widths.joint)}"
+  for i in 1..ends.size { line.add(headings[i + 1].pad_start(ends[i] - ends[i - 1])) }
+  "{line}\n"
+}
+
+pub fn clearances(batch: Batch, rows: [Row], findings: [Finding], widths: Widths) -> List<u8> {
+  require findings.size == rows.size
+
+  ends = widths.ends()
+  size = rows.sum(row => {
+    gutter + batch.name(row).size - batch.name_width(row) + widths.name + ends[5] + 1
+  })
+
+  var text = List.filled(size, u8(' ')), at = 0
+  for i, row in rows {
+    name = batch.name(row)
+    text[at + gutter..][..name.size].copy_from(name)
+    at += gutter + name.size - batch.name_width(row) + widths.name
+
+    edit line = text[at..at + ends[5] + 1]
+    is_fixed = row.joint is :fixed
+    joint: Str = if is_fixed { "fixed   " } else { "floating" }
+    line.store_le64(gutter, joint.bytes.load_le64(0))
+    put_tenths(edit line, ends[1], findings[i].to_swell)
+    put_room(edit line, ends[2], row.swell_room)
+    put_tenths(edit line, ends[3], findings[i].to_shrink)
+    put_room(edit line, ends[4], row.shrink_room)
+    if is_fixed {
+      put_number(edit line, ends[5] - 1, Size(findings[i].harm.tension))
+    }
+
+    line[ends[5] - 1] = if is_fixed { '%' } else { '-' }
+    line[ends[5]] = '\n'
+    at += ends[5] + 1
+  }
+
+  text
+}
+
+// Has the text of a log's first days ready, since many panels share each of them.
+pub type Calendar { first_day: time.Date, dates: List<Text> }
+
+fn date_after(first_day: time.Date, days: Int) -> Text {
+  "{first_day.plus_days(days) else panic("the day is in the log")}"
+}
+
+pub fn Calendar.new(log: HumidityLog, panel_count: Size) -> Calendar {
+  ready = min(log.hours.size / 24, panel_count)
+  Calendar {
+    first_day: log.first_day,
+    dates: List.filled_by(ready, day => date_after(log.first_day, day)),
+  }
+}
+
+inline fn Calendar.add_date(self, edit text: List<u8>, day: Day) {
+  if day < @dates.size {
+    text.extend(@dates[day])
+  } else {
+    text.extend(date_after(@first_day, day))
+  }
+}
+
+inline fn add_tenths(edit text: List<u8>, tenths: Tenths) {
+  text.extend_number(tenths / 10, 10)
+  text.extend(['.', '0' + u8(tenths % 10)])
+}
+
+// A panel that's at risk, by its position in its batch.
+pub data AtRisk { position: Size, harm: Harm }
+
+pub fn risks(
+  batch: Batch,
+  rows: [Row],
+  at_risk: [AtRisk],
+  name_width: Int,
+  calendar: Calendar,
+) -> List<u8> {
+  var text = List<u8>()
+  text.reserve(at_risk.size * 2 * (name_width + 64))
+  indent = gutter + name_width + gutter
+  for AtRisk { position, harm } in at_risk {
+    text.grow_by(gutter, ' ')
+    text.extend(batch.name(rows[position]))
+
+    // The name is on the first of its lines alone.
+    var padding = indent - gutter - batch.name_width(rows[position])
+    if harm.is_near_limit() {
+      text.grow_by(replace(edit padding, indent), ' ')
+      if harm.fails_on is some(day) {
+        text.extend("may split: over its strain limit on ")
+        calendar.add_date(edit text, day)
+        text.extend(", and peaks at ")
+        text.extend_number(harm.tension, 10)
+        text.extend("% of it\n")
+      } else {
+        text.extend("comes close to splitting, at ")
+        text.extend_number(harm.tension, 10)
+        text.extend("% of its strain limit\n")
+      }
+    }
+
+    if harm.binds_on is some(day) {
+      text.grow_by(replace(edit padding, indent), ' ')
+      text.extend("binds, first on ")
+      calendar.add_date(edit text, day)
+      text.push('\n')
+    }
+
+    if harm.gap > 0 and harm.fails_on is some(day) {
+      text.grow_by(replace(edit padding, indent), ' ')
+      text.extend("opens a gap of up to ")
+      add_tenths(edit text, harm.gap)
+      text.extend(" mm, first on ")
+      calendar.add_date(edit text, day)
+      text.push('\n')
+    }
+
+    if harm.crushed > 0 {
+      text.grow_by(padding, ' ')
+      text.extend("is crushed by its frame, and stays up to ")
+      add_tenths(edit text, harm.crushed)
+      text.extend(" mm narrower\n")
+    }
+  }
+
+  text
+}
