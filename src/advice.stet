@@ -8,6 +8,7 @@ import ./panel { Hour, Outcome, Panel, Water, max_hours }
 import ./plain
 import ./risks
 import ./sorption { Humidity, Moisture, settled_moisture }
+import ./weather { Weather }
 
 pub type Percent = i32 where 0 <= it <= 100
 
@@ -71,14 +72,12 @@ fn high_end(panels: [Panel], from: Percent) -> End {
 }
 
 // The log's air, as a humidifier and a dehumidifier that were set to the range would leave it.
-pub fn held_within(hours: [Humidity], low: Percent, high: Percent) -> List<Moisture> {
-  require low <= high
-  claim result.size == hours.size
-  claim every i in 0..hours.size {
-    result[i] == settled_moisture(min(max(hours[i], low * 10), high * 10))
-  }
+pub fn held_within(hours: [Humidity], low: Percent, high: Percent) -> Weather {
+  require low <= high, hours.size <= max_hours, hours.size % weather.day_hours == 0
+  tested claim result.by_hour()
+    == hours.map(humidity => settled_moisture(min(max(humidity, low * 10), high * 10)))
 
-  hours.map(humidity => settled_moisture(humidity.clamp(low * 10, high * 10)))
+  weather.of(hours, humidity => settled_moisture(humidity.clamp(low * 10, high * 10)))
 }
 
 pub spec fn is_unharmed(panel: Panel, outcome: Outcome) -> Bool {

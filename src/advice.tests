@@ -35,7 +35,12 @@ test "a list has the same ends wherever it's cut in two" (seed: u64, cut: u8) {
 
 expect range_around([]) == Range { low: 40, high: 60 }
 expect range_around([1000, 0]) == everything
-expect held_within([0, 455, 1000], 30, 50) == [6170, settled_moisture(455), 9243]
+
+test "the air is held to the ends of the range, and left alone inside it" {
+  hours: List<Humidity> = [0, 455, 1000]
+  held: List<Moisture> = [6170, settled_moisture(455), 9243]
+  expect held_within(hours.repeat(8), 30, 50).by_hour() == held.repeat(8)
+}
 
 test "no weather within the range splits or crushes a panel" (seed: u64) {
   panels = samples.panels(seed, 3)

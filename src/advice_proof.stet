@@ -55,24 +55,24 @@ proof fn borne_ends_cover_any_air(
   }
 }
 
-// `weather` is any other log, of any length, that stays inside the recommended range.
+// `humidities` is any other log, of any length, that stays inside the recommended range.
 pub proof fn any_weather_in_the_range_is_safe(
   panels: [Panel],
   searched: Range,
   low: End,
   high: End,
   i: Size,
-  weather: [Humidity],
+  humidities: [Humidity],
   air: [Moisture],
 ) {
-  require air.size == weather.size <= max_hours, i < panels.size
+  require air.size == humidities.size <= max_hours, i < panels.size
 
   // The panels are one batch, and the others may have narrowed its ends.
   require ends(panels, searched).low.percent <= low.percent
   require high.percent <= ends(panels, searched).high.percent
   require every hour in 0..air.size {
-    low.percent * 10 <= weather[hour] <= high.percent * 10
-      and air[hour] == settled_moisture(weather[hour])
+    low.percent * 10 <= humidities[hour] <= high.percent * 10
+      and air[hour] == settled_moisture(humidities[hour])
   }
 
   claim is_unharmed(panels[i], plain.simulate(panels[i], air))
@@ -82,10 +82,10 @@ pub proof fn any_weather_in_the_range_is_safe(
     settled_moisture(low.percent * 10) <= air[hour] <= settled_moisture(high.percent * 10)
   } by {
     // The air is no drier than the low end,
-    sorption.damper_air_wets_more(low.percent * 10, weather[hour])
+    sorption.damper_air_wets_more(low.percent * 10, humidities[hour])
 
     // and no damper than the high one.
-    sorption.damper_air_wets_more(weather[hour], high.percent * 10)
+    sorption.damper_air_wets_more(humidities[hour], high.percent * 10)
   }
 
   borne_ends_cover_any_air(panels[i], low.percent, high.percent, air, air.size)

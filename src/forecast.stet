@@ -3,15 +3,15 @@ import ./advice { Ends, Range }
 import ./batch { Batch, Row }
 import ./finding { Finding }
 import ./lanes
-import ./panel { Panel, max_hours }
-import ./sorption { Moisture }
+import ./panel { Panel }
 import ./tables { AtRisk, Widths }
+import ./weather { Weather }
 
-fn findings_in(rows: [Row], panels: [Panel], air: [Moisture]) -> List<Finding> {
-  require panels.size == rows.size, air.size <= max_hours
+fn findings_in(rows: [Row], panels: [Panel], weather: Weather) -> List<Finding> {
+  require panels.size == rows.size
 
-  outcomes = lanes.simulate(panels, air)
-  List.filled_by(rows.size, i => finding.of(rows[i], outcomes[i]))
+  found = lanes.simulate(panels, weather)
+  List.filled_by(rows.size, i => finding.of(rows[i], found[i].outcome(panels[i], weather.days)))
 }
 
 pub fn at_risk(findings: [Finding]) -> List<AtRisk> {
@@ -37,10 +37,10 @@ pub fn Tally.of(batch: Batch, rows: [Row], found: [AtRisk]) -> Tally {
 
 pub data Forecast { findings: List<Finding>, tally: Tally, widths: Widths, ends: Ends }
 
-pub fn of(batch: Batch, air: [Moisture], searched: Range) -> Forecast {
+pub fn of(batch: Batch, weather: Weather, searched: Range) -> Forecast {
   rows = batch.rows
   panels = rows.map(row => row.panel())
-  findings = findings_in(rows, panels, air)
+  findings = findings_in(rows, panels, weather)
   Forecast {
     tally: Tally.of(batch, rows, at_risk(findings)),
     findings,
@@ -56,9 +56,9 @@ pub type Replay {
   pub readonly tally: Tally,
 }
 
-pub fn replay(batch_number: Size, batch: Batch, held_air: [Moisture]) -> Replay {
+pub fn replay(batch_number: Size, batch: Batch, held: Weather) -> Replay {
   rows = batch.rows
-  found = at_risk(findings_in(rows, rows.map(row => row.panel()), held_air))
+  found = at_risk(findings_in(rows, rows.map(row => row.panel()), held))
   if found.any(risk => risk.harm.is_near_limit() or risk.harm.crushed > 0) {
     panic("air inside the range can't do more than air that stays at its ends")
   }

@@ -1,146 +1,150 @@
-// The fast simulation. Each lane of a vector steps one panel through the whole log, so a block's
-// state stays in registers, and the blocks are shared among the cores.
-part one_lane
-
-import parallel
+// The exact simulation in vectors. Each lane steps one panel through every hour of the log, so a
+// block's state stays in registers.
 import cpu/simd512
-import ./panel {
-  Gain, Hour, Outcome, Panel, Rate, Strain, TwoStrains, Water, gain_bits, max_hours, rate_bits,
-}
+import ./extremes { Extremes }
+import ./panel { Gain, Panel, Rate, TwoStrains, Water, gain_bits, rate_bits }
 import ./plain
 import ./sorption { Moisture }
+import ./weather { Days, Weather }
 
-const lane_count = 16
+const lane_count = 32
 
-// A Setup and a Lane for each of sixteen panels, turned so that each field is a vector.
-data Block {
-  rates: [[Rate; lane_count]; 4] = [[1; lane_count]; 4],
-  gains: [[Gain; lane_count]; 4] = [[0; lane_count]; 4],
-  total_at_start: [Total; lane_count] = [0; lane_count],
-  presses_above: [Strain; lane_count] = [0; lane_count],
+// One instruction multiplies the 16-bit halves of two numbers and adds both products to a third,
+// and is far quicker than a multiplication of 32 bits. The whole part of a Water is its upper half.
+// That instruction wraps, so the sums here do too, and the two lemmas show that they never need to.
+inline fn upper(pair: i32) -> i32 { pair >> 16 }
+inline fn lower(pair: i32) -> i32 { i32(i16.wrap(pair)) }
+
+// The largest Rate only fits in 16 bits once it's negated and cut in two.
+fn in_halves(rate: Rate) -> i32 { (-(rate / 2) << 16) + (65_536 - (rate - rate / 2)) }
+
+inline fn soak(water: i32, air: Moisture, halves: i32) -> i32 {
+  excess = upper(water -% (air << rate_bits))
+  water +% (excess * lower(halves) +% excess * upper(halves))
+}
+
+pub proof fn soak_is_exact(water: Water, air: Moisture, rate: Rate) {
+  claim soak(water, air, in_halves(rate)) == water + (air - water / 65_536) * rate
+}
+
+// The gain is in the upper half, and the lower half is 0.
+inline fn add_share(total: i32, water: i32, gain: i32) -> i32 {
+  total +% (lower(water) * lower(gain) +% upper(water) * upper(gain))
+}
+
+pub proof fn add_share_is_exact(total: i32, water: Water, gain: Gain) {
+  require -4 * 16_384 * 30_000 <= total <= 3 * 16_384 * 30_000
+  claim add_share(total, water, gain << 16) == total + gain * (water / 65_536)
+}
+
+type Row = [i32; lane_count]
+const zeros: Row = [0; lane_count]
+
+// What the lanes need to know of their panels, turned so that each field is a vector.
+data Setup {
+  rates: [Row; 4] = [zeros; 4],
+  gains: [Row; 4] = [zeros; 4],
+  water: [Row; 4] = [zeros; 4],
+  baseline: Row = zeros,  // brings the total of the shares to 0 at the start
+  presses_above: Row = zeros,
   crushes_above: [TwoStrains; lane_count] = [0; lane_count],
-  fails_above: [TwoStrains; lane_count] = [0; lane_count],
-  water: [[Water; lane_count]; 4] = [[0; lane_count]; 4],
-  swelling: [Strain; lane_count] = [0; lane_count],
-  shrinkage: [Strain; lane_count] = [0; lane_count],
-  narrowing: [TwoStrains; lane_count] = [0; lane_count],
-  hours_unpressed: [Hours; lane_count] = [0; lane_count],
-  hours_sound: [Hours; lane_count] = [0; lane_count],
+  fails_above: Row = zeros,
 }
 
-type Index = Int where 0 <= it < lane_count
+fn Setup.of(panels: [Panel]) -> Setup {
+  require panels.size <= lane_count
 
-inline fn Block.setup(self, k: Index) -> Setup {
-  Setup {
-    rates: [@rates[0][k], @rates[1][k], @rates[2][k], @rates[3][k]],
-    gains: [@gains[0][k], @gains[1][k], @gains[2][k], @gains[3][k]],
-    total_at_start: @total_at_start[k],
-    presses_above: @presses_above[k],
-    crushes_above: @crushes_above[k],
-    fails_above: @fails_above[k],
-  }
-}
-
-inline fn Block.lane(self, k: Index) -> Lane {
-  Lane {
-    water: [@water[0][k], @water[1][k], @water[2][k], @water[3][k]],
-    swelling: @swelling[k],
-    shrinkage: @shrinkage[k],
-    narrowing: @narrowing[k],
-    hours_unpressed: @hours_unpressed[k],
-    hours_sound: @hours_sound[k],
-  }
-}
-
-inline fn Block.set_setup(edit self, k: Index, setup: Setup) {
-  (@rates[0][k], @rates[1][k]) = (setup.rates[0], setup.rates[1])
-  (@rates[2][k], @rates[3][k]) = (setup.rates[2], setup.rates[3])
-  (@gains[0][k], @gains[1][k]) = (setup.gains[0], setup.gains[1])
-  (@gains[2][k], @gains[3][k]) = (setup.gains[2], setup.gains[3])
-  @total_at_start[k] = setup.total_at_start
-  @presses_above[k] = setup.presses_above
-  @crushes_above[k] = setup.crushes_above
-  @fails_above[k] = setup.fails_above
-}
-
-inline fn Block.set_lane(edit self, k: Index, lane: Lane) {
-  (@water[0][k], @water[1][k]) = (lane.water[0], lane.water[1])
-  (@water[2][k], @water[3][k]) = (lane.water[2], lane.water[3])
-  @swelling[k] = lane.swelling
-  @shrinkage[k] = lane.shrinkage
-  @narrowing[k] = lane.narrowing
-  @hours_unpressed[k] = lane.hours_unpressed
-  @hours_sound[k] = lane.hours_sound
-}
-
-// Spare lanes repeat the last panel.
-fn pack(panels: [Panel]) -> Block {
-  require panels.size > 0
-  claim every k in 0..lane_count {
-    result.setup(k) == setup_of(panels[min(k, panels.size - 1)])
-      and result.lane(k) == at_rest(panels[min(k, panels.size - 1)])
-  }
-
-  var block = Block {}
-  for k in 0..lane_count {
-    panel = panels[min(k, panels.size - 1)]
-    block.set_setup(k, setup_of(panel))
-    block.set_lane(k, at_rest(panel))
-  }
-
-  block
-}
-
-// The inner loop becomes straight vector code. A guard in it would make it four times slower.
-simd fn run(start: Block, air: [Moisture]) -> Block {
-  require air.size <= max_hours
-  claim every k in 0..lane_count {
-    result.lane(k) == lane_after(start.setup(k), start.lane(k), air, air.size)
-  }
-
-  simd512.enable()
-  var block = start
-  for hour, moisture in air {
-    // Between hours, each lane is where it would be if it ran alone.
-    invariant every k in 0..lane_count {
-      block.lane(k) == lane_after(start.setup(k), start.lane(k), air, hour)
+  var setup = Setup {}
+  for k, panel in panels {
+    for share in 0..4 {
+      setup.rates[share][k] = in_halves(panel.rates[share])
+      setup.gains[share][k] = panel.gains[share] << 16
+      setup.water[share][k] = (panel.start << rate_bits) + (1 << (rate_bits - 1))
+      setup.baseline[k] -= panel.gains[share] * panel.start
     }
 
-    for k in 0..lane_count {
-      invariant every j in 0..lane_count {
-        block.lane(j) == lane_after(start.setup(j), start.lane(j), air, hour + Int(j < k))
+    setup.presses_above[k] = panel.swell_room
+    setup.crushes_above[k] = extremes.crushes_above(panel)
+    setup.fails_above[k] = extremes.fails_above(panel)
+  }
+
+  setup
+}
+
+// Any i32 fits in this after its shift, so the differences below have no guards.
+type Swollen = i32 where -(1 << 20) <= it < 1 << 20
+
+data Reached {
+  widest: [Swollen; lane_count],
+  narrowest: [Swollen; lane_count],
+  narrowing: Row,
+  days_unpressed: Row,
+  days_sound: Row,
+}
+
+// The state is in locals, because the fields of a record would be stored every hour.
+simd fn run(setup: Setup, weather: Weather) -> Reached {
+  simd512.enable()
+  var water = setup.water, widest = [Swollen(0); lane_count], narrowest = [Swollen(0); lane_count]
+  var fall = zeros  // the furthest that it has come down from its widest until then
+  var narrowing = zeros, days_unpressed = zeros, days_sound = zeros, days_done: Days = 0
+  for spell in weather.spells {
+    hours = spell.hours()
+    for _ in 0..spell.days() {
+      for air in hours {
+        var total = setup.baseline
+        for share in 0..4 {
+          for k in 0..lane_count {
+            water[share][k] = soak(water[share][k], air, setup.rates[share][k])
+            total[k] = add_share(total[k], water[share][k], setup.gains[share][k])
+          }
+        }
+
+        for k in 0..lane_count {
+          swollen = total[k] >> gain_bits
+          widest[k] = max(widest[k], swollen)
+          narrowest[k] = min(narrowest[k], swollen)
+          fall[k] = max(fall[k], widest[k] - swollen)
+        }
       }
 
-      block.set_lane(k, advance(start.setup(k), block.lane(k), moisture, hour))
+      days_done += 1
+      for k in 0..lane_count {
+        // What's crushed is the part of the widest swelling that had no room.
+        narrowing[k] = max(-narrowest[k], fall[k] - setup.crushes_above[k])
+        days_unpressed[k] = if widest[k] <= setup.presses_above[k] {
+          days_done
+        } else {
+          days_unpressed[k]
+        }
+
+        days_sound[k] = if narrowing[k] <= setup.fails_above[k] { days_done } else { days_sound[k] }
+      }
     }
   }
 
-  block
+  Reached { widest, narrowest, narrowing, days_unpressed, days_sound }
 }
 
-fn simulate_block(panels: [Panel], air: [Moisture]) -> List<Outcome> {
-  require 0 < panels.size <= lane_count, air.size <= max_hours
-  claim result.size == panels.size
-  claim every k in 0..panels.size { result[k] == plain.after(panels[k], air, air.size).outcome }
-
-  block = run(pack(panels), air)
-  prove every k in 0..panels.size {
-    tracks(panels[k], block.lane(k), plain.after(panels[k], air, air.size), air.size)
-  } by {
-    every_hour_agrees(panels[k], air, air.size)
+pub fn simulate(panels: [Panel], weather: Weather) -> List<Extremes> {
+  tested claim result.size == panels.size and every i in 0..panels.size {
+    result[i].outcome(panels[i], weather.days)
+      == extremes.to_the_day(plain.simulate(panels[i], weather.by_hour()))
   }
 
-  List.filled_by(panels.size, k => outcome_of(panels[k], block.lane(k), air.size))
-}
+  var found = List<Extremes>()
+  for block in panels.chunks(lane_count) {
+    reached = run(Setup.of(block), weather)
+    for k in 0..block.size {
+      found.push(Extremes {
+        swelling: reached.widest[k],
+        shrinkage: -reached.narrowest[k],
+        narrowing: reached.narrowing[k],
+        days_unpressed: reached.days_unpressed[k],
+        days_sound: reached.days_sound[k],
+      })
+    }
+  }
 
-pub fn simulate(panels: [Panel], air: [Moisture]) -> List<Outcome> {
-  require air.size <= max_hours
-  claim result.size == panels.size
-  claim every i in 0..panels.size { result[i] == plain.simulate(panels[i], air) }
-
-  blocks = parallel.filled_by(panels.size.ceil_div(lane_count), block => {
-    simulate_block(panels[block * lane_count..].first_items(lane_count), air)
-  })
-
-  List.filled_by(panels.size, i => blocks[i / lane_count][i % lane_count])
+  found
 }

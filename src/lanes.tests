@@ -1,24 +1,31 @@
-import ./panel { Strain }
+import ./panel { Outcome, Strain }
 import ./samples
 
 fn plainly(panels: [Panel], air: [Moisture]) -> List<Outcome> {
-  panels.map(each_panel => plain.simulate(each_panel, air))
+  hours = samples.whole_days(air).by_hour()
+  panels.map(each_panel => extremes.to_the_day(plain.simulate(each_panel, hours)))
+}
+
+fn in_lanes(panels: [Panel], air: [Moisture]) -> List<Outcome> {
+  days = samples.whole_days(air)
+  found = simulate(panels, days)
+  List.filled_by(panels.size, i => found[i].outcome(panels[i], days.days))
 }
 
 test "every lane matches the plain simulation" (panels: List<Panel>, air: List<Moisture>) {
-  expect simulate(panels, air) == plainly(panels, air)
+  expect in_lanes(panels, air) == plainly(panels, air)
 }
 
 test "likely panels match it too, in full blocks and part blocks" (seed: u64, count: u8) {
   panels = samples.panels(seed, count % 40)
   air = samples.air(seed, 120, 4000, 16_000)
-  expect simulate(panels, air) == plainly(panels, air)
+  expect in_lanes(panels, air) == plainly(panels, air)
 }
 
 test "a whole year matches, and has every kind of trouble in it" {
   panels = samples.panels(1, 33)
   air = samples.air(2, 8760, 4000, 16_000)
-  outcomes = simulate(panels, air)
+  outcomes = in_lanes(panels, air)
   expect outcomes == plainly(panels, air)
   expect outcomes.any(outcome => outcome.first_over_limit is not none and outcome.crushed > 0)
   expect outcomes.any(outcome => outcome.first_gap is not none)
@@ -38,6 +45,8 @@ test "the largest numbers and exact ties match" {
     strain_limit: max(limit, 1),
   }
 
-  air: List<Moisture> = [30_000, 0, 0, 30_000, 0]
-  expect simulate([extreme], air) == plainly([extreme], air)
+  // Each of these lasts for an hour, and then for a day.
+  hours = each(1, 24)
+  air = [30_000, 0, 0, 30_000, 0].flat_map(level => List.filled(hours, Moisture(level)))
+  expect in_lanes([extreme], air) == plainly([extreme], air)
 }

@@ -6,8 +6,9 @@ import ./advice { End, Ends }
 import ./batch { Batch }
 import ./forecast { Forecast, Replay, Tally }
 import ./humidity_log { HumidityLog }
-import ./sorption { Humidity, Moisture }
+import ./sorption { Humidity }
 import ./tables { AtRisk, Calendar, Widths }
+import ./weather { Weather }
 
 fn percent(humidity: Humidity) -> Text { "{F64(humidity) / 10.0}%" }
 
@@ -144,11 +145,11 @@ pub fn print(batches: [Batch], log: HumidityLog) {
   panel_count = Size(batches.sum(batch => batch.size))
   measured = batches.flat_map(batch => [batch.driest, batch.dampest])
   searched = advice.range_around(measured + [log.driest(), log.dampest()])
-  air = log.hours.map(sorption.settled_moisture)
-  forecasts = parallel.map(batches, batch => forecast.of(batch, air, searched))
+  logged = weather.of(log.hours, sorption.settled_moisture)
+  forecasts = parallel.map(batches, batch => forecast.of(batch, logged, searched))
 
   ends = common_ends(batches, forecasts, searched)
-  held_air: List<Moisture>? = if ends.is_range() {
+  held: Weather? = if ends.is_range() {
     advice.held_within(log.hours, ends.low.percent, ends.high.percent)
   } else {
     none
@@ -161,7 +162,7 @@ pub fn print(batches: [Batch], log: HumidityLog) {
   var replays = print_table(
     batches.size,
     i => risks.lines(batches, i, forecast.at_risk(forecasts[i].findings), calendar),
-    i => if i % 2 == 0 { forecast.replay(i, batches[i], try held_air) } else { none },
+    i => if i % 2 == 0 { forecast.replay(i, batches[i], try held) } else { none },
   )
 
   var widths = Widths {}
@@ -173,7 +174,7 @@ pub fn print(batches: [Batch], log: HumidityLog) {
     print_table(
       batches.size,
       i => tables.clearances(batches[i], batches[i].rows, forecasts[i].findings, widths),
-      i => if i % 2 == 1 { forecast.replay(i, batches[i], try held_air) } else { none },
+      i => if i % 2 == 1 { forecast.replay(i, batches[i], try held) } else { none },
     )
   )
 

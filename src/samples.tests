@@ -3,6 +3,7 @@ import random
 import ./materials { Cut, Finish, Wood }
 import ./panel { Gain, Panel, Rate, Strain }
 import ./sorption { Moisture }
+import ./weather { Weather, day_hours }
 
 // It follows the air at once, and swells by 3 millionths for each unit of moisture.
 pub const quick = Panel {
@@ -54,6 +55,13 @@ pub fn air(seed: u64, hours: Size, driest: Moisture, dampest: Moisture) -> List<
 
   made.truncate(hours)
   made
+}
+
+// The last hour's air fills out its day.
+pub fn whole_days(hours: [Moisture]) -> Weather {
+  var filled = copy hours
+  if hours.last() is some(last) { filled.grow_to(hours.size.round_up(day_hours), last) }
+  weather.of(filled, moisture => moisture)
 }
 
 fn pick(edit rng: random.Rng, choices: [Str]) -> Text { choices[rng.below(choices.size)] }
