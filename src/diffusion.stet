@@ -10,7 +10,7 @@ import math { pi }
 pub const share_count = 4
 
 // Share i merges the terms from first_terms[i] up to first_terms[i + 1].
-const first_terms = [0, 1, 3, 7, 15]
+pub const first_terms = [0, 1, 3, 7, 15]
 
 pub data Board {
   thickness: F64,    // in mm

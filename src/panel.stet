@@ -63,3 +63,15 @@ pub fn gain(share: diffusion.Share, swelling: F64) -> Gain {
   strain_per_unit = share.weight * swelling * 10.0
   Gain((strain_per_unit * F64(1 << gain_bits)).round().to_int() else panic("a weight is finite"))
 }
+
+// How a board's shares follow the air, and how much each of them widens it.
+pub data Response { rates: [Rate; share_count], gains: [Gain; share_count] }
+
+pub fn response(board: diffusion.Board, swelling: F64) -> Response {
+  var rates = [Rate(1); share_count], gains = [Gain(0); share_count]
+  for i, share in board.shares() {
+    (rates[i], gains[i]) = (hourly_rate(share), gain(share, swelling))
+  }
+
+  Response { rates, gains }
+}

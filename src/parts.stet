@@ -1,7 +1,7 @@
 // Reads the restorer's list of panels, and converts between millimeters and strains.
-import ./diffusion { Board, share_count }
+import ./diffusion { Board }
 import ./materials { Cut, Finish, Wood }
-import ./panel { Gain, Joint, Limit, Panel, Rate, Strain, TwoStrains }
+import ./panel { Joint, Limit, Panel, Response, Strain, TwoStrains }
 import ./sheet { Mistake, Sheet }
 import ./sorption { Humidity }
 
@@ -103,11 +103,7 @@ fn read_part(row: Sheet) -> Part {
   shrink_room = read_room(row, "shrink_room_mm", width)
   measured_at = Humidity(row.scaled("measured_at_rh", 0.0, 100.0, 10.0))
   swelling = read_swelling(row)
-  var rates = [Rate(1); share_count], gains = [Gain(0); share_count]
-  for i, share in read_board(row).shares() {
-    (rates[i], gains[i]) = (panel.hourly_rate(share), panel.gain(share, swelling))
-  }
-
+  Response { rates, gains } = panel.response(read_board(row), swelling)
   simulated = Panel {
     start: sorption.settled_moisture(measured_at),
     rates,
