@@ -5,7 +5,7 @@ import ./sheet { Mistake, Sheet }
 import ./sorption { Humidity }
 
 const hour_seconds = 3600
-const day_seconds = 24 * hour_seconds
+pub const day_seconds = 24 * hour_seconds
 
 pub data HumidityLog {
   first_day: time.Date,
@@ -31,7 +31,7 @@ pub fn HumidityLog.days_with(self, test: fn(Humidity) -> Bool) -> Int {
 }
 
 // `second` counts from the start of 1970, by the clock on the wall.
-data Reading { second: Int, humidity: Humidity }
+pub data Reading { second: Int, humidity: Humidity }
 
 const zone_marks = ascii_set("Z+-")
 
@@ -47,7 +47,7 @@ fn without_zone(clock: Str) -> Str? {
   if is_zone { clock[..at] } else { none }
 }
 
-fn parse_time(text: Str) -> Int? {
+pub fn parse_time(text: Str) -> Int? {
   (day, rest) = text.cut(if text.has('T') { 'T' } else { ' ' })
   midnight = (try time.Date.parse(day)).day_number() * day_seconds
   some(clock) = rest else return midnight
@@ -74,39 +74,61 @@ fn in_order(take readings: List<Reading>) -> List<Reading> {
   merged
 }
 
-// Each reading holds until the next. The first and the last also fill out their days.
-fn by_hour(readings: [Reading]) -> HumidityLog {
-  require readings.size > 0
+// The hours before `now`, and the sum of the humidity over each second of the hour that it's in.
+type Tally { hours: List<Humidity> = [], now: Int, hour_end: Int, total: Int = 0 }
 
-  first_day = readings[0].second.floor_div(day_seconds)
-  end = (readings[readings.size - 1].second.floor_div(day_seconds) + 1) * day_seconds
-  var hours = List<Humidity>(), now = first_day * day_seconds, total = 0, longest_silence = 0
-  for i, reading in readings {
-    until = readings.get(i + 1)?.second else end
-    if until < end {
-      longest_silence = max(longest_silence, until - reading.second)
-    }
+inline fn Tally.hold(edit self, humidity: Humidity, until: Int) {
+  while @hour_end <= until {
+    @hours.push(rounded_mean(@total + (@hour_end - @now) * humidity, hour_seconds))
+    (@now, @hour_end, @total) = (@hour_end, @hour_end + hour_seconds, 0)
+  }
 
-    while now < until {
-      hour_end = now - now.floor_mod(hour_seconds) + hour_seconds
-      total += (min(until, hour_end) - now) * reading.humidity
-      now = min(until, hour_end)
-      if now == hour_end {
-        hours.push(rounded_mean(replace(edit total, 0), hour_seconds))
+  (@now, @total) = (until, @total + (until - @now) * humidity)
+}
+
+// Each reading holds until the next. The first and the last also fill out their days. Returns none
+// unless each reading is later than the one before.
+fn by_hour(pieces: [List<Reading>]) -> HumidityLog? {
+  first = (pieces.first_where(piece => not piece.is_empty()) else panic("there are readings"))[0]
+  first_day = first.second.floor_div(day_seconds)
+  var tally = Tally {
+    now: first_day * day_seconds,
+    hour_end: first_day * day_seconds + hour_seconds,
+  }
+
+  var last = Reading { ..first, second: first.second - 1 }, longest_silence = 0, count = 0
+  for piece in pieces {
+    for reading in piece {
+      if reading.second <= last.second { return none }
+      if count > 0 {
+        longest_silence = max(longest_silence, reading.second - last.second)
       }
+
+      tally.hold(last.humidity, reading.second)
+      (last, count) = (reading, count + 1)
     }
   }
 
+  tally.hold(last.humidity, (last.second.floor_div(day_seconds) + 1) * day_seconds)
   HumidityLog {
     first_day: time.Date.from_day_number(first_day),
-    hours,
+    hours: take tally.hours,
     longest_silence: Duration.from_seconds(longest_silence),
   }
 }
 
+// The readings come in pieces, so that a log that's in order is never copied.
+pub fn of(pieces: [List<Reading>]) -> HumidityLog {
+  require pieces.any(piece => not piece.is_empty())
+
+  by_hour(pieces) else by_hour([in_order(pieces.flatten())]) else panic("they've been sorted")
+}
+
+pub const columns: [Str] = ["time", "humidity"]
+
 pub fn read(text: Str) -> HumidityLog {
-  var rows = sheet.open(text, ["time", "humidity"]), readings = List<Reading>()
+  var rows = sheet.open(text, columns), readings = List<Reading>()
   while rows.next() { readings.push(read_reading(rows)) }
   if readings.is_empty() { fail rows.mistake("there are no readings") }
-  by_hour(in_order(readings))
+  of([readings])
 }

@@ -8,6 +8,8 @@ import system
 import ./batch
 import ./humidity_log
 import ./parts
+import ./pieces { Doubt, Source }
+import ./quick_log
 import ./report
 import ./sheet { Mistake }
 
@@ -21,16 +23,40 @@ Options is cli.Cli { panels as "PANELS", log as "LOG" }
 
 data Failure { exit_code: u8, message: Text? }
 
-fn load<T: Owned>(file: cli.File, parse: fn(Str) -> T fails Mistake) -> T {
-  text = io.read_text(file.path()) catch e { fail Failure { exit_code: 2, message: "{e}" } }
-  parse(text) catch mistake {
+// Returns none unless the path is a regular file that's read without a doubt, and doesn't change.
+fn load_in_pieces<T: Owned>(path: Path, quickly: fn(Source) -> T fails Doubt) -> T? {
+  {
+    if io.stat(path)?.kind != :file { return none }
+    source = Source.file(io.open(path))
+    :file(file) = source else panic("it was just opened")
+    file.fail_if_changed(() => quickly(source))
+  } catch _ {
+    none
+  }
+}
+
+// What the quick reader can't do, the plain one does, and only it says what's wrong.
+fn load<T: Owned>(
+  file: cli.File,
+  quickly: fn(Source) -> T fails Doubt,
+  plainly: fn(Str) -> T fails Mistake,
+) -> T {
+  if load_in_pieces(file.path(), quickly) is some(loaded) { return loaded }
+
+  // It may be a pipe, which can only be read once.
+  whole =
+    Source.text(io.read_text(file.path()) catch e { fail Failure { exit_code: 2, message: "{e}" } })
+  if (quickly(whole) catch _ { none }) is some(loaded) { return loaded }
+
+  :text(text) = whole else panic("it was just read")
+  plainly(text) catch mistake {
     fail Failure { exit_code: 1, message: "{file.text()}:{mistake.line}: {mistake.message}" }
   }
 }
 
 fn run(options: Options) {
-  batches = batch.split(load(options.panels, parts.read))
-  log = load(options.log, humidity_log.read)
+  batches = load(options.panels, _ => fail Doubt {}, text => batch.split(parts.read(text)))
+  log = load(options.log, source => quick_log.read(source), humidity_log.read)
   report.print(batches, log) catch e {
     if e.reason is :closed { fail Failure { exit_code: 141, message: none } }
     fail Failure { exit_code: 3, message: "the output is incomplete: {e.text()}" }

@@ -119,3 +119,44 @@ pub fn log(seed: u64, days: Size) -> Text {
 
   text
 }
+
+// The same file as another program might write it, with quotes, spaces, capitals, notes, blank rows
+// or other line endings.
+pub fn restyled(file: Str, seed: u64) -> Text {
+  var rng = random.new(seed)
+  var text = pick(edit rng, ["", "\u{feff}"])
+  (ending, has_quotes) = (pick(edit rng, ["\n", "\r\n"]), rng.below(3) == 0)
+  for line in file.lines() {
+    var cells = line.split(',').map(cell => match rng.below(12) {
+      0 => " {cell}\t"
+      1 => cell.upper_ascii()
+      2 if has_quotes => "\"{cell}\""
+      else => "{cell}"
+    })
+
+    is_header = not text.has('\n')
+    notes: [Str] = if has_quotes { ["", "\"a, \"\"b\"\"\nc\""] } else { ["", "\u{e9}"] }
+    cells.push(if is_header { "note" } else { pick(edit rng, notes) })
+    text.add("{cells.join(",")}{ending}")
+    if rng.below(10) == 0 {
+      text.add("{pick(edit rng, ["", ", ".repeat(cells.size - 1)])}{ending}")
+    }
+  }
+
+  if rng.below(2) == 0 { text.trim_suffix(ending) } else { text }
+}
+
+// Changes, adds or removes one byte, and favors those that matter to a reader.
+pub fn damaged(file: Str, seed: u64) -> Text {
+  var rng = random.new(seed), bytes = copy file.bytes
+  at = rng.below(bytes.size)
+  telling = ",\n\r\" .-09eZ:\u{0}\u{7f}".bytes
+  byte = if rng.below(4) == 0 { u8(rng.below(256)) } else { telling[rng.below(telling.size)] }
+  match rng.below(3) {
+    0 => bytes[at] = byte
+    1 => bytes.insert(at, byte)
+    else => _ = bytes.remove(at)
+  }
+
+  bytes.utf8_lossy()
+}
