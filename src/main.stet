@@ -9,6 +9,7 @@ import ./batch
 import ./humidity_log
 import ./parts
 import ./pieces { Doubt, Source }
+import ./quick_list
 import ./quick_log
 import ./report
 import ./sheet { Mistake }
@@ -55,7 +56,8 @@ fn load<T: Owned>(
 }
 
 fn run(options: Options) {
-  batches = load(options.panels, _ => fail Doubt {}, text => batch.split(parts.read(text)))
+  batches =
+    load(options.panels, source => quick_list.read(source), text => batch.split(parts.read(text)))
   log = load(options.log, source => quick_log.read(source), humidity_log.read)
   report.print(batches, log) catch e {
     if e.reason is :closed { fail Failure { exit_code: 141, message: none } }

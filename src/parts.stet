@@ -32,7 +32,7 @@ pub fn length_of(strain: TwoStrains, width: Width) -> Int {
   (width * strain).ceil_div(100 * million) * 100
 }
 
-const required_columns: [Str] = [
+pub const required_columns: [Str] = [
   "name", "width_mm", "thickness_mm", "front", "back", "joint", "swell_room_mm", "shrink_room_mm",
   "measured_at_rh",
 ]
@@ -40,6 +40,10 @@ const required_columns: [Str] = [
 const optional_columns: [Str] = [
   "wood", "cut", "swelling", "diffusivity", "crush_limit", "strain_limit", "note",
 ]
+
+pub fn is_known_column(column: Str) -> Bool {
+  column.is_empty() or required_columns.has(column) or optional_columns.has(column)
+}
 
 fn one_of(names: [Str]) -> Text { "one of {names.join(", ")}" }
 
@@ -123,7 +127,7 @@ pub fn read(text: Str) -> List<Part> {
 
   // If a misspelled strain_limit were ignored, a fragile panel would be forecast as a sound one.
   for column in rows.columns() {
-    if not (column.is_empty() or required_columns.has(column) or optional_columns.has(column)) {
+    if not is_known_column(column) {
       fail rows.mistake(
         "\"{column}\" isn't a known column. The optional ones are {optional_columns.join(", ")}"
       )

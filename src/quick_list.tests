@@ -1,0 +1,82 @@
+import ./samples
+
+// Each panel's name and row, wherever its batch begins. A share that has no gain can have any rate.
+fn listed(batches: [Batch]) -> List<(Text, Row)> {
+  batches.flat_map(one => one.rows.map(row => {
+    var rates = row.rates
+    for share, edit rate in rates {
+      if row.gains[share] == 0 { rate = 1 }
+    }
+
+    (one.name(row).utf8_lossy(), Row { ..row, name_start: 0, name_end: 0, rates })
+  }))
+}
+
+fn quickly(text: Str, piece_size: Size) -> List<(Text, Row)>? {
+  listed(read(:text(text), piece_size)) catch _ { none }
+}
+
+fn plainly(text: Str) -> List<(Text, Row)>? {
+  listed(batch.split(parts.read(text))) catch _ { none }
+}
+
+test "a valid list is read as the plain reader reads it, in pieces of any size" (
+  seed: u64,
+  size: u8,
+) {
+  text = samples.restyled(samples.list(seed, 1 + size % 8), seed)
+  expect quickly(text, 1 + 4 * Int(size)) is some(rows) and rows == plainly(text)
+}
+
+test "a damaged list is never read differently" (seed: u64, size: u8) {
+  text = samples.damaged(samples.restyled(samples.list(seed, 3), seed), seed)
+  found = quickly(text, 1 + 4 * Int(size))
+  expect found is none or found == plainly(text)
+}
+
+const header = "name,wood,cut,width_mm,thickness_mm,front,back,joint,swell_room_mm,shrink_room_mm,measured_at_rh,swelling,diffusivity,crush_limit,strain_limit"
+const side = "side,oak,flat,500,12,wax,bare,fixed,1,2,50,,,,"
+
+test "both readers draw the line at the same place in every column" {
+  var row = side.split(',').map(cell => "{cell}")
+  row[each(0..15)] = each(
+    "",
+    "-0",
+    "-0.1",
+    "0",
+    "0.0009",
+    "0.001",
+    "0.009",
+    "0.01",
+    "0.09",
+    "0.1",
+    "0.8",
+    "0.81",
+    "0.9999",
+    "1",
+    "100",
+    "100.01",
+    "500",
+    "500.0001",
+    "1e3",
+    "1000.1",
+    "10000",
+    "10000.01",
+    "Rift",
+    "mahoganyy",
+    "oak\u{0}",
+    "a\tb",
+    "\u{202e}",
+    "\u{7f}",
+  )
+
+  text = "{header}\n{row.join(",")}"
+  expect quickly(text, 1000) == plainly(text)
+}
+
+test "a name that's repeated is doubted, in one piece or in two" {
+  expect quickly("{header}\n{side}\nother {side}\n {side}\n", each(1, 1000)) is none
+}
+
+expect quickly(each(header, "{header}\n,,,,,,,,,,,,,,", "{header},colour\n{side},red"), 1000)
+  is none
