@@ -1,17 +1,39 @@
 // Runs a batch of panels through the log, and again through the log held within a range.
 import ./advice { Ends, Range }
 import ./batch { Batch, Row }
+import ./estimates
 import ./finding { Finding }
 import ./lanes
 import ./panel { Panel }
 import ./tables { AtRisk, Widths }
 import ./weather { Weather }
 
-fn findings_in(rows: [Row], panels: [Panel], weather: Weather) -> List<Finding> {
+// Every figure of a Finding rises with one extreme, so if the two ends of a bracket round to the
+// same figures, so does all that's between them. `is_settled` says whether enough of them are the
+// same. The other panels are run again, in the exact lanes.
+inline fn findings_in(
+  rows: [Row],
+  panels: [Panel],
+  weather: Weather,
+  is_settled: fn(Finding, Finding) -> Bool,
+) -> List<Finding> {
   require panels.size == rows.size
 
-  found = lanes.simulate(panels, weather)
-  List.filled_by(rows.size, i => finding.of(rows[i], found[i].outcome(panels[i], weather.days)))
+  var findings = List<Finding>(), unsettled = List<Size>()
+  findings.reserve_exact(rows.size)
+  for i, bracket in estimates.simulate(panels, weather) {
+    best = finding.of(rows[i], bracket.best.outcome(panels[i], weather.days))
+    worst = finding.of(rows[i], bracket.worst.outcome(panels[i], weather.days))
+    if not is_settled(best, worst) { unsettled.push(i) }
+    findings.push(worst)
+  }
+
+  for n, exact in lanes.simulate(unsettled.map(i => panels[i]), weather) {
+    i = unsettled[n]
+    findings[i] = finding.of(rows[i], exact.outcome(panels[i], weather.days))
+  }
+
+  findings
 }
 
 pub fn at_risk(findings: [Finding]) -> List<AtRisk> {
@@ -40,7 +62,7 @@ pub data Forecast { findings: List<Finding>, tally: Tally, widths: Widths, ends:
 pub fn of(batch: Batch, weather: Weather, searched: Range) -> Forecast {
   rows = batch.rows
   panels = rows.map(row => row.panel())
-  findings = findings_in(rows, panels, weather)
+  findings = findings_in(rows, panels, weather, (best, worst) => best == worst)
   Forecast {
     tally: Tally.of(batch, rows, at_risk(findings)),
     findings,
@@ -58,7 +80,12 @@ pub type Replay {
 
 pub fn replay(batch_number: Size, batch: Batch, held: Weather) -> Replay {
   rows = batch.rows
-  found = at_risk(findings_in(rows, rows.map(row => row.panel()), held))
+
+  // The report only gives the harm that's a risk.
+  found = at_risk(findings_in(rows, rows.map(row => row.panel()), held, (best, worst) => {
+    not worst.harm.is_risk() or best.harm == worst.harm
+  }))
+
   if found.any(risk => risk.harm.is_near_limit() or risk.harm.crushed > 0) {
     panic("air inside the range can't do more than air that stays at its ends")
   }

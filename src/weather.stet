@@ -22,6 +22,15 @@ pub inline fn Spell.hours(self) -> [Moisture; day_hours] {
 pub type Weather { pub readonly spells: List<Spell>, pub readonly days: Days }
   where days == spells.sum(spell => Int(spell.days()))
 
+pub fn Weather.driest_and_dampest(self) -> (Moisture, Moisture) {
+  var driest: Moisture = 30_000, dampest: Moisture = 0
+  for spell in @spells {
+    for air in spell.hours() { (driest, dampest) = (min(driest, air), max(dampest, air)) }
+  }
+
+  (min(driest, dampest), dampest)
+}
+
 fn add_day(edit spells: List<Spell>, hours: [Moisture; day_hours]) {
   if hours.any(air => air != hours[0]) { return spells.push(:changing(hours)) }
   if edit spells.last() is some(:steady(air, days)) and air == hours[0] {

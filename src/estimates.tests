@@ -1,0 +1,54 @@
+import ./lanes
+import ./samples
+import ./sorption { Moisture }
+
+fn expect_bracketed(panels: [Panel], air: [Moisture]) {
+  days = samples.whole_days(air)
+  exact = lanes.simulate(panels, days)
+  for i, bracket in simulate(panels, days) { expect bracket.holds(exact[i]) }
+}
+
+test "any panel in any air is bracketed" (panels: List<Panel>, air: List<Moisture>) {
+  expect_bracketed(panels, air)
+}
+
+test "likely panels are too, in full blocks and part blocks" (seed: u64, count: u8) {
+  expect_bracketed(samples.panels(seed, count % 40), samples.air(seed, 120, 4000, 16_000))
+}
+
+test "so is a panel in steady spells, whichever way its shares move" (panel: Panel, seed: u64) {
+  levels = samples.air(seed, 200, 0, 30_000).chunks(40).map(chunk => chunk[0])
+  air = levels.flat_map(level => List.filled(day_hours * (1 + level % 3), level))
+  expect_bracketed([samples.panels(seed, 1)[0]], air)
+  expect_bracketed([panel], air)
+}
+
+// The air moves by a unit or two, where rounding down is all that the exact shares do.
+test "so are movements that are no larger than the doubt" (seed: u64) {
+  panels = samples.panels(seed, 8).map(panel => {
+    Panel { ..panel, start: 10_001, swell_room: 2, shrink_room: 1, crush_limit: 1, strain_limit: 3 }
+  })
+
+  expect_bracketed(panels, samples.air(seed, 120, 9999, 10_003))
+}
+
+test "so are the slowest and quickest shares, with the largest gains, for months" {
+  extreme = [1, 2, 100, 65_535, 65_536].flat_map(rate => [0, 30_000].flat_map(start => {
+    [0, 16_384].map(first_gain => Panel {
+      ..samples.quick,
+      start: Moisture(start),
+      rates: [i32(rate), i32(rate), i32(rate), i32(rate)],
+      gains: [i32(first_gain), 16_384, 16_384, 16_384],
+    })
+  }))
+
+  steady = List.filled(40 * day_hours, Moisture(30_000))
+  expect_bracketed(extreme, samples.air(1, 50 * day_hours, 0, 30_000) + steady)
+}
+
+test "an ordinary panel's bracket is a few millionths wide" {
+  panel = Panel { ..samples.quick, rates: [200, 2000, 20_000, 60_000] }
+  Bracket { best, worst } =
+    simulate([panel], samples.whole_days(samples.air(1, 480, 7000, 13_000)))[0]
+  expect worst.swelling - best.swelling <= 8 and worst.shrinkage - best.shrinkage <= 8
+}
