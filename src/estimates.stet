@@ -5,6 +5,9 @@
 // filter, which takes one multiply-add an hour. The water's lead over the filter is a running mean
 // of the fractions that were dropped, so it stays from 0 to 1, and the water rounded down is always
 // within 1 of the filter. `Setup.doubt` adds the floats' own rounding to that.
+part records
+
+import hint
 import cpu/simd512
 import ./extremes { Extremes }
 import ./panel { Panel, Strain, TwoStrains, gain_bits, rate_bits }
@@ -30,12 +33,32 @@ inline fn smaller(a: F32, b: F32) -> F32 {
 
 // Moisture is measured from the middle of the log's range, which keeps the rounding small. No air
 // is exactly there, so no level dwindles into the subnormal numbers, which are slow.
-data Span { middle: F32, reach: F32 }
+data Course { middle: F32, reach: F32, legs: List<Leg> }
 
-fn Span.of(weather: Weather) -> Span {
+type Day = [F32; day_hours]
+type Leg = steady(air: F32, days: Days) | changing(List<Day>)
+
+fn Course.of(weather: Weather) -> Course {
   (driest, dampest) = weather.driest_and_dampest()
   middle = F32((driest + dampest) / 2) + 0.5
-  Span { middle, reach: middle - F32(driest) }
+  var legs = List<Leg>()
+  for spell in weather.spells {
+    var day = [F32(0); day_hours]
+    for hour, air in spell.hours() { day[hour] = F32(air) - middle }
+
+    // The first day goes by the hour, since a day that's taken in one step needs a day before it.
+    if spell is :steady(_, days) and legs.is_empty() and days > 0 {
+      legs = [:changing([day]), :steady(day[0], days - 1)]
+    } else if spell is :steady(_, days) {
+      if days > 0 { legs.push(:steady(day[0], days)) }
+    } else if edit legs.last() is some(:changing(days)) {
+      days.push(day)
+    } else {
+      legs.push(:changing([day]))
+    }
+  }
+
+  Course { middle, reach: middle - F32(driest), legs }
 }
 
 // The panels' numbers, turned so that each field is a vector.
@@ -81,11 +104,11 @@ data Setup {
   doubt: Row = zeros,  // how far the swelling can be from the exact one, in any hour
 }
 
-inline fn Setup.of(block: Block, span: Span) -> Setup {
+inline fn Setup.of(block: Block, course: Course) -> Setup {
   var setup = Setup {}, start = zeros, reach = zeros
   for k in 0..lane_count {
-    start[k] = block.start[k] - span.middle
-    reach[k] = larger(start[k].abs(), span.reach)
+    start[k] = block.start[k] - course.middle
+    reach[k] = larger(start[k].abs(), course.reach)
     first_gain = larger(block.gains[0][k] / F32(1 << gain_bits), rounding)
     setup.scale[k] = first_gain * (block.rates[0][k] / F32(1 << rate_bits))
 
@@ -142,164 +165,105 @@ inline fn Setup.is_one_way(self, levels: [Row; 4], air: F32) -> Bool {
   torn == 0
 }
 
-// The Extremes at one end of the brackets, with lengths that are still to be rounded inward.
-data Bound {
-  swelling: Row,
-  shrinkage: Row,
-  narrowing: Row,
-  days_unpressed: [Days; lane_count],
-  days_sound: [Days; lane_count],
+// A day's highest and lowest weighted sums.
+data Swing { highest: Row = zeros, lowest: Row = zeros }
+
+// The lanes go this many days at a time, and the records are then brought up to date. Each of those
+// loops needs all the registers, so each has a function to itself, and works on copies.
+const stride = 32
+
+simd fn step_by_hours(setup: Setup, days: [Day], edit reached: [Row; 4], edit swings: [Swing]) {
+  require days.size <= swings.size
+
+  hint.no_inline()
+
+  simd512.enable()
+  var levels = reached
+  for i, day in days {
+    var highest = [-F32.infinity(); lane_count], lowest = [F32.infinity(); lane_count]
+    for air in day {
+      for share in 0..4 {
+        for k in 0..lane_count {
+          levels[share][k] = levels[share][k].mul_add(setup.keeps[share][k], air)
+        }
+      }
+
+      for k in 0..lane_count {
+        sum = setup.sum(levels, k)
+        (highest[k], lowest[k]) = (larger(highest[k], sum), smaller(lowest[k], sum))
+      }
+    }
+
+    swings[i] = Swing { highest, lowest }
+  }
+
+  reached = levels
 }
 
-// Lower than any swelling.
-const far_below: Row = [-4e6; lane_count]
+// This is for steady air, once `is_one_way` is true of it.
+simd fn step_by_days(setup: Setup, air: F32, edit reached: [Row; 4], edit swings: [Swing]) {
+  hint.no_inline()
 
-// Returns the best and the worst that can have happened. The state is in locals, because the fields
-// of a record would be stored every hour.
-simd fn run(panels: [Panel], weather: Weather, span: Span) -> (Bound, Bound) {
+  simd512.enable()
+  var levels = copy reached, taken = [zeros; 4]
+  for share in 0..4 {
+    for k in 0..lane_count { taken[share][k] = air * setup.takes_in_a_day[share][k] }
+  }
+
+  for edit swing in swings {
+    for share in 0..4 {
+      for k in 0..lane_count {
+        levels[share][k] = levels[share][k].mul_add(setup.keeps_in_a_day[share][k], taken[share][k])
+      }
+    }
+
+    for k in 0..lane_count {
+      sum = setup.sum(levels, k)
+      (swing.highest[k], swing.lowest[k]) = (sum, sum)
+    }
+  }
+
+  reached = levels
+}
+
+simd fn run(panels: [Panel], course: Course, edit found: List<Bracket>) {
   require panels.size <= lane_count
 
   simd512.enable()
   block = Block.of(panels)
-  setup = Setup.of(block, span)
-  var levels = copy setup.levels, swelling = far_below, shrinkage = far_below
-  var best_narrowing = far_below, worst_narrowing = far_below
-  var best_unpressed = [Days(0); lane_count], worst_unpressed = [Days(0); lane_count]
-  var best_sound = [Days(0); lane_count], worst_sound = [Days(0); lane_count], days_done: Days = 0
-  for spell in weather.spells {
-    var hours = [F32(0); day_hours], is_one_way = false
-    for hour, air in spell.hours() { hours[hour] = F32(air) - span.middle }
-    for _ in 0..spell.days() {
-      is_one_way = is_one_way
-        or (spell is :steady(_, _) and days_done > 0 and setup.is_one_way(levels, hours[0]))
-      var highest = [-F32.infinity(); lane_count], lowest = [F32.infinity(); lane_count]
-      if is_one_way {
-        for share in 0..4 {
-          for k in 0..lane_count {
-            taken = hours[0] * setup.takes_in_a_day[share][k]
-            levels[share][k] = levels[share][k].mul_add(setup.keeps_in_a_day[share][k], taken)
-          }
-        }
-
-        for k in 0..lane_count { highest[k] = setup.sum(levels, k) }
-        lowest = copy highest
-      } else {
-        for air in hours {
-          for share in 0..4 {
-            for k in 0..lane_count {
-              levels[share][k] = levels[share][k].mul_add(setup.keeps[share][k], air)
-            }
-          }
-
-          for k in 0..lane_count {
-            sum = setup.sum(levels, k)
-            (highest[k], lowest[k]) = (larger(highest[k], sum), smaller(lowest[k], sum))
-          }
-        }
+  setup = Setup.of(block, course)
+  var levels = copy setup.levels, records = Records {}, swings = [Swing {}; stride]
+  limits = Limits.of(block, setup)
+  for leg in course.legs {
+    match leg {
+      :changing(days) => for some_days in days.chunks(stride) {
+        step_by_hours(setup, some_days, edit levels, edit swings)
+        records.add(limits, swings[..some_days.size])
       }
-
-      days_done += 1
-      for k in 0..lane_count {
-        doubt = setup.doubt[k]
-        high = highest[k].mul_add(setup.scale[k], setup.offset[k])
-        low = lowest[k].mul_add(setup.scale[k], setup.offset[k])
-
-        // At best the day's crushing came after its narrowest hour, and at worst before it.
-        least_crushed = larger(swelling[k] - (block.crushes_above[k] + doubt), 0.0)
-        (swelling[k], shrinkage[k]) = (larger(swelling[k], high), larger(shrinkage[k], -low))
-        most_crushed = larger(swelling[k] - (block.crushes_above[k] - doubt), 0.0)
-        best_narrowing[k] = larger(best_narrowing[k], least_crushed - low)
-        worst_narrowing[k] = larger(worst_narrowing[k], most_crushed - low)
-
-        // The exact lengths are whole numbers, so one that's below a threshold plus 1 is within it.
-        (presses_above, fails_above) = (block.presses_above[k], block.fails_above[k])
-        best_unpressed[k] = if swelling[k] <= presses_above + doubt {
-          days_done
-        } else {
-          best_unpressed[k]
+      :steady(air, days) => {
+        var done = 0
+        while done < days and not setup.is_one_way(levels, air) {
+          step_by_hours(setup, [[air; day_hours]], edit levels, edit swings)
+          records.add(limits, swings[..1])
+          done += 1
         }
 
-        worst_unpressed[k] = if swelling[k] < presses_above + 1.0 - doubt {
-          days_done
-        } else {
-          worst_unpressed[k]
-        }
-
-        best_sound[k] = if best_narrowing[k] <= fails_above + doubt {
-          days_done
-        } else {
-          best_sound[k]
-        }
-
-        worst_sound[k] = if worst_narrowing[k] < fails_above + 1.0 - doubt {
-          days_done
-        } else {
-          worst_sound[k]
+        for first in done..days by stride {
+          count = min(stride, days - first)
+          step_by_days(setup, air, edit levels, edit swings[..count])
+          records.add(limits, swings[..count])
         }
       }
     }
   }
 
-  var best = Bound {
-    swelling,
-    shrinkage,
-    narrowing: best_narrowing,
-    days_unpressed: best_unpressed,
-    days_sound: best_sound,
-  }
-
-  var worst = Bound {
-    swelling,
-    shrinkage,
-    narrowing: worst_narrowing,
-    days_unpressed: worst_unpressed,
-    days_sound: worst_sound,
-  }
-
-  for k in 0..lane_count {
-    doubt = setup.doubt[k]
-    (best.swelling[k], worst.swelling[k]) =
-      ((swelling[k] - doubt).ceil(), (swelling[k] + doubt).floor())
-    (best.shrinkage[k], worst.shrinkage[k]) =
-      ((shrinkage[k] - doubt).ceil(), (shrinkage[k] + doubt).floor())
-    best.narrowing[k] = (best_narrowing[k] - doubt).ceil()
-    worst.narrowing[k] = (worst_narrowing[k] + doubt).floor()
-  }
-
-  (best, worst)
-}
-
-// An extreme starts at 0, and its type has its largest value.
-inline fn Bound.lane(self, k: Int) -> Extremes {
-  Extremes {
-    swelling: Strain(@swelling[k].to_int_clamped(0, 1_000_000)),
-    shrinkage: Strain(@shrinkage[k].to_int_clamped(0, 1_000_000)),
-    narrowing: TwoStrains(@narrowing[k].to_int_clamped(0, 2_000_000)),
-    days_unpressed: @days_unpressed[k],
-    days_sound: @days_sound[k],
-  }
-}
-
-pub data Bracket { best: Extremes, worst: Extremes }
-
-pub fn Bracket.holds(self, exact: Extremes) -> Bool {
-  @best.swelling <= exact.swelling <= @worst.swelling
-    and @best.shrinkage <= exact.shrinkage <= @worst.shrinkage
-    and @best.narrowing <= exact.narrowing <= @worst.narrowing
-    and @best.days_unpressed >= exact.days_unpressed >= @worst.days_unpressed
-    and @best.days_sound >= exact.days_sound >= @worst.days_sound
+  records.add_brackets(setup.doubt, panels.size, edit found)
 }
 
 pub fn simulate(panels: [Panel], weather: Weather) -> List<Bracket> {
-  span = Span.of(weather)
+  course = Course.of(weather)
   var found = List<Bracket>()
   found.reserve_exact(panels.size)
-  for block in panels.chunks(lane_count) {
-    (best, worst) = run(block, weather, span)
-    for k in 0..block.size {
-      found.push(Bracket { best: best.lane(k), worst: worst.lane(k) })
-    }
-  }
-
+  for block in panels.chunks(lane_count) { run(block, course, edit found) }
   found
 }

@@ -48,7 +48,7 @@ test "so are the slowest and quickest shares, with the largest gains, for months
 
 test "an ordinary panel's bracket is a few millionths wide" {
   panel = Panel { ..samples.quick, rates: [200, 2000, 20_000, 60_000] }
-  Bracket { best, worst } =
-    simulate([panel], samples.whole_days(samples.air(1, 480, 7000, 13_000)))[0]
-  expect worst.swelling - best.swelling <= 8 and worst.shrinkage - best.shrinkage <= 8
+  bracket = simulate([panel], samples.whole_days(samples.air(1, 480, 7000, 13_000)))[0]
+  expect bracket.worst.swelling - bracket.best.swelling <= 8
+  expect bracket.worst.shrinkage - bracket.best.shrinkage <= 8
 }
