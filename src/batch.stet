@@ -1,14 +1,13 @@
 // The list of panels is kept in batches. Each is small enough for a core's cache, and is forecast
 // and printed by itself.
 import unicode
-import ./panel { Gain, Joint, Limit, Panel, Rate }
+import ./packed { Packed }
+import ./panel { Gain, Joint, Limit, Panel, Rate, Strain }
 import ./parts { Length, Part, Width }
 import ./sorption { Humidity }
 
-// A panel as the list gives it, with its name left in the batch.
+// A panel as the list gives it, apart from its name.
 pub data Row {
-  name_start: Size,
-  name_end: Size,
   width: Width,
   measured_at: Humidity,
   rates: [Rate; 4],
@@ -16,7 +15,7 @@ pub data Row {
   joint: Joint,
   swell_room: Length,
   shrink_room: Length,
-  crush_limit: panel.Strain,
+  crush_limit: Strain,
   strain_limit: Limit,
 }
 
@@ -33,57 +32,122 @@ pub fn Row.panel(self) -> Panel {
   }
 }
 
+// Where each of a row's numbers is packed. The four rates and the four gains come last.
+type Column =
+  | name_end
+  | joint
+  | swell_room
+  | shrink_room
+  | width
+  | measured_at
+  | crush_limit
+  | strain_limit
+  | rates
+
 pub type Batch {
   names: Text,  // one after another
   is_ascii: Bool,
-  pub readonly rows: List<Row>,
+  numbers: Packed<16>,
   pub readonly size: Size,
   pub readonly driest: Humidity,  // that a panel was measured at
   pub readonly dampest: Humidity,
 }
 
-pub fn Batch.new(take names: Text, take rows: List<Row>) -> Batch {
-  require rows.size > 0
+pub simd fn Batch.new(take names: Text, name_ends: [Size], rows: [Row]) -> Batch {
+  require rows.size > 0, name_ends.size == rows.size
 
-  measured = rows.map(row => row.measured_at)
-  Batch {
-    is_ascii: names.bytes.is_ascii(),
-    names,
-    size: rows.size,
-    rows,
-    driest: measured.min() else panic("there are rows"),
-    dampest: measured.max() else panic("there are rows"),
+  var driest: Humidity = 1000, dampest: Humidity = 0
+  for row in rows {
+    (driest, dampest) = (min(driest, row.measured_at), max(dampest, row.measured_at))
   }
+
+  numbers = packed.of(rows.size, i => {
+    row = rows[i]
+    [
+      name_ends[i],
+      Size(Int(row.joint)),
+      row.swell_room,
+      row.shrink_room,
+      row.width,
+      row.measured_at,
+      row.crush_limit,
+      row.strain_limit,
+      row.rates[0],
+      row.rates[1],
+      row.rates[2],
+      row.rates[3],
+      row.gains[0],
+      row.gains[1],
+      row.gains[2],
+      row.gains[3],
+    ]
+  })
+
+  Batch { is_ascii: names.bytes.is_ascii(), names, numbers, size: rows.size, driest, dampest }
 }
 
-pub fn Batch.name(self, row: Row) -> [u8] { @names.bytes[row.name_start..row.name_end] }
+inline fn Batch.number(self, i: Size, column: Column) -> Int { @numbers.get(i, Int(column)) }
+
+inline fn Batch.name_bounds(self, i: Size) -> (Int, Int) {
+  (if i == 0 { 0 } else { @number(i - 1, :name_end) }, @number(i, :name_end))
+}
+
+pub inline fn Batch.name(self, i: Size) -> [u8] {
+  (start, end) = @name_bounds(i)
+  @names.bytes[start..end]
+}
 
 // The columns that the name takes on a terminal.
-pub inline fn Batch.name_width(self, row: Row) -> Int {
-  if @is_ascii { return row.name_end - row.name_start }
-  unicode.display_width(@names[row.name_start..row.name_end])
+pub inline fn Batch.name_width(self, i: Size) -> Int {
+  (start, end) = @name_bounds(i)
+  if @is_ascii { end - start } else { unicode.display_width(@names[start..end]) }
+}
+
+pub inline fn Batch.joint(self, i: Size) -> Joint { Joint.all[@number(i, :joint)] }
+pub inline fn Batch.swell_room(self, i: Size) -> Length { @number(i, :swell_room) }
+pub inline fn Batch.shrink_room(self, i: Size) -> Length { @number(i, :shrink_room) }
+
+pub fn Batch.rows(self) -> List<Row> {
+  List.filled_by(@size, i => {
+    var row = Row {
+      width: @number(i, :width),
+      measured_at: Humidity(@number(i, :measured_at)),
+      rates: [1; 4],
+      gains: [0; 4],
+      joint: @joint(i),
+      swell_room: @swell_room(i),
+      shrink_room: @shrink_room(i),
+      crush_limit: Strain(@number(i, :crush_limit)),
+      strain_limit: Limit(@number(i, :strain_limit)),
+    }
+
+    for share in 0..4 {
+      row.rates[share] = Rate(@numbers.get(i, Int(Column.rates) + share))
+      row.gains[share] = Gain(@numbers.get(i, Int(Column.rates) + 4 + share))
+    }
+
+    row
+  })
 }
 
 fn of_parts(list: [Part]) -> Batch {
-  var names = "", rows = List<Row>()
+  var names = "", name_ends = List<Size>()
   for part in list {
     names.add(part.name)
-    rows.push(Row {
-      name_start: names.size - part.name.size,
-      name_end: names.size,
-      width: part.width,
-      measured_at: part.measured_at,
-      rates: part.panel.rates,
-      gains: part.panel.gains,
-      joint: part.panel.joint,
-      swell_room: part.swell_room,
-      shrink_room: part.shrink_room,
-      crush_limit: part.panel.crush_limit,
-      strain_limit: part.panel.strain_limit,
-    })
+    name_ends.push(names.size)
   }
 
-  Batch(names, rows)
+  Batch(names, name_ends, list.map(part => Row {
+    width: part.width,
+    measured_at: part.measured_at,
+    rates: part.panel.rates,
+    gains: part.panel.gains,
+    joint: part.panel.joint,
+    swell_room: part.swell_room,
+    shrink_room: part.shrink_room,
+    crush_limit: part.panel.crush_limit,
+    strain_limit: part.panel.strain_limit,
+  }))
 }
 
 pub fn split(list: [Part], batch_size: Size = 4096) -> List<Batch> {

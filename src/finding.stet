@@ -1,6 +1,7 @@
 // What the report says of a panel, which is its outcome rounded to days, percents and tenths of a
 // millimeter. Every rounding is up, so a figure is 0 only if nothing happened.
 import ./batch { Row }
+import ./packed { Packed }
 import ./panel { Hour, Outcome, TwoStrains, max_hours }
 import ./parts { Width }
 import ./risks
@@ -45,4 +46,42 @@ pub inline fn Harm.is_near_limit(self) -> Bool { @tension > risks.safe_percent }
 
 pub inline fn Harm.is_risk(self) -> Bool {
   @is_near_limit() | (@gap > 0) | (@crushed > 0) | (@binds_on is not none)
+}
+
+// A batch's findings, as they're kept until they're printed.
+pub type Findings { numbers: Packed<7>, pub readonly size: Size }
+
+// A day is packed as one more than itself, and none as 0.
+inline fn number_of(day: Day?) -> Size {
+  if day is some(number) { number + 1 } else { 0 }
+}
+
+inline fn day_in(number: Int) -> Day? {
+  if number > 0 { Day(number - 1) } else { none }
+}
+
+pub simd fn Findings.of(list: [Finding]) -> Findings {
+  require list.size > 0
+
+  numbers = packed.of(list.size, i => {
+    Finding { to_swell, to_shrink, harm } = list[i]
+    (binds_on, fails_on) = (number_of(harm.binds_on), number_of(harm.fails_on))
+    [Size(to_swell), to_shrink, Size(harm.tension), harm.gap, harm.crushed, binds_on, fails_on]
+  })
+
+  Findings { numbers, size: list.size }
+}
+
+pub inline fn Findings.get(self, i: Size) -> Finding {
+  Finding {
+    to_swell: Tenths(@numbers.get(i, 0)),
+    to_shrink: Tenths(@numbers.get(i, 1)),
+    harm: Harm {
+      tension: i32(@numbers.get(i, 2)),
+      gap: Tenths(@numbers.get(i, 3)),
+      crushed: Tenths(@numbers.get(i, 4)),
+      binds_on: day_in(@numbers.get(i, 5)),
+      fails_on: day_in(@numbers.get(i, 6)),
+    },
+  }
 }

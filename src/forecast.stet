@@ -2,7 +2,7 @@
 import ./advice { Ends, Range }
 import ./batch { Batch, Row }
 import ./estimates
-import ./finding { Finding }
+import ./finding { Finding, Findings }
 import ./lanes
 import ./panel { Panel }
 import ./tables { AtRisk, Widths }
@@ -36,37 +36,42 @@ inline fn findings_in(
   findings
 }
 
-pub fn at_risk(findings: [Finding]) -> List<AtRisk> {
+inline fn at_risk_among(count: Size, finding_at: fn(Size) -> Finding) -> List<AtRisk> {
   var found = List<AtRisk>()
-  for position, Finding { harm, .. } in findings {
+  for position in 0..count {
+    harm = finding_at(position).harm
     if harm.is_risk() { found.push(AtRisk { position, harm }) }
   }
 
   found
 }
 
+pub fn at_risk(findings: Findings) -> List<AtRisk> {
+  at_risk_among(findings.size, i => findings.get(i))
+}
+
 // What has to be known of a table of risks before its first line is printed.
 pub data Tally { count: Int = 0, name_width: Int = 0 }
 
-pub fn Tally.of(batch: Batch, rows: [Row], found: [AtRisk]) -> Tally {
+pub fn Tally.of(batch: Batch, found: [AtRisk]) -> Tally {
   var name_width = 0
   for risk in found {
-    name_width = max(name_width, batch.name_width(rows[risk.position]))
+    name_width = max(name_width, batch.name_width(risk.position))
   }
 
   Tally { count: found.size, name_width }
 }
 
-pub data Forecast { findings: List<Finding>, tally: Tally, widths: Widths, ends: Ends }
+pub data Forecast { findings: Findings, tally: Tally, widths: Widths, ends: Ends }
 
 pub fn of(batch: Batch, weather: Weather, searched: Range) -> Forecast {
-  rows = batch.rows
+  rows = batch.rows()
   panels = rows.map(row => row.panel())
   findings = findings_in(rows, panels, weather, (best, worst) => best == worst)
   Forecast {
-    tally: Tally.of(batch, rows, at_risk(findings)),
-    findings,
-    widths: Widths.of(batch, rows),
+    tally: Tally.of(batch, at_risk_among(batch.size, i => findings[i])),
+    findings: Findings.of(findings),
+    widths: Widths.of(batch),
     ends: advice.ends(panels, searched),
   }
 }
@@ -79,16 +84,19 @@ pub type Replay {
 }
 
 pub fn replay(batch_number: Size, batch: Batch, held: Weather) -> Replay {
-  rows = batch.rows
+  rows = batch.rows()
 
   // The report only gives the harm that's a risk.
-  found = at_risk(findings_in(rows, rows.map(row => row.panel()), held, (best, worst) => {
+  findings = findings_in(rows, rows.map(row => row.panel()), held, (best, worst) => {
     not worst.harm.is_risk() or best.harm == worst.harm
-  }))
+  })
+
+  var found = at_risk_among(batch.size, i => findings[i])
+  found.shrink_to_fit()
 
   if found.any(risk => risk.harm.is_near_limit() or risk.harm.crushed > 0) {
     panic("air inside the range can't do more than air that stays at its ends")
   }
 
-  Replay { batch_number, tally: Tally.of(batch, rows, found), at_risk: found }
+  Replay { batch_number, tally: Tally.of(batch, found), at_risk: found }
 }

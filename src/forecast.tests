@@ -11,6 +11,6 @@ test "every finding is the plain simulation's, whether or not the estimate settl
   air = log.hours.map(sorption.settled_moisture)
   found = of(one, samples.whole_days(air), Range { low: 0, high: 100 }).findings
   for i, part in list {
-    expect found[i] == finding.of(one.rows[i], plain.simulate(part.panel, air))
+    expect found.get(i) == finding.of(one.rows()[i], plain.simulate(part.panel, air))
   }
 }

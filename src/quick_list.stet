@@ -78,12 +78,10 @@ inline fn Entry.timber(self) -> Timber? {
 }
 
 // The rates and gains are filled in later, for the whole batch at once.
-inline fn Entry.row(self, name_start: Size, name_end: Size) -> Row? {
+inline fn Entry.row(self) -> Row? {
   width = Width(try @scaled(:width_mm, 1.0, 10_000.0, 1000.0))
   most_room = F64(width) / 1000.0
   Row {
-    name_start,
-    name_end,
     width,
     measured_at: Humidity(try @scaled(:measured_at_rh, 0.0, 100.0, 10.0)),
     rates: [1; 4],
@@ -122,7 +120,7 @@ fn parse(columns: [Text], take piece: List<u8>) -> Parsed? {
   if not columns.all(parts.is_known_column) { fail Doubt {} }
   positions = Column.all.map(column => columns.find(column.name).map(at => Size(at)))
   table = Cells(piece, columns.size)
-  var names = List<u8>(), rows = List<Row>(), timbers = List<Timber>()
+  var names = List<u8>(), name_ends = List<Size>(), rows = List<Row>(), timbers = List<Timber>()
   var hashes = List.filled(group_count, List<u64>())
   rows.reserve_exact(table.most_lines())
   timbers.reserve_exact(table.most_lines())
@@ -130,10 +128,11 @@ fn parse(columns: [Text], take piece: List<u8>) -> Parsed? {
     entry = Entry { line, positions }
     name = line.bytes(entry.cell(:name))
     if name.is_empty() { return false }
-    row = entry.row(names.size, names.size + name.size) else return false
+    row = entry.row() else return false
     timbers.push(entry.timber() else return false)
     rows.push(row)
     names.extend(name)
+    name_ends.push(names.size)
     hash = hash_of(name)
     hashes[Int(hash % group_count)].push(hash)
     true
@@ -147,7 +146,7 @@ fn parse(columns: [Text], take piece: List<u8>) -> Parsed? {
   names.shrink_to_fit()
   text = names.into_text() else panic("the piece is text, and was cut at ASCII")
   if not is_printable(text) { fail Doubt {} }
-  Parsed { batch: Batch(text, rows), hashes }
+  Parsed { batch: Batch(text, name_ends, rows), hashes }
 }
 
 fn has_repeat(parsed: [Parsed?], group: Size) -> Bool {

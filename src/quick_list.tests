@@ -1,14 +1,15 @@
 import ./samples
 
-// Each panel's name and row, wherever its batch begins. A share that has no gain can have any rate.
+// Each panel's name and row. A share that has no gain can have any rate.
 fn listed(batches: [Batch]) -> List<(Text, Row)> {
-  batches.flat_map(one => one.rows.map(row => {
+  batches.flat_map(one => List.filled_by(one.size, i => {
+    row = one.rows()[i]
     var rates = row.rates
     for share, edit rate in rates {
       if row.gains[share] == 0 { rate = 1 }
     }
 
-    (one.name(row).utf8_lossy(), Row { ..row, name_start: 0, name_end: 0, rates })
+    (one.name(i).utf8_lossy(), Row { ..row, rates })
   }))
 }
 

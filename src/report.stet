@@ -37,7 +37,7 @@ const moldy_percent = 70
 fn name_at(batches: [Batch], position: Size) -> Text {
   var rest = position
   for batch in batches {
-    if rest < batch.size { return batch.name(batch.rows[rest]).utf8_lossy() }
+    if rest < batch.size { return batch.name(rest).utf8_lossy() }
     rest -= batch.size
   }
 
@@ -105,7 +105,7 @@ fn RiskTable.lines(
   at_risk: [AtRisk],
   calendar: Calendar,
 ) -> List<u8> {
-  var lines = tables.risks(batches[i], batches[i].rows, at_risk, @name_width, calendar)
+  var lines = tables.risks(batches[i], at_risk, @name_width, calendar)
 
   // A byte-order mark that would begin the table is left out.
   if @first_batch == i and lines.starts_with("  \u{feff}") { lines.remove_range(2, 5) }
@@ -173,7 +173,7 @@ pub fn print(batches: [Batch], log: HumidityLog) {
   replays.append(
     print_table(
       batches.size,
-      i => tables.clearances(batches[i], batches[i].rows, forecasts[i].findings, widths),
+      i => tables.clearances(batches[i], forecasts[i].findings, widths),
       i => if i % 2 == 1 { forecast.replay(i, batches[i], try held) } else { none },
     )
   )

@@ -1,7 +1,7 @@
 // Writes a batch's lines of the report's tables, straight into bytes.
 import time
-import ./batch { Batch, Row }
-import ./finding { Day, Finding, Harm, Tenths }
+import ./batch { Batch }
+import ./finding { Day, Findings, Harm, Tenths }
 import ./humidity_log { HumidityLog }
 import ./parts { Length }
 
@@ -55,14 +55,14 @@ pub fn Widths.widen(edit self, other: Widths) {
   @shrink_room = max(@shrink_room, other.shrink_room)
 }
 
-pub fn Widths.of(batch: Batch, rows: [Row]) -> Widths {
+pub fn Widths.of(batch: Batch) -> Widths {
   var widths = Widths {}
-  for row in rows {
+  for i in 0..batch.size {
     widths.widen(Widths {
-      name: batch.name_width(row),
-      joint: row.joint.name.size,
-      swell_room: room_width(row.swell_room),
-      shrink_room: room_width(row.shrink_room),
+      name: batch.name_width(i),
+      joint: batch.joint(i).name.size,
+      swell_room: room_width(batch.swell_room(i)),
+      shrink_room: room_width(batch.shrink_room(i)),
     })
   }
 
@@ -87,31 +87,29 @@ pub fn clearance_headings(widths: Widths) -> Text {
   "{line}\n"
 }
 
-pub fn clearances(batch: Batch, rows: [Row], findings: [Finding], widths: Widths) -> List<u8> {
-  require findings.size == rows.size
+pub fn clearances(batch: Batch, findings: Findings, widths: Widths) -> List<u8> {
+  require findings.size == batch.size
 
   ends = widths.ends()
-  size = rows.sum(row => {
-    gutter + batch.name(row).size - batch.name_width(row) + widths.name + ends[5] + 1
-  })
+  var size = batch.size * (gutter + widths.name + ends[5] + 1)
+  for i in 0..batch.size { size += batch.name(i).size - batch.name_width(i) }
 
   var text = List.filled(size, u8(' ')), at = 0
-  for i, row in rows {
-    name = batch.name(row)
+  for i in 0..batch.size {
+    found = findings.get(i)
+    name = batch.name(i)
     text[at + gutter..][..name.size].copy_from(name)
-    at += gutter + name.size - batch.name_width(row) + widths.name
+    at += gutter + name.size - batch.name_width(i) + widths.name
 
     edit line = text[at..at + ends[5] + 1]
-    is_fixed = row.joint is :fixed
+    is_fixed = batch.joint(i) is :fixed
     joint: Str = if is_fixed { "fixed   " } else { "floating" }
     line.store_le64(gutter, joint.bytes.load_le64(0))
-    put_tenths(edit line, ends[1], findings[i].to_swell)
-    put_room(edit line, ends[2], row.swell_room)
-    put_tenths(edit line, ends[3], findings[i].to_shrink)
-    put_room(edit line, ends[4], row.shrink_room)
-    if is_fixed {
-      put_number(edit line, ends[5] - 1, Size(findings[i].harm.tension))
-    }
+    put_tenths(edit line, ends[1], found.to_swell)
+    put_room(edit line, ends[2], batch.swell_room(i))
+    put_tenths(edit line, ends[3], found.to_shrink)
+    put_room(edit line, ends[4], batch.shrink_room(i))
+    if is_fixed { put_number(edit line, ends[5] - 1, Size(found.harm.tension)) }
 
     line[ends[5] - 1] = if is_fixed { '%' } else { '-' }
     line[ends[5]] = '\n'
@@ -152,22 +150,16 @@ inline fn add_tenths(edit text: List<u8>, tenths: Tenths) {
 // A panel that's at risk, by its position in its batch.
 pub data AtRisk { position: Size, harm: Harm }
 
-pub fn risks(
-  batch: Batch,
-  rows: [Row],
-  at_risk: [AtRisk],
-  name_width: Int,
-  calendar: Calendar,
-) -> List<u8> {
+pub fn risks(batch: Batch, at_risk: [AtRisk], name_width: Int, calendar: Calendar) -> List<u8> {
   var text = List<u8>()
   text.reserve(at_risk.size * 2 * (name_width + 64))
   indent = gutter + name_width + gutter
   for AtRisk { position, harm } in at_risk {
     text.grow_by(gutter, ' ')
-    text.extend(batch.name(rows[position]))
+    text.extend(batch.name(position))
 
     // The name is on the first of its lines alone.
-    var padding = indent - gutter - batch.name_width(rows[position])
+    var padding = indent - gutter - batch.name_width(position)
     if harm.is_near_limit() {
       text.grow_by(replace(edit padding, indent), ' ')
       if harm.fails_on is some(day) {
