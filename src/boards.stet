@@ -149,6 +149,7 @@ pub data Timber { board: Board, swelling: F64 }
 // Each is the same as `panel.response`, apart from the rate of a share that has no gain.
 pub simd fn responses(timbers: [Timber]) -> List<Response> {
   var found = List<Response>()
+  found.reserve_exact(timbers.size)
   for some_timbers in timbers.chunks(lane_count) {
     var block = Block {
       front: [1.0; lane_count],

@@ -20,6 +20,13 @@ pub const padding = 8
 
 type Cursor { at: Size = 0, unused: List<u8> = [], is_done: Bool = false }
 
+fn Source.size(self) -> Size {
+  match self {
+    :file(file) => file.size() catch _ { fail Doubt {} }
+    :text(text) => text.size
+  }
+}
+
 fn Source.read_at(self, at: Size, edit into: [u8]) -> Int {
   match self {
     :file(file) => file.read_at(at, edit into) catch _ { fail Doubt {} }
@@ -42,36 +49,44 @@ fn Cursor.read_more(edit self, source: Source, size: Size, edit piece: List<u8>)
 }
 
 // A line break ends a row if the quotes before it are paired.
-fn last_row_end(piece: [u8]) -> Int {
+fn last_row_end(piece: [u8]) -> Int? {
   var quotes = if piece.has('"') { piece.count(byte => byte == '"') } else { 0 }
   for i, byte in reverse piece {
-    if byte == '\n' and quotes % 2 == 0 { return i }
+    if byte == '\n' and i > 0 and quotes % 2 == 0 { return i }
     quotes -= Int(byte == '"')
   }
 
-  0
+  none
 }
 
-fn first_row_end(piece: [u8]) -> Int {
+fn first_row_end(piece: [u8]) -> Int? {
   var is_quoted = false
   for i, byte in piece {
     if byte == '\n' and i > 0 and not is_quoted { return i }
     is_quoted = is_quoted != (byte == '"')
   }
 
-  0
+  none
 }
 
-// Returns the rows up to where `row_end` says, which is 0 if it has no whole row yet.
-fn Cursor.next(edit self, source: Source, size: Size, row_end: fn([u8]) -> Int) -> List<u8>? {
+// Returns the next rows, and reads at least `size` more bytes for them if there are any.
+// `is_header` asks for only one row.
+fn Cursor.next(edit self, source: Source, size: Size, is_header: Bool = false) -> List<u8>? {
   if @is_done and @unused.is_empty() { return none }
 
   var piece = concat([margin, replace(edit @unused, [])])
   loop {
     if not @is_done { @read_more(source, max(size, piece.size), edit piece) }
-    end = row_end(piece)
-    if end > 0 {
-      @unused = piece.split_off(end + 1)
+    end = if is_header {
+      first_row_end(piece)
+    } else if @is_done {
+      none
+    } else {
+      last_row_end(piece)
+    }
+
+    if end is some(line_break) {
+      @unused = piece.split_off(line_break + 1)
       break
     }
 
@@ -94,12 +109,23 @@ pub fn map<T: Copy + Owned>(
   require size > 0
 
   var cursor = Cursor {}
-  first = cursor.next(source, min(size, 4096), first_row_end) else fail Doubt {}
+  first = cursor.next(source, min(size, 4096), is_header: true) else fail Doubt {}
   header = first[margin.size..].utf8() else fail Doubt {}
   columns = copy (sheet.open(header, required_columns) catch _ { fail Doubt {} }).columns()
+
+  // For one piece, starting the other cores would take longer than the work.
+  if source.size() < size {
+    var parsed = List<T>()
+    while cursor.next(source, source.size() + 1) is some(piece) {
+      parsed.push(parse(columns, piece))
+    }
+
+    return parsed
+  }
+
   (parsed, _) = cores.fold_stream(
     cursor,
-    (edit rest) => rest.next(source, size, last_row_end),
+    (edit rest) => rest.next(source, size),
     :in_order,
     List<T>(),
     (take piece) => parse(columns, piece),

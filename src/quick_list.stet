@@ -1,5 +1,4 @@
 // Reads the list of panels on all cores, if it has no mistake in it. parts.stet has the rules.
-import parallel
 import ./batch { Batch, Row }
 import ./boards { Timber }
 import ./cells { Cell, Cells, Line }
@@ -8,6 +7,7 @@ import ./materials { Cut, Finish, Wood }
 import ./panel { Joint, Limit }
 import ./parts { Length, Width }
 import ./pieces { Doubt, Source }
+import ./repeats { Hashes }
 import ./sorption { Humidity }
 import ./words { Words }
 
@@ -100,28 +100,15 @@ simd fn is_printable(names: Str) -> Bool {
   lowest >= ' ' and (highest <= '~' or not names.char_list().any(c => c.is_unsafe_to_print()))
 }
 
-// Two names with the same hash are only a doubt, so a collision can't change the answer.
-inline fn hash_of(name: [u8]) -> u64 {
-  var hash = u64(name.size)
-  for at in 0..name.size by 8 {
-    mixed = hash ^ name[at..].load_le64_padded() ^ 0xa076_1d64_78bd_642f
-    hash = mixed.mul_high(0x9e37_79b9_7f4a_7c15) ^ (mixed *% 0x9e37_79b9_7f4a_7c15)
-  }
-
-  hash
-}
-
-// The hashes are kept in groups, so that each core can look for repeats in a small set.
-const group_count = 32
-
-data Parsed { batch: Batch, hashes: List<List<u64>> }
+data Parsed { batch: Batch, hashes: Hashes }
 
 fn parse(columns: [Text], take piece: List<u8>) -> Parsed? {
   if not columns.all(parts.is_known_column) { fail Doubt {} }
   positions = Column.all.map(column => columns.find(column.name).map(at => Size(at)))
   table = Cells(piece, columns.size)
   var names = List<u8>(), name_ends = List<Size>(), rows = List<Row>(), timbers = List<Timber>()
-  var hashes = List.filled(group_count, List<u64>())
+  var hashes = List<u64>()
+  hashes.reserve_exact(table.most_lines())
   rows.reserve_exact(table.most_lines())
   timbers.reserve_exact(table.most_lines())
   table.each_line(line => {
@@ -133,8 +120,7 @@ fn parse(columns: [Text], take piece: List<u8>) -> Parsed? {
     rows.push(row)
     names.extend(name)
     name_ends.push(names.size)
-    hash = hash_of(name)
-    hashes[Int(hash % group_count)].push(hash)
+    hashes.push(repeats.hash_of(name))
     true
   })
 
@@ -146,32 +132,20 @@ fn parse(columns: [Text], take piece: List<u8>) -> Parsed? {
   names.shrink_to_fit()
   text = names.into_text() else panic("the piece is text, and was cut at ASCII")
   if not is_printable(text) { fail Doubt {} }
-  Parsed { batch: Batch(text, name_ends, rows), hashes }
-}
-
-fn has_repeat(parsed: [Parsed?], group: Size) -> Bool {
-  var seen = Set<u64>()
-  for piece in parsed {
-    some(Parsed { hashes, .. }) = piece else continue
-    for hash in hashes[group] {
-      if not seen.add(hash) { return true }
-    }
-  }
-
-  false
+  Parsed { batch: Batch(text, name_ends, rows), hashes: Hashes(hashes) }
 }
 
 pub fn read(source: Source, piece_size: Size = pieces.usual_size) -> List<Batch> fails Doubt {
   require piece_size > 0
 
-  parsed = pieces.map(source, piece_size, parts.required_columns, parse)
-  if parallel.filled_by(group_count, group => has_repeat(parsed, group)).has(true) { fail Doubt {} }
-
-  var batches = List<Batch>()
-  for piece in take parsed {
-    if take piece is some(Parsed { batch, .. }) { batches.push(batch) }
+  var batches = List<Batch>(), all_hashes = List<Hashes>()
+  for piece in take pieces.map(source, piece_size, parts.required_columns, parse) {
+    some(Parsed { batch, hashes }) = take piece else continue
+    batches.push(batch)
+    all_hashes.push(hashes)
   }
 
-  if batches.is_empty() { fail Doubt {} }
+  // Two names with the same hash are only a doubt, so a collision can't change the answer.
+  if batches.is_empty() or repeats.has_repeat(all_hashes) { fail Doubt {} }
   batches
 }

@@ -119,6 +119,12 @@ fn print_table(
   lines: concurrent fn(Size) -> List<u8>,
   replay: concurrent fn(Size) -> Replay?,
 ) -> List<Replay> {
+  // For one batch, starting the other cores would take longer than the work.
+  if batch_count == 1 {
+    io.write_stdout(lines(0))
+    return if replay(0) is some(replayed) { [replayed] } else { [] }
+  }
+
   cores.fold(
     List.filled_by(batch_count, i => Size(i)),
     :in_order,
