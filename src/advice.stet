@@ -50,7 +50,7 @@ fn bears_damp(panel: Panel, percent: Percent) -> Bool {
 }
 
 fn low_end(panels: [Panel], from: Percent) -> End {
-  tested claim every panel in panels { bears_dry(panel, result.percent) }
+  claim every panel in panels { bears_dry(panel, result.percent) }
 
   var end = End { percent: from, set_by: none }
   for i, panel in panels {
@@ -61,7 +61,7 @@ fn low_end(panels: [Panel], from: Percent) -> End {
 }
 
 fn high_end(panels: [Panel], from: Percent) -> End {
-  tested claim every panel in panels { bears_damp(panel, result.percent) }
+  claim every panel in panels { bears_damp(panel, result.percent) }
 
   var end = End { percent: from, set_by: none }
   for i, panel in panels {
@@ -88,7 +88,7 @@ pub spec fn is_unharmed(panel: Panel, outcome: Outcome) -> Bool {
 
 pub fn ends(panels: [Panel], searched: Range) -> Ends {
   // advice_proof.stet shows that this covers any weather between them.
-  tested claim every panel in panels {
+  claim every panel in panels {
     bears_dry(panel, result.low.percent) and bears_damp(panel, result.high.percent)
   }
 

@@ -55,6 +55,14 @@ proof fn borne_ends_cover_any_air(
   }
 }
 
+proof fn bears_less(panel: Panel, low: Percent, high: Percent, higher: Percent, lower: Percent) {
+  require bears_dry(panel, low), bears_damp(panel, high), low <= higher, lower <= high
+  claim bears_dry(panel, higher), bears_damp(panel, lower)
+
+  sorption.damper_air_wets_more(low * 10, higher * 10)
+  sorption.damper_air_wets_more(lower * 10, high * 10)
+}
+
 // `humidities` is any other log, of any length, that stays inside the recommended range.
 pub proof fn any_weather_in_the_range_is_safe(
   panels: [Panel],
@@ -88,5 +96,8 @@ pub proof fn any_weather_in_the_range_is_safe(
     sorption.damper_air_wets_more(humidities[hour], high.percent * 10)
   }
 
+  // A panel that bears its own batch's ends bears any that are inside them.
+  spec own = ends(panels, searched)
+  bears_less(panels[i], own.low.percent, own.high.percent, low.percent, high.percent)
   borne_ends_cover_any_air(panels[i], low.percent, high.percent, air, air.size)
 }

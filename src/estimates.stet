@@ -1,4 +1,4 @@
-// The quick simulation. Each lane steps one panel through the log in floats, with a third of the
+// The quick simulation. Each lane steps one panel through the log in floats, with under half of the
 // exact one's instructions, and brackets each extreme that the exact one would reach.
 //
 // An exact share closes on the air from its water rounded down. Without that rounding it's a linear
@@ -10,6 +10,7 @@ part records
 import hint
 import cpu/simd512
 import ./extremes { Extremes }
+import ./lanes
 import ./panel { Panel, Strain, TwoStrains, gain_bits, rate_bits }
 import ./weather { Days, Weather, day_hours }
 
@@ -261,6 +262,10 @@ simd fn run(panels: [Panel], course: Course, edit found: List<Bracket>) {
 }
 
 pub fn simulate(panels: [Panel], weather: Weather) -> List<Bracket> {
+  spec exact = lanes.simulate(panels, weather)
+  tested claim result.size == panels.size
+    and every i in 0..panels.size { result[i].holds(exact[i]) }
+
   course = Course.of(weather)
   var found = List<Bracket>()
   found.reserve_exact(panels.size)

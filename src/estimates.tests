@@ -1,4 +1,3 @@
-import ./lanes
 import ./samples
 import ./sorption { Moisture }
 

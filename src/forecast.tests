@@ -1,3 +1,5 @@
+import sim
+import tasks
 import ./humidity_log
 import ./parts
 import ./plain
@@ -13,4 +15,18 @@ test "every finding is the plain simulation's, whether or not the estimate settl
   for i, part in list {
     expect found.get(i) == finding.of(one.rows()[i], plain.simulate(part.panel, air))
   }
+}
+
+test "there's no Replay for air that would split or crush a panel" {
+  list = """
+    name,swelling,diffusivity,width_mm,thickness_mm,front,back,joint,swell_room_mm,shrink_room_mm,measured_at_rh
+    loose,0.3,1,100,0.1,bare,bare,floating,5,5,50
+    glued,0.3,1,1000,0.1,bare,bare,fixed,0,0,50
+    """
+  one = batch.split(parts.read(list))[0]
+  expect replay(0, one, samples.whole_days([9243, 8000, 10_000])).at_risk == []
+
+  sim.allow_panics(1)
+  harsh = samples.whole_days([9243, each(6000, 13_000), 9243])
+  expect tasks.isolated(() => replay(0, one, harsh).tally) fails tasks.StopReport { .. }
 }
