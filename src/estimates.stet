@@ -7,7 +7,6 @@
 // within 1 of the filter. `Setup.doubt` adds the floats' own rounding to that.
 part records
 
-import hint
 import cpu/simd512
 import ./extremes { Extremes }
 import ./lanes
@@ -170,13 +169,11 @@ inline fn Setup.is_one_way(self, levels: [Row; 4], air: F32) -> Bool {
 data Swing { highest: Row = zeros, lowest: Row = zeros }
 
 // The lanes go this many days at a time, and the records are then brought up to date. Each of those
-// loops needs all the registers, so each has a function to itself, and works on copies.
+// loops needs all the registers, so they take turns, and work on local copies.
 const stride = 32
 
 simd fn step_by_hours(setup: Setup, days: [Day], edit reached: [Row; 4], edit swings: [Swing]) {
   require days.size <= swings.size
-
-  hint.no_inline()
 
   simd512.enable()
   var levels = reached
@@ -203,8 +200,6 @@ simd fn step_by_hours(setup: Setup, days: [Day], edit reached: [Row; 4], edit sw
 
 // This is for steady air, once `is_one_way` is true of it.
 simd fn step_by_days(setup: Setup, air: F32, edit reached: [Row; 4], edit swings: [Swing]) {
-  hint.no_inline()
-
   simd512.enable()
   var levels = copy reached, taken = [zeros; 4]
   for share in 0..4 {

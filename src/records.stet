@@ -53,8 +53,6 @@ data Records {
 }
 
 simd fn Records.add(edit self, limits: Limits, swings: [Swing]) {
-  hint.no_inline()
-
   simd512.enable()
   var widest = @widest, narrowest = @narrowest, narrowing = @narrowing
   var unpressed = @days_unpressed, sound = @days_sound
