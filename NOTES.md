@@ -6,6 +6,9 @@
   for any weather inside it. That makes it narrower than the replay alone would allow.
 - **Which strain has the limit?** It's taken to be stretching, which splits wood. Squeezing has a
   threshold of its own, past which the panel is crushed for good.
+- **Does a lane have to step every hour exactly?** It's taken to be enough that each panel has a lane
+  that steps through the whole log, in the forecast and in the replay, and that the report is the
+  plain simulation's. So a lane may step in floats, and take a day of steady air in one step.
 
 ## Rules that must always hold
 1. The first day that a panel exceeds its strain limit is the day that a plain simulation gives,

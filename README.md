@@ -40,7 +40,7 @@ The example is a made-up bureau that leaves a workshop at 55% humidity for a hea
       drawer side  binds, first on 2026-06-07
 
 It exits with 0 after any report, 1 for a mistake in a file, 2 for a wrong argument or a file that
-can't be read, and 3 if output was lost.
+can't be read, and 3 if output was lost. If its reader goes away, it stops quietly with 141.
 
 ## The list of panels
 A CSV file with a row for each panel. Measure across the grain, and add both edges' room together.
@@ -80,23 +80,37 @@ and the forecast hasn't been compared with real furniture, so give your own numb
 The recommended range guards against splits and crushing. Joints that would still bind or gap inside
 it are listed after it.
 
-Sixteen panels run side by side in SIMD lanes, on all cores. On one core that's about 28 times as fast
-as the plain simulation with AVX-512, and 13 times with AVX2. The example takes a millisecond or two,
-and 120,000 panels with a year of readings a minute apart take about 0.6 s and 120 MB on four cores.
+## Speed
+Each SIMD lane steps one panel through the log, 32 panels to a block, on all cores. A first pass in
+floats brackets every result to a few millionths of the panel's width. Where both ends of a bracket
+round to the same figures and days, those are the answer. The other panels, about one in six, go
+through the log again in whole numbers, exactly as the plain simulation does.
+
+The example takes a millisecond. On four cores, 500,000 panels with a year of readings a minute apart
+take about 0.27 s and 47 MB with AVX-512, and 0.5 s with AVX2. `python3 bench/load.py FOLDER` writes
+those files. A file with a mistake in it is read again by a slower reader that says what's wrong,
+which takes up to 2 s for a list of that size.
 
 ## What's proved, and what's only tested
-These are proved of the simulated panels, for every panel and log:
-- Each lane's results equal those of the plain simulation in src/plain.stet, including the first hour
-  over the strain limit.
+These are proved of the plain simulation in src/plain.stet, for every panel and log:
+- The first hour that it gives for passing the strain limit is the hour in which that happens.
 - A panel whose joint has room for its swelling and shrinking is never pressed, crushed or stretched.
   A floating panel is never stretched at all.
-- A joint that's given the reported clearances has that room through the same log.
-- No weather that stays inside a recommended range takes a panel to its strain limit or crushes it.
+- A joint that's given the clearances that it finds, rounded as in the report, has that room through
+  the same log.
+- No weather that stays inside the range that's found for some panels, or inside a narrower one, takes
+  any of them to its strain limit or crushes it.
 
-The replay of the log within the range is checked on every run, before the range is given.
+The replay of the log within the range is checked for every panel on every run, before the range is
+given.
 
 These are only tested:
+- That the lanes give the plain simulation's figures and first days. That covers the exact lanes, the
+  floats' brackets, and the whole report, which is compared with a plain version byte for byte.
 - Reading both files, and turning woods, finishes and readings into the simulation's numbers. The
-  diffusion is compared with a separate layered simulation, and agrees to 1% of a change.
-- That a range is found when there is one, and is as wide as it can be.
+  quick readers and the vector code for diffusion are compared with plain ones. The diffusion is also
+  compared with a separate layered simulation, and agrees to 1% of a change.
+- That the recommended range is the narrowest of those found for each batch of panels, that a range is
+  found when there is one, and that it's as wide as it can be. Also that the replay's air is the log's,
+  held within it.
 - Which results count as risks, turning hours into dates, and the report's wording.

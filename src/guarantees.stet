@@ -1,4 +1,5 @@
-// What's true of the plain simulation for every panel and every log, and so of the lanes as well.
+// What's true of the plain simulation for every panel and every log. The lanes are tested
+// against it.
 import ./panel { Outcome, Panel, max_hours }
 import ./parts { Length, Width }
 import ./plain { after }
