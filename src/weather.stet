@@ -19,8 +19,26 @@ pub inline fn Spell.hours(self) -> [Moisture; day_hours] {
   }
 }
 
+// The air of each hour of these spells, one after another.
+pub spec fn hourly(spells: [Spell]) -> [Moisture] {
+  claim result.size == day_hours * spells.sum(spell => Int(spell.days()))
+
+  last = spells.last() else return []
+  hourly(spells[..spells.size - 1]) + last.hourly()
+}
+
+pub spec fn Spell.hourly(self) -> [Moisture] {
+  claim result.size == day_hours * @days()
+  claim every hour in 0..result.size { result[hour] == @hours()[hour % day_hours] }
+
+  range_list(0, day_hours * @days()).map(hour => @hours()[hour % day_hours])
+}
+
 pub type Weather { pub readonly spells: List<Spell>, pub readonly days: Days }
   where days == spells.sum(spell => Int(spell.days()))
+
+// The air of every hour, as the plain simulation takes it.
+pub spec fn Weather.air(self) -> [Moisture] { hourly(@spells) }
 
 pub fn Weather.driest_and_dampest(self) -> (Moisture, Moisture) {
   var driest: Moisture = 30_000, dampest: Moisture = 0
@@ -32,6 +50,8 @@ pub fn Weather.driest_and_dampest(self) -> (Moisture, Moisture) {
 }
 
 fn add_day(edit spells: List<Spell>, hours: [Moisture; day_hours]) {
+  claim hourly(spells) == hourly(old spells) + hours
+
   if hours.any(air => air != hours[0]) { return spells.push(:changing(hours)) }
   if edit spells.last() is some(:steady(air, days)) and air == hours[0] {
     days += 1
@@ -43,18 +63,29 @@ fn add_day(edit spells: List<Spell>, hours: [Moisture; day_hours]) {
 // `air_in` gives the moisture that wood would settle to in an hour.
 pub fn of<T>(hours: [T], air_in: fn(T) -> Moisture) -> Weather {
   require hours.size <= max_hours, hours.size % day_hours == 0
+  claim result.air().size == hours.size
+  claim every hour in 0..hours.size { result.air()[hour] == air_in(hours[hour]) }
 
   var spells = List<Spell>(), air = [Moisture(0); day_hours]
-  for day in hours.chunks(day_hours) {
-    for i, hour in day { air[i] = air_in(hour) }
+  for day in 0..hours.size / day_hours {
+    invariant hourly(spells).size == day * day_hours
+    invariant every hour in 0..day * day_hours { hourly(spells)[hour] == air_in(hours[hour]) }
+
+    for i in 0..day_hours {
+      invariant every hour in 0..i { air[hour] == air_in(hours[day * day_hours + hour]) }
+
+      air[i] = air_in(hours[day * day_hours + i])
+    }
+
     add_day(edit spells, air)
   }
 
   Weather { spells, days: Days(hours.size / day_hours) }
 }
 
-// The air of every hour, as the plain simulation takes it.
 pub fn Weather.by_hour(self) -> List<Moisture> {
+  claim result == @air()
+
   var all = List<Moisture>()
   for spell in @spells {
     match spell {
