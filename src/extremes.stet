@@ -1,6 +1,10 @@
 // All of an Outcome follows from three extremes, and from when two of them passed their thresholds.
 // That's all that a lane keeps.
-import ./panel { Hour, Outcome, Panel, Strain, TwoStrains }
+part extremes_proof
+
+import ./panel { Hour, Outcome, Panel, Strain, TwoStrains, max_hours }
+import ./plain
+import ./sorption { Moisture }
 import ./weather { Days, day_hours }
 
 // An extreme never falls back, so the number of days for which it was within a threshold is also

@@ -1,5 +1,4 @@
-// What's true of the plain simulation for every panel and every log. The lanes are tested
-// against it.
+// What's true of the plain simulation for every panel and every log.
 import ./panel { Outcome, Panel, max_hours }
 import ./parts { Length, Width }
 import ./plain { after }

@@ -1,11 +1,13 @@
 // The exact simulation in vectors. Each lane steps one panel through every hour of the log, so a
 // block's state stays in registers.
+part lanes_proof
+
 import cpu/simd512
 import ./extremes { Extremes }
-import ./panel { Gain, Panel, Rate, TwoStrains, Water, gain_bits, rate_bits }
+import ./panel { Gain, Hour, Panel, Rate, TwoStrains, Water, gain_bits, rate_bits }
 import ./plain
 import ./sorption { Moisture }
-import ./weather { Days, Weather }
+import ./weather { Days, Weather, day_hours, hourly, spell_is_in_place }
 
 const lane_count = 32
 
@@ -53,9 +55,13 @@ data Setup {
 
 fn Setup.of(panels: [Panel]) -> Setup {
   require panels.size <= lane_count
+  claim every k in 0..panels.size { result.has(k, panels[k]) }
 
   var setup = Setup {}
   for k, panel in panels {
+    invariant every done in 0..k { setup.has(done, panels[done]) }
+    invariant every later in k..lane_count { setup.baseline[later] == 0 }
+
     for share in 0..4 {
       setup.rates[share][k] = in_halves(panel.rates[share])
       setup.gains[share][k] = panel.gains[share] << 16
@@ -82,22 +88,89 @@ data Reached {
   days_sound: Row,
 }
 
+inline fn Reached.extremes(self, k: Size) -> Extremes {
+  Extremes {
+    swelling: @widest[k],
+    shrinkage: -@narrowest[k],
+    narrowing: @narrowing[k],
+    days_unpressed: @days_unpressed[k],
+    days_sound: @days_sound[k],
+  }
+}
+
+// Returns the total of each lane's shares after the hour.
+inline fn soak_all(setup: Setup, air: Moisture, edit water: [Row; 4]) -> Row {
+  claim every k in 0..lane_count { is_soaked(setup, air, old water, water, result, k) }
+
+  var total = setup.baseline
+  for share in 0..4 {
+    for k in 0..lane_count {
+      water[share][k] = soak(water[share][k], air, setup.rates[share][k])
+      total[k] = add_share(total[k], water[share][k], setup.gains[share][k])
+    }
+  }
+
+  total
+}
+
 // The state is in locals, because the fields of a record would be stored every hour.
-simd fn run(setup: Setup, weather: Weather) -> Reached {
+simd fn run(setup: Setup, weather: Weather, panels: ProofOnly<List<Panel>>) -> Reached {
+  proved require panels.size <= lane_count
+  proved require every k in 0..panels.size { setup.has(k, panels[k]) }
+  claim every k in 0..panels.size {
+    result.extremes(k) == extremes.after(panels[k], weather.air(), weather.days)
+  }
+
   simd512.enable()
   var water = setup.water, widest = [Swollen(0); lane_count], narrowest = [Swollen(0); lane_count]
   var fall = zeros  // the furthest that it has come down from its widest until then
   var narrowing = zeros, days_unpressed = zeros, days_sound = zeros, days_done: Days = 0
-  for spell in weather.spells {
+  spec log = weather.air()
+  for i, spell in weather.spells {
+    invariant days_done * day_hours == hourly(weather.spells[..i]).size
+    invariant every k in 0..panels.size {
+      holds_water(water, k, plain.after(panels[k], log, days_done * day_hours))
+        and has_records(panels[k], log, days_done * day_hours, widest[k], narrowest[k], fall[k])
+        and has_counts(
+          extremes.after(panels[k], log, days_done),
+          narrowing[k],
+          days_unpressed[k],
+          days_sound[k],
+        )
+    }
+
+    proof spell_is_in_place(weather.spells, i)
     hours = spell.hours()
-    for _ in 0..spell.days() {
-      for air in hours {
-        var total = setup.baseline
-        for share in 0..4 {
-          for k in 0..lane_count {
-            water[share][k] = soak(water[share][k], air, setup.rates[share][k])
-            total[k] = add_share(total[k], water[share][k], setup.gains[share][k])
-          }
+    for day in 0..spell.days() {
+      invariant (days_done - day) * day_hours == hourly(weather.spells[..i]).size
+      invariant every k in 0..panels.size {
+        holds_water(water, k, plain.after(panels[k], log, days_done * day_hours))
+          and has_records(panels[k], log, days_done * day_hours, widest[k], narrowest[k], fall[k])
+          and has_counts(
+            extremes.after(panels[k], log, days_done),
+            narrowing[k],
+            days_unpressed[k],
+            days_sound[k],
+          )
+      }
+
+      for hour, air in hours {
+        spec now = days_done * day_hours + hour
+
+        invariant every k in 0..panels.size {
+          holds_water(water, k, plain.after(panels[k], log, now))
+            and has_records(panels[k], log, now, widest[k], narrowest[k], fall[k])
+        }
+
+        spec before = water
+        total = soak_all(setup, air, edit water)
+        prove now < log.size and air == log[now]
+        prove every k in 0..panels.size {
+          holds_water(water, k, plain.after(panels[k], log, now + 1))
+            and total[k] >> gain_bits
+              == plain.swelling(panels[k], plain.after(panels[k], log, now + 1).water)
+        } by {
+          soaks_plainly(setup, panels[k], log, now, before, water, total, k)
         }
 
         for k in 0..lane_count {
@@ -126,24 +199,28 @@ simd fn run(setup: Setup, weather: Weather) -> Reached {
   Reached { widest, narrowest, narrowing, days_unpressed, days_sound }
 }
 
+// Each panel gets the plain simulation's figures and first days, whichever others are beside it.
 pub fn simulate(panels: [Panel], weather: Weather) -> List<Extremes> {
-  tested claim result.size == panels.size and every i in 0..panels.size {
+  claim result.size == panels.size
+  claim every i in 0..panels.size {
+    result[i] == extremes.after(panels[i], weather.air(), weather.days)
+  }
+
+  claim every i in 0..panels.size {
     result[i].outcome(panels[i], weather.days)
-      == extremes.to_the_day(plain.simulate(panels[i], weather.by_hour()))
+      == extremes.to_the_day(plain.after(panels[i], weather.air(), weather.air().size).outcome)
+  } by {
+    extremes.give_the_plain_outcome(panels[i], weather.air(), weather.days)
   }
 
   var found = List<Extremes>()
   for block in panels.chunks(lane_count) {
-    reached = run(Setup.of(block), weather)
-    for k in 0..block.size {
-      found.push(Extremes {
-        swelling: reached.widest[k],
-        shrinkage: -reached.narrowest[k],
-        narrowing: reached.narrowing[k],
-        days_unpressed: reached.days_unpressed[k],
-        days_sound: reached.days_sound[k],
-      })
+    invariant every i in 0..found.size {
+      found[i] == extremes.after(panels[i], weather.air(), weather.days)
     }
+
+    reached = run(Setup.of(block), weather, proof_only(block))
+    for k in 0..block.size { found.push(reached.extremes(k)) }
   }
 
   found

@@ -40,6 +40,19 @@ pub type Weather { pub readonly spells: List<Spell>, pub readonly days: Days }
 // The air of every hour, as the plain simulation takes it.
 pub spec fn Weather.air(self) -> [Moisture] { hourly(@spells) }
 
+// Each spell has its place in the air of the whole log.
+pub proof fn spell_is_in_place(spells: [Spell], i: Size) {
+  require i < spells.size
+
+  spec start = hourly(spells[..i]).size
+  claim hourly(spells[..i + 1]).size == start + day_hours * spells[i].days() <= hourly(spells).size
+  claim every hour in start..start + day_hours * spells[i].days() {
+    hourly(spells)[hour] == spells[i].hours()[hour % day_hours]
+  }
+
+  if i < spells.size - 1 { spell_is_in_place(spells[..spells.size - 1], i) }
+}
+
 pub fn Weather.driest_and_dampest(self) -> (Moisture, Moisture) {
   var driest: Moisture = 30_000, dampest: Moisture = 0
   for spell in @spells {
