@@ -55,6 +55,7 @@ pub type Batch {
 
 pub simd fn Batch.new(take names: Text, name_ends: [Size], rows: [Row]) -> Batch {
   require rows.size > 0, name_ends.size == rows.size
+  claim result.size == rows.size and every i in 0..rows.size { result.row(i) == rows[i] }
 
   var driest: Humidity = 1000, dampest: Humidity = 0
   for row in rows {
@@ -107,28 +108,28 @@ pub inline fn Batch.joint(self, i: Size) -> Joint { Joint.all[@number(i, :joint)
 pub inline fn Batch.swell_room(self, i: Size) -> Length { @number(i, :swell_room) }
 pub inline fn Batch.shrink_room(self, i: Size) -> Length { @number(i, :shrink_room) }
 
-pub fn Batch.rows(self) -> List<Row> {
-  List.filled_by(@size, i => {
-    var row = Row {
-      width: @number(i, :width),
-      measured_at: Humidity(@number(i, :measured_at)),
-      rates: [1; 4],
-      gains: [0; 4],
-      joint: @joint(i),
-      swell_room: @swell_room(i),
-      shrink_room: @shrink_room(i),
-      crush_limit: Strain(@number(i, :crush_limit)),
-      strain_limit: Limit(@number(i, :strain_limit)),
-    }
+pub inline fn Batch.row(self, i: Size) -> Row {
+  var row = Row {
+    width: @number(i, :width),
+    measured_at: Humidity(@number(i, :measured_at)),
+    rates: [1; 4],
+    gains: [0; 4],
+    joint: @joint(i),
+    swell_room: @swell_room(i),
+    shrink_room: @shrink_room(i),
+    crush_limit: Strain(@number(i, :crush_limit)),
+    strain_limit: Limit(@number(i, :strain_limit)),
+  }
 
-    for share in 0..4 {
-      row.rates[share] = Rate(@numbers.get(i, Int(Column.rates) + share))
-      row.gains[share] = Gain(@numbers.get(i, Int(Column.rates) + 4 + share))
-    }
+  for share in 0..4 {
+    row.rates[share] = Rate(@numbers.get(i, Int(Column.rates) + share))
+    row.gains[share] = Gain(@numbers.get(i, Int(Column.rates) + 4 + share))
+  }
 
-    row
-  })
+  row
 }
+
+pub fn Batch.rows(self) -> List<Row> { List.filled_by(@size, i => @row(i)) }
 
 fn of_parts(list: [Part]) -> Batch {
   var names = "", name_ends = List<Size>()

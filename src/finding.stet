@@ -62,6 +62,7 @@ inline fn day_in(number: Int) -> Day? {
 
 pub simd fn Findings.of(list: [Finding]) -> Findings {
   require list.size > 0
+  claim result.size == list.size and every i in 0..list.size { result.get(i) == list[i] }
 
   numbers = packed.of(list.size, i => {
     Finding { to_swell, to_shrink, harm } = list[i]
