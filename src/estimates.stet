@@ -1,16 +1,12 @@
 // The quick simulation. Each lane steps one panel through the log in floats, with under half of the
 // exact one's instructions, and brackets each extreme that the exact one would reach.
-//
-// An exact share closes on the air from its water rounded down. Without that rounding it's a linear
-// filter, which takes one multiply-add an hour. The water's lead over the filter is a running mean
-// of the fractions that were dropped, so it stays from 0 to 1, and the water rounded down is always
-// within 1 of the filter. `Setup.doubt` adds the floats' own rounding to that.
 part records
 
 import cpu/simd512
 import ./extremes { Extremes }
 import ./lanes
-import ./panel { Panel, Strain, TwoStrains, gain_bits, rate_bits }
+import ./pace { Frame, Pace, centered }
+import ./panel { Panel, Strain, TwoStrains, gain_bits }
 import ./weather { Days, Weather, day_hours }
 
 const lane_count = 32
@@ -31,20 +27,18 @@ inline fn smaller(a: F32, b: F32) -> F32 {
   if a < b { a } else { b }
 }
 
-// Moisture is measured from the middle of the log's range, which keeps the rounding small. No air
-// is exactly there, so no level dwindles into the subnormal numbers, which are slow.
-data Course { middle: F32, reach: F32, legs: List<Leg> }
+data Course { frame: Frame, legs: List<Leg> }
 
 type Day = [F32; day_hours]
 type Leg = steady(air: F32, days: Days) | changing(List<Day>)
 
 fn Course.of(weather: Weather) -> Course {
   (driest, dampest) = weather.driest_and_dampest()
-  middle = F32((driest + dampest) / 2) + 0.5
+  middle = (driest + dampest) / 2
   var legs = List<Leg>()
   for spell in weather.spells {
     var day = [F32(0); day_hours]
-    for hour, air in spell.hours() { day[hour] = F32(air) - middle }
+    for hour, air in spell.hours() { day[hour] = centered(air, middle) }
 
     // The first day goes by the hour, since a day that's taken in one step needs a day before it.
     if spell is :steady(_, days) and legs.is_empty() and days > 0 {
@@ -58,7 +52,7 @@ fn Course.of(weather: Weather) -> Course {
     }
   }
 
-  Course { middle, reach: middle - F32(driest), legs }
+  Course { frame: Frame { middle, reach: 64 }.taking_in(driest).taking_in(dampest), legs }
 }
 
 // The panels' numbers, turned so that each field is a vector.
@@ -66,12 +60,13 @@ data Block {
   rates: [Row; 4] = [[1.0; lane_count]; 4],
   gains: [Row; 4] = [zeros; 4],
   start: Row = zeros,
+  reach: Row = zeros,
   presses_above: Row = zeros,
   crushes_above: Row = zeros,
   fails_above: Row = zeros,
 }
 
-inline fn Block.of(panels: [Panel]) -> Block {
+inline fn Block.of(panels: [Panel], frame: Frame) -> Block {
   require panels.size <= lane_count
 
   var block = Block {}
@@ -81,7 +76,8 @@ inline fn Block.of(panels: [Panel]) -> Block {
         (F32(panel.rates[share]), F32(panel.gains[share]))
     }
 
-    block.start[k] = F32(panel.start)
+    block.start[k] = centered(panel.start, frame.middle)
+    block.reach[k] = F32(frame.taking_in(panel.start).reach)
     block.presses_above[k] = F32(panel.swell_room)
     block.crushes_above[k] = F32(extremes.crushes_above(panel))
     block.fails_above[k] = F32(extremes.fails_above(panel))
@@ -90,7 +86,6 @@ inline fn Block.of(panels: [Panel]) -> Block {
   block
 }
 
-// A share's level is its moisture over its rate, so that an hour turns it into level * keeps + air.
 // The swelling is the weighted sum of the levels, times `scale`, plus `offset`.
 data Setup {
   levels: [Row; 4] = [zeros; 4],
@@ -104,38 +99,36 @@ data Setup {
   doubt: Row = zeros,  // how far the swelling can be from the exact one, in any hour
 }
 
-inline fn Setup.of(block: Block, course: Course) -> Setup {
-  var setup = Setup {}, start = zeros, reach = zeros
-  for k in 0..lane_count {
-    start[k] = block.start[k] - course.middle
-    reach[k] = larger(start[k].abs(), course.reach)
-    first_gain = larger(block.gains[0][k] / F32(1 << gain_bits), rounding)
-    setup.scale[k] = first_gain * (block.rates[0][k] / F32(1 << rate_bits))
+// An exact share is within 1 of its level's moisture, but for the floats' rounding. Each hour
+// rounds the moisture by a part of its reach, and that fades over the lag. The 128 covers every
+// rounding that doesn't pile up.
+inline fn doubt_of_share(gain: F32, lag: F32, reach: F32) -> F32 {
+  gain * (1.0 + 6.02e-8 * reach * (lag + 128.0))
+}
 
-    // The exact swelling is rounded down, which takes off a half, give or take a half.
-    (setup.offset[k], setup.doubt[k]) = (-0.5, 0.5 + wobble + rounding * reach[k])
+// The exact swelling is rounded down, which takes off a half, give or take a half. The rest covers
+// the roundings that are small whatever the gains are.
+const least_doubt: F32 = 0.5 + wobble + 0.04
+
+inline fn Setup.of(block: Block) -> Setup {
+  var setup = Setup {}
+  for k in 0..lane_count {
+    first_gain = larger(block.gains[0][k] / F32(1 << gain_bits), rounding)
+    setup.scale[k] = first_gain * Pace.of(block.rates[0][k]).rate
+    (setup.offset[k], setup.doubt[k]) = (-0.5, least_doubt)
   }
 
   for share in 0..4 {
     for k in 0..lane_count {
-      rate = block.rates[share][k] / F32(1 << rate_bits)
-      gain = block.gains[share][k] / F32(1 << gain_bits)
-      lag = 1.0 / rate
-      setup.levels[share][k] = start[k] * lag
-      setup.keeps[share][k] = 1.0 - rate
-      setup.lags[share][k] = lag
-      setup.weights[share][k] = gain * rate / setup.scale[k]
-      setup.offset[k] -= gain * start[k]
-
-      // Each hour rounds the moisture by a part of its reach, and that fades over the lag. The 96
-      // covers every rounding that doesn't pile up, of which there are about half as many.
-      setup.doubt[k] += gain * (1.0 + 1.01 * rounding * reach[k] * (lag + 96.0))
-
-      var kept = F64(1.0 - rate)
-      kept *= kept * kept
-      for _ in 0..3 { kept *= kept }
-      setup.keeps_in_a_day[share][k] = F32(if kept > 1e-20 { kept } else { 0.0 })
-      setup.takes_in_a_day[share][k] = F32(1.0 - kept) * lag
+      (paced, gain) = (Pace.of(block.rates[share][k]), block.gains[share][k] / F32(1 << gain_bits))
+      setup.levels[share][k] = block.start[k] * paced.lag
+      setup.keeps[share][k] = paced.keeps
+      setup.keeps_in_a_day[share][k] = paced.keeps_in_a_day
+      setup.takes_in_a_day[share][k] = paced.takes_in_a_day
+      setup.lags[share][k] = paced.lag
+      setup.weights[share][k] = gain * paced.rate / setup.scale[k]
+      setup.offset[k] -= gain * block.start[k]
+      setup.doubt[k] += doubt_of_share(gain, paced.lag, block.reach[k])
     }
   }
 
@@ -226,8 +219,8 @@ simd fn run(panels: [Panel], course: Course, edit found: List<Bracket>) {
   require panels.size <= lane_count
 
   simd512.enable()
-  block = Block.of(panels)
-  setup = Setup.of(block, course)
+  block = Block.of(panels, course.frame)
+  setup = Setup.of(block)
   var levels = copy setup.levels, records = Records {}, swings = [Swing {}; stride]
   limits = Limits.of(block, setup)
   for leg in course.legs {
