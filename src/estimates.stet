@@ -1,9 +1,10 @@
 // The quick simulation. Each lane steps one panel through the log in floats, with under half of the
 // exact one's instructions, and brackets each extreme that the exact one would reach.
-part records
+part records, estimates_proof
 
 import cpu/simd512
 import ./extremes { Extremes }
+import ./gauge { Gauge, Share }
 import ./lanes
 import ./pace { Frame, Pace, centered }
 import ./panel { Panel, Strain, TwoStrains, gain_bits }
@@ -14,16 +15,16 @@ type Row = [F32; lane_count]
 const zeros: Row = [0.0; lane_count]
 
 // The most that rounding changes an F32 by, as a fraction of it.
-const rounding: F32 = 1.0 / 16_777_216.0
+pub const rounding: F32 = 1.0 / 16_777_216.0
 
 // In steady air, shares that move against the rest by no more than this strain are let pass.
-const wobble: F32 = 0.0625
+pub const wobble: F32 = 0.0625
 
-inline fn larger(a: F32, b: F32) -> F32 {
+pub inline fn larger(a: F32, b: F32) -> F32 {
   if a > b { a } else { b }
 }
 
-inline fn smaller(a: F32, b: F32) -> F32 {
+pub inline fn smaller(a: F32, b: F32) -> F32 {
   if a < b { a } else { b }
 }
 
@@ -68,9 +69,12 @@ data Block {
 
 inline fn Block.of(panels: [Panel], frame: Frame) -> Block {
   require panels.size <= lane_count
+  claim every k in 0..panels.size { result.has(k, gauge_of(panels[k], frame)) }
 
   var block = Block {}
   for k, panel in panels {
+    invariant every done in 0..k { block.has(done, gauge_of(panels[done], frame)) }
+
     for share in 0..4 {
       (block.rates[share][k], block.gains[share][k]) =
         (F32(panel.rates[share]), F32(panel.gains[share]))
@@ -102,34 +106,66 @@ data Setup {
 // An exact share is within 1 of its level's moisture, but for the floats' rounding. Each hour
 // rounds the moisture by a part of its reach, and that fades over the lag. The 128 covers every
 // rounding that doesn't pile up.
-inline fn doubt_of_share(gain: F32, lag: F32, reach: F32) -> F32 {
+pub inline fn doubt_of_share(gain: F32, lag: F32, reach: F32) -> F32 {
   gain * (1.0 + 6.02e-8 * reach * (lag + 128.0))
 }
 
 // The exact swelling is rounded down, which takes off a half, give or take a half. The rest covers
 // the roundings that are small whatever the gains are.
-const least_doubt: F32 = 0.5 + wobble + 0.04
+pub const least_doubt: F32 = 0.5 + wobble + 0.05
 
-inline fn Setup.of(block: Block) -> Setup {
+inline fn Setup.add_share(edit self, block: Block, share: Share) {
+  claim every k in 0..lane_count { @has_added(old self, block, share, k) }
+  claim every other in 0..4 { other == share or @is_as_before(old self, other) }
+  claim identical(@scale, old @scale)
+
+  for k in 0..lane_count {
+    invariant every done in 0..k { @has_added(old self, block, share, done) }
+    invariant every later in k..lane_count {
+      identical(@offset[later], (old @offset)[later])
+        and identical(@doubt[later], (old @doubt)[later])
+    }
+
+    invariant every other in 0..4 { other == share or @is_as_before(old self, other) }
+
+    (paced, gain) = (Pace.of(block.rates[share][k]), block.gains[share][k] / F32(1 << gain_bits))
+    @levels[share][k] = block.start[k] * paced.lag
+    @keeps[share][k] = paced.keeps
+    @keeps_in_a_day[share][k] = paced.keeps_in_a_day
+    @takes_in_a_day[share][k] = paced.takes_in_a_day
+    @lags[share][k] = paced.lag
+    @weights[share][k] = gain * paced.rate / @scale[k]
+    @offset[k] -= gain * block.start[k]
+    @doubt[k] += doubt_of_share(gain, paced.lag, block.reach[k])
+  }
+}
+
+inline fn Setup.of(block: Block, gauges: ProofOnly<List<Gauge>>) -> Setup {
+  proved require gauges.size <= lane_count
+  proved require every k in 0..gauges.size { block.has(k, gauges[k]) }
+  claim every k in 0..gauges.size { result.has(k, gauges[k]) }
+
   var setup = Setup {}
   for k in 0..lane_count {
+    invariant every done in 0..min(k, gauges.size) { setup.has_shares(done, gauges[done], 0) }
+
     first_gain = larger(block.gains[0][k] / F32(1 << gain_bits), rounding)
     setup.scale[k] = first_gain * Pace.of(block.rates[0][k]).rate
     (setup.offset[k], setup.doubt[k]) = (-0.5, least_doubt)
   }
 
   for share in 0..4 {
-    for k in 0..lane_count {
-      (paced, gain) = (Pace.of(block.rates[share][k]), block.gains[share][k] / F32(1 << gain_bits))
-      setup.levels[share][k] = block.start[k] * paced.lag
-      setup.keeps[share][k] = paced.keeps
-      setup.keeps_in_a_day[share][k] = paced.keeps_in_a_day
-      setup.takes_in_a_day[share][k] = paced.takes_in_a_day
-      setup.lags[share][k] = paced.lag
-      setup.weights[share][k] = gain * paced.rate / setup.scale[k]
-      setup.offset[k] -= gain * block.start[k]
-      setup.doubt[k] += doubt_of_share(gain, paced.lag, block.reach[k])
+    invariant every k in 0..gauges.size { setup.has_shares(k, gauges[k], share) }
+
+    spec before = setup
+    setup.add_share(block, share)
+    prove every k in 0..gauges.size { setup.has_shares(k, gauges[k], share + 1) } by {
+      adds_its_share(before, setup, block, share, k, gauges[k])
     }
+  }
+
+  prove every k in 0..gauges.size { setup.has(k, gauges[k]) } by {
+    has_all_shares(setup, k, gauges[k])
   }
 
   setup
@@ -220,7 +256,8 @@ simd fn run(panels: [Panel], course: Course, edit found: List<Bracket>) {
 
   simd512.enable()
   block = Block.of(panels, course.frame)
-  setup = Setup.of(block)
+  spec gauges = panels.map(panel => gauge_of(panel, course.frame))
+  setup = Setup.of(block, proof_only(gauges))
   var levels = copy setup.levels, records = Records {}, swings = [Swing {}; stride]
   limits = Limits.of(block, setup)
   for leg in course.legs {

@@ -25,13 +25,14 @@ pub inline fn Frame.taking_in(self, moisture: Moisture) -> Frame {
 // A share's level is its moisture over its rate, so an hour turns it into level * keeps + air.
 pub data Pace { rate: F32, lag: F32, keeps: F32, keeps_in_a_day: F32, takes_in_a_day: F32 }
 
+inline fn squared(number: F64) -> F64 { number * number }
+
 // `whole_rate` is a Rate.
 pub inline fn Pace.of(whole_rate: F32) -> Pace {
   rate = whole_rate / F32(1 << rate_bits)
   lag = 1.0 / rate
-  var kept = F64(1.0 - rate)
-  kept *= kept * kept
-  for _ in 0..3 { kept *= kept }
+  hourly = F64(1.0 - rate)
+  kept = squared(squared(squared(hourly * squared(hourly))))
   Pace {
     rate,
     lag,
