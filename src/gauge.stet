@@ -542,7 +542,7 @@ proof fn doubt_rounds_little(gain: F32, lag: F32, reach: F32, exact_reach: F64) 
   claim 0.0 <= doubt <= 970.0
 }
 
-proof fn share_has_its_doubt(gauge: Gauge, share: Share) {
+pub proof fn share_has_its_doubt(gauge: Gauge, share: Share) {
   claim gauge.blur_of(share) + 7.2e-6 * gauge.sway_of(share) - 5e-4 <= F64(gauge.doubt_of(share))
   claim 0.0 <= gauge.doubt_of(share) <= 970.0, 0.0 <= gauge.blur_of(share) <= 1000.0
 
