@@ -1,14 +1,18 @@
 // The quick simulation. Each lane steps one panel through the log in floats, with under half of the
 // exact one's instructions, and brackets each extreme that the exact one would reach.
-part records, estimates_proof
+part records, estimates_proof, records_proof, days_proof
 
 import cpu/simd512
 import ./extremes { Extremes }
 import ./gauge { Gauge, Share }
-import ./lanes
+import ./margin { Margin }
 import ./pace { Frame, Pace, centered }
-import ./panel { Panel, Strain, TwoStrains, gain_bits }
-import ./weather { Days, Weather, day_hours }
+import ./panel { Panel, Strain, TwoStrains, gain_bits, max_hours }
+import ./plain
+import ./sorption { Moisture }
+import ./steady
+import ./swing { Peaks, Span, bounds_rise, least, margin_of, most, peaks }
+import ./weather { Days, Weather, day_hours, hourly, spell_is_in_place }
 
 const lane_count = 32
 type Row = [F32; lane_count]
@@ -28,32 +32,58 @@ pub inline fn smaller(a: F32, b: F32) -> F32 {
   if a < b { a } else { b }
 }
 
-data Course { frame: Frame, legs: List<Leg> }
+data Course { frame: Frame, legs: List<Leg>, starts: ProofOnly<List<Int>> }
 
 type Day = [F32; day_hours]
 type Leg = steady(air: F32, days: Days) | changing(List<Day>)
 
 fn Course.of(weather: Weather) -> Course {
+  claim result.follows(weather.air())
+
   (driest, dampest) = weather.driest_and_dampest()
   middle = (driest + dampest) / 2
   var legs = List<Leg>()
-  for spell in weather.spells {
+  spec log = weather.air()
+  spec var starts: List<Int> = [0]
+  for i, spell in weather.spells {
+    invariant are_in_place(legs, starts, log, middle), legs.is_empty() or starts[legs.size] > 0
+    invariant starts[legs.size] * day_hours == hourly(weather.spells[..i]).size
+
     var day = [F32(0); day_hours]
-    for hour, air in spell.hours() { day[hour] = centered(air, middle) }
+    for hour, air in spell.hours() {
+      invariant every done in 0..hour {
+        identical(day[done], centered(spell.hours()[done], middle))
+      }
+
+      day[hour] = centered(air, middle)
+    }
+
+    spec first = starts[legs.size]
+    proof spell_is_in_place(weather.spells, i)
+    prove spell.days() == 0 or is_day_of(day, log, first, middle) by {
+      unfold is_day_of(day, log, first, middle)
+    }
 
     // The first day goes by the hour, since a day that's taken in one step needs a day before it.
     if spell is :steady(_, days) and legs.is_empty() and days > 0 {
       legs = [:changing([day]), :steady(day[0], days - 1)]
+      spec starts = [0, 1, Int(days)]
     } else if spell is :steady(_, days) {
-      if days > 0 { legs.push(:steady(day[0], days)) }
+      if days > 0 {
+        legs.push(:steady(day[0], days))
+        spec starts = starts + [first + days]
+      }
     } else if edit legs.last() is some(:changing(days)) {
       days.push(day)
+      spec starts = starts.with_item_at(starts.size - 1, first + 1)
     } else {
       legs.push(:changing([day]))
+      spec starts = starts + [first + 1]
     }
   }
 
-  Course { frame: Frame { middle, reach: 64 }.taking_in(driest).taking_in(dampest), legs }
+  frame = Frame { middle, reach: 64 }.taking_in(driest).taking_in(dampest)
+  Course { frame, legs, starts: proof_only(starts) }
 }
 
 // The panels' numbers, turned so that each field is a vector.
@@ -176,18 +206,55 @@ inline fn Setup.sum(self, levels: [Row; 4], k: Int) -> F32 {
   levels[3][k].mul_add(@weights[3][k], levels[2][k].mul_add(@weights[2][k], two))
 }
 
-// Whether, in every lane, all the shares are on one side of this air. For as long as it lasts, each
-// panel then only swells or only shrinks, so a day's last hour is all that can set a record.
-inline fn Setup.is_one_way(self, levels: [Row; 4], air: F32) -> Bool {
-  var above = zeros, below = zeros, torn: u32 = 0
-  for share in 0..4 {
-    for k in 0..lane_count {
-      excess = (levels[share][k] - air * @lags[share][k]) * @weights[share][k]
-      (above[k], below[k]) = (above[k] + larger(excess, 0.0), below[k] + larger(-excess, 0.0))
-    }
+inline fn Setup.excess(self, levels: [Row; 4], air: F32, share: Int, k: Int) -> F32 {
+  (levels[share][k] - air * @lags[share][k]) * @weights[share][k]
+}
+
+inline fn Setup.add_excess(
+  self,
+  levels: [Row; 4],
+  air: F32,
+  share: Share,
+  edit above: Row,
+  edit below: Row,
+) {
+  claim every k in 0..lane_count {
+    identical(above[k], (old above)[k] + larger(@excess(levels, air, share, k), 0.0))
+      and identical(below[k], (old below)[k] + larger(-@excess(levels, air, share, k), 0.0))
   }
 
   for k in 0..lane_count {
+    excess = @excess(levels, air, share, k)
+    (above[k], below[k]) = (above[k] + larger(excess, 0.0), below[k] + larger(-excess, 0.0))
+  }
+}
+
+// Whether, in every lane, all the shares are on one side of this air. For as long as it lasts, each
+// panel then only swells or only shrinks, so a day's last hour is all that can set a record.
+inline fn Setup.is_one_way(self, levels: [Row; 4], air: F32) -> Bool {
+  claim if result {
+    every k in 0..lane_count { not @is_torn(levels, air, k) }
+  }
+
+  var above = zeros, below = zeros, torn: u32 = 0
+  for share in 0..4 {
+    invariant every k in 0..lane_count {
+      identical(above[k], @room_to_fall(levels, air, share, k))
+        and identical(below[k], @room_to_rise(levels, air, share, k))
+    }
+
+    @add_excess(levels, air, share, edit above, edit below)
+  }
+
+  prove every k in 0..lane_count {
+    (smaller(above[k], below[k]) * @scale[k] > wobble) == @is_torn(levels, air, k)
+  }
+
+  for k in 0..lane_count {
+    invariant if torn == 0 {
+      every done in 0..k { not @is_torn(levels, air, done) }
+    }
+
     torn |= if smaller(above[k], below[k]) * @scale[k] > wobble { 1 } else { 0 }
   }
 
@@ -201,99 +268,417 @@ data Swing { highest: Row = zeros, lowest: Row = zeros }
 // loops needs all the registers, so they take turns, and work on local copies.
 const stride = 32
 
-simd fn step_by_hours(setup: Setup, days: [Day], edit reached: [Row; 4], edit swings: [Swing]) {
+inline fn Setup.step(self, air: F32, edit levels: [Row; 4], edit highest: Row, edit lowest: Row) {
+  claim every k in 0..lane_count {
+    (every share in 0..4 {
+      identical(levels[share][k], (old levels)[share][k].mul_add(@keeps[share][k], air))
+    })
+      and identical(highest[k], larger((old highest)[k], @sum(levels, k)))
+      and identical(lowest[k], smaller((old lowest)[k], @sum(levels, k)))
+  }
+
+  for share in 0..4 {
+    for k in 0..lane_count {
+      levels[share][k] = levels[share][k].mul_add(@keeps[share][k], air)
+    }
+  }
+
+  for k in 0..lane_count {
+    sum = @sum(levels, k)
+    (highest[k], lowest[k]) = (larger(highest[k], sum), smaller(lowest[k], sum))
+  }
+}
+
+inline fn Setup.day_by_hours(
+  self,
+  day: Day,
+  edit levels: [Row; 4],
+  at: ProofOnly<Progress>,
+) -> Swing {
+  proved require at.is_valid(), at.has_setup(self), at.has_levels(levels)
+  proved require is_day_of(day, at.log, at.days, at.frame.middle)
+  claim at.is_next(result), at.after([result], 1).has_levels(levels)
+
+  var highest = [-F32.infinity(); lane_count], lowest = [F32.infinity(); lane_count]
+  proof unfold is_day_of(day, at.log, at.days, at.frame.middle)
+  prove every k in 0..at.gauges.size {
+    is_in_day(at.gauges[k], at.log, at.days, 0, lane_of(levels, k), highest[k], lowest[k])
+  } by {
+    day_begins(at.gauges[k], at.log, at.days, lane_of(levels, k), at.previous.span(k, at.gauges[k]))
+  }
+
+  for hour, air in day {
+    invariant every k in 0..at.gauges.size {
+      is_in_day(at.gauges[k], at.log, at.days, hour, lane_of(levels, k), highest[k], lowest[k])
+    }
+
+    spec (before, was) = (levels, Swing { highest, lowest })
+    @step(air, edit levels, edit highest, edit lowest)
+    prove every k in 0..at.gauges.size {
+      is_in_day(at.gauges[k], at.log, at.days, hour + 1, lane_of(levels, k), highest[k], lowest[k])
+    } by {
+      prove identical(lane_of(levels, k), an_hour_later(at.gauges[k], lane_of(before, k), air))
+      sums_agree(self, at.gauges[k], levels, k)
+      hour_passes(
+        at.gauges[k],
+        at.log,
+        at.days,
+        hour,
+        lane_of(before, k),
+        was.highest[k],
+        was.lowest[k],
+      )
+    }
+  }
+
+  prove every k in 0..at.gauges.size {
+    is_at(
+      at.gauges[k],
+      at.log,
+      at.days + 1,
+      lane_of(levels, k),
+      span_between(at.gauges[k], highest[k], lowest[k]),
+    )
+      and is_next_day(
+        at.gauges[k],
+        at.log,
+        at.days,
+        at.previous.span(k, at.gauges[k]),
+        span_between(at.gauges[k], highest[k], lowest[k]),
+      )
+  } by {
+    day_ends(
+      at.gauges[k],
+      at.log,
+      at.days,
+      lane_of(levels, k),
+      highest[k],
+      lowest[k],
+      at.previous.span(k, at.gauges[k]),
+    )
+  }
+
+  Swing { highest, lowest }
+}
+
+simd fn step_by_hours(
+  setup: Setup,
+  days: [Day],
+  edit reached: [Row; 4],
+  edit swings: [Swing],
+  at: ProofOnly<Progress>,
+) {
   require days.size <= swings.size
+  proved require at.is_valid(), at.has_setup(setup), at.has_levels(reached)
+  proved require (at.days + days.size) * day_hours <= at.log.size
+  proved require every i in 0..days.size {
+    is_day_of(days[i], at.log, at.days + i, at.frame.middle)
+  }
+
+  claim at.are_next(swings, days.size), at.after(swings, days.size).has_levels(reached)
 
   simd512.enable()
   var levels = reached
   for i, day in days {
-    var highest = [-F32.infinity(); lane_count], lowest = [F32.infinity(); lane_count]
-    for air in day {
-      for share in 0..4 {
-        for k in 0..lane_count {
-          levels[share][k] = levels[share][k].mul_add(setup.keeps[share][k], air)
-        }
-      }
+    invariant at.are_next(swings, i), at.after(swings, i).has_levels(levels)
 
-      for k in 0..lane_count {
-        sum = setup.sum(levels, k)
-        (highest[k], lowest[k]) = (larger(highest[k], sum), smaller(lowest[k], sum))
-      }
-    }
-
-    swings[i] = Swing { highest, lowest }
+    spec before = swings
+    swings[i] = setup.day_by_hours(day, edit levels, proof_only(at.after(swings, i)))
+    prove every done in 0..=i { identical(at.after(swings, done), at.after(before, done)) }
   }
 
   reached = levels
 }
 
 // This is for steady air, once `is_one_way` is true of it.
-simd fn step_by_days(setup: Setup, air: F32, edit reached: [Row; 4], edit swings: [Swing]) {
+inline fn Setup.step_a_day(self, taken: [Row; 4], edit levels: [Row; 4], edit swung: Swing) {
+  claim every k in 0..lane_count {
+    (every share in 0..4 {
+      identical(
+        levels[share][k],
+        (old levels)[share][k].mul_add(@keeps_in_a_day[share][k], taken[share][k]),
+      )
+    })
+      and identical(swung.highest[k], @sum(levels, k))
+      and identical(swung.lowest[k], @sum(levels, k))
+  }
+
+  for share in 0..4 {
+    for k in 0..lane_count {
+      levels[share][k] = levels[share][k].mul_add(@keeps_in_a_day[share][k], taken[share][k])
+    }
+  }
+
+  for k in 0..lane_count {
+    sum = @sum(levels, k)
+    (swung.highest[k], swung.lowest[k]) = (sum, sum)
+  }
+}
+
+// This is for steady air, once `is_one_way` was true of it and of the `tested` levels.
+simd fn step_by_days(
+  setup: Setup,
+  air: F32,
+  edit reached: [Row; 4],
+  edit swings: [Swing],
+  at: ProofOnly<Progress>,
+  moisture: ProofOnly<Moisture>,
+  tested: ProofOnly<[Row; 4]>,
+) {
+  proved require at.is_valid(), at.has_setup(setup), at.has_levels(reached), at.days > 0
+  proved require steady.is_steady(
+    at.log,
+    at.days * day_hours,
+    (at.days + swings.size) * day_hours,
+    moisture,
+  )
+  proved require identical(air, centered(moisture, at.frame.middle)),
+    at.is_settling(tested, reached, moisture)
+  claim at.are_next(swings, swings.size), at.after(swings, swings.size).has_levels(reached)
+  claim at.is_settling(tested, reached, moisture)
+
   simd512.enable()
   var levels = copy reached, taken = [zeros; 4]
   for share in 0..4 {
     for k in 0..lane_count { taken[share][k] = air * setup.takes_in_a_day[share][k] }
   }
 
-  for edit swing in swings {
-    for share in 0..4 {
-      for k in 0..lane_count {
-        levels[share][k] = levels[share][k].mul_add(setup.keeps_in_a_day[share][k], taken[share][k])
-      }
+  prove every k in 0..lane_count {
+    every share in 0..4 {
+      identical(taken[share][k], air * setup.takes_in_a_day[share][k])
+    }
+  }
+
+  for i in 0..swings.size {
+    invariant at.are_next(swings, i),
+      at.after(swings, i).has_levels(levels),
+      at.is_settling(tested, levels, moisture)
+
+    spec (before, earlier) = (levels, swings)
+    spec now = at.after(swings, i)
+    setup.step_a_day(taken, edit levels, edit swings[i])
+    prove at.frame.has(at.log[now.days * day_hours])
+    prove every k in 0..at.gauges.size {
+      is_at(at.gauges[k], at.log, now.days + 1, lane_of(levels, k), swings[i].span(k, at.gauges[k]))
+        and is_next_day(
+          at.gauges[k],
+          at.log,
+          now.days,
+          now.previous.span(k, at.gauges[k]),
+          swings[i].span(k, at.gauges[k]),
+        )
+        and steady.are_settling(at.gauges[k], lane_of(tested, k), lane_of(levels, k), moisture)
+    } by {
+      prove identical(
+        lane_of(levels, k),
+        steady.levels_a_day_later(at.gauges[k], lane_of(before, k), moisture),
+      )
+      sums_agree(setup, at.gauges[k], levels, k)
+      steady_day_passes(
+        at.gauges[k],
+        at.log,
+        now.days,
+        moisture,
+        lane_of(tested, k),
+        lane_of(before, k),
+        now.previous.span(k, at.gauges[k]),
+      )
     }
 
-    for k in 0..lane_count {
-      sum = setup.sum(levels, k)
-      (swing.highest[k], swing.lowest[k]) = (sum, sum)
-    }
+    prove every done in 0..=i { identical(at.after(swings, done), at.after(earlier, done)) }
+    prove now.is_next(swings[i])
   }
 
   reached = levels
 }
 
-simd fn run(panels: [Panel], course: Course, edit found: List<Bracket>) {
+// A block's lanes, on their way through the log.
+data Lanes {
+  setup: Setup,
+  limits: Limits,
+  levels: [Row; 4],
+  records: Records,
+  swings: [Swing; stride],
+  at: ProofOnly<Progress>,
+}
+
+inline fn Lanes.go_by_hours(edit self, days: [Day]) {
+  require days.size <= stride
+  proved require @is_sound(), (@at.days + days.size) * day_hours <= @at.log.size
+  proved require every i in 0..days.size {
+    is_day_of(days[i], @at.log, @at.days + i, @at.frame.middle)
+  }
+
+  claim @is_sound(), @at.is_past(old @at, days.size)
+
+  step_by_hours(@setup, days, edit @levels, edit @swings, @at)
+  @records.add(@limits, @swings, days.size, @at)
+  @at = proof_only(@at.after(@swings, days.size))
+}
+
+inline fn Lanes.go_through_changes(edit self, days: [Day]) {
+  proved require @is_sound(), (@at.days + days.size) * day_hours <= @at.log.size
+  proved require every i in 0..days.size {
+    is_day_of(days[i], @at.log, @at.days + i, @at.frame.middle)
+  }
+
+  claim @is_sound(), @at.is_past(old @at, days.size)
+
+  var done: Size = 0
+  while done < days.size {
+    invariant @is_sound(), @at.is_past(old @at, done), done <= days.size
+
+    end = min(done + stride, days.size)
+    @go_by_hours(days[done..end])
+    done = end
+  }
+}
+
+inline fn Lanes.go_through_steady(edit self, air: F32, days: Days) {
+  spec first = old @at.days
+  proved require @is_sound(),
+    @at.days > 0,
+    is_steady_air(air, @at.log, @at.days, @at.days + days, @at.frame.middle)
+  claim @is_sound(), @at.is_past(old @at, days)
+
+  var done: Size = 0
+  while done < days and not @setup.is_one_way(@levels, air) {
+    invariant @is_sound(), @at.is_past(old @at, done), done <= days
+
+    prove is_day_of([air; day_hours], @at.log, @at.days, @at.frame.middle) by {
+      unfold is_day_of([air; day_hours], @at.log, @at.days, @at.frame.middle)
+    }
+
+    @go_by_hours([[air; day_hours]])
+    done += 1
+  }
+
+  if done == days { return }
+  spec (moisture, tested) = (@at.log[first * day_hours], @levels)
+  prove every k in 0..@at.gauges.size {
+    steady.are_settling(@at.gauges[k], lane_of(tested, k), lane_of(tested, k), moisture)
+  } by {
+    lane_starts_settling(
+      @setup,
+      @at.gauges[k],
+      @at.log,
+      @at.days,
+      tested,
+      k,
+      @at.previous.span(k, @at.gauges[k]),
+      moisture,
+    )
+  }
+
+  while done < days {
+    invariant @is_sound(),
+      @at.is_past(old @at, done),
+      done <= days,
+      @at.is_settling(tested, @levels, moisture)
+
+    count = min(stride, days - done)
+    step_by_days(
+      @setup,
+      air,
+      edit @levels,
+      edit @swings[..count],
+      @at,
+      proof_only(moisture),
+      proof_only(tested),
+    )
+    @records.add(@limits, @swings[..count], count, @at)
+    @at = proof_only(@at.after(@swings[..count], count))
+    done += count
+  }
+}
+
+simd fn run(
+  panels: [Panel],
+  course: Course,
+  edit found: List<Bracket>,
+  weather: ProofOnly<Weather>,
+) {
   require panels.size <= lane_count
+  proved require course.follows(weather.air())
+  claim found.size == old found.size + panels.size, found[..old found.size] == old found
+  claim every k in 0..panels.size {
+    found[old found.size + k].holds(extremes.after(panels[k], weather.air(), weather.days))
+  }
 
   simd512.enable()
   block = Block.of(panels, course.frame)
   spec gauges = panels.map(panel => gauge_of(panel, course.frame))
   setup = Setup.of(block, proof_only(gauges))
-  var levels = copy setup.levels, records = Records {}, swings = [Swing {}; stride]
-  limits = Limits.of(block, setup)
-  for leg in course.legs {
-    match leg {
-      :changing(days) => for some_days in days.chunks(stride) {
-        step_by_hours(setup, some_days, edit levels, edit swings)
-        records.add(limits, swings[..some_days.size])
-      }
-      :steady(air, days) => {
-        var done = 0
-        while done < days and not setup.is_one_way(levels, air) {
-          step_by_hours(setup, [[air; day_hours]], edit levels, edit swings)
-          records.add(limits, swings[..1])
-          done += 1
-        }
+  spec start = Progress {
+    gauges,
+    log: weather.air(),
+    frame: course.frame,
+    days: 0,
+    previous: Swing {},
+  }
 
-        for first in done..days by stride {
-          count = min(stride, days - first)
-          step_by_days(setup, air, edit levels, edit swings[..count])
-          records.add(limits, swings[..count])
-        }
-      }
+  var state = Lanes {
+    limits: Limits.of(block, setup, proof_only(gauges)),
+    levels: setup.levels,
+    setup,
+    records: Records {},
+    swings: [Swing {}; stride],
+    at: proof_only(start),
+  }
+
+  prove every k in 0..gauges.size {
+    is_at(gauges[k], start.log, 0, lane_of(setup.levels, k), start.previous.span(k, gauges[k]))
+      and Records {}.lane(k).follows(gauges[k], start.log, 0, start.previous.span(k, gauges[k]))
+  } by {
+    levels_start(gauges[k], start.log, setup, k, start.previous.span(k, gauges[k]))
+    records_start(gauges[k], start.log, start.previous.span(k, gauges[k]), k)
+  }
+
+  for i, leg in course.legs {
+    invariant state.is_sound(), state.at.is_past(start, course.starts[i])
+
+    match leg {
+      :changing(days) => state.go_through_changes(days)
+      :steady(air, days) => state.go_through_steady(air, days)
     }
   }
 
-  records.add_brackets(setup.doubt, panels.size, edit found)
+  state.records.add_brackets(state.setup.doubt, panels.size, edit found)
+  prove every k in 0..panels.size {
+    found[old found.size + k].holds(extremes.after(panels[k], weather.air(), weather.days))
+  } by {
+    bracket_holds(
+      state.records.lane(k),
+      gauges[k],
+      start.log,
+      weather.days,
+      state.at.previous.span(k, gauges[k]),
+    )
+  }
 }
 
+// Each bracket holds the plain simulation's extremes, for any panel and a log of any length.
 pub fn simulate(panels: [Panel], weather: Weather) -> List<Bracket> {
-  spec exact = lanes.simulate(panels, weather)
-  tested claim result.size == panels.size
-    and every i in 0..panels.size { result[i].holds(exact[i]) }
+  claim result.size == panels.size
+  claim every i in 0..panels.size {
+    result[i].holds(extremes.after(panels[i], weather.air(), weather.days))
+  }
 
   course = Course.of(weather)
   var found = List<Bracket>()
   found.reserve_exact(panels.size)
-  for block in panels.chunks(lane_count) { run(block, course, edit found) }
+  while found.size < panels.size {
+    invariant found.size <= panels.size
+    invariant every i in 0..found.size {
+      found[i].holds(extremes.after(panels[i], weather.air(), weather.days))
+    }
+
+    block = panels[found.size..].first_items(lane_count)
+    spec before = found
+    prove every k in 0..block.size { block[k] == panels[before.size + k] }
+    run(block, course, edit found, proof_only(weather))
+    prove every i in 0..before.size { found[i] == before[i] }
+  }
+
   found
 }

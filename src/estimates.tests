@@ -1,5 +1,5 @@
+import ./lanes
 import ./samples
-import ./sorption { Moisture }
 
 fn expect_bracketed(panels: [Panel], air: [Moisture]) {
   days = samples.whole_days(air)

@@ -574,3 +574,14 @@ pub proof fn doubt_is_enough(gauge: Gauge) {
   share_has_its_doubt(gauge, 3)
   unfold gauge.doubt()
 }
+
+pub proof fn estimates_rise(gauge: Gauge, a: F32, b: F32) {
+  require -1e20 <= a <= 1e20, -1e20 <= b <= 1e20
+  claim if a <= b { gauge.estimate(a) <= gauge.estimate(b) }
+  claim if b <= a { gauge.estimate(b) <= gauge.estimate(a) }
+
+  prove gauge.offset().abs() <= 2e6 by { offset_is_near(gauge) }
+
+  unfold gauge.estimate(a)
+  unfold gauge.estimate(b)
+}

@@ -67,6 +67,11 @@ pub spec fn Margin.has_record(self, record: F32) -> Bool {
   -4e6 <= record and F64(record) <= 4.03 * @sway + 4003.0
 }
 
+pub proof fn estimate_is_small(margin: Margin, estimate: F32) {
+  require margin.has_estimate(estimate)
+  claim -4e6 <= estimate <= 4e6
+}
+
 pub proof fn nearly_is_further(margin: Margin, record: F32) {
   require margin.has_record(record)
   claim up(record, margin.near()) <= up(record, margin.nearly())

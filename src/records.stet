@@ -23,9 +23,14 @@ data Limits {
 const best = 0
 const worst = 1
 
-inline fn Limits.of(block: Block, setup: Setup) -> Limits {
+inline fn Limits.of(block: Block, setup: Setup, gauges: ProofOnly<List<Gauge>>) -> Limits {
+  proved require every k in 0..gauges.size { block.has(k, gauges[k]) and setup.has(k, gauges[k]) }
+  claim every k in 0..gauges.size { result.has(k, gauges[k]) }
+
   var limits = Limits { scale: setup.scale, offset: setup.offset }
   for k in 0..lane_count {
+    invariant every done in 0..min(k, gauges.size) { limits.has(done, gauges[done]) }
+
     doubt = setup.doubt[k]
     limits.crushes[best][k] = block.crushes_above[k] + doubt
     limits.crushes[worst][k] = block.crushes_above[k] - doubt
@@ -40,6 +45,8 @@ inline fn Limits.of(block: Block, setup: Setup) -> Limits {
   limits
 }
 
+inline fn Limits.estimate(self, sums: Row, k: Int) -> F32 { sums[k].mul_add(@scale[k], @offset[k]) }
+
 // Further than any panel moves.
 const far: F32 = 4e6
 
@@ -52,39 +59,116 @@ data Records {
   days: Days = 0,
 }
 
-simd fn Records.add(edit self, limits: Limits, swings: [Swing]) {
+inline fn add_swing(
+  limits: Limits,
+  swung: Swing,
+  edit widest: Row,
+  edit narrowest: Row,
+  edit narrowing: [Row; 2],
+) {
+  claim every k in 0..lane_count {
+    identical(widest[k], larger((old widest)[k], limits.estimate(swung.highest, k)))
+      and identical(narrowest[k], smaller((old narrowest)[k], limits.estimate(swung.lowest, k)))
+      and identical(
+        narrowing[best][k],
+        larger(
+          (old narrowing)[best][k],
+          margin.narrowing(
+            (old widest)[k],
+            limits.crushes[best][k],
+            limits.estimate(swung.lowest, k),
+          ),
+        ),
+      )
+      and identical(
+        narrowing[worst][k],
+        larger(
+          (old narrowing)[worst][k],
+          margin.narrowing(widest[k], limits.crushes[worst][k], limits.estimate(swung.lowest, k)),
+        ),
+      )
+  }
+
+  for k in 0..lane_count {
+    (high, low) = (limits.estimate(swung.highest, k), limits.estimate(swung.lowest, k))
+
+    // At best the day's crushing came after its narrowest hour, and at worst before it.
+    least_crushed = larger(widest[k] - limits.crushes[best][k], 0.0)
+    (widest[k], narrowest[k]) = (larger(widest[k], high), smaller(narrowest[k], low))
+    most_crushed = larger(widest[k] - limits.crushes[worst][k], 0.0)
+    narrowing[best][k] = larger(narrowing[best][k], least_crushed - low)
+    narrowing[worst][k] = larger(narrowing[worst][k], most_crushed - low)
+  }
+}
+
+inline fn count_day(days: Days, records: Row, limits: Row, edit counts: [Days; lane_count]) {
+  claim every k in 0..lane_count {
+    counts[k] == counted((old counts)[k], records[k] < limits[k], days)
+  }
+
+  for k in 0..lane_count {
+    counts[k] = if records[k] < limits[k] { days } else { counts[k] }
+  }
+}
+
+simd fn Records.add(
+  edit self,
+  limits: Limits,
+  swings: [Swing],
+  count: Size,
+  at: ProofOnly<Progress>,
+) {
+  require count <= swings.size
+  proved require at.is_valid(),
+    at.has_limits(limits),
+    at.has_records(self),
+    at.are_next(swings, count)
+  claim at.after(swings, count).has_records(self)
+
   simd512.enable()
   var widest = @widest, narrowest = @narrowest, narrowing = @narrowing
   var unpressed = @days_unpressed, sound = @days_sound
-  for swing in swings {
-    @days += 1
-    days: Days = @days
-    for k in 0..lane_count {
-      high = swing.highest[k].mul_add(limits.scale[k], limits.offset[k])
-      low = swing.lowest[k].mul_add(limits.scale[k], limits.offset[k])
-
-      // At best the day's crushing came after its narrowest hour, and at worst before it.
-      least_crushed = larger(widest[k] - limits.crushes[best][k], 0.0)
-      (widest[k], narrowest[k]) = (larger(widest[k], high), smaller(narrowest[k], low))
-      most_crushed = larger(widest[k] - limits.crushes[worst][k], 0.0)
-      narrowing[best][k] = larger(narrowing[best][k], least_crushed - low)
-      narrowing[worst][k] = larger(narrowing[worst][k], most_crushed - low)
+  for i, swung in swings[..count] {
+    spec before = Records {
+      widest,
+      narrowest,
+      narrowing,
+      days_unpressed: unpressed,
+      days_sound: sound,
+      days: @days,
     }
 
-    for end in 0..2 {
-      for k in 0..lane_count {
-        unpressed[end][k] = if widest[k] < limits.presses[end][k] {
-          days
-        } else {
-          unpressed[end][k]
-        }
+    invariant at.after(swings, i).has_records(before)
 
-        sound[end][k] = if narrowing[end][k] < limits.fails_at[end][k] {
-          days
-        } else {
-          sound[end][k]
-        }
-      }
+    spec now = at.after(swings, i)
+    spec was = before
+    @days += 1
+    days: Days = @days
+    add_swing(limits, swung, edit widest, edit narrowest, edit narrowing)
+    for end in 0..2 {
+      count_day(days, widest, limits.presses[end], edit unpressed[end])
+      count_day(days, narrowing[end], limits.fails_at[end], edit sound[end])
+    }
+
+    prove every k in 0..at.gauges.size {
+      record_of(widest, narrowest, narrowing, unpressed, sound, k)
+        .follows(at.gauges[k], at.log, days, swung.span(k, at.gauges[k]))
+    } by {
+      unfold at.gauges[k].estimate(swung.highest[k])
+      unfold at.gauges[k].estimate(swung.lowest[k])
+      prove identical(
+        record_of(widest, narrowest, narrowing, unpressed, sound, k),
+        was.lane(k)
+          .add(at.gauges[k].panel, at.gauges[k].doubt(), swung.span(k, at.gauges[k]), days),
+      )
+      records_follow(
+        was.lane(k),
+        at.gauges[k],
+        at.log,
+        now.days,
+        now.previous.span(k, at.gauges[k]),
+        swung.span(k, at.gauges[k]),
+      )
     }
   }
 
@@ -96,6 +180,8 @@ simd fn Records.add(edit self, limits: Limits, swings: [Swing]) {
 // inward and cut to that range.
 inline fn Records.add_brackets(self, doubt: Row, count: Size, edit found: List<Bracket>) {
   require count <= lane_count
+  claim found.size == old found.size + count, found[..old found.size] == old found
+  claim every k in 0..count { found[old found.size + k] == @lane(k).bracket(doubt[k]) }
 
   var swelling = [[Strain(0); lane_count]; 2], shrinkage = [[Strain(0); lane_count]; 2]
   var narrowing = [[TwoStrains(0); lane_count]; 2]
@@ -103,7 +189,7 @@ inline fn Records.add_brackets(self, doubt: Row, count: Size, edit found: List<B
     swelling[best][k] = Strain((@widest[k] - doubt[k]).ceil().to_int_clamped(0, 1_000_000))
     swelling[worst][k] = Strain((@widest[k] + doubt[k]).to_int_clamped(0, 1_000_000))
     shrinkage[best][k] = Strain((-@narrowest[k] - doubt[k]).ceil().to_int_clamped(0, 1_000_000))
-    shrinkage[worst][k] = Strain((doubt[k] - @narrowest[k]).to_int_clamped(0, 1_000_000))
+    shrinkage[worst][k] = Strain((-@narrowest[k] + doubt[k]).to_int_clamped(0, 1_000_000))
     narrowing[best][k] =
       TwoStrains((@narrowing[best][k] - doubt[k]).ceil().to_int_clamped(0, 2_000_000))
     narrowing[worst][k] = TwoStrains((@narrowing[worst][k] + doubt[k]).to_int_clamped(0, 2_000_000))

@@ -54,9 +54,15 @@ pub proof fn spell_is_in_place(spells: [Spell], i: Size) {
 }
 
 pub fn Weather.driest_and_dampest(self) -> (Moisture, Moisture) {
+  claim every air in @air() { result.0 <= air <= result.1 }
+
   var driest: Moisture = 30_000, dampest: Moisture = 0
-  for spell in @spells {
+  for i, spell in @spells {
+    invariant every air in hourly(@spells[..i]) { driest <= air <= dampest }
+
     for air in spell.hours() { (driest, dampest) = (min(driest, air), max(dampest, air)) }
+    prove every air in spell.hourly() { driest <= air <= dampest }
+    prove hourly(@spells[..i + 1]) == hourly(@spells[..i]) + spell.hourly()
   }
 
   (min(driest, dampest), dampest)
