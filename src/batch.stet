@@ -17,7 +17,7 @@ pub data Row {
   shrink_room: Length,
   crush_limit: Strain,
   strain_limit: Limit,
-}
+} where swell_room <= width, shrink_room <= width
 
 pub fn Row.panel(self) -> Panel {
   Panel {
@@ -51,11 +51,30 @@ pub type Batch {
   pub readonly size: Size,
   pub readonly driest: Humidity,  // that a panel was measured at
   pub readonly dampest: Humidity,
+  pub readonly listed: ProofOnly<List<Row>>,
 }
+  claim @listed.size == @size and every i in 0..@size { is_packed(@numbers, i, @listed[i]) }
+  claim every row in @listed { @driest <= row.measured_at <= @dampest }
+
+spec fn is_packed(numbers: Packed<16>, i: Int, row: Row) -> Bool {
+  numbers.has(i, Int(Column.joint), Int(row.joint))
+    and numbers.has(i, Int(Column.swell_room), row.swell_room)
+    and numbers.has(i, Int(Column.shrink_room), row.shrink_room)
+    and numbers.has(i, Int(Column.width), row.width)
+    and numbers.has(i, Int(Column.measured_at), row.measured_at)
+    and numbers.has(i, Int(Column.crush_limit), row.crush_limit)
+    and numbers.has(i, Int(Column.strain_limit), row.strain_limit)
+    and every share in 0..4 {
+      numbers.has(i, Int(Column.rates) + share, row.rates[share])
+        and numbers.has(i, Int(Column.rates) + 4 + share, row.gains[share])
+    }
+}
+
+pub spec fn Batch.panels(self) -> [Panel] { @listed.map(row => row.panel()) }
 
 pub simd fn Batch.new(take names: Text, name_ends: [Size], rows: [Row]) -> Batch {
   require rows.size > 0, name_ends.size == rows.size
-  claim result.size == rows.size and every i in 0..rows.size { result.row(i) == rows[i] }
+  claim result.listed == rows
 
   var driest: Humidity = 1000, dampest: Humidity = 0
   for row in rows {
@@ -84,7 +103,15 @@ pub simd fn Batch.new(take names: Text, name_ends: [Size], rows: [Row]) -> Batch
     ]
   })
 
-  Batch { is_ascii: names.bytes.is_ascii(), names, numbers, size: rows.size, driest, dampest }
+  Batch {
+    is_ascii: names.bytes.is_ascii(),
+    names,
+    numbers,
+    size: rows.size,
+    driest,
+    dampest,
+    listed: proof_only(rows),
+  }
 }
 
 inline fn Batch.number(self, i: Size, column: Column) -> Int { @numbers.get(i, Int(column)) }
@@ -109,6 +136,8 @@ pub inline fn Batch.swell_room(self, i: Size) -> Length { @number(i, :swell_room
 pub inline fn Batch.shrink_room(self, i: Size) -> Length { @number(i, :shrink_room) }
 
 pub inline fn Batch.row(self, i: Size) -> Row {
+  claim if i < @size { result == @listed[i] }
+
   var row = Row {
     width: @number(i, :width),
     measured_at: Humidity(@number(i, :measured_at)),
@@ -129,7 +158,11 @@ pub inline fn Batch.row(self, i: Size) -> Row {
   row
 }
 
-pub fn Batch.rows(self) -> List<Row> { List.filled_by(@size, i => @row(i)) }
+pub fn Batch.rows(self) -> List<Row> {
+  claim result == @listed
+
+  List.filled_by(@size, i => @row(i))
+}
 
 fn of_parts(list: [Part]) -> Batch {
   var names = "", name_ends = List<Size>()

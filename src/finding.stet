@@ -4,7 +4,9 @@ import ./batch { Row }
 import ./packed { Packed }
 import ./panel { Hour, Outcome, TwoStrains, max_hours }
 import ./parts { Width }
+import ./plain
 import ./risks
+import ./sorption { Moisture }
 
 pub type Tenths = i32 where 0 <= it <= 200_000  // of a millimeter
 pub type Day = i32 where 0 <= it < max_hours / 24
@@ -42,6 +44,12 @@ pub inline fn of(row: Row, outcome: Outcome) -> Finding {
   }
 }
 
+// What the plain simulation finds of a panel, in this air.
+pub spec fn plainly(row: Row, air: [Moisture]) -> Finding {
+  opaque
+  of(row, plain.after(row.panel(), air, air.size).outcome)
+}
+
 pub inline fn Harm.is_near_limit(self) -> Bool { @tension > risks.safe_percent }
 
 pub inline fn Harm.is_risk(self) -> Bool {
@@ -49,7 +57,22 @@ pub inline fn Harm.is_risk(self) -> Bool {
 }
 
 // A batch's findings, as they're kept until they're printed.
-pub type Findings { numbers: Packed<7>, pub readonly size: Size }
+pub type Findings {
+  numbers: Packed<7>,
+  pub readonly size: Size,
+  pub readonly listed: ProofOnly<List<Finding>>,
+}
+  claim @listed.size == @size and every i in 0..@size { is_packed(@numbers, i, @listed[i]) }
+
+spec fn is_packed(numbers: Packed<7>, i: Int, found: Finding) -> Bool {
+  numbers.has(i, 0, found.to_swell)
+    and numbers.has(i, 1, found.to_shrink)
+    and numbers.has(i, 2, found.harm.tension)
+    and numbers.has(i, 3, found.harm.gap)
+    and numbers.has(i, 4, found.harm.crushed)
+    and numbers.has(i, 5, number_of(found.harm.binds_on))
+    and numbers.has(i, 6, number_of(found.harm.fails_on))
+}
 
 // A day is packed as one more than itself, and none as 0.
 inline fn number_of(day: Day?) -> Size {
@@ -62,7 +85,7 @@ inline fn day_in(number: Int) -> Day? {
 
 pub simd fn Findings.of(list: [Finding]) -> Findings {
   require list.size > 0
-  claim result.size == list.size and every i in 0..list.size { result.get(i) == list[i] }
+  claim result.listed == list
 
   numbers = packed.of(list.size, i => {
     Finding { to_swell, to_shrink, harm } = list[i]
@@ -70,10 +93,12 @@ pub simd fn Findings.of(list: [Finding]) -> Findings {
     [Size(to_swell), to_shrink, Size(harm.tension), harm.gap, harm.crushed, binds_on, fails_on]
   })
 
-  Findings { numbers, size: list.size }
+  Findings { numbers, size: list.size, listed: proof_only(list) }
 }
 
 pub inline fn Findings.get(self, i: Size) -> Finding {
+  claim if i < @size { result == @listed[i] }
+
   Finding {
     to_swell: Tenths(@numbers.get(i, 0)),
     to_shrink: Tenths(@numbers.get(i, 1)),

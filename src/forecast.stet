@@ -1,36 +1,73 @@
 // Runs a batch of panels through the log, and again through the log held within a range.
+part forecast_proof
+
 import ./advice { Ends, Range }
 import ./batch { Batch, Row }
-import ./estimates
+import ./estimates { Bracket }
+import ./extremes { Extremes }
 import ./finding { Finding, Findings }
 import ./lanes
-import ./panel { Panel }
+import ./panel { Limit, Panel, TwoStrains }
+import ./parts { Width }
 import ./tables { AtRisk, Widths }
-import ./weather { Weather }
+import ./weather { Days, Weather }
+
+// What the report gives of each panel. Of the replay, it only gives the harm that's a risk.
+type Need = figures | risks
 
 // Every figure of a Finding rises with one extreme, so if the two ends of a bracket round to the
-// same figures, so does all that's between them. `is_settled` says whether enough of them are the
-// same. The other panels are run again, in the exact lanes.
-inline fn findings_in(
-  rows: [Row],
-  panels: [Panel],
-  weather: Weather,
-  is_settled: fn(Finding, Finding) -> Bool,
-) -> List<Finding> {
+// same figures, so does all that's between them.
+inline fn Need.is_settled(self, best: Finding, worst: Finding) -> Bool {
+  match self {
+    :figures => best == worst
+    :risks => not worst.harm.is_risk() or best.harm == worst.harm
+  }
+}
+
+spec fn Need.is_met(self, found: Finding, exact: Finding) -> Bool {
+  match self {
+    :figures => found == exact
+    :risks => found.harm == exact.harm or not (found.harm.is_risk() or exact.harm.is_risk())
+  }
+}
+
+inline fn finding_of(row: Row, panel: Panel, reached: Extremes, days: Days) -> Finding {
+  finding.of(row, reached.outcome(panel, days))
+}
+
+// The panels whose brackets don't settle what's needed are run again, in the exact lanes.
+inline fn findings_in(rows: [Row], panels: [Panel], weather: Weather, need: Need) -> List<Finding> {
   require panels.size == rows.size
+  proved require every i in 0..rows.size { panels[i] == rows[i].panel() }
+  claim result.size == rows.size
+  claim every i in 0..rows.size {
+    need.is_met(result[i], finding.plainly(rows[i], weather.air()))
+  }
 
   var findings = List<Finding>(), unsettled = List<Size>()
   findings.reserve_exact(rows.size)
   for i, bracket in estimates.simulate(panels, weather) {
-    best = finding.of(rows[i], bracket.best.outcome(panels[i], weather.days))
-    worst = finding.of(rows[i], bracket.worst.outcome(panels[i], weather.days))
-    if not is_settled(best, worst) { unsettled.push(i) }
+    invariant findings.size == i, every position in unsettled { position < i }
+    invariant every done in 0..i {
+      unsettled.has(done) or need.is_met(findings[done], finding.plainly(rows[done], weather.air()))
+    }
+
+    best = finding_of(rows[i], panels[i], bracket.best, weather.days)
+    worst = finding_of(rows[i], panels[i], bracket.worst, weather.days)
+    proof settled_is_exact(need, rows[i], weather, bracket)
+    if not need.is_settled(best, worst) { unsettled.push(i) }
     findings.push(worst)
   }
 
   for n, exact in lanes.simulate(unsettled.map(i => panels[i]), weather) {
+    invariant findings.size == rows.size
+    invariant every i in 0..rows.size {
+      unsettled[n..].has(i) or need.is_met(findings[i], finding.plainly(rows[i], weather.air()))
+    }
+
     i = unsettled[n]
-    findings[i] = finding.of(rows[i], exact.outcome(panels[i], weather.days))
+    proof extremes_give_the_finding(rows[i], weather)
+    findings[i] = finding_of(rows[i], panels[i], exact, weather.days)
   }
 
   findings
@@ -65,9 +102,12 @@ pub fn Tally.of(batch: Batch, found: [AtRisk]) -> Tally {
 pub data Forecast { findings: Findings, tally: Tally, widths: Widths, ends: Ends }
 
 pub fn of(batch: Batch, weather: Weather, searched: Range) -> Forecast {
+  // Every figure and first day is the plain simulation's, whichever other panels are in the batch.
+  claim result.findings.listed == batch.listed.map(row => finding.plainly(row, weather.air()))
+
   rows = batch.rows()
   panels = rows.map(row => row.panel())
-  findings = findings_in(rows, panels, weather, (best, worst) => best == worst)
+  findings = findings_in(rows, panels, weather, :figures)
   Forecast {
     tally: Tally.of(batch, at_risk_among(batch.size, i => findings[i])),
     findings: Findings.of(findings),
@@ -86,11 +126,7 @@ pub type Replay {
 pub fn replay(batch_number: Size, batch: Batch, held: Weather) -> Replay {
   rows = batch.rows()
 
-  // The report only gives the harm that's a risk.
-  findings = findings_in(rows, rows.map(row => row.panel()), held, (best, worst) => {
-    not worst.harm.is_risk() or best.harm == worst.harm
-  })
-
+  findings = findings_in(rows, rows.map(row => row.panel()), held, :risks)
   var found = at_risk_among(batch.size, i => findings[i])
   found.shrink_to_fit()
 
