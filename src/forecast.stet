@@ -73,9 +73,31 @@ inline fn findings_in(rows: [Row], panels: [Panel], weather: Weather, need: Need
   findings
 }
 
-inline fn at_risk_among(count: Size, finding_at: fn(Size) -> Finding) -> List<AtRisk> {
+// `found` is just the panels that are at risk, in order.
+pub spec fn are_at_risk(found: [AtRisk], findings: [Finding]) -> Bool {
+  (every risk in found {
+    risk.position < findings.size
+      and risk.harm == findings[risk.position].harm
+      and risk.harm.is_risk()
+  })
+    and (every i in 0..findings.size {
+      if findings[i].harm.is_risk() { found.any(risk => risk.position == i) }
+    })
+    and every n in 1..found.size { found[n - 1].position < found[n].position }
+}
+
+inline fn at_risk_among(
+  count: Size,
+  finding_at: fn(Size) -> Finding,
+  findings: ProofOnly<List<Finding>>,
+) -> List<AtRisk> {
+  proved require findings.size == count and every i in 0..count { finding_at(i) == findings[i] }
+  claim are_at_risk(result, findings)
+
   var found = List<AtRisk>()
   for position in 0..count {
+    invariant are_at_risk(found, findings[..position])
+
     harm = finding_at(position).harm
     if harm.is_risk() { found.push(AtRisk { position, harm }) }
   }
@@ -84,7 +106,9 @@ inline fn at_risk_among(count: Size, finding_at: fn(Size) -> Finding) -> List<At
 }
 
 pub fn at_risk(findings: Findings) -> List<AtRisk> {
-  at_risk_among(findings.size, i => findings.get(i))
+  claim are_at_risk(result, findings.listed)
+
+  at_risk_among(findings.size, i => findings.get(i), findings.listed)
 }
 
 // What has to be known of a table of risks before its first line is printed.
@@ -109,7 +133,7 @@ pub fn of(batch: Batch, weather: Weather, searched: Range) -> Forecast {
   panels = rows.map(row => row.panel())
   findings = findings_in(rows, panels, weather, :figures)
   Forecast {
-    tally: Tally.of(batch, at_risk_among(batch.size, i => findings[i])),
+    tally: Tally.of(batch, at_risk_among(batch.size, i => findings[i], proof_only(findings))),
     findings: Findings.of(findings),
     widths: Widths.of(batch),
     ends: advice.ends(panels, searched),
@@ -127,7 +151,7 @@ pub fn replay(batch_number: Size, batch: Batch, held: Weather) -> Replay {
   rows = batch.rows()
 
   findings = findings_in(rows, rows.map(row => row.panel()), held, :risks)
-  var found = at_risk_among(batch.size, i => findings[i])
+  var found = at_risk_among(batch.size, i => findings[i], proof_only(findings))
   found.shrink_to_fit()
 
   if found.any(risk => risk.harm.is_near_limit() or risk.harm.crushed > 0) {

@@ -1,4 +1,7 @@
-// What's true of the plain simulation for every panel and every log.
+// What's true of the plain simulation for every panel and every log, and of the findings that the
+// report takes from it. `forecast.of` proves that its findings are these.
+import ./batch { Row }
+import ./finding { Harm }
 import ./panel { Outcome, Panel, max_hours }
 import ./parts { Length, Width }
 import ./plain { after }
@@ -15,6 +18,50 @@ pub proof fn first_hour_over_limit(panel: Panel, air: [Moisture], hours: Size) {
   }
 
   if hours > 0 { first_hour_over_limit(panel, air, hours - 1) }
+}
+
+proof fn tension_never_falls(panel: Panel, air: [Moisture], from: Size, to: Size) {
+  require from <= to <= air.size <= max_hours
+  claim after(panel, air, from).outcome.most_tension <= after(panel, air, to).outcome.most_tension
+
+  if from < to { tension_never_falls(panel, air, from, to - 1) }
+}
+
+proof fn fixed_never_gaps(panel: Panel, air: [Moisture], hours: Size) {
+  require panel.joint is :fixed
+  claim after(panel, air, hours).outcome.first_gap is none
+
+  if hours > 0 { fixed_never_gaps(panel, air, hours - 1) }
+}
+
+spec fn has_passed_limit(row: Row, air: [Moisture], days: Int) -> Bool {
+  after(row.panel(), air, days * 24).outcome.most_tension > row.strain_limit
+}
+
+// A panel that passes its limit is named as a risk, at over 100%, with the day on which it first
+// does. One that doesn't has no such day, and shows 100% at most.
+pub proof fn reported_day_is_the_first(row: Row, air: [Moisture], days: Size) {
+  require row.joint is :fixed, air.size == days * 24 <= max_hours
+
+  spec harm = finding.plainly(row, air).harm
+  claim match harm.fails_on {
+    none => not has_passed_limit(row, air, days) and harm.tension <= 100
+    some(day) => day < days
+      and not has_passed_limit(row, air, day)
+      and has_passed_limit(row, air, day + 1)
+      and harm.tension > 100
+      and harm.is_near_limit()
+      and harm.is_risk()
+  }
+
+  unfold finding.plainly(row, air)
+  first_hour_over_limit(row.panel(), air, air.size)
+  fixed_never_gaps(row.panel(), air, air.size)
+  if after(row.panel(), air, air.size).outcome.first_over_limit is some(hour) {
+    tension_never_falls(row.panel(), air, hour / 24 * 24, hour)
+    tension_never_falls(row.panel(), air, hour + 1, (hour / 24 + 1) * 24)
+    tension_never_falls(row.panel(), air, hour + 1, air.size)
+  }
 }
 
 // Nothing presses, crushes or stretches the panel, and no gap opens.
@@ -74,4 +121,56 @@ pub proof fn reported_clearance_is_enough(
 
   movement_ignores_the_joint(panel, refitted, air, air.size)
   room_to_move_means_no_stress(refitted, air, air.size)
+}
+
+// The same, from the report's own figures: a panel that's listed again with at least those tenths
+// of a millimeter, and with either joint, comes to no harm, and needs the same clearances as
+// before.
+pub proof fn listed_again_is_free(row: Row, again: Row, air: [Moisture]) {
+  spec found = finding.plainly(row, air)
+
+  require air.size <= max_hours
+  require again.width == row.width, again.measured_at == row.measured_at
+  require again.rates == row.rates, again.gains == row.gains
+  require again.swell_room >= found.to_swell * 100, again.shrink_room >= found.to_shrink * 100
+
+  claim moves_freely(after(again.panel(), air, air.size).outcome)
+  claim finding.plainly(again, air) == finding.Finding { ..found, harm: Harm {} }
+
+  unfold finding.plainly(row, air)
+  reported_clearance_is_enough(
+    row.panel(),
+    again.panel(),
+    air,
+    row.width,
+    again.swell_room,
+    again.shrink_room,
+  )
+  movement_ignores_the_joint(row.panel(), again.panel(), air, air.size)
+  unfold finding.plainly(again, air)
+}
+
+// A panel that has room to move is never named as a risk.
+pub proof fn room_to_move_means_no_risk(row: Row, air: [Moisture]) {
+  spec (panel, outcome) = (row.panel(), after(row.panel(), air, air.size).outcome)
+
+  require air.size <= max_hours
+  require outcome.most_swelling <= panel.swell_room, outcome.most_shrinkage <= panel.shrink_room
+
+  claim finding.plainly(row, air).harm == Harm {} and not finding.plainly(row, air).harm.is_risk()
+
+  room_to_move_means_no_stress(panel, air, air.size)
+  unfold finding.plainly(row, air)
+}
+
+// Rounding never hides harm, and never makes any up.
+pub proof fn every_harm_is_a_risk(row: Row, air: [Moisture]) {
+  spec outcome = after(row.panel(), air, air.size).outcome
+  claim finding.plainly(row, air).harm.is_risk()
+    == (outcome.most_tension * 5 > row.strain_limit * 4
+      or outcome.crushed > 0
+      or outcome.widest_gap > 0
+      or row.joint is :floating and outcome.first_pressed is not none)
+
+  unfold finding.plainly(row, air)
 }
