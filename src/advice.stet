@@ -30,6 +30,12 @@ pub fn Ends.is_range(self) -> Bool { @low.percent <= @high.percent }
 // The range to search, which has ordinary room air and each of these humidities in it. Nothing is
 // gained by advising air that's drier or damper than any that the piece will meet or has known.
 pub fn range_around(humidities: [Humidity]) -> Range {
+  claim every humidity in humidities { result.low * 10 <= humidity <= result.high * 10 }
+  claim result.low == 40
+    or result.low < 40 and humidities.any(humidity => humidity < result.low * 10 + 10)
+  claim result.high == 60
+    or result.high > 60 and humidities.any(humidity => humidity > result.high * 10 - 10)
+
   var low: Percent = 40, high: Percent = 60
   for humidity in humidities {
     low = min(low, humidity / 10)
@@ -49,23 +55,72 @@ fn bears_damp(panel: Panel, percent: Percent) -> Bool {
   swelling - panel.swell_room <= panel.crush_limit
 }
 
+// Every panel bears this end, and it's either where the search began, or a percent short of what
+// the panel that it names can't bear.
+spec fn End.is_lowest(self, panels: [Panel], from: Percent) -> Bool {
+  (every panel in panels { bears_dry(panel, @percent) }) and match @set_by {
+    none => @percent == from
+    some(i) => i < panels.size and @percent > from and not bears_dry(panels[i], @percent - 1)
+  }
+}
+
+spec fn End.is_highest(self, panels: [Panel], from: Percent) -> Bool {
+  (every panel in panels { bears_damp(panel, @percent) }) and match @set_by {
+    none => @percent == from
+    some(i) => i < panels.size and @percent < from and not bears_damp(panels[i], @percent + 1)
+  }
+}
+
+// advice_proof.stet shows that any weather between these is safe, and that no wider range is.
+pub spec fn Ends.are_for(self, panels: [Panel], searched: Range) -> Bool {
+  @low.is_lowest(panels, searched.low) and @high.is_highest(panels, searched.high)
+}
+
 fn low_end(panels: [Panel], from: Percent) -> End {
-  claim every panel in panels { bears_dry(panel, result.percent) }
+  claim result.is_lowest(panels, from)
 
   var end = End { percent: from, set_by: none }
   for i, panel in panels {
-    while not bears_dry(panel, end.percent) { end = End { percent: end.percent + 1, set_by: i } }
+    invariant end.is_lowest(panels[..i], from)
+
+    spec earlier = end
+    while not bears_dry(panel, end.percent) {
+      invariant end == earlier
+        or end.percent > earlier.percent
+          and end.set_by == i
+          and not bears_dry(panel, end.percent - 1)
+
+      end = End { percent: end.percent + 1, set_by: i }
+    }
+
+    prove every done in 0..i { bears_dry(panels[done], end.percent) } by {
+      bears_less(panels[done], earlier.percent, end.percent)
+    }
   }
 
   end
 }
 
 fn high_end(panels: [Panel], from: Percent) -> End {
-  claim every panel in panels { bears_damp(panel, result.percent) }
+  claim result.is_highest(panels, from)
 
   var end = End { percent: from, set_by: none }
   for i, panel in panels {
-    while not bears_damp(panel, end.percent) { end = End { percent: end.percent - 1, set_by: i } }
+    invariant end.is_highest(panels[..i], from)
+
+    spec earlier = end
+    while not bears_damp(panel, end.percent) {
+      invariant end == earlier
+        or end.percent < earlier.percent
+          and end.set_by == i
+          and not bears_damp(panel, end.percent + 1)
+
+      end = End { percent: end.percent - 1, set_by: i }
+    }
+
+    prove every done in 0..i { bears_damp(panels[done], end.percent) } by {
+      bears_less(panels[done], end.percent, earlier.percent)
+    }
   }
 
   end
@@ -81,16 +136,14 @@ pub fn held_within(hours: [Humidity], low: Percent, high: Percent) -> Weather {
 }
 
 pub spec fn is_unharmed(panel: Panel, outcome: Outcome) -> Bool {
-  outcome.most_tension < panel.strain_limit
+  outcome.most_tension * 5 <= panel.strain_limit * 4
+    and outcome.most_tension < panel.strain_limit
     and outcome.first_over_limit is none
     and outcome.crushed == 0
 }
 
 pub fn ends(panels: [Panel], searched: Range) -> Ends {
-  // advice_proof.stet shows that this covers any weather between them.
-  claim every panel in panels {
-    bears_dry(panel, result.low.percent) and bears_damp(panel, result.high.percent)
-  }
+  claim result.are_for(panels, searched)
 
   Ends { low: low_end(panels, searched.low), high: high_end(panels, searched.high) }
 }
@@ -99,6 +152,7 @@ pub fn ends(panels: [Panel], searched: Range) -> Ends {
 pub fn Ends.narrow(edit self, later: Ends, before: Size) {
   claim @low.percent == max(old @low.percent, later.low.percent)
   claim @high.percent == min(old @high.percent, later.high.percent)
+  claim self == narrowed(old self, later, before)
 
   if later.low.percent > @low.percent { @low = later.low.moved(before) }
   if later.high.percent < @high.percent { @high = later.high.moved(before) }

@@ -1,4 +1,4 @@
-// Why no weather inside a recommended range can harm a panel.
+// Why no weather inside a recommended range can harm a panel, and why no wider range would do.
 part of advice
 
 // A share only moves toward the air, so it stays between its start and the ends of the range.
@@ -55,49 +55,127 @@ proof fn borne_ends_cover_any_air(
   }
 }
 
-proof fn bears_less(panel: Panel, low: Percent, high: Percent, higher: Percent, lower: Percent) {
-  require bears_dry(panel, low), bears_damp(panel, high), low <= higher, lower <= high
-  claim bears_dry(panel, higher), bears_damp(panel, lower)
+proof fn bears_less(panel: Panel, lower: Percent, higher: Percent) {
+  require lower <= higher
+  claim if bears_dry(panel, lower) { bears_dry(panel, higher) }
+  claim if bears_damp(panel, higher) { bears_damp(panel, lower) }
 
-  sorption.damper_air_wets_more(low * 10, higher * 10)
-  sorption.damper_air_wets_more(lower * 10, high * 10)
+  sorption.damper_air_wets_more(lower * 10, higher * 10)
+}
+
+pub spec fn narrowed(ends: Ends, later: Ends, before: Size) -> Ends {
+  Ends {
+    low: if later.low.percent > ends.low.percent { later.low.moved(before) } else { ends.low },
+    high: if later.high.percent < ends.high.percent { later.high.moved(before) } else { ends.high },
+  }
+}
+
+// The ends of two lists together are the narrower of each one's.
+pub proof fn narrowing_joins_lists(
+  ends: Ends,
+  panels: [Panel],
+  later: Ends,
+  more: [Panel],
+  searched: Range,
+) {
+  require ends.are_for(panels, searched),
+    later.are_for(more, searched),
+    panels.size + more.size <= 1 << 56
+
+  spec both = narrowed(ends, later, panels.size)
+  claim both.are_for(panels + more, searched)
+
+  prove every panel in panels {
+    bears_dry(panel, both.low.percent) and bears_damp(panel, both.high.percent)
+  } by {
+    bears_less(panel, ends.low.percent, both.low.percent)
+    bears_less(panel, both.high.percent, ends.high.percent)
+  }
+
+  prove every panel in more {
+    bears_dry(panel, both.low.percent) and bears_damp(panel, both.high.percent)
+  } by {
+    bears_less(panel, later.low.percent, both.low.percent)
+    bears_less(panel, both.high.percent, later.high.percent)
+  }
 }
 
 // `humidities` is any other log, of any length, that stays inside the recommended range.
 pub proof fn any_weather_in_the_range_is_safe(
   panels: [Panel],
   searched: Range,
-  low: End,
-  high: End,
+  found: Ends,
   i: Size,
   humidities: [Humidity],
   air: [Moisture],
 ) {
-  require air.size == humidities.size <= max_hours, i < panels.size
+  spec (low, high) = (found.low.percent, found.high.percent)
 
-  // The panels are one batch, and the others may have narrowed its ends.
-  require ends(panels, searched).low.percent <= low.percent
-  require high.percent <= ends(panels, searched).high.percent
+  require found.are_for(panels, searched), i < panels.size, air.size == humidities.size <= max_hours
   require every hour in 0..air.size {
-    low.percent * 10 <= humidities[hour] <= high.percent * 10
-      and air[hour] == settled_moisture(humidities[hour])
+    low * 10 <= humidities[hour] <= high * 10 and air[hour] == settled_moisture(humidities[hour])
   }
 
-  claim is_unharmed(panels[i], plain.simulate(panels[i], air))
+  claim is_unharmed(panels[i], plain.after(panels[i], air, air.size).outcome)
 
   // The sorption curve only rises, so a range of humidity is a range of moisture.
   prove every hour in 0..air.size {
-    settled_moisture(low.percent * 10) <= air[hour] <= settled_moisture(high.percent * 10)
+    settled_moisture(low * 10) <= air[hour] <= settled_moisture(high * 10)
   } by {
     // The air is no drier than the low end,
-    sorption.damper_air_wets_more(low.percent * 10, humidities[hour])
+    sorption.damper_air_wets_more(low * 10, humidities[hour])
 
     // and no damper than the high one.
-    sorption.damper_air_wets_more(humidities[hour], high.percent * 10)
+    sorption.damper_air_wets_more(humidities[hour], high * 10)
   }
 
-  // A panel that bears its own batch's ends bears any that are inside them.
-  spec own = ends(panels, searched)
-  bears_less(panels[i], own.low.percent, own.high.percent, low.percent, high.percent)
-  borne_ends_cover_any_air(panels[i], low.percent, high.percent, air, air.size)
+  borne_ends_cover_any_air(panels[i], low, high, air, air.size)
+}
+
+// Every panel could settle in this air and come to no harm.
+pub spec fn suits_all(panels: [Panel], percent: Percent) -> Bool {
+  every panel in panels { bears_dry(panel, percent) and bears_damp(panel, percent) }
+}
+
+// Of the humidities that were searched, the range has just those that suit every panel.
+pub proof fn range_is_the_widest(panels: [Panel], searched: Range, found: Ends, percent: Percent) {
+  require found.are_for(panels, searched), searched.low <= percent <= searched.high
+  claim suits_all(panels, percent) == (found.low.percent <= percent <= found.high.percent)
+
+  if percent < found.low.percent and found.low.set_by is some(i) {
+    bears_less(panels[i], percent, found.low.percent - 1)
+  } else if percent > found.high.percent and found.high.set_by is some(i) {
+    bears_less(panels[i], found.high.percent + 1, percent)
+  } else {
+    prove every panel in panels { bears_dry(panel, percent) and bears_damp(panel, percent) } by {
+      bears_less(panel, found.low.percent, percent)
+      bears_less(panel, percent, found.high.percent)
+    }
+  }
+}
+
+// The search has the air that each panel was measured in.
+pub spec fn Range.has_starts(self, panels: [Panel]) -> Bool {
+  every panel in panels {
+    settled_moisture(@low * 10) <= panel.start <= settled_moisture(@high * 10)
+  }
+}
+
+proof fn bears_its_own_side(panel: Panel, percent: Percent) {
+  claim if panel.start <= settled_moisture(percent * 10) { bears_dry(panel, percent) }
+  claim if settled_moisture(percent * 10) <= panel.start { bears_damp(panel, percent) }
+}
+
+// If any whole percent suits every panel, even one that wasn't searched, there's a range.
+pub proof fn range_is_found(panels: [Panel], searched: Range, found: Ends, percent: Percent) {
+  require found.are_for(panels, searched), searched.has_starts(panels), suits_all(panels, percent)
+  claim found.is_range()
+
+  spec nearest = min(max(percent, searched.low), searched.high)
+  prove every panel in panels { bears_dry(panel, nearest) and bears_damp(panel, nearest) } by {
+    bears_its_own_side(panel, nearest)
+    bears_less(panel, min(percent, nearest), max(percent, nearest))
+  }
+
+  range_is_the_widest(panels, searched, found, nearest)
 }

@@ -72,6 +72,12 @@ spec fn is_packed(numbers: Packed<16>, i: Int, row: Row) -> Bool {
 
 pub spec fn Batch.panels(self) -> [Panel] { @listed.map(row => row.panel()) }
 
+// The whole list.
+pub spec fn panels_in(batches: [Batch]) -> [Panel] {
+  last = batches.last() else return []
+  panels_in(batches[..batches.size - 1]) + last.panels()
+}
+
 pub simd fn Batch.new(take names: Text, name_ends: [Size], rows: [Row]) -> Batch {
   require rows.size > 0, name_ends.size == rows.size
   claim result.listed == rows

@@ -128,6 +128,7 @@ pub data Forecast { findings: Findings, tally: Tally, widths: Widths, ends: Ends
 pub fn of(batch: Batch, weather: Weather, searched: Range) -> Forecast {
   // Every figure and first day is the plain simulation's, whichever other panels are in the batch.
   claim result.findings.listed == batch.listed.map(row => finding.plainly(row, weather.air()))
+  claim result.ends.are_for(batch.panels(), searched)
 
   rows = batch.rows()
   panels = rows.map(row => row.panel())

@@ -2,8 +2,8 @@
 import cores
 import io
 import parallel
-import ./advice { End, Ends }
-import ./batch { Batch }
+import ./advice { End, Ends, Range }
+import ./batch { Batch, panels_in }
 import ./forecast { Forecast, Replay, Tally }
 import ./humidity_log { HumidityLog }
 import ./sorption { Humidity }
@@ -137,11 +137,64 @@ fn print_table(
   )
 }
 
-fn common_ends(batches: [Batch], forecasts: [Forecast], searched: advice.Range) -> Ends {
+fn range_to_search(batches: [Batch], log: HumidityLog) -> Range {
+  claim result.has_starts(panels_in(batches))
+
+  (driest, dampest) = (batches.map(batch => batch.driest), batches.map(batch => batch.dampest))
+  spec met = driest + dampest + [log.driest(), log.dampest()]
+  searched = advice.range_around(driest + dampest + [log.driest(), log.dampest()])
+  prove every i in 0..batches.size {
+    met[i] == batches[i].driest and met[batches.size + i] == batches[i].dampest
+  }
+
+  proof has_every_start(batches, searched)
+  searched
+}
+
+proof fn has_every_start(batches: [Batch], searched: Range) {
+  require every batch in batches {
+    searched.low * 10 <= batch.driest and batch.dampest <= searched.high * 10
+  }
+
+  claim searched.has_starts(panels_in(batches))
+
+  if batches.last() is some(last) {
+    has_every_start(batches[..batches.size - 1], searched)
+    prove every row in last.listed {
+      sorption.settled_moisture(searched.low * 10)
+        <= row.panel().start
+        <= sorption.settled_moisture(searched.high * 10)
+    } by {
+      sorption.damper_air_wets_more(searched.low * 10, row.measured_at)
+      sorption.damper_air_wets_more(row.measured_at, searched.high * 10)
+    }
+  }
+}
+
+fn common_ends(batches: [Batch], forecasts: [Forecast], searched: Range) -> Ends {
+  proved require forecasts.size == batches.size
+  proved require every i in 0..batches.size {
+    forecasts[i].ends.are_for(batches[i].panels(), searched)
+  }
+
+  claim result.are_for(panels_in(batches), searched)
+
   var ends = advice.ends([], searched), before: Size = 0
   for i, forecast in forecasts {
+    invariant before == panels_in(batches[..i]).size,
+      ends.are_for(panels_in(batches[..i]), searched)
+
+    spec earlier = ends
     ends.narrow(forecast.ends, before)
     before += batches[i].size
+    proof advice.narrowing_joins_lists(
+      earlier,
+      panels_in(batches[..i]),
+      forecast.ends,
+      batches[i].panels(),
+      searched,
+    )
+    prove panels_in(batches[..i + 1]) == panels_in(batches[..i]) + batches[i].panels()
   }
 
   ends
@@ -149,8 +202,7 @@ fn common_ends(batches: [Batch], forecasts: [Forecast], searched: advice.Range) 
 
 pub fn print(batches: [Batch], log: HumidityLog) {
   panel_count = Size(batches.sum(batch => batch.size))
-  measured = batches.flat_map(batch => [batch.driest, batch.dampest])
-  searched = advice.range_around(measured + [log.driest(), log.dampest()])
+  searched = range_to_search(batches, log)
   logged = weather.of(log.hours, sorption.settled_moisture)
   forecasts = parallel.map(batches, batch => forecast.of(batch, logged, searched))
 
