@@ -127,10 +127,13 @@ fn high_end(panels: [Panel], from: Percent) -> End {
 }
 
 // The log's air, as a humidifier and a dehumidifier that were set to the range would leave it.
+pub spec fn held_air(hours: [Humidity], low: Percent, high: Percent) -> [Moisture] {
+  hours.map(humidity => settled_moisture(min(max(humidity, low * 10), high * 10)))
+}
+
 pub fn held_within(hours: [Humidity], low: Percent, high: Percent) -> Weather {
   require low <= high, hours.size <= max_hours, hours.size % weather.day_hours == 0
-  claim result.air()
-    == hours.map(humidity => settled_moisture(min(max(humidity, low * 10), high * 10)))
+  claim result.air() == held_air(hours, low, high)
 
   weather.of(hours, humidity => settled_moisture(humidity.clamp(low * 10, high * 10)))
 }

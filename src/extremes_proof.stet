@@ -42,7 +42,7 @@ pub spec fn after(panel: Panel, air: [Moisture], days: Days) -> Extremes {
 
 spec fn first_failure(outcome: Outcome) -> Hour? { outcome.first_over_limit else outcome.first_gap }
 
-proof fn figures_follow(panel: Panel, air: [Moisture], hours: Size) {
+pub proof fn figures_follow(panel: Panel, air: [Moisture], hours: Size) {
   require hours <= air.size <= max_hours
 
   spec outcome = plain.after(panel, air, hours).outcome

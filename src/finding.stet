@@ -52,6 +52,9 @@ pub spec fn plainly(row: Row, air: [Moisture]) -> Finding {
 
 pub inline fn Harm.is_near_limit(self) -> Bool { @tension > risks.safe_percent }
 
+// A range has to rule this out. It may leave a joint that binds or gaps.
+pub inline fn Harm.is_damage(self) -> Bool { @is_near_limit() or @crushed > 0 }
+
 pub inline fn Harm.is_risk(self) -> Bool {
   @is_near_limit() | (@gap > 0) | (@crushed > 0) | (@binds_on is not none)
 }

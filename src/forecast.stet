@@ -7,8 +7,10 @@ import ./estimates { Bracket }
 import ./extremes { Extremes }
 import ./finding { Finding, Findings }
 import ./lanes
-import ./panel { Limit, Panel, TwoStrains }
+import ./panel { Limit, Panel, TwoStrains, max_hours }
 import ./parts { Width }
+import ./plain
+import ./sorption { Humidity, Moisture }
 import ./tables { AtRisk, Widths }
 import ./weather { Days, Weather }
 
@@ -141,23 +143,45 @@ pub fn of(batch: Batch, weather: Weather, searched: Range) -> Forecast {
   }
 }
 
-// The panels that still bind or gap. There's a Replay only for a batch that has come through one.
+// The panels that still bind or gap. There's a Replay only for rows that have come through the air.
 pub type Replay {
-  pub readonly batch_number: Size,
   pub readonly at_risk: List<AtRisk>,
   pub readonly tally: Tally,
+  rows: ProofOnly<List<Row>>,
+  air: ProofOnly<List<Moisture>>,
+}
+  claim every row in @rows {
+    advice.is_unharmed(row.panel(), plain.after(row.panel(), @air, @air.size).outcome)
+  }
+  claim are_at_risk(@at_risk, @rows.map(row => finding.plainly(row, @air)))
+
+pub spec fn Replay.is_of(self, batch: Batch, air: [Moisture]) -> Bool {
+  @rows == batch.listed and @air == air
 }
 
-pub fn replay(batch_number: Size, batch: Batch, held: Weather) -> Replay {
-  rows = batch.rows()
+pub fn replay(batch: Batch, held: Weather) -> Replay {
+  claim result.is_of(batch, held.air())
 
+  rows = batch.rows()
   findings = findings_in(rows, rows.map(row => row.panel()), held, :risks)
   var found = at_risk_among(batch.size, i => findings[i], proof_only(findings))
   found.shrink_to_fit()
 
-  if found.any(risk => risk.harm.is_near_limit() or risk.harm.crushed > 0) {
+  // `replay_passes` shows that this can't happen in the log, held within the range that was found.
+  if found.any(risk => risk.harm.is_damage()) {
     panic("air inside the range can't do more than air that stays at its ends")
   }
 
-  Replay { batch_number, tally: Tally.of(batch, found), at_risk: found }
+  prove every row in rows {
+    advice.is_unharmed(row.panel(), plain.after(row.panel(), held.air(), held.air().size).outcome)
+  } by {
+    damage_is_harm(row, held.air())
+  }
+
+  Replay {
+    tally: Tally.of(batch, found),
+    at_risk: found,
+    rows: proof_only(rows),
+    air: proof_only(held.air()),
+  }
 }

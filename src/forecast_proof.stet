@@ -1,4 +1,4 @@
-// Why a bracket whose ends agree gives the plain simulation's finding.
+// Why a bracket whose ends agree gives the plain simulation's finding, and why a replay passes.
 part of forecast
 
 proof fn extremes_give_the_finding(row: Row, weather: Weather) {
@@ -65,4 +65,41 @@ proof fn settled_is_exact(need: Need, row: Row, weather: Weather, bracket: Brack
   findings_rise(row, bracket.best, exact, weather.days)
   findings_rise(row, exact, bracket.worst, weather.days)
   between_is_met(need, best, finding.plainly(row, weather.air()), worst)
+}
+
+proof fn damage_is_harm(row: Row, air: [Moisture]) {
+  require air.size <= max_hours
+  claim finding.plainly(row, air).harm.is_damage()
+    == not advice.is_unharmed(row.panel(), plain.after(row.panel(), air, air.size).outcome)
+
+  extremes.figures_follow(row.panel(), air, air.size)
+  unfold finding.plainly(row, air)
+}
+
+// So a range that's found is also given.
+pub proof fn replay_passes(
+  panels: [Panel],
+  searched: Range,
+  ends: Ends,
+  i: Size,
+  row: Row,
+  hours: [Humidity],
+) {
+  spec (low, high) = (ends.low.percent, ends.high.percent)
+
+  require ends.are_for(panels, searched), ends.is_range(), hours.size <= max_hours
+  require i < panels.size, panels[i] == row.panel()
+
+  claim not finding.plainly(row, advice.held_air(hours, low, high)).harm.is_damage()
+
+  spec held = hours.map(humidity => Humidity(min(max(humidity, low * 10), high * 10)))
+  advice.any_weather_in_the_range_is_safe(
+    panels,
+    searched,
+    ends,
+    i,
+    held,
+    advice.held_air(hours, low, high),
+  )
+  damage_is_harm(row, advice.held_air(hours, low, high))
 }

@@ -63,13 +63,32 @@ fn days_outside(log: HumidityLog, low: End, high: End) -> Text {
   "  The logged room is too dry on {too_dry}, and too damp on {too_damp}.\n"
 }
 
-fn no_range(batches: [Batch], ends: Ends) -> Text {
+fn no_range(batches: [Batch], ends: Ends, searched: ProofOnly<Range>) -> Text {
+  // This is only said if it's so: with these, `advice.range_is_found` leaves no percent that suits.
+  proved require ends.are_for(panels_in(batches), searched), searched.has_starts(panels_in(batches))
+  proved require not ends.is_range()
+
   "No humidity range is safe for every panel\n{reasons(batches, ends.low, ends.high)}"
     + "  Give one of them the clearance that it needs, and forecast again.\n"
 }
 
-fn recommendation(batches: [Batch], ends: Ends, replays: [Replay], log: HumidityLog) -> Text {
+fn recommendation(
+  batches: [Batch],
+  ends: Ends,
+  replays: [Replay],
+  log: HumidityLog,
+  searched: ProofOnly<Range>,
+) -> Text {
   require replays.size == batches.size
+
+  // Each batch has come through the log, held within the very range that's printed.
+  proved require every i in 0..batches.size {
+    replays[i].is_of(batches[i], advice.held_air(log.hours, ends.low.percent, ends.high.percent))
+  }
+
+  // That range is the widest that's safe for the whole list.
+  proved require ends.are_for(panels_in(batches), searched), ends.is_range()
+  claim result.starts_with("Recommended humidity: {ends.low.percent}% to {ends.high.percent}%\n")
 
   Ends { low, high } = ends
   var text = "Recommended humidity: {low.percent}% to {high.percent}%\n"
@@ -112,27 +131,55 @@ fn RiskTable.lines(
   lines
 }
 
-// Prints each batch's lines in order. Only one core can write at a time, so the others run the
-// replays that `replay` asks for meanwhile, and those are returned.
+// Half of the batches, by whether their numbers are even or odd.
+type Half = even | odd
+
+fn replay_if_in(half: Half, batches: [Batch], i: Size, held: Weather?) -> Replay? {
+  claim if result is some(replay) {
+    held is some(weather) and i < batches.size and replay.is_of(batches[i], weather.air())
+  }
+
+  claim (result is not none) == (i % 2 == Int(half) and held is not none)
+
+  if i % 2 == Int(half) { forecast.replay(batches[i], try held) } else { none }
+}
+
+// Prints each batch's lines in order. Only one core can write at a time, so the others replay half
+// of the batches meanwhile, if there's air for that. Each replay is returned in its batch's place.
 fn print_table(
-  batch_count: Size,
+  batches: [Batch],
   lines: concurrent fn(Size) -> List<u8>,
-  replay: concurrent fn(Size) -> Replay?,
-) -> List<Replay> {
+  held: Weather?,
+  half: Half,
+) -> List<Replay?> {
+  claim if succeeds {
+    result.size == batches.size and every i in 0..batches.size {
+      if result[i] is some(replay) {
+        held is some(weather) and replay.is_of(batches[i], weather.air())
+      }
+    }
+  }
+
+  claim if succeeds {
+    every i in 0..batches.size {
+      (result[i] is not none) == (i % 2 == Int(half) and held is not none)
+    }
+  }
+
   // For one batch, starting the other cores would take longer than the work.
-  if batch_count == 1 {
+  if batches.size == 1 {
     io.write_stdout(lines(0))
-    return if replay(0) is some(replayed) { [replayed] } else { [] }
+    return [replay_if_in(half, batches, 0, held)]
   }
 
   cores.fold(
-    List.filled_by(batch_count, i => Size(i)),
+    List.filled_by(batches.size, i => Size(i)),
     :in_order,
-    List<Replay>(),
-    i => (replay(i), lines(i)),
+    List<Replay?>(),
+    i => (replay_if_in(half, batches, i, held), lines(i)),
     (edit replays, take done) => {
       io.write_stdout(done.1)
-      if done.0 is some(replayed) { replays.push(replayed) }
+      replays.push(done.0)
     },
   )
 }
@@ -217,10 +264,11 @@ pub fn print(batches: [Batch], log: HumidityLog) {
   calendar = Calendar(log, panel_count)
   risks = RiskTable.of(forecasts.map(forecast => forecast.tally))
   io.write_stdout(heading(panel_count, log) + risks.heading("Joints at risk", panel_count))
-  var replays = print_table(
-    batches.size,
+  even = print_table(
+    batches,
     i => risks.lines(batches, i, forecast.at_risk(forecasts[i].findings), calendar),
-    i => if i % 2 == 0 { forecast.replay(i, batches[i], try held) } else { none },
+    held,
+    :even,
   )
 
   var widths = Widths {}
@@ -228,25 +276,30 @@ pub fn print(batches: [Batch], log: HumidityLog) {
   io.write_stdout(
     "\nClearance that each joint needs to move freely, in mm\n{tables.clearance_headings(widths)}"
   )
-  replays.append(
-    print_table(
-      batches.size,
-      i => tables.clearances(batches[i], forecasts[i].findings, widths),
-      i => if i % 2 == 1 { forecast.replay(i, batches[i], try held) } else { none },
-    )
+  odd = print_table(
+    batches,
+    i => tables.clearances(batches[i], forecasts[i].findings, widths),
+    held,
+    :odd,
   )
 
-  if not ends.is_range() { return io.write_stdout("\n{no_range(batches, ends)}") }
+  bounds: ProofOnly<Range> = proof_only(searched)
+  if not ends.is_range() {
+    return io.write_stdout("\n{no_range(batches, ends, bounds)}")
+  }
 
-  replays.sort_by(replay => replay.batch_number)
+  // Each batch was replayed exactly once.
+  prove every i in 0..batches.size { (even[i] is none) != (odd[i] is none) }
+  replays = List.filled_by(batches.size, i => even[i] else odd[i] else panic("it was replayed"))
   remaining = RiskTable.of(replays.map(replay => replay.tally))
   io.write_stdout(
-    "\n{recommendation(batches, ends, replays, log)}"
+    "\n{recommendation(batches, ends, replays, log, bounds)}"
       + remaining.heading("Joints still at risk within that range", panel_count)
   )
   _ = print_table(
-    batches.size,
+    batches,
     i => remaining.lines(batches, i, replays[i].at_risk, calendar),
-    _ => none,
+    none,
+    :even,
   )
 }
