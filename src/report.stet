@@ -4,6 +4,7 @@ import io
 import parallel
 import ./advice { End, Ends, Range }
 import ./batch { Batch, panels_in }
+import ./finding { Findings }
 import ./forecast { Forecast, Replay, Tally }
 import ./humidity_log { HumidityLog }
 import ./sorption { Humidity }
@@ -131,6 +132,22 @@ fn RiskTable.lines(
   lines
 }
 
+fn first_risks(
+  risks: RiskTable,
+  batches: [Batch],
+  i: Size,
+  findings: Findings,
+  calendar: Calendar,
+) -> List<u8> {
+  claim before tables.risks(batch, at_risk, _, _) {
+    i < batches.size
+      and batch.listed == batches[i].listed
+      and forecast.are_at_risk(at_risk, findings.listed)
+  }
+
+  risks.lines(batches, i, forecast.at_risk(findings), calendar)
+}
+
 // Half of the batches, by whether their numbers are even or odd.
 type Half = even | odd
 
@@ -248,10 +265,26 @@ fn common_ends(batches: [Batch], forecasts: [Forecast], searched: Range) -> Ends
 }
 
 pub fn print(batches: [Batch], log: HumidityLog) {
+  spec air = log.hours.map(humidity => sorption.settled_moisture(humidity))
+
+  // The table of clearances is given each batch's own findings, which are the plain simulation's.
+  claim before tables.clearances(batch, findings, _) {
+    findings.listed == batch.listed.map(row => finding.plainly(row, air))
+  }
+
+  // So is the first table of risks, which is given just the panels that are at risk.
+  claim before first_risks(_, listed, i, findings, _) {
+    i < listed.size and findings.listed == listed[i].listed.map(row => finding.plainly(row, air))
+  }
+
   panel_count = Size(batches.sum(batch => batch.size))
   searched = range_to_search(batches, log)
   logged = weather.of(log.hours, sorption.settled_moisture)
   forecasts = parallel.map(batches, batch => forecast.of(batch, logged, searched))
+  prove logged.air() == air
+  prove every i in 0..batches.size {
+    forecasts[i].findings.listed == batches[i].listed.map(row => finding.plainly(row, air))
+  }
 
   ends = common_ends(batches, forecasts, searched)
   held: Weather? = if ends.is_range() {
@@ -266,7 +299,7 @@ pub fn print(batches: [Batch], log: HumidityLog) {
   io.write_stdout(heading(panel_count, log) + risks.heading("Joints at risk", panel_count))
   even = print_table(
     batches,
-    i => risks.lines(batches, i, forecast.at_risk(forecasts[i].findings), calendar),
+    i => first_risks(risks, batches, i, forecasts[i].findings, calendar),
     held,
     :even,
   )
