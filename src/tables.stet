@@ -14,10 +14,36 @@ inline fn digit_count(number: Size) -> Size {
   count
 }
 
+// The line has this cell just before `end`, and is otherwise as it was.
+spec fn is_put(before: [u8], line: [u8], end: Int, cell: [u8]) -> Bool {
+  shows(line, end, cell)
+    and line.size == before.size
+    and every i in 0..line.size { end - cell.size <= i < end or line[i] == before[i] }
+}
+
+spec fn shows(line: [u8], end: Int, cell: [u8]) -> Bool {
+  cell.size <= end <= line.size and line[end - cell.size..end] == cell
+}
+
+spec fn millimeters(tenths: Size) -> [u8] {
+  signed_decimal(tenths / 10) + ['.', '0' + u8(tenths % 10)]
+}
+
 // Each `put` writes a cell so that it ends at `end`.
 inline fn put_number(edit line: [u8], end: Int, number: Size) {
+  claim is_put(old line, line, end, signed_decimal(number))
+
   var at = end, rest = number
   loop {
+    invariant at <= end, at == end or 0 <= at and end <= line.size
+    invariant if at < end {
+      signed_decimal(rest) + line[at..end] == signed_decimal(number)
+    } else {
+      rest == number
+    }
+
+    invariant every i in 0..line.size { at <= i < end or line[i] == (old line)[i] }
+
     at -= 1
     line[at] = '0' + u8(rest % 10)
     rest /= 10
@@ -26,6 +52,8 @@ inline fn put_number(edit line: [u8], end: Int, number: Size) {
 }
 
 inline fn put_tenths(edit line: [u8], end: Int, tenths: Size) {
+  claim is_put(old line, line, end, millimeters(tenths))
+
   (line[end - 2], line[end - 1]) = ('.', '0' + u8(tenths % 10))
   put_number(edit line, end - 2, tenths / 10)
 }
@@ -87,6 +115,29 @@ pub fn clearance_headings(widths: Widths) -> Text {
   "{line}\n"
 }
 
+// Fills in what follows a panel's name.
+inline fn put_cells(edit line: [u8], ends: [Int; 6], batch: Batch, findings: Findings, i: Size) {
+  require i < findings.size
+
+  // The clearances that are printed are the ones that were found.
+  claim shows(line, ends[1], millimeters(findings.listed[i].to_swell))
+  claim shows(line, ends[3], millimeters(findings.listed[i].to_shrink))
+  proved require ends[1] + 7 <= ends[3] < ends[5]
+
+  found = findings.get(i)
+  is_fixed = batch.joint(i) is :fixed
+  joint: Str = if is_fixed { "fixed   " } else { "floating" }
+  line.store_le64(gutter, joint.bytes.load_le64(0))
+  put_room(edit line, ends[2], batch.swell_room(i))
+  put_room(edit line, ends[4], batch.shrink_room(i))
+  if is_fixed { put_number(edit line, ends[5] - 1, Size(found.harm.tension)) }
+
+  line[ends[5] - 1] = if is_fixed { '%' } else { '-' }
+  line[ends[5]] = '\n'
+  put_tenths(edit line, ends[1], found.to_swell)
+  put_tenths(edit line, ends[3], found.to_shrink)
+}
+
 pub fn clearances(batch: Batch, findings: Findings, widths: Widths) -> List<u8> {
   require findings.size == batch.size
 
@@ -96,23 +147,11 @@ pub fn clearances(batch: Batch, findings: Findings, widths: Widths) -> List<u8> 
 
   var text = List.filled(size, u8(' ')), at = 0
   for i in 0..batch.size {
-    found = findings.get(i)
     name = batch.name(i)
     text[at + gutter..][..name.size].copy_from(name)
     at += gutter + name.size - batch.name_width(i) + widths.name
 
-    edit line = text[at..at + ends[5] + 1]
-    is_fixed = batch.joint(i) is :fixed
-    joint: Str = if is_fixed { "fixed   " } else { "floating" }
-    line.store_le64(gutter, joint.bytes.load_le64(0))
-    put_tenths(edit line, ends[1], found.to_swell)
-    put_room(edit line, ends[2], batch.swell_room(i))
-    put_tenths(edit line, ends[3], found.to_shrink)
-    put_room(edit line, ends[4], batch.shrink_room(i))
-    if is_fixed { put_number(edit line, ends[5] - 1, Size(found.harm.tension)) }
-
-    line[ends[5] - 1] = if is_fixed { '%' } else { '-' }
-    line[ends[5]] = '\n'
+    put_cells(edit text[at..at + ends[5] + 1], ends, batch, findings, i)
     at += ends[5] + 1
   }
 
