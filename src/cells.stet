@@ -64,6 +64,10 @@ pub fn Cells.most_lines(self) -> Size { @separators.size / @columns }
 pub data Line { text: [u8], separators: [u32] }
 
 pub inline fn Line.cell(self, column: Size) -> Cell {
+  spec before = @separators[column]
+  spec after = @separators[column + 1]
+  claim if before < after <= @text.size { @bytes(result) == @text[before + 1..after].trim() }
+
   var start: Size = @separators[column] + 1, end: Size = @separators[column + 1]
   while (start < end) & (@text[start] <= ' ') and @text[start].is_space() { start += 1 }
   while (start < end) & (@text[end - 1] <= ' ') and @text[end - 1].is_space() { end -= 1 }
@@ -115,6 +119,57 @@ inline fn value_of(digits: u64) -> u64 {
   (fours *% 0x2710_0000_0001) >> 32
 }
 
+// Has 1 in each byte that isn't a digit's value.
+inline fn non_digits(word: u64) -> u64 {
+  ((((word & (ones * 0x7f)) + ones * 0x76) | word) >> 7) & ones
+}
+
+inline fn is_decimal(word: u64, others: u64, size: Size) -> Bool {
+  (masks.clear_first_set_bit(others) == 0)
+    & ((word & (others * 0xff)) == others * u64('.' ^ '0'))
+    & (size > Int(others != 0))
+}
+
+spec fn byte_of(word: u64, k: Int) -> u8 {
+  require 0 <= k < 8
+
+  u8.wrap(word >> (8 * k)) ^ '0'
+}
+
+proof fn decimal_bytes(word: u64, size: Size) {
+  require is_decimal(word, non_digits(word), size)
+  claim every k in 0..8 { byte_of(word, k) is '0'..='9' | '.' } by bits
+  claim every j in 0..8 {
+    every i in 0..j { byte_of(word, i) != '.' or byte_of(word, j) != '.' }
+  } by bits
+
+  claim size > 1 or byte_of(word, 7) != '.' by bits
+}
+
+// The quick way only takes digits with at most one point. All else goes to the library.
+pub proof fn only_decimals_are_quick(line: Line, cell: Cell) {
+  require 1 <= cell.size <= 8, cell.start + 8 <= line.text.size
+
+  spec word = line.top_aligned(cell, '0')
+
+  require is_decimal(word, non_digits(word), cell.size)
+
+  spec written = line.bytes(cell)
+  claim every i in 0..cell.size { written[i] is '0'..='9' | '.' }
+  claim every j in 0..cell.size {
+    every i in 0..j { written[i] != '.' or written[j] != '.' }
+  }
+
+  claim cell.size > 1 or written[0] != '.'
+
+  prove every i in 0..cell.size { written[i] == byte_of(word, 8 - cell.size + i) } by {
+    cases cell.size
+    cases i
+  }
+
+  decimal_bytes(word, cell.size)
+}
+
 // By the position of the point, and 8 is for no point.
 const divisors = [1e7, 1e6, 1e5, 1e4, 1e3, 100.0, 10.0, 1.0, 1.0]
 
@@ -122,11 +177,8 @@ const divisors = [1e7, 1e6, 1e5, 1e4, 1e3, 100.0, 10.0, 1.0, 1.0]
 pub inline fn Line.number(self, cell: Cell) -> F64? {
   if 1 <= cell.size <= 8 {
     word = @top_aligned(cell, '0')
-    others = ((((word & (ones * 0x7f)) + ones * 0x76) | word) >> 7) & ones  // 1 if it's no digit
-    is_decimal = (masks.clear_first_set_bit(others) == 0)
-      & ((word & (others * 0xff)) == others * u64('.' ^ '0'))
-      & (cell.size > Int(others != 0))
-    if is_decimal {
+    others = non_digits(word)
+    if is_decimal(word, others, cell.size) {
       before_point = others - min(others, 1)
       digits = (word & ~(before_point | (others * 0xff))) | ((word & before_point) <<% 8)
       return F64(Int(value_of(digits))) / divisors[others.trailing_zeros() / 8]

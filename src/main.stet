@@ -56,6 +56,9 @@ fn load<T: Owned>(
 }
 
 fn run(options: Options) {
+  // Once a plain reader has found a mistake, nothing is forecast.
+  claim before report.print(_, _) { parts.read never failed and humidity_log.read never failed }
+
   batches =
     load(options.panels, source => quick_list.read(source), text => batch.split(parts.read(text)))
   log = load(options.log, source => quick_log.read(source), humidity_log.read)

@@ -94,9 +94,21 @@ inline fn Entry.row(self) -> Row? {
   }
 }
 
+proof fn ascii_is_its_bytes(bytes: [u8]) {
+  require every byte in bytes { ' ' <= byte <= '~' }
+  claim every code in utf8_chars(bytes) { 32 <= code <= 126 }
+
+  if bytes.size > 0 { ascii_is_its_bytes(bytes[1..]) }
+}
+
 simd fn is_printable(names: Str) -> Bool {
+  claim if result {
+    every c in names.char_list() { not c.is_unsafe_to_print() }
+  }
+
   var highest: u8 = ' ', lowest: u8 = ' '
   for byte in names.bytes { (highest, lowest) = (max(highest, byte), min(lowest, byte)) }
+  proof if ' ' <= lowest and highest <= '~' { ascii_is_its_bytes(names.bytes) }
   lowest >= ' ' and (highest <= '~' or not names.char_list().any(c => c.is_unsafe_to_print()))
 }
 
