@@ -138,3 +138,26 @@ test "a damaged list is refused or forecast, with no panic or hang" (position: u
     report.print(batch.split(parts.read(list)), humidity_log.read(log)) catch Mistake(_) {}
   })
 }
+
+// What the tool has to say of these files, by the plain readers and the plain report.
+fn plain_result(list: Str, readings: Str) -> CommandResult {
+  listed = parts.read(list) catch mistake { return refusal("list.csv", mistake) }
+  logged = humidity_log.read(readings) catch mistake { return refusal("log.csv", mistake) }
+  CommandResult { stdout: plain_report.write(listed, logged) }
+}
+
+fn refusal(file: Str, mistake: Mistake) -> CommandResult {
+  message = system.unquoted_line("{file}:{mistake.line}: {mistake.message}")
+  CommandResult { exit_code: 1, stderr: "panelcast: {message}\n" }
+}
+
+test "damaged files get the plain readers' verdict, with its line" (seed: u64, is_in_log: Bool)
+    with scenarios {
+  rows = samples.jumbled(seed, ["2027-01-0# 1#:30", "#.#"])
+  list = if is_in_log { panels } else { samples.damaged(samples.list(seed, 3), seed) }
+  readings = if is_in_log { "time,humidity\n{rows}" } else { log }
+  expected = plain_result(list, readings)
+  scenarios.run(main, autostart: false, files: [("list.csv", list), ("log.csv", readings)], () => {
+    expect run_command("list.csv log.csv") == expected
+  })
+}

@@ -81,3 +81,32 @@ test "a name that's repeated is doubted, in one piece or in two" {
 
 expect quickly(each(header, "{header}\n,,,,,,,,,,,,,,", "{header},colour\n{side},red"), 1000)
   is none
+
+fn expect_no_other_reading(text: Str, piece_size: Size) {
+  if quickly(text, piece_size) is some(rows) { expect (text, plainly(text)) == (text, rows) }
+}
+
+test "no edit of one byte is read differently, wherever it is" {
+  set_time_limit(120s)
+  columns = "name,joint,width_mm,thickness_mm,front,back,swell_room_mm,shrink_room_mm,"
+    + "measured_at_rh,wood,cut,strain_limit\n"
+  rows = "a,fixed,90,4.5,wax,oil,1,0,50,oak,rift,0.9\r\n{each("a0", "\"a \"\"\"")},fixed,9,1,wax,oil,9,0,5,elm,flat,\n"
+  piece_size = each(1, 1000)
+  for at in columns.size - 1..=columns.size + rows.size {
+    for text in samples.edits_at(columns + rows, at) { expect_no_other_reading(text, piece_size) }
+  }
+}
+
+test "nor are rows with several things wrong" (seed: u64, size: u8) {
+  cells: [Str] = [
+    "side #", "oak", "flat", "5##", "1#", "wax", "bare", "fixed", "#", "#.#", "##", "", "0.#", "",
+    ".#",
+  ]
+  expect_no_other_reading("{header}\n{samples.jumbled(seed, cells)}", 1 + Int(size))
+}
+
+test "a row with a cell too many or too few is doubted, even if the next row makes up for it" {
+  (first, second) =
+    each(("{side},", "b{side[..side.size - 1]}"), (side[..side.size - 1], ",b{side}"))
+  expect quickly("{header}\n{first}\n{second}\n", each(1, 1000)) is none
+}

@@ -48,3 +48,63 @@ test "a damaged log is never read differently" (seed: u64, size: u8) {
 
 expect quickly(each("", "time,humidity", "time,humidity\n,\n", "time,humidity\n2027-01-31,4\r"), 9)
   is none
+
+fn expect_no_other_reading(text: Str, piece_size: Size) {
+  if quickly(text, piece_size) is some(log) { expect (text, plainly(text)) == (text, log) }
+}
+
+test "no edit of one byte is read differently, wherever it is" {
+  set_time_limit(120s)
+
+  // In the year 0, no wrong digit among these makes a long log.
+  text =
+    "time,humidity,note\n0000-01-01 01:30,40.5,{each("", "\"a,\n\"")}\r\n0000-01-01T02:00:10Z,7,\n"
+  piece_size = each(1, 1000)
+  for at in 0..=text.size {
+    for edited in samples.edits_at(text, at) { expect_no_other_reading(edited, piece_size) }
+  }
+}
+
+test "nor are rows with several things wrong" (seed: u64, size: u8) {
+  rows = samples.jumbled(seed, [each("2027-01-1# 1#:3#", "2027-02-2#T2#:5#:5#Z"), "#.#", "x"])
+  expect_no_other_reading("time,humidity,note\n{rows}", 1 + Int(size))
+}
+
+test "any two bytes in an hour, a minute or a second are read the same, or not at all" {
+  at = each(11, 14, 17)
+  var clock = Clock {}, taken = 0
+  for first in '/'..=':' {
+    for second in 0..128 {
+      var written = copy "2027-01-31 12:34:56".bytes
+      (written[at], written[at + 1]) = (u8(first), u8(second))
+      if clock.usual_time(written) is some(found) {
+        expect humidity_log.parse_time(written.utf8_lossy()) == found
+        taken += 1
+      }
+    }
+  }
+
+  expect taken == if at == 11 { 24 } else { 60 }
+}
+
+test "both readers draw the line at the same humidity" {
+  cell = each(
+    "0",
+    "-0",
+    "-0.01",
+    "100",
+    "100.0",
+    "100.01",
+    "1e2",
+    "1e3",
+    "nan",
+    "inf",
+    ".",
+    "",
+    "4 0",
+    "0.05",
+    "99.95",
+  )
+  text = "time,humidity\n2027-01-31,20\n2027-02-01,{cell}"
+  expect quickly(text, 100) == plainly(text)
+}

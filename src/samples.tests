@@ -160,3 +160,40 @@ pub fn damaged(file: Str, seed: u64) -> Text {
 
   bytes.utf8_lossy()
 }
+
+// Every file that's one telling byte away from this one, at this position.
+pub fn edits_at(file: Str, at: Size) -> List<Text> {
+  (before, after) = (file.bytes[..at], file.bytes[at..])
+  rest = after[min(1, after.size)..]
+  var edits = [concat([before, rest]), copy before].map(bytes => bytes.utf8_lossy())
+  for byte in ",\n\r\" \t.-+0eZT:\u{0}".bytes {
+    edits.push(concat([before, [byte], after]).utf8_lossy())
+    edits.push(concat([before, [byte], rest]).utf8_lossy())
+  }
+
+  edits
+}
+
+// Rows that are strung together from these cells and from CSV's punctuation, right or wrong.
+// A # stands for any digit.
+pub fn jumbled(seed: u64, cells: [Str]) -> Text {
+  var rng = random.new(seed), text = ""
+  for _ in 0..1 + rng.below(4) {
+    for i, cell in cells {
+      written = match rng.below(6 * cells.size) {
+        0 => pick(edit rng, ["", " ", "\"\"", "\u{a0}", "\u{feff}", "\u{c}", "\u{b}"])
+        1 => "{pick(edit rng, ["\"", "\r", "\n", ",", " \"", "\u{feff}", "\u{c}"])}{cell}"
+        2 => "{cell}{pick(edit rng, ["\"", "\r", "\n", ",", "\r\n", "\u{a0}", "\u{b}"])}"
+        3 => "\"{cell}{pick(edit rng, ["", "\n", "\r", ",", "\"\""])}\""
+        else => "{cell}"
+      }
+
+      text.add(written.replace("#", "{rng.below(10)}"))
+      text.add(
+        if i < cells.size - 1 { "," } else { pick(edit rng, ["\n", "\n", "\r\n", "\n\n", "\n,\n"]) }
+      )
+    }
+  }
+
+  if rng.below(2) == 0 { text.trim_suffix("\n") } else { text }
+}
