@@ -40,3 +40,13 @@ test "so is every number with one odd byte, in any place" {
     }
   }
 }
+
+test "every clearance that a report can print is read back to the micrometer" {
+  set_time_limit(120s)
+  for tenths in 0..=100_000 {
+    written = "{tenths / 10}.{tenths % 10}"
+    line = Line { text: concat([written, ",99999999"]), separators: [] }
+    expect line.scaled(Cell { start: 0, size: written.size }, 0.0, 10_000.0, 1000.0) == tenths * 100
+    expect number_in(written) == written.to_float()
+  }
+}

@@ -45,6 +45,27 @@ test "so are the slowest and quickest shares, with the largest gains, for months
   expect_bracketed(extreme, samples.air(1, 50 * day_hours, 0, 30_000) + steady)
 }
 
+// The slowest share takes seven years to follow the air, and its rounding piles up all that time.
+test "so are slow shares through many years of changing days and steady months" {
+  set_time_limit(120s)
+  slow = [1, 2, 3, 7, 50, 1000, 30_000, 65_536].flat_map(rate => [0, 30_000].map(start => Panel {
+    ..samples.quick,
+    start: Moisture(start),
+    rates: [i32(rate), 1, i32(rate), 65_535],
+    gains: [16_384; 4],
+    swell_room: 100_000,
+    strain_limit: 200_000,
+  }))
+
+  var air = List<Moisture>()
+  for year in 0..12 {
+    air.append(samples.air(u64(year), 165 * day_hours, 20_000, 30_000))
+    air.grow_by(200 * day_hours, if year % 4 == 3 { 0 } else { 30_000 })
+  }
+
+  expect_bracketed(slow + samples.panels(1, 16), air)
+}
+
 test "an ordinary panel's bracket is a few millionths wide" {
   panel = Panel { ..samples.quick, rates: [200, 2000, 20_000, 60_000] }
   bracket = simulate([panel], samples.whole_days(samples.air(1, 480, 7000, 13_000)))[0]

@@ -161,3 +161,30 @@ test "damaged files get the plain readers' verdict, with its line" (seed: u64, i
     expect run_command("list.csv log.csv") == expected
   })
 }
+
+// The list again, with each joint given just the clearances that the report prints for it.
+fn refitted(list: Str, report: Str) -> Text {
+  rows = list.lines()
+  table = (report.cut_text("of strain limit\n").1 else panic("there's a table")).lines()
+  var text = "{rows[0]}\n"
+  for i, row in rows[1..] {
+    var cells = row.split(',').map(cell => "{cell}")
+    figures = table[i].words().list().reversed()
+    (cells[8], cells[9]) = (figures[4], figures[2])
+    text.add("{cells.join(",")}\n")
+  }
+
+  text
+}
+
+test "a list that's given the printed clearances has no joint at risk" (seed: u64) with scenarios {
+  (list, readings) = (samples.list(seed, 12), samples.log(seed, 8))
+  scenarios.run(main, autostart: false, files: [("list.csv", list), ("log.csv", readings)], () => {
+    scenarios.write_file("again.csv", refitted(list, run_command("list.csv log.csv").stdout))
+    report = run_command("again.csv log.csv").stdout
+    expect report.contains("\nJoints at risk: none\n")
+    expect report.lines()
+      .filter(line => line.contains(" fixed "))
+      .all(line => line.ends_with(" 0%"))
+  })
+}
