@@ -93,6 +93,7 @@ fn low_end(panels: [Panel], from: Percent) -> End {
       end = End { percent: end.percent + 1, set_by: i }
     }
 
+    // The earlier panels still bear it, since it only got damper.
     prove every done in 0..i { bears_dry(panels[done], end.percent) } by {
       bears_less(panels[done], earlier.percent, end.percent)
     }
@@ -118,6 +119,7 @@ fn high_end(panels: [Panel], from: Percent) -> End {
       end = End { percent: end.percent - 1, set_by: i }
     }
 
+    // The earlier panels still bear it, since it only got drier.
     prove every done in 0..i { bears_damp(panels[done], end.percent) } by {
       bears_less(panels[done], end.percent, earlier.percent)
     }

@@ -60,6 +60,7 @@ proof fn bears_less(panel: Panel, lower: Percent, higher: Percent) {
   claim if bears_dry(panel, lower) { bears_dry(panel, higher) }
   claim if bears_damp(panel, higher) { bears_damp(panel, lower) }
 
+  // The sorption curve only rises.
   sorption.damper_air_wets_more(lower * 10, higher * 10)
 }
 

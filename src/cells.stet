@@ -162,10 +162,7 @@ pub proof fn only_decimals_are_quick(line: Line, cell: Cell) {
 
   claim cell.size > 1 or written[0] != '.'
 
-  prove every i in 0..cell.size { written[i] == byte_of(word, 8 - cell.size + i) } by {
-    cases cell.size
-    cases i
-  }
+  prove every i in 0..cell.size { written[i] == byte_of(word, 8 - cell.size + i) }
 
   decimal_bytes(word, cell.size)
 }

@@ -154,14 +154,6 @@ proof fn tracks_for_an_hour(gauged: Gauge, log: [Moisture], hour: Size, levels: 
   }
 }
 
-proof fn day_begins(gauged: Gauge, log: [Moisture], days: Days, levels: [F32; 4], span: Span) {
-  require is_at(gauged, log, days, levels, span)
-  claim is_in_day(gauged, log, days, 0, levels, -F32.infinity(), F32.infinity())
-
-  unfold is_at(gauged, log, days, levels, span)
-  unfold is_in_day(gauged, log, days, 0, levels, -F32.infinity(), F32.infinity())
-}
-
 proof fn hour_passes(
   gauged: Gauge,
   log: [Moisture],
@@ -183,12 +175,10 @@ proof fn hour_passes(
   spec (panel, room) = (gauged.panel, margin_of(gauged))
   spec water = plain.after(panel, log, now + 1).water
   spec before = peaks(panel, log, days * day_hours)
-  unfold is_in_day(gauged, log, days, hours, levels, highest, lowest)
   tracks_for_an_hour(gauged, log, now, levels)
   swing.swelling_is_near(gauged, next, water)
   swing.peaks_move_on(panel, log, now)
   if hours == 0 {
-    prove identical(larger(highest, sum), sum) and identical(smaller(lowest, sum), sum)
     swing.first_hour_is_spanned(room, before, plain.swelling(panel, water), gauged.estimate(sum))
   } else {
     gauge.estimates_rise(gauged, highest, sum)
@@ -203,8 +193,6 @@ proof fn hour_passes(
       span_between(gauged, larger(highest, sum), smaller(lowest, sum)),
     )
   }
-
-  unfold is_in_day(gauged, log, days, hours + 1, next, larger(highest, sum), smaller(lowest, sum))
 }
 
 proof fn day_ends(
@@ -256,11 +244,8 @@ proof fn steady_day_passes(
   claim is_at(gauged, log, days + 1, next, span), is_next_day(gauged, log, days, previous, span)
   claim steady.are_settling(gauged, tested, next, air)
 
-  unfold is_at(gauged, log, days, levels, previous)
   steady.day_in_one_step(gauged, log, days * day_hours, air, tested, levels, previous)
   margin.estimate_is_small(margin_of(gauged), span.low)
-  unfold is_at(gauged, log, days + 1, next, span)
-  unfold is_next_day(gauged, log, days, previous, span)
 }
 
 proof fn levels_start(gauged: Gauge, log: [Moisture], setup: Setup, k: Size, span: Span) {
@@ -271,14 +256,11 @@ proof fn levels_start(gauged: Gauge, log: [Moisture], setup: Setup, k: Size, spa
   pace.tracks_at_rest(gauged.frame, gauged.panel.start, gauged.panel.rates[1])
   pace.tracks_at_rest(gauged.frame, gauged.panel.start, gauged.panel.rates[2])
   pace.tracks_at_rest(gauged.frame, gauged.panel.start, gauged.panel.rates[3])
-  unfold is_at(gauged, log, 0, lane_of(setup.levels, k), span)
 }
 
 proof fn sums_agree(setup: Setup, gauged: Gauge, levels: [Row; 4], k: Size) {
   require setup.has(k, gauged)
   claim identical(setup.sum(levels, k), gauged.sum(lane_of(levels, k)))
-
-  unfold gauged.sum(lane_of(levels, k))
 }
 
 spec fn Progress.is_settling(self, tested: [Row; 4], levels: [Row; 4], air: Moisture) -> Bool {
@@ -320,13 +302,6 @@ proof fn lane_starts_settling(
   require not setup.is_torn(levels, centered(air, gauged.frame.middle), k)
   claim steady.are_settling(gauged, lane_of(levels, k), lane_of(levels, k), air)
 
-  unfold is_at(gauged, log, days, lane_of(levels, k), span)
-  unfold setup.room_to_fall(levels, centered(air, gauged.frame.middle), 4, k) 5
-  unfold setup.room_to_rise(levels, centered(air, gauged.frame.middle), 4, k) 5
-  unfold steady.excess(gauged, 0, levels[0][k], air)
-  unfold steady.excess(gauged, 1, levels[1][k], air)
-  unfold steady.excess(gauged, 2, levels[2][k], air)
-  unfold steady.excess(gauged, 3, levels[3][k], air)
   steady.starts_settling(
     gauged,
     lane_of(levels, k),

@@ -103,8 +103,6 @@ inline fn Block.of(panels: [Panel], frame: Frame) -> Block {
 
   var block = Block {}
   for k, panel in panels {
-    invariant every done in 0..k { block.has(done, gauge_of(panels[done], frame)) }
-
     for share in 0..4 {
       (block.rates[share][k], block.gains[share][k]) =
         (F32(panel.rates[share]), F32(panel.gains[share]))
@@ -150,14 +148,6 @@ inline fn Setup.add_share(edit self, block: Block, share: Share) {
   claim identical(@scale, old @scale)
 
   for k in 0..lane_count {
-    invariant every done in 0..k { @has_added(old self, block, share, done) }
-    invariant every later in k..lane_count {
-      identical(@offset[later], (old @offset)[later])
-        and identical(@doubt[later], (old @doubt)[later])
-    }
-
-    invariant every other in 0..4 { other == share or @is_as_before(old self, other) }
-
     (paced, gain) = (Pace.of(block.rates[share][k]), block.gains[share][k] / F32(1 << gain_bits))
     @levels[share][k] = block.start[k] * paced.lag
     @keeps[share][k] = paced.keeps
@@ -177,8 +167,6 @@ inline fn Setup.of(block: Block, gauges: ProofOnly<List<Gauge>>) -> Setup {
 
   var setup = Setup {}
   for k in 0..lane_count {
-    invariant every done in 0..min(k, gauges.size) { setup.has_shares(done, gauges[done], 0) }
-
     first_gain = larger(block.gains[0][k] / F32(1 << gain_bits), rounding)
     setup.scale[k] = first_gain * Pace.of(block.rates[0][k]).rate
     (setup.offset[k], setup.doubt[k]) = (-0.5, least_doubt)
@@ -246,10 +234,6 @@ inline fn Setup.is_one_way(self, levels: [Row; 4], air: F32) -> Bool {
     @add_excess(levels, air, share, edit above, edit below)
   }
 
-  prove every k in 0..lane_count {
-    (smaller(above[k], below[k]) * @scale[k] > wobble) == @is_torn(levels, air, k)
-  }
-
   for k in 0..lane_count {
     invariant if torn == 0 {
       every done in 0..k { not @is_torn(levels, air, done) }
@@ -300,12 +284,6 @@ inline fn Setup.day_by_hours(
   claim at.is_next(result), at.after([result], 1).has_levels(levels)
 
   var highest = [-F32.infinity(); lane_count], lowest = [F32.infinity(); lane_count]
-  proof unfold is_day_of(day, at.log, at.days, at.frame.middle)
-  prove every k in 0..at.gauges.size {
-    is_in_day(at.gauges[k], at.log, at.days, 0, lane_of(levels, k), highest[k], lowest[k])
-  } by {
-    day_begins(at.gauges[k], at.log, at.days, lane_of(levels, k), at.previous.span(k, at.gauges[k]))
-  }
 
   for hour, air in day {
     invariant every k in 0..at.gauges.size {
@@ -380,11 +358,7 @@ simd fn step_by_hours(
   simd512.enable()
   var levels = reached
   for i, day in days {
-    invariant at.are_next(swings, i), at.after(swings, i).has_levels(levels)
-
-    spec before = swings
     swings[i] = setup.day_by_hours(day, edit levels, proof_only(at.after(swings, i)))
-    prove every done in 0..=i { identical(at.after(swings, done), at.after(before, done)) }
   }
 
   reached = levels
@@ -484,9 +458,6 @@ simd fn step_by_days(
         now.previous.span(k, at.gauges[k]),
       )
     }
-
-    prove every done in 0..=i { identical(at.after(swings, done), at.after(earlier, done)) }
-    prove now.is_next(swings[i])
   }
 
   reached = levels
@@ -526,8 +497,6 @@ inline fn Lanes.go_through_changes(edit self, days: [Day]) {
 
   var done: Size = 0
   while done < days.size {
-    invariant @is_sound(), @at.is_past(old @at, done), done <= days.size
-
     end = min(done + stride, days.size)
     @go_by_hours(days[done..end])
     done = end
@@ -544,10 +513,6 @@ inline fn Lanes.go_through_steady(edit self, air: F32, days: Days) {
   var done: Size = 0
   while done < days and not @setup.is_one_way(@levels, air) {
     invariant @is_sound(), @at.is_past(old @at, done), done <= days
-
-    prove is_day_of([air; day_hours], @at.log, @at.days, @at.frame.middle) by {
-      unfold is_day_of([air; day_hours], @at.log, @at.days, @at.frame.middle)
-    }
 
     @go_by_hours([[air; day_hours]])
     done += 1
@@ -571,11 +536,6 @@ inline fn Lanes.go_through_steady(edit self, air: F32, days: Days) {
   }
 
   while done < days {
-    invariant @is_sound(),
-      @at.is_past(old @at, done),
-      done <= days,
-      @at.is_settling(tested, @levels, moisture)
-
     count = min(stride, days - done)
     step_by_days(
       @setup,
@@ -668,16 +628,12 @@ pub fn simulate(panels: [Panel], weather: Weather) -> List<Bracket> {
   var found = List<Bracket>()
   found.reserve_exact(panels.size)
   while found.size < panels.size {
-    invariant found.size <= panels.size
     invariant every i in 0..found.size {
       found[i].holds(extremes.after(panels[i], weather.air(), weather.days))
     }
 
     block = panels[found.size..].first_items(lane_count)
-    spec before = found
-    prove every k in 0..block.size { block[k] == panels[before.size + k] }
     run(block, course, edit found, proof_only(weather))
-    prove every i in 0..before.size { found[i] == before[i] }
   }
 
   found

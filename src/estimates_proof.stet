@@ -100,23 +100,9 @@ proof fn adds_its_share(
   require setup.has_added(before, block, share, k), identical(setup.scale, before.scale)
   require every other in 0..4 { other == share or setup.is_as_before(before, other) }
   claim setup.has_shares(k, gauged, share + 1)
-
-  prove identical(Pace.of(block.rates[share][k]), pace.of(gauged.panel.rates[share]))
-
-  unfold gauged.weight(share)
-  unfold gauged.doubt_of(share)
-  prove setup.has_share(k, gauged, share)
 }
 
 proof fn has_all_shares(setup: Setup, k: Size, gauged: Gauge) {
   require setup.has_shares(k, gauged, 4)
   claim setup.has(k, gauged)
-
-  prove identical(offset_of_first(gauged, 4), gauged.offset()) by {
-    unfold offset_of_first(gauged, 4) 5
-  }
-
-  prove identical(doubt_of_first(gauged, 4), gauged.doubt()) by {
-    unfold doubt_of_first(gauged, 4) 5
-  }
 }

@@ -95,7 +95,6 @@ proof fn days_follow(panel: Panel, air: [Moisture], days: Days) {
 
   if days > 0 {
     days_follow(panel, air, days - 1)
-    figures_follow(panel, air, (days - 1) * day_hours)
     figures_follow(panel, air, days * day_hours)
     first_times_are_kept(panel, air, (days - 1) * day_hours, days * day_hours)
   }

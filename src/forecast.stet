@@ -98,8 +98,6 @@ inline fn at_risk_among(
 
   var found = List<AtRisk>()
   for position in 0..count {
-    invariant are_at_risk(found, findings[..position])
-
     harm = finding_at(position).harm
     if harm.is_risk() { found.push(AtRisk { position, harm }) }
   }

@@ -6,7 +6,6 @@ proof fn extremes_give_the_finding(row: Row, weather: Weather) {
   claim finding_of(row, row.panel(), exact, weather.days) == finding.plainly(row, weather.air())
 
   extremes.give_the_plain_outcome(row.panel(), weather.air(), weather.days)
-  unfold finding.plainly(row, weather.air())
 }
 
 spec fn is_no_later(a: finding.Day?, b: finding.Day?) -> Bool {
@@ -24,32 +23,10 @@ spec fn is_no_worse(a: Finding, b: Finding) -> Bool {
     and is_no_later(b.harm.fails_on, a.harm.fails_on)
 }
 
-proof fn lengths_rise(less: TwoStrains, more: TwoStrains, width: Width) {
-  require less <= more
-  claim parts.length_of(less, width) / 100 <= parts.length_of(more, width) / 100
-}
-
-proof fn percents_rise(less: TwoStrains, more: TwoStrains, limit: Limit) {
-  require less <= more
-  claim (less * 100).ceil_div(limit) <= (more * 100).ceil_div(limit)
-}
-
 proof fn findings_rise(row: Row, a: Extremes, b: Extremes, days: Days) {
   require a.swelling <= b.swelling, a.shrinkage <= b.shrinkage, a.narrowing <= b.narrowing
   require a.days_unpressed >= b.days_unpressed, a.days_sound >= b.days_sound
   claim is_no_worse(finding_of(row, row.panel(), a, days), finding_of(row, row.panel(), b, days))
-
-  spec (less, more) = (a.outcome(row.panel(), days), b.outcome(row.panel(), days))
-  lengths_rise(less.most_swelling, more.most_swelling, row.width)
-  lengths_rise(less.most_shrinkage, more.most_shrinkage, row.width)
-  lengths_rise(less.widest_gap, more.widest_gap, row.width)
-  lengths_rise(less.crushed, more.crushed, row.width)
-  percents_rise(less.most_tension, more.most_tension, row.strain_limit)
-}
-
-proof fn between_is_met(need: Need, best: Finding, exact: Finding, worst: Finding) {
-  require is_no_worse(best, exact), is_no_worse(exact, worst)
-  claim if need.is_settled(best, worst) { need.is_met(worst, exact) }
 }
 
 proof fn settled_is_exact(need: Need, row: Row, weather: Weather, bracket: Bracket) {
@@ -64,7 +41,6 @@ proof fn settled_is_exact(need: Need, row: Row, weather: Weather, bracket: Brack
   extremes_give_the_finding(row, weather)
   findings_rise(row, bracket.best, exact, weather.days)
   findings_rise(row, exact, bracket.worst, weather.days)
-  between_is_met(need, best, finding.plainly(row, weather.air()), worst)
 }
 
 proof fn damage_is_harm(row: Row, air: [Moisture]) {
@@ -73,7 +49,6 @@ proof fn damage_is_harm(row: Row, air: [Moisture]) {
     == not advice.is_unharmed(row.panel(), plain.after(row.panel(), air, air.size).outcome)
 
   extremes.figures_follow(row.panel(), air, air.size)
-  unfold finding.plainly(row, air)
 }
 
 // So a range that's found is also given.

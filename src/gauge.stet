@@ -130,17 +130,13 @@ pub proof fn gain_is_exact(gauge: Gauge, share: Share) {
 
 proof fn product_is_within(gain: F64, amount: F64, reach: F64) {
   require 0.0 <= gain <= 8.0, amount.abs() <= 1.004 * reach, 0.0 <= reach <= 30_002.0
-  claim (gain * amount).abs() <= 1.004 * (gain * reach) + 1e-9 by { cases amount >= 0.0 }
+  claim (gain * amount).abs() <= 1.004 * (gain * reach) + 1e-9
 }
 
 proof fn rest_is_within(gauge: Gauge, share: Share) {
   claim gauge.at_rest(share).abs() <= 1.004 * gauge.sway_of(share) + 1e-9
 
-  gain_is_exact(gauge, share)
-  pace.centering_is_exact(gauge.frame, gauge.panel.start)
   product_is_within(F64(gauge.gain(share)), F64(gauge.start()), F64(gauge.frame.reach))
-  unfold gauge.at_rest(share)
-  unfold gauge.sway_of(share)
 }
 
 proof fn load_regroups(
@@ -180,7 +176,6 @@ pub proof fn part_is_near(gauge: Gauge, share: Share, level: F32, water: Water) 
   spec error = gauge.frame.slip(rate) + 0.500_002
   gain_is_exact(gauge, share)
   pace.level_is_near(gauge.frame, level, water, rate)
-  pace.slip_is_small(gauge.frame, rate)
   pace.centering_is_exact(gauge.frame, gauge.panel.start)
   product_is_within(F64(gauge.gain(share)), moisture(level, rate), F64(gauge.frame.reach))
   rest_is_within(gauge, share)
@@ -194,10 +189,6 @@ pub proof fn part_is_near(gauge: Gauge, share: Share, level: F32, water: Water) 
     F64(gauge.start()),
     error,
   )
-  unfold gauge.part(share, level)
-  unfold gauge.at_rest(share)
-  unfold gauge.blur_of(share)
-  unfold gauge.sway_of(share)
 }
 
 // What a level is multiplied by, in all. The first share's weight is taken to be 1.
@@ -214,9 +205,7 @@ proof fn weight_rounds_little(gain: F32, rate: F32, scale: F32, closed: F64) {
 
 proof fn scale_rounds_little(gain: F32, rate: F32, closed: F64) {
   require 0.0 <= gain <= 8.0, F64(rate) == closed, 1.5e-5 <= closed <= 1.0
-  claim is_factor(F64(larger(gain, rounding) * rate), F64(gain), closed) by {
-    cases gain > rounding
-  }
+  claim is_factor(F64(larger(gain, rounding) * rate), F64(gain), closed)
 }
 
 pub proof fn factors_are_near(gauge: Gauge, share: Share) {
@@ -227,12 +216,9 @@ pub proof fn factors_are_near(gauge: Gauge, share: Share) {
   }
 
   spec rate = pace.of(gauge.panel.rates[share]).rate
-  gain_is_exact(gauge, share)
   pace.every_pace_is_accurate(gauge.panel.rates[share])
   weight_rounds_little(gauge.gain(share), rate, gauge.scale(), closed)
   scale_rounds_little(gauge.gain(share), rate, closed)
-  unfold gauge.weight(share)
-  unfold gauge.scale()
 }
 
 pub proof fn weighs_nearly(level: F64, factor: F64, gain: F64, closed: F64, reach: F64) {
@@ -251,11 +237,8 @@ proof fn term_is_near(gauge: Gauge, share: Share, level: F32, water: Water, fact
     <= 1.4e-7 * gauge.sway_of(share) + 0.004
 
   spec rate = gauge.panel.rates[share]
-  gain_is_exact(gauge, share)
   pace.level_is_near(gauge.frame, level, water, rate)
   weighs_nearly(F64(level), factor, F64(gauge.gain(share)), closes(rate), F64(gauge.frame.reach))
-  unfold gauge.part(share, level)
-  unfold gauge.sway_of(share)
 }
 
 // `got` is `wanted`, rounded to an F32.
@@ -266,17 +249,17 @@ pub spec fn is_rounded(got: F64, wanted: F64) -> Bool {
 // A rounding is a small part of its result, and so of whatever bounds that.
 pub proof fn rounds_within(got: F64, wanted: F64, bound: F64) {
   require is_rounded(got, wanted), wanted.abs() <= bound, 0.0 <= bound <= 1e7
-  claim (got - wanted).abs() <= 6e-8 * bound + 2e-6 by { cases got >= 0.0 }
+  claim (got - wanted).abs() <= 6e-8 * bound + 2e-6
 }
 
 pub proof fn sum_rounds(a: F32, b: F32) {
   require a.abs() <= 4.5e6, b.abs() <= 4.5e6
-  claim is_rounded(F64(a + b), F64(a) + F64(b)) by { cases a + b >= 0.0 }
+  claim is_rounded(F64(a + b), F64(a) + F64(b))
 }
 
 pub proof fn difference_rounds(a: F32, b: F32) {
   require a.abs() <= 4.5e6, b.abs() <= 4.5e6
-  claim is_rounded(F64(a - b), F64(a) - F64(b)) by { cases a - b >= 0.0 }
+  claim is_rounded(F64(a - b), F64(a) - F64(b))
 }
 
 proof fn weighted_sum_rounds(level: F32, weight: F32, sum: F32, scale: F64, limit: F64) {
@@ -375,9 +358,7 @@ proof fn adds_a_share(gauge: Gauge, share: Share, level: F32, sum: F32, limit: F
   claim gauge.scaled(next).abs() <= limit + 250_000.0, next.abs() <= 1e20
 
   unfold gauge.term(share, level)
-  unfold gauge.scaled(sum)
   weighted_sum_rounds(level, gauge.weight(share), sum, F64(gauge.scale()), limit)
-  unfold gauge.add(share, level, sum)
   unfold gauge.scaled(next)
 }
 
@@ -394,11 +375,9 @@ proof fn sum_is_near(gauge: Gauge, levels: [F32; 4], water: [Water; 4]) {
   term_is_close(gauge, 1, levels[1], water[1])
   term_is_close(gauge, 2, levels[2], water[2])
   term_is_close(gauge, 3, levels[3], water[3])
-  prove identical(gauge.scaled(levels[0]), gauge.term(0, levels[0]))
   adds_a_share(gauge, 1, levels[1], levels[0], 250_000.0)
   adds_a_share(gauge, 2, levels[2], two, 500_000.0)
   adds_a_share(gauge, 3, levels[3], three, 750_000.0)
-  unfold gauge.sum(levels)
   terms_add_up(
     [
       gauge.term(0, levels[0]),
@@ -429,18 +408,14 @@ spec fn is_taken(taken: F32, rest: F64, sway: F64) -> Bool {
 proof fn product_rounds(gain: F32, start: F32, rest: F64, sway: F64) {
   require 0.0 <= gain <= 8.0, start.abs() <= 31_000.0, rest == F64(gain) * F64(start)
   require 0.0 <= sway <= 240_017.0, rest.abs() <= 1.004 * sway + 1e-9
-  claim is_taken(gain * start, rest, sway) by { cases start >= 0.0 }
+  claim is_taken(gain * start, rest, sway)
 }
 
 proof fn rest_is_taken(gauge: Gauge, share: Share) {
   claim is_taken(gauge.taken(share), gauge.at_rest(share), gauge.sway_of(share))
 
-  gain_is_exact(gauge, share)
-  pace.centering_is_exact(gauge.frame, gauge.panel.start)
   rest_is_within(gauge, share)
-  unfold gauge.at_rest(share)
   product_rounds(gauge.gain(share), gauge.start(), gauge.at_rest(share), gauge.sway_of(share))
-  unfold gauge.taken(share)
 }
 
 proof fn differences_add_up(taken: [F32; 4], rests: [F64; 4], sways: [F64; 4], offsets: [F64; 4]) {
@@ -468,14 +443,10 @@ proof fn offset_is_near(gauge: Gauge) {
   spec two = one - gauge.taken(1)
   spec three = two - gauge.taken(2)
   rest_is_taken(gauge, 0)
-  rest_is_taken(gauge, 1)
-  rest_is_taken(gauge, 2)
-  rest_is_taken(gauge, 3)
   difference_rounds(-0.5, gauge.taken(0))
   difference_rounds(one, gauge.taken(1))
   difference_rounds(two, gauge.taken(2))
   difference_rounds(three, gauge.taken(3))
-  unfold gauge.offset()
   differences_add_up(
     [gauge.taken(0), gauge.taken(1), gauge.taken(2), gauge.taken(3)],
     [gauge.at_rest(0), gauge.at_rest(1), gauge.at_rest(2), gauge.at_rest(3)],
@@ -547,9 +518,6 @@ pub proof fn share_has_its_doubt(gauge: Gauge, share: Share) {
   claim 0.0 <= gauge.doubt_of(share) <= 970.0, 0.0 <= gauge.blur_of(share) <= 1000.0
 
   spec rate = gauge.panel.rates[share]
-  gain_is_exact(gauge, share)
-  pace.every_pace_is_accurate(rate)
-  pace.slip_is_small(gauge.frame, rate)
   pace.small_numbers_are_exact(gauge.frame.reach)
   doubt_rounds_little(
     gauge.gain(share),
@@ -557,9 +525,6 @@ pub proof fn share_has_its_doubt(gauge: Gauge, share: Share) {
     F32(gauge.frame.reach),
     F64(gauge.frame.reach),
   )
-  unfold gauge.blur_of(share)
-  unfold gauge.sway_of(share)
-  unfold gauge.doubt_of(share)
 }
 
 pub proof fn doubt_is_enough(gauge: Gauge) {

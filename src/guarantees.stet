@@ -137,7 +137,6 @@ pub proof fn listed_again_is_free(row: Row, again: Row, air: [Moisture]) {
   claim moves_freely(after(again.panel(), air, air.size).outcome)
   claim finding.plainly(again, air) == finding.Finding { ..found, harm: Harm {} }
 
-  unfold finding.plainly(row, air)
   reported_clearance_is_enough(
     row.panel(),
     again.panel(),
@@ -147,7 +146,6 @@ pub proof fn listed_again_is_free(row: Row, again: Row, air: [Moisture]) {
     again.shrink_room,
   )
   movement_ignores_the_joint(row.panel(), again.panel(), air, air.size)
-  unfold finding.plainly(again, air)
 }
 
 // A panel that has room to move is never named as a risk.
@@ -160,7 +158,6 @@ pub proof fn room_to_move_means_no_risk(row: Row, air: [Moisture]) {
   claim finding.plainly(row, air).harm == Harm {} and not finding.plainly(row, air).harm.is_risk()
 
   room_to_move_means_no_stress(panel, air, air.size)
-  unfold finding.plainly(row, air)
 }
 
 // Rounding never hides harm, and never makes any up.

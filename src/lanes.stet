@@ -60,7 +60,6 @@ fn Setup.of(panels: [Panel]) -> Setup {
   var setup = Setup {}
   for k, panel in panels {
     invariant every done in 0..k { setup.has(done, panels[done]) }
-    invariant every later in k..lane_count { setup.baseline[later] == 0 }
 
     for share in 0..4 {
       setup.rates[share][k] = in_halves(panel.rates[share])
@@ -143,16 +142,6 @@ simd fn run(setup: Setup, weather: Weather, panels: ProofOnly<List<Panel>>) -> R
     hours = spell.hours()
     for day in 0..spell.days() {
       invariant (days_done - day) * day_hours == hourly(weather.spells[..i]).size
-      invariant every k in 0..panels.size {
-        holds_water(water, k, plain.after(panels[k], log, days_done * day_hours))
-          and has_records(panels[k], log, days_done * day_hours, widest[k], narrowest[k], fall[k])
-          and has_counts(
-            extremes.after(panels[k], log, days_done),
-            narrowing[k],
-            days_unpressed[k],
-            days_sound[k],
-          )
-      }
 
       for hour, air in hours {
         spec now = days_done * day_hours + hour
@@ -164,7 +153,6 @@ simd fn run(setup: Setup, weather: Weather, panels: ProofOnly<List<Panel>>) -> R
 
         spec before = water
         total = soak_all(setup, air, edit water)
-        prove now < log.size and air == log[now]
         prove every k in 0..panels.size {
           holds_water(water, k, plain.after(panels[k], log, now + 1))
             and total[k] >> gain_bits

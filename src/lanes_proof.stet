@@ -74,14 +74,6 @@ proof fn soaks_plainly(
   soak_is_exact(state.water[1], air[hour], panel.rates[1])
   soak_is_exact(state.water[2], air[hour], panel.rates[2])
   soak_is_exact(state.water[3], air[hour], panel.rates[3])
-  prove holds_water(water, k, next)
-  spec one = add_share(setup.baseline[k], next.water[0], panel.gains[0] << 16)
-  spec two = add_share(one, next.water[1], panel.gains[1] << 16)
-  spec three = add_share(two, next.water[2], panel.gains[2] << 16)
-  add_share_is_exact(setup.baseline[k], next.water[0], panel.gains[0])
-  add_share_is_exact(one, next.water[1], panel.gains[1])
-  add_share_is_exact(two, next.water[2], panel.gains[2])
-  add_share_is_exact(three, next.water[3], panel.gains[3])
 }
 
 spec fn has_records(

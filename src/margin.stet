@@ -25,16 +25,12 @@ pub proof fn is_under(number: Int, estimate: F32, by: F64) {
   require estimate.abs() <= 1e7, 0.0 <= by <= 1e4, -100_000_000 <= number <= 100_000_000
   require F64(number) <= F64(estimate) + by - 1e-5
   claim number <= up(estimate, by)
-
-  up_is_near(estimate, by)
 }
 
 proof fn floors_rise(lower: F64, higher: F64) {
   require -1.9e7 <= lower <= higher <= 1.9e7
   claim lower.floor().to_int_clamped(-20_000_000, 20_000_000)
     <= higher.floor().to_int_clamped(-20_000_000, 20_000_000)
-
-  prove lower.floor() <= higher.floor()
 }
 
 pub proof fn up_rises(lower: F32, higher: F32, by: F64) {
@@ -43,10 +39,6 @@ pub proof fn up_rises(lower: F32, higher: F32, by: F64) {
 
   floors_rise(F64(lower) + by, F64(higher) + by)
   floors_rise(F64(-higher) + by, F64(-lower) + by)
-  unfold up(lower, by)
-  unfold up(higher, by)
-  unfold up(-lower, by)
-  unfold up(-higher, by)
 }
 
 pub spec data Margin { doubt: F32, sway: F64 }

@@ -73,14 +73,10 @@ type Trial { has_passed: Bool }
 
 fn Trial.run() -> Trial {
   for rate in 1..65_537 {
-    invariant every done in 1..rate { is_accurate(of(Rate(done)), Rate(done)) }
-
     if not check_rate(Rate(rate)) { return Trial { has_passed: false } }
   }
 
   for number in -32_768..32_768 {
-    invariant every done in -32_768..number { is_exact(i32(done)) }
-
     if not is_exact(i32(number)) { return Trial { has_passed: false } }
   }
 
@@ -165,11 +161,6 @@ pub proof fn tracks_at_rest(frame: Frame, start: Moisture, rate: Rate) {
   claim frame.tracks(level, start * 65_536 + 32_768, rate)
 
   every_pace_is_accurate(rate)
-  centering_is_exact(frame, start)
-  prove (frame.depth(start * 65_536 + 32_768) - frame.place(start)).abs() <= 1e-9
-  prove (moisture(level, rate) - frame.place(start)).abs() <= 0.01 by {
-    cases centered(start, frame.middle) >= 0.0
-  }
 
   slip_is_small(frame, rate)
   unfold frame.tracks(level, start * 65_536 + 32_768, rate)
@@ -245,7 +236,6 @@ proof fn exact_hours_are_nearly_linear(
     exact_hours_are_nearly_linear(frame, water, air, rate, hours - 1)
     exact_hour_is_nearly_linear(frame, before, air, rate)
     prove soaked(water, air, rate, hours) == soaked(before, air, rate, 1)
-    prove identical(left, kept(rate, hours - 1) * (1.0 - closes(rate)))
     closings_add_up(
       frame.place(air),
       frame.depth(water),
@@ -304,7 +294,7 @@ pub proof fn rounds_within(got: F64, wanted: F64, bound: F64) {
   require wanted.abs() <= bound <= 1e5,
     got.abs() <= 1e6,
     (got - wanted).abs() <= 5.961e-8 * got.abs() + 1e-9
-  claim (got - wanted).abs() <= 5.962e-8 * bound + 2e-9 by { cases got >= 0.0 }
+  claim (got - wanted).abs() <= 5.962e-8 * bound + 2e-9
 }
 
 proof fn hour_regroups(air: F64, before: F64, after: F64, keeps: F64, closed: F64, reach: F64) {
@@ -372,7 +362,7 @@ pub proof fn error_scales(factor: F64, bound: F64, got: F64, wanted: F64, error:
     got.abs() <= 30.0,
     wanted.abs() <= 30.0,
     (got - wanted).abs() <= error <= 1.0
-  claim (factor * got - factor * wanted).abs() <= bound * error + 2e-9 by { cases factor >= 0.0 }
+  claim (factor * got - factor * wanted).abs() <= bound * error + 2e-9
 }
 
 proof fn intake_rounds_little(air: F32, takes: F32, closed: F64) {

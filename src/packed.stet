@@ -29,7 +29,7 @@ inline fn mask_for(size: Int) -> u64 {
 
 inline fn put(edit bytes: [u8], at: Int, number: u64, size: ProofOnly<Int>) {
   proved require 0 <= size <= 8 and number <= mask_of(size)
-  claim is_written(bytes, at, size, number) by { cases size }
+  claim is_written(bytes, at, size, number)
   claim every i in 0..at { bytes[i] == (old bytes)[i] }
 
   bytes.store_le64(at, number)
@@ -91,7 +91,6 @@ pub inline fn of<n>(count: Size, numbers_at: fn(Size) -> [Size; n]) -> Packed<n>
     prove every done in 0..row {
       every j in 0..n { columns[j].has(bytes, done * row_bytes, numbers_at(done)[j]) }
     } by {
-      prove done * row_bytes + row_bytes <= row * row_bytes
       stays_written(
         earlier,
         bytes,
@@ -122,9 +121,6 @@ inline fn put_row<n>(edit bytes: [u8], start: Int, columns: [Column; n], numbers
   require 0 <= start <= bytes.size
 
   for i in 0..n {
-    invariant every j in 0..i { columns[j].has(bytes, start, numbers[j]) }
-    invariant every at in 0..start { bytes[at] == (old bytes)[at] }
-
     spec before = bytes
     put(edit bytes, start + columns[i].offset, u64(numbers[i] - columns[i].least), columns[i].size)
     prove every j in 0..i { columns[j].has(bytes, start, numbers[j]) } by {

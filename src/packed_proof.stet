@@ -31,5 +31,5 @@ spec fn is_written(bytes: [u8], at: Int, size: Int, number: Int) -> Bool {
 proof fn stays_written(before: [u8], bytes: [u8], at: Int, size: Int, number: Int) {
   require is_written(before, at, size, number), bytes.size == before.size
   require every i in at..at + size { bytes[i] == before[i] }
-  claim is_written(bytes, at, size, number) by { cases size }
+  claim is_written(bytes, at, size, number)
 }

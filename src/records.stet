@@ -29,8 +29,6 @@ inline fn Limits.of(block: Block, setup: Setup, gauges: ProofOnly<List<Gauge>>) 
 
   var limits = Limits { scale: setup.scale, offset: setup.offset }
   for k in 0..lane_count {
-    invariant every done in 0..min(k, gauges.size) { limits.has(done, gauges[done]) }
-
     doubt = setup.doubt[k]
     limits.crushes[best][k] = block.crushes_above[k] + doubt
     limits.crushes[worst][k] = block.crushes_above[k] - doubt

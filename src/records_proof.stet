@@ -137,8 +137,6 @@ proof fn records_start(gauged: Gauge, log: [Moisture], previous: Span, k: Size) 
   claim Records {}.lane(k).follows(gauged, log, 0, previous)
 
   far_is_safe(margin_of(gauged))
-  unfold peaks(gauged.panel, log, 0)
-  unfold Records {}.lane(k).follows(gauged, log, 0, previous)
 }
 
 proof fn record_rises(
@@ -158,7 +156,6 @@ proof fn record_rises(
   claim is_record_of(room, larger(record, estimate), after),
     room.has_estimate(larger(record, estimate))
 
-  bounds_rise(room, previous, record)
   bounds_rise(room, record, larger(record, estimate))
   bounds_rise(room, estimate, larger(record, estimate))
 }
@@ -248,8 +245,6 @@ proof fn record_is_nearly(room: Margin, record: F32, exact: Int) {
   claim room.has_record(record)
   claim margin.down(record, room.nearly()) <= exact <= max(margin.up(record, room.nearly()), 0)
 
-  prove room.has_record(record)
-
   margin.nearly_is_further(room, record)
 }
 
@@ -336,7 +331,6 @@ proof fn bracket_holds(record: Record, gauged: Gauge, log: [Moisture], days: Day
   claim record.bracket(gauged.doubt()).holds(exact)
 
   spec room = margin_of(gauged)
-  unfold record.follows(gauged, log, days, previous)
   unfold peaks(gauged.panel, log, days * day_hours)
   record_is_nearly(room, record.widest, exact.swelling)
   record_is_nearly(room, -record.narrowest, exact.shrinkage)

@@ -114,13 +114,6 @@ proof fn groups_have_their_hashes(batch: Hashes, first_group: Int, end_group: In
   spec group = group_of(hash)
   if first_group < group { counts_rise(batch.listed, first_group, group) }
   counts_rise(batch.listed, group, end_group)
-  spec (a, b, c, d) = (
-    batch.starts[first_group],
-    batch.starts[group],
-    batch.starts[group + 1],
-    batch.starts[end_group],
-  )
-  prove batch.sorted[a..d] == batch.sorted[a..b] + batch.sorted[b..c] + batch.sorted[c..d]
 }
 
 fn has_repeat_in(batches: [Hashes], first_group: Int, end_group: Int) -> Bool {
@@ -133,12 +126,6 @@ fn has_repeat_in(batches: [Hashes], first_group: Int, end_group: Int) -> Bool {
 
   var seen = Set<u64>()
   for i, batch in batches {
-    invariant every value: u64 {
-      if first_group <= group_of(value) < end_group {
-        count_in_all(batches[..i], value) <= Int(seen.has(value))
-      }
-    }
-
     hashes = batch.sorted[batch.starts[first_group]..batch.starts[end_group]]
     for n, hash in hashes {
       invariant every value: u64 {

@@ -205,11 +205,7 @@ fn range_to_search(batches: [Batch], log: HumidityLog) -> Range {
   claim result.has_starts(panels_in(batches))
 
   (driest, dampest) = (batches.map(batch => batch.driest), batches.map(batch => batch.dampest))
-  spec met = driest + dampest + [log.driest(), log.dampest()]
   searched = advice.range_around(driest + dampest + [log.driest(), log.dampest()])
-  prove every i in 0..batches.size {
-    met[i] == batches[i].driest and met[batches.size + i] == batches[i].dampest
-  }
 
   proof has_every_start(batches, searched)
   searched
@@ -229,7 +225,10 @@ proof fn has_every_start(batches: [Batch], searched: Range) {
         <= row.panel().start
         <= sorption.settled_moisture(searched.high * 10)
     } by {
+      // It was measured in air that's no drier than the low end,
       sorption.damper_air_wets_more(searched.low * 10, row.measured_at)
+
+      // and no damper than the high one.
       sorption.damper_air_wets_more(row.measured_at, searched.high * 10)
     }
   }
@@ -258,7 +257,6 @@ fn common_ends(batches: [Batch], forecasts: [Forecast], searched: Range) -> Ends
       batches[i].panels(),
       searched,
     )
-    prove panels_in(batches[..i + 1]) == panels_in(batches[..i]) + batches[i].panels()
   }
 
   ends

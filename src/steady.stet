@@ -160,15 +160,9 @@ proof fn sides_are_covered(got: F32, scale: F32, gain: F64, wanted: F64, sway: F
     0.0 <= sway <= 240_017.0
   require (F64(got) * F64(scale)).abs() <= 1e7,
     (F64(got) * F64(scale) - gain * wanted).abs() <= 7e-7 * sway + 0.0041
-  claim covers(larger(got, 0.0), scale, gain * positive(wanted), sway) by {
-    cases got > 0.0
-    cases wanted > 0.0
-  }
+  claim covers(larger(got, 0.0), scale, gain * positive(wanted), sway)
 
-  claim covers(larger(-got, 0.0), scale, gain * positive(-wanted), sway) by {
-    cases -got > 0.0
-    cases -wanted > 0.0
-  }
+  claim covers(larger(-got, 0.0), scale, gain * positive(-wanted), sway) by { cases -wanted > 0.0 }
 }
 
 proof fn excess_is_near(gauged: Gauge, share: Share, level: F32, water: Water, air: Moisture) {
@@ -239,14 +233,6 @@ proof fn small_sum_is_slight(parts: [F32; 4], scale: F32, rooms: [F64; 4], sways
   require covers(parts[0], scale, rooms[0], sways[0]), covers(parts[1], scale, rooms[1], sways[1])
   require covers(parts[2], scale, rooms[2], sways[2]), covers(parts[3], scale, rooms[3], sways[3])
   claim added(parts) * scale > wobble or is_slight(rooms, total(sways))
-
-  if not (added(parts) * scale > wobble) {
-    prove F64(parts[0]) * F64(scale)
-        + F64(parts[1]) * F64(scale)
-        + F64(parts[2]) * F64(scale)
-        + F64(parts[3]) * F64(scale)
-      <= 0.0626
-  }
 }
 
 pub proof fn test_is_enough(gauged: Gauge, levels: [F32; 4], water: [Water; 4], air: Moisture) {
@@ -270,7 +256,6 @@ pub proof fn test_is_enough(gauged: Gauge, levels: [F32; 4], water: [Water; 4], 
     rooms_to_rise(gauged, levels, air),
     sways,
   )
-  unfold is_one_way(gauged, levels, air)
 }
 
 // Rounding can carry a level past the air, but in a day it never moves back by more than a few
@@ -301,14 +286,6 @@ pub spec fn are_settling(gauged: Gauge, tested: [F32; 4], levels: [F32; 4], air:
     and is_settling(gauged, 3, tested[3], levels[3], air)
 }
 
-proof fn pull_starts_within(at_test: F64, left: F64, reach: F64) {
-  require at_test.abs() <= 70_000.0, 0.0 <= left <= 1.0, 64.0 <= reach <= 30_002.0
-  claim is_pulled_within(at_test, left, positive(at_test), positive(-at_test), reach) by {
-    cases at_test > 0.0
-    cases -at_test > 0.0
-  }
-}
-
 proof fn share_starts_settling(
   gauged: Gauge,
   share: Share,
@@ -320,12 +297,6 @@ proof fn share_starts_settling(
   claim is_settling(gauged, share, level, level, air)
 
   pace.level_is_near(gauged.frame, level, water, gauged.panel.rates[share])
-  pull_starts_within(
-    lead(gauged, share, level, air),
-    kept(gauged.panel.rates[share], day_hours),
-    F64(gauged.frame.reach),
-  )
-  unfold is_settling(gauged, share, level, level, air)
 }
 
 pub proof fn starts_settling(gauged: Gauge, levels: [F32; 4], water: [Water; 4], air: Moisture) {
@@ -334,9 +305,6 @@ pub proof fn starts_settling(gauged: Gauge, levels: [F32; 4], water: [Water; 4],
 
   test_is_enough(gauged, levels, water, air)
   share_starts_settling(gauged, 0, levels[0], water[0], air)
-  share_starts_settling(gauged, 1, levels[1], water[1], air)
-  share_starts_settling(gauged, 2, levels[2], water[2], air)
-  share_starts_settling(gauged, 3, levels[3], water[3], air)
 }
 
 proof fn pull_stays_within(
@@ -541,7 +509,6 @@ proof fn steady_hours_are_bounded(
     load_moves_on(gauged, log, from, hours - 1, air, 2)
     load_moves_on(gauged, log, from, hours - 1, air, 3)
     swing.peaks_move_on(panel, log, from + hours - 1)
-    prove plain.swelling(panel, last) == whole_load(gauged, last) >> 11
     stays_bounded(
       peaks(panel, log, from),
       peaks(panel, log, from + hours - 1),
@@ -579,8 +546,6 @@ proof fn bounds_make_a_day(
   claim swing.is_day(room, before, after, previous, Span { high: last, low: last })
 
   bounds_rise(room, previous.low, first)
-  bounds_rise(room, first, previous.high)
-  unfold swing.is_day(room, before, after, previous, Span { high: last, low: last })
 }
 
 // `previous` is the span of the day before, which ended with these levels.
@@ -624,13 +589,10 @@ pub proof fn day_in_one_step(
   share_keeps_settling(gauged, 1, tested[1], levels[1], first[1], air)
   share_keeps_settling(gauged, 2, tested[2], levels[2], first[2], air)
   share_keeps_settling(gauged, 3, tested[3], levels[3], first[3], air)
-  prove gauged.tracks(next, last)
-  unfold is_one_way(gauged, tested, air)
   if is_slight(rooms_to_fall(gauged, tested, air), gauged.sway()) {
     swing.loads_are_between(gauged, levels, first, next, last, rooms_to_fall(gauged, tested, air))
   } else {
     swing.loads_are_between(gauged, next, last, levels, first, rooms_to_rise(gauged, tested, air))
-    prove upper_load(gauged, last, first) == upper_load(gauged, first, last)
   }
 
   swing.swelling_is_near(gauged, next, last)

@@ -272,8 +272,6 @@ proof fn loads_are_within(room: Margin, low: F32, high: F32, lower: Int, upper: 
 proof fn shift_is_near(load: Int) {
   require -4_000_000_000 <= load <= 4_000_000_000
   claim F64(load) / 2048.0 - 1.000_001 <= F64(load >> 11) <= F64(load) / 2048.0 + 1e-6
-
-  prove (load >> 11) * 2048 <= load < (load >> 11) * 2048 + 2048
 }
 
 // Between two times, the shares are within the estimates for those times.
@@ -323,10 +321,6 @@ pub proof fn loads_are_between(
 proof fn level_is_steady(gauged: Gauge, share: Share, level: F32, water: Water) {
   require gauged.frame.tracks(level, water, gauged.panel.rates[share])
   claim rises_but_for(gauged, share, level, level, 0.0)
-
-  prove gauged.part(share, level).abs() <= 250_000.0 by {
-    gauge.part_is_near(gauged, share, level, water)
-  }
 }
 
 // The heart of it: in every hour, the exact swelling is within the doubt of the estimate.
@@ -339,10 +333,13 @@ pub proof fn swelling_is_near(gauged: Gauge, levels: [F32; 4], water: [Water; 4]
   claim least(room, estimate) <= plain.swelling(gauged.panel, water) <= most(room, estimate)
   claim room.has_estimate(estimate), gauged.sum(levels).abs() <= 1e20
 
-  level_is_steady(gauged, 0, levels[0], water[0])
-  level_is_steady(gauged, 1, levels[1], water[1])
-  level_is_steady(gauged, 2, levels[2], water[2])
-  level_is_steady(gauged, 3, levels[3], water[3])
+  // One hour is a span of time in which no share moves.
+  prove every share in 0..4 {
+    rises_but_for(gauged, share, levels[share], levels[share], 0.0)
+  } by {
+    level_is_steady(gauged, share, levels[share], water[share])
+  }
+
   loads_are_between(gauged, levels, water, levels, water, [0.0, 0.0, 0.0, 0.0])
   gauge.estimate_is_near(gauged, levels, water)
 }
@@ -376,9 +373,6 @@ pub proof fn peaks_move_on(panel: Panel, air: [Moisture], hour: Hour) {
   require hour < air.size <= max_hours
   claim peaks(panel, air, hour + 1)
     == peaks(panel, air, hour).next(plain.swelling(panel, plain.after(panel, air, hour + 1).water))
-
-  unfold peaks(panel, air, hour)
-  unfold peaks(panel, air, hour + 1)
 }
 
 // The highest and the lowest estimate of some hours.
@@ -429,16 +423,11 @@ pub proof fn hours_make_a_day(
 ) {
   require are_hours(room, before, after, span)
   claim is_day(room, before, after, previous, span)
-
-  unfold are_hours(room, before, after, span)
-  unfold is_day(room, before, after, previous, span)
 }
 
 pub proof fn first_hour_is_spanned(room: Margin, before: Peaks, swelling: Int, estimate: F32) {
   require room.has_estimate(estimate), least(room, estimate) <= swelling <= most(room, estimate)
   claim are_hours(room, before, before.next(swelling), Span { high: estimate, low: estimate })
-
-  unfold are_hours(room, before, before.next(swelling), Span { high: estimate, low: estimate })
 }
 
 pub proof fn next_hour_is_spanned(

@@ -35,14 +35,11 @@ inline fn put_number(edit line: [u8], end: Int, number: Size) {
 
   var at = end, rest = number
   loop {
-    invariant at <= end, at == end or 0 <= at and end <= line.size
     invariant if at < end {
       signed_decimal(rest) + line[at..end] == signed_decimal(number)
     } else {
       rest == number
     }
-
-    invariant every i in 0..line.size { at <= i < end or line[i] == (old line)[i] }
 
     at -= 1
     line[at] = '0' + u8(rest % 10)

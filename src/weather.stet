@@ -62,7 +62,6 @@ pub fn Weather.driest_and_dampest(self) -> (Moisture, Moisture) {
 
     for air in spell.hours() { (driest, dampest) = (min(driest, air), max(dampest, air)) }
     prove every air in spell.hourly() { driest <= air <= dampest }
-    prove hourly(@spells[..i + 1]) == hourly(@spells[..i]) + spell.hourly()
   }
 
   (min(driest, dampest), dampest)

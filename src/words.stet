@@ -32,11 +32,6 @@ fn with_multiplier(names: [Str], multiplier: u64) -> Words? {
 
   var keys = [u64(0); slot_count], positions = [u8(0); slot_count]
   for position, name in names {
-    invariant every slot in 0..slot_count {
-      keys[slot] == 0
-        or positions[slot] < names.size and is_key_of(keys[slot], names[positions[slot]].bytes)
-    }
-
     key = name.bytes.load_le64_padded()
     slot = slot_of(key, multiplier)
     if keys[slot] != 0 { return none }
@@ -65,13 +60,6 @@ proof fn key_names_one_word(key: u64, written: [u8], name: [u8]) {
   }
 
   claim written.lower_ascii() == name
-
-  spec shorter = min(written.size, name.size)
-  prove shorter == 8 or (u8.wrap(key >> (8 * shorter)) == 0)
-  prove written.size == name.size
-  prove every k in 0..name.size { written[k].lower_ascii() == name[k] } by {
-    prove written[k] | 0x20 == name[k] and name[k] is 'a'..='z'
-  }
 }
 
 // Returns the position of the cell's word among the names.
@@ -87,14 +75,7 @@ pub inline fn Words.find(self, line: Line, cell: Cell) -> Size? {
   letters = line.text.load_le64(cell.start) | 0x2020_2020_2020_2020
   key = letters & (u64.max_value() >> (64 - 8 * cell.size))
   slot = slot_of(key, @multiplier)
-  prove every k in 0..8 {
-    u8.wrap(key >> (8 * k)) == if k < cell.size { line.text[cell.start + k] | 0x20 } else { 0 }
-  } by {
-    cases cell.size
-    cases k
-  }
 
-  prove u8.wrap(key) != 0
   proof if @keys[slot] == key {
     key_names_one_word(key, line.bytes(cell), @names[@positions[slot]])
   }
