@@ -346,3 +346,211 @@ spec fn Progress.is_past(self, earlier: Progress, days: Int) -> Bool {
     and identical(@log, earlier.log)
     and @frame == earlier.frame
 }
+
+// The same steps, for all the lanes at once.
+
+spec fn Setup.has_stepped(
+  self,
+  air: F32,
+  before: [Row; 4],
+  was: Swing,
+  levels: [Row; 4],
+  swung: Swing,
+) -> Bool {
+  every k in 0..lane_count {
+    (every share in 0..4 {
+      identical(levels[share][k], before[share][k].mul_add(@keeps[share][k], air))
+    })
+      and identical(swung.highest[k], larger(was.highest[k], @sum(levels, k)))
+      and identical(swung.lowest[k], smaller(was.lowest[k], @sum(levels, k)))
+  }
+}
+
+spec fn Setup.takes(self, air: F32, taken: [Row; 4]) -> Bool {
+  every k in 0..lane_count {
+    every share in 0..4 { identical(taken[share][k], air * @takes_in_a_day[share][k]) }
+  }
+}
+
+spec fn Setup.has_stepped_a_day(
+  self,
+  taken: [Row; 4],
+  before: [Row; 4],
+  levels: [Row; 4],
+  swung: Swing,
+) -> Bool {
+  every k in 0..lane_count {
+    (every share in 0..4 {
+      identical(
+        levels[share][k],
+        before[share][k].mul_add(@keeps_in_a_day[share][k], taken[share][k]),
+      )
+    })
+      and identical(swung.highest[k], @sum(levels, k))
+      and identical(swung.lowest[k], @sum(levels, k))
+  }
+}
+
+spec fn Progress.is_in_day(self, hours: Int, levels: [Row; 4], swung: Swing) -> Bool {
+  @gauges.size <= lane_count and every k in 0..@gauges.size {
+    is_in_day(@gauges[k], @log, @days, hours, lane_of(levels, k), swung.highest[k], swung.lowest[k])
+  }
+}
+
+proof fn all_start(at: Progress, setup: Setup) {
+  require at.is_valid(), at.has_setup(setup), at.days == 0
+  claim at.has_levels(setup.levels), at.has_records(Records {})
+
+  prove every k in 0..at.gauges.size {
+    is_at(at.gauges[k], at.log, 0, lane_of(setup.levels, k), at.previous.span(k, at.gauges[k]))
+  } by {
+    levels_start(at.gauges[k], at.log, setup, k, at.previous.span(k, at.gauges[k]))
+  }
+
+  prove every k in 0..at.gauges.size {
+    Records {}.lane(k).follows(at.gauges[k], at.log, 0, at.previous.span(k, at.gauges[k]))
+  } by {
+    records_start(at.gauges[k], at.log, at.previous.span(k, at.gauges[k]), k)
+  }
+}
+
+proof fn hour_passes_in_all(
+  at: Progress,
+  setup: Setup,
+  day: Day,
+  hour: Size,
+  before: [Row; 4],
+  was: Swing,
+  levels: [Row; 4],
+  swung: Swing,
+) {
+  require at.is_valid(),
+    at.has_setup(setup),
+    is_day_of(day, at.log, at.days, at.frame.middle),
+    hour < day_hours
+  require at.is_in_day(hour, before, was), setup.has_stepped(day[hour], before, was, levels, swung)
+  claim at.is_in_day(hour + 1, levels, swung)
+
+  prove every k in 0..at.gauges.size {
+    is_in_day(
+      at.gauges[k],
+      at.log,
+      at.days,
+      hour + 1,
+      lane_of(levels, k),
+      swung.highest[k],
+      swung.lowest[k],
+    )
+  } by {
+    prove identical(lane_of(levels, k), an_hour_later(at.gauges[k], lane_of(before, k), day[hour]))
+    sums_agree(setup, at.gauges[k], levels, k)
+    hour_passes(
+      at.gauges[k],
+      at.log,
+      at.days,
+      hour,
+      lane_of(before, k),
+      was.highest[k],
+      was.lowest[k],
+    )
+  }
+}
+
+proof fn day_ends_in_all(at: Progress, levels: [Row; 4], swung: Swing) {
+  require at.is_valid(),
+    (at.days + 1) * day_hours <= at.log.size,
+    at.is_in_day(day_hours, levels, swung)
+  claim at.is_next(swung), at.after([swung], 1).has_levels(levels)
+
+  prove every k in 0..at.gauges.size {
+    is_at(at.gauges[k], at.log, at.days + 1, lane_of(levels, k), swung.span(k, at.gauges[k]))
+      and is_next_day(
+        at.gauges[k],
+        at.log,
+        at.days,
+        at.previous.span(k, at.gauges[k]),
+        swung.span(k, at.gauges[k]),
+      )
+  } by {
+    day_ends(
+      at.gauges[k],
+      at.log,
+      at.days,
+      lane_of(levels, k),
+      swung.highest[k],
+      swung.lowest[k],
+      at.previous.span(k, at.gauges[k]),
+    )
+  }
+}
+
+proof fn all_start_settling(at: Progress, setup: Setup, levels: [Row; 4], air: Moisture) {
+  require at.is_valid(), at.has_setup(setup), at.has_levels(levels), at.frame.has(air)
+  require every k in 0..lane_count { not setup.is_torn(levels, centered(air, at.frame.middle), k) }
+  claim at.is_settling(levels, levels, air)
+
+  prove every k in 0..at.gauges.size {
+    steady.are_settling(at.gauges[k], lane_of(levels, k), lane_of(levels, k), air)
+  } by {
+    lane_starts_settling(
+      setup,
+      at.gauges[k],
+      at.log,
+      at.days,
+      levels,
+      k,
+      at.previous.span(k, at.gauges[k]),
+      air,
+    )
+  }
+}
+
+proof fn steady_day_passes_in_all(
+  at: Progress,
+  setup: Setup,
+  air: Moisture,
+  taken: [Row; 4],
+  tested: [Row; 4],
+  before: [Row; 4],
+  levels: [Row; 4],
+  swung: Swing,
+) {
+  require at.is_valid(),
+    at.has_setup(setup),
+    at.has_levels(before),
+    at.is_settling(tested, before, air)
+  require at.days > 0, steady.is_steady(at.log, at.days * day_hours, (at.days + 1) * day_hours, air)
+  require setup.takes(centered(air, at.frame.middle), taken),
+    setup.has_stepped_a_day(taken, before, levels, swung)
+  claim at.is_next(swung),
+    at.after([swung], 1).has_levels(levels),
+    at.is_settling(tested, levels, air)
+
+  prove at.frame.has(at.log[at.days * day_hours])
+  prove every k in 0..at.gauges.size {
+    is_at(at.gauges[k], at.log, at.days + 1, lane_of(levels, k), swung.span(k, at.gauges[k]))
+      and is_next_day(
+        at.gauges[k],
+        at.log,
+        at.days,
+        at.previous.span(k, at.gauges[k]),
+        swung.span(k, at.gauges[k]),
+      )
+      and steady.are_settling(at.gauges[k], lane_of(tested, k), lane_of(levels, k), air)
+  } by {
+    prove identical(
+      lane_of(levels, k),
+      steady.levels_a_day_later(at.gauges[k], lane_of(before, k), air),
+    )
+    sums_agree(setup, at.gauges[k], levels, k)
+    steady_day_passes(
+      at.gauges[k],
+      at.log,
+      at.days,
+      air,
+      lane_of(tested, k),
+      lane_of(before, k),
+      at.previous.span(k, at.gauges[k]),
+    )
+  }
+}

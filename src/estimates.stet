@@ -1,5 +1,14 @@
 // The quick simulation. Each lane steps one panel through the log in floats, with under half of the
 // exact one's instructions, and brackets each extreme that the exact one would reach.
+//
+// The proof that the brackets hold is built up in this order:
+// - pace_proof.stet: a share's level stays near its exact water, however long the log is.
+// - gauge.stet: the weighted sum of four levels is near the swelling that they stand for.
+// - margin.stet: the records' own floats round in the safe direction.
+// - swing.stet: a day's highest and lowest estimates bound the exact extremes.
+// - steady.stet: so does the last estimate of a steady day, once the shares move one way.
+// - records_proof.stet: the records bracket the extremes from one day to the next.
+// - estimates_proof.stet and days_proof.stet: each lane of the vectors does just that.
 part records, estimates_proof, records_proof, days_proof
 
 import cpu/simd512
@@ -253,13 +262,13 @@ data Swing { highest: Row = zeros, lowest: Row = zeros }
 const stride = 32
 
 inline fn Setup.step(self, air: F32, edit levels: [Row; 4], edit highest: Row, edit lowest: Row) {
-  claim every k in 0..lane_count {
-    (every share in 0..4 {
-      identical(levels[share][k], (old levels)[share][k].mul_add(@keeps[share][k], air))
-    })
-      and identical(highest[k], larger((old highest)[k], @sum(levels, k)))
-      and identical(lowest[k], smaller((old lowest)[k], @sum(levels, k)))
-  }
+  claim @has_stepped(
+    air,
+    old levels,
+    Swing { highest: old highest, lowest: old lowest },
+    levels,
+    Swing { highest, lowest },
+  )
 
   for share in 0..4 {
     for k in 0..lane_count {
@@ -284,58 +293,15 @@ inline fn Setup.day_by_hours(
   claim at.is_next(result), at.after([result], 1).has_levels(levels)
 
   var highest = [-F32.infinity(); lane_count], lowest = [F32.infinity(); lane_count]
-
   for hour, air in day {
-    invariant every k in 0..at.gauges.size {
-      is_in_day(at.gauges[k], at.log, at.days, hour, lane_of(levels, k), highest[k], lowest[k])
-    }
+    invariant at.is_in_day(hour, levels, Swing { highest, lowest })
 
     spec (before, was) = (levels, Swing { highest, lowest })
     @step(air, edit levels, edit highest, edit lowest)
-    prove every k in 0..at.gauges.size {
-      is_in_day(at.gauges[k], at.log, at.days, hour + 1, lane_of(levels, k), highest[k], lowest[k])
-    } by {
-      prove identical(lane_of(levels, k), an_hour_later(at.gauges[k], lane_of(before, k), air))
-      sums_agree(self, at.gauges[k], levels, k)
-      hour_passes(
-        at.gauges[k],
-        at.log,
-        at.days,
-        hour,
-        lane_of(before, k),
-        was.highest[k],
-        was.lowest[k],
-      )
-    }
+    proof hour_passes_in_all(at, self, day, hour, before, was, levels, Swing { highest, lowest })
   }
 
-  prove every k in 0..at.gauges.size {
-    is_at(
-      at.gauges[k],
-      at.log,
-      at.days + 1,
-      lane_of(levels, k),
-      span_between(at.gauges[k], highest[k], lowest[k]),
-    )
-      and is_next_day(
-        at.gauges[k],
-        at.log,
-        at.days,
-        at.previous.span(k, at.gauges[k]),
-        span_between(at.gauges[k], highest[k], lowest[k]),
-      )
-  } by {
-    day_ends(
-      at.gauges[k],
-      at.log,
-      at.days,
-      lane_of(levels, k),
-      highest[k],
-      lowest[k],
-      at.previous.span(k, at.gauges[k]),
-    )
-  }
-
+  proof day_ends_in_all(at, levels, Swing { highest, lowest })
   Swing { highest, lowest }
 }
 
@@ -364,18 +330,8 @@ simd fn step_by_hours(
   reached = levels
 }
 
-// This is for steady air, once `is_one_way` is true of it.
 inline fn Setup.step_a_day(self, taken: [Row; 4], edit levels: [Row; 4], edit swung: Swing) {
-  claim every k in 0..lane_count {
-    (every share in 0..4 {
-      identical(
-        levels[share][k],
-        (old levels)[share][k].mul_add(@keeps_in_a_day[share][k], taken[share][k]),
-      )
-    })
-      and identical(swung.highest[k], @sum(levels, k))
-      and identical(swung.lowest[k], @sum(levels, k))
-  }
+  claim @has_stepped_a_day(taken, old levels, levels, swung)
 
   for share in 0..4 {
     for k in 0..lane_count {
@@ -417,47 +373,15 @@ simd fn step_by_days(
     for k in 0..lane_count { taken[share][k] = air * setup.takes_in_a_day[share][k] }
   }
 
-  prove every k in 0..lane_count {
-    every share in 0..4 {
-      identical(taken[share][k], air * setup.takes_in_a_day[share][k])
-    }
-  }
-
+  prove setup.takes(air, taken)
   for i in 0..swings.size {
     invariant at.are_next(swings, i),
       at.after(swings, i).has_levels(levels),
       at.is_settling(tested, levels, moisture)
 
-    spec (before, earlier) = (levels, swings)
-    spec now = at.after(swings, i)
+    spec (before, now) = (levels, at.after(swings, i))
     setup.step_a_day(taken, edit levels, edit swings[i])
-    prove at.frame.has(at.log[now.days * day_hours])
-    prove every k in 0..at.gauges.size {
-      is_at(at.gauges[k], at.log, now.days + 1, lane_of(levels, k), swings[i].span(k, at.gauges[k]))
-        and is_next_day(
-          at.gauges[k],
-          at.log,
-          now.days,
-          now.previous.span(k, at.gauges[k]),
-          swings[i].span(k, at.gauges[k]),
-        )
-        and steady.are_settling(at.gauges[k], lane_of(tested, k), lane_of(levels, k), moisture)
-    } by {
-      prove identical(
-        lane_of(levels, k),
-        steady.levels_a_day_later(at.gauges[k], lane_of(before, k), moisture),
-      )
-      sums_agree(setup, at.gauges[k], levels, k)
-      steady_day_passes(
-        at.gauges[k],
-        at.log,
-        now.days,
-        moisture,
-        lane_of(tested, k),
-        lane_of(before, k),
-        now.previous.span(k, at.gauges[k]),
-      )
-    }
+    proof steady_day_passes_in_all(now, setup, moisture, taken, tested, before, levels, swings[i])
   }
 
   reached = levels
@@ -520,21 +444,7 @@ inline fn Lanes.go_through_steady(edit self, air: F32, days: Days) {
 
   if done == days { return }
   spec (moisture, tested) = (@at.log[first * day_hours], @levels)
-  prove every k in 0..@at.gauges.size {
-    steady.are_settling(@at.gauges[k], lane_of(tested, k), lane_of(tested, k), moisture)
-  } by {
-    lane_starts_settling(
-      @setup,
-      @at.gauges[k],
-      @at.log,
-      @at.days,
-      tested,
-      k,
-      @at.previous.span(k, @at.gauges[k]),
-      moisture,
-    )
-  }
-
+  proof all_start_settling(@at, @setup, tested, moisture)
   while done < days {
     count = min(stride, days - done)
     step_by_days(
@@ -586,14 +496,7 @@ simd fn run(
     at: proof_only(start),
   }
 
-  prove every k in 0..gauges.size {
-    is_at(gauges[k], start.log, 0, lane_of(setup.levels, k), start.previous.span(k, gauges[k]))
-      and Records {}.lane(k).follows(gauges[k], start.log, 0, start.previous.span(k, gauges[k]))
-  } by {
-    levels_start(gauges[k], start.log, setup, k, start.previous.span(k, gauges[k]))
-    records_start(gauges[k], start.log, start.previous.span(k, gauges[k]), k)
-  }
-
+  proof all_start(start, setup)
   for i, leg in course.legs {
     invariant state.is_sound(), state.at.is_past(start, course.starts[i])
 
