@@ -332,10 +332,10 @@ spec fn Course.follows(self, log: [Moisture]) -> Bool {
     and @starts[@legs.size] * day_hours == log.size <= max_hours
 }
 
-spec fn Lanes.is_sound(self) -> Bool {
+spec fn Lanes.is_sound(self, setup: Setup, limits: Limits) -> Bool {
   @at.is_valid()
-    and @at.has_setup(@setup)
-    and @at.has_limits(@limits)
+    and @at.has_setup(setup)
+    and @at.has_limits(limits)
     and @at.has_levels(@levels)
     and @at.has_records(@records)
 }

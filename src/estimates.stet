@@ -388,67 +388,60 @@ simd fn step_by_days(
 }
 
 // A block's lanes, on their way through the log.
-data Lanes {
-  setup: Setup,
-  limits: Limits,
-  levels: [Row; 4],
-  records: Records,
-  swings: [Swing; stride],
-  at: ProofOnly<Progress>,
-}
+data Lanes { levels: [Row; 4], records: Records, swings: [Swing; stride], at: ProofOnly<Progress> }
 
-inline fn Lanes.go_by_hours(edit self, days: [Day]) {
+inline fn Lanes.go_by_hours(edit self, setup: Setup, limits: Limits, days: [Day]) {
   require days.size <= stride
-  proved require @is_sound(), (@at.days + days.size) * day_hours <= @at.log.size
+  proved require @is_sound(setup, limits), (@at.days + days.size) * day_hours <= @at.log.size
   proved require every i in 0..days.size {
     is_day_of(days[i], @at.log, @at.days + i, @at.frame.middle)
   }
 
-  claim @is_sound(), @at.is_past(old @at, days.size)
+  claim @is_sound(setup, limits), @at.is_past(old @at, days.size)
 
-  step_by_hours(@setup, days, edit @levels, edit @swings, @at)
-  @records.add(@limits, @swings, days.size, @at)
+  step_by_hours(setup, days, edit @levels, edit @swings, @at)
+  @records.add(limits, @swings, days.size, @at)
   @at = proof_only(@at.after(@swings, days.size))
 }
 
-inline fn Lanes.go_through_changes(edit self, days: [Day]) {
-  proved require @is_sound(), (@at.days + days.size) * day_hours <= @at.log.size
+inline fn Lanes.go_through_changes(edit self, setup: Setup, limits: Limits, days: [Day]) {
+  proved require @is_sound(setup, limits), (@at.days + days.size) * day_hours <= @at.log.size
   proved require every i in 0..days.size {
     is_day_of(days[i], @at.log, @at.days + i, @at.frame.middle)
   }
 
-  claim @is_sound(), @at.is_past(old @at, days.size)
+  claim @is_sound(setup, limits), @at.is_past(old @at, days.size)
 
   var done: Size = 0
   while done < days.size {
     end = min(done + stride, days.size)
-    @go_by_hours(days[done..end])
+    @go_by_hours(setup, limits, days[done..end])
     done = end
   }
 }
 
-inline fn Lanes.go_through_steady(edit self, air: F32, days: Days) {
+inline fn Lanes.go_through_steady(edit self, setup: Setup, limits: Limits, air: F32, days: Days) {
   spec first = old @at.days
-  proved require @is_sound(),
+  proved require @is_sound(setup, limits),
     @at.days > 0,
     is_steady_air(air, @at.log, @at.days, @at.days + days, @at.frame.middle)
-  claim @is_sound(), @at.is_past(old @at, days)
+  claim @is_sound(setup, limits), @at.is_past(old @at, days)
 
   var done: Size = 0
-  while done < days and not @setup.is_one_way(@levels, air) {
-    invariant @is_sound(), @at.is_past(old @at, done), done <= days
+  while done < days and not setup.is_one_way(@levels, air) {
+    invariant @is_sound(setup, limits), @at.is_past(old @at, done), done <= days
 
-    @go_by_hours([[air; day_hours]])
+    @go_by_hours(setup, limits, [[air; day_hours]])
     done += 1
   }
 
   if done == days { return }
   spec (moisture, tested) = (@at.log[first * day_hours], @levels)
-  proof all_start_settling(@at, @setup, tested, moisture)
+  proof all_start_settling(@at, setup, tested, moisture)
   while done < days {
     count = min(stride, days - done)
     step_by_days(
-      @setup,
+      setup,
       air,
       edit @levels,
       edit @swings[..count],
@@ -456,7 +449,7 @@ inline fn Lanes.go_through_steady(edit self, air: F32, days: Days) {
       proof_only(moisture),
       proof_only(tested),
     )
-    @records.add(@limits, @swings[..count], count, @at)
+    @records.add(limits, @swings[..count], count, @at)
     @at = proof_only(@at.after(@swings[..count], count))
     done += count
   }
@@ -487,10 +480,9 @@ simd fn run(
     previous: Swing {},
   }
 
+  limits = Limits.of(block, setup, proof_only(gauges))
   var state = Lanes {
-    limits: Limits.of(block, setup, proof_only(gauges)),
     levels: setup.levels,
-    setup,
     records: Records {},
     swings: [Swing {}; stride],
     at: proof_only(start),
@@ -498,15 +490,15 @@ simd fn run(
 
   proof all_start(start, setup)
   for i, leg in course.legs {
-    invariant state.is_sound(), state.at.is_past(start, course.starts[i])
+    invariant state.is_sound(setup, limits), state.at.is_past(start, course.starts[i])
 
     match leg {
-      :changing(days) => state.go_through_changes(days)
-      :steady(air, days) => state.go_through_steady(air, days)
+      :changing(days) => state.go_through_changes(setup, limits, days)
+      :steady(air, days) => state.go_through_steady(setup, limits, air, days)
     }
   }
 
-  state.records.add_brackets(state.setup.doubt, panels.size, edit found)
+  state.records.add_brackets(setup.doubt, panels.size, edit found)
   prove every k in 0..panels.size {
     found[old found.size + k].holds(extremes.after(panels[k], weather.air(), weather.days))
   } by {
