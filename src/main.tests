@@ -106,6 +106,19 @@ test "a mistake is reported with its file and line, and nothing is forecast" wit
   })
 }
 
+test "a file that isn't UTF-8 is refused, even if the byte is in a column that's ignored"
+    with scenarios {
+  (before, after) = each(
+    ("time,humidity,caf", "\n2027-01-01,50,\n"),
+    ("time,humidity,note\n2027-01-01,50,caf", "\n"),
+  )
+  with_tool(() => {
+    scenarios.write_file("latin.csv", concat([before, [u8(0xe9)], after]))
+    refused = run_command("panels.csv latin.csv")
+    expect refused.exit_code == 2 and refused.stdout == "" and refused.stderr.contains("UTF-8")
+  })
+}
+
 test "a missing file or argument exits with 2" with scenarios {
   with_tool(() => {
     expect run_command("x log.csv")
