@@ -92,25 +92,61 @@ those files. A file with a mistake in it is read again by a slower reader that s
 which takes up to 2 s for a list of that size.
 
 ## What's proved, and what's only tested
-These are proved of the plain simulation in src/plain.stet, for every panel and log:
-- The first hour that it gives for passing the strain limit is the hour in which that happens.
-- A panel whose joint has room for its swelling and shrinking is never pressed, crushed or stretched.
-  A floating panel is never stretched at all.
-- A joint that's given the clearances that it finds, rounded as in the report, has that room through
-  the same log.
-- No weather that stays inside the range that's found for some panels, or inside a narrower one, takes
-  any of them to its strain limit or crushes it.
+The plain simulation in src/plain.stet defines a forecast. The proofs start from each panel's numbers
+and each hour's humidity, once both files have been read, and end at the figures that the tables are
+given. They hold for any panels and a log of any length. They're about runs that finish, and don't
+rule out a panic.
 
-The replay of the log within the range is checked for every panel on every run, before the range is
-given.
+### Proved
+**Figures and first days**
+- Every figure and first day that's found is the plain simulation's, rounded as in the report,
+  whichever other panels are on the list. That covers the exact lanes, the floats' brackets with all
+  their rounding, the days that are taken in one step, and the choice of which panels to run again.
+- The day that's given for passing the strain limit is the day on which that first happens. A panel
+  that passes it is always listed as at risk, at over 100%.
+- A panel is listed as at risk just when it binds, gaps, is crushed or is stretched past four fifths
+  of its limit.
 
-These are only tested:
-- That the lanes give the plain simulation's figures and first days. That covers the exact lanes, the
-  floats' brackets, and the whole report, which is compared with a plain version byte for byte.
-- Reading both files, and turning woods, finishes and readings into the simulation's numbers. The
-  quick readers and the vector code for diffusion are compared with plain ones. The diffusion is also
-  compared with a separate layered simulation, and agrees to 1% of a change.
-- That the recommended range is the narrowest of those found for each batch of panels, that a range is
-  found when there is one, and that it's as wide as it can be. Also that the replay's air is the log's,
-  held within it.
-- Which results count as risks, turning hours into dates, and the report's wording.
+**Room to move**
+- A panel whose joint has room for its swelling and shrinking is never pressed, crushed or stretched,
+  and isn't listed as at risk. A floating panel is never stretched at all.
+- A panel that's given at least the clearances that are found for it has that room through the same
+  log. The digits that are written for those clearances are the ones that were found.
+
+**The range**
+- No weather that stays inside the recommended range crushes any panel on the list, or stretches one
+  past four fifths of its limit.
+- The range has just the whole percents that every panel could settle in without that harm, out of
+  those that are searched. A panel that's named for an end couldn't settle a percent beyond it.
+- The report only says that no range is safe if no whole percent from 0 to 100 suits every panel.
+- Before a range is given, every batch of panels is replayed once, in the log held within the very
+  range that's printed. The replay is checked for every panel on every run, and it's also proved to
+  pass. The joints that it finds still at risk are those of the plain simulation.
+
+**Reading**
+- Nothing is forecast once a plain reader has found a mistake.
+- Some of the quick readers' shortcuts are sound. A word that they match is that word, in either
+  case. They trim a cell as the library does, and only work out a number by themselves if it's digits
+  with at most one point. Their test of names passes no character that's unsafe to print, and their
+  search for a repeated hash misses none.
+
+The floats' proof rests on some facts about each of the 65,536 rates, which the build checks by trying
+them all. src/estimates.stet says where each part of that proof is, and src/guarantees.stet and
+src/advice_proof.stet state most of the rules above. `stet prove --list-claims` lists the claims.
+
+### Only tested
+- That the plain readers refuse every mistake with its line, and that the quick readers as a whole
+  accept nothing else and read the same values. They're compared on generated, restyled and damaged
+  files, on a set of edits at each byte of a small one, and with a mistake far into a large one.
+- That the quick readers accept a valid file, and that an ordinary panel's bracket is narrow. The
+  proofs would allow shortcuts that never apply, and brackets so wide that every panel is run again.
+- Turning woods, finishes and readings into the simulation's numbers. The vector code for diffusion is
+  compared with the plain code. That's compared with a separate layered simulation, and agrees to 1%
+  of a change.
+- That a panel really comes to harm in air that stays a percent beyond its end of the range. The proof
+  takes it to have settled there.
+- The rest of the printing: which name goes with which line or end, the columns, the counts, the
+  dates, the wording, and the figures other than clearances and the range. The whole report is
+  compared with a plain version, byte for byte.
+- That a printed clearance reads back as the same length. Every tenth of a mm up to 10,000 mm is
+  tried, and generated lists are forecast again with the clearances that were printed for them.
