@@ -201,3 +201,13 @@ test "a list that's given the printed clearances has no joint at risk" (seed: u6
       .all(line => line.ends_with(" 0%"))
   })
 }
+
+test "a strain limit in a column with no heading is refused" with scenarios {
+  with_tool(() => {
+    scenarios.write_file("bad.csv", "{panels.lines()[0]},\n{panels.lines()[2]},0.2\n")
+    expect run_command("bad.csv log.csv") == CommandResult {
+      exit_code: 1,
+      stderr: "panelcast: bad.csv:2: \"0.2\" is in a column that has no name\n",
+    }
+  })
+}
