@@ -110,3 +110,27 @@ test "a row with a cell too many or too few is doubted, even if the next row mak
     each(("{side},", "b{side[..side.size - 1]}"), (side[..side.size - 1], ",b{side}"))
   expect quickly("{header}\n{first}\n{second}\n", each(1, 1000)) is none
 }
+
+test "whatever becomes of a heading, its cells are heeded or the list is refused" (seed: u64) {
+  text = samples.list(seed, 2)
+  (first_line, some(rows)) = text.cut('\n') else panic("a list has rows")
+  headings = first_line.split(',').map(heading => "{heading}")
+  meant = plainly(text)
+  for i, heading in headings {
+    miswritten: List<Text> = ["", " ", "\"\"", heading[1..], headings[(i + 1) % headings.size]]
+    for written in miswritten {
+      var changed = copy headings
+      changed[i] = written
+      edited = "{changed.join(",")}\n{rows}"
+      for found in [plainly(edited), quickly(edited, 1000)] {
+        expect found is none or found == meant
+      }
+    }
+  }
+}
+
+test "columns with no heading and nothing in them are passed over" {
+  text = ",{header},,\n,{side}, ,\u{a0}\n"
+  expect plainly(text) is some(rows) and rows == plainly("{header}\n{side}")
+  expect quickly(text, 1000) == plainly(text)
+}
