@@ -34,5 +34,6 @@
 - A time's zone is ignored, so the report's days are those written in the log.
 - The report warns of a log that's shorter than 365 days, or has readings over 48 hours apart.
 - A file that isn't UTF-8 counts as one that can't be read, so it's refused with no line.
-- A blank reading, an unknown column in the list of panels, or more room than the panel is wide, is
-  a mistake. Case doesn't matter in the names of columns, woods, cuts, finishes and joints.
+- A blank reading is a mistake. So, in the list of panels, is an unknown column, anything in a column
+  that has no name, or more room than the panel is wide.
+- Case doesn't matter in the names of columns, woods, cuts, finishes and joints.

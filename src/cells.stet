@@ -76,9 +76,13 @@ pub inline fn Line.cell(self, column: Size) -> Cell {
 
 pub inline fn Line.bytes(self, cell: Cell) -> [u8] { @text[cell.start..cell.start + cell.size] }
 
+pub fn Line.is_blank_in(self, column: Size) -> Bool {
+  @bytes(@cell(column)).utf8_lossy().is_blank()
+}
+
 fn Line.is_blank(self) -> Bool {
   for column in 0..@separators.size - 1 {
-    if not @bytes(@cell(column)).utf8_lossy().is_blank() { return false }
+    if not @is_blank_in(column) { return false }
   }
 
   true

@@ -135,6 +135,10 @@ pub fn read(text: Str) -> List<Part> {
   }
 
   while rows.next() {
+    if rows.stray_cell() is some(cell) {
+      fail rows.mistake("\"{cell}\" is in a column that has no name")
+    }
+
     part = read_part(rows)
     if names.has(part.name) {
       fail rows.mistake("there's already a panel named \"{part.name}\"")

@@ -117,6 +117,7 @@ data Parsed { batch: Batch, hashes: Hashes }
 fn parse(columns: [Text], take piece: List<u8>) -> Parsed? {
   if not columns.all(parts.is_known_column) { fail Doubt {} }
   positions = Column.all.map(column => columns.find(column.name).map(at => Size(at)))
+  unnamed = List.filled_by(columns.size, at => Size(at)).filter(at => columns[at].is_empty())
   table = Cells(piece, columns.size)
   var names = List<u8>(), name_ends = List<Size>(), rows = List<Row>(), timbers = List<Timber>()
   var hashes = List<u64>()
@@ -126,7 +127,7 @@ fn parse(columns: [Text], take piece: List<u8>) -> Parsed? {
   table.each_line(line => {
     entry = Entry { line, positions }
     name = line.bytes(entry.cell(:name))
-    if name.is_empty() { return false }
+    if name.is_empty() or not unnamed.all(at => line.is_blank_in(at)) { return false }
     row = entry.row() else return false
     timbers.push(entry.timber() else return false)
     rows.push(row)

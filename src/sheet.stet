@@ -41,6 +41,15 @@ pub fn Sheet.mistake(self, take message: Text) -> Mistake {
 // A column that the file leaves out has blank cells.
 pub fn Sheet.cell(self, column: Str) -> Str { (@reader.get(column) else "").trim() }
 
+// The first cell of the row that's filled in, though its column has no name.
+pub fn Sheet.stray_cell(self) -> Str? {
+  for i, column in @columns() {
+    if column.is_empty() and not @reader.row[i].is_blank() { return @reader.row[i].trim() }
+  }
+
+  none
+}
+
 pub fn Sheet.bad_cell(self, column: Str, expected: Str) -> Mistake {
   cell = @cell(column)
   found = if cell.is_empty() { "blank" } else { "\"{cell}\"" }
