@@ -92,3 +92,12 @@ expect log_of("2027-01-01,40,5") fails Mistake { line: 2, .. }
 expect log_of("") fails Mistake { line: 1, message: "there are no readings" }
 expect read("time,rh\n") fails Mistake { line: 1, message: "there's no column named humidity" }
 expect read("") fails Mistake { line: 1, message: "there's no column named time" }
+
+test "RFC 3339 may have small letters, or a leap second" {
+  written = each("2016-12-31t23:59:59Z", "2016-12-31T23:59:59z", "2016-12-31T23:59:60Z")
+  expect log_of("{written},40") == log_of("2016-12-31 23:59:59,40")
+}
+
+test "a span of time doesn't pass for a time and its zone" {
+  expect log_of("2027-01-31 08:00:00-17:00:00,40") fails Mistake { line: 2, .. }
+}
