@@ -101,3 +101,32 @@ test "RFC 3339 may have small letters, or a leap second" {
 test "a span of time doesn't pass for a time and its zone" {
   expect log_of("2027-01-31 08:00:00-17:00:00,40") fails Mistake { line: 2, .. }
 }
+
+type DayNumber = Int where -719_528 <= it <= 2_932_896  // the years 0 to 9999
+type SecondOfDay = Int where 0 <= it < day_seconds
+
+fn hours_and_minutes(minutes: Int) -> Text {
+  "{(minutes / 60).zero_pad(2)}:{(minutes % 60).zero_pad(2)}"
+}
+
+test "any RFC 3339 time means the clock on the wall" (
+  day: DayNumber,
+  second: SecondOfDay,
+  fraction: u64?,
+  offset: time.Offset,
+) {
+  var written = "{time.Date.from_day_number(day)}{each("T", "t", " ")}"
+  written.add("{hours_and_minutes(second / 60)}:{(second % 60).zero_pad(2)}")
+  if fraction is some(digits) { written.add(".{digits}") }
+  zone = "{if offset < 0 { "-" } else { "+" }}{hours_and_minutes(offset.abs())}"
+  expect parse_time(written + each("Z", "z", zone[..])) == day * day_seconds + second
+}
+
+test "a time with seconds and a zone is only read if the library reads it too" {
+  clock =
+    each("23:59:59", "23:59:60", "23:59:60.5", "23:59:60.", "23:59:61", "18:59:60", "24:00:00")
+  zone =
+    each("Z", "z", "Zz", "+00:00", "-05:00", "+24:00", "+00:60", "+00:00:00", "-05:00:00.5", "+")
+  written = "{each("2016-12-31", "2016-12-30")}{each("T", "t", " ", "_")}{clock}{zone}"
+  expect (parse_time(written) is none) == (time.parse(written) is none)
+}
