@@ -31,7 +31,8 @@
 - If no range suits every panel, the report names the panel that sets each end, and gives no range.
 - Each reading holds until the next, and the first and last fill out their days. Readings with the
   same time are averaged. The simulation and the report see each hour's mean, to 0.1%.
-- A time's zone is ignored, so the report's days are those written in the log.
+- A time's zone is ignored, so the report's days are those written in the log. A leap second counts
+  as the second before it.
 - The report warns of a log that's shorter than 365 days, or has readings over 48 hours apart.
 - A file that isn't UTF-8 counts as one that can't be read, so it's refused with no line.
 - A blank reading is a mistake. So, in the list of panels, is an unknown column, anything in a column

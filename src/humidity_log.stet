@@ -33,25 +33,37 @@ pub fn HumidityLog.days_with(self, test: fn(Humidity) -> Bool) -> Int {
 // `second` counts from the start of 1970, by the clock on the wall.
 pub data Reading { second: Int, humidity: Humidity }
 
-const zone_marks = ascii_set("Z+-")
+const zone_marks = ascii_set("Zz+-")
 
 // A zone is allowed and ignored, so that the report's days are the ones that the log shows.
 fn without_zone(clock: Str) -> Str? {
   at = clock.find_in(zone_marks) else return clock
-  is_zone = if clock[at] == 'Z' {
-    clock[at..] == "Z"
+  offset = clock[at + 1..]
+  is_zone = if clock[at] is 'Z' | 'z' {
+    offset.is_empty()
   } else {
-    time.TimeOfDay.parse(clock[at + 1..]) is not none
+    offset.size == "HH:MM".size and time.TimeOfDay.parse(offset) is not none
   }
 
   if is_zone { clock[..at] } else { none }
 }
 
+const clock_marks = ascii_set("Tt ")
+
 pub fn parse_time(text: Str) -> Int? {
-  (day, rest) = text.cut(if text.has('T') { 'T' } else { ' ' })
-  midnight = (try time.Date.parse(day)).day_number() * day_seconds
-  some(clock) = rest else return midnight
-  midnight + (try time.TimeOfDay.parse(try without_zone(clock))).ms_since_midnight() / 1000
+  date_end = text.find_in(clock_marks) else text.size
+  midnight = (try time.Date.parse(text[..date_end])).day_number() * day_seconds
+  if date_end == text.size { return midnight }
+
+  clock = try without_zone(text[date_end + 1..])
+  if time.TimeOfDay.parse(clock) is some(usual) {
+    return midnight + usual.ms_since_midnight() / 1000
+  }
+
+  // All that RFC 3339 adds is a leap second. It counts as the second before, to stay in its day.
+  if time.parse(text) is none { return none }
+  minute = time.TimeOfDay.parse(clock[.."HH:MM".size]) else panic("the library has read it")
+  midnight + minute.ms_since_midnight() / 1000 + 59
 }
 
 fn read_reading(row: Sheet) -> Reading {
