@@ -130,3 +130,8 @@ test "a time with seconds and a zone is only read if the library reads it too" {
   written = "{each("2016-12-31", "2016-12-30")}{each("T", "t", " ", "_")}{clock}{zone}"
   expect (parse_time(written) is none) == (time.parse(written) is none)
 }
+
+test "other columns are ignored even if two have the same name" {
+  expect read("time,humidity,unit,temperature,unit\n2027-01-01,40,%,21,C")
+    == log_of("2027-01-01,40")
+}
