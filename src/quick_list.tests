@@ -134,3 +134,10 @@ test "columns with no heading and nothing in them are passed over" {
   expect plainly(text) is some(rows) and rows == plainly("{header}\n{side}")
   expect quickly(text, 1000) == plainly(text)
 }
+
+test "no column can be there twice, even an optional one" {
+  column = each(0..15)
+  (heading, cell) = (header.split(',').list()[column], side.split(',').list()[column])
+  text = "{header},{heading.upper_ascii()}\n{side},{cell}\n"
+  expect plainly(text) is none and quickly(text, 1000) is none
+}

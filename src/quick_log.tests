@@ -108,3 +108,18 @@ test "both readers draw the line at the same humidity" {
   text = "time,humidity\n2027-01-31,20\n2027-02-01,{cell}"
   expect quickly(text, 100) == plainly(text)
 }
+
+test "no other columns change what a log means" (before: List<u8>, after: List<u8>) {
+  headings: [Str] = ["unit", " Unit", "", "temperature", "time zone"]
+  header = before.map(pick => "{headings[pick % 5]},").join("")
+    + "time,humidity"
+    + after.map(pick => ",{headings[pick % 5]}").join("")
+  text = "{header}\n{"7,".repeat(before.size)}2027-01-31,40{",7".repeat(after.size)}\n"
+  meant = humidity_log.read("time,humidity\n2027-01-31,40\n")
+  expect plainly(text) == meant and quickly(text, 1000) == meant
+}
+
+test "a column that's read can't be there twice" {
+  text = "time,humidity,{each("humidity", " Humidity", "TIME")}\n2027-01-31,40,50\n"
+  expect plainly(text) is none and quickly(text, 1000) is none
+}
