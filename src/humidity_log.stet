@@ -136,7 +136,7 @@ pub fn of(pieces: [List<Reading>]) -> HumidityLog {
   by_hour(pieces) else by_hour([in_order(pieces.flatten())]) else panic("they've been sorted")
 }
 
-pub const columns: [Str] = ["time", "humidity"]
+pub const columns = sheet.Columns { required: ["time", "humidity"], optional: [] }
 
 pub fn read(text: Str) -> HumidityLog {
   var rows = sheet.open(text, columns), readings = List<Reading>()

@@ -32,18 +32,15 @@ pub fn length_of(strain: TwoStrains, width: Width) -> Int {
   (width * strain).ceil_div(100 * million) * 100
 }
 
-pub const required_columns: [Str] = [
-  "name", "width_mm", "thickness_mm", "front", "back", "joint", "swell_room_mm", "shrink_room_mm",
-  "measured_at_rh",
-]
-
-const optional_columns: [Str] = [
-  "wood", "cut", "swelling", "diffusivity", "crush_limit", "strain_limit", "note",
-]
-
-pub fn is_known_column(column: Str) -> Bool {
-  column.is_empty() or required_columns.has(column) or optional_columns.has(column)
+pub const columns = sheet.Columns {
+  required: [
+    "name", "width_mm", "thickness_mm", "front", "back", "joint", "swell_room_mm", "shrink_room_mm",
+    "measured_at_rh",
+  ],
+  optional: ["wood", "cut", "swelling", "diffusivity", "crush_limit", "strain_limit", "note"],
 }
+
+pub fn is_known_column(column: Str) -> Bool { column.is_empty() or columns.has(column) }
 
 fn one_of(names: [Str]) -> Text { "one of {names.join(", ")}" }
 
@@ -123,13 +120,13 @@ fn read_part(row: Sheet) -> Part {
 }
 
 pub fn read(text: Str) -> List<Part> {
-  var rows = sheet.open(text, required_columns), parts = List<Part>(), names = Set<Text>()
+  var rows = sheet.open(text, columns), parts = List<Part>(), names = Set<Text>()
 
   // If a misspelled strain_limit were ignored, a fragile panel would be forecast as a sound one.
-  for column in rows.columns() {
+  for column in rows.columns {
     if not is_known_column(column) {
       fail rows.mistake(
-        "\"{column}\" isn't a known column. The optional ones are {optional_columns.join(", ")}"
+        "\"{column}\" isn't a known column. The optional ones are {columns.optional.join(", ")}"
       )
     }
   }

@@ -103,7 +103,7 @@ fn Cursor.next(edit self, source: Source, size: Size, is_header: Bool = false) -
 pub fn map<T: Copy + Owned>(
   source: Source,
   size: Size,
-  required_columns: [Str],
+  wanted: sheet.Columns,
   parse: concurrent fn([Text], take List<u8>) -> T fails Doubt,
 ) -> List<T> fails Doubt {
   require size > 0
@@ -111,7 +111,7 @@ pub fn map<T: Copy + Owned>(
   var cursor = Cursor {}
   first = cursor.next(source, min(size, 4096), is_header: true) else fail Doubt {}
   header = first[margin.size..].utf8() else fail Doubt {}
-  columns = copy (sheet.open(header, required_columns) catch _ { fail Doubt {} }).columns()
+  columns = copy (sheet.open(header, wanted) catch _ { fail Doubt {} }).columns
 
   // For one piece, starting the other cores would take longer than the work.
   if source.size() < size {

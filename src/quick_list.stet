@@ -152,7 +152,7 @@ pub fn read(source: Source, piece_size: Size = pieces.usual_size) -> List<Batch>
   require piece_size > 0
 
   var batches = List<Batch>(), all_hashes = List<Hashes>()
-  for piece in take pieces.map(source, piece_size, parts.required_columns, parse) {
+  for piece in take pieces.map(source, piece_size, parts.columns, parse) {
     some(Parsed { batch, hashes }) = take piece else continue
     batches.push(batch)
     all_hashes.push(hashes)

@@ -4,18 +4,30 @@ import csv
 pub data Mistake { line: Int, message: Text }
 
 // The file, at its current row. Case and outer spaces don't matter in a column's name.
-pub type Sheet { reader: csv.Reader }
+pub type Sheet { reader: csv.Reader, pub readonly columns: List<Text> }
 
 fn malformed(error: csv.ParseError) -> Mistake {
   Mistake { line: error.line, message: "{error.kind.message()}" }
 }
 
-pub fn open(text: Str, required_columns: [Str]) -> Sheet {
-  var reader = csv.named_reader(text, ',') catch e { fail malformed(e) }
-  reader.rename_columns(name => name.trim().lower_ascii()) catch e { fail malformed(e) }
-  sheet = Sheet { reader }
-  for column in required_columns {
-    if not sheet.columns().any(name => name == column) {
+// The columns that are read. A file may have others, under any names.
+pub data Columns { required: [Str], optional: [Str] }
+
+pub fn Columns.has(self, column: Str) -> Bool { @required.has(column) or @optional.has(column) }
+
+pub fn open(text: Str, wanted: Columns) -> Sheet {
+  var reader = csv.reader(text, ',')
+  _ = reader.next() catch e { fail malformed(e) }
+  columns = reader.row.map(name => name.trim().lower_ascii())
+  sheet = Sheet { reader, columns }
+  for i, column in sheet.columns {
+    if wanted.has(column) and sheet.columns[..i].has(column) {
+      fail sheet.mistake("there are two columns named {column}")
+    }
+  }
+
+  for column in wanted.required {
+    if not sheet.columns.any(name => name == column) {
       fail sheet.mistake("there's no column named {column}")
     }
   }
@@ -23,11 +35,13 @@ pub fn open(text: Str, required_columns: [Str]) -> Sheet {
   sheet
 }
 
-pub fn Sheet.columns(self) -> [Text] { @reader.names }
-
 // Returns false after the last row. Skips the rows of bare commas that spreadsheets leave.
 pub fn Sheet.next(edit self) -> Bool {
   while (@reader.next() catch e { fail malformed(e) }) {
+    if @reader.row.size != @columns.size {
+      fail malformed(csv.ParseError { line: @reader.line, kind: :wrong_cell_count })
+    }
+
     if not @reader.row.all(cell => cell.is_blank()) { return true }
   }
 
@@ -39,11 +53,14 @@ pub fn Sheet.mistake(self, take message: Text) -> Mistake {
 }
 
 // A column that the file leaves out has blank cells.
-pub fn Sheet.cell(self, column: Str) -> Str { (@reader.get(column) else "").trim() }
+pub fn Sheet.cell(self, column: Str) -> Str {
+  at = @columns.find_where(name => name == column) else return ""
+  @reader.row[at].trim()
+}
 
 // The first cell of the row that's filled in, though its column has no name.
 pub fn Sheet.stray_cell(self) -> Str? {
-  for i, column in @columns() {
+  for i, column in @columns {
     if column.is_empty() and not @reader.row[i].is_blank() { return @reader.row[i].trim() }
   }
 
