@@ -211,3 +211,14 @@ test "a strain limit in a column with no heading is refused" with scenarios {
     }
   })
 }
+
+test "a name that was saved in Windows-1252 is refused with its line" with scenarios {
+  list = concat(["{panels}\nfa", [u8(0xe7)], "ade,0.3,1,100,0.1,bare,bare,fixed,0,0,50\n"])
+  with_tool(() => {
+    scenarios.write_file("bad.csv", list)
+    expect run_command("bad.csv log.csv") == CommandResult {
+      exit_code: 1,
+      stderr: "panelcast: bad.csv:6: this line isn't UTF-8. Save the file as UTF-8\n",
+    }
+  })
+}
