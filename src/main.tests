@@ -222,3 +222,19 @@ test "a name that was saved in Windows-1252 is refused with its line" with scena
     }
   })
 }
+
+test "a stray byte anywhere in either file is refused with its line" (position: u16, byte: u8)
+    with scenarios {
+  (file, text) = each(("panels.csv", panels), ("log.csv", log))
+  var lines = text.lines().map(line => copy line.bytes)
+  row = Int(position) % lines.size
+  at = Int(position) / lines.size % (lines[row].size + 1)
+  lines[row].insert(at, byte | 0x80)
+  ending = each("\n", "\r\n")
+  with_tool(() => {
+    scenarios.write_file(file, lines.flat_map(line => concat([line, ending])))
+    refused = run_command("panels.csv log.csv")
+    expect refused.exit_code == 1 and refused.stdout == ""
+    expect refused.stderr.starts_with("panelcast: {file}:{row + 1}: ")
+  })
+}
