@@ -34,7 +34,7 @@
 - A time's zone is ignored, so the report's days are those written in the log. A leap second counts
   as the second before it.
 - The report warns of a log that's shorter than 365 days, or has readings over 48 hours apart.
-- A file that isn't UTF-8 counts as one that can't be read, so it's refused with no line.
+- A byte that isn't UTF-8 is a mistake, even in a column that's ignored.
 - A blank reading is a mistake, and so is repeating a column that isn't ignored. So, in the list of
   panels, is an unknown column, anything in a column with no name, or more room than the panel is wide.
 - Case doesn't matter in the names of columns, woods, cuts, finishes and joints.

@@ -24,6 +24,10 @@ Options is cli.Cli { panels as "PANELS", log as "LOG" }
 
 data Failure { exit_code: u8, message: Text? }
 
+fn refusal_of(file: cli.File, mistake: Mistake) -> Failure {
+  Failure { exit_code: 1, message: "{file.text()}:{mistake.line}: {mistake.message}" }
+}
+
 // Returns none unless the path is a regular file that's read without a doubt, and doesn't change.
 fn load_in_pieces<T: Owned>(path: Path, quickly: fn(Source) -> T fails Doubt) -> T? {
   {
@@ -45,14 +49,12 @@ fn load<T: Owned>(
   if load_in_pieces(file.path(), quickly) is some(loaded) { return loaded }
 
   // It may be a pipe, which can only be read once.
-  whole =
-    Source.text(io.read_text(file.path()) catch e { fail Failure { exit_code: 2, message: "{e}" } })
+  bytes = io.read(file.path()) catch e { fail Failure { exit_code: 2, message: "{e}" } }
+  whole = Source.text(sheet.decode(bytes) catch mistake { fail refusal_of(file, mistake) })
   if (quickly(whole) catch _ { none }) is some(loaded) { return loaded }
 
   :text(text) = whole else panic("it was just read")
-  plainly(text) catch mistake {
-    fail Failure { exit_code: 1, message: "{file.text()}:{mistake.line}: {mistake.message}" }
-  }
+  plainly(text) catch mistake { fail refusal_of(file, mistake) }
 }
 
 fn run(options: Options) {

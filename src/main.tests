@@ -115,7 +115,7 @@ test "a file that isn't UTF-8 is refused, even if the byte is in a column that's
   with_tool(() => {
     scenarios.write_file("latin.csv", concat([before, [u8(0xe9)], after]))
     refused = run_command("panels.csv latin.csv")
-    expect refused.exit_code == 2 and refused.stdout == "" and refused.stderr.contains("UTF-8")
+    expect refused.exit_code == 1 and refused.stdout == "" and refused.stderr.contains("UTF-8")
   })
 }
 

@@ -3,6 +3,15 @@ import csv
 
 pub data Mistake { line: Int, message: Text }
 
+pub fn decode(take bytes: List<u8>) -> Text {
+  if bytes.find_invalid_utf8() is some(at) {
+    line = 1 + bytes[..at].count(byte => byte == '\n')
+    fail Mistake { line, message: "this line isn't UTF-8. Save the file as UTF-8" }
+  }
+
+  bytes.into_text() else panic("it was just checked")
+}
+
 // The file, at its current row. Case and outer spaces don't matter in a column's name.
 pub type Sheet { reader: csv.Reader, pub readonly columns: List<Text> }
 
