@@ -122,3 +122,10 @@ test "the reported clearance frees a glued panel, and a tenth of a millimeter le
   outcome = plain.simulate(refitted.panel, air)
   expect (outcome.most_compression > 0, outcome.most_tension > 0) == (less > 0, less > 0)
 }
+
+expect side_with([("name", "\u{a0}")]) fails Mistake { line: 2, .. }
+
+expect read(list_with([]) + list_with([("name", "side\u{a0}")]).lines()[1]) fails Mistake {
+  line: 3,
+  ..,
+}
