@@ -1,4 +1,5 @@
 import ./samples
+import ./sheet
 
 // Each panel's name and row. A share that has no gain can have any rate.
 fn listed(batches: [Batch]) -> List<(Text, Row)> {
@@ -140,4 +141,46 @@ test "no column can be there twice, even an optional one" {
   (heading, cell) = (header.split(',').list()[column], side.split(',').list()[column])
   text = "{header},{heading.upper_ascii()}\n{side},{cell}\n"
   expect plainly(text) is none and quickly(text, 1000) is none
+}
+
+fn list_of(names: [Str]) -> Text {
+  header + names.map(name => "\n{name}{side.trim_prefix("side")}").join("")
+}
+
+const unseen: [Str] = [
+  " ",
+  "\u{a0}",
+  "\u{2009}",
+  "\u{202f}",
+  "\u{3000}",
+  "\u{ad}",
+  "\u{200b}",
+  "\u{200d}",
+  "\u{2060}",
+  "\u{3164}",
+  "\u{fe0f}",
+  "\u{feff}",
+]
+
+test "no two names look the same, and none looks blank" (before: List<u8>, after: List<u8>) {
+  start = before.map(pick => unseen[pick % 12]).join("")
+  end = after.map(pick => unseen[pick % 12]).join("")
+  name = each(
+    "",
+    "c\u{f4}t\u{e9} 1",
+    "co\u{302}te\u{301} 1",
+    "c\u{f4}\u{ad}t\u{e9}\u{a0}1",
+    "top rail",
+    "top\u{202f}\u{200b}rail",
+  )
+  text = list_of(["c\u{f4}t\u{e9} 1", "top rail", "{start}{name}{end}"])
+  expect parts.read(text) fails sheet.Mistake { line: 4, .. }
+  expect quickly(text, each(1, 1000)) is none
+}
+
+test "names that can be told apart are all kept as they're written" {
+  names: [Str] = ["cote", "Cote", "c\u{f4}te", "cote\u{301}", "co te", "co\u{a0} te", "\u{5929}"]
+  text = list_of(names)
+  expect plainly(text) is some(rows) and rows.map(row => row.0) == names.map(name => "{name}")
+  expect quickly(text, each(1, 1000)) == plainly(text)
 }
