@@ -37,4 +37,6 @@
 - A byte that isn't UTF-8 is a mistake, even in a column that's ignored.
 - A blank reading is a mistake, and so is repeating a column that isn't ignored. So, in the list of
   panels, is an unknown column, anything in a column with no name, or more room than the panel is wide.
+- Panels' names are compared as they look, so invisible characters, the kind of space and how an
+  accent is typed don't make a name new, or keep it from being blank. Case does.
 - Case doesn't matter in the names of columns, woods, cuts, finishes and joints.

@@ -1,4 +1,5 @@
 // Reads the restorer's list of panels, and converts between millimeters and strains.
+import unicode
 import ./diffusion { Board }
 import ./materials { Cut, Finish, Wood }
 import ./panel { Joint, Limit, Panel, Response, Strain, TwoStrains }
@@ -93,9 +94,22 @@ fn read_room(row: Sheet, column: Str, width: Width) -> Length {
   Length(row.scaled(column, 0.0, F64(width) / 1000.0, 1000.0))
 }
 
+// A name as a reader of the report sees it: every kind of space is the same, so is an accent
+// however it's typed, and what's invisible isn't there. Printable ASCII is only trimmed.
+pub fn appearance(name: Str) -> Text {
+  var seen = ""
+  for c in name.chars {
+    if not unicode.is_default_ignorable(c) {
+      seen.push_char(if c.is_space() { ' ' } else { c })
+    }
+  }
+
+  unicode.nfc(seen.trim())
+}
+
 fn read_part(row: Sheet) -> Part {
   name = row.cell("name")
-  if name.is_empty() or name.char_list().any(c => c.is_unsafe_to_print()) {
+  if appearance(name).is_empty() or name.char_list().any(c => c.is_unsafe_to_print()) {
     fail row.bad_cell("name", "one line of printable text")
   }
 
@@ -137,11 +151,10 @@ pub fn read(text: Str) -> List<Part> {
     }
 
     part = read_part(rows)
-    if names.has(part.name) {
+    if not names.add(appearance(part.name)) {
       fail rows.mistake("there's already a panel named \"{part.name}\"")
     }
 
-    names.add(part.name)
     parts.push(part)
   }
 

@@ -112,6 +112,15 @@ simd fn is_printable(names: Str) -> Bool {
   lowest >= ' ' and (highest <= '~' or not names.char_list().any(c => c.is_unsafe_to_print()))
 }
 
+// Names that look the same have the same hash, and one that looks blank has none.
+inline fn hash_of_name(name: [u8]) -> u64? {
+  if name.is_empty() { return none }
+  if name.is_ascii() { return repeats.hash_of(name) }
+
+  seen = parts.appearance(name.utf8() else panic("the piece is text, and was cut at ASCII"))
+  if seen.is_empty() { none } else { repeats.hash_of(seen) }
+}
+
 data Parsed { batch: Batch, hashes: Hashes }
 
 fn parse(columns: [Text], take piece: List<u8>) -> Parsed? {
@@ -127,13 +136,14 @@ fn parse(columns: [Text], take piece: List<u8>) -> Parsed? {
   table.each_line(line => {
     entry = Entry { line, positions }
     name = line.bytes(entry.cell(:name))
-    if name.is_empty() or not unnamed.all(at => line.is_blank_in(at)) { return false }
+    hash = hash_of_name(name) else return false
+    if not unnamed.all(at => line.is_blank_in(at)) { return false }
     row = entry.row() else return false
     timbers.push(entry.timber() else return false)
     rows.push(row)
     names.extend(name)
     name_ends.push(names.size)
-    hashes.push(repeats.hash_of(name))
+    hashes.push(hash)
     true
   })
 
