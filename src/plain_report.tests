@@ -62,7 +62,8 @@ fn describe(risk: Risk, part: Part, outcome: Outcome, log: HumidityLog) -> Text 
 }
 
 fn indented(rows: [List<Text>], alignments: [unicode.Align]) -> Text {
-  unicode.format_table(rows, alignments).lines().map(line => "  {line}\n").join("")
+  table = unicode.format_table(rows, alignments).trim_suffix("\n")
+  table.split('\n').map(line => "  {line}\n").join("")
 }
 
 fn joints_at_risk(title: Str, list: [Part], outcomes: [Outcome], log: HumidityLog) -> Text {

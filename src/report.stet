@@ -104,32 +104,17 @@ fn recommendation(
 }
 
 // What the heading of a table of risks and its lines need to know of all the batches.
-data RiskTable { count: Int, name_width: Int, first_batch: Size? }
+data RiskTable { count: Int, name_width: Int }
 
 fn RiskTable.of(tallies: [Tally]) -> RiskTable {
   RiskTable {
     count: tallies.sum(tally => tally.count),
     name_width: tallies.map(tally => tally.name_width).max() else 0,
-    first_batch: tallies.find_where(tally => tally.count > 0),
   }
 }
 
 fn RiskTable.heading(self, title: Str, panel_count: Size) -> Text {
   if @count == 0 { "\n{title}: none\n" } else { "\n{title}: {@count} of {panel_count}\n" }
-}
-
-fn RiskTable.lines(
-  self,
-  batches: [Batch],
-  i: Size,
-  at_risk: [AtRisk],
-  calendar: Calendar,
-) -> List<u8> {
-  var lines = tables.risks(batches[i], at_risk, @name_width, calendar)
-
-  // A byte-order mark that would begin the table is left out.
-  if @first_batch == i and lines.starts_with("  \u{feff}") { lines.remove_range(2, 5) }
-  lines
 }
 
 fn first_risks(
@@ -145,7 +130,7 @@ fn first_risks(
       and forecast.are_at_risk(at_risk, findings.listed)
   }
 
-  risks.lines(batches, i, forecast.at_risk(findings), calendar)
+  tables.risks(batches[i], forecast.at_risk(findings), risks.name_width, calendar)
 }
 
 // Half of the batches, by whether their numbers are even or odd.
@@ -329,7 +314,7 @@ pub fn print(batches: [Batch], log: HumidityLog) {
   )
   _ = print_table(
     batches,
-    i => remaining.lines(batches, i, replays[i].at_risk, calendar),
+    i => tables.risks(batches[i], replays[i].at_risk, remaining.name_width, calendar),
     none,
     :even,
   )
