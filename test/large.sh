@@ -19,3 +19,9 @@ printf 'time,humidity\n0000-01-01,55\n9999-12-01,20\n9999-12-31,20\n' > ages.csv
 "$PROGRAM" "$examples/bureau.csv" ages.csv > out
 grep -q 'readings are up to 3652394 days apart' out
 grep -q 'left side .*over its strain limit on 9999-12-' out
+
+# One very long name mustn't widen every other line.
+awk 'NR == 2 { for (i = 0; i < 10000; i++) printf "0123456789" } NR <= 1001' panels.csv > long.csv
+"$PROGRAM" long.csv "$examples/apartment.csv" > out
+grep -qx 'Joints at risk: 1000 of 1000' out
+test "$(wc -c < out)" -lt 1000000
