@@ -29,3 +29,14 @@ test "the largest and smallest figures and odd names keep their columns" {
     """
   expect_plain_report(list, "time,humidity\n0000-01-01,100\n0000-01-09,0\n", each(1, 9))
 }
+
+test "a report grows no faster than its list, however long a name is" (seed: u64, size: u16) {
+  var rows = samples.list(seed, 30).lines().map(line => "{line}\n")
+  long = 1 + Int(seed % 30)
+  rows[long] = each("x", "\u{5929}").repeat(size % 5000) + rows[long]
+  list = rows.join("")
+  print(batch.split(parts.read(list), 7), humidity_log.read(samples.log(seed, 2)))
+
+  // A panel has at most six lines, and is named at most five times.
+  expect Stdout.out.size <= 1000 + 30 * 6 * 160 + 5 * list.size
+}
