@@ -39,4 +39,5 @@
   panels, is an unknown column, anything in a column with no name, or more room than the panel is wide.
 - Panels' names are compared as they look, so invisible characters, the kind of space and how an
   accent is typed don't make a name new, or keep it from being blank. Case does.
+- The tables line up names of up to 80 columns. A longer one is printed whole, and shifts its own line.
 - Case doesn't matter in the names of columns, woods, cuts, finishes and joints.

@@ -131,10 +131,14 @@ pub inline fn Batch.name(self, i: Size) -> [u8] {
   @names.bytes[start..end]
 }
 
-// The columns that the name takes on a terminal.
+// No line is padded further than this. A longer name only pushes its own line along.
+const widest_name = 80
+
+// The columns of a table that the name fills, on a terminal.
 pub inline fn Batch.name_width(self, i: Size) -> Int {
   (start, end) = @name_bounds(i)
-  if @is_ascii { end - start } else { unicode.display_width(@names[start..end]) }
+  width = if @is_ascii { end - start } else { unicode.display_width(@names[start..end]) }
+  min(width, widest_name)
 }
 
 pub inline fn Batch.joint(self, i: Size) -> Joint { Joint.all[@number(i, :joint)] }

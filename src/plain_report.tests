@@ -61,9 +61,18 @@ fn describe(risk: Risk, part: Part, outcome: Outcome, log: HumidityLog) -> Text 
   }
 }
 
+// A name of over 80 columns is laid out by a stand-in of 80, and then put in its place.
 fn indented(rows: [List<Text>], alignments: [unicode.Align]) -> Text {
-  table = unicode.format_table(rows, alignments).trim_suffix("\n")
-  table.split('\n').map(line => "  {line}\n").join("")
+  stand_in = "#".repeat(80)
+  var narrow = copy rows, text = ""
+  for edit row in narrow {
+    if unicode.display_width(row[0]) > 80 { row[0] = stand_in }
+  }
+
+  table = unicode.format_table(narrow, alignments)
+  lines = table.split('\n').list()
+  for i, row in rows { text.add("  {row[0]}{lines[i][narrow[i][0].size..]}\n") }
+  text
 }
 
 fn joints_at_risk(title: Str, list: [Part], outcomes: [Outcome], log: HumidityLog) -> Text {

@@ -40,3 +40,9 @@ test "a report grows no faster than its list, however long a name is" (seed: u64
   // A panel has at most six lines, and is named at most five times.
   expect Stdout.out.size <= 1000 + 30 * 6 * 160 + 5 * list.size
 }
+
+test "a long name is printed whole, and only moves its own line" {
+  name = each("x", "\u{5929}").repeat(each(39, 40, 41, 79, 80, 81, 500))
+  list = samples.list(1, 5) + "{name},oak,flat,500,1,bare,bare,floating,0,0,50,,,,\n"
+  expect_plain_report(list, samples.log(1, 4), each(1, 9))
+}
