@@ -238,3 +238,31 @@ test "a stray byte anywhere in either file is refused with its line" (position: 
     expect refused.stderr.starts_with("panelcast: {file}:{row + 1}: ")
   })
 }
+
+// Thick painted boards hardly move in a few days, but a range has to suit them for good.
+test "where no range is safe, the advice leads to one" with scenarios {
+  advice = """
+      Below 65%, damp is at risk of splitting.
+      Above 43%, dry is at risk of being crushed.
+      Give the first more room to shrink, or the second more room to swell, and forecast again.
+      That can take more than the clearances above, which are only for the logged air.
+
+    """
+  with_tool(() => {
+    scenarios.write_file("slow.csv", slow_pair(2, 2))
+    stuck = run_command("slow.csv log.csv").stdout
+    expect stuck.contains("Joints at risk: none") and stuck.ends_with(advice)
+
+    (to_shrink, to_swell) = each((20, 2), (2, 20))
+    scenarios.write_file("slow.csv", slow_pair(to_shrink, to_swell))
+    expect run_command("slow.csv log.csv").stdout.contains("Recommended humidity: ")
+  })
+}
+
+fn slow_pair(damp_shrink_room: Int, dry_swell_room: Int) -> Text {
+  """
+    {panels.lines()[0]}
+    damp,0.3,0.2,1000,40,paint,paint,fixed,2,{damp_shrink_room},77
+    dry,0.3,0.2,1000,40,paint,paint,fixed,{dry_swell_room},2,30
+    """
+}
