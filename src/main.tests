@@ -68,7 +68,8 @@ test "panels that no air suits get no range, and a damp range gets a warning" wi
     No humidity range is safe for every panel
       Below 79%, church is at risk of splitting.
       Above 57%, glued is at risk of being crushed.
-      Give one of them the clearance that it needs, and forecast again.
+      Give the first more room to shrink, or the second more room to swell, and forecast again.
+      That can take more than the clearances above, which are only for the logged air.
 
     """
 

@@ -157,7 +157,8 @@ fn recommendation(list: [Part], log: HumidityLog) -> Text {
 
   if low.percent > high.percent {
     return "No humidity range is safe for every panel\n{reasons(list, low, high)}"
-      + "  Give one of them the clearance that it needs, and forecast again.\n"
+      + "  Give the first more room to shrink, or the second more room to swell, and forecast again.\n"
+      + "  That can take more than the clearances above, which are only for the logged air.\n"
   }
 
   var text = "Recommended humidity: {low.percent}% to {high.percent}%\n"

@@ -70,7 +70,8 @@ fn no_range(batches: [Batch], ends: Ends, searched: ProofOnly<Range>) -> Text {
   proved require not ends.is_range()
 
   "No humidity range is safe for every panel\n{reasons(batches, ends.low, ends.high)}"
-    + "  Give one of them the clearance that it needs, and forecast again.\n"
+    + "  Give the first more room to shrink, or the second more room to swell, and forecast again.\n"
+    + "  That can take more than the clearances above, which are only for the logged air.\n"
 }
 
 fn recommendation(
