@@ -218,7 +218,8 @@ pub fn risks(batch: Batch, at_risk: [AtRisk], name_width: Int, calendar: Calenda
       text.push('\n')
     }
 
-    if harm.gap > 0 and harm.fails_on is some(day) {
+    if harm.gap > 0 {
+      day = harm.fails_on else panic("a gap has a day on which it opened")
       text.grow_by(replace(edit padding, indent), ' ')
       text.extend("opens a gap of up to ")
       add_tenths(edit text, harm.gap)
