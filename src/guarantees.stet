@@ -1,8 +1,9 @@
 // What's true of the plain simulation for every panel and every log, and of the findings that the
 // report takes from it. `forecast.of` proves that its findings are these.
 import ./batch { Row }
+import ./extremes
 import ./finding { Harm }
-import ./panel { Outcome, Panel, max_hours }
+import ./panel { Hour, Outcome, Panel, max_hours }
 import ./parts { Length, Width }
 import ./plain { after }
 import ./sorption { Moisture }
@@ -170,4 +171,53 @@ pub proof fn every_harm_is_a_risk(row: Row, air: [Moisture]) {
       or row.joint is :floating and outcome.first_pressed is not none)
 
   unfold finding.plainly(row, air)
+}
+
+// The fewest tenths of a millimeter that cover this many millionths of a width in micrometers.
+spec fn just_covers(tenths: Int, strain: Int, width: Int) -> Bool {
+  (tenths - 1) * 100_000_000 < strain * width <= tenths * 100_000_000
+}
+
+spec fn is_day_of(day: finding.Day?, hour: Hour?) -> Bool {
+  if hour is some(at) { day is some(on) and on * 24 <= at < on * 24 + 24 } else { day is none }
+}
+
+// Each figure is the plain simulation's own, rounded up by less than its last place.
+pub proof fn figures_are_only_rounded(row: Row, air: [Moisture]) {
+  spec (found, outcome) = (finding.plainly(row, air), after(row.panel(), air, air.size).outcome)
+
+  require air.size <= max_hours
+
+  claim just_covers(found.to_swell, outcome.most_swelling, row.width)
+  claim just_covers(found.to_shrink, outcome.most_shrinkage, row.width)
+  claim just_covers(found.harm.gap, outcome.widest_gap, row.width)
+  claim just_covers(found.harm.crushed, outcome.crushed, row.width)
+  claim (found.harm.tension - 1) * row.strain_limit
+    < outcome.most_tension * 100
+    <= found.harm.tension * row.strain_limit
+  claim if row.joint is :floating {
+    is_day_of(found.harm.binds_on, outcome.first_pressed)
+      and is_day_of(found.harm.fails_on, outcome.first_gap)
+  }
+
+  unfold finding.plainly(row, air)
+  extremes.figures_follow(row.panel(), air, air.size)
+}
+
+// A panel is simulated with the room that's on the list, and no more or less: it's free just when
+// its movement, in micrometers, fits in that room.
+pub proof fn free_just_when_it_fits(row: Row, air: [Moisture]) {
+  spec outcome = after(row.panel(), air, air.size).outcome
+
+  require air.size <= max_hours
+
+  claim moves_freely(outcome)
+    == (outcome.most_swelling * row.width <= row.swell_room * 1_000_000
+      and outcome.most_shrinkage * row.width <= row.shrink_room * 1_000_000)
+
+  extremes.figures_follow(row.panel(), air, air.size)
+  if outcome.most_swelling <= row.panel().swell_room
+      and outcome.most_shrinkage <= row.panel().shrink_room {
+    room_to_move_means_no_stress(row.panel(), air, air.size)
+  }
 }
