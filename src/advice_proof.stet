@@ -133,6 +133,20 @@ pub proof fn any_weather_in_the_range_is_safe(
   borne_ends_cover_any_air(panels[i], low, high, air, air.size)
 }
 
+// What the plain simulation makes of a panel that has settled in this air all the way through.
+spec fn once_settled(panel: Panel, percent: Percent) -> Outcome {
+  air = settled_moisture(percent * 10)
+  settled = plain.State { water: [Water(air * 65_536); 4], outcome: Outcome {} }
+  plain.step(panel, settled, air, 0).outcome
+}
+
+// The search and its claims share these two tests, so this holds them to the plain simulation.
+pub proof fn bearing_is_settling_unharmed(panel: Panel, percent: Percent) {
+  spec outcome = once_settled(panel, percent)
+  claim bears_dry(panel, percent) == (outcome.most_tension * 5 <= panel.strain_limit * 4)
+  claim bears_damp(panel, percent) == (outcome.crushed == 0)
+}
+
 // Every panel could settle in this air and come to no harm.
 pub spec fn suits_all(panels: [Panel], percent: Percent) -> Bool {
   every panel in panels { bears_dry(panel, percent) and bears_damp(panel, percent) }

@@ -189,6 +189,8 @@ fn print_table(
 
 fn range_to_search(batches: [Batch], log: HumidityLog) -> Range {
   claim result.has_starts(panels_in(batches))
+  claim result.low <= 40 and 60 <= result.high
+  claim every humidity in log.hours { result.low * 10 <= humidity <= result.high * 10 }
 
   (driest, dampest) = (batches.map(batch => batch.driest), batches.map(batch => batch.dampest))
   searched = advice.range_around(driest + dampest + [log.driest(), log.dampest()])
