@@ -7,7 +7,7 @@ import ./batch { Batch, panels_in }
 import ./finding { Findings }
 import ./forecast { Forecast, Replay, Tally }
 import ./humidity_log { HumidityLog }
-import ./sorption { Humidity }
+import ./sorption { Humidity, Moisture }
 import ./tables { AtRisk, Calendar, Widths }
 import ./weather { Weather }
 
@@ -187,6 +187,29 @@ fn print_table(
   )
 }
 
+fn print_remaining(
+  risks: RiskTable,
+  batches: [Batch],
+  replays: [Replay],
+  calendar: Calendar,
+  held_air: ProofOnly<List<Moisture>>,
+) {
+  proved require replays.size == batches.size
+  proved require every i in 0..batches.size { replays[i].is_of(batches[i], held_air) }
+
+  // The last table is given just the panels that the plain simulation finds at risk in that air.
+  claim before tables.risks(batch, at_risk, _, _) {
+    forecast.are_at_risk(at_risk, batch.listed.map(row => finding.plainly(row, held_air)))
+  }
+
+  _ = print_table(
+    batches,
+    i => tables.risks(batches[i], replays[i].at_risk, risks.name_width, calendar),
+    none,
+    :even,
+  )
+}
+
 fn range_to_search(batches: [Batch], log: HumidityLog) -> Range {
   claim result.has_starts(panels_in(batches))
   claim result.low <= 40 and 60 <= result.high
@@ -315,10 +338,6 @@ pub fn print(batches: [Batch], log: HumidityLog) {
     "\n{recommendation(batches, ends, replays, log, bounds)}"
       + remaining.heading("Joints still at risk within that range", panel_count)
   )
-  _ = print_table(
-    batches,
-    i => tables.risks(batches[i], replays[i].at_risk, remaining.name_width, calendar),
-    none,
-    :even,
-  )
+  spec held_air = advice.held_air(log.hours, ends.low.percent, ends.high.percent)
+  print_remaining(remaining, batches, replays, calendar, proof_only(held_air))
 }
