@@ -1,3 +1,8 @@
+import ./panel { Panel }
+import ./plain
+import ./samples
+import ./sorption { Moisture }
+
 // The fraction of a sudden change in the air that the board has taken up after some hours.
 fn uptake(board: Board, hours: F64) -> F64 {
   board.shares().sum(share => share.weight * (1.0 - (-hours / share.lag_hours).exp()))
@@ -43,4 +48,16 @@ test "the weights add up to 1, from the thinnest sealed board to the thickest ba
 
   expect shares.all(share => share.weight >= 0.0 and share.lag_hours >= 0.0)
   expect (shares.sum(share => share.weight) - 1.0).abs() < 1e-6
+}
+
+test "a board's whole-number simulation follows the layers to within 1% too, up to 25 mm" {
+  (front, back) = each((1.8, 1.8), (0.03, 1.8), (0.012, 0.012))
+  board = Board { thickness: each(8.0, 18.0, 25.0), diffusivity: 0.2, front, back }
+  hours = each(48, 500, 1500)
+  response = panel.response(board, 0.3)
+  rounded = Panel { ..samples.quick, rates: response.rates, gains: response.gains }
+
+  // Five percent more moisture would widen it by 15,000 millionths in the end.
+  swollen = plain.simulate(rounded, List.filled(hours, Moisture(15_000))).most_swelling
+  expect (F64(swollen) / 15_000.0 - uptake_by_layers(board, F64(hours))).abs() < 0.01
 }
