@@ -135,3 +135,8 @@ test "other columns are ignored even if two have the same name" {
   expect read("time,humidity,unit,temperature,unit\n2027-01-01,40,%,21,C")
     == log_of("2027-01-01,40")
 }
+
+expect log_of(each("2027-01-01", "2027-01-01,40,5", ",,,,")) fails Mistake {
+  line: 2,
+  message: "a row has a different number of cells than the header",
+}

@@ -16,7 +16,8 @@ pub fn decode(take bytes: List<u8>) -> Text {
 pub type Sheet { reader: csv.Reader, pub readonly columns: List<Text> }
 
 fn malformed(error: csv.ParseError) -> Mistake {
-  Mistake { line: error.line, message: "{error.kind.message()}" }
+  kind: csv.ErrorKind = if error.kind is :too_many_cells { :wrong_cell_count } else { error.kind }
+  Mistake { line: error.line, message: "{kind.message()}" }
 }
 
 // The columns that are read. A file may have others, under any names.
@@ -28,6 +29,7 @@ pub fn open(text: Str, wanted: Columns) -> Sheet {
   var reader = csv.reader(text, ',')
   _ = reader.next() catch e { fail malformed(e) }
   columns = reader.row.map(name => name.trim().lower_ascii())
+  reader.max_cells = columns.size  // A row of commas would otherwise take many times its size.
   sheet = Sheet { reader, columns }
   for i, column in sheet.columns {
     if wanted.has(column) and sheet.columns[..i].has(column) {
