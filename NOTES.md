@@ -9,6 +9,17 @@
 - **Does a lane have to step every hour exactly?** It's taken to be enough that each panel has a lane
   that steps through the whole log, in the forecast and in the replay, and that the report is the
   plain simulation's. So a lane may step in floats, and take a day of steady air in one step.
+- **Should a time's zone put the readings in order?** It's ignored. So when the clocks go back,
+  01:50-04:00 counts as later than 01:10-05:00, and holds until the next reading. That matters in a
+  sparse log, or one that mixes zones. The alternative is to move every time to the first one's zone.
+- **Should a log with a very long silence be refused?** A year that's mistyped as 2062 gives a forecast
+  of 36 years, with a warning. The longest, of 10,000 years, takes 340 MB and over a second for the
+  example. The alternative is a limit on the silence, which the brief doesn't give.
+- **Do beams have to be forecast closely?** Boards of up to 1,000 mm are accepted, but the slowest are
+  forecast to move too much, as README.md says, and may be named as at risk when they aren't. The
+  alternatives are to refuse them, or to keep rates in more than 16 bits, which would slow the lanes.
+- **Should the range also keep joints from binding and gapping?** It only rules out splits and
+  crushing, and the joints that still bind or gap are listed. Ruling those out would narrow it.
 
 ## Rules that must always hold
 1. The first day that a panel exceeds its strain limit is the day that a plain simulation gives,
@@ -35,9 +46,10 @@
   as the second before it.
 - The report warns of a log that's shorter than 365 days, or has readings over 48 hours apart.
 - A byte that isn't UTF-8 is a mistake, even in a column that's ignored.
-- A blank reading is a mistake, and so is repeating a column that isn't ignored. So, in the list of
-  panels, is an unknown column, anything in a column with no name, or more room than the panel is wide.
-- Panels' names are compared as they look, so invisible characters, the kind of space and how an
-  accent is typed don't make a name new, or keep it from being blank. Case does.
-- The tables line up names of up to 80 columns. A longer one is printed whole, and shifts its own line.
+- A blank reading is a mistake, and so is a second column of one name, unless it's ignored. In the
+  list of panels, so is an unknown column, anything in a column with no name, or more room than the
+  panel is wide.
+- Panels' names are compared as they look. Invisible characters, the kind of space and the way that
+  an accent is typed don't make a name new, but case does. One that looks blank is a mistake.
+- The tables line up names of up to 80 columns. A longer one is printed whole, and shifts its line.
 - Case doesn't matter in the names of columns, woods, cuts, finishes and joints.

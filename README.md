@@ -77,6 +77,10 @@ board's width follows its mean moisture. Frames are rigid. It leaves out tempera
 and the lag between wetting and drying curves. The tables of woods and finishes hold typical values,
 and the forecast hasn't been compared with real furniture, so give your own numbers where you have them.
 
+Each rate is rounded up, so a very slow board is forecast to move too much. In the example's year, the
+shrinkage of painted oak comes out 1% high at 45 mm and 3% at 80 mm, and that of bare oak 12% high at
+300 mm and 85% at 1,000 mm.
+
 The recommended range guards against splits and crushing. Joints that would still bind or gap inside
 it are listed after it.
 
@@ -99,9 +103,10 @@ rule out a panic.
 
 ### Proved
 **Figures and first days**
-- Every figure and first day that's found is the plain simulation's, rounded as in the report,
-  whichever other panels are on the list. That covers the exact lanes, the floats' brackets with all
-  their rounding, the days that are taken in one step, and the choice of which panels to run again.
+- Every figure and first day that's found is the plain simulation's, whichever other panels are on
+  the list. A length is only rounded up to 0.1 mm, and a share of the limit to a whole percent. That
+  covers the exact lanes, the floats' brackets with all their rounding, the days that are taken in one
+  step, and the choice of which panels to run again.
 - The day that's given for passing the strain limit is the day on which that first happens. A panel
   that passes it is always listed as at risk, at over 100%.
 - A panel is listed as at risk just when it binds, gaps, is crushed or is stretched past four fifths
@@ -109,7 +114,8 @@ rule out a panic.
 
 **Room to move**
 - A panel whose joint has room for its swelling and shrinking is never pressed, crushed or stretched,
-  and isn't listed as at risk. A floating panel is never stretched at all.
+  and isn't listed as at risk. One with any less room is pressed, stretched or left with a gap. A
+  floating panel is never stretched at all.
 - A panel that's given at least the clearances that are found for it has that room through the same
   log. The digits that are written for those clearances are the ones that were found.
 
@@ -117,11 +123,12 @@ rule out a panic.
 - No weather that stays inside the recommended range crushes any panel on the list, or stretches one
   past four fifths of its limit.
 - The range has just the whole percents that every panel could settle in without that harm, out of
-  those that are searched. A panel that's named for an end couldn't settle a percent beyond it.
+  those that are searched. Those take in the whole log, and 40% to 60%. A panel that's found to set an
+  end couldn't settle a percent beyond it.
 - The report only says that no range is safe if no whole percent from 0 to 100 suits every panel.
 - Before a range is given, every batch of panels is replayed once, in the log held within the very
   range that's printed. The replay is checked for every panel on every run, and it's also proved to
-  pass. The joints that it finds still at risk are those of the plain simulation.
+  pass. The last table is given just the joints that the plain simulation finds at risk in it.
 
 **Reading**
 - Nothing is forecast once a plain reader has found a mistake.
@@ -142,7 +149,8 @@ src/advice_proof.stet state most of the rules above. `stet prove --list-claims` 
   proofs would allow shortcuts that never apply, and brackets so wide that every panel is run again.
 - Turning woods, finishes and readings into the simulation's numbers. The vector code for diffusion is
   compared with the plain code. That's compared with a separate layered simulation, and agrees to 1%
-  of a change.
+  of a change for oak of up to 25 mm.
+- That two names which look the same are refused.
 - That a panel really comes to harm in air that stays a percent beyond its end of the range. The proof
   takes it to have settled there.
 - The rest of the printing: which name goes with which line or end, the columns, the counts, the
