@@ -526,7 +526,6 @@ proof fn steady_day_passes_in_all(
     at.after([swung], 1).has_levels(levels),
     at.is_settling(tested, levels, air)
 
-  prove at.frame.has(at.log[at.days * day_hours])
   prove every k in 0..at.gauges.size {
     is_at(at.gauges[k], at.log, at.days + 1, lane_of(levels, k), swung.span(k, at.gauges[k]))
       and is_next_day(

@@ -294,6 +294,7 @@ inline fn Setup.day_by_hours(
 
   var highest = [-F32.infinity(); lane_count], lowest = [F32.infinity(); lane_count]
   for hour, air in day {
+    // The levels and the swing stand for the hours of the day so far.
     invariant at.is_in_day(hour, levels, Swing { highest, lowest })
 
     spec (before, was) = (levels, Swing { highest, lowest })
@@ -375,6 +376,7 @@ simd fn step_by_days(
 
   prove setup.takes(air, taken)
   for i in 0..swings.size {
+    // Each day's swing is right, and the shares still move one way after it.
     invariant at.are_next(swings, i),
       at.after(swings, i).has_levels(levels),
       at.is_settling(tested, levels, moisture)
@@ -429,6 +431,7 @@ inline fn Lanes.go_through_steady(edit self, setup: Setup, limits: Limits, air: 
 
   var done: Size = 0
   while done < days and not setup.is_one_way(@levels, air) {
+    // Until the shares move one way, the lanes stay sound by going an hour at a time.
     invariant @is_sound(setup, limits), @at.is_past(old @at, done), done <= days
 
     @go_by_hours(setup, limits, [[air; day_hours]])

@@ -62,7 +62,6 @@ inline fn findings_in(rows: [Row], panels: [Panel], weather: Weather, need: Need
   }
 
   for n, exact in lanes.simulate(unsettled.map(i => panels[i]), weather) {
-    invariant findings.size == rows.size
     invariant every i in 0..rows.size {
       unsettled[n..].has(i) or need.is_met(findings[i], finding.plainly(rows[i], weather.air()))
     }

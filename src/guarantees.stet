@@ -200,7 +200,6 @@ pub proof fn figures_are_only_rounded(row: Row, air: [Moisture]) {
       and is_day_of(found.harm.fails_on, outcome.first_gap)
   }
 
-  unfold finding.plainly(row, air)
   extremes.figures_follow(row.panel(), air, air.size)
 }
 

@@ -162,7 +162,7 @@ proof fn sides_are_covered(got: F32, scale: F32, gain: F64, wanted: F64, sway: F
     (F64(got) * F64(scale) - gain * wanted).abs() <= 7e-7 * sway + 0.0041
   claim covers(larger(got, 0.0), scale, gain * positive(wanted), sway)
 
-  claim covers(larger(-got, 0.0), scale, gain * positive(-wanted), sway) by { cases -wanted > 0.0 }
+  claim covers(larger(-got, 0.0), scale, gain * positive(-wanted), sway)
 }
 
 proof fn excess_is_near(gauged: Gauge, share: Share, level: F32, water: Water, air: Moisture) {

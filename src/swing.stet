@@ -318,11 +318,6 @@ pub proof fn loads_are_between(
   )
 }
 
-proof fn level_is_steady(gauged: Gauge, share: Share, level: F32, water: Water) {
-  require gauged.frame.tracks(level, water, gauged.panel.rates[share])
-  claim rises_but_for(gauged, share, level, level, 0.0)
-}
-
 // The heart of it: in every hour, the exact swelling is within the doubt of the estimate.
 pub proof fn swelling_is_near(gauged: Gauge, levels: [F32; 4], water: [Water; 4]) {
   spec room = margin_of(gauged)
@@ -336,8 +331,6 @@ pub proof fn swelling_is_near(gauged: Gauge, levels: [F32; 4], water: [Water; 4]
   // One hour is a span of time in which no share moves.
   prove every share in 0..4 {
     rises_but_for(gauged, share, levels[share], levels[share], 0.0)
-  } by {
-    level_is_steady(gauged, share, levels[share], water[share])
   }
 
   loads_are_between(gauged, levels, water, levels, water, [0.0, 0.0, 0.0, 0.0])
