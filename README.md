@@ -150,7 +150,7 @@ src/advice_proof.stet state most of the rules above. `stet prove --list-claims` 
 - Turning woods, finishes and readings into the simulation's numbers. The vector code for diffusion is
   compared with the plain code. That's compared with a separate layered simulation, and agrees to 1%
   of a change for oak of up to 25 mm.
-- That two names which look the same are refused.
+- That a name is refused if it's blank or a repeat, but for invisible characters or how it's typed.
 - That a panel really comes to harm in air that stays a percent beyond its end of the range. The proof
   takes it to have settled there.
 - The rest of the printing: which name goes with which line or end, the columns, the counts, the
