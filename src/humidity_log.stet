@@ -17,6 +17,8 @@ pub fn HumidityLog.day_of(self, hour: Hour) -> time.Date {
   @first_day.plus_days(hour / 24) else panic("the hour is in the log")
 }
 
+pub fn HumidityLog.is_under_a_year(self) -> Bool { @hours.size < 365 * 24 }
+
 pub fn HumidityLog.driest(self) -> Humidity { @hours.min() else panic("a log has hours") }
 pub fn HumidityLog.dampest(self) -> Humidity { @hours.max() else panic("a log has hours") }
 

@@ -24,7 +24,7 @@ fn heading(count: Size, log: HumidityLog) -> Text {
     text.add("Careful: readings are up to {silence} days apart, and each holds until the next.\n")
   }
 
-  if log.hours.size < 365 * 24 {
+  if log.is_under_a_year() {
     text.add("Careful: the log is shorter than a year, so it may miss the worst season.\n")
   }
 
