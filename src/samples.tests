@@ -1,5 +1,6 @@
 // Panels and weather for the tests. Generated numbers seldom come near a threshold, and these do.
 import random
+import time { Date }
 import ./materials { Cut, Finish, Wood }
 import ./panel { Gain, Panel, Rate, Strain }
 import ./sorption { Moisture }
@@ -115,6 +116,29 @@ pub fn log(seed: u64, days: Size) -> Text {
       clock = "{rng.below(24).zero_pad(2)}:{rng.below(60).zero_pad(2)}"
       text.add("{date} {clock},{some_number(edit rng, 20.0, 80.0)}\n")
     }
+  }
+
+  text
+}
+
+// A day in one of these years. Half of them are beside the end of February or the new year.
+pub fn date(seed: u64, first_year: Int, last_year: Int) -> Date {
+  var rng = random.new(seed)
+  new_year = Date { year: first_year + rng.below(last_year - first_year + 1), month: 1, day: 1 }
+  day = if rng.below(2) == 0 { [0, 1, 58, 59, 60, 364][rng.below(6)] } else { rng.below(365) }
+  new_year.plus_days(day) else panic("it's in that year")
+}
+
+// A valid log that's long enough for a stay, and often only just. It starts from 2022 to 2025.
+pub fn long_log(seed: u64) -> Text {
+  var rng = random.new(seed +% 1)
+  first = date(seed, 2022, 2025)
+  days = 365 + [0, 0, 1, rng.below(800)][rng.below(4)]
+  last = first.plus_days(days - 1) else panic("it's in this century")
+  var text = "time,humidity\n{first},50\n{last},{some_number(edit rng, 10.0, 90.0)}\n"
+  for day in first.through(last) {
+    if rng.below(8) > 0 { continue }
+    text.add("{day} {rng.below(24).zero_pad(2)}:30,{some_number(edit rng, 20.0, 80.0)}\n")
   }
 
   text

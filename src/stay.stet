@@ -2,6 +2,8 @@
 // days.
 import time { Date }
 import ./humidity_log { HumidityLog }
+import ./sorption { Humidity }
+import ./weather { day_hours }
 
 pub type Years = Int where 1 <= it <= 100
 
@@ -15,6 +17,14 @@ pub data Period { first: Date, last: Date }
 
 pub fn Period.days(self) -> Int { time.days_between(@first, @last) + 1 }
 
+pub fn Period.of(log: HumidityLog) -> Period {
+  Period { first: log.first_day, last: log.day_of(log.hours.size - 1) }
+}
+
+fn Period.has(self, date: Date) -> Bool {
+  @first.day_number() <= date.day_number() <= @last.day_number()
+}
+
 // The day before the anniversary, or none if that's past the end of the calendar.
 fn last_day(from: Date, years: Years) -> Date? {
   year = from.year + years
@@ -23,10 +33,45 @@ fn last_day(from: Date, years: Years) -> Date? {
   Date.of(year, from.month - 1, time.days_in_month(year, from.month - 1))
 }
 
-pub type Stay { pub readonly period: Period, pub readonly years: Years }
+// The latest day with this one's month and day.
+fn Period.latest_like(self, date: Date) -> Date? {
+  for year in reverse @first.year..@last.year + 1 {
+    if Date.of(year, date.month, date.day) is some(like) and @has(like) { return like }
+  }
+
+  none
+}
+
+// The logged day whose air this day has.
+fn source_of(date: Date, logged: Period) -> Date {
+  if logged.has(date) { return date }
+  if logged.latest_like(date) is some(like) { return like }
+
+  // Only its month and day matter, so any 31 December can come before the calendar's first day.
+  day_before = date.plus_days(-1) else Date { year: 0, month: 12, day: 31 }
+  logged.latest_like(day_before) else panic("365 days lack only one month and day")
+}
+
+fn written_out(period: Period, log: HumidityLog) -> List<Humidity> {
+  logged = Period.of(log)
+  var hours = List<Humidity>()
+  for date in period.first.through(period.last) {
+    start = time.days_between(logged.first, source_of(date, logged)) * day_hours
+    hours.extend(log.hours[start..start + day_hours])
+  }
+
+  hours
+}
+
+pub type Stay {
+  pub readonly period: Period,
+  pub readonly years: Years,
+  pub readonly hours: List<Humidity>,
+}
 
 pub fn of(log: HumidityLog, from: Date, years: Years) -> Stay {
   if log.is_under_a_year() { fail Refusal.short_log }
   last = last_day(from, years) else fail Refusal.ends_too_late
-  Stay { period: Period { first: from, last }, years }
+  period = Period { first: from, last }
+  Stay { period, years, hours: written_out(period, log) }
 }
