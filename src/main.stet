@@ -1,26 +1,34 @@
-// panelcast PANELS LOG
+// panelcast PANELS LOG [--from DATE] [--years N]
 //
-// Exits with 1 for a mistake in a file, 2 for a wrong argument or a file that can't be read, 3 if
-// output was lost, and quietly with 141 if its reader has gone.
+// Exits with 1 for a mistake in a file, 2 for a wrong argument, a stay that's refused or a file
+// that can't be read, 3 if output was lost, and quietly with 141 if its reader has gone.
 import cli
 import io
 import system
+import time
 import ./batch
-import ./humidity_log
+import ./humidity_log { HumidityLog }
 import ./parts
 import ./pieces { Doubt, Source }
 import ./quick_list
 import ./quick_log
 import ./report
 import ./sheet { Mistake }
+import ./stay { Stay, Years }
 
 // Forecasts the gaps, binding and splits in an antique's wooden panels.
+// One year can mislead: a panel that's crushed in summer may only split in the winter after it.
+// Give --from or --years to forecast a stay, with the log's air repeated from year to year.
 data Options {
   panels: cli.File,  // a CSV file with a row for each panel
   log: cli.File,     // a CSV file with the columns time and humidity
+  from: time.Date?,  // the stay's first day, like 2027-03-15, or the log's first by default
+  years: Years?,     // how many years it lasts, or 1 by default
 }
 
-Options is cli.Cli { panels as "PANELS", log as "LOG" }
+Options is cli.Cli {
+  panels as "PANELS", log as "LOG", from as "--from DATE", years as "--years N"
+}
 
 data Failure { exit_code: u8, message: Text? }
 
@@ -57,14 +65,22 @@ fn load<T: Owned>(
   plainly(text) catch mistake { fail refusal_of(file, mistake) }
 }
 
+fn stay_of(options: Options, log: HumidityLog) -> Stay? {
+  if options.from is none and options.years is none { return none }
+  stay.of(log, options.from else log.first_day, options.years else 1) catch refusal {
+    fail Failure { exit_code: 2, message: refusal.message }
+  }
+}
+
 fn run(options: Options) {
   // Once a plain reader has found a mistake, nothing is forecast.
-  claim before report.print(_, _) { parts.read never failed and humidity_log.read never failed }
+  claim before report.print(_, _, _) { parts.read never failed and humidity_log.read never failed }
 
   batches =
     load(options.panels, source => quick_list.read(source), text => batch.split(parts.read(text)))
   log = load(options.log, source => quick_log.read(source), humidity_log.read)
-  report.print(batches, log) catch e {
+  asked = stay_of(options, log)
+  report.print(batches, log, asked) catch e {
     if e.reason is :closed { fail Failure { exit_code: 141, message: none } }
     fail Failure { exit_code: 3, message: "the output is incomplete: {e.text()}" }
   }

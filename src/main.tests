@@ -267,3 +267,175 @@ fn slow_pair(damp_shrink_room: Int, dry_swell_room: Int) -> Text {
     dry,0.3,0.2,1000,40,paint,paint,fixed,{dry_swell_room},2,30
     """
 }
+
+const cabinet = """
+  name,wood,cut,width_mm,thickness_mm,front,back,joint,swell_room_mm,shrink_room_mm,measured_at_rh
+  side,oak,flat,480,14,wax,bare,fixed,0,0,42
+  front panel,beech,flat,300,10,bare,bare,floating,0.5,3,42
+  thick lid,oak,flat,400,60,paint,paint,floating,1.8,6,42
+  backboard,pine,flat,300,8,bare,bare,floating,5,3,42
+  plinth,oak,flat,350,45,varnish,varnish,fixed,0,0,42
+  heavy door,oak,flat,400,60,paint,paint,floating,3.5,6,42
+  """
+
+const dust_board = """
+  name,wood,cut,width_mm,thickness_mm,front,back,joint,swell_room_mm,shrink_room_mm,measured_at_rh
+  dust board,pine,flat,400,3,bare,bare,floating,3,2,50
+  """
+
+// Its winter comes before its summer.
+const from_october = """
+  time,humidity
+  2025-10-01,50
+  2025-11-01,40
+  2025-12-01,34
+  2026-01-01,32
+  2026-02-01,33
+  2026-03-01,38
+  2026-04-01,46
+  2026-05-01,55
+  2026-06-01,64
+  2026-07-01,70
+  2026-08-01,70
+  2026-09-01,62
+  2026-09-30,55
+  """
+
+fn expect_result(list: Str, readings: Str, options: Str, expected: CommandResult) {
+  scenarios.run(main, autostart: false, files: [("list.csv", list), ("log.csv", readings)], () => {
+    expect run_command("list.csv log.csv {options}") == expected
+  })
+}
+
+test "with no options, only the logged year is forecast" with scenarios {
+  expected = """
+    6 panels over 365 days, from 2025-10-01 to 2026-09-30
+    Logged humidity: 32% to 70%
+    Careful: readings are up to 31 days apart, and each holds until the next.
+
+    Joints at risk: 4 of 6
+      side         is crushed by its frame, and stays up to 7.0 mm narrower
+      front panel  binds, first on 2025-10-01
+                   is crushed by its frame, and stays up to 4.9 mm narrower
+      thick lid    binds, first on 2026-07-19
+      plinth       is crushed by its frame, and stays up to 2.9 mm narrower
+
+    Clearance that each joint needs to move freely, in mm
+      panel        joint     to swell  has  to shrink  has  of strain limit
+      side         fixed          9.0  0.0        2.7  0.0              68%
+      front panel  floating       6.6  0.5        2.0  3.0                -
+      thick lid    floating       3.4  1.8        0.8  6.0                -
+      backboard    floating       4.0  5.0        1.2  3.0                -
+      plinth       fixed          4.3  0.0        1.1  0.0              35%
+      heavy door   floating       3.4  3.5        0.8  6.0                -
+
+    Recommended humidity: 32% to 49%
+      Above 49%, side is at risk of being crushed.
+      The logged room is too dry on 0 days, and too damp on 184 days.
+      Replayed within this range, the log keeps every panel under its strain limit.
+
+    Joints still at risk within that range: 1 of 6
+      front panel  binds, first on 2025-10-01
+
+    """
+
+  expect_result(cabinet, from_october, "", CommandResult { stdout: expected })
+}
+
+test "a stay from June meets its summer first" with scenarios {
+  expected = """
+    6 panels over 366 days, from 2027-06-15 to 2028-06-14
+    Air taken from the log of 2025-10-01 to 2026-09-30
+    Logged humidity: 32% to 70%
+    Careful: readings are up to 31 days apart, and each holds until the next.
+
+    Joints at risk: 4 of 6
+      side         may split: over its strain limit on 2027-10-08, and peaks at 224% of it
+                   is crushed by its frame, and stays up to 7.0 mm narrower
+      front panel  binds, first on 2027-06-15
+                   opens a gap of up to 3.9 mm, first on 2027-10-04
+                   is crushed by its frame, and stays up to 4.9 mm narrower
+      thick lid    binds, first on 2027-07-31
+      plinth       comes close to splitting, at 95% of its strain limit
+                   is crushed by its frame, and stays up to 2.5 mm narrower
+
+    Clearance that each joint needs to move freely, in mm
+      panel        joint     to swell  has  to shrink  has  of strain limit
+      side         fixed          9.0  0.0        2.7  0.0             224%
+      front panel  floating       6.6  0.5        2.0  3.0                -
+      thick lid    floating       3.1  1.8        0.0  6.0                -
+      backboard    floating       4.0  5.0        1.2  3.0                -
+      plinth       fixed          3.9  0.0        0.6  0.0              95%
+      heavy door   floating       3.1  3.5        0.0  6.0                -
+
+    Recommended humidity: 32% to 49%
+      Above 49%, side is at risk of being crushed.
+      The logged room is too dry on 0 days, and too damp on 184 days.
+      Replayed within this range, the stay keeps every panel under its strain limit.
+
+    Joints still at risk within that range: 1 of 6
+      front panel  binds, first on 2027-06-15
+
+    """
+
+  expect_result(cabinet, from_october, "--from 2027-06-15", CommandResult { stdout: expected })
+}
+
+test "a stay from any day gets the plain version's report" (seed: u64, other: u64) with scenarios {
+  (list, readings) = (samples.list(seed, 3), samples.long_log(seed))
+  from = samples.date(other, 2020, 2029)
+  expected = plain_report.write(parts.read(list), humidity_log.read(readings), from)
+  expect_result(list, readings, "--from {from}", CommandResult { stdout: expected })
+}
+
+test "a stay from a log of 364 days is refused" with scenarios {
+  expect_result(
+    dust_board,
+    from_october.replace("09-30", "09-29"),
+    each("--years 2", "--from 2025-10-01"),
+    CommandResult {
+      exit_code: 2,
+      stderr: "panelcast: a stay needs a log of at least 365 days, to have air for every season\n",
+    },
+  )
+}
+
+test "a stay that would end after 9999 is refused" with scenarios {
+  (readings, options) = each(
+    (from_october, "--from 9999-01-02"),
+    ("time,humidity\n9999-01-01,50\n9999-12-31,50", "--years 2"),
+  )
+  expect_result(dust_board, readings, options, CommandResult {
+    exit_code: 2,
+    stderr: "panelcast: the stay would end after 9999-12-31, which is the last day that can be forecast\n",
+  })
+}
+
+test "a bad date or number of years is refused by its option's name" with scenarios {
+  (option, value) = each(
+    ("--from", "2027-02-29"),
+    ("--from", "2027-3-15"),
+    ("--from", "2027-03-15T12:00"),
+    ("--from", "10000-01-01"),
+    ("--from", ""),
+    ("--years", "0"),
+    ("--years", "101"),
+    ("--years", "-1"),
+    ("--years", "1.5"),
+    ("--years", "ten"),
+    ("--years", ""),
+  )
+  with_tool(() => {
+    scenarios.write_file("year.csv", from_october)
+    refused = run_command("panels.csv year.csv {option} {value}")
+    expect refused.exit_code == 2 and refused.stdout == ""
+    expect refused.stderr.lines()[0].contains(option)
+  })
+}
+
+test "the help shows the options, and says why one year can mislead" with scenarios {
+  with_tool(() => {
+    help = run_command("--help").stdout
+    expect help.contains(each("--from DATE", "--years N", "One year can mislead"))
+  })
+}

@@ -1,11 +1,13 @@
 // The whole forecast, the plain way: one panel at a time, with the library's tables and floats. The
 // tests hold the real report to this one, byte for byte.
+import time
 import unicode
 import ./advice { End }
 import ./humidity_log { HumidityLog }
 import ./panel { Outcome, Panel, TwoStrains }
 import ./parts { Part }
 import ./plain
+import ./plain_stay
 import ./risks { Risk }
 import ./sorption { Humidity, settled_moisture }
 
@@ -30,11 +32,16 @@ fn share_of_limit(part: Part, outcome: Outcome) -> Text {
   "{(outcome.most_tension * 100).ceil_div(part.panel.strain_limit)}%"
 }
 
-fn heading(count: Size, log: HumidityLog) -> Text {
-  days = (log.hours.size / 24).with_noun("day", "days")
-  last_day = log.day_of(log.hours.size - 1)
+fn heading(count: Size, log: HumidityLog, stay: HumidityLog?) -> Text {
+  lived = stay else log
+  days = (lived.hours.size / 24).with_noun("day", "days")
+  last_day = lived.day_of(lived.hours.size - 1)
   var text =
-    "{count.with_noun("panel", "panels")} over {days}, from {log.first_day} to {last_day}\n"
+    "{count.with_noun("panel", "panels")} over {days}, from {lived.first_day} to {last_day}\n"
+  if stay is not none {
+    text.add("Air taken from the log of {log.first_day} to {log.day_of(log.hours.size - 1)}\n")
+  }
+
   text.add("Logged humidity: {percent(log.driest())} to {percent(log.dampest())}\n")
   if log.longest_silence > 48h {
     silence = log.longest_silence.seconds().ceil_div(24 * 3600)
@@ -143,7 +150,7 @@ fn is_too_damp(panel: Panel, humidity: Humidity) -> Bool {
   plain.settled_swelling(panel, settled_moisture(humidity)) - panel.swell_room > panel.crush_limit
 }
 
-fn recommendation(list: [Part], log: HumidityLog) -> Text {
+fn recommendation(list: [Part], log: HumidityLog, stay: HumidityLog?) -> Text {
   searched = advice.range_around(list.map(part => part.measured_at) + [log.driest(), log.dampest()])
   var low = End { percent: searched.low, set_by: none }
   while list.find_where(part => is_too_dry(part.panel, low.percent * 10)) is some(weak) {
@@ -164,22 +171,31 @@ fn recommendation(list: [Part], log: HumidityLog) -> Text {
   var text = "Recommended humidity: {low.percent}% to {high.percent}%\n"
   text.add(reasons(list, low, high))
   text.add(days_outside(log, low, high))
-  text.add("  Replayed within this range, the log keeps every panel under its strain limit.\n")
+  (lived, noun) = (stay else log, if stay is none { "log" } else { "stay" })
+  text.add("  Replayed within this range, the {noun} keeps every panel under its strain limit.\n")
   if high.percent > moldy_percent {
     text.add("  Careful: air above {moldy_percent}% also invites mold, which isn't forecast.\n")
   }
 
-  replay = simulate(list, log.hours.map(hour => hour.clamp(low.percent * 10, high.percent * 10)))
-  "{text}\n{joints_at_risk("Joints still at risk within that range", list, replay, log)}"
+  replay = simulate(list, lived.hours.map(hour => hour.clamp(low.percent * 10, high.percent * 10)))
+  "{text}\n{joints_at_risk("Joints still at risk within that range", list, replay, lived)}"
 }
 
-pub fn write(list: [Part], log: HumidityLog) -> Text {
-  outcomes = simulate(list, log.hours)
+pub fn write(list: [Part], log: HumidityLog, from: time.Date? = none, years: Int? = none) -> Text {
+  first_day = from else log.first_day
+  stay: HumidityLog? = if from is none and years is none {
+    none
+  } else {
+    plain_stay.log(log, first_day, years else 1)
+  }
+
+  lived = stay else log
+  outcomes = simulate(list, lived.hours)
   sections = [
-    heading(list.size, log),
-    joints_at_risk("Joints at risk", list, outcomes, log),
+    heading(list.size, log, stay),
+    joints_at_risk("Joints at risk", list, outcomes, lived),
     clearances(list, outcomes),
-    recommendation(list, log),
+    recommendation(list, log, stay),
   ]
 
   sections.join("\n")

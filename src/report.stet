@@ -8,16 +8,28 @@ import ./finding { Findings }
 import ./forecast { Forecast, Replay, Tally }
 import ./humidity_log { HumidityLog }
 import ./sorption { Humidity, Moisture }
+import ./stay { Period, Stay }
 import ./tables { AtRisk, Calendar, Widths }
 import ./weather { Weather }
 
 fn percent(humidity: Humidity) -> Text { "{F64(humidity) / 10.0}%" }
 
-fn heading(count: Size, log: HumidityLog) -> Text {
-  days = (log.hours.size / 24).with_noun("day", "days")
-  last_day = log.day_of(log.hours.size - 1)
+// The days that are forecast, which are the log's own unless there's a stay.
+fn period_of(log: HumidityLog, stay: Stay?) -> Period { stay?.period else Period.of(log) }
+
+fn hours_of(log: HumidityLog, stay: Stay?) -> [Humidity] {
+  if stay is some(asked) { asked.hours } else { log.hours }
+}
+
+fn heading(count: Size, log: HumidityLog, stay: Stay?) -> Text {
+  (period, logged) = (period_of(log, stay), Period.of(log))
+  days = period.days().with_noun("day", "days")
   var text =
-    "{count.with_noun("panel", "panels")} over {days}, from {log.first_day} to {last_day}\n"
+    "{count.with_noun("panel", "panels")} over {days}, from {period.first} to {period.last}\n"
+  if stay is not none {
+    text.add("Air taken from the log of {logged.first} to {logged.last}\n")
+  }
+
   text.add("Logged humidity: {percent(log.driest())} to {percent(log.dampest())}\n")
   if log.longest_silence > 48h {
     silence = log.longest_silence.seconds().ceil_div(24 * 3600)
@@ -79,13 +91,17 @@ fn recommendation(
   ends: Ends,
   replays: [Replay],
   log: HumidityLog,
+  stay: Stay?,
   searched: ProofOnly<Range>,
 ) -> Text {
   require replays.size == batches.size
 
-  // Each batch has come through the log, held within the very range that's printed.
+  // Each batch has come through the log or the stay, held within the very range that's printed.
   proved require every i in 0..batches.size {
-    replays[i].is_of(batches[i], advice.held_air(log.hours, ends.low.percent, ends.high.percent))
+    replays[i].is_of(
+      batches[i],
+      advice.held_air(hours_of(log, stay), ends.low.percent, ends.high.percent),
+    )
   }
 
   // That range is the widest that's safe for the whole list.
@@ -96,7 +112,10 @@ fn recommendation(
   var text = "Recommended humidity: {low.percent}% to {high.percent}%\n"
   text.add(reasons(batches, low, high))
   text.add(days_outside(log, low, high))
-  text.add("  Replayed within this range, the log keeps every panel under its strain limit.\n")
+  replayed = if stay is none { "log" } else { "stay" }
+  text.add(
+    "  Replayed within this range, the {replayed} keeps every panel under its strain limit.\n"
+  )
   if high.percent > moldy_percent {
     text.add("  Careful: air above {moldy_percent}% also invites mold, which isn't forecast.\n")
   }
@@ -273,8 +292,8 @@ fn common_ends(batches: [Batch], forecasts: [Forecast], searched: Range) -> Ends
   ends
 }
 
-pub fn print(batches: [Batch], log: HumidityLog) {
-  spec air = log.hours.map(humidity => sorption.settled_moisture(humidity))
+pub fn print(batches: [Batch], log: HumidityLog, stay: Stay? = none) {
+  spec air = hours_of(log, stay).map(humidity => sorption.settled_moisture(humidity))
 
   // The table of clearances is given each batch's own findings, which are the plain simulation's.
   claim before tables.clearances(batch, findings, _) {
@@ -288,24 +307,25 @@ pub fn print(batches: [Batch], log: HumidityLog) {
 
   panel_count = Size(batches.sum(batch => batch.size))
   searched = range_to_search(batches, log)
-  logged = weather.of(log.hours, sorption.settled_moisture)
-  forecasts = parallel.map(batches, batch => forecast.of(batch, logged, searched))
-  prove logged.air() == air
+  hours = hours_of(log, stay)
+  indoors = weather.of(hours, sorption.settled_moisture)
+  forecasts = parallel.map(batches, batch => forecast.of(batch, indoors, searched))
+  prove indoors.air() == air
   prove every i in 0..batches.size {
     forecasts[i].findings.listed == batches[i].listed.map(row => finding.plainly(row, air))
   }
 
   ends = common_ends(batches, forecasts, searched)
   held: Weather? = if ends.is_range() {
-    advice.held_within(log.hours, ends.low.percent, ends.high.percent)
+    advice.held_within(hours, ends.low.percent, ends.high.percent)
   } else {
     none
   }
 
   // The first two tables are about as long as each other, so each hides half of the replays.
-  calendar = Calendar(log, panel_count)
+  calendar = Calendar(period_of(log, stay), panel_count)
   risks = RiskTable.of(forecasts.map(forecast => forecast.tally))
-  io.write_stdout(heading(panel_count, log) + risks.heading("Joints at risk", panel_count))
+  io.write_stdout(heading(panel_count, log, stay) + risks.heading("Joints at risk", panel_count))
   even = print_table(
     batches,
     i => first_risks(risks, batches, i, forecasts[i].findings, calendar),
@@ -335,9 +355,9 @@ pub fn print(batches: [Batch], log: HumidityLog) {
   replays = List.filled_by(batches.size, i => even[i] else odd[i] else panic("it was replayed"))
   remaining = RiskTable.of(replays.map(replay => replay.tally))
   io.write_stdout(
-    "\n{recommendation(batches, ends, replays, log, bounds)}"
+    "\n{recommendation(batches, ends, replays, log, stay, bounds)}"
       + remaining.heading("Joints still at risk within that range", panel_count)
   )
-  spec held_air = advice.held_air(log.hours, ends.low.percent, ends.high.percent)
+  spec held_air = advice.held_air(hours, ends.low.percent, ends.high.percent)
   print_remaining(remaining, batches, replays, calendar, proof_only(held_air))
 }

@@ -2,8 +2,8 @@
 import time
 import ./batch { Batch }
 import ./finding { Day, Findings, Harm, Tenths }
-import ./humidity_log { HumidityLog }
 import ./parts { Length }
+import ./stay { Period }
 
 // Two spaces come before each column.
 const gutter = 2
@@ -155,18 +155,18 @@ pub fn clearances(batch: Batch, findings: Findings, widths: Widths) -> List<u8> 
   text
 }
 
-// Has the text of a log's first days ready, since many panels share each of them.
+// Has the text of a forecast's first days ready, since many panels share each of them.
 pub type Calendar { first_day: time.Date, dates: List<Text> }
 
 fn date_after(first_day: time.Date, days: Int) -> Text {
-  "{first_day.plus_days(days) else panic("the day is in the log")}"
+  "{first_day.plus_days(days) else panic("the day is in the forecast")}"
 }
 
-pub fn Calendar.new(log: HumidityLog, panel_count: Size) -> Calendar {
-  ready = min(log.hours.size / 24, panel_count)
+pub fn Calendar.new(period: Period, panel_count: Size) -> Calendar {
+  ready = min(period.days(), panel_count)
   Calendar {
-    first_day: log.first_day,
-    dates: List.filled_by(ready, day => date_after(log.first_day, day)),
+    first_day: period.first,
+    dates: List.filled_by(ready, day => date_after(period.first, day)),
   }
 }
 
