@@ -1,7 +1,9 @@
 # Notes
 
 ## Open questions
-None.
+- **Should the first line count days in one style?** A stay has "3653 days", as in the owner's cases.
+  A log of that length still has "3,653 days", and the counts of panels and of days too dry or damp
+  keep their commas in either report. One style would change the cases or the report with no options.
 
 ## Rules that must always hold
 1. The first day that a panel exceeds its strain limit is the day that a plain simulation gives,

@@ -1,4 +1,4 @@
-// Runs a batch of panels through the log, and again through the log held within a range.
+// Runs a batch of panels through the log or the stay, and again with its air held within a range.
 part forecast_proof
 
 import ./advice { Ends, Range }
@@ -13,6 +13,7 @@ import ./plain
 import ./sorption { Humidity, Moisture }
 import ./tables { AtRisk, Widths }
 import ./weather { Days, Weather }
+import ./worsening
 
 // What the report gives of each panel. Of the replay, it only gives the harm that's a risk.
 type Need = figures | risks
@@ -113,13 +114,14 @@ pub fn at_risk(findings: Findings) -> List<AtRisk> {
 // What has to be known of a table of risks before its first line is printed.
 pub data Tally { count: Int = 0, name_width: Int = 0 }
 
-pub fn Tally.of(batch: Batch, found: [AtRisk]) -> Tally {
-  var name_width = 0
-  for risk in found {
-    name_width = max(name_width, batch.name_width(risk.position))
-  }
+inline fn Tally.add(edit self, batch: Batch, position: Size) {
+  (@count, @name_width) = (@count + 1, max(@name_width, batch.name_width(position)))
+}
 
-  Tally { count: found.size, name_width }
+pub fn Tally.of(batch: Batch, found: [AtRisk]) -> Tally {
+  var tally = Tally {}
+  for risk in found { tally.add(batch, risk.position) }
+  tally
 }
 
 pub data Forecast { findings: Findings, tally: Tally, widths: Widths, ends: Ends }
@@ -138,6 +140,19 @@ pub fn of(batch: Batch, weather: Weather, searched: Range) -> Forecast {
     widths: Widths.of(batch),
     ends: advice.ends(panels, searched),
   }
+}
+
+// The tally is of the panels that get worse after it.
+pub data FirstYear { findings: Findings, tally: Tally }
+
+pub fn first_year(batch: Batch, weather: Weather, whole_stay: Findings) -> FirstYear {
+  claim result.findings.listed == batch.listed.map(row => finding.plainly(row, weather.air()))
+
+  rows = batch.rows()
+  findings = Findings.of(findings_in(rows, rows.map(row => row.panel()), weather, :figures))
+  var tally = Tally {}
+  for change in worsening.between(findings, whole_stay) { tally.add(batch, change.position) }
+  FirstYear { findings, tally }
 }
 
 // The panels that still bind or gap. There's a Replay only for rows that have come through the air.

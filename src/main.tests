@@ -383,9 +383,9 @@ test "a stay from June meets its summer first" with scenarios {
 
 test "a stay from any day gets the plain version's report" (seed: u64, other: u64) with scenarios {
   (list, readings) = (samples.list(seed, 3), samples.long_log(seed))
-  from = samples.date(other, 2020, 2029)
-  expected = plain_report.write(parts.read(list), humidity_log.read(readings), from)
-  expect_result(list, readings, "--from {from}", CommandResult { stdout: expected })
+  (from, years) = (samples.date(other, 2020, 2029), 1 + Int(other % 3))
+  expected = plain_report.write(parts.read(list), humidity_log.read(readings), from, years)
+  expect_result(list, readings, "--from {from} --years {years}", CommandResult { stdout: expected })
 }
 
 test "a stay from a log of 364 days is refused" with scenarios {
@@ -437,5 +437,200 @@ test "the help shows the options, and says why one year can mislead" with scenar
   with_tool(() => {
     help = run_command("--help").stdout
     expect help.contains(each("--from DATE", "--years N", "One year can mislead"))
+  })
+}
+
+test "ten years show what gets worse after the first" with scenarios {
+  expected = """
+    6 panels over 3653 days, from 2027-10-01 to 2037-09-30
+    Air taken from the log of 2025-10-01 to 2026-09-30
+    Logged humidity: 32% to 70%
+    Careful: readings are up to 31 days apart, and each holds until the next.
+
+    Joints at risk: 5 of 6
+      side         may split: over its strain limit on 2028-10-08, and peaks at 224% of it
+                   is crushed by its frame, and stays up to 7.0 mm narrower
+      front panel  binds, first on 2027-10-01
+                   opens a gap of up to 3.9 mm, first on 2028-10-04
+                   is crushed by its frame, and stays up to 4.9 mm narrower
+      thick lid    binds, first on 2028-07-19
+                   is crushed by its frame, and stays up to 0.4 mm narrower
+      plinth       may split: over its strain limit on 2029-02-27, and peaks at 107% of it
+                   is crushed by its frame, and stays up to 3.0 mm narrower
+      heavy door   binds, first on 2029-08-31
+
+    Joints that get worse after the first year: 5 of 6
+      side         strain rises from 68% to 224% of its limit
+      front panel  gap widens from 0.0 to 3.9 mm
+      thick lid    crushing grows from 0.0 to 0.4 mm
+      plinth       strain rises from 35% to 107% of its limit
+                   crushing grows from 2.9 to 3.0 mm
+      heavy door   starts to bind
+
+    Clearance that each joint needs to move freely, in mm
+      panel        joint     to swell  has  to shrink  has  of strain limit
+      side         fixed          9.0  0.0        2.7  0.0             224%
+      front panel  floating       6.6  0.5        2.0  3.0                -
+      thick lid    floating       3.8  1.8        0.8  6.0                -
+      backboard    floating       4.0  5.0        1.2  3.0                -
+      plinth       fixed          4.4  0.0        1.1  0.0             107%
+      heavy door   floating       3.8  3.5        0.8  6.0                -
+
+    Recommended humidity: 32% to 49%
+      Above 49%, side is at risk of being crushed.
+      The logged room is too dry on 0 days, and too damp on 184 days.
+      Replayed within this range, the stay keeps every panel under its strain limit.
+
+    Joints still at risk within that range: 1 of 6
+      front panel  binds, first on 2027-10-01
+
+    """
+
+  expect_result(cabinet, from_october, "--from 2027-10-01 --years 10", CommandResult {
+    stdout: expected,
+  })
+}
+
+test "a stay starts with the log by default, and may get no worse" with scenarios {
+  list = """
+    name,wood,cut,width_mm,thickness_mm,front,back,joint,swell_room_mm,shrink_room_mm,measured_at_rh
+    backboard,pine,flat,300,8,bare,bare,floating,5,3,42
+    door,mahogany,quarter,340,9,shellac,shellac,floating,1,4,50
+    """
+
+  expected = """
+    2 panels over 1096 days, from 2025-10-01 to 2028-09-30
+    Air taken from the log of 2025-10-01 to 2026-09-30
+    Logged humidity: 32% to 70%
+    Careful: readings are up to 31 days apart, and each holds until the next.
+
+    Joints at risk: 1 of 2
+      door  binds, first on 2026-06-06
+
+    Joints that get worse after the first year: none
+
+    Clearance that each joint needs to move freely, in mm
+      panel      joint     to swell  has  to shrink  has  of strain limit
+      backboard  floating       4.0  5.0        1.2  3.0                -
+      door       floating       2.3  1.0        1.7  4.0                -
+
+    Recommended humidity: 32% to 70%
+      The logged room is too dry on 0 days, and too damp on 0 days.
+      Replayed within this range, the stay keeps every panel under its strain limit.
+
+    Joints still at risk within that range: 1 of 2
+      door  binds, first on 2026-06-06
+
+    """
+
+  expect_result(list, from_october, "--years 3", CommandResult { stdout: expected })
+}
+
+test "a stay from 29 February begins in the air of the 28th" with scenarios {
+  readings = """
+    time,humidity
+    2025-01-01,50
+    2025-02-28,20
+    2025-03-01,50
+    2025-12-31,50
+    """
+
+  expected = """
+    1 panel over 731 days, from 2028-02-29 to 2030-02-28
+    Air taken from the log of 2025-01-01 to 2025-12-31
+    Logged humidity: 20% to 50%
+    Careful: readings are up to 305 days apart, and each holds until the next.
+
+    Joints at risk: 1 of 1
+      dust board  opens a gap of up to 3.0 mm, first on 2028-02-29
+
+    Joints that get worse after the first year: none
+
+    Clearance that each joint needs to move freely, in mm
+      panel       joint     to swell  has  to shrink  has  of strain limit
+      dust board  floating       0.0  3.0        5.0  2.0                -
+
+    Recommended humidity: 20% to 60%
+      The logged room is too dry on 0 days, and too damp on 0 days.
+      Replayed within this range, the stay keeps every panel under its strain limit.
+
+    Joints still at risk within that range: 1 of 1
+      dust board  opens a gap of up to 3.0 mm, first on 2028-02-29
+
+    """
+
+  expect_result(dust_board, readings, "--from 2028-02-29 --years 2", CommandResult {
+    stdout: expected,
+  })
+}
+
+test "a day before the log has its latest like's air, and a day inside it has its own"
+    with scenarios {
+  readings = """
+    time,humidity
+    2025-01-01,50
+    2025-01-10,20
+    2025-01-20,50
+    2026-01-10,80
+    2026-01-20,50
+    2026-06-30,50
+    """
+
+  expected = """
+    1 panel over 731 days, from 2024-01-01 to 2025-12-31
+    Air taken from the log of 2025-01-01 to 2026-06-30
+    Logged humidity: 20% to 80%
+    Careful: readings are up to 355 days apart, and each holds until the next.
+
+    Joints at risk: 1 of 1
+      dust board  binds, first on 2024-01-10
+                  opens a gap of up to 5.4 mm, first on 2024-01-20
+                  is crushed by its frame, and stays up to 2.5 mm narrower
+
+    Joints that get worse after the first year: 1 of 1
+      dust board  gap widens from 0.5 to 5.4 mm
+
+    Clearance that each joint needs to move freely, in mm
+      panel       joint     to swell  has  to shrink  has  of strain limit
+      dust board  floating       7.1  3.0        5.0  2.0                -
+
+    Recommended humidity: 20% to 72%
+      Above 72%, dust board is at risk of being crushed.
+      The logged room is too dry on 0 days, and too damp on 10 days.
+      Replayed within this range, the stay keeps every panel under its strain limit.
+      Careful: air above 70% also invites mold, which isn't forecast.
+
+    Joints still at risk within that range: 1 of 1
+      dust board  binds, first on 2024-01-10
+                  opens a gap of up to 3.0 mm, first on 2025-01-10
+
+    """
+
+  expect_result(dust_board, readings, "--from 2024-01-01 --years 2", CommandResult {
+    stdout: expected,
+  })
+}
+
+test "the first year ends with the last hour before its anniversary" with scenarios {
+  (damp_from, worse) = each(("2024-12-31 23:00", "none"), ("2025-01-01 00:00", "1 of 1"))
+  list = "{panels.lines()[0]}\n{panels.lines()[3]}"
+  readings = "time,humidity\n2024-01-01,50\n{damp_from},70\n2025-12-31,70"
+  scenarios.run(main, autostart: false, files: [("list.csv", list), ("log.csv", readings)], () => {
+    expect run_command("list.csv log.csv --years 2").stdout.contains("first year: {worse}\n")
+  })
+}
+
+test "a list that's given a stay's clearances has no joint at risk in it" (seed: u64)
+    with scenarios {
+  (list, readings) = (samples.list(seed, 6), samples.long_log(seed))
+  options = "--from {samples.date(seed / 2, 2020, 2029)} --years 2"
+  scenarios.run(main, autostart: false, files: [("list.csv", list), ("log.csv", readings)], () => {
+    scenarios.write_file(
+      "again.csv",
+      refitted(list, run_command("list.csv log.csv {options}").stdout),
+    )
+    report = run_command("again.csv log.csv {options}").stdout
+    expect report.contains("\nJoints at risk: none\n") and report.contains("first year: none\n")
+    expect report.lines().all(line => not line.contains(" fixed ") or line.ends_with(" 0%"))
   })
 }

@@ -34,7 +34,8 @@ fn share_of_limit(part: Part, outcome: Outcome) -> Text {
 
 fn heading(count: Size, log: HumidityLog, stay: HumidityLog?) -> Text {
   lived = stay else log
-  days = (lived.hours.size / 24).with_noun("day", "days")
+  var days = (lived.hours.size / 24).with_noun("day", "days")
+  if stay is not none { days = days.replace(",", "") }
   last_day = lived.day_of(lived.hours.size - 1)
   var text =
     "{count.with_noun("panel", "panels")} over {days}, from {lived.first_day} to {last_day}\n"
@@ -82,13 +83,13 @@ fn indented(rows: [List<Text>], alignments: [unicode.Align]) -> Text {
   text
 }
 
-fn joints_at_risk(title: Str, list: [Part], outcomes: [Outcome], log: HumidityLog) -> Text {
+fn section(title: Str, list: [Part], lines_of: fn(Size) -> List<Text>) -> Text {
   var rows = List<List<Text>>(), count = 0
   for i, part in list {
-    found = risks.of(part.panel, outcomes[i])
+    found = lines_of(i)
     if not found.is_empty() { count += 1 }
-    for n, risk in found {
-      rows.push([if n == 0 { part.name } else { "" }, describe(risk, part, outcomes[i], log)])
+    for n, line in found {
+      rows.push([if n == 0 { part.name } else { "" }, line])
     }
   }
 
@@ -97,6 +98,42 @@ fn joints_at_risk(title: Str, list: [Part], outcomes: [Outcome], log: HumidityLo
   } else {
     "{title}: {count} of {list.size}\n{indented(rows, [])}"
   }
+}
+
+fn joints_at_risk(title: Str, list: [Part], outcomes: [Outcome], log: HumidityLog) -> Text {
+  section(title, list, i => {
+    risks.of(list[i].panel, outcomes[i]).map(risk => describe(risk, list[i], outcomes[i], log))
+  })
+}
+
+fn rises(from: Str, to: Str) -> Bool {
+  figures =
+    [from, to].map(printed => printed.trim_suffix("%").to_float() else panic("it's a figure"))
+  figures[0] < figures[1]
+}
+
+fn what_gets_worse(part: Part, early: Outcome, late: Outcome) -> List<Text> {
+  var lines = List<Text>()
+  strain = (share_of_limit(part, early), share_of_limit(part, late))
+  if rises(strain.0, strain.1) and rises("80%", strain.1) {
+    lines.push("strain rises from {strain.0} to {strain.1} of its limit")
+  }
+
+  if part.panel.joint is :floating
+      and early.first_pressed is none
+      and late.first_pressed is not none {
+    lines.push("starts to bind")
+  }
+
+  gap = (across(part, early.widest_gap), across(part, late.widest_gap))
+  if rises(gap.0, gap.1) { lines.push("gap widens from {gap.0} to {gap.1} mm") }
+
+  crushed = (across(part, early.crushed), across(part, late.crushed))
+  if rises(crushed.0, crushed.1) {
+    lines.push("crushing grows from {crushed.0} to {crushed.1} mm")
+  }
+
+  lines
 }
 
 fn clearances(list: [Part], outcomes: [Outcome]) -> Text {
@@ -191,12 +228,18 @@ pub fn write(list: [Part], log: HumidityLog, from: time.Date? = none, years: Int
 
   lived = stay else log
   outcomes = simulate(list, lived.hours)
-  sections = [
+  var sections: List<Text> = [
     heading(list.size, log, stay),
     joints_at_risk("Joints at risk", list, outcomes, lived),
     clearances(list, outcomes),
     recommendation(list, log, stay),
   ]
+
+  if (years else 1) >= 2 {
+    early = simulate(list, plain_stay.log(log, first_day, 1).hours)
+    title = "Joints that get worse after the first year"
+    sections.insert(2, section(title, list, i => what_gets_worse(list[i], early[i], outcomes[i])))
+  }
 
   sections.join("\n")
 }

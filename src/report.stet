@@ -11,6 +11,7 @@ import ./sorption { Humidity, Moisture }
 import ./stay { Period, Stay }
 import ./tables { AtRisk, Calendar, Widths }
 import ./weather { Weather }
+import ./worsening
 
 fn percent(humidity: Humidity) -> Text { "{F64(humidity) / 10.0}%" }
 
@@ -23,7 +24,9 @@ fn hours_of(log: HumidityLog, stay: Stay?) -> [Humidity] {
 
 fn heading(count: Size, log: HumidityLog, stay: Stay?) -> Text {
   (period, logged) = (period_of(log, stay), Period.of(log))
-  days = period.days().with_noun("day", "days")
+
+  // Unlike a log's days, a stay's are written with no comma.
+  days = if stay is none { period.days().with_noun("day", "days") } else { "{period.days()} days" }
   var text =
     "{count.with_noun("panel", "panels")} over {days}, from {period.first} to {period.last}\n"
   if stay is not none {
@@ -206,6 +209,21 @@ fn print_table(
   )
 }
 
+fn print_worsening(batches: [Batch], forecasts: [Forecast], stay: Stay, panel_count: Size) {
+  indoors = weather.of(stay.first_year(), sorption.settled_moisture)
+  first_years = parallel.map(
+    List.filled_by(batches.size, i => Size(i)),
+    i => forecast.first_year(batches[i], indoors, forecasts[i].findings),
+  )
+
+  worse = RiskTable.of(first_years.map(year => year.tally))
+  io.write_stdout(worse.heading("Joints that get worse after the first year", panel_count))
+  _ = print_table(batches, i => {
+    changes = worsening.between(first_years[i].findings, forecasts[i].findings)
+    tables.changes(batches[i], changes, worse.name_width)
+  }, none, :even)
+}
+
 fn print_remaining(
   risks: RiskTable,
   batches: [Batch],
@@ -332,6 +350,10 @@ pub fn print(batches: [Batch], log: HumidityLog, stay: Stay? = none) {
     held,
     :even,
   )
+
+  if stay is some(asked) and asked.years > 1 {
+    print_worsening(batches, forecasts, asked, panel_count)
+  }
 
   var widths = Widths {}
   for forecast in forecasts { widths.widen(forecast.widths) }

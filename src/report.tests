@@ -46,3 +46,18 @@ test "a long name is printed whole, and only moves its own line" {
   list = samples.list(1, 5) + "{name},oak,flat,500,1,bare,bare,floating,0,0,50,,,,\n"
   expect_plain_report(list, samples.log(1, 4), each(1, 9))
 }
+
+test "a stay's report is the same however the list is cut into batches" (seed: u64, size: u8) {
+  (panels, log) = (parts.read(samples.list(seed, 5)), humidity_log.read(samples.long_log(seed)))
+  print(batch.split(panels, 2 + size % 3), log, stay.of(log, log.first_day, 2))
+  expect Stdout.out.utf8_lossy() == plain_report.write(panels, log, years: 2)
+}
+
+test "a long name only moves its own line among the joints that get worse" {
+  name = "\u{5929}".repeat(each(40, 41))
+  list = samples.list(1, 5) + "{name},oak,flat,500,1,bare,bare,fixed,0,0,40,,,,\n"
+  log = humidity_log.read("time,humidity\n9998-01-01,30\n9998-07-01,70\n9998-12-31,70\n")
+  print(batch.split(parts.read(list), 4), log, stay.of(log, log.first_day, 2))
+  expect Stdout.out.utf8_lossy().contains("{name}  strain rises")
+  expect Stdout.out.utf8_lossy() == plain_report.write(parts.read(list), log, years: 2)
+}

@@ -75,3 +75,9 @@ pub fn of(log: HumidityLog, from: Date, years: Years) -> Stay {
   period = Period { first: from, last }
   Stay { period, years, hours: written_out(period, log) }
 }
+
+// The hours of a one-year stay from the same day.
+pub fn Stay.first_year(self) -> [Humidity] {
+  last = last_day(@period.first, 1) else panic("it ends no later than the whole stay")
+  @hours[..Period { ..@period, last }.days() * day_hours]
+}

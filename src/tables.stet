@@ -4,6 +4,7 @@ import ./batch { Batch }
 import ./finding { Day, Findings, Harm, Tenths }
 import ./parts { Length }
 import ./stay { Period }
+import ./worsening { Change, Way }
 
 // Two spaces come before each column.
 const gutter = 2
@@ -233,6 +234,45 @@ pub fn risks(batch: Batch, at_risk: [AtRisk], name_width: Int, calendar: Calenda
       text.extend("is crushed by its frame, and stays up to ")
       add_tenths(edit text, harm.crushed)
       text.extend(" mm narrower\n")
+    }
+  }
+
+  text
+}
+
+inline fn add_growth(edit text: List<u8>, lead: Str, from: Tenths, to: Tenths) {
+  text.extend(lead)
+  add_tenths(edit text, from)
+  text.extend(" to ")
+  add_tenths(edit text, to)
+  text.extend(" mm\n")
+}
+
+pub fn changes(batch: Batch, worse: [Change], name_width: Int) -> List<u8> {
+  var text = List<u8>()
+  indent = gutter + name_width + gutter
+  for change in worse {
+    Change { position, first_year, whole_stay } = change
+    text.grow_by(gutter, ' ')
+    text.extend(batch.name(position))
+
+    var padding = indent - gutter - batch.name_width(position)
+    for way in Way.all {
+      if not change.is_worse_in(way) { continue }
+      text.grow_by(replace(edit padding, indent), ' ')
+      match way {
+        :strain => {
+          text.extend("strain rises from ")
+          text.extend_number(first_year.tension, 10)
+          text.extend("% to ")
+          text.extend_number(whole_stay.tension, 10)
+          text.extend("% of its limit\n")
+        }
+        :binding => text.extend("starts to bind\n")
+        :gap => add_growth(edit text, "gap widens from ", first_year.gap, whole_stay.gap)
+        :crushing =>
+          add_growth(edit text, "crushing grows from ", first_year.crushed, whole_stay.crushed)
+      }
     }
   }
 
