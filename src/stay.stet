@@ -1,6 +1,8 @@
 // The years that a piece spends in the logged room, and the air that it meets on each of their
 // days.
-import time { Date }
+part stay_proof
+
+import time { Date, date_of_epoch_day, epoch_day }
 import ./humidity_log { HumidityLog }
 import ./sorption { Humidity }
 import ./weather { day_hours }
@@ -21,12 +23,17 @@ pub fn Period.of(log: HumidityLog) -> Period {
   Period { first: log.first_day, last: log.day_of(log.hours.size - 1) }
 }
 
-fn Period.has(self, date: Date) -> Bool {
-  @first.day_number() <= date.day_number() <= @last.day_number()
-}
+fn Period.has(self, date: Date) -> Bool { @first <= date <= @last }
 
 // The day before the anniversary, or none if that's past the end of the calendar.
 fn last_day(from: Date, years: Years) -> Date? {
+  claim (result is none) == (anniversary(from, years) > 10_000_01_01)
+  claim if result is some(last) {
+    every date: Date {
+      (digits(date) <= digits(last)) == (digits(date) < anniversary(from, years))
+    }
+  }
+
   year = from.year + years
   if from.day > 1 { return Date.of(year, from.month, from.day - 1) }
   if from.month == 1 { return Date.of(year - 1, 12, 31) }
@@ -35,28 +42,45 @@ fn last_day(from: Date, years: Years) -> Date? {
 
 // The latest day with this one's month and day.
 fn Period.latest_like(self, date: Date) -> Date? {
+  claim if result is some(like) { @has(like) and is_like(like, date) }
+  claim every other: Date {
+    if @has(other) and is_like(other, date) { result is some(like) and other.year <= like.year }
+  }
+
   for year in reverse @first.year..@last.year + 1 {
+    invariant every other: Date {
+      if @has(other) and is_like(other, date) { other.year < year }
+    }
+
     if Date.of(year, date.month, date.day) is some(like) and @has(like) { return like }
   }
 
   none
 }
 
-// The logged day whose air this day has.
-fn source_of(date: Date, logged: Period) -> Date {
+// The logged day whose air this day has. A log of 365 days lacks only one month and day, so it
+// always has one.
+fn source_of(date: Date, logged: Period) -> Date? {
   if logged.has(date) { return date }
   if logged.latest_like(date) is some(like) { return like }
 
   // Only its month and day matter, so any 31 December can come before the calendar's first day.
   day_before = date.plus_days(-1) else Date { year: 0, month: 12, day: 31 }
-  logged.latest_like(day_before) else panic("365 days lack only one month and day")
+  logged.latest_like(day_before)
 }
 
 fn written_out(period: Period, log: HumidityLog) -> List<Humidity> {
+  claim is_written_out(result, period, log)
+
   logged = Period.of(log)
   var hours = List<Humidity>()
-  for date in period.first.through(period.last) {
-    start = time.days_between(logged.first, source_of(date, logged)) * day_hours
+  for day in 0..period.days() {
+    invariant hours.size == day * day_hours
+    invariant every hour in 0..hours.size { hours[hour] == humidity_in(log, period.first, hour) }
+
+    date = Date.from_day_number(period.first.day_number() + day)
+    source = source_of(date, logged) else panic("the log has 365 days")
+    start = time.days_between(logged.first, source) * day_hours
     hours.extend(log.hours[start..start + day_hours])
   }
 
@@ -70,6 +94,9 @@ pub type Stay {
 }
 
 pub fn of(log: HumidityLog, from: Date, years: Years) -> Stay {
+  claim fails == (log.hours.size < 365 * 24 or anniversary(from, years) > 10_000_01_01)
+  claim if succeeds { result.is_of(log, from, years) }
+
   if log.is_under_a_year() { fail Refusal.short_log }
   last = last_day(from, years) else fail Refusal.ends_too_late
   period = Period { first: from, last }
@@ -78,6 +105,10 @@ pub fn of(log: HumidityLog, from: Date, years: Years) -> Stay {
 
 // The hours of a one-year stay from the same day.
 pub fn Stay.first_year(self) -> [Humidity] {
+  claim every log: HumidityLog {
+    if is_written_out(@hours, @period, log) { are_hours_of(result, log, @period.first, 1) }
+  }
+
   last = last_day(@period.first, 1) else panic("it ends no later than the whole stay")
   @hours[..Period { ..@period, last }.days() * day_hours]
 }
