@@ -70,7 +70,7 @@ spec fn is_kept(earlier: Hour?, later: Hour?, from: Int, to: Int) -> Bool {
   if later is some(hour) { from <= hour < to } else { true }
 }
 
-proof fn first_times_are_kept(panel: Panel, air: [Moisture], from: Size, to: Size) {
+pub proof fn first_times_are_kept(panel: Panel, air: [Moisture], from: Size, to: Size) {
   require from <= to <= air.size <= max_hours
 
   spec earlier = plain.after(panel, air, from).outcome

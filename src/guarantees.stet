@@ -1,12 +1,16 @@
 // What's true of the plain simulation for every panel and every log, and of the findings that the
 // report takes from it. `forecast.of` proves that its findings are these.
+import time
+import ./advice { Percent, held_air }
 import ./batch { Row }
 import ./extremes
-import ./finding { Harm }
+import ./finding { Finding, Harm }
+import ./humidity_log { HumidityLog }
 import ./panel { Hour, Outcome, Panel, max_hours }
 import ./parts { Length, Width }
 import ./plain { after }
-import ./sorption { Moisture }
+import ./sorption { Humidity, Moisture, settled_moisture }
+import ./stay { Years }
 
 // The hour that's reported is the one in which the tension first goes over the limit.
 pub proof fn first_hour_over_limit(panel: Panel, air: [Moisture], hours: Size) {
@@ -219,4 +223,77 @@ pub proof fn free_just_when_it_fits(row: Row, air: [Moisture]) {
       and outcome.most_shrinkage <= row.panel().shrink_room {
     room_to_move_means_no_stress(row.panel(), air, air.size)
   }
+}
+
+proof fn later_air_changes_nothing_yet(
+  panel: Panel,
+  air: [Moisture],
+  longer: [Moisture],
+  hours: Size,
+) {
+  require hours <= air.size <= longer.size <= max_hours, air == longer[..air.size]
+  claim after(panel, air, hours) == after(panel, longer, hours)
+
+  if hours > 0 { later_air_changes_nothing_yet(panel, air, longer, hours - 1) }
+}
+
+proof fn harm_is_never_undone(panel: Panel, air: [Moisture], from: Size, to: Size) {
+  require from <= to <= air.size <= max_hours
+
+  spec (early, late) = (after(panel, air, from).outcome, after(panel, air, to).outcome)
+  claim early.most_swelling <= late.most_swelling, early.most_shrinkage <= late.most_shrinkage
+  claim early.widest_gap <= late.widest_gap, early.crushed <= late.crushed
+
+  if from < to { harm_is_never_undone(panel, air, from, to - 1) }
+}
+
+// No figure is smaller in the later finding, and no first day has moved.
+spec fn leads_to(early: Finding, late: Finding) -> Bool {
+  early.to_swell <= late.to_swell
+    and early.to_shrink <= late.to_shrink
+    and early.harm.tension <= late.harm.tension
+    and early.harm.gap <= late.harm.gap
+    and early.harm.crushed <= late.harm.crushed
+    and (early.harm.binds_on is none or late.harm.binds_on == early.harm.binds_on)
+    and (early.harm.fails_on is none or late.harm.fails_on == early.harm.fails_on)
+}
+
+proof fn more_air_shows_no_less(row: Row, air: [Moisture], longer: [Moisture]) {
+  require air.size <= longer.size <= max_hours, air == longer[..air.size]
+  claim leads_to(finding.plainly(row, air), finding.plainly(row, longer))
+
+  unfold finding.plainly(row, air)
+  unfold finding.plainly(row, longer)
+  later_air_changes_nothing_yet(row.panel(), air, longer, air.size)
+  harm_is_never_undone(row.panel(), longer, air.size, longer.size)
+  tension_never_falls(row.panel(), longer, air.size, longer.size)
+  extremes.first_times_are_kept(row.panel(), longer, air.size, longer.size)
+  extremes.figures_follow(row.panel(), longer, longer.size)
+}
+
+// That goes for the forecast, and for the replay within any range.
+pub proof fn a_longer_stay_shows_no_less(
+  row: Row,
+  log: HumidityLog,
+  from: time.Date,
+  fewer: Years,
+  more: Years,
+  shorter: [Humidity],
+  longer: [Humidity],
+  low: Percent,
+  high: Percent,
+) {
+  require fewer <= more
+  require stay.are_hours_of(shorter, log, from, fewer), stay.are_hours_of(longer, log, from, more)
+
+  spec air = shorter.map(humidity => settled_moisture(humidity))
+  spec more_air = longer.map(humidity => settled_moisture(humidity))
+  spec held = held_air(shorter, low, high)
+  spec more_held = held_air(longer, low, high)
+  claim leads_to(finding.plainly(row, air), finding.plainly(row, more_air))
+  claim leads_to(finding.plainly(row, held), finding.plainly(row, more_held))
+
+  stay.a_longer_one_begins_the_same(log, from, fewer, more, shorter, longer)
+  more_air_shows_no_less(row, air, more_air)
+  more_air_shows_no_less(row, held, more_held)
 }

@@ -76,6 +76,15 @@ fn run(options: Options) {
   // Once a plain reader has found a mistake, nothing is forecast.
   claim before report.print(_, _, _) { parts.read never failed and humidity_log.read never failed }
 
+  // The report is of the stay that was asked for, if any was.
+  claim before report.print(_, log, asked) {
+    match asked {
+      none => options.from is none and options.years is none
+      some(found) => (options.from is not none or options.years is not none)
+        and found.is_of(log, options.from else log.first_day, options.years else 1)
+    }
+  }
+
   batches =
     load(options.panels, source => quick_list.read(source), text => batch.split(parts.read(text)))
   log = load(options.log, source => quick_log.read(source), humidity_log.read)

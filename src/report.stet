@@ -19,6 +19,8 @@ fn percent(humidity: Humidity) -> Text { "{F64(humidity) / 10.0}%" }
 fn period_of(log: HumidityLog, stay: Stay?) -> Period { stay?.period else Period.of(log) }
 
 fn hours_of(log: HumidityLog, stay: Stay?) -> [Humidity] {
+  claim if stay is some(asked) { result == asked.hours } else { result == log.hours }
+
   if stay is some(asked) { asked.hours } else { log.hours }
 }
 
@@ -209,8 +211,31 @@ fn print_table(
   )
 }
 
-fn print_worsening(batches: [Batch], forecasts: [Forecast], stay: Stay, panel_count: Size) {
-  indoors = weather.of(stay.first_year(), sorption.settled_moisture)
+fn print_worsening(
+  batches: [Batch],
+  forecasts: [Forecast],
+  first_year: [Humidity],
+  panel_count: Size,
+  air: ProofOnly<List<Moisture>>,
+) {
+  spec early_air = first_year.map(humidity => sorption.settled_moisture(humidity))
+
+  proved require forecasts.size == batches.size
+  proved require every i in 0..batches.size {
+    forecasts[i].findings.listed == batches[i].listed.map(row => finding.plainly(row, air))
+  }
+
+  // The table is given just the panels that get worse by the two plain simulations.
+  claim before tables.changes(batch, changes, _) {
+    worsening.are_worse(
+      changes,
+      batch.listed.map(row => finding.plainly(row, early_air)),
+      batch.listed.map(row => finding.plainly(row, air)),
+    )
+  }
+
+  indoors = weather.of(first_year, sorption.settled_moisture)
+  prove indoors.air() == early_air
   first_years = parallel.map(
     List.filled_by(batches.size, i => Size(i)),
     i => forecast.first_year(batches[i], indoors, forecasts[i].findings),
@@ -352,7 +377,7 @@ pub fn print(batches: [Batch], log: HumidityLog, stay: Stay? = none) {
   )
 
   if stay is some(asked) and asked.years > 1 {
-    print_worsening(batches, forecasts, asked, panel_count)
+    print_worsening(batches, forecasts, asked.first_year(), panel_count, proof_only(air))
   }
 
   var widths = Widths {}

@@ -4,6 +4,7 @@ part stay_proof
 
 import time { Date, date_of_epoch_day, epoch_day }
 import ./humidity_log { HumidityLog }
+import ./panel { max_hours }
 import ./sorption { Humidity }
 import ./weather { day_hours }
 

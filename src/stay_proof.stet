@@ -65,7 +65,7 @@ pub proof fn a_longer_one_begins_the_same(
   require fewer <= more,
     are_hours_of(shorter, log, from, fewer),
     are_hours_of(longer, log, from, more)
-  claim shorter.size <= longer.size and shorter == longer[..shorter.size]
+  claim shorter.size <= longer.size <= max_hours and shorter == longer[..shorter.size]
 
   if last_day(from, fewer) is some(sooner) and last_day(from, more) is some(later) {
     time.epoch_day_is_monotonic(later, sooner)
