@@ -25,9 +25,7 @@ pub proof fn a_missing_day_follows_the_one_before(date: Date, day_before: Date, 
   claim source_of(date, logged) == source_of(day_before, logged)
 
   time.date_round_trip_from_day(epoch_day(date) - 1)
-  time.epoch_day_is_monotonic(day_before, date)
   time.epoch_day_is_monotonic(day_before, logged.last)
-  time.epoch_day_is_monotonic(logged.last, date)
 }
 
 // The humidity in this hour of a stay from this day, however long the stay is.
