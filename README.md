@@ -1,8 +1,8 @@
 # panelcast
 
-Forecasts how the wooden panels of an antique will move in a year of indoor air. Give it a list of
-panels and a humidity log. It names the joints that will gap, bind or risk a split, the clearance
-that each needs, and the humidity range to recommend to the owner.
+Forecasts how the wooden panels of an antique will move in a year of indoor air, or over a stay of
+many years. Give it a list of panels and a humidity log. It names the joints that will gap, bind or
+risk a split, the clearance that each needs, and the humidity range to recommend to the owner.
 
     stet build -o tmp/panelcast
     tmp/panelcast examples/bureau.csv examples/apartment.csv
@@ -39,8 +39,40 @@ The example is a made-up bureau that leaves a workshop at 55% humidity for a hea
     Joints still at risk within that range: 1 of 6
       drawer side  binds, first on 2026-06-07
 
-It exits with 0 after any report, 1 for a mistake in a file, 2 for a wrong argument or a file that
-can't be read, and 3 if output was lost. If its reader goes away, it stops quietly with 141.
+It exits with 0 after any report, 1 for a mistake in a file, 2 for a wrong argument, a stay that's
+refused or a file that can't be read, and 3 if output was lost. If its reader goes away, it stops
+quietly with 141.
+
+## A stay
+One year can mislead. A log from October meets its winter before the summer that crushes a panel, so
+the worse second winter, when the panel is already too narrow, is never forecast. A thick or painted
+board can also take more than a year to swell fully. Either of these options forecasts a stay instead:
+
+| Option | What to write | By default |
+|-|-|-|
+| `--from DATE` | The day that the piece arrives, like 2027-03-15. It may be before, inside or after the log | The log's first day |
+| `--years N` | A whole number from 1 to 100 | 1 |
+
+    tmp/panelcast examples/bureau.csv examples/apartment.csv --from 2027-10-01 --years 10
+
+The risks, the clearances and the replay then cover the whole stay. The logged humidity, the warnings,
+the range and the days too dry or damp are as without the options. From two years on, the report also
+lists each joint that starts to bind after the first year, or whose gap or crushing grows, or whose
+strain rises and ends above 80% of its limit:
+
+    6 panels over 3653 days, from 2027-10-01 to 2037-09-30
+    Air taken from the log of 2025-10-01 to 2026-09-30
+    ...
+    Joints that get worse after the first year: 1 of 6
+      left side  strain rises from 192% to 219% of its limit
+
+Panels start as measured, and moisture and crushing carry over from year to year. The stay ends the
+day before DATE's Nth anniversary, or on 28 February if it began on the 29th. It has to end by
+9999-12-31, and needs a log of at least 365 days.
+
+A day inside the log has its own air. Any other has that of the log's latest day with the same month
+and day, or if there's none, as for 29 February, what the day before it would have. So a stay never
+meets air that's drier or damper than the log's.
 
 ## The list of panels
 A CSV file with a row for each panel. Measure across the grain, and add both edges' room together.
@@ -79,7 +111,7 @@ and the forecast hasn't been compared with real furniture, so give your own numb
 
 Each rate is rounded up, so a very slow board is forecast to move too much. In the example's year, the
 shrinkage of painted oak comes out 1% high at 45 mm and 3% at 80 mm, and that of bare oak 12% high at
-300 mm and 85% at 1,000 mm.
+300 mm and 85% at 1,000 mm. A stay uses the same rates.
 
 The recommended range guards against splits and crushing. Joints that would still bind or gap inside
 it are listed after it.
@@ -94,6 +126,9 @@ The example takes a millisecond. On four cores, 500,000 panels with a year of re
 take about 0.27 s and 47 MB with AVX-512, and 0.5 s with AVX2. `python3 bench/load.py FOLDER` writes
 those files. A file with a mistake in it is read again by a slower reader that says what's wrong,
 which takes up to 2 s for a list of that size.
+
+A stay's time grows with its length. A hundred years take 0.03 s for the example, and about 16 s and
+70 MB for those 500,000 panels.
 
 ## What's proved, and what's only tested
 The plain simulation in src/plain.stet defines a forecast. The proofs start from each panel's numbers
@@ -117,7 +152,7 @@ rule out a panic.
   and isn't listed as at risk. One with any less room is pressed, stretched or left with a gap. A
   floating panel is never stretched at all.
 - A panel that's given at least the clearances that are found for it has that room through the same
-  log. The digits that are written for those clearances are the ones that were found.
+  log or stay. The digits that are written for those clearances are the ones that were found.
 
 **The range**
 - No weather that stays inside the recommended range crushes any panel on the list, or stretches one
@@ -126,9 +161,20 @@ rule out a panic.
   those that are searched. Those take in the whole log, and 40% to 60%. A panel that's found to set an
   end couldn't settle a percent beyond it.
 - The report only says that no range is safe if no whole percent from 0 to 100 suits every panel.
-- Before a range is given, every batch of panels is replayed once, in the log held within the very
-  range that's printed. The replay is checked for every panel on every run, and it's also proved to
-  pass. The last table is given just the joints that the plain simulation finds at risk in it.
+- Before a range is given, every batch of panels is replayed once, in the log or the stay held within
+  the very range that's printed. The replay is checked for every panel on every run, and it's also
+  proved to pass. The last table is given just the joints that the plain simulation finds at risk in it.
+
+**A stay**
+- The stay is the one that the options ask for, and ends the day before its anniversary. Given a valid
+  date and number, it's refused just when the log is under 365 days or it would end after 9999-12-31.
+- Its figures and first days are the plain simulation's, of air that's written out for every hour of
+  it. A day has its own air if it's in the log, or else that of the latest day with its month and day.
+  With no such day it has the day before's, provided that the log has that one's month and day.
+- A longer stay from the same day never finds less harm or a smaller clearance, and never moves a first
+  day, in the forecast or in the replay.
+- The table of joints that get worse is given just those that do, by plain simulations of the stay and
+  of its first year. They include every joint that's at risk only after the first year.
 
 **Reading**
 - Nothing is forecast once a plain reader has found a mistake.
@@ -138,8 +184,9 @@ rule out a panic.
   search for a repeated hash misses none.
 
 The floats' proof rests on some facts about each of the 65,536 rates, which the build checks by trying
-them all. src/estimates.stet says where each part of that proof is, and src/guarantees.stet and
-src/advice_proof.stet state most of the rules above. `stet prove --list-claims` lists the claims.
+them all. src/estimates.stet says where each part of that proof is, and src/guarantees.stet,
+src/advice_proof.stet and src/stay_proof.stet state most of the rules above.
+`stet prove --list-claims` lists the claims.
 
 ### Only tested
 - That the plain readers refuse every mistake with its line, and that the quick readers as a whole
@@ -150,6 +197,10 @@ src/advice_proof.stet state most of the rules above. `stet prove --list-claims` 
 - Turning woods, finishes and readings into the simulation's numbers. The vector code for diffusion is
   compared with the plain code. That's compared with a separate layered simulation, and agrees to 1%
   of a change for oak of up to 25 mm.
+- That a log of 365 days has air for every day of a stay, even one from 0000-01-01. Logs that start on
+  each day of the year are compared with a plain version that has a calendar of its own.
+- That a bad date or number of years is refused, when the table of joints that get worse is printed,
+  and which lines each joint gets in it.
 - That a name is refused if it's blank or a repeat, but for invisible characters or how it's typed.
 - That a panel really comes to harm in air that stays a percent beyond its end of the range. The proof
   takes it to have settled there.
