@@ -66,6 +66,8 @@ fn load<T: Owned>(
 }
 
 fn stay_of(options: Options, log: HumidityLog) -> Stay? {
+  claim if stay.of never failed { succeeds }
+
   if options.from is none and options.years is none { return none }
   stay.of(log, options.from else log.first_day, options.years else 1) catch refusal {
     fail Failure { exit_code: 2, message: refusal.message }
