@@ -1,9 +1,12 @@
 # Notes
 
 ## Open questions
-- **Should the first line count days in one style?** A stay has "3653 days", as in the owner's cases.
-  A log of that length still has "3,653 days", and the counts of panels and of days too dry or damp
-  keep their commas in either report. One style would change the cases or the report with no options.
+- **May `--humidistat` round an end into air that puts a panel at risk?** The ticket sends each end to
+  the nearest multiple of 5, but a high end of 63% would then be 65%, which crushes a panel and breaks
+  rule 4. So such an end goes the other way, to 60%. A low end does too, as soon as a panel would pass
+  four fifths of its limit, so that the range never contradicts the "Below" line under it.
+- **What should `--humidistat` say if no multiple of 5 is safe,** as with 41% to 44%? The ticket doesn't
+  say. The report gives no range, and says that there's one in whole percents without the option.
 
 ## Rules that must always hold
 1. The first day that a panel exceeds its strain limit is the day that a plain simulation gives,
@@ -19,6 +22,8 @@
    written out for the whole stay.
 8. A longer stay from the same day never shows less harm or a smaller clearance, and never moves a
    first day.
+9. Any range that's recommended with `--humidistat` can be set on a dial with steps of 5%.
+10. `--humidistat` changes nothing in the report above the recommended range.
 
 ## Other rules
 - The strain limit is for stretching. Squeezing has a threshold of its own, past which the panel is
@@ -30,9 +35,15 @@
 - A panel starts with no stress. After it passes its limit, it's still simulated as one piece.
 - Lengths in the report are rounded up to 0.1 mm, and shares of the limit up to a whole percent.
 - The range may leave joints that bind or gap, and the report lists them.
-- The range is in whole percents. It reaches no further than the log and the humidities that panels
-  were measured at, or 40% to 60% if that's wider. One that goes above 70% comes with a warning.
+- Without `--humidistat`, the range is in whole percents. It reaches no further than the log and the
+  humidities that panels were measured at, or 40% to 60% if that's wider.
+- With `--humidistat`, each of those ends goes to the nearest multiple of 5 that's safe for every panel,
+  even one that's past the logged humidity. The ends may meet. The "Below" and "Above" lines keep their
+  whole percents, and all else below the range follows it as it's printed.
+- A range that goes above 70% comes with a warning.
 - If no range suits every panel, the report names the panel that sets each end, and gives no range.
+  That report is the same with `--humidistat`.
+- The first line counts its days with a comma, as in "3,653 days", for a log or a stay.
 - Each reading holds until the next, and the first and last fill out their days. Readings with the
   same time are averaged. The simulation and the report see each hour's mean, to 0.1%.
 - A time's zone is ignored, even in putting readings in order, so the report's days are those written
