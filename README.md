@@ -60,7 +60,7 @@ the range and the days too dry or damp are as without the options. From two year
 lists each joint that starts to bind after the first year, or whose gap or crushing grows, or whose
 strain rises and ends above 80% of its limit:
 
-    6 panels over 3653 days, from 2027-10-01 to 2037-09-30
+    6 panels over 3,653 days, from 2027-10-01 to 2037-09-30
     Air taken from the log of 2025-10-01 to 2026-09-30
     ...
     Joints that get worse after the first year: 1 of 6

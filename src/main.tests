@@ -442,7 +442,7 @@ test "the help shows the options, and says why one year can mislead" with scenar
 
 test "ten years show what gets worse after the first" with scenarios {
   expected = """
-    6 panels over 3653 days, from 2027-10-01 to 2037-09-30
+    6 panels over 3,653 days, from 2027-10-01 to 2037-09-30
     Air taken from the log of 2025-10-01 to 2026-09-30
     Logged humidity: 32% to 70%
     Careful: readings are up to 31 days apart, and each holds until the next.
@@ -499,7 +499,7 @@ test "a stay starts with the log by default, and may get no worse" with scenario
     """
 
   expected = """
-    2 panels over 1096 days, from 2025-10-01 to 2028-09-30
+    2 panels over 1,096 days, from 2025-10-01 to 2028-09-30
     Air taken from the log of 2025-10-01 to 2026-09-30
     Logged humidity: 32% to 70%
     Careful: readings are up to 31 days apart, and each holds until the next.

@@ -34,8 +34,7 @@ fn share_of_limit(part: Part, outcome: Outcome) -> Text {
 
 fn heading(count: Size, log: HumidityLog, stay: HumidityLog?) -> Text {
   lived = stay else log
-  var days = (lived.hours.size / 24).with_noun("day", "days")
-  if stay is not none { days = days.replace(",", "") }
+  days = (lived.hours.size / 24).with_noun("day", "days")
   last_day = lived.day_of(lived.hours.size - 1)
   var text =
     "{count.with_noun("panel", "panels")} over {days}, from {lived.first_day} to {last_day}\n"

@@ -26,9 +26,7 @@ fn hours_of(log: HumidityLog, stay: Stay?) -> [Humidity] {
 
 fn heading(count: Size, log: HumidityLog, stay: Stay?) -> Text {
   (period, logged) = (period_of(log, stay), Period.of(log))
-
-  // Unlike a log's days, a stay's are written with no comma.
-  days = if stay is none { period.days().with_noun("day", "days") } else { "{period.days()} days" }
+  days = period.days().with_noun("day", "days")
   var text =
     "{count.with_noun("panel", "panels")} over {days}, from {period.first} to {period.last}\n"
   if stay is not none {

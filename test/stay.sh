@@ -14,7 +14,7 @@ sed '1d; s/^....//' "$examples/apartment.csv" | LC_ALL=C sort | awk '{ rest[NR] 
 }' > century.csv
 
 "$PROGRAM" panels.csv "$examples/apartment.csv" --from 9900-01-01 --years 100 > stay
-grep -qx '300 panels over 36524 days, from 9900-01-01 to 9999-12-31' stay
+grep -qx '300 panels over 36,524 days, from 9900-01-01 to 9999-12-31' stay
 grep -q '^  49 left side  *strain rises from .*% to 219% of its limit$' stay
 
 tables() {
