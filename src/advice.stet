@@ -27,6 +27,10 @@ pub data Ends { low: End, high: End }
 // If no air suits every panel, the low end is above the high one.
 pub fn Ends.is_range(self) -> Bool { @low.percent <= @high.percent }
 
+pub fn Ends.range(self) -> Range? {
+  if @is_range() { Range { low: @low.percent, high: @high.percent } } else { none }
+}
+
 // The range to search, which has ordinary room air and each of these humidities in it. Nothing is
 // gained by advising air that's drier or damper than any that the piece will meet or has known.
 pub fn range_around(humidities: [Humidity]) -> Range {

@@ -1,4 +1,4 @@
-// panelcast PANELS LOG [--from DATE] [--years N]
+// panelcast PANELS LOG [--from DATE] [--years N] [--humidistat]
 //
 // Exits with 1 for a mistake in a file, 2 for a wrong argument, a stay that's refused or a file
 // that can't be read, 3 if output was lost, and quietly with 141 if its reader has gone.
@@ -24,6 +24,7 @@ data Options {
   log: cli.File,     // a CSV file with the columns time and humidity
   from: time.Date?,  // the stay's first day, like 2027-03-15, or the log's first by default
   years: Years?,     // how many years it lasts, or 1 by default
+  humidistat: Bool,  // recommend a range that can be set on a dial with steps of 5%
 }
 
 Options is cli.Cli {
@@ -76,10 +77,12 @@ fn stay_of(options: Options, log: HumidityLog) -> Stay? {
 
 fn run(options: Options) {
   // Once a plain reader has found a mistake, nothing is forecast.
-  claim before report.print(_, _, _) { parts.read never failed and humidity_log.read never failed }
+  claim before report.print(_, _, _, _) {
+    parts.read never failed and humidity_log.read never failed
+  }
 
   // The report is of the stay that was asked for, if any was.
-  claim before report.print(_, log, asked) {
+  claim before report.print(_, log, asked, _) {
     match asked {
       none => options.from is none and options.years is none
       some(found) => (options.from is not none or options.years is not none)
@@ -91,7 +94,7 @@ fn run(options: Options) {
     load(options.panels, source => quick_list.read(source), text => batch.split(parts.read(text)))
   log = load(options.log, source => quick_log.read(source), humidity_log.read)
   asked = stay_of(options, log)
-  report.print(batches, log, asked) catch e {
+  report.print(batches, log, asked, options.humidistat) catch e {
     if e.reason is :closed { fail Failure { exit_code: 141, message: none } }
     fail Failure { exit_code: 3, message: "the output is incomplete: {e.text()}" }
   }

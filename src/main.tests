@@ -436,7 +436,7 @@ test "a bad date or number of years is refused by its option's name" with scenar
 test "the help shows the options, and says why one year can mislead" with scenarios {
   with_tool(() => {
     help = run_command("--help").stdout
-    expect help.contains(each("--from DATE", "--years N", "One year can mislead"))
+    expect help.contains(each("--from DATE", "--years N", "--humidistat", "One year can mislead"))
   })
 }
 
@@ -632,5 +632,44 @@ test "a list that's given a stay's clearances has no joint at risk in it" (seed:
     report = run_command("again.csv log.csv {options}").stdout
     expect report.contains("\nJoints at risk: none\n") and report.contains("first year: none\n")
     expect report.lines().all(line => not line.contains(" fixed ") or line.ends_with(" 0%"))
+  })
+}
+
+test "a stay for a humidistat gets the plain version's report" (seed: u64, other: u64)
+    with scenarios {
+  (list, readings) = (samples.list(seed, 3), samples.long_log(seed))
+  (from, years) = (samples.date(other, 2020, 2029), 1 + Int(other % 2))
+  expected =
+    plain_report.write(parts.read(list), humidity_log.read(readings), from, years, humidistat: true)
+  expect_result(list, readings, "--humidistat --from {from} --years {years}", CommandResult {
+    stdout: expected,
+  })
+}
+
+// The last table before the range is followed by a blank line.
+fn above_the_range(report: Str) -> Text {
+  (before, some(rest)) = report.cut_text("of strain limit\n") else panic("there's a table")
+  "{before}{rest.cut_text("\n\n").0}"
+}
+
+fn reasons_in(report: Str) -> List<Str> {
+  report.lines().filter(line => line.starts_with("  Below ") or line.starts_with("  Above "))
+}
+
+test "--humidistat gives steps of 5, and leaves alone what's said of the panels" (
+  seed: u64,
+  count: u8,
+) with scenarios {
+  (list, readings) = (samples.list(seed, 1 + count % 12), samples.log(seed, count % 9))
+  scenarios.run(main, autostart: false, files: [("list.csv", list), ("log.csv", readings)], () => {
+    exact = run_command("list.csv log.csv").stdout
+    rounded = run_command("list.csv log.csv --humidistat").stdout
+    expect above_the_range(rounded) == above_the_range(exact)
+    expect reasons_in(rounded) == reasons_in(exact)
+    if not exact.contains("Recommended humidity: ") { expect rounded == exact }
+    if rounded.cut_text("Recommended humidity: ").1 is some(rest) {
+      ends = rest.cut('\n').0.split_text(" to ").list()
+      expect ends.size == 2 and ends.all(end => end.ends_with("0%") or end.ends_with("5%"))
+    }
   })
 }

@@ -2,7 +2,7 @@
 // tests hold the real report to this one, byte for byte.
 import time
 import unicode
-import ./advice { End }
+import ./advice { End, Percent }
 import ./humidity_log { HumidityLog }
 import ./panel { Outcome, Panel, TwoStrains }
 import ./parts { Part }
@@ -171,9 +171,9 @@ fn reasons(list: [Part], low: End, high: End) -> Text {
   text
 }
 
-fn days_outside(log: HumidityLog, low: End, high: End) -> Text {
-  too_dry = log.days_with(humidity => humidity < low.percent * 10).with_noun("day", "days")
-  too_damp = log.days_with(humidity => humidity > high.percent * 10).with_noun("day", "days")
+fn days_outside(log: HumidityLog, low: Int, high: Int) -> Text {
+  too_dry = log.days_with(humidity => humidity < low * 10).with_noun("day", "days")
+  too_damp = log.days_with(humidity => humidity > high * 10).with_noun("day", "days")
   "  The logged room is too dry on {too_dry}, and too damp on {too_damp}.\n"
 }
 
@@ -186,7 +186,18 @@ fn is_too_damp(panel: Panel, humidity: Humidity) -> Bool {
   plain.settled_swelling(panel, settled_moisture(humidity)) - panel.swell_room > panel.crush_limit
 }
 
-fn recommendation(list: [Part], log: HumidityLog, stay: HumidityLog?) -> Text {
+// Tries every setting of the dial on every panel.
+fn nearest_safe_setting(list: [Part], end: End) -> Percent? {
+  safe = List.filled_by(21, i => Percent(i * 5)).filter(setting => {
+    not list.any(
+      part => is_too_dry(part.panel, setting * 10) or is_too_damp(part.panel, setting * 10)
+    )
+  })
+
+  safe.min_by(setting => (Int(setting) - end.percent).abs())
+}
+
+fn recommendation(list: [Part], log: HumidityLog, stay: HumidityLog?, humidistat: Bool) -> Text {
   searched = advice.range_around(list.map(part => part.measured_at) + [log.driest(), log.dampest()])
   var low = End { percent: searched.low, set_by: none }
   while list.find_where(part => is_too_dry(part.panel, low.percent * 10)) is some(weak) {
@@ -204,20 +215,35 @@ fn recommendation(list: [Part], log: HumidityLog, stay: HumidityLog?) -> Text {
       + "  That can take more than the clearances above, which are only for the logged air.\n"
   }
 
-  var text = "Recommended humidity: {low.percent}% to {high.percent}%\n"
+  var from = low.percent, to = high.percent
+  if humidistat {
+    (some(lower), some(upper)) = (nearest_safe_setting(list, low), nearest_safe_setting(list, high))
+      else return "No humidity range in steps of 5% is safe for every panel\n{reasons(list, low, high)}"
+        + "  Forecast again without --humidistat for a range in whole percents.\n"
+
+    (from, to) = (lower, upper)
+  }
+
+  var text = "Recommended humidity: {from}% to {to}%\n"
   text.add(reasons(list, low, high))
-  text.add(days_outside(log, low, high))
+  text.add(days_outside(log, from, to))
   (lived, noun) = (stay else log, if stay is none { "log" } else { "stay" })
   text.add("  Replayed within this range, the {noun} keeps every panel under its strain limit.\n")
-  if high.percent > moldy_percent {
+  if to > moldy_percent {
     text.add("  Careful: air above {moldy_percent}% also invites mold, which isn't forecast.\n")
   }
 
-  replay = simulate(list, lived.hours.map(hour => hour.clamp(low.percent * 10, high.percent * 10)))
+  replay = simulate(list, lived.hours.map(hour => hour.clamp(from * 10, to * 10)))
   "{text}\n{joints_at_risk("Joints still at risk within that range", list, replay, lived)}"
 }
 
-pub fn write(list: [Part], log: HumidityLog, from: time.Date? = none, years: Int? = none) -> Text {
+pub fn write(
+  list: [Part],
+  log: HumidityLog,
+  from: time.Date? = none,
+  years: Int? = none,
+  humidistat: Bool = false,
+) -> Text {
   first_day = from else log.first_day
   stay: HumidityLog? = if from is none and years is none {
     none
@@ -231,7 +257,7 @@ pub fn write(list: [Part], log: HumidityLog, from: time.Date? = none, years: Int
     heading(list.size, log, stay),
     joints_at_risk("Joints at risk", list, outcomes, lived),
     clearances(list, outcomes),
-    recommendation(list, log, stay),
+    recommendation(list, log, stay, humidistat),
   ]
 
   if (years else 1) >= 2 {

@@ -6,6 +6,7 @@ import ./advice { End, Ends, Range }
 import ./batch { Batch, panels_in }
 import ./finding { Findings }
 import ./forecast { Forecast, Replay, Tally }
+import ./humidistat
 import ./humidity_log { HumidityLog }
 import ./sorption { Humidity, Moisture }
 import ./stay { Period, Stay }
@@ -73,9 +74,9 @@ fn reasons(batches: [Batch], low: End, high: End) -> Text {
   text
 }
 
-fn days_outside(log: HumidityLog, low: End, high: End) -> Text {
-  too_dry = log.days_with(humidity => humidity < low.percent * 10).with_noun("day", "days")
-  too_damp = log.days_with(humidity => humidity > high.percent * 10).with_noun("day", "days")
+fn days_outside(log: HumidityLog, range: Range) -> Text {
+  too_dry = log.days_with(humidity => humidity < range.low * 10).with_noun("day", "days")
+  too_damp = log.days_with(humidity => humidity > range.high * 10).with_noun("day", "days")
   "  The logged room is too dry on {too_dry}, and too damp on {too_damp}.\n"
 }
 
@@ -89,9 +90,16 @@ fn no_range(batches: [Batch], ends: Ends, searched: ProofOnly<Range>) -> Text {
     + "  That can take more than the clearances above, which are only for the logged air.\n"
 }
 
+fn no_setting(batches: [Batch], ends: Ends) -> Text {
+  "No humidity range in steps of {humidistat.step}% is safe for every panel\n"
+    + reasons(batches, ends.low, ends.high)
+    + "  Forecast again without --humidistat for a range in whole percents.\n"
+}
+
 fn recommendation(
   batches: [Batch],
   ends: Ends,
+  range: Range,
   replays: [Replay],
   log: HumidityLog,
   stay: Stay?,
@@ -101,25 +109,21 @@ fn recommendation(
 
   // Each batch has come through the log or the stay, held within the very range that's printed.
   proved require every i in 0..batches.size {
-    replays[i].is_of(
-      batches[i],
-      advice.held_air(hours_of(log, stay), ends.low.percent, ends.high.percent),
-    )
+    replays[i].is_of(batches[i], advice.held_air(hours_of(log, stay), range.low, range.high))
   }
 
-  // That range is the widest that's safe for the whole list.
+  // The ends are those of the widest range that's safe for the whole list.
   proved require ends.are_for(panels_in(batches), searched), ends.is_range()
-  claim result.starts_with("Recommended humidity: {ends.low.percent}% to {ends.high.percent}%\n")
+  claim result.starts_with("Recommended humidity: {range.low}% to {range.high}%\n")
 
-  Ends { low, high } = ends
-  var text = "Recommended humidity: {low.percent}% to {high.percent}%\n"
-  text.add(reasons(batches, low, high))
-  text.add(days_outside(log, low, high))
+  var text = "Recommended humidity: {range.low}% to {range.high}%\n"
+  text.add(reasons(batches, ends.low, ends.high))
+  text.add(days_outside(log, range))
   replayed = if stay is none { "log" } else { "stay" }
   text.add(
     "  Replayed within this range, the {replayed} keeps every panel under its strain limit.\n"
   )
-  if high.percent > moldy_percent {
+  if range.high > moldy_percent {
     text.add("  Careful: air above {moldy_percent}% also invites mold, which isn't forecast.\n")
   }
 
@@ -305,26 +309,24 @@ proof fn has_every_start(batches: [Batch], searched: Range) {
   }
 }
 
-fn common_ends(batches: [Batch], forecasts: [Forecast], searched: Range) -> Ends {
-  proved require forecasts.size == batches.size
-  proved require every i in 0..batches.size {
-    forecasts[i].ends.are_for(batches[i].panels(), searched)
-  }
+fn common_ends(batches: [Batch], found: [Ends], searched: Range) -> Ends {
+  proved require found.size == batches.size
+  proved require every i in 0..batches.size { found[i].are_for(batches[i].panels(), searched) }
 
   claim result.are_for(panels_in(batches), searched)
 
   var ends = advice.ends([], searched), before: Size = 0
-  for i, forecast in forecasts {
+  for i, later in found {
     invariant before == panels_in(batches[..i]).size,
       ends.are_for(panels_in(batches[..i]), searched)
 
     spec earlier = ends
-    ends.narrow(forecast.ends, before)
+    ends.narrow(later, before)
     before += batches[i].size
     proof advice.narrowing_joins_lists(
       earlier,
       panels_in(batches[..i]),
-      forecast.ends,
+      later,
       batches[i].panels(),
       searched,
     )
@@ -333,7 +335,18 @@ fn common_ends(batches: [Batch], forecasts: [Forecast], searched: Range) -> Ends
   ends
 }
 
-pub fn print(batches: [Batch], log: HumidityLog, stay: Stay? = none) {
+fn range_to_give(batches: [Batch], ends: Ends, for_humidistat: Bool) -> Range? {
+  exact = try ends.range()
+  if not for_humidistat { return exact }
+
+  found = parallel.map(batches, batch => {
+    advice.ends(batch.rows().map(row => row.panel()), humidistat.any_air)
+  })
+
+  humidistat.round(exact, common_ends(batches, found, humidistat.any_air))
+}
+
+pub fn print(batches: [Batch], log: HumidityLog, stay: Stay? = none, for_humidistat: Bool = false) {
   spec air = hours_of(log, stay).map(humidity => sorption.settled_moisture(humidity))
 
   // The table of clearances is given each batch's own findings, which are the plain simulation's.
@@ -356,12 +369,9 @@ pub fn print(batches: [Batch], log: HumidityLog, stay: Stay? = none) {
     forecasts[i].findings.listed == batches[i].listed.map(row => finding.plainly(row, air))
   }
 
-  ends = common_ends(batches, forecasts, searched)
-  held: Weather? = if ends.is_range() {
-    advice.held_within(hours, ends.low.percent, ends.high.percent)
-  } else {
-    none
-  }
+  ends = common_ends(batches, forecasts.map(forecast => forecast.ends), searched)
+  given = range_to_give(batches, ends, for_humidistat)
+  held = given.map(range => advice.held_within(hours, range.low, range.high))
 
   // The first two tables are about as long as each other, so each hides half of the replays.
   calendar = Calendar(period_of(log, stay), panel_count)
@@ -395,14 +405,16 @@ pub fn print(batches: [Batch], log: HumidityLog, stay: Stay? = none) {
     return io.write_stdout("\n{no_range(batches, ends, bounds)}")
   }
 
+  range = given else return io.write_stdout("\n{no_setting(batches, ends)}")
+
   // Each batch was replayed exactly once.
   prove every i in 0..batches.size { (even[i] is none) != (odd[i] is none) }
   replays = List.filled_by(batches.size, i => even[i] else odd[i] else panic("it was replayed"))
   remaining = RiskTable.of(replays.map(replay => replay.tally))
   io.write_stdout(
-    "\n{recommendation(batches, ends, replays, log, stay, bounds)}"
+    "\n{recommendation(batches, ends, range, replays, log, stay, bounds)}"
       + remaining.heading("Joints still at risk within that range", panel_count)
   )
-  spec held_air = advice.held_air(hours, ends.low.percent, ends.high.percent)
+  spec held_air = advice.held_air(hours, range.low, range.high)
   print_remaining(remaining, batches, replays, calendar, proof_only(held_air))
 }

@@ -61,3 +61,14 @@ test "a long name only moves its own line among the joints that get worse" {
   expect Stdout.out.utf8_lossy().contains("{name}  strain rises")
   expect Stdout.out.utf8_lossy() == plain_report.write(parts.read(list), log, years: 2)
 }
+
+test "a humidistat's report is the same however the list is cut into batches" (
+  seed: u64,
+  count: u8,
+  size: u8,
+) {
+  (panels, log) =
+    (parts.read(samples.list(seed, 1 + count % 12)), humidity_log.read(samples.log(seed, 4)))
+  print(batch.split(panels, 1 + size % 7), log, for_humidistat: true)
+  expect Stdout.out.utf8_lossy() == plain_report.write(panels, log, humidistat: true)
+}
