@@ -882,3 +882,53 @@ test "where no range is safe, --humidistat changes nothing" with scenarios {
 
   expect_result(list, from_october, "--humidistat", CommandResult { stdout: expected })
 }
+
+// The report from the range on, for an oak top that's fixed with no room, and any other rows.
+fn humidistat_advice(measured_at: Int, other_rows: Str = "") -> Text {
+  top = "top,oak,flat,480,14,wax,bare,fixed,0,0,{measured_at}"
+  scenarios.write_file("top.csv", "{chest.lines()[0]}\n{top}\n{other_rows}")
+  scenarios.write_file("year.csv", from_october)
+  result = run_command("top.csv year.csv --humidistat")
+  expect result.exit_code == 0
+  table_on = result.stdout.cut_text("of strain limit\n").1 else panic("there's a table")
+  table_on.cut_text("\n\n").1 else panic("there's advice")
+}
+
+test "an end isn't rounded into air that puts a panel at risk" with scenarios {
+  expected = """
+    Recommended humidity: 50% to 60%
+      Below 47%, top is at risk of splitting.
+      Above 63%, top is at risk of being crushed.
+      The logged room is too dry on 181 days, and too damp on 121 days.
+      Replayed within this range, the log keeps every panel under its strain limit.
+
+    Joints still at risk within that range: none
+
+    """
+
+  with_tool(() => { expect humidistat_advice(58) == expected })
+}
+
+// Without the option, these ranges are 32% to 49%, 32% to 50%, 84% to 88% and 90% to 93%. No panel
+// is named for 32%, 88% or 93%, which are only as far as the search went.
+test "an end only goes past the searched air if every panel bears that" with scenarios {
+  (measured_at, range) =
+    each((42, "30% to 45%"), (44, "35% to 50%"), (88, "85% to 90%"), (93, "90% to 90%"))
+  with_tool(() => {
+    expect humidistat_advice(measured_at).starts_with("Recommended humidity: {range}\n")
+  })
+}
+
+test "a safe range with no multiple of 5 in it gives a humidistat none" with scenarios {
+  expected = """
+    No humidity range in steps of 5% is safe for every panel
+      Below 42%, top is at risk of splitting.
+      Above 44%, lid is at risk of being crushed.
+      Forecast again without --humidistat for a range in whole percents.
+
+    """
+
+  with_tool(() => {
+    expect humidistat_advice(54, "lid,beech,flat,300,10,bare,bare,floating,0,3,38") == expected
+  })
+}

@@ -15,6 +15,11 @@ grep -qx 'Joints at risk: 100000 of 120000' out
 test "$(grep -c 'left side .*over its strain limit on 2025-11-10' out)" = 20000
 grep -qx 'Recommended humidity: 43% to 61%' out
 
+"$PROGRAM" panels.csv minutes.csv --humidistat > rounded
+grep -qx 'Recommended humidity: 45% to 60%' rounded
+sed '/^Recommended/,$d' out > above
+sed '/^Recommended/,$d' rounded | cmp above -
+
 printf 'time,humidity\n0000-01-01,55\n9999-12-01,20\n9999-12-31,20\n' > ages.csv
 "$PROGRAM" "$examples/bureau.csv" ages.csv > out
 grep -q 'readings are up to 3652394 days apart' out
