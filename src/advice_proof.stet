@@ -104,15 +104,14 @@ pub proof fn narrowing_joins_lists(
 // `humidities` is any other log, of any length, that stays inside the recommended range.
 pub proof fn any_weather_in_the_range_is_safe(
   panels: [Panel],
-  searched: Range,
-  found: Ends,
+  range: Range,
   i: Size,
   humidities: [Humidity],
   air: [Moisture],
 ) {
-  spec (low, high) = (found.low.percent, found.high.percent)
+  spec (low, high) = (range.low, range.high)
 
-  require found.are_for(panels, searched), i < panels.size, air.size == humidities.size <= max_hours
+  require range.suits(panels), i < panels.size, air.size == humidities.size <= max_hours
   require every hour in 0..air.size {
     low * 10 <= humidities[hour] <= high * 10 and air[hour] == settled_moisture(humidities[hour])
   }
@@ -150,6 +149,10 @@ pub proof fn bearing_is_settling_unharmed(panel: Panel, percent: Percent) {
 // Every panel could settle in this air and come to no harm.
 pub spec fn suits_all(panels: [Panel], percent: Percent) -> Bool {
   every panel in panels { bears_dry(panel, percent) and bears_damp(panel, percent) }
+}
+
+pub spec fn Range.suits(self, panels: [Panel]) -> Bool {
+  suits_all(panels, @low) and suits_all(panels, @high)
 }
 
 // Of the humidities that were searched, the range has just those that suit every panel.

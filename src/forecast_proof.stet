@@ -52,29 +52,15 @@ proof fn damage_is_harm(row: Row, air: [Moisture]) {
 }
 
 // So a range that's found is also given.
-pub proof fn replay_passes(
-  panels: [Panel],
-  searched: Range,
-  ends: Ends,
-  i: Size,
-  row: Row,
-  hours: [Humidity],
-) {
-  spec (low, high) = (ends.low.percent, ends.high.percent)
+pub proof fn replay_passes(panels: [Panel], range: Range, i: Size, row: Row, hours: [Humidity]) {
+  spec (low, high) = (range.low, range.high)
 
-  require ends.are_for(panels, searched), ends.is_range(), hours.size <= max_hours
+  require range.suits(panels), hours.size <= max_hours
   require i < panels.size, panels[i] == row.panel()
 
   claim not finding.plainly(row, advice.held_air(hours, low, high)).harm.is_damage()
 
   spec held = hours.map(humidity => Humidity(min(max(humidity, low * 10), high * 10)))
-  advice.any_weather_in_the_range_is_safe(
-    panels,
-    searched,
-    ends,
-    i,
-    held,
-    advice.held_air(hours, low, high),
-  )
+  advice.any_weather_in_the_range_is_safe(panels, range, i, held, advice.held_air(hours, low, high))
   damage_is_harm(row, advice.held_air(hours, low, high))
 }

@@ -90,6 +90,9 @@ fn run(options: Options) {
     }
   }
 
+  // Its range is for a humidistat just when that was asked for.
+  claim before report.print(_, _, _, for_humidistat) { for_humidistat == options.humidistat }
+
   batches =
     load(options.panels, source => quick_list.read(source), text => batch.split(parts.read(text)))
   log = load(options.log, source => quick_log.read(source), humidity_log.read)

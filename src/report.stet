@@ -2,7 +2,7 @@
 import cores
 import io
 import parallel
-import ./advice { End, Ends, Range }
+import ./advice { End, Ends, Percent, Range }
 import ./batch { Batch, panels_in }
 import ./finding { Findings }
 import ./forecast { Forecast, Replay, Tally }
@@ -91,6 +91,12 @@ fn no_range(batches: [Batch], ends: Ends, searched: ProofOnly<Range>) -> Text {
 }
 
 fn no_setting(batches: [Batch], ends: Ends) -> Text {
+  // This too is only said if it's so.
+  proved require ends.is_range()
+  proved require every setting: Percent {
+    not humidistat.is_safe_setting(setting, panels_in(batches))
+  }
+
   "No humidity range in steps of {humidistat.step}% is safe for every panel\n"
     + reasons(batches, ends.low, ends.high)
     + "  Forecast again without --humidistat for a range in whole percents.\n"
@@ -111,6 +117,9 @@ fn recommendation(
   proved require every i in 0..batches.size {
     replays[i].is_of(batches[i], advice.held_air(hours_of(log, stay), range.low, range.high))
   }
+
+  // By `advice.any_weather_in_the_range_is_safe`, no weather in it harms a panel.
+  proved require range.suits(panels_in(batches))
 
   // The ends are those of the widest range that's safe for the whole list.
   proved require ends.are_for(panels_in(batches), searched), ends.is_range()
@@ -335,15 +344,39 @@ fn common_ends(batches: [Batch], found: [Ends], searched: Range) -> Ends {
   ends
 }
 
-fn range_to_give(batches: [Batch], ends: Ends, for_humidistat: Bool) -> Range? {
+spec fn is_to_give(given: Range?, batches: [Batch], ends: Ends, for_humidistat: Bool) -> Bool {
+  if not ends.is_range() { return given is none }
+
+  exact = Range { low: ends.low.percent, high: ends.high.percent }
+  if for_humidistat {
+    humidistat.is_rounded(given, exact, panels_in(batches))
+  } else {
+    given == exact
+  }
+}
+
+fn range_to_give(
+  batches: [Batch],
+  ends: Ends,
+  for_humidistat: Bool,
+  searched: ProofOnly<Range>,
+) -> Range? {
+  proved require ends.are_for(panels_in(batches), searched)
+  claim is_to_give(result, batches, ends, for_humidistat)
+  claim if result is some(range) { range.suits(panels_in(batches)) }
+
   exact = try ends.range()
+  proof advice.range_is_the_widest(panels_in(batches), searched, ends, exact.low)
+  proof advice.range_is_the_widest(panels_in(batches), searched, ends, exact.high)
   if not for_humidistat { return exact }
 
   found = parallel.map(batches, batch => {
     advice.ends(batch.rows().map(row => row.panel()), humidistat.any_air)
   })
 
-  humidistat.round(exact, common_ends(batches, found, humidistat.any_air))
+  bearable = common_ends(batches, found, humidistat.any_air)
+  proof humidistat.rounding_is_nearest_and_safe(exact, bearable, panels_in(batches))
+  humidistat.round(exact, bearable)
 }
 
 pub fn print(batches: [Batch], log: HumidityLog, stay: Stay? = none, for_humidistat: Bool = false) {
@@ -359,6 +392,18 @@ pub fn print(batches: [Batch], log: HumidityLog, stay: Stay? = none, for_humidis
     i < listed.size and findings.listed == listed[i].listed.map(row => finding.plainly(row, air))
   }
 
+  // The range that's printed is the widest, or for a humidistat, the nearest safe one to that.
+  claim before recommendation(_, ends, range, _, _, _, _) {
+    is_to_give(range, batches, ends, for_humidistat)
+  }
+
+  // An owner can set it on the dial.
+  claim before recommendation(_, _, range, _, _, _, _) {
+    if for_humidistat { range.low % 5 == 0 and range.high % 5 == 0 }
+  }
+
+  claim if not for_humidistat { no_setting never called }
+
   panel_count = Size(batches.sum(batch => batch.size))
   searched = range_to_search(batches, log)
   hours = hours_of(log, stay)
@@ -370,7 +415,8 @@ pub fn print(batches: [Batch], log: HumidityLog, stay: Stay? = none, for_humidis
   }
 
   ends = common_ends(batches, forecasts.map(forecast => forecast.ends), searched)
-  given = range_to_give(batches, ends, for_humidistat)
+  bounds: ProofOnly<Range> = proof_only(searched)
+  given = range_to_give(batches, ends, for_humidistat, bounds)
   held = given.map(range => advice.held_within(hours, range.low, range.high))
 
   // The first two tables are about as long as each other, so each hides half of the replays.
@@ -400,7 +446,6 @@ pub fn print(batches: [Batch], log: HumidityLog, stay: Stay? = none, for_humidis
     :odd,
   )
 
-  bounds: ProofOnly<Range> = proof_only(searched)
   if not ends.is_range() {
     return io.write_stdout("\n{no_range(batches, ends, bounds)}")
   }
