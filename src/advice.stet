@@ -125,6 +125,7 @@ fn high_end(panels: [Panel], from: Percent) -> End {
 
     // The earlier panels still bear it, since it only got drier.
     prove every done in 0..i { bears_damp(panels[done], end.percent) } by {
+      // As in `low_end`, but the other way.
       bears_less(panels[done], end.percent, earlier.percent)
     }
   }

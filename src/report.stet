@@ -366,7 +366,11 @@ fn range_to_give(
   claim if result is some(range) { range.suits(panels_in(batches)) }
 
   exact = try ends.range()
+
+  // Every panel bears its low end,
   proof advice.range_is_the_widest(panels_in(batches), searched, ends, exact.low)
+
+  // and its high one.
   proof advice.range_is_the_widest(panels_in(batches), searched, ends, exact.high)
   if not for_humidistat { return exact }
 

@@ -24,7 +24,6 @@ pub proof fn a_missing_day_follows_the_one_before(date: Date, day_before: Date, 
   require logged.latest_like(date) is none, logged.latest_like(day_before) is not none
   claim source_of(date, logged) == source_of(day_before, logged)
 
-  time.date_round_trip_from_day(epoch_day(date) - 1)
   time.epoch_day_is_monotonic(day_before, logged.last)
 }
 
