@@ -74,6 +74,26 @@ A day inside the log has its own air. Any other has that of the log's latest day
 and day, or if there's none, as for 29 February, what the day before it would have. So a stay never
 meets air that's drier or damper than the log's.
 
+## A range for a humidistat
+The dial on a humidifier or a dehumidifier moves in steps of 5%. `--humidistat` recommends a range that
+it can be set to, with or without a stay:
+
+    tmp/panelcast examples/bureau.csv examples/apartment.csv --humidistat
+
+    Recommended humidity: 45% to 60%
+      Below 43%, left side is at risk of splitting.
+      Above 61%, left side is at risk of being crushed.
+      The logged room is too dry on 187 days, and too damp on 61 days.
+      Replayed within this range, the log keeps every panel under its strain limit.
+
+Each end goes to the nearest multiple of 5 that's safe for every panel. It may go a little past the
+logged humidity, and the two ends may meet. But if a panel is at risk above 63%, that end is 60% and
+not 65%. If no multiple of 5 is safe, as with 42% to 44%, the report says so and gives no range.
+
+The days too dry or damp, the replay, the warning about mold and the joints still at risk follow the
+range as it's printed. The "Below" and "Above" lines keep their whole percents, and nothing above the
+range changes. If no range is safe without the option, the report is the same with it.
+
 ## The list of panels
 A CSV file with a row for each panel. Measure across the grain, and add both edges' room together.
 
@@ -156,11 +176,14 @@ rule out a panic.
 
 **The range**
 - No weather that stays inside the recommended range crushes any panel on the list, or stretches one
-  past four fifths of its limit.
-- The range has just the whole percents that every panel could settle in without that harm, out of
-  those that are searched. Those take in the whole log, and 40% to 60%. A panel that's found to set an
-  end couldn't settle a percent beyond it.
-- The report only says that no range is safe if no whole percent from 0 to 100 suits every panel.
+  past four fifths of its limit, with or without `--humidistat`.
+- Without that option, the range has just the whole percents that every panel could settle in without
+  that harm, out of those that are searched. Those take in the whole log, and 40% to 60%. A panel that's
+  found to set an end couldn't settle a percent beyond it.
+- With it, both ends are multiples of 5. Each is the nearest to that range's end, of those that every
+  panel could settle in without that harm.
+- The report only says that no range is safe if no whole percent from 0 to 100 suits every panel. It
+  only says that none in steps of 5% is safe if some whole percent does, and no multiple of 5.
 - Before a range is given, every batch of panels is replayed once, in the log or the stay held within
   the very range that's printed. The replay is checked for every panel on every run, and it's also
   proved to pass. The last table is given just the joints that the plain simulation finds at risk in it.
@@ -201,6 +224,8 @@ src/advice_proof.stet and src/stay_proof.stet state most of the rules above.
   each day of the year are compared with a plain version that has a calendar of its own.
 - That a bad date or number of years is refused, when the table of joints that get worse is printed,
   and which lines each joint gets in it.
+- That `--humidistat` leaves the text above the range as it is, and the "Below" and "Above" lines, and a
+  report that has no safe range. The figures that the tables there are given are proved either way.
 - That a name is refused if it's blank or a repeat, but for invisible characters or how it's typed.
 - That a panel really comes to harm in air that stays a percent beyond its end of the range. The proof
   takes it to have settled there.
