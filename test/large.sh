@@ -1,5 +1,6 @@
 #!/bin/sh
-# Runs a museum's worth of panels against a year of readings a minute apart.
+# Runs a museum's worth of panels against a year of readings a minute apart, and then a log whose
+# mistyped year stretches it over the whole calendar.
 set -eu
 examples=$(dirname "$0")/../examples
 
@@ -18,6 +19,11 @@ grep -qx 'Recommended humidity: 43% to 61%' out
 grep -qx 'Recommended humidity: 45% to 60%' rounded
 sed '/^Recommended/,$d' out > above
 sed '/^Recommended/,$d' rounded | cmp above -
+
+printf 'time,humidity\n0000-01-01,55\n9999-12-01,20\n9999-12-31,20\n' > ages.csv
+"$PROGRAM" "$examples/bureau.csv" ages.csv > out
+grep -q 'readings are up to 3652394 days apart' out
+grep -q 'left side .*over its strain limit on 9999-12-' out
 
 # One very long name mustn't widen every other line.
 awk 'NR == 2 { for (i = 0; i < 10000; i++) printf "0123456789" } NR <= 1001' panels.csv > long.csv
