@@ -1,0 +1,60 @@
+# Reviews
+
+## 2027-01-08, of commit 7c197f8
+One bug was found. Nothing that was tried broke SPEC.md's three rules or the two for `--humidistat`.
+
+### What was tried
+- About 6,000 generated lists and logs through the built tool, against a separate model of the whole
+  report. They had extreme boards, shuffled and repeated readings, long quoted notes, stays around
+  29 February, and `--humidistat` with a range, with none on the dial and with none at all. Every line
+  matched. The columns' padding wasn't compared.
+- The diffusion against 900 terms of its series, for oak from 6 to 1,000 mm.
+- Odd line endings, quotes, byte-order marks, numbers, times, names and options. Files that were
+  doubled, cut short, linked, piped or replaced during a run, the report as input, and a full disk.
+- 500,000 panels for a year (0.5 s) and for 100 years (40 s), and a log of 7,000 years. Nothing panicked.
+
+The rows below have the columns of examples/bureau.csv.
+
+### Bug 1: a joint that binds or gaps inside the recommended range isn't listed
+    drawer,oak,flat,180,10,bare,bare,floating,0.3,5,45
+
+    time,humidity
+    2026-01-01,30
+    2026-06-01,45
+    2026-12-31,30
+
+- **The right answer** lists the drawer after the range. README.md says "Joints that would still bind
+  or gap inside it are listed after it", and NOTES.md says the same. With a log that stays at 50%, the
+  tool itself says that this drawer binds on the second day.
+- **The program** prints "Recommended humidity: 30% to 54%", or 30% to 50% with `--humidistat`, and then
+  "Joints still at risk within that range: none". Binding isn't mentioned anywhere in the report.
+- **A gap is missed too.** `back,pine,flat,300,8,bare,bare,floating,3,1,55`, with readings of 50, 60 and
+  50 on those dates, gets 40% to 60% and "none". With a log that stays at 42%, it opens a gap of 0.7 mm.
+
+### For the owner to decide
+These follow the rules as they're written, or are stated gaps, but could hurt a user. The worst is first.
+
+1. **Should the report say that the range only holds for a piece that's still as it was measured?** The
+   example's left side gets 43% to 61%. Log 68% from 2026-06-01, and 43% from 2026-09-01 to 2027-05-31,
+   as for an owner who only follows the advice after one summer. The crushed panel passes its limit on
+   2026-09-08, in air inside the range, and peaks at 137%. Rule 4 in NOTES.md doesn't mention this.
+2. **Should a stay take its air from a long silence?** In examples/apartment.csv, mistype the last date
+   as 2027-09-30, and give `--from 2027-10-01 --years 10`. The whole stay is then one reading, and the
+   report says "Joints at risk: none", with the left side at 26% of its limit in place of 219%. It warns
+   that readings are 366 days apart, but still shows "Logged humidity: 22% to 68%".
+3. **Should a note be allowed to swallow a row?** Add a `note` column, and type a ditto mark in two rows:
+
+       back,oak,flat,300,9,wax,wax,floating,5,9,55,"
+       side,oak,flat,480,14,veneer,bare,fixed,0,0,55,"
+
+   That's valid CSV for one row, so the side is dropped with no warning. With the example's log, the
+   report finds no risk and recommends 22% to 68%, in which the side reaches 192% of its limit.
+4. **Should a file that ends with no line break get a warning?** Cut the last two bytes off the example's
+   log, and 49% is read as 4%, which takes the drawer bottom from 63% of its limit to 100%. Do that to
+   the list, and a panel was measured at 5%, so "No humidity range is safe". The 5% is never shown.
+5. **Is the safe multiple of 5 the one that's wanted?** This is open in NOTES.md. The left side, measured
+   at 54%, gets 42% to 60%, and with `--humidistat` 45% to 60%, where the ticket's nearest multiple is
+   40%. At 40% it reaches 90% of its limit, so the program's choice is the safer one.
+6. **Is a slow board's error acceptable in a stay?** README.md gives it for one year, and it can grow.
+   Over ten of the example's years, bare oak's shrinkage is 7% high at 300 mm thick, but 144% high at
+   1,000 mm. Up to 150 mm it's within 2%, so furniture is hardly affected.
