@@ -151,17 +151,16 @@ A stay's time grows with its length. A hundred years take 0.03 s for the example
 70 MB for those 500,000 panels.
 
 ## What's proved, and what's only tested
-The plain simulation in src/plain.stet defines a forecast. The proofs start from each panel's numbers
-and each hour's humidity, once both files have been read, and end at the figures that the tables are
-given. They hold for any panels and a log of any length. They're about runs that finish, and don't
-rule out a panic.
+A forecast is defined by the plain simulation in src/plain.stet, which steps one panel an hour at a
+time. The proofs are about that model, and not about real wood. They start once both files have been
+turned into its numbers, and end at the figures that are handed over for printing. They hold for any
+panels and a log of any length. They're about runs that finish, and don't rule out a crash.
 
 ### Proved
 **Figures and first days**
 - Every figure and first day that's found is the plain simulation's, whichever other panels are on
-  the list. A length is only rounded up to 0.1 mm, and a share of the limit to a whole percent. That
-  covers the exact lanes, the floats' brackets with all their rounding, the days that are taken in one
-  step, and the choice of which panels to run again.
+  the list, and whatever shortcuts are taken for speed. A length is only rounded up to 0.1 mm, and a
+  share of the limit to a whole percent.
 - The day that's given for passing the strain limit is the day on which that first happens. A panel
   that passes it is always listed as at risk, at over 100%.
 - A panel is listed as at risk just when it binds, gaps, is crushed or is stretched past four fifths
@@ -169,24 +168,28 @@ rule out a panic.
 
 **Room to move**
 - A panel whose joint has room for its swelling and shrinking is never pressed, crushed or stretched,
-  and isn't listed as at risk. One with any less room is pressed, stretched or left with a gap. A
-  floating panel is never stretched at all.
+  and isn't listed as at risk. One that moves further than its room is pressed, stretched or left with
+  a gap. A floating panel is never stretched at all.
 - A panel that's given at least the clearances that are found for it has that room through the same
   log or stay. The digits that are written for those clearances are the ones that were found.
 
 **The range**
-- No weather that stays inside the recommended range crushes any panel on the list, or stretches one
-  past four fifths of its limit, with or without `--humidistat`.
-- Without that option, the range has just the whole percents that every panel could settle in without
-  that harm, out of those that are searched. Those take in the whole log, and 40% to 60%. A panel that's
-  found to set an end couldn't settle a percent beyond it.
-- With it, both ends are multiples of 5. Each is the nearest to that range's end, of those that every
-  panel could settle in without that harm.
-- The report only says that no range is safe if no whole percent from 0 to 100 suits every panel. It
-  only says that none in steps of 5% is safe if some whole percent does, and no multiple of 5.
-- Before a range is given, every batch of panels is replayed once, in the log or the stay held within
-  the very range that's printed. The replay is checked for every panel on every run, and it's also
-  proved to pass. The last table is given just the joints that the plain simulation finds at risk in it.
+
+A humidity is *safe* if every panel could settle in it without being crushed, or stretched past four
+fifths of its limit. That's for panels as they were measured. One that has since been crushed by damper
+air can split inside the range.
+- No weather that stays inside the recommended range from the start crushes any panel on the list, or
+  stretches one past four fifths of its limit, with or without `--humidistat`.
+- Without that option, the range has just the safe whole percents, out of those that are searched. The
+  search covers at least the logged humidity, and 40% to 60%. Where a panel is found to set an end, one
+  percent further isn't safe for it.
+- With the option, each of those ends goes to the nearest safe multiple of 5.
+- The report only says that no range is safe if no whole percent from 0 to 100 is. It only says that
+  none in steps of 5% is safe if some whole percent is, and no multiple of 5.
+- Before a range is given, every panel is replayed through the log or the stay, with its air held
+  within the range that's printed. The replay is checked on every run, and it's also proved to pass.
+- The joints "still at risk" are just those at risk in that replay. The range can reach past the logged
+  humidity, and a joint that would only bind or gap there isn't listed (bug 1 in REVIEWS.md).
 
 **A stay**
 - The stay is the one that the options ask for, and ends the day before its anniversary. Given a valid
@@ -196,19 +199,23 @@ rule out a panic.
   With no such day it has the day before's, provided that the log has that one's month and day.
 - A longer stay from the same day never finds less harm or a smaller clearance, and never moves a first
   day, in the forecast or in the replay.
-- The table of joints that get worse is given just those that do, by plain simulations of the stay and
+- The joints that are found to get worse are just those that do, by plain simulations of the stay and
   of its first year. They include every joint that's at risk only after the first year.
 
 **Reading**
-- Nothing is forecast once a plain reader has found a mistake.
-- Some of the quick readers' shortcuts are sound. A word that they match is that word, in either
-  case. They trim a cell as the library does, and only work out a number by themselves if it's digits
-  with at most one point. Their test of names passes no character that's unsafe to print, and their
-  search for a repeated hash misses none.
 
-The floats' proof rests on some facts about each of the 65,536 rates, which the build checks by trying
-them all. src/estimates.stet says where each part of that proof is, and src/guarantees.stet,
-src/advice_proof.stet and src/stay_proof.stet state most of the rules above.
+A quick reader tries each file first. Only a file that it gives up on goes to the plain reader, which
+says what's wrong. That either of them notices every mistake is only tested.
+- Nothing is forecast once a plain reader has found a mistake.
+- The quick readers never take one word for another, such as a wood or a finish. They trim a cell as
+  the plain readers do, and only work out a number by themselves if it's digits with at most one point.
+  Their test of names passes no character that's unsafe to print, and their search for two names with
+  the same hash misses none.
+
+The proof of the first pass, in floats, rests on some facts about each of the 65,536 rates at which wood
+can follow the air. The build checks those by trying them all.
+src/estimates.stet says where each part of that proof is, and src/guarantees.stet,
+src/advice_proof.stet, src/humidistat.stet and src/stay_proof.stet state most of the rules above.
 `stet prove --list-claims` lists the claims.
 
 ### Only tested
@@ -229,8 +236,10 @@ src/advice_proof.stet and src/stay_proof.stet state most of the rules above.
 - That a name is refused if it's blank or a repeat, but for invisible characters or how it's typed.
 - That a panel really comes to harm in air that stays a percent beyond its end of the range. The proof
   takes it to have settled there.
-- The rest of the printing: which name goes with which line or end, the columns, the counts, the
-  dates, the wording, and the figures other than clearances and the range. The whole report is
-  compared with a plain version, byte for byte.
+- The days too dry or damp, and the warnings, including that those days and the warning about mold
+  follow the range as it's printed.
+- The rest of the printing: that no line is left out, which name goes with which line or end, the
+  columns, the counts, the dates, the wording, and the figures other than clearances and the range. The
+  whole report is compared with a plain version, byte for byte.
 - That a printed clearance reads back as the same length. Every tenth of a mm up to 10,000 mm is
   tried, and generated lists are forecast again with the clearances that were printed for them.
