@@ -207,16 +207,15 @@ air can split inside the range.
 A quick reader tries each file first. Only a file that it gives up on goes to the plain reader, which
 says what's wrong. That either of them notices every mistake is only tested.
 - Nothing is forecast once a plain reader has found a mistake.
-- The quick readers never take one word for another, such as a wood or a finish. They trim a cell as
-  the plain readers do, and only work out a number by themselves if it's digits with at most one point.
-  Their test of names passes no character that's unsafe to print, and their search for two names with
-  the same hash misses none.
+- Some of the quick readers' shortcuts are sound. A word that they match is that word, in either
+  case. They trim a cell as the library does, and only work out a number by themselves if it's digits
+  with at most one point. Their test of names passes no character that's unsafe to print, and their
+  search for two names with the same hash misses none.
 
 The proof of the first pass, in floats, rests on some facts about each of the 65,536 rates at which wood
-can follow the air. The build checks those by trying them all.
-src/estimates.stet says where each part of that proof is, and src/guarantees.stet,
-src/advice_proof.stet, src/humidistat.stet and src/stay_proof.stet state most of the rules above.
-`stet prove --list-claims` lists the claims.
+can follow the air. The build checks those by trying them all. src/estimates.stet says where each part
+of that proof is. src/guarantees.stet, src/advice_proof.stet, src/humidistat.stet and
+src/stay_proof.stet state most of the rules above, and `stet prove --list-claims` lists the claims.
 
 ### Only tested
 - That the plain readers refuse every mistake with its line, and that the quick readers as a whole
