@@ -58,3 +58,44 @@ These follow the rules as they're written, or are stated gaps, but could hurt a 
 6. **Is a slow board's error acceptable in a stay?** README.md gives it for one year, and it can grow.
    Over ten of the example's years, bare oak's shrinkage is 7% high at 300 mm thick, but 144% high at
    1,000 mm. Up to 150 mm it's within 2%, so furniture is hardly affected.
+
+## 2027-01-08, a second review, of commit ceb1239
+No new bug was found. The code hasn't changed, so bug 1 and the six questions above are still open.
+
+### What was tried
+- The quick readers against the plain ones, which a blank first line forces. 600,000 panels from the
+  whole range of boards and limits gave the same report. So did 500 edits near where a large file is cut
+  into pieces, or else the same mistake and line. Shuffling those panels changed no clearance or strain.
+- 100,000 of them, given the clearances that were printed for a five-year stay. None was left at risk.
+- 336 boards against a separate layered simulation: three woods, 0.6 to 300 mm, unlike faces, and
+  measured at 30% to 55%. No clearance was too small.
+- A log of 2.6 million readings reversed, doubled and interleaved, and 3 million with one time. Leap
+  seconds, zones, both ends of the calendar, and air held at and just past each end of the example's range.
+- 16,000 empty columns, a million empty rows, one core, and output that's closed or non-blocking. Nothing
+  panicked or was slow. 500,000 panels for 100 years took 18 s, which is near README.md's figure.
+- Two oddities pass, and change no figure: a name that's only a blank braille cell (U+2800), and a
+  misspelled wood or cut in a row whose own numbers replace it.
+
+### For the owner to decide
+These too follow the rules as they're written, but could hurt a user. The worst is first.
+
+7. **Should a stay say that it leaves out a long log's earlier years?** Add a second year to
+   examples/apartment.csv, at 52% every day, and forecast the bureau with `--from 2027-10-01 --years 10`.
+   The report says "Air taken from the log of 2025-10-01 to 2027-09-30", "Logged humidity: 22% to 68%"
+   and "Joints at risk: none", with no warning. Only the mild year was used, so the left side shows 21%
+   of its limit, where the first year alone gives 219%. Unlike in 2, nothing is wrong with this log.
+8. **Should a log of two sensors get a warning?** Give each of the example's readings the time 09:00, and
+   add one of 55% from a storeroom at 09:01, with a `room` column to tell them apart. The storeroom's
+   holds for all but a minute of each day, so the report says "Logged humidity: 52% to 55.2%" and "Joints
+   at risk: none". With a cellar's 65% at 09:00 instead, the two are averaged, and no panel "may split".
+9. **Should the table say that a joint needs both clearances?** "To shrink" leaves out crushing. Forecast
+   `side,oak,flat,480,14,veneer,bare,fixed,0,3,30` with the example's log and `--years 2`. It needs 1.5 mm
+   to shrink and has 3.0, yet reaches 150% of its limit. Without the option it shows only 41%, so a
+   restorer who loosens the fixings and accepts the crushing could take the split to be prevented.
+10. **Should a humidity of under 1% be taken for a fraction?** A spreadsheet can write 55% as 0.55. With
+    that in the bureau's list, the report recommends "0% to 4%", with no warning like the one for mold.
+    With fractions in the log too, it also says "Joints at risk: none". In air under 1%, the real left
+    side reaches 406% of its limit.
+11. **Should the first reading count from midnight?** A logger that's switched on in a damp hand reads 85%
+    at 18:00, and 55% at 18:01. That's taken as 18 hours at 85%, and the left side "is crushed by its
+    frame" by 1.1 mm. With one more reading, of 55% at 17:59, it isn't at risk.
