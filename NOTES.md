@@ -1,13 +1,5 @@
 # Notes
 
-## Open questions
-- **May `--humidistat` round an end into air that puts a panel at risk?** The ticket sends each end to
-  the nearest multiple of 5, but a high end of 63% would then be 65%, which crushes a panel and breaks
-  rule 4. So such an end goes the other way, to 60%. A low end does too, as soon as a panel would pass
-  four fifths of its limit, so that the range never contradicts the "Below" line under it.
-- **What should `--humidistat` say if no multiple of 5 is safe,** as with 41% to 44%? The ticket doesn't
-  say. The report gives no range, and says that there's one in whole percents without the option.
-
 ## Rules that must always hold
 1. The first day that a panel exceeds its strain limit is the day that a plain simulation gives,
    whichever other panels are on the list.
@@ -40,6 +32,10 @@
 - With `--humidistat`, each of those ends goes to the nearest multiple of 5 that's safe for every panel,
   even one that's past the logged humidity. The ends may meet. The "Below" and "Above" lines keep their
   whole percents, and all else below the range follows it as it's printed.
+- So a high end of 63% goes to 60% if 65% would crush a panel. A low end goes the other way as soon as a
+  panel would pass four fifths of its limit, so the range never contradicts the "Below" line under it.
+- If no multiple of 5 is safe, as with 41% to 44%, `--humidistat` gives no range, and says that there's
+  one in whole percents without the option.
 - A range that goes above 70% comes with a warning.
 - If no range suits every panel, the report names the panel that sets each end, and gives no range.
   That report is the same with `--humidistat`.
