@@ -932,3 +932,43 @@ test "a safe range with no multiple of 5 in it gives a humidistat none" with sce
     expect humidistat_advice(54, "lid,beech,flat,300,10,bare,bare,floating,0,3,38") == expected
   })
 }
+
+test "a range comes with a warning once a fixed panel is crushed" with scenarios {
+  list = """
+    name,wood,cut,width_mm,thickness_mm,front,back,joint,swell_room_mm,shrink_room_mm,measured_at_rh
+    left side,oak,flat,480,14,veneer,bare,fixed,0,0,55
+    """
+
+  readings = """
+    time,humidity
+    2026-06-01,68
+    2026-09-01,43
+    2027-05-31,43
+    """
+
+  expected = """
+    1 panel over 365 days, from 2026-06-01 to 2027-05-31
+    Logged humidity: 43% to 68%
+    Careful: readings are up to 272 days apart, and each holds until the next.
+
+    Joints at risk: 1 of 1
+      left side  may split: over its strain limit on 2026-09-08, and peaks at 137% of it
+                 is crushed by its frame, and stays up to 2.6 mm narrower
+
+    Clearance that each joint needs to move freely, in mm
+      panel      joint  to swell  has  to shrink  has  of strain limit
+      left side  fixed       4.5  0.0        3.4  0.0             137%
+
+    Recommended humidity: 43% to 61%
+      Below 43%, left side is at risk of splitting.
+      Above 61%, left side is at risk of being crushed.
+      The logged room is too dry on 0 days, and too damp on 92 days.
+      Replayed within this range, the log keeps every panel under its strain limit.
+      Careful: keep to this range from the first day. Once crushed, a panel may split inside it.
+
+    Joints still at risk within that range: none
+
+    """
+
+  expect_result(list, readings, "", CommandResult { stdout: expected })
+}
