@@ -197,7 +197,7 @@ fn nearest_safe_setting(list: [Part], end: End) -> Percent? {
   safe.min_by(setting => (Int(setting) - end.percent).abs())
 }
 
-fn recommendation(list: [Part], log: HumidityLog, stay: HumidityLog?, humidistat: Bool) -> Text {
+fn recommendation(list: [Part], outcomes: [Outcome], log: HumidityLog, stay: HumidityLog?, humidistat: Bool) -> Text {
   searched = advice.range_around(list.map(part => part.measured_at) + [log.driest(), log.dampest()])
   var low = End { percent: searched.low, set_by: none }
   while list.find_where(part => is_too_dry(part.panel, low.percent * 10)) is some(weak) {
@@ -233,6 +233,13 @@ fn recommendation(list: [Part], log: HumidityLog, stay: HumidityLog?, humidistat
     text.add("  Careful: air above {moldy_percent}% also invites mold, which isn't forecast.\n")
   }
 
+  for i, part in list {
+    if part.panel.joint is :fixed and risks.of(part.panel, outcomes[i]).has(:crushed) {
+      text.add("  Careful: keep to this range from the first day. Once crushed, a panel may split inside it.\n")
+      break
+    }
+  }
+
   replay = simulate(list, lived.hours.map(hour => hour.clamp(from * 10, to * 10)))
   "{text}\n{joints_at_risk("Joints still at risk within that range", list, replay, lived)}"
 }
@@ -257,7 +264,7 @@ pub fn write(
     heading(list.size, log, stay),
     joints_at_risk("Joints at risk", list, outcomes, lived),
     clearances(list, outcomes),
-    recommendation(list, log, stay, humidistat),
+    recommendation(list, outcomes, log, stay, humidistat),
   ]
 
   if (years else 1) >= 2 {

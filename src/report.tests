@@ -1,5 +1,6 @@
 import system { FakeStdout }
 import ./parts
+import ./plain
 import ./plain_report
 import ./samples
 
@@ -71,4 +72,27 @@ test "a humidistat's report is the same however the list is cut into batches" (
     (parts.read(samples.list(seed, 1 + count % 12)), humidity_log.read(samples.log(seed, 4)))
   print(batch.split(panels, 1 + size % 7), log, for_humidistat: true)
   expect Stdout.out.utf8_lossy() == plain_report.write(panels, log, humidistat: true)
+}
+
+fn range_in(report: Str) -> Range? {
+  line = (try report.cut_text("Recommended humidity: ").1).cut('\n').0
+  ends = line.replace("%", "").split_text(" to ").filter_map(end => end.to_int())
+  Range { low: Percent(ends[0]), high: Percent(ends[1]) }
+}
+
+test "an owner who takes up the range too late to keep a panel safe has been warned" (
+  seed: u64,
+  for_humidistat: Bool,
+) {
+  (panels, log) = (parts.read(samples.list(seed, 4)), humidity_log.read(samples.log(seed, 8)))
+  print(batch.split(panels, 2), log, for_humidistat: for_humidistat)
+  report = Stdout.out.utf8_lossy()
+  range = range_in(report) else return
+  air = log.hours.map(sorption.settled_moisture)
+    + List.filled(60 * 24, sorption.settled_moisture(range.low * 10))
+  for part in panels {
+    if plain.simulate(part.panel, air).most_tension * 5 > part.panel.strain_limit * 4 {
+      expect report.contains("Once crushed, a panel may split inside it.")
+    }
+  }
 }
