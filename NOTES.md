@@ -5,8 +5,8 @@
    whichever other panels are on the list.
 2. A panel with room to move carries no stress from its frame.
 3. A humidity range is recommended only after a replay within it keeps every panel under its limit.
-4. An owner who stays inside the recommended range never splits or crushes a panel, whatever the
-   weather does there.
+4. An owner who stays inside the recommended range from the first day never splits or crushes a panel,
+   whatever the weather does there.
 5. A joint that's given the clearance that the report asks for doesn't bind, gap or strain its panel
    in the logged year, or during the stay if the report is of a stay.
 6. A mistake in the list or the log is refused with its line, and never turned into a forecast.

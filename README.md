@@ -35,6 +35,7 @@ The example is a made-up bureau that leaves a workshop at 55% humidity for a hea
       Above 61%, left side is at risk of being crushed.
       The logged room is too dry on 178 days, and too damp on 44 days.
       Replayed within this range, the log keeps every panel under its strain limit.
+      Careful: keep to this range from the first day. Once crushed, a panel may split inside it.
 
     Joints still at risk within that range: 1 of 6
       drawer side  binds, first on 2026-06-07
@@ -42,6 +43,13 @@ The example is a made-up bureau that leaves a workshop at 55% humidity for a hea
 It exits with 0 after any report, 1 for a mistake in a file, 2 for a wrong argument, a stay that's
 refused or a file that can't be read, and 3 if output was lost. If its reader goes away, it stops
 quietly with 141.
+
+## The range
+The range guards against splits and crushing, for a piece that's still as it was measured. A fixed panel
+that's been crushed is too narrow for its fixings, and may split inside the range: after one summer at
+68%, the left side reaches 137% of its limit at 43%. So when "Joints at risk" has a fixed panel that's
+crushed, the lines under the range end with the warning above. It only goes by the air that's forecast,
+so a report without it doesn't make damper air safe.
 
 ## A stay
 One year can mislead. A log from October meets its winter before the summer that crushes a panel, so
@@ -85,6 +93,7 @@ it can be set to, with or without a stay:
       Above 61%, left side is at risk of being crushed.
       The logged room is too dry on 187 days, and too damp on 61 days.
       Replayed within this range, the log keeps every panel under its strain limit.
+      Careful: keep to this range from the first day. Once crushed, a panel may split inside it.
 
 Each end goes to the nearest multiple of 5 that's safe for every panel. It may go a little past the
 logged humidity, and the two ends may meet. But if a panel is at risk above 63%, that end is 60% and

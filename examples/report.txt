@@ -24,6 +24,7 @@ Recommended humidity: 43% to 61%
   Above 61%, left side is at risk of being crushed.
   The logged room is too dry on 178 days, and too damp on 44 days.
   Replayed within this range, the log keeps every panel under its strain limit.
+  Careful: keep to this range from the first day. Once crushed, a panel may split inside it.
 
 Joints still at risk within that range: 1 of 6
   drawer side  binds, first on 2026-06-07

@@ -51,6 +51,7 @@ test "the report names each risk, its first day, each clearance and the range" w
       Above 57%, glued is at risk of being crushed.
       The logged room is too dry on 1 day, and too damp on 3 days.
       Replayed within this range, the log keeps every panel under its strain limit.
+      Careful: keep to this range from the first day. Once crushed, a panel may split inside it.
 
     Joints still at risk within that range: 1 of 4
       tight  opens a gap of up to 0.5 mm, first on 2027-01-05
@@ -333,6 +334,7 @@ test "with no options, only the logged year is forecast" with scenarios {
       Above 49%, side is at risk of being crushed.
       The logged room is too dry on 0 days, and too damp on 184 days.
       Replayed within this range, the log keeps every panel under its strain limit.
+      Careful: keep to this range from the first day. Once crushed, a panel may split inside it.
 
     Joints still at risk within that range: 1 of 6
       front panel  binds, first on 2025-10-01
@@ -372,6 +374,7 @@ test "a stay from June meets its summer first" with scenarios {
       Above 49%, side is at risk of being crushed.
       The logged room is too dry on 0 days, and too damp on 184 days.
       Replayed within this range, the stay keeps every panel under its strain limit.
+      Careful: keep to this range from the first day. Once crushed, a panel may split inside it.
 
     Joints still at risk within that range: 1 of 6
       front panel  binds, first on 2027-06-15
@@ -480,6 +483,7 @@ test "ten years show what gets worse after the first" with scenarios {
       Above 49%, side is at risk of being crushed.
       The logged room is too dry on 0 days, and too damp on 184 days.
       Replayed within this range, the stay keeps every panel under its strain limit.
+      Careful: keep to this range from the first day. Once crushed, a panel may split inside it.
 
     Joints still at risk within that range: 1 of 6
       front panel  binds, first on 2027-10-01
@@ -705,6 +709,7 @@ test "a humidistat's range has the nearest multiples of 5" with scenarios {
       Above 61%, left side is at risk of being crushed.
       The logged room is too dry on 151 days, and too damp on 121 days.
       Replayed within this range, the log keeps every panel under its strain limit.
+      Careful: keep to this range from the first day. Once crushed, a panel may split inside it.
 
     Joints still at risk within that range: none
 
@@ -740,6 +745,7 @@ test "a stay is replayed within a humidistat's range" with scenarios {
       Above 61%, left side is at risk of being crushed.
       The logged room is too dry on 151 days, and too damp on 121 days.
       Replayed within this range, the stay keeps every panel under its strain limit.
+      Careful: keep to this range from the first day. Once crushed, a panel may split inside it.
 
     Joints still at risk within that range: none
 
@@ -809,6 +815,7 @@ test "the ends of a humidistat's range may meet" with scenarios {
       Above 46%, lid is at risk of being crushed.
       The logged room is too dry on 151 days, and too damp on 214 days.
       Replayed within this range, the log keeps every panel under its strain limit.
+      Careful: keep to this range from the first day. Once crushed, a panel may split inside it.
 
     Joints still at risk within that range: 1 of 2
       lid  binds, first on 2025-10-01
@@ -842,6 +849,7 @@ test "a range that's already in steps of 5 stays as it is" with scenarios {
       Above 60%, top is at risk of being crushed.
       The logged room is too dry on 121 days, and too damp on 121 days.
       Replayed within this range, the log keeps every panel under its strain limit.
+      Careful: keep to this range from the first day. Once crushed, a panel may split inside it.
 
     Joints still at risk within that range: none
 
@@ -901,6 +909,7 @@ test "an end isn't rounded into air that puts a panel at risk" with scenarios {
       Above 63%, top is at risk of being crushed.
       The logged room is too dry on 181 days, and too damp on 121 days.
       Replayed within this range, the log keeps every panel under its strain limit.
+      Careful: keep to this range from the first day. Once crushed, a panel may split inside it.
 
     Joints still at risk within that range: none
 

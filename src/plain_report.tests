@@ -197,7 +197,13 @@ fn nearest_safe_setting(list: [Part], end: End) -> Percent? {
   safe.min_by(setting => (Int(setting) - end.percent).abs())
 }
 
-fn recommendation(list: [Part], outcomes: [Outcome], log: HumidityLog, stay: HumidityLog?, humidistat: Bool) -> Text {
+fn recommendation(
+  list: [Part],
+  outcomes: [Outcome],
+  log: HumidityLog,
+  stay: HumidityLog?,
+  humidistat: Bool,
+) -> Text {
   searched = advice.range_around(list.map(part => part.measured_at) + [log.driest(), log.dampest()])
   var low = End { percent: searched.low, set_by: none }
   while list.find_where(part => is_too_dry(part.panel, low.percent * 10)) is some(weak) {
@@ -235,7 +241,9 @@ fn recommendation(list: [Part], outcomes: [Outcome], log: HumidityLog, stay: Hum
 
   for i, part in list {
     if part.panel.joint is :fixed and risks.of(part.panel, outcomes[i]).has(:crushed) {
-      text.add("  Careful: keep to this range from the first day. Once crushed, a panel may split inside it.\n")
+      text.add(
+        "  Careful: keep to this range from the first day. Once crushed, a panel may split inside it.\n"
+      )
       break
     }
   }

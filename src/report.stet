@@ -3,7 +3,7 @@ import cores
 import io
 import parallel
 import ./advice { End, Ends, Percent, Range }
-import ./batch { Batch, panels_in }
+import ./batch { Batch, Row, panels_in }
 import ./finding { Findings }
 import ./forecast { Forecast, Replay, Tally }
 import ./humidistat
@@ -102,6 +102,45 @@ fn no_setting(batches: [Batch], ends: Ends) -> Text {
     + "  Forecast again without --humidistat for a range in whole percents.\n"
 }
 
+spec fn is_fixed_and_crushed(row: Row, air: [Moisture]) -> Bool {
+  row.joint is :fixed and finding.plainly(row, air).harm.crushed > 0
+}
+
+fn has_crushed_fixed_panel(
+  batches: [Batch],
+  forecasts: [Forecast],
+  air: ProofOnly<List<Moisture>>,
+) -> Bool {
+  proved require forecasts.size == batches.size
+  proved require every i in 0..batches.size {
+    forecasts[i].findings.listed == batches[i].listed.map(row => finding.plainly(row, air))
+  }
+
+  claim result == any batch in batches {
+    any row in batch.listed { is_fixed_and_crushed(row, air) }
+  }
+
+  for i, batch in batches {
+    invariant every done in batches[..i] {
+      every row in done.listed { not is_fixed_and_crushed(row, air) }
+    }
+
+    for position in 0..batch.size {
+      invariant every row in batch.listed[..position] { not is_fixed_and_crushed(row, air) }
+
+      if batch.joint(position) is :fixed and forecasts[i].findings.get(position).harm.crushed > 0 {
+        return true
+      }
+    }
+  }
+
+  false
+}
+
+// The range is for panels as they were measured, and a crushed one is already too narrow for that.
+const once_crushed =
+  "  Careful: keep to this range from the first day. Once crushed, a panel may split inside it.\n"
+
 fn recommendation(
   batches: [Batch],
   ends: Ends,
@@ -109,6 +148,7 @@ fn recommendation(
   replays: [Replay],
   log: HumidityLog,
   stay: Stay?,
+  crushes_fixed_panel: Bool,
   searched: ProofOnly<Range>,
 ) -> Text {
   require replays.size == batches.size
@@ -124,6 +164,7 @@ fn recommendation(
   // The ends are those of the widest range that's safe for the whole list.
   proved require ends.are_for(panels_in(batches), searched), ends.is_range()
   claim result.starts_with("Recommended humidity: {range.low}% to {range.high}%\n")
+  claim if crushes_fixed_panel { result.ends_with(once_crushed) }
 
   var text = "Recommended humidity: {range.low}% to {range.high}%\n"
   text.add(reasons(batches, ends.low, ends.high))
@@ -136,6 +177,7 @@ fn recommendation(
     text.add("  Careful: air above {moldy_percent}% also invites mold, which isn't forecast.\n")
   }
 
+  if crushes_fixed_panel { text.add(once_crushed) }
   text
 }
 
@@ -397,13 +439,20 @@ pub fn print(batches: [Batch], log: HumidityLog, stay: Stay? = none, for_humidis
   }
 
   // The range that's printed is the widest, or for a humidistat, the nearest safe one to that.
-  claim before recommendation(_, ends, range, _, _, _, _) {
+  claim before recommendation(_, ends, range, _, _, _, _, _) {
     is_to_give(range, batches, ends, for_humidistat)
   }
 
   // An owner can set it on the dial.
-  claim before recommendation(_, _, range, _, _, _, _) {
+  claim before recommendation(_, _, range, _, _, _, _, _) {
     if for_humidistat { range.low % 5 == 0 and range.high % 5 == 0 }
+  }
+
+  // It's said to hold only from the first day just when the plain simulation crushes a fixed panel.
+  claim before recommendation(_, _, _, _, _, _, warns, _) {
+    warns == any batch in batches {
+      any row in batch.listed { is_fixed_and_crushed(row, air) }
+    }
   }
 
   claim if not for_humidistat { no_setting never called }
@@ -460,8 +509,9 @@ pub fn print(batches: [Batch], log: HumidityLog, stay: Stay? = none, for_humidis
   prove every i in 0..batches.size { (even[i] is none) != (odd[i] is none) }
   replays = List.filled_by(batches.size, i => even[i] else odd[i] else panic("it was replayed"))
   remaining = RiskTable.of(replays.map(replay => replay.tally))
+  crushes_fixed_panel = has_crushed_fixed_panel(batches, forecasts, proof_only(air))
   io.write_stdout(
-    "\n{recommendation(batches, ends, range, replays, log, stay, bounds)}"
+    "\n{recommendation(batches, ends, range, replays, log, stay, crushes_fixed_panel, bounds)}"
       + remaining.heading("Joints still at risk within that range", panel_count)
   )
   spec held_air = advice.held_air(hours, range.low, range.high)

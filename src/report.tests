@@ -80,6 +80,10 @@ fn range_in(report: Str) -> Range? {
   Range { low: Percent(ends[0]), high: Percent(ends[1]) }
 }
 
+fn is_strained(part: parts.Part, air: [Moisture]) -> Bool {
+  plain.simulate(part.panel, air).most_tension * 5 > part.panel.strain_limit * 4
+}
+
 test "an owner who takes up the range too late to keep a panel safe has been warned" (
   seed: u64,
   for_humidistat: Bool,
@@ -88,10 +92,10 @@ test "an owner who takes up the range too late to keep a panel safe has been war
   print(batch.split(panels, 2), log, for_humidistat: for_humidistat)
   report = Stdout.out.utf8_lossy()
   range = range_in(report) else return
-  air = log.hours.map(sorption.settled_moisture)
-    + List.filled(60 * 24, sorption.settled_moisture(range.low * 10))
+  logged = log.hours.map(sorption.settled_moisture)
+  and_after = logged + List.filled(60 * 24, sorption.settled_moisture(range.low * 10))
   for part in panels {
-    if plain.simulate(part.panel, air).most_tension * 5 > part.panel.strain_limit * 4 {
+    if is_strained(part, and_after) and not is_strained(part, logged) {
       expect report.contains("Once crushed, a panel may split inside it.")
     }
   }
