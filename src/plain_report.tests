@@ -52,6 +52,11 @@ fn heading(count: Size, log: HumidityLog, stay: HumidityLog?) -> Text {
     text.add("Careful: the log is shorter than a year, so it may miss the worst season.\n")
   }
 
+  met = "{percent(lived.driest())} to {percent(lived.dampest())}"
+  if not text.contains("Logged humidity: {met}\n") {
+    text.add("Careful: the stay only meets {met}. Forecast the whole log too, without --from or --years.\n")
+  }
+
   text
 }
 

@@ -25,7 +25,18 @@ fn hours_of(log: HumidityLog, stay: Stay?) -> [Humidity] {
   if stay is some(asked) { asked.hours } else { log.hours }
 }
 
+// Some logged hour is drier than every hour of the stay, or damper.
+spec fn misses_air(stay: Stay, log: HumidityLog) -> Bool {
+  any logged in log.hours {
+    (every met in stay.hours { logged < met }) or (every met in stay.hours { logged > met })
+  }
+}
+
+const whole_log_too = "Forecast the whole log too, without --from or --years.\n"
+
 fn heading(count: Size, log: HumidityLog, stay: Stay?) -> Text {
+  claim if stay is some(asked) and misses_air(asked, log) { result.ends_with(whole_log_too) }
+
   (period, logged) = (period_of(log, stay), Period.of(log))
   days = period.days().with_noun("day", "days")
   var text =
