@@ -16,6 +16,7 @@
    first day.
 9. Any range that's recommended with `--humidistat` can be set on a dial with steps of 5%.
 10. `--humidistat` changes nothing in the report above the recommended range.
+11. A stay that misses the log's driest or dampest air always says so.
 
 ## Other rules
 - The strain limit is for stretching. Squeezing has a threshold of its own, past which the panel is
@@ -60,8 +61,9 @@
 - A stay's day has its own air if it's in the log, or else that of the log's latest day with the same
   month and day. With no such day, it has what the day before it would have. So a missing 1 March
   follows 29 February only in a leap year, and a missing 0000-01-01 follows 31 December.
-- A stay changes the risks, the clearances and the replay. The logged humidity, the warnings, the range
-  or its lack, and the days too dry or damp are the whole log's, even days that the stay never uses.
+- A stay changes the risks, the clearances, the replay and the warning about a crushed panel. The logged
+  humidity, the warnings about the log and mold, the range or its lack, and the days too dry or damp are
+  the whole log's, even days that the stay never uses.
 - A stay of two years or more is compared with its first year, by the figures as they're printed. A
   joint gets worse if its strain rises and ends above 80%, it starts to bind, or its gap or its
   crushing grows.

@@ -63,10 +63,10 @@ board can also take more than a year to swell fully. Either of these options for
 
     tmp/panelcast examples/bureau.csv examples/apartment.csv --from 2027-10-01 --years 10
 
-The risks, the clearances and the replay then cover the whole stay. The logged humidity, the warnings,
-the range and the days too dry or damp are as without the options. From two years on, the report also
-lists each joint that starts to bind after the first year, or whose gap or crushing grows, or whose
-strain rises and ends above 80% of its limit:
+The risks, the clearances and the replay then cover the whole stay. The logged humidity, the warnings
+about the log and mold, the range and the days too dry or damp are as without the options. From two
+years on, the report also lists each joint that starts to bind after the first year, or whose gap or
+crushing grows, or whose strain rises and ends above 80% of its limit:
 
     6 panels over 3,653 days, from 2027-10-01 to 2037-09-30
     Air taken from the log of 2025-10-01 to 2026-09-30
@@ -81,6 +81,14 @@ day before DATE's Nth anniversary, or on 28 February if it began on the 29th. It
 A day inside the log has its own air. Any other has that of the log's latest day with the same month
 and day, or if there's none, as for 29 February, what the day before it would have. So a stay never
 meets air that's drier or damper than the log's.
+
+It can miss the worst air of a log that's longer than a year, or has a mistyped year. If its driest or
+its dampest hour differs from the logged humidity, the report's opening lines end with the stay's own:
+
+    Careful: the stay only meets 52% to 52%. Forecast the whole log too, without --from or --years.
+
+Only those two figures are compared. A stay that touches both gets no warning, even if the log has a
+year in which that air lasts much longer.
 
 ## A range for a humidistat
 The dial on a humidifier or a dehumidifier moves in steps of 5%. `--humidistat` recommends a range that

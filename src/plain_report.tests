@@ -54,7 +54,9 @@ fn heading(count: Size, log: HumidityLog, stay: HumidityLog?) -> Text {
 
   met = "{percent(lived.driest())} to {percent(lived.dampest())}"
   if not text.contains("Logged humidity: {met}\n") {
-    text.add("Careful: the stay only meets {met}. Forecast the whole log too, without --from or --years.\n")
+    text.add(
+      "Careful: the stay only meets {met}. Forecast the whole log too, without --from or --years.\n"
+    )
   }
 
   text

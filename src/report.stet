@@ -45,7 +45,8 @@ fn heading(count: Size, log: HumidityLog, stay: Stay?) -> Text {
     text.add("Air taken from the log of {logged.first} to {logged.last}\n")
   }
 
-  text.add("Logged humidity: {percent(log.driest())} to {percent(log.dampest())}\n")
+  (driest, dampest) = (log.driest(), log.dampest())
+  text.add("Logged humidity: {percent(driest)} to {percent(dampest)}\n")
   if log.longest_silence > 48h {
     silence = log.longest_silence.seconds().ceil_div(24 * 3600)
     text.add("Careful: readings are up to {silence} days apart, and each holds until the next.\n")
@@ -53,6 +54,11 @@ fn heading(count: Size, log: HumidityLog, stay: Stay?) -> Text {
 
   if log.is_under_a_year() {
     text.add("Careful: the log is shorter than a year, so it may miss the worst season.\n")
+  }
+
+  if stay is some(asked) and (asked.driest(), asked.dampest()) != (driest, dampest) {
+    met = "{percent(asked.driest())} to {percent(asked.dampest())}"
+    text.add("Careful: the stay only meets {met}. {whole_log_too}")
   }
 
   text
@@ -438,6 +444,15 @@ fn range_to_give(
 
 pub fn print(batches: [Batch], log: HumidityLog, stay: Stay? = none, for_humidistat: Bool = false) {
   spec air = hours_of(log, stay).map(humidity => sorption.settled_moisture(humidity))
+
+  // Every report has the opening lines, with their warnings, for its own log and stay.
+  claim if succeeds {
+    any heading(_, logged, asked) returned opening {
+      logged == log
+        and asked == stay
+        and any io.write_stdout(text) returned _ { text.starts_with(opening) }
+    }
+  }
 
   // The table of clearances is given each batch's own findings, which are the plain simulation's.
   claim before tables.clearances(batch, findings, _) {
