@@ -1092,3 +1092,93 @@ test "so does one that misses the winter because of a mistyped year" with scenar
 
   expect_result(list, readings, "--from 2027-10-01 --years 2", CommandResult { stdout: expected })
 }
+
+test "a drawer that would bind in the range is listed, though the log is never that damp"
+    with scenarios {
+  list = """
+    name,wood,cut,width_mm,thickness_mm,front,back,joint,swell_room_mm,shrink_room_mm,measured_at_rh
+    drawer,oak,flat,180,10,bare,bare,floating,0.3,5,45
+    """
+
+  readings = """
+    time,humidity
+    2026-01-01,30
+    2026-06-01,45
+    2026-12-31,30
+    """
+
+  expected = """
+    1 panel over 365 days, from 2026-01-01 to 2026-12-31
+    Logged humidity: 30% to 45%
+    Careful: readings are up to 213 days apart, and each holds until the next.
+
+    Joints at risk: none
+
+    Clearance that each joint needs to move freely, in mm
+      panel   joint     to swell  has  to shrink  has  of strain limit
+      drawer  floating       0.0  0.3        1.6  5.0                -
+
+    Recommended humidity: 30% to 54%
+      Above 54%, drawer is at risk of being crushed.
+      The logged room is too dry on 0 days, and too damp on 0 days.
+      Replayed within this range, the log keeps every panel under its strain limit.
+
+    Joints still at risk within that range: 1 of 1
+      drawer  would bind if the air stayed at 54%
+
+    """
+
+  expect_result(list, readings, "", CommandResult { stdout: expected })
+}
+
+test "what joints would do at a humidistat's ends comes after what they do in the replay"
+    with scenarios {
+  list = """
+    name,wood,cut,width_mm,thickness_mm,front,back,joint,swell_room_mm,shrink_room_mm,measured_at_rh,note
+    back,pine,flat,300,8,bare,bare,floating,3,1,55,"loose, dusty
+    and stained"
+    door,oak,flat,300,9,wax,wax,floating,5,9,50,
+    flap,oak,flat,300,9,bare,bare,floating,1,0.1,52,
+    side,oak,flat,480,14,veneer,bare,fixed,0,0,56,
+    slide,pine,flat,300,8,bare,bare,floating,0.8,0.5,50,
+    """
+
+  readings = """
+    time,humidity
+    2026-01-01,50
+    2026-06-01,54
+    2026-12-31,50
+    """
+
+  expected = """
+    5 panels over 365 days, from 2026-01-01 to 2026-12-31
+    Logged humidity: 50% to 54%
+    Careful: readings are up to 213 days apart, and each holds until the next.
+
+    Joints at risk: 1 of 5
+      flap  opens a gap of up to 0.3 mm, first on 2026-01-01
+
+    Clearance that each joint needs to move freely, in mm
+      panel  joint     to swell  has  to shrink  has  of strain limit
+      back   floating       0.0  3.0        0.7  1.0                -
+      door   floating       0.8  5.0        0.0  9.0                -
+      flap   floating       0.4  1.0        0.4  0.1                -
+      side   fixed          0.0  0.0        1.8  0.0              41%
+      slide  floating       0.6  0.8        0.0  0.5                -
+
+    Recommended humidity: 45% to 60%
+      Below 44%, side is at risk of splitting.
+      The logged room is too dry on 0 days, and too damp on 0 days.
+      Replayed within this range, the log keeps every panel under its strain limit.
+
+    Joints still at risk within that range: 3 of 5
+      back   would open a gap of up to 0.3 mm if the air stayed at 45%
+      flap   opens a gap of up to 0.3 mm, first on 2026-01-01
+             would bind if the air stayed at 60%
+      slide  would bind if the air stayed at 60%
+             would open a gap of up to 0.2 mm if the air stayed at 45%
+
+    """
+
+  expect_result(list, readings, "--humidistat", CommandResult { stdout: expected })
+}
