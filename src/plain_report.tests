@@ -112,6 +112,25 @@ fn joints_at_risk(title: Str, list: [Part], outcomes: [Outcome], log: HumidityLo
   })
 }
 
+// The replay's lines, and then those of an hour in which the panel has settled at each end.
+fn still_at_risk(part: Part, replay: Outcome, low: Percent, high: Percent, log: HumidityLog) -> List<Text> {
+  var lines = risks.of(part.panel, replay).map(risk => describe(risk, part, replay, log))
+  if part.panel.joint is :fixed { return lines }
+
+  at_once = Panel { ..part.panel, rates: [65_536; 4] }
+  damp = plain.simulate(at_once, [settled_moisture(high * 10)])
+  if damp.first_pressed is not none and replay.first_pressed is none {
+    lines.push("would bind if the air stayed at {high}%")
+  }
+
+  dry = plain.simulate(at_once, [settled_moisture(low * 10)])
+  if dry.first_gap is not none and replay.first_gap is none {
+    lines.push("would open a gap of up to {across(part, dry.widest_gap)} mm if the air stayed at {low}%")
+  }
+
+  lines
+}
+
 fn rises(from: Str, to: Str) -> Bool {
   figures =
     [from, to].map(printed => printed.trim_suffix("%").to_float() else panic("it's a figure"))
@@ -256,7 +275,8 @@ fn recommendation(
   }
 
   replay = simulate(list, lived.hours.map(hour => hour.clamp(from * 10, to * 10)))
-  "{text}\n{joints_at_risk("Joints still at risk within that range", list, replay, lived)}"
+  title = "Joints still at risk within that range"
+  "{text}\n{section(title, list, i => still_at_risk(list[i], replay[i], from, to, lived))}"
 }
 
 pub fn write(

@@ -2,6 +2,7 @@ import system { FakeStdout }
 import ./parts
 import ./plain
 import ./plain_report
+import ./risks as plain_risks
 import ./samples
 
 with Stdout = FakeStdout.new()
@@ -108,4 +109,23 @@ test "a stay says so if it misses either extreme, even by a tenth of a percent f
   from = log.first_day.plus_days(days_later) else panic("it's in June")
   text = heading(1, log, stay.of(log, from, each(1, 3)))
   expect text.contains("Careful: the stay only meets") == is_missed
+}
+
+test "a joint that isn't listed after the range comes to no harm in any weather inside it" (
+  seed: u64,
+  for_humidistat: Bool,
+) {
+  (panels, log) = (parts.read(samples.list(seed, 8)), humidity_log.read(samples.log(seed, 2)))
+  print(batch.split(panels, 3), log, for_humidistat: for_humidistat)
+  report = Stdout.out.utf8_lossy()
+  range = range_in(report) else return
+  listed = report.cut_text("within that range").1 else panic("a range has its list")
+  (low, high) =
+    (sorption.settled_moisture(range.low * 10), sorption.settled_moisture(range.high * 10))
+  air = samples.air(seed, 200, low, high) + List.filled(1000, high) + List.filled(1000, low)
+  for part in panels {
+    if not listed.contains("\n  {part.name}  ") {
+      expect plain_risks.of(part.panel, plain.simulate(part.panel, air)) == []
+    }
+  }
 }
