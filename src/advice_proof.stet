@@ -24,6 +24,12 @@ proof fn wetter_is_wider(panel: Panel, water: [Water; 4], driest: Moisture, damp
   claim plain.swelling(panel, water) <= plain.settled_swelling(panel, dampest)
 }
 
+// It's only pressed if it would be at the high end, and gaps no more than it would at the low one.
+pub spec fn is_within_ends(panel: Panel, outcome: Outcome, low: Percent, high: Percent) -> Bool {
+  (outcome.first_pressed is none or once_settled(panel, high).first_pressed is not none)
+    and outcome.widest_gap <= once_settled(panel, low).widest_gap
+}
+
 proof fn borne_ends_cover_any_air(
   panel: Panel,
   low: Percent,
@@ -40,6 +46,7 @@ proof fn borne_ends_cover_any_air(
   spec dampest = max(panel.start, settled_moisture(high * 10))
   claim stays_between(plain.after(panel, air, hours).water, driest, dampest)
   claim is_unharmed(panel, plain.after(panel, air, hours).outcome)
+  claim is_within_ends(panel, plain.after(panel, air, hours).outcome, low, high)
 
   if hours > 0 {
     borne_ends_cover_any_air(panel, low, high, air, hours - 1)
@@ -117,6 +124,7 @@ pub proof fn any_weather_in_the_range_is_safe(
   }
 
   claim is_unharmed(panels[i], plain.after(panels[i], air, air.size).outcome)
+  claim is_within_ends(panels[i], plain.after(panels[i], air, air.size).outcome, low, high)
 
   // The sorption curve only rises, so a range of humidity is a range of moisture.
   prove every hour in 0..air.size {
@@ -133,7 +141,7 @@ pub proof fn any_weather_in_the_range_is_safe(
 }
 
 // What the plain simulation makes of a panel that has settled in this air all the way through.
-spec fn once_settled(panel: Panel, percent: Percent) -> Outcome {
+pub spec fn once_settled(panel: Panel, percent: Percent) -> Outcome {
   air = settled_moisture(percent * 10)
   settled = plain.State { water: [Water(air * 65_536); 4], outcome: Outcome {} }
   plain.step(panel, settled, air, 0).outcome

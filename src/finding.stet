@@ -22,7 +22,7 @@ pub data Harm {
 
 pub data Finding { to_swell: Tenths, to_shrink: Tenths, harm: Harm }
 
-inline fn tenths(strain: TwoStrains, width: Width) -> Tenths {
+pub inline fn tenths(strain: TwoStrains, width: Width) -> Tenths {
   Tenths(parts.length_of(strain, width) / 100)
 }
 
