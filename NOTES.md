@@ -17,6 +17,8 @@
 9. Any range that's recommended with `--humidistat` can be set on a dial with steps of 5%.
 10. `--humidistat` changes nothing in the report above the recommended range.
 11. A stay that misses the log's driest or dampest air always says so.
+12. A joint that isn't listed after the range never binds or gaps in any weather that stays inside the
+    range from the start.
 
 ## Other rules
 - The strain limit is for stretching. Squeezing has a threshold of its own, past which the panel is

@@ -51,6 +51,18 @@ that's been crushed is too narrow for its fixings, and may split inside the rang
 crushed, the lines under the range end with the warning above. It only goes by the air that's forecast,
 so a report without it doesn't make damper air safe.
 
+A floating joint may still bind or gap inside the range, and is then listed after it. First come its
+lines from a replay of the log or the stay, with the air held within the range. That air may never
+reach the range's ends, so a joint is also listed if it would bind once settled at the high end, or
+gap once settled at the low one:
+
+    would bind if the air stayed at 54%
+    would open a gap of up to 0.9 mm if the air stayed at 40%
+
+The first is left out if the joint binds in the replay, and the second if it gaps there. So a gap
+that's given with its first day is the replay's, and other weather in the range could open it wider.
+A thick or painted board can take years to settle, and these lines don't say how long.
+
 ## A stay
 One year can mislead. A log from October meets its winter before the summer that crushes a panel, so
 the worse second winter, when the panel is already too narrow, is never forecast. A thick or painted
@@ -150,9 +162,6 @@ Each rate is rounded up, so a very slow board is forecast to move too much. In t
 shrinkage of painted oak comes out 1% high at 45 mm and 3% at 80 mm, and that of bare oak 12% high at
 300 mm and 85% at 1,000 mm. A stay uses the same rates.
 
-The recommended range guards against splits and crushing. Joints that would still bind or gap inside
-it are listed after it.
-
 ## Speed
 Each SIMD lane steps one panel through the log, 32 panels to a block, on all cores. A first pass in
 floats brackets every result to a few millionths of the panel's width. Where both ends of a bracket
@@ -205,8 +214,10 @@ air can split inside the range.
   none in steps of 5% is safe if some whole percent is, and no multiple of 5.
 - Before a range is given, every panel is replayed through the log or the stay, with its air held
   within the range that's printed. The replay is checked on every run, and it's also proved to pass.
-- The joints "still at risk" are just those at risk in that replay. The range can reach past the logged
-  humidity, and a joint that would only bind or gap there isn't listed (bug 1 in REVIEWS.md).
+- The joints "still at risk" are just those at risk in that replay, and the floating ones that would bind
+  once settled at the printed range's high end, or gap at its low end.
+- A joint that isn't among them never binds or gaps in any weather that stays inside the range from the
+  start. No such weather opens a wider gap than the one that's found for the low end.
 
 **A stay**
 - The stay is the one that the options ask for, and ends the day before its anniversary. Given a valid

@@ -5,13 +5,14 @@ import ./advice { Ends, Range }
 import ./batch { Batch, Row }
 import ./estimates { Bracket }
 import ./extremes { Extremes }
-import ./finding { Finding, Findings }
+import ./finding { Finding, Findings, Harm }
 import ./lanes
 import ./panel { Limit, Panel, TwoStrains, max_hours }
 import ./parts { Width }
 import ./plain
+import ./settling
 import ./sorption { Humidity, Moisture }
-import ./tables { AtRisk, Widths }
+import ./tables { AtRisk, Remaining, Widths }
 import ./weather { Days, Weather }
 import ./worsening
 
@@ -155,28 +156,68 @@ pub fn first_year(batch: Batch, weather: Weather, whole_stay: Findings) -> First
   FirstYear { findings, tally }
 }
 
-// The panels that still bind or gap. There's a Replay only for rows that have come through the air.
+spec fn remains_at_risk(row: Row, air: [Moisture], range: Range) -> Bool {
+  finding.plainly(row, air).harm.is_risk() or settling.plainly(row, range).is_risk()
+}
+
+spec fn is_true_of(risk: Remaining, row: Row, air: [Moisture], range: Range) -> Bool {
+  harm = finding.plainly(row, air).harm
+  risk.harm == (if harm.is_risk() { harm } else { Harm {} })
+    and risk.at_ends == settling.plainly(row, range)
+    and remains_at_risk(row, air, range)
+}
+
+// `found` is just the panels that are at risk in this air or at the range's ends, in order.
+pub spec fn are_remaining(found: [Remaining], rows: [Row], air: [Moisture], range: Range) -> Bool {
+  (every risk in found {
+    risk.position < rows.size and is_true_of(risk, rows[risk.position], air, range)
+  })
+    and (every i in 0..rows.size {
+      if remains_at_risk(rows[i], air, range) { found.any(risk => risk.position == i) }
+    })
+    and every n in 1..found.size { found[n - 1].position < found[n].position }
+}
+
+// A range, and the air of the log or the stay when it's held within that.
+pub data Held { range: Range, weather: Weather }
+
+// The panels that still bind or gap, or would at an end of the range. There's a Replay only for
+// rows that have come through the air.
 pub type Replay {
-  pub readonly at_risk: List<AtRisk>,
+  pub readonly at_risk: List<Remaining>,
   pub readonly tally: Tally,
   rows: ProofOnly<List<Row>>,
   air: ProofOnly<List<Moisture>>,
+  range: ProofOnly<Range>,
 }
   claim every row in @rows {
     advice.is_unharmed(row.panel(), plain.after(row.panel(), @air, @air.size).outcome)
   }
-  claim are_at_risk(@at_risk, @rows.map(row => finding.plainly(row, @air)))
+  claim are_remaining(@at_risk, @rows, @air, @range)
 
-pub spec fn Replay.is_of(self, batch: Batch, air: [Moisture]) -> Bool {
-  @rows == batch.listed and @air == air
+pub spec fn Replay.is_of(self, batch: Batch, air: [Moisture], range: Range) -> Bool {
+  @rows == batch.listed and @air == air and @range == range
 }
 
-pub fn replay(batch: Batch, held: Weather) -> Replay {
-  claim result.is_of(batch, held.air())
+pub fn replay(batch: Batch, held: Held) -> Replay {
+  spec air = held.weather.air()
+  claim result.is_of(batch, air, held.range)
 
   rows = batch.rows()
-  findings = findings_in(rows, rows.map(row => row.panel()), held, :risks)
-  var found = at_risk_among(batch.size, i => findings[i], proof_only(findings))
+  panels = rows.map(row => row.panel())
+  findings = findings_in(rows, panels, held.weather, :risks)
+  var found = List<Remaining>(), tally = Tally {}
+  for position, row in rows {
+    invariant are_remaining(found, rows[..position], air, held.range)
+
+    harm = if findings[position].harm.is_risk() { findings[position].harm } else { Harm {} }
+    at_ends = settling.at_ends(row, panels[position], held.range)
+    if harm.is_risk() or at_ends.is_risk() {
+      found.push(Remaining { position, harm, at_ends })
+      tally.add(batch, position)
+    }
+  }
+
   found.shrink_to_fit()
 
   // `replay_passes` shows that this can't happen in the log, held within the range that was found.
@@ -185,15 +226,16 @@ pub fn replay(batch: Batch, held: Weather) -> Replay {
   }
 
   prove every row in rows {
-    advice.is_unharmed(row.panel(), plain.after(row.panel(), held.air(), held.air().size).outcome)
+    advice.is_unharmed(row.panel(), plain.after(row.panel(), air, air.size).outcome)
   } by {
-    damage_is_harm(row, held.air())
+    damage_is_harm(row, air)
   }
 
   Replay {
-    tally: Tally.of(batch, found),
+    tally,
     at_risk: found,
     rows: proof_only(rows),
-    air: proof_only(held.air()),
+    air: proof_only(air),
+    range: proof_only(held.range),
   }
 }

@@ -24,9 +24,11 @@ test "there's no Replay for air that would split or crush a panel" {
     glued,0.3,1,1000,0.1,bare,bare,fixed,0,0,50
     """
   one = batch.split(parts.read(list))[0]
-  expect replay(one, samples.whole_days([9243, 8000, 10_000])).at_risk == []
+  range = Range { low: 40, high: 55 }
+  mild = Held { range, weather: samples.whole_days([9243, 8000, 10_000]) }
+  expect replay(one, mild).at_risk == []
 
   sim.allow_panics(1)
-  harsh = samples.whole_days([9243, each(6000, 13_000), 9243])
+  harsh = Held { range, weather: samples.whole_days([9243, each(6000, 13_000), 9243]) }
   expect tasks.isolated(() => replay(one, harsh).tally) fails tasks.StopReport { .. }
 }

@@ -1,4 +1,5 @@
-// Why a bracket whose ends agree gives the plain simulation's finding, and why a replay passes.
+// Why a bracket whose ends agree gives the plain simulation's finding, why a replay passes, and why
+// it leaves out no joint that could bind or gap.
 part of forecast
 
 proof fn extremes_give_the_finding(row: Row, weather: Weather) {
@@ -63,4 +64,27 @@ pub proof fn replay_passes(panels: [Panel], range: Range, i: Size, row: Row, hou
   spec held = hours.map(humidity => Humidity(min(max(humidity, low * 10), high * 10)))
   advice.any_weather_in_the_range_is_safe(panels, range, i, held, advice.held_air(hours, low, high))
   damage_is_harm(row, advice.held_air(hours, low, high))
+}
+
+// `hours` is any weather that stays inside the range from the start, whatever air was replayed.
+pub proof fn unlisted_never_binds_or_gaps(
+  listed: [Remaining],
+  rows: [Row],
+  replayed: [Moisture],
+  range: Range,
+  i: Size,
+  hours: [Humidity],
+) {
+  require are_remaining(listed, rows, replayed, range), i < rows.size
+  require range.suits([rows[i].panel()]), every risk in listed { risk.position != i }
+  require hours.size <= max_hours,
+    every humidity in hours { range.low * 10 <= humidity <= range.high * 10 }
+
+  spec air = hours.map(humidity => sorption.settled_moisture(humidity))
+  spec outcome = plain.after(rows[i].panel(), air, air.size).outcome
+  claim outcome.widest_gap == 0
+  claim if rows[i].joint is :floating { outcome.first_pressed is none }
+
+  settling.no_weather_in_the_range_does_more(rows[i], range, hours)
+  unfold finding.plainly(rows[i], air)
 }

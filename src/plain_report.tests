@@ -113,7 +113,13 @@ fn joints_at_risk(title: Str, list: [Part], outcomes: [Outcome], log: HumidityLo
 }
 
 // The replay's lines, and then those of an hour in which the panel has settled at each end.
-fn still_at_risk(part: Part, replay: Outcome, low: Percent, high: Percent, log: HumidityLog) -> List<Text> {
+fn still_at_risk(
+  part: Part,
+  replay: Outcome,
+  low: Percent,
+  high: Percent,
+  log: HumidityLog,
+) -> List<Text> {
   var lines = risks.of(part.panel, replay).map(risk => describe(risk, part, replay, log))
   if part.panel.joint is :fixed { return lines }
 
@@ -125,7 +131,9 @@ fn still_at_risk(part: Part, replay: Outcome, low: Percent, high: Percent, log: 
 
   dry = plain.simulate(at_once, [settled_moisture(low * 10)])
   if dry.first_gap is not none and replay.first_gap is none {
-    lines.push("would open a gap of up to {across(part, dry.widest_gap)} mm if the air stayed at {low}%")
+    lines.push(
+      "would open a gap of up to {across(part, dry.widest_gap)} mm if the air stayed at {low}%"
+    )
   }
 
   lines

@@ -5,13 +5,13 @@ import parallel
 import ./advice { End, Ends, Percent, Range }
 import ./batch { Batch, Row, panels_in }
 import ./finding { Findings }
-import ./forecast { Forecast, Replay, Tally }
+import ./forecast { Forecast, Held, Replay, Tally }
 import ./humidistat
 import ./humidity_log { HumidityLog }
 import ./sorption { Humidity, Moisture }
 import ./stay { Period, Stay }
 import ./tables { AtRisk, Calendar, Widths }
-import ./weather { Weather }
+import ./weather
 import ./worsening
 
 fn percent(humidity: Humidity) -> Text { "{F64(humidity) / 10.0}%" }
@@ -172,7 +172,7 @@ fn recommendation(
 
   // Each batch has come through the log or the stay, held within the very range that's printed.
   proved require every i in 0..batches.size {
-    replays[i].is_of(batches[i], advice.held_air(hours_of(log, stay), range.low, range.high))
+    replays[i].is_of(batches[i], advice.held_air(hours_of(log, stay), range.low, range.high), range)
   }
 
   // By `advice.any_weather_in_the_range_is_safe`, no weather in it harms a panel.
@@ -231,9 +231,11 @@ fn first_risks(
 // Half of the batches, by whether their numbers are even or odd.
 type Half = even | odd
 
-fn replay_if_in(half: Half, batches: [Batch], i: Size, held: Weather?) -> Replay? {
+fn replay_if_in(half: Half, batches: [Batch], i: Size, held: Held?) -> Replay? {
   claim if result is some(replay) {
-    held is some(weather) and i < batches.size and replay.is_of(batches[i], weather.air())
+    held is some(within)
+      and i < batches.size
+      and replay.is_of(batches[i], within.weather.air(), within.range)
   }
 
   claim (result is not none) == (i % 2 == Int(half) and held is not none)
@@ -246,13 +248,13 @@ fn replay_if_in(half: Half, batches: [Batch], i: Size, held: Weather?) -> Replay
 fn print_table(
   batches: [Batch],
   lines: concurrent fn(Size) -> List<u8>,
-  held: Weather?,
+  held: Held?,
   half: Half,
 ) -> List<Replay?> {
   claim if succeeds {
     result.size == batches.size and every i in 0..batches.size {
       if result[i] is some(replay) {
-        held is some(weather) and replay.is_of(batches[i], weather.air())
+        held is some(within) and replay.is_of(batches[i], within.weather.air(), within.range)
       }
     }
   }
@@ -323,20 +325,22 @@ fn print_remaining(
   risks: RiskTable,
   batches: [Batch],
   replays: [Replay],
+  range: Range,
   calendar: Calendar,
   held_air: ProofOnly<List<Moisture>>,
 ) {
   proved require replays.size == batches.size
-  proved require every i in 0..batches.size { replays[i].is_of(batches[i], held_air) }
+  proved require every i in 0..batches.size { replays[i].is_of(batches[i], held_air, range) }
 
-  // The last table is given just the panels that the plain simulation finds at risk in that air.
-  claim before tables.risks(batch, at_risk, _, _) {
-    forecast.are_at_risk(at_risk, batch.listed.map(row => finding.plainly(row, held_air)))
+  // The last table is given just the panels that the plain simulation finds at risk in that air, or
+  // once settled at an end of the range. `forecast.unlisted_never_binds_or_gaps` covers the rest.
+  claim before tables.remaining(batch, at_risk, shown, _, _) {
+    shown == range and forecast.are_remaining(at_risk, batch.listed, held_air, range)
   }
 
   _ = print_table(
     batches,
-    i => tables.risks(batches[i], replays[i].at_risk, risks.name_width, calendar),
+    i => tables.remaining(batches[i], replays[i].at_risk, range, risks.name_width, calendar),
     none,
     :even,
   )
@@ -481,6 +485,9 @@ pub fn print(batches: [Batch], log: HumidityLog, stay: Stay? = none, for_humidis
     }
   }
 
+  // The joints that are listed after it are those of the range as it's printed.
+  claim before print_remaining(_, _, _, within, _, _) { recommendation(range: within) returned _ }
+
   claim if not for_humidistat { no_setting never called }
 
   panel_count = Size(batches.sum(batch => batch.size))
@@ -496,7 +503,8 @@ pub fn print(batches: [Batch], log: HumidityLog, stay: Stay? = none, for_humidis
   ends = common_ends(batches, forecasts.map(forecast => forecast.ends), searched)
   bounds: ProofOnly<Range> = proof_only(searched)
   given = range_to_give(batches, ends, for_humidistat, bounds)
-  held = given.map(range => advice.held_within(hours, range.low, range.high))
+  held =
+    given.map(range => Held { range, weather: advice.held_within(hours, range.low, range.high) })
 
   // The first two tables are about as long as each other, so each hides half of the replays.
   calendar = Calendar(period_of(log, stay), panel_count)
@@ -541,5 +549,5 @@ pub fn print(batches: [Batch], log: HumidityLog, stay: Stay? = none, for_humidis
       + remaining.heading("Joints still at risk within that range", panel_count)
   )
   spec held_air = advice.held_air(hours, range.low, range.high)
-  print_remaining(remaining, batches, replays, calendar, proof_only(held_air))
+  print_remaining(remaining, batches, replays, range, calendar, proof_only(held_air))
 }

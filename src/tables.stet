@@ -1,8 +1,10 @@
 // Writes a batch's lines of the report's tables, straight into bytes.
 import time
+import ./advice { Range }
 import ./batch { Batch }
 import ./finding { Day, Findings, Harm, Tenths }
 import ./parts { Length }
+import ./settling { AtEnds }
 import ./stay { Period }
 import ./worsening { Change, Way }
 
@@ -184,6 +186,54 @@ inline fn add_tenths(edit text: List<u8>, tenths: Tenths) {
   text.extend(['.', '0' + u8(tenths % 10)])
 }
 
+// `padding` is the spaces before the next line, which are `indent` once the name's line is used.
+inline fn add_harm(
+  edit text: List<u8>,
+  harm: Harm,
+  edit padding: Int,
+  indent: Int,
+  calendar: Calendar,
+) {
+  if harm.is_near_limit() {
+    text.grow_by(replace(edit padding, indent), ' ')
+    if harm.fails_on is some(day) {
+      text.extend("may split: over its strain limit on ")
+      calendar.add_date(edit text, day)
+      text.extend(", and peaks at ")
+      text.extend_number(harm.tension, 10)
+      text.extend("% of it\n")
+    } else {
+      text.extend("comes close to splitting, at ")
+      text.extend_number(harm.tension, 10)
+      text.extend("% of its strain limit\n")
+    }
+  }
+
+  if harm.binds_on is some(day) {
+    text.grow_by(replace(edit padding, indent), ' ')
+    text.extend("binds, first on ")
+    calendar.add_date(edit text, day)
+    text.push('\n')
+  }
+
+  if harm.gap > 0 {
+    day = harm.fails_on else panic("a gap has a day on which it opened")
+    text.grow_by(replace(edit padding, indent), ' ')
+    text.extend("opens a gap of up to ")
+    add_tenths(edit text, harm.gap)
+    text.extend(" mm, first on ")
+    calendar.add_date(edit text, day)
+    text.push('\n')
+  }
+
+  if harm.crushed > 0 {
+    text.grow_by(replace(edit padding, indent), ' ')
+    text.extend("is crushed by its frame, and stays up to ")
+    add_tenths(edit text, harm.crushed)
+    text.extend(" mm narrower\n")
+  }
+}
+
 // A panel that's at risk, by its position in its batch.
 pub data AtRisk { position: Size, harm: Harm }
 
@@ -197,43 +247,43 @@ pub fn risks(batch: Batch, at_risk: [AtRisk], name_width: Int, calendar: Calenda
 
     // The name is on the first of its lines alone.
     var padding = indent - gutter - batch.name_width(position)
-    if harm.is_near_limit() {
+    add_harm(edit text, harm, edit padding, indent, calendar)
+  }
+
+  text
+}
+
+// A panel that's still at risk within the range, with its harm in the replay, if it has any.
+pub data Remaining { position: Size, harm: Harm, at_ends: AtEnds }
+
+pub fn remaining(
+  batch: Batch,
+  at_risk: [Remaining],
+  range: Range,
+  name_width: Int,
+  calendar: Calendar,
+) -> List<u8> {
+  var text = List<u8>()
+  text.reserve(at_risk.size * 2 * (name_width + 64))
+  indent = gutter + name_width + gutter
+  would_bind = "would bind if the air stayed at {range.high}%\n"
+  after_gap = " mm if the air stayed at {range.low}%\n"
+  for Remaining { position, harm, at_ends } in at_risk {
+    text.grow_by(gutter, ' ')
+    text.extend(batch.name(position))
+
+    var padding = indent - gutter - batch.name_width(position)
+    add_harm(edit text, harm, edit padding, indent, calendar)
+    if at_ends.binds and harm.binds_on is none {
       text.grow_by(replace(edit padding, indent), ' ')
-      if harm.fails_on is some(day) {
-        text.extend("may split: over its strain limit on ")
-        calendar.add_date(edit text, day)
-        text.extend(", and peaks at ")
-        text.extend_number(harm.tension, 10)
-        text.extend("% of it\n")
-      } else {
-        text.extend("comes close to splitting, at ")
-        text.extend_number(harm.tension, 10)
-        text.extend("% of its strain limit\n")
-      }
+      text.extend(would_bind)
     }
 
-    if harm.binds_on is some(day) {
-      text.grow_by(replace(edit padding, indent), ' ')
-      text.extend("binds, first on ")
-      calendar.add_date(edit text, day)
-      text.push('\n')
-    }
-
-    if harm.gap > 0 {
-      day = harm.fails_on else panic("a gap has a day on which it opened")
-      text.grow_by(replace(edit padding, indent), ' ')
-      text.extend("opens a gap of up to ")
-      add_tenths(edit text, harm.gap)
-      text.extend(" mm, first on ")
-      calendar.add_date(edit text, day)
-      text.push('\n')
-    }
-
-    if harm.crushed > 0 {
+    if at_ends.gap > 0 and harm.gap == 0 {
       text.grow_by(padding, ' ')
-      text.extend("is crushed by its frame, and stays up to ")
-      add_tenths(edit text, harm.crushed)
-      text.extend(" mm narrower\n")
+      text.extend("would open a gap of up to ")
+      add_tenths(edit text, at_ends.gap)
+      text.extend(after_gap)
     }
   }
 

@@ -42,4 +42,4 @@ awk "$below"' BEGIN {
 }' > log.csv
 
 "$PROGRAM" panels.csv log.csv > out
-test "$(cksum < out)" = '3217759917 14399593'
+test "$(cksum < out)" = '3460681273 14436255'
