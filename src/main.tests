@@ -1182,3 +1182,19 @@ test "what joints would do at a humidistat's ends comes after what they do in th
 
   expect_result(list, readings, "--humidistat", CommandResult { stdout: expected })
 }
+
+const swallowed = "a quotation mark may have swallowed a row, since a cell has a line break and a row's worth of commas"
+
+test "ditto marks that would drop a panel are refused" with scenarios {
+  list = """
+    name,wood,cut,width_mm,thickness_mm,front,back,joint,swell_room_mm,shrink_room_mm,measured_at_rh,note
+    back,oak,flat,300,9,wax,wax,floating,5,9,55,"
+    side,oak,flat,480,14,veneer,bare,fixed,0,0,55,"
+
+    """
+
+  expect_result(list, from_october, "", CommandResult {
+    exit_code: 1,
+    stderr: "panelcast: list.csv:2: {swallowed}\n",
+  })
+}
