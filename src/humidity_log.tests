@@ -140,3 +140,12 @@ expect log_of(each("2027-01-01", "2027-01-01,40,5", ",,,,")) fails Mistake {
   line: 2,
   message: "a row has a different number of cells than the header",
 }
+
+test "a swallowed row is named as that, even if it also leaves too few cells" {
+  _ = read("time,humidity,room,note\n2027-01-01,40,\",\n2027-01-02,20,,\"\n") catch mistake {
+    expect mistake.line == 2 and mistake.message.contains("swallowed a row")
+    return
+  }
+
+  panic("it was accepted")
+}

@@ -1198,3 +1198,48 @@ test "ditto marks that would drop a panel are refused" with scenarios {
     stderr: "panelcast: list.csv:2: {swallowed}\n",
   })
 }
+
+// The file with a column of notes, which are given by the lines that they're on.
+fn with_notes(text: Str, ending: Str, note_on: fn(Int) -> Text) -> Text {
+  var noted = ""
+  for i, line in text.lines() { noted.add("{line},{note_on(i + 1)}{ending}") }
+  noted
+}
+
+test "quotation marks on any two lines of either file are refused with the first" with scenarios {
+  (file, text) = each(("panels.csv", panels), ("log.csv", log))
+  (first, second) = (each(1..4), each(2..5))
+  if first >= second { return }
+
+  noted = with_notes(text, each("\n", "\r\n"), line => {
+    if line == first or line == second { "\"" } else if line == 1 { "note" } else { "" }
+  })
+
+  with_tool(() => {
+    scenarios.write_file(file, noted)
+    expect run_command("panels.csv log.csv")
+      == CommandResult { exit_code: 1, stderr: "panelcast: {file}:{first}: {swallowed}\n" }
+  })
+}
+
+test "a note is refused just if it has a line break and as many commas as a row" with scenarios {
+  (file, text, row_commas) = each(("panels.csv", panels, 11), ("log.csv", log, 2))
+  (commas, line_break) = (row_commas + each(-1, 0, 1), each("", "\n"))
+  note = "\"loose,{line_break}dusty{", old".repeat(commas - 1)}\""
+  noted = with_notes(text, "\n", line => match line {
+    1 => "note"
+    2 => "\"two\nlines\""
+    else => note
+  })
+
+  with_tool(() => {
+    expected = if commas >= row_commas and line_break != "" {
+      CommandResult { exit_code: 1, stderr: "panelcast: {file}:4: {swallowed}\n" }
+    } else {
+      run_command("panels.csv log.csv")
+    }
+
+    scenarios.write_file(file, noted)
+    expect run_command("panels.csv log.csv") == expected
+  })
+}

@@ -34,3 +34,17 @@ for line in 2 30000 52561; do
     expect_refused "$line" panels.csv bad.csv
   done
 done
+
+# ditto LINE FILE adds a column of notes, with a ditto mark on that line and on the 24,000th.
+ditto() {
+  sed "s/\$/,/; 1s/\$/note/; $1s/\$/\"/; 24000s/\$/\"/" "$2" > bad.csv
+}
+
+for line in 2 23999; do
+  ditto "$line" panels.csv
+  expect_refused "$line" bad.csv log.csv
+  grep -q 'swallowed a row' err
+  ditto "$line" log.csv
+  expect_refused "$line" panels.csv bad.csv
+  grep -q 'swallowed a row' err
+done
