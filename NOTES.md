@@ -53,6 +53,8 @@
 - A blank reading is a mistake, and so is a second column of one name, unless it's ignored. In the
   list of panels, so is an unknown column, anything in a column with no name, or more room than the
   panel is wide.
+- A swallowed row is looked for in every cell, even a heading or one in a column that's ignored. A line
+  break is LF or CR LF, since a CR alone never ends a row.
 - Panels' names are compared as they look. Invisible characters, the kind of space and the way that
   an accent is typed don't make a name new, but case does. One that looks blank is a mistake.
 - The tables line up names of up to 80 columns. A longer one is printed whole, and shifts its line.

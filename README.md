@@ -152,6 +152,13 @@ These columns are optional, and so is each of their cells. With the first two, `
 A CSV file with the columns `time` and `humidity`, in percent. Other columns are ignored. A time is
 `2027-01-31`, `2027-01-31 18:30` or RFC 3339. Readings can come at any intervals and in any order.
 
+## Mistakes in either file
+**Ditto marks.** In CSV, a `"` in each of two rows makes one cell of all that's between them. So a cell
+or a heading is refused if it holds a line break and at least as many commas as separate the file's
+columns. The message names the line on which its row begins. Other notes of several lines are accepted.
+A real note can meet that test too, with only two commas in a log of three columns, and then has to be
+put on one line or lose some commas.
+
 ## The model
 Moisture diffuses through each board's thickness and its two finishes, an hour at a time, and the
 board's width follows its mean moisture. Frames are rigid. It leaves out temperature, cupping, creep

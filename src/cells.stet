@@ -2,6 +2,7 @@
 import csv
 import masks
 import ./pieces { Doubt, padding }
+import ./sheet
 
 // Outer spaces are left out. At least eight bytes of the text follow `start`.
 pub data Cell { start: Size, size: Size }
@@ -41,6 +42,7 @@ fn unquoted(piece: Str, columns: Size) -> Cells {
   while (reader.next() catch _ { fail Doubt {} }) {
     if reader.row.size != columns { fail Doubt {} }
     for i, cell in reader.row {
+      if sheet.may_hold_a_row(cell, columns) { fail Doubt {} }
       text.extend(cell)
       separators.push(u32(text.size))
       text.push(if i == columns - 1 { '\n' } else { ',' })

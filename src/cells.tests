@@ -9,7 +9,8 @@ fn rows_in(piece: Str, columns: Size) -> List<List<Text>> {
 }
 
 expect rows_in("a, b \r\n\r\n\n,c", 2) == [["a", "b"], ["", "c"]]
-expect rows_in("\"a,\n\"\"\",\" b\"\n", 2) == [["a,\n\"", "b"]]
+expect rows_in("\"a,\n\"\"\",\" b\",\n", 3) == [["a,\n\"", "b", ""]]
+expect rows_in("\"a,\n\"\"\",\" b\"\n", 2) fails Doubt {}
 
 test "a row that the library would refuse is doubted, wherever it falls in a vector" {
   row = each("a", "a,b,c", "a\nb", " ", "\"\"", "a\rb,c", "a\"b\",c", "\"a\"b,c", "\"a,b")

@@ -20,6 +20,19 @@ fn malformed(error: csv.ParseError) -> Mistake {
   Mistake { line: error.line, message: "{kind.message()}" }
 }
 
+// Two ditto marks are valid CSV for one cell, which has all the rows between them in it.
+pub fn may_hold_a_row(cell: Str, columns: Size) -> Bool {
+  cell.has('\n') and cell.count(",") >= columns - 1
+}
+
+fn Sheet.refuse_swallowed_row(self) {
+  if @reader.row.any(cell => may_hold_a_row(cell, @columns.size)) {
+    fail @mistake(
+      "a quotation mark may have swallowed a row, since a cell has a line break and a row's worth of commas"
+    )
+  }
+}
+
 // The columns that are read. A file may have others, under any names.
 pub data Columns { required: [Str], optional: [Str] }
 
@@ -31,6 +44,7 @@ pub fn open(text: Str, wanted: Columns) -> Sheet {
   columns = reader.row.map(name => name.trim().lower_ascii())
   reader.max_cells = columns.size  // A row of commas would otherwise take many times its size.
   sheet = Sheet { reader, columns }
+  sheet.refuse_swallowed_row()
   for i, column in sheet.columns {
     if wanted.has(column) and sheet.columns[..i].has(column) {
       fail sheet.mistake("there are two columns named {column}")
@@ -49,6 +63,7 @@ pub fn open(text: Str, wanted: Columns) -> Sheet {
 // Returns false after the last row. Skips the rows of bare commas that spreadsheets leave.
 pub fn Sheet.next(edit self) -> Bool {
   while (@reader.next() catch e { fail malformed(e) }) {
+    @refuse_swallowed_row()
     if @reader.row.size != @columns.size {
       fail malformed(csv.ParseError { line: @reader.line, kind: :wrong_cell_count })
     }
