@@ -1243,3 +1243,37 @@ test "a note is refused just if it has a line break and as many commas as a row"
     expect run_command("panels.csv log.csv") == expected
   })
 }
+
+fn not_a_percent(place: Str, column: Str, cell: Str) -> CommandResult {
+  CommandResult {
+    exit_code: 1,
+    stderr: "panelcast: {place}: {column} is \"{cell}\", but has to be a percent from 1 to 100\n",
+  }
+}
+
+test "a panel that was measured at 0.55 is refused" with scenarios {
+  list = """
+    name,wood,cut,width_mm,thickness_mm,front,back,joint,swell_room_mm,shrink_room_mm,measured_at_rh
+    left side,oak,flat,480,14,veneer,bare,fixed,0,0,55
+    top,walnut,rift,500,22,shellac,wax,fixed,0,0.5,0.55
+    """
+
+  expect_result(list, from_october, "", not_a_percent("list.csv:3", "measured_at_rh", "0.55"))
+}
+
+test "a reading of 1 is accepted, and one of 0.99 is refused" with scenarios {
+  list = """
+    name,wood,cut,width_mm,thickness_mm,front,back,joint,swell_room_mm,shrink_room_mm,measured_at_rh
+    left side,oak,flat,480,14,veneer,bare,fixed,0,0,55
+    """
+
+  readings = """
+    time,humidity
+    2026-01-01,50
+    2026-01-02,1
+    2026-01-03,0.99
+    2026-01-04,50
+    """
+
+  expect_result(list, readings, "", not_a_percent("log.csv:4", "humidity", "0.99"))
+}
