@@ -1277,3 +1277,20 @@ test "a reading of 1 is accepted, and one of 0.99 is refused" with scenarios {
 
   expect_result(list, readings, "", not_a_percent("log.csv:4", "humidity", "0.99"))
 }
+
+test "a fraction in any row of either file is refused, however it's written" (
+  parts_of_one: u16,
+  pick: u8,
+) with scenarios {
+  (file, text, column) =
+    each(("panels.csv", panels, "measured_at_rh"), ("log.csv", log, "humidity"))
+  digits = (parts_of_one % 10_000).zero_pad(4)
+  cell = each("0.#", ".#", "0.#00000", "#e-4").replace("#", digits)
+  var lines = text.lines().map(line => "{line}")
+  row = 1 + Int(pick) % (lines.size - 1)
+  lines[row] = "{lines[row].cut_last(',').0},{cell}"
+  with_tool(() => {
+    scenarios.write_file(file, lines.join("\n"))
+    expect run_command("panels.csv log.csv") == not_a_percent("{file}:{row + 1}", column, cell)
+  })
+}

@@ -103,6 +103,9 @@ test "both readers draw the line at the same humidity" {
     "",
     "4 0",
     "0.05",
+    "0.99",
+    "1",
+    "1.05",
     "99.95",
   )
   text = "time,humidity\n2027-01-31,20\n2027-02-01,{cell}"

@@ -22,14 +22,14 @@ expect_refused() {
 }
 
 for line in 3 12345 24001; do
-  for edit in 's/$/,/' 's/,/,x/' 's/,/",/' 's/^[^,]*//' 's/^[^,]*/0 left side/'; do
+  for edit in 's/$/,/' 's/,/,x/' 's/,/",/' 's/^[^,]*//' 's/^[^,]*/0 left side/' 's/55$/0.55/'; do
     sed "$line$edit" panels.csv > bad.csv
     expect_refused "$line" bad.csv log.csv
   done
 done
 
 for line in 2 30000 52561; do
-  for edit in 's/$/,/' 's/,.*/,100.1/' 's/,.*/,/' 's/ ..:/ 24:/' 's/-.. /-32 /'; do
+  for edit in 's/$/,/' 's/,.*/,100.1/' 's/,/,0./' 's/,.*/,/' 's/ ..:/ 24:/' 's/-.. /-32 /'; do
     sed "$line$edit" log.csv > bad.csv
     expect_refused "$line" panels.csv bad.csv
   done
