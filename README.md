@@ -136,7 +136,7 @@ A CSV file with a row for each panel. Measure across the grain, and add both edg
 | `joint` | `fixed` if it's glued, nailed or screwed across the grain. `floating` for a panel in a groove, a door or a drawer |
 | `swell_room_mm` | How much it can widen before the frame stops it |
 | `shrink_room_mm` | How much it can narrow before its fixings pull, or if it floats, before a gap shows |
-| `measured_at_rh` | The humidity, in percent, that it had settled in when you measured it |
+| `measured_at_rh` | The humidity, in percent from 1 to 100, that it had settled in when you measured it |
 
 These columns are optional, and so is each of their cells. With the first two, `wood` and `cut` aren't needed.
 
@@ -149,8 +149,9 @@ These columns are optional, and so is each of their cells. With the first two, `
 | `note` | Anything | |
 
 ## The log
-A CSV file with the columns `time` and `humidity`, in percent. Other columns are ignored. A time is
-`2027-01-31`, `2027-01-31 18:30` or RFC 3339. Readings can come at any intervals and in any order.
+A CSV file with the columns `time` and `humidity`, in percent from 1 to 100. Other columns are ignored.
+A time is `2027-01-31`, `2027-01-31 18:30` or RFC 3339. Readings can come at any intervals and in any
+order.
 
 ## Mistakes in either file
 **Ditto marks.** In CSV, a `"` in each of two rows makes one cell of all that's between them. So a cell
@@ -158,6 +159,9 @@ or a heading is refused if it holds a line break and at least as many commas as 
 columns. The message names the line on which its row begins. Other notes of several lines are accepted.
 A real note can meet that test too, with only two commas in a log of three columns, and then has to be
 put on one line or lose some commas.
+
+**Fractions.** A humidity has to be a percent from 1 to 100. A spreadsheet can write 55% as 0.55, so
+anything less than 1 is refused with its line, even 0 or 0.99. A 1 is always taken for 1%, and never 100%.
 
 ## The model
 Moisture diffuses through each board's thickness and its two finishes, an hour at a time, and the

@@ -71,7 +71,7 @@ pub fn parse_time(text: Str) -> Int? {
 fn read_reading(row: Sheet) -> Reading {
   second = parse_time(row.cell("time"))
     else fail row.bad_cell("time", "like 2027-01-31 or 2027-01-31 18:30")
-  Reading { second, humidity: Humidity(row.scaled("humidity", 0.0, 100.0, 10.0)) }
+  Reading { second, humidity: row.humidity("humidity") }
 }
 
 fn rounded_mean(total: Int, count: Int) -> Humidity { Humidity((total + count / 2) / count) }

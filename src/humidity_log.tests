@@ -37,10 +37,11 @@ test "the calendar's first and last days are read, in any zone" {
 
 // Quarters of an hour over three days, so that readings often share an hour or a time.
 type Quarter = Int where 0 <= it < 3 * 96
+type Loggable = Humidity where it >= 10
 
 test "each hour is the mean of its quarters, in whatever order the readings come" (
-  first: (Quarter, Humidity),
-  others: List<(Quarter, Humidity)>,
+  first: (Quarter, Loggable),
+  others: List<(Quarter, Loggable)>,
 ) {
   readings = others + [first]
   var rows = ""
@@ -66,7 +67,7 @@ test "each hour is the mean of its quarters, in whatever order the readings come
 }
 
 test "a humidity that isn't a percentage is refused" {
-  cell = each("100.1", "-1", "nan", "inf", "1e999", "45%", "")
+  cell = each("100.1", "0.99", "0", "-1", "nan", "inf", "1e999", "45%", "")
   expect log_of("2027-01-01,40\n\n2027-01-02,{cell}") fails Mistake { line: 4, .. }
 }
 
@@ -85,7 +86,7 @@ test "a time that can't be read is refused" {
 
 expect log_of("2027-01-01,damp") fails Mistake {
   line: 2,
-  message: `humidity is "damp", but has to be a number from 0 to 100`,
+  message: `humidity is "damp", but has to be a percent from 1 to 100`,
 }
 
 expect log_of("2027-01-01,40,5") fails Mistake { line: 2, .. }

@@ -98,7 +98,7 @@ test "a mistake is reported with its file and line, and nothing is forecast" wit
     scenarios.write_file("bad.csv", "{log}\n2027-01-06,130")
     expect run_command("panels.csv bad.csv") == CommandResult {
       exit_code: 1,
-      stderr: "panelcast: bad.csv:5: humidity is \"130\", but has to be a number from 0 to 100\n",
+      stderr: "panelcast: bad.csv:5: humidity is \"130\", but has to be a percent from 1 to 100\n",
     }
 
     expect run_command("log.csv panels.csv") == CommandResult {

@@ -116,7 +116,7 @@ fn read_part(row: Sheet) -> Part {
   width = Width(row.scaled("width_mm", 1.0, 10_000.0, 1000.0))
   swell_room = read_room(row, "swell_room_mm", width)
   shrink_room = read_room(row, "shrink_room_mm", width)
-  measured_at = Humidity(row.scaled("measured_at_rh", 0.0, 100.0, 10.0))
+  measured_at = row.humidity("measured_at_rh")
   swelling = read_swelling(row)
   Response { rates, gains } = panel.response(read_board(row), swelling)
   simulated = Panel {

@@ -62,7 +62,7 @@ test "the ends of every range are accepted" {
     ("swelling", each("0.01", "0.8")),
     ("diffusivity", each("0.001", "100")),
     ("back", each("bare", "paint")),
-    ("measured_at_rh", each("0", "100")),
+    ("measured_at_rh", each("1", "100")),
     ("swell_room_mm", "0"),
     ("shrink_room_mm", "1"),
   ])
@@ -85,6 +85,8 @@ test "a bad cell is refused by its line and its column" {
     ("joint", "glued"),
     ("swell_room_mm", "-1"),
     ("shrink_room_mm", "500.1"),
+    ("measured_at_rh", "0"),
+    ("measured_at_rh", "0.99"),
     ("measured_at_rh", "101"),
     ("swelling", "0.81"),
     ("diffusivity", "0"),

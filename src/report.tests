@@ -26,10 +26,10 @@ test "the largest and smallest figures and odd names keep their columns" {
     name,swelling,diffusivity,width_mm,thickness_mm,front,back,joint,swell_room_mm,shrink_room_mm,measured_at_rh,crush_limit,strain_limit
     free,0.01,1,1,1000,paint,paint,fixed,0.001,0.01,50,,
     {each("\u{feff}x", "\u{feff}\u{feff}x", "e\u{301}", "\u{1f469}\u{200d}\u{1f527}")},0.8,100,10000,0.1,bare,bare,fixed,0,0,50,0.01,0.01
-    \u{feff}y,0.8,100,10000,0.1,bare,bare,{each("fixed", "floating")},0.12,9999.999,0,0.01,100
+    \u{feff}y,0.8,100,10000,0.1,bare,bare,{each("fixed", "floating")},0.12,9999.999,1,0.01,100
     z,0.8,100,10000,0.1,bare,bare,fixed,10000,0,100,100,0.01
     """
-  expect_plain_report(list, "time,humidity\n0000-01-01,100\n0000-01-09,0\n", each(1, 9))
+  expect_plain_report(list, "time,humidity\n0000-01-01,100\n0000-01-09,1\n", each(1, 9))
 }
 
 test "a report grows no faster than its list, however long a name is" (seed: u64, size: u16) {

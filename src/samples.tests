@@ -93,7 +93,7 @@ pub fn list(seed: u64, count: Size) -> Text {
       pick(edit rng, ["fixed", "floating"]),
       some_number(edit rng, 0.0, if rng.below(2) == 0 { 0.0 } else { 3.0 }),
       some_number(edit rng, 0.0, if rng.below(2) == 0 { 0.0 } else { 9.0 }),
-      if is_wild { some_number(edit rng, 0.0, 100.0) } else { some_number(edit rng, 45.0, 55.0) },
+      if is_wild { some_number(edit rng, 1.0, 100.0) } else { some_number(edit rng, 45.0, 55.0) },
       if rng.below(4) == 0 { some_number(edit rng, 0.01, 0.8) } else { "" },
       if rng.below(4) == 0 { some_number(edit rng, 0.001, 100.0) } else { "" },
       if is_wild { some_number(edit rng, 0.01, 1.0) } else { "" },

@@ -1,5 +1,6 @@
 // Reads a CSV file a row at a time, and says what's wrong with a cell in the restorer's terms.
 import csv
+import ./sorption { Humidity }
 
 pub data Mistake { line: Int, message: Text }
 
@@ -107,4 +108,13 @@ pub fn Sheet.number(self, column: Str, low: F64, high: F64) -> F64 {
 // Returns the number times `scale`, to the nearest whole number.
 pub fn Sheet.scaled(self, column: Str, low: F64, high: F64, scale: F64) -> Int {
   (@number(column, low, high) * scale).round().to_int() else panic("the range is finite")
+}
+
+// In percent. A smaller number is likely a fraction, since a spreadsheet can write 55% as 0.55.
+pub const least_humidity = 1.0
+
+pub fn Sheet.humidity(self, column: Str) -> Humidity {
+  Humidity(@scaled(column, least_humidity, 100.0, 10.0)) catch _ {
+    fail @bad_cell(column, "a percent from {least_humidity} to 100")
+  }
 }
