@@ -1,5 +1,10 @@
 # Notes
 
+## Open questions
+- **Should a joint that gaps in the replay also show its gap at the range's low end?** That line is left
+  out, as the owner asked, but its gap can be much the wider. A bare oak flap that "opens a gap of up to
+  0.3 mm" in a log of 50% to 54% opens 1.2 mm if the air stays at its range's 45%.
+
 ## Rules that must always hold
 1. The first day that a panel exceeds its strain limit is the day that a plain simulation gives,
    whichever other panels are on the list.

@@ -229,6 +229,8 @@ air can split inside the range.
   once settled at the printed range's high end, or gap at its low end.
 - A joint that isn't among them never binds or gaps in any weather that stays inside the range from the
   start. No such weather opens a wider gap than the one that's found for the low end.
+- If the plain simulation of the log or the stay crushes a fixed panel, the lines under a recommended
+  range end with the warning to keep to it from the first day.
 
 **A stay**
 - The stay is the one that the options ask for, and ends the day before its anniversary. Given a valid
@@ -240,6 +242,8 @@ air can split inside the range.
   day, in the forecast or in the replay.
 - The joints that are found to get worse are just those that do, by plain simulations of the stay and
   of its first year. They include every joint that's at risk only after the first year.
+- If a logged hour is drier than every hour of the stay, or damper, the opening lines end by asking for a
+  forecast of the whole log.
 
 **Reading**
 
@@ -274,8 +278,12 @@ src/stay_proof.stet state most of the rules above, and `stet prove --list-claims
 - That a name is refused if it's blank or a repeat, but for invisible characters or how it's typed.
 - That a panel really comes to harm in air that stays a percent beyond its end of the range. The proof
   takes it to have settled there.
-- The days too dry or damp, and the warnings, including that those days and the warning about mold
-  follow the range as it's printed.
+- The days too dry or damp, and the warnings about the log and mold, including that those days and the
+  warning about mold follow the range as it's printed.
+- That the warnings about a crushed panel and a stay's air are left out when they don't apply, and the
+  figures in the second.
+- That a swallowed row or a humidity under 1 is refused, and that other notes of several lines aren't.
+- Which lines a joint that's still at risk gets.
 - The rest of the printing: that no line is left out, which name goes with which line or end, the
   columns, the counts, the dates, the wording, and the figures other than clearances and the range. The
   whole report is compared with a plain version, byte for byte.
