@@ -111,6 +111,7 @@ fn high_end(panels: [Panel], from: Percent) -> End {
 
   var end = End { percent: from, set_by: none }
   for i, panel in panels {
+    // As in `low_end`, the end is right for the panels so far.
     invariant end.is_highest(panels[..i], from)
 
     spec earlier = end

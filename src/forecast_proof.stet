@@ -86,5 +86,4 @@ pub proof fn unlisted_never_binds_or_gaps(
   claim if rows[i].joint is :floating { outcome.first_pressed is none }
 
   settling.no_weather_in_the_range_does_more(rows[i], range, hours)
-  unfold finding.plainly(rows[i], air)
 }

@@ -138,10 +138,6 @@ fn has_crushed_fixed_panel(
   }
 
   for i, batch in batches {
-    invariant every done in batches[..i] {
-      every row in done.listed { not is_fixed_and_crushed(row, air) }
-    }
-
     for position in 0..batch.size {
       invariant every row in batch.listed[..position] { not is_fixed_and_crushed(row, air) }
 

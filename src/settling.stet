@@ -46,7 +46,5 @@ pub proof fn no_weather_in_the_range_does_more(row: Row, range: Range, hours: [H
   claim if harm.binds_on is not none { ends.binds }
   claim if harm.is_risk() { ends.is_risk() }
 
-  unfold finding.plainly(row, air)
-  unfold plainly(row, range)
   advice.any_weather_in_the_range_is_safe([row.panel()], range, 0, hours, air)
 }
