@@ -3,6 +3,7 @@ import system { FakeStdout }
 import tasks
 import server/scenarios { CommandResult, run_command, start_command }
 import ./plain_report
+import ./printed { Report }
 import ./samples
 
 // Boards this thin settle within the hour, so the expected figures can be worked out by hand. Wood
@@ -180,16 +181,19 @@ test "damaged files get the plain readers' verdict, with its line" (seed: u64, i
 // The list again, with each joint given just the clearances that the report prints for it.
 fn refitted(list: Str, report: Str) -> Text {
   rows = list.lines()
-  table = (report.cut_text("of strain limit\n").1 else panic("there's a table")).lines()
+  needed = Report(report).clearances
   var text = "{rows[0]}\n"
   for i, row in rows[1..] {
     var cells = row.split(',').map(cell => "{cell}")
-    figures = table[i].words().list().reversed()
-    (cells[8], cells[9]) = (figures[4], figures[2])
+    (cells[8], cells[9]) = (needed[i].to_swell, needed[i].to_shrink)
     text.add("{cells.join(",")}\n")
   }
 
   text
+}
+
+fn strains_no_panel(report: Str) -> Bool {
+  Report(report).clearances.all(line => line.joint == "floating" or line.of_strain_limit == "0%")
 }
 
 test "a list that's given the printed clearances has no joint at risk" (seed: u64) with scenarios {
@@ -198,9 +202,7 @@ test "a list that's given the printed clearances has no joint at risk" (seed: u6
     scenarios.write_file("again.csv", refitted(list, run_command("list.csv log.csv").stdout))
     report = run_command("again.csv log.csv").stdout
     expect report.contains("\nJoints at risk: none\n")
-    expect report.lines()
-      .filter(line => line.contains(" fixed "))
-      .all(line => line.ends_with(" 0%"))
+    expect strains_no_panel(report)
   })
 }
 
@@ -635,7 +637,7 @@ test "a list that's given a stay's clearances has no joint at risk in it" (seed:
     )
     report = run_command("again.csv log.csv {options}").stdout
     expect report.contains("\nJoints at risk: none\n") and report.contains("first year: none\n")
-    expect report.lines().all(line => not line.contains(" fixed ") or line.ends_with(" 0%"))
+    expect strains_no_panel(report)
   })
 }
 
@@ -650,31 +652,18 @@ test "a stay for a humidistat gets the plain version's report" (seed: u64, other
   })
 }
 
-// The last table before the range is followed by a blank line.
-fn above_the_range(report: Str) -> Text {
-  (before, some(rest)) = report.cut_text("of strain limit\n") else panic("there's a table")
-  "{before}{rest.cut_text("\n\n").0}"
-}
-
-fn reasons_in(report: Str) -> List<Str> {
-  report.lines().filter(line => line.starts_with("  Below ") or line.starts_with("  Above "))
-}
-
 test "--humidistat gives steps of 5, and leaves alone what's said of the panels" (
   seed: u64,
   count: u8,
 ) with scenarios {
   (list, readings) = (samples.list(seed, 1 + count % 12), samples.log(seed, count % 9))
   scenarios.run(main, autostart: false, files: [("list.csv", list), ("log.csv", readings)], () => {
-    exact = run_command("list.csv log.csv").stdout
-    rounded = run_command("list.csv log.csv --humidistat").stdout
-    expect above_the_range(rounded) == above_the_range(exact)
-    expect reasons_in(rounded) == reasons_in(exact)
-    if not exact.contains("Recommended humidity: ") { expect rounded == exact }
-    if rounded.cut_text("Recommended humidity: ").1 is some(rest) {
-      ends = rest.cut('\n').0.split_text(" to ").list()
-      expect ends.size == 2 and ends.all(end => end.ends_with("0%") or end.ends_with("5%"))
-    }
+    exact = Report(run_command("list.csv log.csv").stdout)
+    rounded = Report(run_command("list.csv log.csv --humidistat").stdout)
+    expect rounded.above_the_range == exact.above_the_range
+    expect rounded.reasons() == exact.reasons()
+    if exact.range() is none { expect rounded.advice == exact.advice }
+    if rounded.range() is some(range) { expect range.low % 5 == 0 and range.high % 5 == 0 }
   })
 }
 
@@ -898,8 +887,7 @@ fn humidistat_advice(measured_at: Int, other_rows: Str = "") -> Text {
   scenarios.write_file("year.csv", from_october)
   result = run_command("top.csv year.csv --humidistat")
   expect result.exit_code == 0
-  table_on = result.stdout.cut_text("of strain limit\n").1 else panic("there's a table")
-  table_on.cut_text("\n\n").1 else panic("there's advice")
+  Report(result.stdout).advice
 }
 
 test "an end isn't rounded into air that puts a panel at risk" with scenarios {

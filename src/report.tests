@@ -2,6 +2,7 @@ import system { FakeStdout }
 import ./parts
 import ./plain
 import ./plain_report
+import ./printed { Report }
 import ./risks as plain_risks
 import ./samples
 
@@ -75,12 +76,6 @@ test "a humidistat's report is the same however the list is cut into batches" (
   expect Stdout.out.utf8_lossy() == plain_report.write(panels, log, humidistat: true)
 }
 
-fn range_in(report: Str) -> Range? {
-  line = (try report.cut_text("Recommended humidity: ").1).cut('\n').0
-  ends = line.replace("%", "").split_text(" to ").filter_map(end => end.to_int())
-  Range { low: Percent(ends[0]), high: Percent(ends[1]) }
-}
-
 fn is_strained(part: parts.Part, air: [Moisture]) -> Bool {
   plain.simulate(part.panel, air).most_tension * 5 > part.panel.strain_limit * 4
 }
@@ -91,13 +86,13 @@ test "an owner who takes up the range too late to keep a panel safe has been war
 ) {
   (panels, log) = (parts.read(samples.list(seed, 4)), humidity_log.read(samples.log(seed, 8)))
   print(batch.split(panels, 2), log, for_humidistat: for_humidistat)
-  report = Stdout.out.utf8_lossy()
-  range = range_in(report) else return
+  report = Report(Stdout.out.utf8_lossy())
+  range = report.range() else return
   logged = log.hours.map(sorption.settled_moisture)
   and_after = logged + List.filled(60 * 24, sorption.settled_moisture(range.low * 10))
   for part in panels {
     if is_strained(part, and_after) and not is_strained(part, logged) {
-      expect report.contains("Once crushed, a panel may split inside it.")
+      expect report.advice.contains("Once crushed, a panel may split inside it.")
     }
   }
 }
@@ -117,14 +112,13 @@ test "a joint that isn't listed after the range comes to no harm in any weather 
 ) {
   (panels, log) = (parts.read(samples.list(seed, 8)), humidity_log.read(samples.log(seed, 2)))
   print(batch.split(panels, 3), log, for_humidistat: for_humidistat)
-  report = Stdout.out.utf8_lossy()
-  range = range_in(report) else return
-  listed = report.cut_text("within that range").1 else panic("a range has its list")
+  report = Report(Stdout.out.utf8_lossy())
+  range = report.range() else return
   (low, high) =
     (sorption.settled_moisture(range.low * 10), sorption.settled_moisture(range.high * 10))
   air = samples.air(seed, 200, low, high) + List.filled(1000, high) + List.filled(1000, low)
   for part in panels {
-    if not listed.contains("\n  {part.name}  ") {
+    if not report.lists_after_the_range(part.name) {
       expect plain_risks.of(part.panel, plain.simulate(part.panel, air)) == []
     }
   }
