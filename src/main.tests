@@ -23,8 +23,20 @@ const log = """
   2027-01-05,30
   """
 
-fn with_tool(scene: fn()) {
-  scenarios.run(main, autostart: false, files: [("panels.csv", panels), ("log.csv", log)], scene)
+fn with_files(list: [u8], readings: [u8], scene: fn()) {
+  scenarios.run(main, autostart: false, files: [("list.csv", list), ("log.csv", readings)], scene)
+}
+
+// Runs the tool once, on a machine that has the list in list.csv and the readings in log.csv.
+pub fn run_tool(
+  list: [u8],
+  readings: [u8],
+  options: Str = "",
+  operands: Str = "list.csv log.csv",
+) -> CommandResult {
+  var result: CommandResult? = none
+  with_files(list, readings, () => { result = run_command("{operands} {options}") })
+  result else panic("the scene has run")
 }
 
 test "the report names each risk, its first day, each clearance and the range" with scenarios {
@@ -59,9 +71,7 @@ test "the report names each risk, its first day, each clearance and the range" w
 
     """
 
-  with_tool(() => {
-    expect run_command("panels.csv log.csv") == CommandResult { stdout: expected }
-  })
+  expect run_tool(panels, log) == CommandResult { stdout: expected }
 }
 
 test "panels that no air suits get no range, and a damp range gets a warning" with scenarios {
@@ -75,38 +85,29 @@ test "panels that no air suits get no range, and a damp range gets a warning" wi
 
     """
 
-  with_tool(() => {
-    scenarios.write_file("mixed.csv", "{panels}\n{from_church}")
-    expect run_command("mixed.csv log.csv").stdout.ends_with(conflict)
+  expect run_tool("{panels}\n{from_church}", log).stdout.ends_with(conflict)
 
-    scenarios.write_file("church.csv", "{panels.lines()[0]}\n{from_church}")
-    alone = run_command("church.csv log.csv").stdout
-    expect alone.contains("Recommended humidity: 79% to 85%") and alone.contains("invites mold")
-    expect alone.ends_with("Joints still at risk within that range: none\n")
-  })
+  alone = run_tool("{panels.lines()[0]}\n{from_church}", log).stdout
+  expect alone.contains("Recommended humidity: 79% to 85%") and alone.contains("invites mold")
+  expect alone.ends_with("Joints still at risk within that range: none\n")
 }
 
 test "any list and log get the plain version's report" (seed: u64, count: u8) with scenarios {
   (list, readings) = (samples.list(seed, 1 + count % 40), samples.log(seed, count % 9))
   expected = plain_report.write(parts.read(list), humidity_log.read(readings))
-  scenarios.run(main, autostart: false, files: [("list.csv", list), ("log.csv", readings)], () => {
-    expect run_command("list.csv log.csv") == CommandResult { stdout: expected }
-  })
+  expect run_tool(list, readings) == CommandResult { stdout: expected }
 }
 
 test "a mistake is reported with its file and line, and nothing is forecast" with scenarios {
-  with_tool(() => {
-    scenarios.write_file("bad.csv", "{log}\n2027-01-06,130")
-    expect run_command("panels.csv bad.csv") == CommandResult {
-      exit_code: 1,
-      stderr: "panelcast: bad.csv:5: humidity is \"130\", but has to be a percent from 1 to 100\n",
-    }
+  expect run_tool(panels, "{log}\n2027-01-06,130") == CommandResult {
+    exit_code: 1,
+    stderr: "panelcast: log.csv:5: humidity is \"130\", but has to be a percent from 1 to 100\n",
+  }
 
-    expect run_command("log.csv panels.csv") == CommandResult {
-      exit_code: 1,
-      stderr: "panelcast: log.csv:1: there's no column named name\n",
-    }
-  })
+  expect run_tool(panels, log, operands: "log.csv list.csv") == CommandResult {
+    exit_code: 1,
+    stderr: "panelcast: log.csv:1: there's no column named name\n",
+  }
 }
 
 test "a file that isn't UTF-8 is refused, even if the byte is in a column that's ignored"
@@ -115,25 +116,20 @@ test "a file that isn't UTF-8 is refused, even if the byte is in a column that's
     ("time,humidity,caf", "\n2027-01-01,50,\n"),
     ("time,humidity,note\n2027-01-01,50,caf", "\n"),
   )
-  with_tool(() => {
-    scenarios.write_file("latin.csv", concat([before, [u8(0xe9)], after]))
-    refused = run_command("panels.csv latin.csv")
-    expect refused.exit_code == 1 and refused.stdout == "" and refused.stderr.contains("UTF-8")
-  })
+  refused = run_tool(panels, concat([before, [u8(0xe9)], after]))
+  expect refused.exit_code == 1 and refused.stdout == "" and refused.stderr.contains("UTF-8")
 }
 
 test "a missing file or argument exits with 2" with scenarios {
-  with_tool(() => {
-    expect run_command("x log.csv")
-      == CommandResult { exit_code: 2, stderr: "panelcast: \"x\": no such file or folder\n" }
-    expect run_command("panels.csv").exit_code == 2
-    expect run_command("--help").stdout.contains("usage")
-  })
+  expect run_tool(panels, log, operands: "x log.csv")
+    == CommandResult { exit_code: 2, stderr: "panelcast: \"x\": no such file or folder\n" }
+  expect run_tool(panels, log, operands: "list.csv").exit_code == 2
+  expect run_tool(panels, log, "--help", operands: "").stdout.contains("usage")
 }
 
 test "a reader that goes away ends the tool with 141" with scenarios {
-  with_tool(() => {
-    process = start_command("panels.csv log.csv")
+  with_files(panels, log, () => {
+    process = start_command("list.csv log.csv")
     process.close_output()
     expect process.wait_for_exit(1m) == 141
   })
@@ -173,9 +169,7 @@ test "damaged files get the plain readers' verdict, with its line" (seed: u64, i
   list = if is_in_log { panels } else { samples.damaged(samples.list(seed, 3), seed) }
   readings = if is_in_log { "time,humidity\n{rows}" } else { log }
   expected = plain_result(list, readings)
-  scenarios.run(main, autostart: false, files: [("list.csv", list), ("log.csv", readings)], () => {
-    expect run_command("list.csv log.csv") == expected
-  })
+  expect run_tool(list, readings) == expected
 }
 
 // The list again, with each joint given just the clearances that the report prints for it.
@@ -198,49 +192,44 @@ fn strains_no_panel(report: Str) -> Bool {
 
 test "a list that's given the printed clearances has no joint at risk" (seed: u64) with scenarios {
   (list, readings) = (samples.list(seed, 12), samples.log(seed, 8))
-  scenarios.run(main, autostart: false, files: [("list.csv", list), ("log.csv", readings)], () => {
-    scenarios.write_file("again.csv", refitted(list, run_command("list.csv log.csv").stdout))
-    report = run_command("again.csv log.csv").stdout
-    expect report.contains("\nJoints at risk: none\n")
-    expect strains_no_panel(report)
-  })
+  again = refitted(list, run_tool(list, readings).stdout)
+  report = run_tool(again, readings).stdout
+  expect report.contains("\nJoints at risk: none\n")
+  expect strains_no_panel(report)
 }
 
 test "a strain limit in a column with no heading is refused" with scenarios {
-  with_tool(() => {
-    scenarios.write_file("bad.csv", "{panels.lines()[0]},\n{panels.lines()[2]},0.2\n")
-    expect run_command("bad.csv log.csv") == CommandResult {
-      exit_code: 1,
-      stderr: "panelcast: bad.csv:2: \"0.2\" is in a column that has no name\n",
-    }
-  })
+  list = "{panels.lines()[0]},\n{panels.lines()[2]},0.2\n"
+  expect run_tool(list, log) == CommandResult {
+    exit_code: 1,
+    stderr: "panelcast: list.csv:2: \"0.2\" is in a column that has no name\n",
+  }
 }
 
 test "a name that was saved in Windows-1252 is refused with its line" with scenarios {
   list = concat(["{panels}\nfa", [u8(0xe7)], "ade,0.3,1,100,0.1,bare,bare,fixed,0,0,50\n"])
-  with_tool(() => {
-    scenarios.write_file("bad.csv", list)
-    expect run_command("bad.csv log.csv") == CommandResult {
-      exit_code: 1,
-      stderr: "panelcast: bad.csv:6: this line isn't UTF-8. Save the file as UTF-8\n",
-    }
-  })
+  expect run_tool(list, log) == CommandResult {
+    exit_code: 1,
+    stderr: "panelcast: list.csv:6: this line isn't UTF-8. Save the file as UTF-8\n",
+  }
+}
+
+// The other file has no mistake in it.
+fn run_replacing(file: Str, contents: [u8]) -> CommandResult {
+  if file == "list.csv" { run_tool(contents, log) } else { run_tool(panels, contents) }
 }
 
 test "a stray byte anywhere in either file is refused with its line" (position: u16, byte: u8)
     with scenarios {
-  (file, text) = each(("panels.csv", panels), ("log.csv", log))
+  (file, text) = each(("list.csv", panels), ("log.csv", log))
   var lines = text.lines().map(line => copy line.bytes)
   row = Int(position) % lines.size
   at = Int(position) / lines.size % (lines[row].size + 1)
   lines[row].insert(at, byte | 0x80)
   ending = each("\n", "\r\n")
-  with_tool(() => {
-    scenarios.write_file(file, lines.flat_map(line => concat([line, ending])))
-    refused = run_command("panels.csv log.csv")
-    expect refused.exit_code == 1 and refused.stdout == ""
-    expect refused.stderr.starts_with("panelcast: {file}:{row + 1}: ")
-  })
+  refused = run_replacing(file, lines.flat_map(line => concat([line, ending])))
+  expect refused.exit_code == 1 and refused.stdout == ""
+  expect refused.stderr.starts_with("panelcast: {file}:{row + 1}: ")
 }
 
 // Thick painted boards hardly move in a few days, but a range has to suit them for good.
@@ -252,15 +241,11 @@ test "where no range is safe, the advice leads to one" with scenarios {
       That can take more than the clearances above, which are only for the logged air.
 
     """
-  with_tool(() => {
-    scenarios.write_file("slow.csv", slow_pair(2, 2))
-    stuck = run_command("slow.csv log.csv").stdout
-    expect stuck.contains("Joints at risk: none") and stuck.ends_with(advice)
+  stuck = run_tool(slow_pair(2, 2), log).stdout
+  expect stuck.contains("Joints at risk: none") and stuck.ends_with(advice)
 
-    (to_shrink, to_swell) = each((20, 2), (2, 20))
-    scenarios.write_file("slow.csv", slow_pair(to_shrink, to_swell))
-    expect run_command("slow.csv log.csv").stdout.contains("Recommended humidity: ")
-  })
+  (to_shrink, to_swell) = each((20, 2), (2, 20))
+  expect run_tool(slow_pair(to_shrink, to_swell), log).stdout.contains("Recommended humidity: ")
 }
 
 fn slow_pair(damp_shrink_room: Int, dry_swell_room: Int) -> Text {
@@ -304,12 +289,6 @@ const from_october = """
   2026-09-30,55
   """
 
-fn expect_result(list: Str, readings: Str, options: Str, expected: CommandResult) {
-  scenarios.run(main, autostart: false, files: [("list.csv", list), ("log.csv", readings)], () => {
-    expect run_command("list.csv log.csv {options}") == expected
-  })
-}
-
 test "with no options, only the logged year is forecast" with scenarios {
   expected = """
     6 panels over 365 days, from 2025-10-01 to 2026-09-30
@@ -343,7 +322,7 @@ test "with no options, only the logged year is forecast" with scenarios {
 
     """
 
-  expect_result(cabinet, from_october, "", CommandResult { stdout: expected })
+  expect run_tool(cabinet, from_october) == CommandResult { stdout: expected }
 }
 
 test "a stay from June meets its summer first" with scenarios {
@@ -383,26 +362,23 @@ test "a stay from June meets its summer first" with scenarios {
 
     """
 
-  expect_result(cabinet, from_october, "--from 2027-06-15", CommandResult { stdout: expected })
+  expect run_tool(cabinet, from_october, "--from 2027-06-15") == CommandResult { stdout: expected }
 }
 
 test "a stay from any day gets the plain version's report" (seed: u64, other: u64) with scenarios {
   (list, readings) = (samples.list(seed, 3), samples.long_log(seed))
   (from, years) = (samples.date(other, 2020, 2029), 1 + Int(other % 3))
   expected = plain_report.write(parts.read(list), humidity_log.read(readings), from, years)
-  expect_result(list, readings, "--from {from} --years {years}", CommandResult { stdout: expected })
+  expect run_tool(list, readings, "--from {from} --years {years}")
+    == CommandResult { stdout: expected }
 }
 
 test "a stay from a log of 364 days is refused" with scenarios {
-  expect_result(
-    dust_board,
-    from_october.replace("09-30", "09-29"),
-    each("--years 2", "--from 2025-10-01"),
-    CommandResult {
-      exit_code: 2,
-      stderr: "panelcast: a stay needs a log of at least 365 days, to have air for every season\n",
-    },
-  )
+  readings = from_october.replace("09-30", "09-29")
+  expect run_tool(dust_board, readings, each("--years 2", "--from 2025-10-01")) == CommandResult {
+    exit_code: 2,
+    stderr: "panelcast: a stay needs a log of at least 365 days, to have air for every season\n",
+  }
 }
 
 test "a stay that would end after 9999 is refused" with scenarios {
@@ -410,10 +386,10 @@ test "a stay that would end after 9999 is refused" with scenarios {
     (from_october, "--from 9999-01-02"),
     ("time,humidity\n9999-01-01,50\n9999-12-31,50", "--years 2"),
   )
-  expect_result(dust_board, readings, options, CommandResult {
+  expect run_tool(dust_board, readings, options) == CommandResult {
     exit_code: 2,
     stderr: "panelcast: the stay would end after 9999-12-31, which is the last day that can be forecast\n",
-  })
+  }
 }
 
 test "a bad date or number of years is refused by its option's name" with scenarios {
@@ -430,19 +406,14 @@ test "a bad date or number of years is refused by its option's name" with scenar
     ("--years", "ten"),
     ("--years", ""),
   )
-  with_tool(() => {
-    scenarios.write_file("year.csv", from_october)
-    refused = run_command("panels.csv year.csv {option} {value}")
-    expect refused.exit_code == 2 and refused.stdout == ""
-    expect refused.stderr.lines()[0].contains(option)
-  })
+  refused = run_tool(panels, from_october, "{option} {value}")
+  expect refused.exit_code == 2 and refused.stdout == ""
+  expect refused.stderr.lines()[0].contains(option)
 }
 
 test "the help shows the options, and says why one year can mislead" with scenarios {
-  with_tool(() => {
-    help = run_command("--help").stdout
-    expect help.contains(each("--from DATE", "--years N", "--humidistat", "One year can mislead"))
-  })
+  help = run_tool(panels, log, "--help", operands: "").stdout
+  expect help.contains(each("--from DATE", "--years N", "--humidistat", "One year can mislead"))
 }
 
 test "ten years show what gets worse after the first" with scenarios {
@@ -492,9 +463,8 @@ test "ten years show what gets worse after the first" with scenarios {
 
     """
 
-  expect_result(cabinet, from_october, "--from 2027-10-01 --years 10", CommandResult {
-    stdout: expected,
-  })
+  expect run_tool(cabinet, from_october, "--from 2027-10-01 --years 10")
+    == CommandResult { stdout: expected }
 }
 
 test "a stay starts with the log by default, and may get no worse" with scenarios {
@@ -529,7 +499,7 @@ test "a stay starts with the log by default, and may get no worse" with scenario
 
     """
 
-  expect_result(list, from_october, "--years 3", CommandResult { stdout: expected })
+  expect run_tool(list, from_october, "--years 3") == CommandResult { stdout: expected }
 }
 
 test "a stay from 29 February begins in the air of the 28th" with scenarios {
@@ -565,9 +535,8 @@ test "a stay from 29 February begins in the air of the 28th" with scenarios {
 
     """
 
-  expect_result(dust_board, readings, "--from 2028-02-29 --years 2", CommandResult {
-    stdout: expected,
-  })
+  expect run_tool(dust_board, readings, "--from 2028-02-29 --years 2")
+    == CommandResult { stdout: expected }
 }
 
 test "a day before the log has its latest like's air, and a day inside it has its own"
@@ -612,33 +581,25 @@ test "a day before the log has its latest like's air, and a day inside it has it
 
     """
 
-  expect_result(dust_board, readings, "--from 2024-01-01 --years 2", CommandResult {
-    stdout: expected,
-  })
+  expect run_tool(dust_board, readings, "--from 2024-01-01 --years 2")
+    == CommandResult { stdout: expected }
 }
 
 test "the first year ends with the last hour before its anniversary" with scenarios {
   (damp_from, worse) = each(("2024-12-31 23:00", "none"), ("2025-01-01 00:00", "1 of 1"))
   list = "{panels.lines()[0]}\n{panels.lines()[3]}"
   readings = "time,humidity\n2024-01-01,50\n{damp_from},70\n2025-12-31,70"
-  scenarios.run(main, autostart: false, files: [("list.csv", list), ("log.csv", readings)], () => {
-    expect run_command("list.csv log.csv --years 2").stdout.contains("first year: {worse}\n")
-  })
+  expect run_tool(list, readings, "--years 2").stdout.contains("first year: {worse}\n")
 }
 
 test "a list that's given a stay's clearances has no joint at risk in it" (seed: u64)
     with scenarios {
   (list, readings) = (samples.list(seed, 6), samples.long_log(seed))
   options = "--from {samples.date(seed / 2, 2020, 2029)} --years 2"
-  scenarios.run(main, autostart: false, files: [("list.csv", list), ("log.csv", readings)], () => {
-    scenarios.write_file(
-      "again.csv",
-      refitted(list, run_command("list.csv log.csv {options}").stdout),
-    )
-    report = run_command("again.csv log.csv {options}").stdout
-    expect report.contains("\nJoints at risk: none\n") and report.contains("first year: none\n")
-    expect strains_no_panel(report)
-  })
+  again = refitted(list, run_tool(list, readings, options).stdout)
+  report = run_tool(again, readings, options).stdout
+  expect report.contains("\nJoints at risk: none\n") and report.contains("first year: none\n")
+  expect strains_no_panel(report)
 }
 
 test "a stay for a humidistat gets the plain version's report" (seed: u64, other: u64)
@@ -647,9 +608,8 @@ test "a stay for a humidistat gets the plain version's report" (seed: u64, other
   (from, years) = (samples.date(other, 2020, 2029), 1 + Int(other % 2))
   expected =
     plain_report.write(parts.read(list), humidity_log.read(readings), from, years, humidistat: true)
-  expect_result(list, readings, "--humidistat --from {from} --years {years}", CommandResult {
-    stdout: expected,
-  })
+  expect run_tool(list, readings, "--humidistat --from {from} --years {years}")
+    == CommandResult { stdout: expected }
 }
 
 test "--humidistat gives steps of 5, and leaves alone what's said of the panels" (
@@ -657,14 +617,12 @@ test "--humidistat gives steps of 5, and leaves alone what's said of the panels"
   count: u8,
 ) with scenarios {
   (list, readings) = (samples.list(seed, 1 + count % 12), samples.log(seed, count % 9))
-  scenarios.run(main, autostart: false, files: [("list.csv", list), ("log.csv", readings)], () => {
-    exact = Report(run_command("list.csv log.csv").stdout)
-    rounded = Report(run_command("list.csv log.csv --humidistat").stdout)
-    expect rounded.above_the_range == exact.above_the_range
-    expect rounded.reasons() == exact.reasons()
-    if exact.range() is none { expect rounded.advice == exact.advice }
-    if rounded.range() is some(range) { expect range.low % 5 == 0 and range.high % 5 == 0 }
-  })
+  exact = Report(run_tool(list, readings).stdout)
+  rounded = Report(run_tool(list, readings, "--humidistat").stdout)
+  expect rounded.above_the_range == exact.above_the_range
+  expect rounded.reasons() == exact.reasons()
+  if exact.range() is none { expect rounded.advice == exact.advice }
+  if rounded.range() is some(range) { expect range.low % 5 == 0 and range.high % 5 == 0 }
 }
 
 const chest = """
@@ -704,7 +662,7 @@ test "a humidistat's range has the nearest multiples of 5" with scenarios {
 
     """
 
-  expect_result(chest, from_october, "--humidistat", CommandResult { stdout: expected })
+  expect run_tool(chest, from_october, "--humidistat") == CommandResult { stdout: expected }
 }
 
 test "a stay is replayed within a humidistat's range" with scenarios {
@@ -740,9 +698,8 @@ test "a stay is replayed within a humidistat's range" with scenarios {
 
     """
 
-  expect_result(chest, from_october, "--from 2027-06-15 --years 3 --humidistat", CommandResult {
-    stdout: expected,
-  })
+  expect run_tool(chest, from_october, "--from 2027-06-15 --years 3 --humidistat")
+    == CommandResult { stdout: expected }
 }
 
 test "a humidistat's range may pass the logged air, and is only warned of as it's printed"
@@ -771,9 +728,8 @@ test "a humidistat's range may pass the logged air, and is only warned of as it'
 
     """
 
-  expect_result(list, from_october.replace(",70", ",72"), "--humidistat", CommandResult {
-    stdout: expected,
-  })
+  expect run_tool(list, from_october.replace(",70", ",72"), "--humidistat")
+    == CommandResult { stdout: expected }
 }
 
 test "the ends of a humidistat's range may meet" with scenarios {
@@ -811,7 +767,7 @@ test "the ends of a humidistat's range may meet" with scenarios {
 
     """
 
-  expect_result(list, from_october, "--humidistat", CommandResult { stdout: expected })
+  expect run_tool(list, from_october, "--humidistat") == CommandResult { stdout: expected }
 }
 
 test "a range that's already in steps of 5 stays as it is" with scenarios {
@@ -844,7 +800,7 @@ test "a range that's already in steps of 5 stays as it is" with scenarios {
 
     """
 
-  expect_result(list, from_october, "--humidistat", CommandResult { stdout: expected })
+  expect run_tool(list, from_october, "--humidistat") == CommandResult { stdout: expected }
 }
 
 test "where no range is safe, --humidistat changes nothing" with scenarios {
@@ -877,15 +833,13 @@ test "where no range is safe, --humidistat changes nothing" with scenarios {
 
     """
 
-  expect_result(list, from_october, "--humidistat", CommandResult { stdout: expected })
+  expect run_tool(list, from_october, "--humidistat") == CommandResult { stdout: expected }
 }
 
 // The report from the range on, for an oak top that's fixed with no room, and any other rows.
 fn humidistat_advice(measured_at: Int, other_rows: Str = "") -> Text {
   top = "top,oak,flat,480,14,wax,bare,fixed,0,0,{measured_at}"
-  scenarios.write_file("top.csv", "{chest.lines()[0]}\n{top}\n{other_rows}")
-  scenarios.write_file("year.csv", from_october)
-  result = run_command("top.csv year.csv --humidistat")
+  result = run_tool("{chest.lines()[0]}\n{top}\n{other_rows}", from_october, "--humidistat")
   expect result.exit_code == 0
   Report(result.stdout).advice
 }
@@ -903,7 +857,7 @@ test "an end isn't rounded into air that puts a panel at risk" with scenarios {
 
     """
 
-  with_tool(() => { expect humidistat_advice(58) == expected })
+  expect humidistat_advice(58) == expected
 }
 
 // Without the option, these ranges are 32% to 49%, 32% to 50%, 84% to 88% and 90% to 93%. No panel
@@ -911,9 +865,7 @@ test "an end isn't rounded into air that puts a panel at risk" with scenarios {
 test "an end only goes past the searched air if every panel bears that" with scenarios {
   (measured_at, range) =
     each((42, "30% to 45%"), (44, "35% to 50%"), (88, "85% to 90%"), (93, "90% to 90%"))
-  with_tool(() => {
-    expect humidistat_advice(measured_at).starts_with("Recommended humidity: {range}\n")
-  })
+  expect humidistat_advice(measured_at).starts_with("Recommended humidity: {range}\n")
 }
 
 test "a safe range with no multiple of 5 in it gives a humidistat none" with scenarios {
@@ -925,9 +877,7 @@ test "a safe range with no multiple of 5 in it gives a humidistat none" with sce
 
     """
 
-  with_tool(() => {
-    expect humidistat_advice(54, "lid,beech,flat,300,10,bare,bare,floating,0,3,38") == expected
-  })
+  expect humidistat_advice(54, "lid,beech,flat,300,10,bare,bare,floating,0,3,38") == expected
 }
 
 test "a range comes with a warning once a fixed panel is crushed" with scenarios {
@@ -967,7 +917,7 @@ test "a range comes with a warning once a fixed panel is crushed" with scenarios
 
     """
 
-  expect_result(list, readings, "", CommandResult { stdout: expected })
+  expect run_tool(list, readings) == CommandResult { stdout: expected }
 }
 
 test "a stay that only meets a long log's mild year says so" with scenarios {
@@ -1021,7 +971,8 @@ test "a stay that only meets a long log's mild year says so" with scenarios {
 
     """
 
-  expect_result(list, readings, "--from 2027-10-01 --years 10", CommandResult { stdout: expected })
+  expect run_tool(list, readings, "--from 2027-10-01 --years 10")
+    == CommandResult { stdout: expected }
 }
 
 test "so does one that misses the winter because of a mistyped year" with scenarios {
@@ -1078,7 +1029,8 @@ test "so does one that misses the winter because of a mistyped year" with scenar
 
     """
 
-  expect_result(list, readings, "--from 2027-10-01 --years 2", CommandResult { stdout: expected })
+  expect run_tool(list, readings, "--from 2027-10-01 --years 2")
+    == CommandResult { stdout: expected }
 }
 
 test "a drawer that would bind in the range is listed, though the log is never that damp"
@@ -1116,7 +1068,7 @@ test "a drawer that would bind in the range is listed, though the log is never t
 
     """
 
-  expect_result(list, readings, "", CommandResult { stdout: expected })
+  expect run_tool(list, readings) == CommandResult { stdout: expected }
 }
 
 test "what joints would do at a humidistat's ends comes after what they do in the replay"
@@ -1168,7 +1120,7 @@ test "what joints would do at a humidistat's ends comes after what they do in th
 
     """
 
-  expect_result(list, readings, "--humidistat", CommandResult { stdout: expected })
+  expect run_tool(list, readings, "--humidistat") == CommandResult { stdout: expected }
 }
 
 const swallowed = "a quotation mark may have swallowed a row, since a cell has a line break and a row's worth of commas"
@@ -1181,10 +1133,8 @@ test "ditto marks that would drop a panel are refused" with scenarios {
 
     """
 
-  expect_result(list, from_october, "", CommandResult {
-    exit_code: 1,
-    stderr: "panelcast: list.csv:2: {swallowed}\n",
-  })
+  expect run_tool(list, from_october)
+    == CommandResult { exit_code: 1, stderr: "panelcast: list.csv:2: {swallowed}\n" }
 }
 
 // The file with a column of notes, which are given by the lines that they're on.
@@ -1195,7 +1145,7 @@ fn with_notes(text: Str, ending: Str, note_on: fn(Int) -> Text) -> Text {
 }
 
 test "quotation marks on any two lines of either file are refused with the first" with scenarios {
-  (file, text) = each(("panels.csv", panels), ("log.csv", log))
+  (file, text) = each(("list.csv", panels), ("log.csv", log))
   (first, second) = (each(1..4), each(2..5))
   if first >= second { return }
 
@@ -1203,15 +1153,12 @@ test "quotation marks on any two lines of either file are refused with the first
     if line == first or line == second { "\"" } else if line == 1 { "note" } else { "" }
   })
 
-  with_tool(() => {
-    scenarios.write_file(file, noted)
-    expect run_command("panels.csv log.csv")
-      == CommandResult { exit_code: 1, stderr: "panelcast: {file}:{first}: {swallowed}\n" }
-  })
+  expect run_replacing(file, noted)
+    == CommandResult { exit_code: 1, stderr: "panelcast: {file}:{first}: {swallowed}\n" }
 }
 
 test "a note is refused just if it has a line break and as many commas as a row" with scenarios {
-  (file, text, row_commas) = each(("panels.csv", panels, 11), ("log.csv", log, 2))
+  (file, text, row_commas) = each(("list.csv", panels, 11), ("log.csv", log, 2))
   (commas, line_break) = (row_commas + each(-1, 0, 1), each("", "\n"))
   note = "\"loose,{line_break}dusty{", old".repeat(commas - 1)}\""
   noted = with_notes(text, "\n", line => match line {
@@ -1220,16 +1167,13 @@ test "a note is refused just if it has a line break and as many commas as a row"
     else => note
   })
 
-  with_tool(() => {
-    expected = if commas >= row_commas and line_break != "" {
-      CommandResult { exit_code: 1, stderr: "panelcast: {file}:4: {swallowed}\n" }
-    } else {
-      run_command("panels.csv log.csv")
-    }
+  expected = if commas >= row_commas and line_break != "" {
+    CommandResult { exit_code: 1, stderr: "panelcast: {file}:4: {swallowed}\n" }
+  } else {
+    run_tool(panels, log)
+  }
 
-    scenarios.write_file(file, noted)
-    expect run_command("panels.csv log.csv") == expected
-  })
+  expect run_replacing(file, noted) == expected
 }
 
 fn not_a_percent(place: Str, column: Str, cell: Str) -> CommandResult {
@@ -1246,7 +1190,7 @@ test "a panel that was measured at 0.55 is refused" with scenarios {
     top,walnut,rift,500,22,shellac,wax,fixed,0,0.5,0.55
     """
 
-  expect_result(list, from_october, "", not_a_percent("list.csv:3", "measured_at_rh", "0.55"))
+  expect run_tool(list, from_october) == not_a_percent("list.csv:3", "measured_at_rh", "0.55")
 }
 
 test "a reading of 1 is accepted, and one of 0.99 is refused" with scenarios {
@@ -1263,22 +1207,18 @@ test "a reading of 1 is accepted, and one of 0.99 is refused" with scenarios {
     2026-01-04,50
     """
 
-  expect_result(list, readings, "", not_a_percent("log.csv:4", "humidity", "0.99"))
+  expect run_tool(list, readings) == not_a_percent("log.csv:4", "humidity", "0.99")
 }
 
 test "a fraction in any row of either file is refused, however it's written" (
   parts_of_one: u16,
   pick: u8,
 ) with scenarios {
-  (file, text, column) =
-    each(("panels.csv", panels, "measured_at_rh"), ("log.csv", log, "humidity"))
+  (file, text, column) = each(("list.csv", panels, "measured_at_rh"), ("log.csv", log, "humidity"))
   digits = (parts_of_one % 10_000).zero_pad(4)
   cell = each("0.#", ".#", "0.#00000", "#e-4").replace("#", digits)
   var lines = text.lines().map(line => "{line}")
   row = 1 + Int(pick) % (lines.size - 1)
   lines[row] = "{lines[row].cut_last(',').0},{cell}"
-  with_tool(() => {
-    scenarios.write_file(file, lines.join("\n"))
-    expect run_command("panels.csv log.csv") == not_a_percent("{file}:{row + 1}", column, cell)
-  })
+  expect run_replacing(file, lines.join("\n")) == not_a_percent("{file}:{row + 1}", column, cell)
 }
