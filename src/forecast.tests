@@ -1,5 +1,6 @@
 import sim
 import tasks
+import ./fixtures { headings_without_wood }
 import ./humidity_log
 import ./parts
 import ./plain
@@ -19,7 +20,7 @@ test "every finding is the plain simulation's, whether or not the estimate settl
 
 test "there's no Replay for air that would split or crush a panel" {
   list = """
-    name,swelling,diffusivity,width_mm,thickness_mm,front,back,joint,swell_room_mm,shrink_room_mm,measured_at_rh
+    {headings_without_wood}
     loose,0.3,1,100,0.1,bare,bare,floating,5,5,50
     glued,0.3,1,1000,0.1,bare,bare,fixed,0,0,50
     """

@@ -2,26 +2,13 @@
 import system { FakeStdout }
 import tasks
 import server/scenarios { CommandResult, run_command, start_command }
+import ./fixtures {
+  cabinet, chest, dust_board, five_days, from_october, headings, headings_without_wood, left_side,
+  thin_boards,
+}
 import ./plain_report
 import ./printed { Report }
 import ./samples
-
-// Boards this thin settle within the hour, so the expected figures can be worked out by hand. Wood
-// holds 6.170% water at 30% humidity, 9.243% at 50% and 13.089% at 70%.
-const panels = """
-  name,swelling,diffusivity,width_mm,thickness_mm,front,back,joint,swell_room_mm,shrink_room_mm,measured_at_rh
-  glued,0.3,1,1000,0.1,bare,bare,fixed,0,0,50
-  nailed,0.1,1,1000,0.1,bare,bare,fixed,0,0,50
-  tight,0.3,1,100,0.1,bare,bare,floating,1,0.25,50
-  loose,0.3,1,100,0.1,bare,bare,floating,5,5,50
-  """
-
-const log = """
-  time,humidity
-  2027-01-01,50
-  2027-01-02,70
-  2027-01-05,30
-  """
 
 fn with_files(list: [u8], readings: [u8], scene: fn()) {
   scenarios.run(main, autostart: false, files: [("list.csv", list), ("log.csv", readings)], scene)
@@ -71,7 +58,7 @@ test "the report names each risk, its first day, each clearance and the range" w
 
     """
 
-  expect run_tool(panels, log) == CommandResult { stdout: expected }
+  expect run_tool(thin_boards, five_days) == CommandResult { stdout: expected }
 }
 
 test "panels that no air suits get no range, and a damp range gets a warning" with scenarios {
@@ -85,9 +72,9 @@ test "panels that no air suits get no range, and a damp range gets a warning" wi
 
     """
 
-  expect run_tool("{panels}\n{from_church}", log).stdout.ends_with(conflict)
+  expect run_tool("{thin_boards}\n{from_church}", five_days).stdout.ends_with(conflict)
 
-  alone = run_tool("{panels.lines()[0]}\n{from_church}", log).stdout
+  alone = run_tool("{headings_without_wood}\n{from_church}", five_days).stdout
   expect alone.contains("Recommended humidity: 79% to 85%") and alone.contains("invites mold")
   expect alone.ends_with("Joints still at risk within that range: none\n")
 }
@@ -99,12 +86,12 @@ test "any list and log get the plain version's report" (seed: u64, count: u8) wi
 }
 
 test "a mistake is reported with its file and line, and nothing is forecast" with scenarios {
-  expect run_tool(panels, "{log}\n2027-01-06,130") == CommandResult {
+  expect run_tool(thin_boards, "{five_days}\n2027-01-06,130") == CommandResult {
     exit_code: 1,
     stderr: "panelcast: log.csv:5: humidity is \"130\", but has to be a percent from 1 to 100\n",
   }
 
-  expect run_tool(panels, log, operands: "log.csv list.csv") == CommandResult {
+  expect run_tool(thin_boards, five_days, operands: "log.csv list.csv") == CommandResult {
     exit_code: 1,
     stderr: "panelcast: log.csv:1: there's no column named name\n",
   }
@@ -116,19 +103,19 @@ test "a file that isn't UTF-8 is refused, even if the byte is in a column that's
     ("time,humidity,caf", "\n2027-01-01,50,\n"),
     ("time,humidity,note\n2027-01-01,50,caf", "\n"),
   )
-  refused = run_tool(panels, concat([before, [u8(0xe9)], after]))
+  refused = run_tool(thin_boards, concat([before, [u8(0xe9)], after]))
   expect refused.exit_code == 1 and refused.stdout == "" and refused.stderr.contains("UTF-8")
 }
 
 test "a missing file or argument exits with 2" with scenarios {
-  expect run_tool(panels, log, operands: "x log.csv")
+  expect run_tool(thin_boards, five_days, operands: "x log.csv")
     == CommandResult { exit_code: 2, stderr: "panelcast: \"x\": no such file or folder\n" }
-  expect run_tool(panels, log, operands: "list.csv").exit_code == 2
-  expect run_tool(panels, log, "--help", operands: "").stdout.contains("usage")
+  expect run_tool(thin_boards, five_days, operands: "list.csv").exit_code == 2
+  expect run_tool(thin_boards, five_days, "--help", operands: "").stdout.contains("usage")
 }
 
 test "a reader that goes away ends the tool with 141" with scenarios {
-  with_files(panels, log, () => {
+  with_files(thin_boards, five_days, () => {
     process = start_command("list.csv log.csv")
     process.close_output()
     expect process.wait_for_exit(1m) == 141
@@ -145,9 +132,9 @@ fn damaged(text: Str, position: u16, new_byte: u8?) -> Text {
 
 test "a damaged list is refused or forecast, with no panic or hang" (position: u16, new_byte: u8?)
     with Stdout = FakeStdout.new() {
-  list = damaged(panels, position, new_byte)
+  list = damaged(thin_boards, position, new_byte)
   tasks.isolated(limits: tasks.Limits { cpu: :total(5s), memory: 1 << 28 }, () => {
-    report.print(batch.split(parts.read(list)), humidity_log.read(log)) catch Mistake(_) {}
+    report.print(batch.split(parts.read(list)), humidity_log.read(five_days)) catch Mistake(_) {}
   })
 }
 
@@ -166,8 +153,8 @@ fn refusal(file: Str, mistake: Mistake) -> CommandResult {
 test "damaged files get the plain readers' verdict, with its line" (seed: u64, is_in_log: Bool)
     with scenarios {
   rows = samples.jumbled(seed, ["2027-01-0# 1#:30", "#.#"])
-  list = if is_in_log { panels } else { samples.damaged(samples.list(seed, 3), seed) }
-  readings = if is_in_log { "time,humidity\n{rows}" } else { log }
+  list = if is_in_log { thin_boards } else { samples.damaged(samples.list(seed, 3), seed) }
+  readings = if is_in_log { "time,humidity\n{rows}" } else { five_days }
   expected = plain_result(list, readings)
   expect run_tool(list, readings) == expected
 }
@@ -199,16 +186,16 @@ test "a list that's given the printed clearances has no joint at risk" (seed: u6
 }
 
 test "a strain limit in a column with no heading is refused" with scenarios {
-  list = "{panels.lines()[0]},\n{panels.lines()[2]},0.2\n"
-  expect run_tool(list, log) == CommandResult {
+  list = "{headings_without_wood},\n{thin_boards.lines()[2]},0.2\n"
+  expect run_tool(list, five_days) == CommandResult {
     exit_code: 1,
     stderr: "panelcast: list.csv:2: \"0.2\" is in a column that has no name\n",
   }
 }
 
 test "a name that was saved in Windows-1252 is refused with its line" with scenarios {
-  list = concat(["{panels}\nfa", [u8(0xe7)], "ade,0.3,1,100,0.1,bare,bare,fixed,0,0,50\n"])
-  expect run_tool(list, log) == CommandResult {
+  list = concat(["{thin_boards}\nfa", [u8(0xe7)], "ade,0.3,1,100,0.1,bare,bare,fixed,0,0,50\n"])
+  expect run_tool(list, five_days) == CommandResult {
     exit_code: 1,
     stderr: "panelcast: list.csv:6: this line isn't UTF-8. Save the file as UTF-8\n",
   }
@@ -216,12 +203,12 @@ test "a name that was saved in Windows-1252 is refused with its line" with scena
 
 // The other file has no mistake in it.
 fn run_replacing(file: Str, contents: [u8]) -> CommandResult {
-  if file == "list.csv" { run_tool(contents, log) } else { run_tool(panels, contents) }
+  if file == "list.csv" { run_tool(contents, five_days) } else { run_tool(thin_boards, contents) }
 }
 
 test "a stray byte anywhere in either file is refused with its line" (position: u16, byte: u8)
     with scenarios {
-  (file, text) = each(("list.csv", panels), ("log.csv", log))
+  (file, text) = each(("list.csv", thin_boards), ("log.csv", five_days))
   var lines = text.lines().map(line => copy line.bytes)
   row = Int(position) % lines.size
   at = Int(position) / lines.size % (lines[row].size + 1)
@@ -241,53 +228,21 @@ test "where no range is safe, the advice leads to one" with scenarios {
       That can take more than the clearances above, which are only for the logged air.
 
     """
-  stuck = run_tool(slow_pair(2, 2), log).stdout
+  stuck = run_tool(slow_pair(2, 2), five_days).stdout
   expect stuck.contains("Joints at risk: none") and stuck.ends_with(advice)
 
   (to_shrink, to_swell) = each((20, 2), (2, 20))
-  expect run_tool(slow_pair(to_shrink, to_swell), log).stdout.contains("Recommended humidity: ")
+  expect run_tool(slow_pair(to_shrink, to_swell), five_days).stdout
+    .contains("Recommended humidity: ")
 }
 
 fn slow_pair(damp_shrink_room: Int, dry_swell_room: Int) -> Text {
   """
-    {panels.lines()[0]}
+    {headings_without_wood}
     damp,0.3,0.2,1000,40,paint,paint,fixed,2,{damp_shrink_room},77
     dry,0.3,0.2,1000,40,paint,paint,fixed,{dry_swell_room},2,30
     """
 }
-
-const cabinet = """
-  name,wood,cut,width_mm,thickness_mm,front,back,joint,swell_room_mm,shrink_room_mm,measured_at_rh
-  side,oak,flat,480,14,wax,bare,fixed,0,0,42
-  front panel,beech,flat,300,10,bare,bare,floating,0.5,3,42
-  thick lid,oak,flat,400,60,paint,paint,floating,1.8,6,42
-  backboard,pine,flat,300,8,bare,bare,floating,5,3,42
-  plinth,oak,flat,350,45,varnish,varnish,fixed,0,0,42
-  heavy door,oak,flat,400,60,paint,paint,floating,3.5,6,42
-  """
-
-const dust_board = """
-  name,wood,cut,width_mm,thickness_mm,front,back,joint,swell_room_mm,shrink_room_mm,measured_at_rh
-  dust board,pine,flat,400,3,bare,bare,floating,3,2,50
-  """
-
-// Its winter comes before its summer.
-const from_october = """
-  time,humidity
-  2025-10-01,50
-  2025-11-01,40
-  2025-12-01,34
-  2026-01-01,32
-  2026-02-01,33
-  2026-03-01,38
-  2026-04-01,46
-  2026-05-01,55
-  2026-06-01,64
-  2026-07-01,70
-  2026-08-01,70
-  2026-09-01,62
-  2026-09-30,55
-  """
 
 test "with no options, only the logged year is forecast" with scenarios {
   expected = """
@@ -406,13 +361,13 @@ test "a bad date or number of years is refused by its option's name" with scenar
     ("--years", "ten"),
     ("--years", ""),
   )
-  refused = run_tool(panels, from_october, "{option} {value}")
+  refused = run_tool(thin_boards, from_october, "{option} {value}")
   expect refused.exit_code == 2 and refused.stdout == ""
   expect refused.stderr.lines()[0].contains(option)
 }
 
 test "the help shows the options, and says why one year can mislead" with scenarios {
-  help = run_tool(panels, log, "--help", operands: "").stdout
+  help = run_tool(thin_boards, five_days, "--help", operands: "").stdout
   expect help.contains(each("--from DATE", "--years N", "--humidistat", "One year can mislead"))
 }
 
@@ -469,7 +424,7 @@ test "ten years show what gets worse after the first" with scenarios {
 
 test "a stay starts with the log by default, and may get no worse" with scenarios {
   list = """
-    name,wood,cut,width_mm,thickness_mm,front,back,joint,swell_room_mm,shrink_room_mm,measured_at_rh
+    {headings}
     backboard,pine,flat,300,8,bare,bare,floating,5,3,42
     door,mahogany,quarter,340,9,shellac,shellac,floating,1,4,50
     """
@@ -587,7 +542,7 @@ test "a day before the log has its latest like's air, and a day inside it has it
 
 test "the first year ends with the last hour before its anniversary" with scenarios {
   (damp_from, worse) = each(("2024-12-31 23:00", "none"), ("2025-01-01 00:00", "1 of 1"))
-  list = "{panels.lines()[0]}\n{panels.lines()[3]}"
+  list = "{headings_without_wood}\n{thin_boards.lines()[3]}"
   readings = "time,humidity\n2024-01-01,50\n{damp_from},70\n2025-12-31,70"
   expect run_tool(list, readings, "--years 2").stdout.contains("first year: {worse}\n")
 }
@@ -624,13 +579,6 @@ test "--humidistat gives steps of 5, and leaves alone what's said of the panels"
   if exact.range() is none { expect rounded.advice == exact.advice }
   if rounded.range() is some(range) { expect range.low % 5 == 0 and range.high % 5 == 0 }
 }
-
-const chest = """
-  name,wood,cut,width_mm,thickness_mm,front,back,joint,swell_room_mm,shrink_room_mm,measured_at_rh
-  left side,oak,flat,480,14,veneer,bare,fixed,0,0,55
-  backboard,pine,flat,300,8,bare,bare,floating,3,1.5,55
-  drawer side,oak,flat,180,10,bare,bare,floating,0.6,5,55
-  """
 
 test "a humidistat's range has the nearest multiples of 5" with scenarios {
   expected = """
@@ -705,7 +653,7 @@ test "a stay is replayed within a humidistat's range" with scenarios {
 test "a humidistat's range may pass the logged air, and is only warned of as it's printed"
     with scenarios {
   list = """
-    name,wood,cut,width_mm,thickness_mm,front,back,joint,swell_room_mm,shrink_room_mm,measured_at_rh
+    {headings}
     door,mahogany,quarter,340,9,shellac,shellac,floating,6,6,50
     """
 
@@ -734,7 +682,7 @@ test "a humidistat's range may pass the logged air, and is only warned of as it'
 
 test "the ends of a humidistat's range may meet" with scenarios {
   list = """
-    name,wood,cut,width_mm,thickness_mm,front,back,joint,swell_room_mm,shrink_room_mm,measured_at_rh
+    {headings}
     top,oak,flat,480,14,wax,bare,fixed,0,0,56
     lid,beech,flat,300,10,bare,bare,floating,0,3,40
     """
@@ -772,7 +720,7 @@ test "the ends of a humidistat's range may meet" with scenarios {
 
 test "a range that's already in steps of 5 stays as it is" with scenarios {
   list = """
-    name,wood,cut,width_mm,thickness_mm,front,back,joint,swell_room_mm,shrink_room_mm,measured_at_rh
+    {headings}
     top,oak,flat,500,22,shellac,wax,fixed,0.5,0.2,53
     """
 
@@ -805,7 +753,7 @@ test "a range that's already in steps of 5 stays as it is" with scenarios {
 
 test "where no range is safe, --humidistat changes nothing" with scenarios {
   list = """
-    name,wood,cut,width_mm,thickness_mm,front,back,joint,swell_room_mm,shrink_room_mm,measured_at_rh
+    {headings}
     top,oak,flat,480,14,wax,bare,fixed,0,0,70
     lid,beech,flat,300,10,bare,bare,floating,0,3,35
     """
@@ -839,7 +787,7 @@ test "where no range is safe, --humidistat changes nothing" with scenarios {
 // The report from the range on, for an oak top that's fixed with no room, and any other rows.
 fn humidistat_advice(measured_at: Int, other_rows: Str = "") -> Text {
   top = "top,oak,flat,480,14,wax,bare,fixed,0,0,{measured_at}"
-  result = run_tool("{chest.lines()[0]}\n{top}\n{other_rows}", from_october, "--humidistat")
+  result = run_tool("{headings}\n{top}\n{other_rows}", from_october, "--humidistat")
   expect result.exit_code == 0
   Report(result.stdout).advice
 }
@@ -881,11 +829,6 @@ test "a safe range with no multiple of 5 in it gives a humidistat none" with sce
 }
 
 test "a range comes with a warning once a fixed panel is crushed" with scenarios {
-  list = """
-    name,wood,cut,width_mm,thickness_mm,front,back,joint,swell_room_mm,shrink_room_mm,measured_at_rh
-    left side,oak,flat,480,14,veneer,bare,fixed,0,0,55
-    """
-
   readings = """
     time,humidity
     2026-06-01,68
@@ -917,15 +860,10 @@ test "a range comes with a warning once a fixed panel is crushed" with scenarios
 
     """
 
-  expect run_tool(list, readings) == CommandResult { stdout: expected }
+  expect run_tool(left_side, readings) == CommandResult { stdout: expected }
 }
 
 test "a stay that only meets a long log's mild year says so" with scenarios {
-  list = """
-    name,wood,cut,width_mm,thickness_mm,front,back,joint,swell_room_mm,shrink_room_mm,measured_at_rh
-    left side,oak,flat,480,14,veneer,bare,fixed,0,0,55
-    """
-
   readings = """
     time,humidity
     2025-10-01,50
@@ -971,13 +909,13 @@ test "a stay that only meets a long log's mild year says so" with scenarios {
 
     """
 
-  expect run_tool(list, readings, "--from 2027-10-01 --years 10")
+  expect run_tool(left_side, readings, "--from 2027-10-01 --years 10")
     == CommandResult { stdout: expected }
 }
 
 test "so does one that misses the winter because of a mistyped year" with scenarios {
   list = """
-    name,wood,cut,width_mm,thickness_mm,front,back,joint,swell_room_mm,shrink_room_mm,measured_at_rh
+    {headings}
     top,oak,flat,480,14,wax,bare,fixed,5,2,55
     """
 
@@ -1036,7 +974,7 @@ test "so does one that misses the winter because of a mistyped year" with scenar
 test "a drawer that would bind in the range is listed, though the log is never that damp"
     with scenarios {
   list = """
-    name,wood,cut,width_mm,thickness_mm,front,back,joint,swell_room_mm,shrink_room_mm,measured_at_rh
+    {headings}
     drawer,oak,flat,180,10,bare,bare,floating,0.3,5,45
     """
 
@@ -1074,7 +1012,7 @@ test "a drawer that would bind in the range is listed, though the log is never t
 test "what joints would do at a humidistat's ends comes after what they do in the replay"
     with scenarios {
   list = """
-    name,wood,cut,width_mm,thickness_mm,front,back,joint,swell_room_mm,shrink_room_mm,measured_at_rh,note
+    {headings},note
     back,pine,flat,300,8,bare,bare,floating,3,1,55,"loose, dusty
     and stained"
     door,oak,flat,300,9,wax,wax,floating,5,9,50,
@@ -1127,7 +1065,7 @@ const swallowed = "a quotation mark may have swallowed a row, since a cell has a
 
 test "ditto marks that would drop a panel are refused" with scenarios {
   list = """
-    name,wood,cut,width_mm,thickness_mm,front,back,joint,swell_room_mm,shrink_room_mm,measured_at_rh,note
+    {headings},note
     back,oak,flat,300,9,wax,wax,floating,5,9,55,"
     side,oak,flat,480,14,veneer,bare,fixed,0,0,55,"
 
@@ -1145,7 +1083,7 @@ fn with_notes(text: Str, ending: Str, note_on: fn(Int) -> Text) -> Text {
 }
 
 test "quotation marks on any two lines of either file are refused with the first" with scenarios {
-  (file, text) = each(("list.csv", panels), ("log.csv", log))
+  (file, text) = each(("list.csv", thin_boards), ("log.csv", five_days))
   (first, second) = (each(1..4), each(2..5))
   if first >= second { return }
 
@@ -1158,7 +1096,7 @@ test "quotation marks on any two lines of either file are refused with the first
 }
 
 test "a note is refused just if it has a line break and as many commas as a row" with scenarios {
-  (file, text, row_commas) = each(("list.csv", panels, 11), ("log.csv", log, 2))
+  (file, text, row_commas) = each(("list.csv", thin_boards, 11), ("log.csv", five_days, 2))
   (commas, line_break) = (row_commas + each(-1, 0, 1), each("", "\n"))
   note = "\"loose,{line_break}dusty{", old".repeat(commas - 1)}\""
   noted = with_notes(text, "\n", line => match line {
@@ -1170,7 +1108,7 @@ test "a note is refused just if it has a line break and as many commas as a row"
   expected = if commas >= row_commas and line_break != "" {
     CommandResult { exit_code: 1, stderr: "panelcast: {file}:4: {swallowed}\n" }
   } else {
-    run_tool(panels, log)
+    run_tool(thin_boards, five_days)
   }
 
   expect run_replacing(file, noted) == expected
@@ -1185,7 +1123,7 @@ fn not_a_percent(place: Str, column: Str, cell: Str) -> CommandResult {
 
 test "a panel that was measured at 0.55 is refused" with scenarios {
   list = """
-    name,wood,cut,width_mm,thickness_mm,front,back,joint,swell_room_mm,shrink_room_mm,measured_at_rh
+    {headings}
     left side,oak,flat,480,14,veneer,bare,fixed,0,0,55
     top,walnut,rift,500,22,shellac,wax,fixed,0,0.5,0.55
     """
@@ -1194,11 +1132,6 @@ test "a panel that was measured at 0.55 is refused" with scenarios {
 }
 
 test "a reading of 1 is accepted, and one of 0.99 is refused" with scenarios {
-  list = """
-    name,wood,cut,width_mm,thickness_mm,front,back,joint,swell_room_mm,shrink_room_mm,measured_at_rh
-    left side,oak,flat,480,14,veneer,bare,fixed,0,0,55
-    """
-
   readings = """
     time,humidity
     2026-01-01,50
@@ -1207,14 +1140,15 @@ test "a reading of 1 is accepted, and one of 0.99 is refused" with scenarios {
     2026-01-04,50
     """
 
-  expect run_tool(list, readings) == not_a_percent("log.csv:4", "humidity", "0.99")
+  expect run_tool(left_side, readings) == not_a_percent("log.csv:4", "humidity", "0.99")
 }
 
 test "a fraction in any row of either file is refused, however it's written" (
   parts_of_one: u16,
   pick: u8,
 ) with scenarios {
-  (file, text, column) = each(("list.csv", panels, "measured_at_rh"), ("log.csv", log, "humidity"))
+  (file, text, column) =
+    each(("list.csv", thin_boards, "measured_at_rh"), ("log.csv", five_days, "humidity"))
   digits = (parts_of_one % 10_000).zero_pad(4)
   cell = each("0.#", ".#", "0.#00000", "#e-4").replace("#", digits)
   var lines = text.lines().map(line => "{line}")

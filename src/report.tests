@@ -1,4 +1,5 @@
 import system { FakeStdout }
+import ./fixtures { headings_without_wood }
 import ./parts
 import ./plain
 import ./plain_report
@@ -24,7 +25,7 @@ test "the report is the same however the list is cut into batches" (
 
 test "the largest and smallest figures and odd names keep their columns" {
   list = """
-    name,swelling,diffusivity,width_mm,thickness_mm,front,back,joint,swell_room_mm,shrink_room_mm,measured_at_rh,crush_limit,strain_limit
+    {headings_without_wood},crush_limit,strain_limit
     free,0.01,1,1,1000,paint,paint,fixed,0.001,0.01,50,,
     {each("\u{feff}x", "\u{feff}\u{feff}x", "e\u{301}", "\u{1f469}\u{200d}\u{1f527}")},0.8,100,10000,0.1,bare,bare,fixed,0,0,50,0.01,0.01
     \u{feff}y,0.8,100,10000,0.1,bare,bare,{each("fixed", "floating")},0.12,9999.999,1,0.01,100

@@ -1,9 +1,10 @@
+import ./fixtures { headings_without_wood }
 import ./parts
 
 // Measured at 50%, it swells by 1.154 mm at 70%, and shrinks by 0.922 mm at 30%.
 fn from_30_to_70(joint_and_room: Str) -> AtEnds {
   list = """
-    name,swelling,diffusivity,width_mm,thickness_mm,front,back,joint,swell_room_mm,shrink_room_mm,measured_at_rh
+    {headings_without_wood}
     lid,0.3,1,100,60,paint,paint,{joint_and_room},50
     """
   row = batch.split(parts.read(list))[0].row(0)
