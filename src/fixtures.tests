@@ -66,3 +66,16 @@ pub const from_october = """
   2026-09-01,62
   2026-09-30,55
   """
+
+// The same year in fewer readings, and a little drier.
+pub const sparse_year = """
+  time,humidity
+  2025-10-01,50
+  2025-11-15,38
+  2026-01-01,30
+  2026-03-15,44
+  2026-05-15,58
+  2026-07-01,68
+  2026-09-01,60
+  2026-09-30,54
+  """

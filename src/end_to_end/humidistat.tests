@@ -1,6 +1,6 @@
 // The range that --humidistat gives.
 import server/scenarios { CommandResult }
-import ../fixtures { chest, from_october, headings }
+import ../fixtures { chest, from_october, headings, sparse_year }
 import ../humidity_log
 import ../main { run_tool }
 import ../parts
@@ -130,6 +130,39 @@ test "an end isn't rounded into air that puts a panel at risk" with scenarios {
 
 // Without the option, these ranges are 32% to 49%, 32% to 50%, 84% to 88% and 90% to 93%. No panel
 // is named for 32%, 88% or 93%, which are only as far as the search went.
+test "both ends may be rounded inward, and the days outside follow them" with scenarios {
+  list = """
+    {headings}
+    top,oak,flat,480,14,wax,bare,fixed,0,0,58
+    """
+
+  expected = """
+    1 panel over 365 days, from 2025-10-01 to 2026-09-30
+    Logged humidity: 30% to 68%
+    Careful: readings are up to 73 days apart, and each holds until the next.
+
+    Joints at risk: 1 of 1
+      top  may split: over its strain limit on 2025-11-18, and peaks at 180% of it
+           is crushed by its frame, and stays up to 1.7 mm narrower
+
+    Clearance that each joint needs to move freely, in mm
+      panel  joint  to swell  has  to shrink  has  of strain limit
+      top    fixed       3.6  0.0        7.8  0.0             180%
+
+    Recommended humidity: 50% to 60%
+      Below 47%, top is at risk of splitting.
+      Above 63%, top is at risk of being crushed.
+      The logged room is too dry on 181 days, and too damp on 62 days.
+      Replayed within this range, the log keeps every panel under its strain limit.
+      Careful: keep to this range from the first day. Once crushed, a panel may split inside it.
+
+    Joints still at risk within that range: none
+
+    """
+
+  expect run_tool(list, sparse_year, "--humidistat") == CommandResult { stdout: expected }
+}
+
 test "an end only goes past the searched air if every panel bears that" with scenarios {
   (measured_at, range) =
     each((42, "30% to 45%"), (44, "35% to 50%"), (88, "85% to 90%"), (93, "90% to 90%"))
@@ -184,6 +217,39 @@ test "a safe range with no multiple of 5 in it gives a humidistat none" with sce
     """
 
   expect humidistat_advice(54, "lid,beech,flat,300,10,bare,bare,floating,0,3,38") == expected
+}
+
+test "a report with no range for a humidistat still has its risks and clearances" with scenarios {
+  list = """
+    {headings}
+    top,oak,flat,480,14,wax,bare,fixed,0,0,54
+    lid,beech,flat,300,10,bare,bare,floating,0,3,38
+    """
+
+  expected = """
+    2 panels over 365 days, from 2025-10-01 to 2026-09-30
+    Logged humidity: 30% to 68%
+    Careful: readings are up to 73 days apart, and each holds until the next.
+
+    Joints at risk: 2 of 2
+      top  may split: over its strain limit on 2025-12-01, and peaks at 152% of it
+           is crushed by its frame, and stays up to 2.9 mm narrower
+      lid  binds, first on 2025-10-01
+           is crushed by its frame, and stays up to 5.6 mm narrower
+
+    Clearance that each joint needs to move freely, in mm
+      panel  joint     to swell  has  to shrink  has  of strain limit
+      top    fixed          4.8  0.0        6.6  0.0             152%
+      lid    floating       6.8  0.0        1.6  3.0                -
+
+    No humidity range in steps of 5% is safe for every panel
+      Below 42%, top is at risk of splitting.
+      Above 44%, lid is at risk of being crushed.
+      Forecast again without --humidistat for a range in whole percents.
+
+    """
+
+  expect run_tool(list, sparse_year, "--humidistat") == CommandResult { stdout: expected }
 }
 
 test "where no range is safe, --humidistat changes nothing" with scenarios {

@@ -4,7 +4,7 @@ import tasks
 import server/scenarios { CommandResult }
 import ../batch
 import ../fixtures {
-  five_days, from_october, headings, headings_without_wood, left_side, thin_boards,
+  five_days, from_october, headings, headings_without_wood, left_side, sparse_year, thin_boards,
 }
 import ../humidity_log
 import ../main { run_tool }
@@ -64,6 +64,51 @@ test "a mistake is reported with its file and line, and nothing is forecast" wit
   expect run_tool(thin_boards, five_days, operands: "log.csv list.csv") == CommandResult {
     exit_code: 1,
     stderr: "panelcast: log.csv:1: there's no column named name\n",
+  }
+}
+
+test "a name is new if its case differs, but not if only its kind of space does" with scenarios {
+  list = """
+    {headings}
+    left side,oak,flat,480,14,wax,bare,fixed,0,0,55
+    Left side,oak,flat,480,14,wax,bare,fixed,0,0,55
+    left\u{a0}side,oak,flat,480,14,wax,bare,fixed,0,0,55
+    """
+
+  expect run_tool(list, sparse_year) == CommandResult {
+    exit_code: 1,
+    stderr: "panelcast: list.csv:4: there's already a panel named \"left\u{a0}side\"\n",
+  }
+}
+
+test "a blank reading is reported ahead of a log that's too short for a stay" with scenarios {
+  list = """
+    {headings}
+    side,oak,flat,480,14,wax,bare,fixed,0,0,55
+    """
+
+  readings = """
+    time,humidity
+    2027-01-01,50
+    2027-01-02,
+    2027-01-03,48
+    """
+
+  expect run_tool(list, readings, "--years 2") == CommandResult {
+    exit_code: 1,
+    stderr: "panelcast: log.csv:3: humidity is blank, but has to be a percent from 1 to 100\n",
+  }
+}
+
+test "a misspelled column is refused" with scenarios {
+  list = """
+    {headings},strain_limt
+    side,oak,flat,480,14,wax,bare,fixed,0,0,55,0.5
+    """
+
+  expect run_tool(list, sparse_year) == CommandResult {
+    exit_code: 1,
+    stderr: "panelcast: list.csv:1: \"strain_limt\" isn't a known column. The optional ones are wood, cut, swelling, diffusivity, crush_limit, strain_limit, note\n",
   }
 }
 

@@ -1,6 +1,6 @@
 // The joints at risk in the logged air, and the clearances that would free them.
 import server/scenarios { CommandResult }
-import ../fixtures { cabinet, five_days, from_october, thin_boards }
+import ../fixtures { cabinet, five_days, from_october, headings, sparse_year, thin_boards }
 import ../humidity_log
 import ../main { run_tool }
 import ../parts
@@ -95,6 +95,42 @@ test "with no options, only the logged year is forecast" with scenarios {
     """
 
   expect run_tool(cabinet, from_october) == CommandResult { stdout: expected }
+}
+
+test "a side with room to shrink but none to swell may still split" with scenarios {
+  list = """
+    {headings}
+    side,oak,flat,480,14,veneer,bare,fixed,0,3,35
+    """
+
+  expected = """
+    1 panel over 730 days, from 2025-10-01 to 2027-09-30
+    Air taken from the log of 2025-10-01 to 2026-09-30
+    Logged humidity: 30% to 68%
+    Careful: readings are up to 73 days apart, and each holds until the next.
+
+    Joints at risk: 1 of 1
+      side  may split: over its strain limit on 2027-01-01, and peaks at 148% of it
+            is crushed by its frame, and stays up to 8.1 mm narrower
+
+    Joints that get worse after the first year: 1 of 1
+      side  strain rises from 11% to 148% of its limit
+
+    Clearance that each joint needs to move freely, in mm
+      panel  joint  to swell  has  to shrink  has  of strain limit
+      side   fixed      10.0  0.0        1.4  3.0             148%
+
+    Recommended humidity: 30% to 42%
+      Above 42%, side is at risk of being crushed.
+      The logged room is too dry on 0 days, and too damp on 245 days.
+      Replayed within this range, the stay keeps every panel under its strain limit.
+      Careful: keep to this range from the first day. Once crushed, a panel may split inside it.
+
+    Joints still at risk within that range: none
+
+    """
+
+  expect run_tool(list, sparse_year, "--years 2") == CommandResult { stdout: expected }
 }
 
 test "any list and log get the plain version's report" (seed: u64, count: u8) with scenarios {
