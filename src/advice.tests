@@ -39,7 +39,8 @@ expect range_around([1000, 0]) == everything
 test "the air is held to the ends of the range, and left alone inside it" {
   hours: List<Humidity> = [0, 455, 1000]
   held: List<Moisture> = [6170, settled_moisture(455), 9243]
-  expect held_within(hours.repeat(8), 30, 50).by_hour() == held.repeat(8)
+  indoors = held_within(hours.repeat(8), 30, 50)
+  claim indoors.air() == held.repeat(8)
 }
 
 test "no weather within the range splits or crushes a panel" (seed: u64) {

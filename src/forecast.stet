@@ -7,8 +7,7 @@ import ./estimates { Bracket }
 import ./extremes { Extremes }
 import ./finding { Finding, Findings, Harm }
 import ./lanes
-import ./panel { Limit, Panel, TwoStrains, max_hours }
-import ./parts { Width }
+import ./panel { Panel, max_hours }
 import ./plain
 import ./settling
 import ./sorption { Humidity, Moisture }

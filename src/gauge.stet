@@ -3,7 +3,6 @@
 import ./estimates { doubt_of_share, larger, least_doubt, rounding, wobble }
 import ./pace { Frame, centered, closes, moisture }
 import ./panel { Panel, Water }
-import ./plain
 
 pub type Share = Int where 0 <= it < 4
 
@@ -250,11 +249,6 @@ pub spec fn is_rounded(got: F64, wanted: F64) -> Bool {
 pub proof fn rounds_within(got: F64, wanted: F64, bound: F64) {
   require is_rounded(got, wanted), wanted.abs() <= bound, 0.0 <= bound <= 1e7
   claim (got - wanted).abs() <= 6e-8 * bound + 2e-6
-}
-
-pub proof fn sum_rounds(a: F32, b: F32) {
-  require a.abs() <= 4.5e6, b.abs() <= 4.5e6
-  claim is_rounded(F64(a + b), F64(a) + F64(b))
 }
 
 pub proof fn difference_rounds(a: F32, b: F32) {

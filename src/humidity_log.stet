@@ -1,7 +1,7 @@
 // Turns a log's readings, at any intervals and in any order, into whole days of hourly humidity.
 import time
 import ./panel { Hour, max_hours }
-import ./sheet { Mistake, Sheet }
+import ./sheet { Sheet }
 import ./sorption { Humidity }
 
 const hour_seconds = 3600

@@ -1,3 +1,5 @@
+import ./sheet { Mistake }
+
 fn log_of(rows: Str) -> HumidityLog { read("time,humidity\n{rows}") }
 
 test "a daily log fills each day" {

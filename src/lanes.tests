@@ -2,7 +2,7 @@ import ./panel { Outcome, Strain }
 import ./samples
 
 fn plainly(panels: [Panel], air: [Moisture]) -> List<Outcome> {
-  hours = samples.whole_days(air).by_hour()
+  hours = samples.filled_out(air)
   panels.map(each_panel => extremes.to_the_day(plain.simulate(each_panel, hours)))
 }
 

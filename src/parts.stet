@@ -3,7 +3,7 @@ import unicode
 import ./diffusion { Board }
 import ./materials { Cut, Finish, Wood }
 import ./panel { Joint, Limit, Panel, Response, Strain, TwoStrains }
-import ./sheet { Mistake, Sheet }
+import ./sheet { Sheet }
 import ./sorption { Humidity }
 
 // Lengths are in micrometers.

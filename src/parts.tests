@@ -1,5 +1,6 @@
 import ./plain
 import ./samples
+import ./sheet { Mistake }
 
 const side: List<(Text, Text)> = [
   ("name", "side"),

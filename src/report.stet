@@ -10,7 +10,7 @@ import ./humidistat
 import ./humidity_log { HumidityLog }
 import ./sorption { Humidity, Moisture }
 import ./stay { Period, Stay }
-import ./tables { AtRisk, Calendar, Widths }
+import ./tables { Calendar, Widths }
 import ./weather
 import ./worsening
 

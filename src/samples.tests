@@ -59,10 +59,14 @@ pub fn air(seed: u64, hours: Size, driest: Moisture, dampest: Moisture) -> List<
 }
 
 // The last hour's air fills out its day.
-pub fn whole_days(hours: [Moisture]) -> Weather {
+pub fn filled_out(hours: [Moisture]) -> List<Moisture> {
   var filled = copy hours
   if hours.last() is some(last) { filled.grow_to(hours.size.round_up(day_hours), last) }
-  weather.of(filled, moisture => moisture)
+  filled
+}
+
+pub fn whole_days(hours: [Moisture]) -> Weather {
+  weather.of(filled_out(hours), moisture => moisture)
 }
 
 fn pick(edit rng: random.Rng, choices: [Str]) -> Text { choices[rng.below(choices.size)] }

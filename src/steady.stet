@@ -1,7 +1,7 @@
 // Why a day of steady air can be taken in one step, once all of a panel's shares move one way. Only
 // proofs use this.
 import ./estimates { larger, smaller, wobble }
-import ./gauge { Gauge, Share, is_factor, total }
+import ./gauge { Gauge, Share, total }
 import ./pace { a_day_later, centered, closes, closes_on, kept, moisture, soaked }
 import ./panel { Water, max_hours }
 import ./plain

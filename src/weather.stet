@@ -100,17 +100,3 @@ pub fn of<T>(hours: [T], air_in: fn(T) -> Moisture) -> Weather {
 
   Weather { spells, days: Days(hours.size / day_hours) }
 }
-
-pub fn Weather.by_hour(self) -> List<Moisture> {
-  claim result == @air()
-
-  var all = List<Moisture>()
-  for spell in @spells {
-    match spell {
-      :steady(air, days) => all.grow_by(days * day_hours, air)
-      :changing(hours) => all.extend(hours)
-    }
-  }
-
-  all
-}

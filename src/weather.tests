@@ -3,7 +3,8 @@ import ./samples
 test "every hour is kept" (seed: u64) {
   air = samples.air(seed, 10 * day_hours, 4000, 4002)
   kept = of(air, moisture => moisture)
-  expect kept.by_hour() == air and kept.days == 10
+  claim kept.air() == air
+  expect kept.days == 10
 }
 
 test "steady days in the same air are one spell" {
