@@ -89,9 +89,13 @@ fn in_order(take readings: List<Reading>) -> List<Reading> {
 }
 
 // The hours before `now`, and the sum of the humidity over each second of the hour that it's in.
-type Tally { hours: List<Humidity> = [], now: Int, hour_end: Int, total: Int = 0 }
+type HourlyMeans { hours: List<Humidity> = [], now: Int, hour_end: Int, total: Int = 0 }
 
-inline fn Tally.hold(edit self, humidity: Humidity, until: Int) {
+fn HourlyMeans.new(midnight: Int) -> HourlyMeans {
+  HourlyMeans { now: midnight, hour_end: midnight + hour_seconds }
+}
+
+inline fn HourlyMeans.hold(edit self, humidity: Humidity, until: Int) {
   while @hour_end <= until {
     @hours.push(rounded_mean(@total + (@hour_end - @now) * humidity, hour_seconds))
     (@now, @hour_end, @total) = (@hour_end, @hour_end + hour_seconds, 0)
@@ -105,28 +109,24 @@ inline fn Tally.hold(edit self, humidity: Humidity, until: Int) {
 fn by_hour(pieces: [List<Reading>]) -> HumidityLog? {
   first = (pieces.first_where(piece => not piece.is_empty()) else panic("there are readings"))[0]
   first_day = first.second.floor_div(day_seconds)
-  var tally = Tally {
-    now: first_day * day_seconds,
-    hour_end: first_day * day_seconds + hour_seconds,
-  }
-
-  var last = Reading { ..first, second: first.second - 1 }, longest_silence = 0, count = 0
+  var means = HourlyMeans(first_day * day_seconds), latest: Reading? = none, longest_silence = 0
   for piece in pieces {
     for reading in piece {
-      if reading.second <= last.second { return none }
-      if count > 0 {
-        longest_silence = max(longest_silence, reading.second - last.second)
+      if latest is some(before) {
+        if reading.second <= before.second { return none }
+        longest_silence = max(longest_silence, reading.second - before.second)
+        means.hold(before.humidity, reading.second)
       }
 
-      tally.hold(last.humidity, reading.second)
-      (last, count) = (reading, count + 1)
+      latest = reading
     }
   }
 
-  tally.hold(last.humidity, (last.second.floor_div(day_seconds) + 1) * day_seconds)
+  last = latest else panic("there are readings")
+  means.hold(last.humidity, (last.second.floor_div(day_seconds) + 1) * day_seconds)
   HumidityLog {
     first_day: time.Date.from_day_number(first_day),
-    hours: take tally.hours,
+    hours: take means.hours,
     longest_silence: Duration.from_seconds(longest_silence),
   }
 }
