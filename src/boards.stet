@@ -9,8 +9,8 @@ import ./diffusion { Board, first_terms, share_count }
 import ./panel { Gain, Rate, Response, gain_bits, rate_bits }
 
 const lane_count = 32
-type Row = [F64; lane_count]
-const zeros: Row = [0.0; lane_count]
+type Vector = [F64; lane_count]
+const zeros: Vector = [0.0; lane_count]
 
 // Taylor's series for atan(q) / q, in powers of q squared. It's within 1e-13 up to tan(pi / 8).
 const atan_series = List.filled_by(15, n => F64(1 - n % 2 * 2) / F64(2 * n + 1))
@@ -40,11 +40,11 @@ inline fn decay(z: F64) -> F64 {
 }
 
 // Each face's Biot number, and thickness squared over diffusivity.
-data Block { front: Row, back: Row, hours: Row }
+data Block { front: Vector, back: Vector, hours: Vector }
 
 // Moves each wave to the nth root of x = n pi + atan(front / x) + atan(back / x), by Newton's
 // method. The two arctangents add up to one angle.
-inline fn find_waves(block: Block, n: Int, edit waves: Row) {
+inline fn find_waves(block: Block, n: Int, edit waves: Vector) {
   loop {
     var unsettled: u64 = 0
     for k in 0..lane_count {
@@ -65,9 +65,9 @@ inline fn find_waves(block: Block, n: Int, edit waves: Row) {
 
 // The numbers before they're rounded, and how far a rate may be from the plain code's.
 data Unrounded {
-  weights: [Row; share_count],
-  rates: [Row; share_count],
-  doubts: [Row; share_count],
+  weights: [Vector; share_count],
+  rates: [Vector; share_count],
+  doubts: [Vector; share_count],
 }
 
 simd fn solve(block: Block) -> Unrounded {

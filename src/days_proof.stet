@@ -23,7 +23,7 @@ spec fn Progress.is_valid(self) -> Bool {
     }
 }
 
-spec fn lane_of(levels: [Row; 4], k: Size) -> [F32; 4] {
+spec fn lane_of(levels: [Vector; 4], k: Size) -> [F32; 4] {
   require k < lane_count
 
   [levels[0][k], levels[1][k], levels[2][k], levels[3][k]]
@@ -46,7 +46,7 @@ spec fn is_at(gauged: Gauge, log: [Moisture], days: Int, levels: [F32; 4], span:
     and (days == 0 or -4e6 <= span.low <= gauged.estimate(gauged.sum(levels)) <= span.high <= 4e6)
 }
 
-spec fn Progress.has_levels(self, levels: [Row; 4]) -> Bool {
+spec fn Progress.has_levels(self, levels: [Vector; 4]) -> Bool {
   @gauges.size <= lane_count and every k in 0..@gauges.size {
     is_at(@gauges[k], @log, @days, lane_of(levels, k), @previous.span(k, @gauges[k]))
   }
@@ -258,29 +258,34 @@ proof fn levels_start(gauged: Gauge, log: [Moisture], setup: Setup, k: Size, spa
   pace.tracks_at_rest(gauged.frame, gauged.panel.start, gauged.panel.rates[3])
 }
 
-proof fn sums_agree(setup: Setup, gauged: Gauge, levels: [Row; 4], k: Size) {
+proof fn sums_agree(setup: Setup, gauged: Gauge, levels: [Vector; 4], k: Size) {
   require setup.has(k, gauged)
   claim identical(setup.sum(levels, k), gauged.sum(lane_of(levels, k)))
 }
 
-spec fn Progress.is_settling(self, tested: [Row; 4], levels: [Row; 4], air: Moisture) -> Bool {
+spec fn Progress.is_settling(
+  self,
+  tested: [Vector; 4],
+  levels: [Vector; 4],
+  air: Moisture,
+) -> Bool {
   @gauges.size <= lane_count and every k in 0..@gauges.size {
     steady.are_settling(@gauges[k], lane_of(tested, k), lane_of(levels, k), air)
   }
 }
 
 // The totals of a lane's first few excesses, on either side.
-spec fn Setup.room_to_fall(self, levels: [Row; 4], air: F32, count: Int, k: Int) -> F32 {
+spec fn Setup.room_to_fall(self, levels: [Vector; 4], air: F32, count: Int, k: Int) -> F32 {
   if not (0 < count <= 4 and 0 <= k < lane_count) { return 0.0 }
   @room_to_fall(levels, air, count - 1, k) + larger(@excess(levels, air, count - 1, k), 0.0)
 }
 
-spec fn Setup.room_to_rise(self, levels: [Row; 4], air: F32, count: Int, k: Int) -> F32 {
+spec fn Setup.room_to_rise(self, levels: [Vector; 4], air: F32, count: Int, k: Int) -> F32 {
   if not (0 < count <= 4 and 0 <= k < lane_count) { return 0.0 }
   @room_to_rise(levels, air, count - 1, k) + larger(-@excess(levels, air, count - 1, k), 0.0)
 }
 
-spec fn Setup.is_torn(self, levels: [Row; 4], air: F32, k: Size) -> Bool {
+spec fn Setup.is_torn(self, levels: [Vector; 4], air: F32, k: Size) -> Bool {
   require k < lane_count
 
   smaller(@room_to_fall(levels, air, 4, k), @room_to_rise(levels, air, 4, k)) * @scale[k] > wobble
@@ -291,7 +296,7 @@ proof fn lane_starts_settling(
   gauged: Gauge,
   log: [Moisture],
   days: Days,
-  levels: [Row; 4],
+  levels: [Vector; 4],
   k: Size,
   span: Span,
   air: Moisture,
@@ -352,9 +357,9 @@ spec fn Progress.is_past(self, earlier: Progress, days: Int) -> Bool {
 spec fn Setup.has_stepped(
   self,
   air: F32,
-  before: [Row; 4],
+  before: [Vector; 4],
   was: Swing,
-  levels: [Row; 4],
+  levels: [Vector; 4],
   swung: Swing,
 ) -> Bool {
   every k in 0..lane_count {
@@ -366,7 +371,7 @@ spec fn Setup.has_stepped(
   }
 }
 
-spec fn Setup.takes(self, air: F32, taken: [Row; 4]) -> Bool {
+spec fn Setup.takes(self, air: F32, taken: [Vector; 4]) -> Bool {
   every k in 0..lane_count {
     every share in 0..4 { identical(taken[share][k], air * @takes_in_a_day[share][k]) }
   }
@@ -374,9 +379,9 @@ spec fn Setup.takes(self, air: F32, taken: [Row; 4]) -> Bool {
 
 spec fn Setup.has_stepped_a_day(
   self,
-  taken: [Row; 4],
-  before: [Row; 4],
-  levels: [Row; 4],
+  taken: [Vector; 4],
+  before: [Vector; 4],
+  levels: [Vector; 4],
   swung: Swing,
 ) -> Bool {
   every k in 0..lane_count {
@@ -391,7 +396,7 @@ spec fn Setup.has_stepped_a_day(
   }
 }
 
-spec fn Progress.is_in_day(self, hours: Int, levels: [Row; 4], swung: Swing) -> Bool {
+spec fn Progress.is_in_day(self, hours: Int, levels: [Vector; 4], swung: Swing) -> Bool {
   @gauges.size <= lane_count and every k in 0..@gauges.size {
     is_in_day(@gauges[k], @log, @days, hours, lane_of(levels, k), swung.highest[k], swung.lowest[k])
   }
@@ -419,9 +424,9 @@ proof fn hour_passes_in_all(
   setup: Setup,
   day: Day,
   hour: Size,
-  before: [Row; 4],
+  before: [Vector; 4],
   was: Swing,
-  levels: [Row; 4],
+  levels: [Vector; 4],
   swung: Swing,
 ) {
   require at.is_valid(),
@@ -456,7 +461,7 @@ proof fn hour_passes_in_all(
   }
 }
 
-proof fn day_ends_in_all(at: Progress, levels: [Row; 4], swung: Swing) {
+proof fn day_ends_in_all(at: Progress, levels: [Vector; 4], swung: Swing) {
   require at.is_valid(),
     (at.days + 1) * day_hours <= at.log.size,
     at.is_in_day(day_hours, levels, swung)
@@ -484,7 +489,7 @@ proof fn day_ends_in_all(at: Progress, levels: [Row; 4], swung: Swing) {
   }
 }
 
-proof fn all_start_settling(at: Progress, setup: Setup, levels: [Row; 4], air: Moisture) {
+proof fn all_start_settling(at: Progress, setup: Setup, levels: [Vector; 4], air: Moisture) {
   require at.is_valid(), at.has_setup(setup), at.has_levels(levels), at.frame.has(air)
   require every k in 0..lane_count { not setup.is_torn(levels, centered(air, at.frame.middle), k) }
   claim at.is_settling(levels, levels, air)
@@ -509,10 +514,10 @@ proof fn steady_day_passes_in_all(
   at: Progress,
   setup: Setup,
   air: Moisture,
-  taken: [Row; 4],
-  tested: [Row; 4],
-  before: [Row; 4],
-  levels: [Row; 4],
+  taken: [Vector; 4],
+  tested: [Vector; 4],
+  before: [Vector; 4],
+  levels: [Vector; 4],
   swung: Swing,
 ) {
   require at.is_valid(),

@@ -24,8 +24,8 @@ import ./swing { Peaks, Span, bounds_rise, least, margin_of, most, peaks }
 import ./weather { Days, Weather, day_hours, hourly, spell_is_in_place }
 
 const lane_count = 32
-type Row = [F32; lane_count]
-const zeros: Row = [0.0; lane_count]
+type Vector = [F32; lane_count]
+const zeros: Vector = [0.0; lane_count]
 
 // The most that rounding changes an F32 by, as a fraction of it.
 pub const rounding: F32 = 1.0 / 16_777_216.0
@@ -97,13 +97,13 @@ fn Course.of(weather: Weather) -> Course {
 
 // The panels' numbers, turned so that each field is a vector.
 data Block {
-  rates: [Row; 4] = [[1.0; lane_count]; 4],
-  gains: [Row; 4] = [zeros; 4],
-  start: Row = zeros,
-  reach: Row = zeros,
-  presses_above: Row = zeros,
-  crushes_above: Row = zeros,
-  fails_above: Row = zeros,
+  rates: [Vector; 4] = [[1.0; lane_count]; 4],
+  gains: [Vector; 4] = [zeros; 4],
+  start: Vector = zeros,
+  reach: Vector = zeros,
+  presses_above: Vector = zeros,
+  crushes_above: Vector = zeros,
+  fails_above: Vector = zeros,
 }
 
 inline fn Block.of(panels: [Panel], frame: Frame) -> Block {
@@ -129,15 +129,15 @@ inline fn Block.of(panels: [Panel], frame: Frame) -> Block {
 
 // The swelling is the weighted sum of the levels, times `scale`, plus `offset`.
 data Setup {
-  levels: [Row; 4] = [zeros; 4],
-  keeps: [Row; 4] = [zeros; 4],
-  keeps_in_a_day: [Row; 4] = [zeros; 4],
-  takes_in_a_day: [Row; 4] = [zeros; 4],
-  lags: [Row; 4] = [zeros; 4],
-  weights: [Row; 4] = [zeros; 4],  // The first is 1, which saves a multiplication.
-  scale: Row = zeros,
-  offset: Row = zeros,
-  doubt: Row = zeros,  // how far the swelling can be from the exact one, in any hour
+  levels: [Vector; 4] = [zeros; 4],
+  keeps: [Vector; 4] = [zeros; 4],
+  keeps_in_a_day: [Vector; 4] = [zeros; 4],
+  takes_in_a_day: [Vector; 4] = [zeros; 4],
+  lags: [Vector; 4] = [zeros; 4],
+  weights: [Vector; 4] = [zeros; 4],  // The first is 1, which saves a multiplication.
+  scale: Vector = zeros,
+  offset: Vector = zeros,
+  doubt: Vector = zeros,  // how far the swelling can be from the exact one, in any hour
 }
 
 // An exact share is within 1 of its level's moisture, but for the floats' rounding. Each hour
@@ -198,22 +198,22 @@ inline fn Setup.of(block: Block, gauges: ProofOnly<List<Gauge>>) -> Setup {
   setup
 }
 
-inline fn Setup.sum(self, levels: [Row; 4], k: Int) -> F32 {
+inline fn Setup.sum(self, levels: [Vector; 4], k: Int) -> F32 {
   two = levels[1][k].mul_add(@weights[1][k], levels[0][k])
   levels[3][k].mul_add(@weights[3][k], levels[2][k].mul_add(@weights[2][k], two))
 }
 
-inline fn Setup.excess(self, levels: [Row; 4], air: F32, share: Int, k: Int) -> F32 {
+inline fn Setup.excess(self, levels: [Vector; 4], air: F32, share: Int, k: Int) -> F32 {
   (levels[share][k] - air * @lags[share][k]) * @weights[share][k]
 }
 
 inline fn Setup.add_excess(
   self,
-  levels: [Row; 4],
+  levels: [Vector; 4],
   air: F32,
   share: Share,
-  edit above: Row,
-  edit below: Row,
+  edit above: Vector,
+  edit below: Vector,
 ) {
   claim every k in 0..lane_count {
     identical(above[k], (old above)[k] + larger(@excess(levels, air, share, k), 0.0))
@@ -228,7 +228,7 @@ inline fn Setup.add_excess(
 
 // Whether, in every lane, all the shares are on one side of this air. For as long as it lasts, each
 // panel then only swells or only shrinks, so a day's last hour is all that can set a record.
-inline fn Setup.is_one_way(self, levels: [Row; 4], air: F32) -> Bool {
+inline fn Setup.is_one_way(self, levels: [Vector; 4], air: F32) -> Bool {
   claim if result {
     every k in 0..lane_count { not @is_torn(levels, air, k) }
   }
@@ -255,13 +255,19 @@ inline fn Setup.is_one_way(self, levels: [Row; 4], air: F32) -> Bool {
 }
 
 // A day's highest and lowest weighted sums.
-data Swing { highest: Row = zeros, lowest: Row = zeros }
+data Swing { highest: Vector = zeros, lowest: Vector = zeros }
 
 // The lanes go this many days at a time, and the records are then brought up to date. Each of those
 // loops needs all the registers, so they take turns, and work on local copies.
 const stride = 32
 
-inline fn Setup.step(self, air: F32, edit levels: [Row; 4], edit highest: Row, edit lowest: Row) {
+inline fn Setup.step(
+  self,
+  air: F32,
+  edit levels: [Vector; 4],
+  edit highest: Vector,
+  edit lowest: Vector,
+) {
   claim @has_stepped(
     air,
     old levels,
@@ -285,7 +291,7 @@ inline fn Setup.step(self, air: F32, edit levels: [Row; 4], edit highest: Row, e
 inline fn Setup.day_by_hours(
   self,
   day: Day,
-  edit levels: [Row; 4],
+  edit levels: [Vector; 4],
   at: ProofOnly<Progress>,
 ) -> Swing {
   proved require at.is_valid(), at.has_setup(self), at.has_levels(levels)
@@ -309,7 +315,7 @@ inline fn Setup.day_by_hours(
 simd fn step_by_hours(
   setup: Setup,
   days: [Day],
-  edit reached: [Row; 4],
+  edit reached: [Vector; 4],
   edit swings: [Swing],
   at: ProofOnly<Progress>,
 ) {
@@ -331,7 +337,7 @@ simd fn step_by_hours(
   reached = levels
 }
 
-inline fn Setup.step_a_day(self, taken: [Row; 4], edit levels: [Row; 4], edit swung: Swing) {
+inline fn Setup.step_a_day(self, taken: [Vector; 4], edit levels: [Vector; 4], edit swung: Swing) {
   claim @has_stepped_a_day(taken, old levels, levels, swung)
 
   for share in 0..4 {
@@ -350,11 +356,11 @@ inline fn Setup.step_a_day(self, taken: [Row; 4], edit levels: [Row; 4], edit sw
 simd fn step_by_days(
   setup: Setup,
   air: F32,
-  edit reached: [Row; 4],
+  edit reached: [Vector; 4],
   edit swings: [Swing],
   at: ProofOnly<Progress>,
   moisture: ProofOnly<Moisture>,
-  tested: ProofOnly<[Row; 4]>,
+  tested: ProofOnly<[Vector; 4]>,
 ) {
   proved require at.is_valid(), at.has_setup(setup), at.has_levels(reached), at.days > 0
   proved require steady.is_steady(
@@ -390,7 +396,12 @@ simd fn step_by_days(
 }
 
 // A block's lanes, on their way through the log.
-data Lanes { levels: [Row; 4], records: Records, swings: [Swing; stride], at: ProofOnly<Progress> }
+data Lanes {
+  levels: [Vector; 4],
+  records: Records,
+  swings: [Swing; stride],
+  at: ProofOnly<Progress>,
+}
 
 inline fn Lanes.go_by_hours(edit self, setup: Setup, limits: Limits, days: [Day]) {
   require days.size <= stride

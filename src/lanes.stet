@@ -39,18 +39,18 @@ pub proof fn add_share_is_exact(total: i32, water: Water, gain: Gain) {
   claim add_share(total, water, gain << 16) == total + gain * (water / 65_536)
 }
 
-type Row = [i32; lane_count]
-const zeros: Row = [0; lane_count]
+type Vector = [i32; lane_count]
+const zeros: Vector = [0; lane_count]
 
 // What the lanes need to know of their panels, turned so that each field is a vector.
 data Setup {
-  rates: [Row; 4] = [zeros; 4],
-  gains: [Row; 4] = [zeros; 4],
-  water: [Row; 4] = [zeros; 4],
-  baseline: Row = zeros,  // brings the total of the shares to 0 at the start
-  presses_above: Row = zeros,
+  rates: [Vector; 4] = [zeros; 4],
+  gains: [Vector; 4] = [zeros; 4],
+  water: [Vector; 4] = [zeros; 4],
+  baseline: Vector = zeros,  // brings the total of the shares to 0 at the start
+  presses_above: Vector = zeros,
   crushes_above: [TwoStrains; lane_count] = [0; lane_count],
-  fails_above: Row = zeros,
+  fails_above: Vector = zeros,
 }
 
 fn Setup.of(panels: [Panel]) -> Setup {
@@ -82,9 +82,9 @@ type Swollen = i32 where -(1 << 20) <= it < 1 << 20
 data Reached {
   widest: [Swollen; lane_count],
   narrowest: [Swollen; lane_count],
-  narrowing: Row,
-  days_unpressed: Row,
-  days_sound: Row,
+  narrowing: Vector,
+  days_unpressed: Vector,
+  days_sound: Vector,
 }
 
 inline fn Reached.extremes(self, k: Size) -> Extremes {
@@ -98,7 +98,7 @@ inline fn Reached.extremes(self, k: Size) -> Extremes {
 }
 
 // Returns the total of each lane's shares after the hour.
-inline fn soak_all(setup: Setup, air: Moisture, edit water: [Row; 4]) -> Row {
+inline fn soak_all(setup: Setup, air: Moisture, edit water: [Vector; 4]) -> Vector {
   claim every k in 0..lane_count { is_soaked(setup, air, old water, water, result, k) }
 
   var total = setup.baseline

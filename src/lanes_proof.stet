@@ -20,7 +20,7 @@ spec fn Setup.has(self, k: Size, panel: Panel) -> Bool {
     and @fails_above[k] == extremes.fails_above(panel)
 }
 
-spec fn holds_water(water: [Row; 4], k: Size, state: plain.State) -> Bool {
+spec fn holds_water(water: [Vector; 4], k: Size, state: plain.State) -> Bool {
   k < lane_count
     and water[0][k] == state.water[0]
     and water[1][k] == state.water[1]
@@ -31,9 +31,9 @@ spec fn holds_water(water: [Row; 4], k: Size, state: plain.State) -> Bool {
 spec fn is_soaked(
   setup: Setup,
   air: Moisture,
-  before: [Row; 4],
-  water: [Row; 4],
-  total: Row,
+  before: [Vector; 4],
+  water: [Vector; 4],
+  total: Vector,
   k: Size,
 ) -> Bool {
   require k < lane_count
@@ -55,9 +55,9 @@ proof fn soaks_plainly(
   panel: Panel,
   air: [Moisture],
   hour: Hour,
-  before: [Row; 4],
-  water: [Row; 4],
-  total: Row,
+  before: [Vector; 4],
+  water: [Vector; 4],
+  total: Vector,
   k: Size,
 ) {
   require hour < air.size,

@@ -13,11 +13,11 @@ pub fn Bracket.holds(self, exact: Extremes) -> Bool {
 
 // Each threshold, moved by the doubt in the panel's favor and against it.
 data Limits {
-  scale: Row,
-  offset: Row,
-  crushes: [Row; 2] = [zeros; 2],
-  presses: [Row; 2] = [zeros; 2],
-  fails_at: [Row; 2] = [zeros; 2],
+  scale: Vector,
+  offset: Vector,
+  crushes: [Vector; 2] = [zeros; 2],
+  presses: [Vector; 2] = [zeros; 2],
+  fails_at: [Vector; 2] = [zeros; 2],
 }
 
 const best = 0
@@ -43,15 +43,17 @@ inline fn Limits.of(block: Block, setup: Setup, gauges: ProofOnly<List<Gauge>>) 
   limits
 }
 
-inline fn Limits.estimate(self, sums: Row, k: Int) -> F32 { sums[k].mul_add(@scale[k], @offset[k]) }
+inline fn Limits.estimate(self, sums: Vector, k: Int) -> F32 {
+  sums[k].mul_add(@scale[k], @offset[k])
+}
 
 // Further than any panel moves.
 const far: F32 = 4e6
 
 data Records {
-  widest: Row = [-far; lane_count],
-  narrowest: Row = [far; lane_count],
-  narrowing: [Row; 2] = [[-far; lane_count]; 2],
+  widest: Vector = [-far; lane_count],
+  narrowest: Vector = [far; lane_count],
+  narrowing: [Vector; 2] = [[-far; lane_count]; 2],
   days_unpressed: [[Days; lane_count]; 2] = [[0; lane_count]; 2],
   days_sound: [[Days; lane_count]; 2] = [[0; lane_count]; 2],
   days: Days = 0,
@@ -60,9 +62,9 @@ data Records {
 inline fn add_swing(
   limits: Limits,
   swung: Swing,
-  edit widest: Row,
-  edit narrowest: Row,
-  edit narrowing: [Row; 2],
+  edit widest: Vector,
+  edit narrowest: Vector,
+  edit narrowing: [Vector; 2],
 ) {
   claim every k in 0..lane_count {
     identical(widest[k], larger((old widest)[k], limits.estimate(swung.highest, k)))
@@ -99,7 +101,7 @@ inline fn add_swing(
   }
 }
 
-inline fn count_day(days: Days, records: Row, limits: Row, edit counts: [Days; lane_count]) {
+inline fn count_day(days: Days, records: Vector, limits: Vector, edit counts: [Days; lane_count]) {
   claim every k in 0..lane_count {
     counts[k] == counted((old counts)[k], records[k] < limits[k], days)
   }
@@ -176,7 +178,7 @@ simd fn Records.add(
 
 // The exact extremes are whole numbers, start at 0 and fit their types, so a bracket can be rounded
 // inward and cut to that range.
-inline fn Records.add_brackets(self, doubt: Row, count: Size, edit found: List<Bracket>) {
+inline fn Records.add_brackets(self, doubt: Vector, count: Size, edit found: List<Bracket>) {
   require count <= lane_count
   claim found.size == old found.size + count, found[..old found.size] == old found
   claim every k in 0..count { found[old found.size + k] == @lane(k).bracket(doubt[k]) }

@@ -11,9 +11,9 @@ spec data Record {
 }
 
 spec fn record_of(
-  widest: Row,
-  narrowest: Row,
-  narrowing: [Row; 2],
+  widest: Vector,
+  narrowest: Vector,
+  narrowing: [Vector; 2],
   unpressed: [[Days; lane_count]; 2],
   sound: [[Days; lane_count]; 2],
   k: Size,
