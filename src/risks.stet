@@ -3,9 +3,9 @@ import ./panel { Hour, Outcome, Panel, Strain }
 
 pub type Risk = splits(first: Hour) | near_limit | binds(first: Hour) | gaps(first: Hour) | crushed
 
-// No two boards are alike, so anything over four fifths of the limit counts as a risk.
+// No two boards are alike, so anything over this share of the limit counts as a risk.
 pub const safe_percent = 80
-pub fn safe_tension(panel: Panel) -> Strain { panel.strain_limit * 4 / 5 }
+pub fn safe_tension(panel: Panel) -> Strain { panel.strain_limit * safe_percent / 100 }
 
 // This defines the risks. The report works them out from a Finding, and is tested against it.
 pub fn of(panel: Panel, outcome: Outcome) -> List<Risk> {
