@@ -17,7 +17,8 @@ pub data Harm {
   gap: Tenths = 0,
   crushed: Tenths = 0,
   binds_on: Day? = none,
-  fails_on: Day? = none,  // when it passes its strain limit, or if it floats, when a gap opens
+  gaps_on: Day? = none,
+  splits_on: Day? = none,  // when it passes its strain limit
 }
 
 pub data Finding { to_swell: Tenths, to_shrink: Tenths, harm: Harm }
@@ -39,7 +40,8 @@ pub inline fn of(row: Row, outcome: Outcome) -> Finding {
       // A fixed panel isn't meant to move, so pressing on its frame does no harm until it's
       // crushed.
       binds_on: if row.joint is :floating { day_of(outcome.first_pressed) } else { none },
-      fails_on: day_of(outcome.first_over_limit else outcome.first_gap),
+      gaps_on: day_of(outcome.first_gap),
+      splits_on: day_of(outcome.first_over_limit),
     },
   }
 }
@@ -61,20 +63,21 @@ pub inline fn Harm.is_risk(self) -> Bool {
 
 // A batch's findings, as they're kept until they're printed.
 pub type Findings {
-  numbers: Packed<7>,
+  numbers: Packed<8>,
   pub readonly size: Size,
   pub readonly listed: ProofOnly<List<Finding>>,
 }
   claim @listed.size == @size and every i in 0..@size { is_packed(@numbers, i, @listed[i]) }
 
-spec fn is_packed(numbers: Packed<7>, i: Int, found: Finding) -> Bool {
+spec fn is_packed(numbers: Packed<8>, i: Int, found: Finding) -> Bool {
   numbers.has(i, 0, found.to_swell)
     and numbers.has(i, 1, found.to_shrink)
     and numbers.has(i, 2, found.harm.tension)
     and numbers.has(i, 3, found.harm.gap)
     and numbers.has(i, 4, found.harm.crushed)
     and numbers.has(i, 5, number_of(found.harm.binds_on))
-    and numbers.has(i, 6, number_of(found.harm.fails_on))
+    and numbers.has(i, 6, number_of(found.harm.gaps_on))
+    and numbers.has(i, 7, number_of(found.harm.splits_on))
 }
 
 // A day is packed as one more than itself, and none as 0.
@@ -92,8 +95,16 @@ pub simd fn Findings.of(list: [Finding]) -> Findings {
 
   numbers = packed.of(list.size, i => {
     Finding { to_swell, to_shrink, harm } = list[i]
-    (binds_on, fails_on) = (number_of(harm.binds_on), number_of(harm.fails_on))
-    [Size(to_swell), to_shrink, Size(harm.tension), harm.gap, harm.crushed, binds_on, fails_on]
+    [
+      Size(to_swell),
+      to_shrink,
+      Size(harm.tension),
+      harm.gap,
+      harm.crushed,
+      number_of(harm.binds_on),
+      number_of(harm.gaps_on),
+      number_of(harm.splits_on),
+    ]
   })
 
   Findings { numbers, size: list.size, listed: proof_only(list) }
@@ -110,7 +121,8 @@ pub inline fn Findings.get(self, i: Size) -> Finding {
       gap: Tenths(@numbers.get(i, 3)),
       crushed: Tenths(@numbers.get(i, 4)),
       binds_on: day_in(@numbers.get(i, 5)),
-      fails_on: day_in(@numbers.get(i, 6)),
+      gaps_on: day_in(@numbers.get(i, 6)),
+      splits_on: day_in(@numbers.get(i, 7)),
     },
   }
 }

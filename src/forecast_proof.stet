@@ -21,7 +21,8 @@ spec fn is_no_worse(a: Finding, b: Finding) -> Bool {
     and a.harm.gap <= b.harm.gap
     and a.harm.crushed <= b.harm.crushed
     and is_no_later(b.harm.binds_on, a.harm.binds_on)
-    and is_no_later(b.harm.fails_on, a.harm.fails_on)
+    and is_no_later(b.harm.gaps_on, a.harm.gaps_on)
+    and is_no_later(b.harm.splits_on, a.harm.splits_on)
 }
 
 proof fn findings_rise(row: Row, a: Extremes, b: Extremes, days: Days) {

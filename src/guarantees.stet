@@ -49,7 +49,8 @@ pub proof fn reported_day_is_the_first(row: Row, air: [Moisture], days: Size) {
   require row.joint is :fixed, air.size == days * 24 <= max_hours
 
   spec harm = finding.plainly(row, air).harm
-  claim match harm.fails_on {
+  claim harm.gaps_on is none
+  claim match harm.splits_on {
     none => not has_passed_limit(row, air, days) and harm.tension <= 100
     some(day) => day < days
       and not has_passed_limit(row, air, day)
@@ -201,7 +202,8 @@ pub proof fn figures_are_only_rounded(row: Row, air: [Moisture]) {
     <= found.harm.tension * row.strain_limit
   claim if row.joint is :floating {
     is_day_of(found.harm.binds_on, outcome.first_pressed)
-      and is_day_of(found.harm.fails_on, outcome.first_gap)
+      and is_day_of(found.harm.gaps_on, outcome.first_gap)
+      and found.harm.splits_on is none
   }
 
   extremes.figures_follow(row.panel(), air, air.size)
@@ -255,7 +257,8 @@ spec fn leads_to(early: Finding, late: Finding) -> Bool {
     and early.harm.gap <= late.harm.gap
     and early.harm.crushed <= late.harm.crushed
     and (early.harm.binds_on is none or late.harm.binds_on == early.harm.binds_on)
-    and (early.harm.fails_on is none or late.harm.fails_on == early.harm.fails_on)
+    and (early.harm.gaps_on is none or late.harm.gaps_on == early.harm.gaps_on)
+    and (early.harm.splits_on is none or late.harm.splits_on == early.harm.splits_on)
 }
 
 proof fn more_air_shows_no_less(row: Row, air: [Moisture], longer: [Moisture]) {

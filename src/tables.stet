@@ -196,7 +196,7 @@ inline fn add_harm(
 ) {
   if harm.is_near_limit() {
     text.grow_by(replace(edit padding, indent), ' ')
-    if harm.fails_on is some(day) {
+    if harm.splits_on is some(day) {
       text.extend("may split: over its strain limit on ")
       calendar.add_date(edit text, day)
       text.extend(", and peaks at ")
@@ -217,7 +217,7 @@ inline fn add_harm(
   }
 
   if harm.gap > 0 {
-    day = harm.fails_on else panic("a gap has a day on which it opened")
+    day = harm.gaps_on else panic("a gap has a day on which it opened")
     text.grow_by(replace(edit padding, indent), ' ')
     text.extend("opens a gap of up to ")
     add_tenths(edit text, harm.gap)
