@@ -7,12 +7,19 @@ part advice_proof
 import ./panel { Hour, Outcome, Panel, Water, max_hours }
 import ./plain
 import ./risks
-import ./sorption { Humidity, Moisture, settled_moisture }
+import ./sorption {
+  Humidity, Moisture, Percent, humidity_of, one_percent, settled_at, settled_moisture,
+}
 import ./weather { Weather }
 
-pub type Percent = i32 where 0 <= it <= 100
-
 pub data Range { low: Percent, high: Percent } where low <= high
+
+pub fn Range.driest(self) -> Humidity { humidity_of(@low) }
+pub fn Range.dampest(self) -> Humidity { humidity_of(@high) }
+
+pub spec fn Range.has(self, humidity: Humidity) -> Bool {
+  humidity_of(@low) <= humidity <= humidity_of(@high)
+}
 
 // One end of a range, with the position of a panel that can't bear a percent beyond it. There's no
 // such panel if the search went as far as it was asked to.
@@ -34,28 +41,28 @@ pub fn Ends.range(self) -> Range? {
 // The range to search, which has ordinary room air and each of these humidities in it. Nothing is
 // gained by advising air that's drier or damper than any that the piece will meet or has known.
 pub fn range_around(humidities: [Humidity]) -> Range {
-  claim every humidity in humidities { result.low * 10 <= humidity <= result.high * 10 }
+  claim every humidity in humidities { result.has(humidity) }
   claim result.low == 40
-    or result.low < 40 and humidities.any(humidity => humidity < result.low * 10 + 10)
+    or result.low < 40 and humidities.any(humidity => humidity < humidity_of(result.low + 1))
   claim result.high == 60
-    or result.high > 60 and humidities.any(humidity => humidity > result.high * 10 - 10)
+    or result.high > 60 and humidities.any(humidity => humidity > humidity_of(result.high - 1))
 
   var low: Percent = 40, high: Percent = 60
   for humidity in humidities {
-    low = min(low, humidity / 10)
-    high = max(high, (humidity + 9) / 10)
+    low = min(low, humidity / one_percent)
+    high = max(high, humidity.ceil_div(one_percent))
   }
 
   Range { low, high }
 }
 
 fn bears_dry(panel: Panel, percent: Percent) -> Bool {
-  shrinkage = -plain.settled_swelling(panel, settled_moisture(percent * 10))
+  shrinkage = -plain.settled_swelling(panel, settled_at(percent))
   panel.joint is :floating or shrinkage - panel.shrink_room <= risks.safe_tension(panel)
 }
 
 fn bears_damp(panel: Panel, percent: Percent) -> Bool {
-  swelling = plain.settled_swelling(panel, settled_moisture(percent * 10))
+  swelling = plain.settled_swelling(panel, settled_at(percent))
   swelling - panel.swell_room <= panel.crush_limit
 }
 
@@ -135,15 +142,19 @@ fn high_end(panels: [Panel], from: Percent) -> End {
 }
 
 // The log's air, as a humidifier and a dehumidifier that were set to the range would leave it.
-pub spec fn held_air(hours: [Humidity], low: Percent, high: Percent) -> [Moisture] {
-  hours.map(humidity => settled_moisture(min(max(humidity, low * 10), high * 10)))
+pub spec fn held_air(hours: [Humidity], range: Range) -> [Moisture] {
+  hours.map(
+    humidity => settled_moisture(
+      min(max(humidity, humidity_of(range.low)), humidity_of(range.high))
+    )
+  )
 }
 
-pub fn held_within(hours: [Humidity], low: Percent, high: Percent) -> Weather {
-  require low <= high, hours.size <= max_hours, hours.size % weather.day_hours == 0
-  claim result.air() == held_air(hours, low, high)
+pub fn held_within(hours: [Humidity], range: Range) -> Weather {
+  require hours.size <= max_hours, hours.size % weather.day_hours == 0
+  claim result.air() == held_air(hours, range)
 
-  weather.of(hours, humidity => settled_moisture(humidity.clamp(low * 10, high * 10)))
+  weather.of(hours, humidity => settled_moisture(humidity.clamp(range.driest(), range.dampest())))
 }
 
 pub spec fn is_unharmed(panel: Panel, outcome: Outcome) -> Bool {

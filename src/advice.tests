@@ -39,7 +39,7 @@ expect range_around([1000, 0]) == everything
 test "the air is held to the ends of the range, and left alone inside it" {
   hours: List<Humidity> = [0, 455, 1000]
   held: List<Moisture> = [6170, settled_moisture(455), 9243]
-  indoors = held_within(hours.repeat(8), 30, 50)
+  indoors = held_within(hours.repeat(8), Range { low: 30, high: 50 })
   claim indoors.air() == held.repeat(8)
 }
 
@@ -47,12 +47,7 @@ test "no weather within the range splits or crushes a panel" (seed: u64) {
   panels = samples.panels(seed, 3)
   Ends { low, high } = ends(panels, everything)
   if low.percent > high.percent { return }
-  air = samples.air(
-    seed,
-    300,
-    settled_moisture(low.percent * 10),
-    settled_moisture(high.percent * 10),
-  )
+  air = samples.air(seed, 300, settled_at(low.percent), settled_at(high.percent))
   for panel in panels {
     outcome = plain.simulate(panel, air)
     expect outcome.most_tension < panel.strain_limit and outcome.crushed == 0
@@ -66,7 +61,7 @@ test "a percent beyond either end puts the named panel at risk" {
   expect low.percent <= high.percent
   driest = panels[low.set_by else panic("some are fixed")]
   dampest = panels[high.set_by else panic("some are tight")]
-  too_dry = plain.simulate(driest, [settled_moisture(low.percent * 10 - 10)])
+  too_dry = plain.simulate(driest, [settled_at(low.percent - 1)])
   expect too_dry.most_tension * 5 > driest.strain_limit * 4
-  expect plain.simulate(dampest, [settled_moisture(high.percent * 10 + 10)]).crushed > 0
+  expect plain.simulate(dampest, [settled_at(high.percent + 1)]).crushed > 0
 }

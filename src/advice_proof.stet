@@ -25,31 +25,23 @@ proof fn wetter_is_wider(panel: Panel, water: [Water; 4], driest: Moisture, damp
 }
 
 // It's only pressed if it would be at the high end, and gaps no more than it would at the low one.
-pub spec fn is_within_ends(panel: Panel, outcome: Outcome, low: Percent, high: Percent) -> Bool {
-  (outcome.first_pressed is none or once_settled(panel, high).first_pressed is not none)
-    and outcome.widest_gap <= once_settled(panel, low).widest_gap
+pub spec fn is_within_ends(panel: Panel, outcome: Outcome, range: Range) -> Bool {
+  (outcome.first_pressed is none or once_settled(panel, range.high).first_pressed is not none)
+    and outcome.widest_gap <= once_settled(panel, range.low).widest_gap
 }
 
-proof fn borne_ends_cover_any_air(
-  panel: Panel,
-  low: Percent,
-  high: Percent,
-  air: [Moisture],
-  hours: Size,
-) {
-  require bears_dry(panel, low), bears_damp(panel, high), hours <= air.size <= max_hours
-  require every moisture in air {
-    settled_moisture(low * 10) <= moisture <= settled_moisture(high * 10)
-  }
+proof fn borne_ends_cover_any_air(panel: Panel, range: Range, air: [Moisture], hours: Size) {
+  require bears_dry(panel, range.low), bears_damp(panel, range.high), hours <= air.size <= max_hours
+  require every moisture in air { settled_at(range.low) <= moisture <= settled_at(range.high) }
 
-  spec driest = min(panel.start, settled_moisture(low * 10))
-  spec dampest = max(panel.start, settled_moisture(high * 10))
+  spec driest = min(panel.start, settled_at(range.low))
+  spec dampest = max(panel.start, settled_at(range.high))
   claim stays_between(plain.after(panel, air, hours).water, driest, dampest)
   claim is_unharmed(panel, plain.after(panel, air, hours).outcome)
-  claim is_within_ends(panel, plain.after(panel, air, hours).outcome, low, high)
+  claim is_within_ends(panel, plain.after(panel, air, hours).outcome, range)
 
   if hours > 0 {
-    borne_ends_cover_any_air(panel, low, high, air, hours - 1)
+    borne_ends_cover_any_air(panel, range, air, hours - 1)
     an_hour_stays_between(
       panel,
       plain.after(panel, air, hours - 1),
@@ -68,7 +60,7 @@ proof fn bears_less(panel: Panel, lower: Percent, higher: Percent) {
   claim if bears_damp(panel, higher) { bears_damp(panel, lower) }
 
   // The sorption curve only rises.
-  sorption.damper_air_wets_more(lower * 10, higher * 10)
+  sorption.damper_air_wets_more(humidity_of(lower), humidity_of(higher))
 }
 
 pub spec fn narrowed(ends: Ends, later: Ends, before: Size) -> Ends {
@@ -116,33 +108,31 @@ pub proof fn any_weather_in_the_range_is_safe(
   humidities: [Humidity],
   air: [Moisture],
 ) {
-  spec (low, high) = (range.low, range.high)
-
   require range.suits(panels), i < panels.size, air.size == humidities.size <= max_hours
   require every hour in 0..air.size {
-    low * 10 <= humidities[hour] <= high * 10 and air[hour] == settled_moisture(humidities[hour])
+    range.has(humidities[hour]) and air[hour] == settled_moisture(humidities[hour])
   }
 
   claim is_unharmed(panels[i], plain.after(panels[i], air, air.size).outcome)
-  claim is_within_ends(panels[i], plain.after(panels[i], air, air.size).outcome, low, high)
+  claim is_within_ends(panels[i], plain.after(panels[i], air, air.size).outcome, range)
 
   // The sorption curve only rises, so a range of humidity is a range of moisture.
   prove every hour in 0..air.size {
-    settled_moisture(low * 10) <= air[hour] <= settled_moisture(high * 10)
+    settled_at(range.low) <= air[hour] <= settled_at(range.high)
   } by {
     // The air is no drier than the low end,
-    sorption.damper_air_wets_more(low * 10, humidities[hour])
+    sorption.damper_air_wets_more(range.driest(), humidities[hour])
 
     // and no damper than the high one.
-    sorption.damper_air_wets_more(humidities[hour], high * 10)
+    sorption.damper_air_wets_more(humidities[hour], range.dampest())
   }
 
-  borne_ends_cover_any_air(panels[i], low, high, air, air.size)
+  borne_ends_cover_any_air(panels[i], range, air, air.size)
 }
 
 // What the plain simulation makes of a panel that has settled in this air all the way through.
 pub spec fn once_settled(panel: Panel, percent: Percent) -> Outcome {
-  air = settled_moisture(percent * 10)
+  air = settled_at(percent)
   settled = plain.State { water: [Water(air * 65_536); 4], outcome: Outcome {} }
   plain.step(panel, settled, air, 0).outcome
 }
@@ -182,14 +172,12 @@ pub proof fn range_is_the_widest(panels: [Panel], searched: Range, found: Ends, 
 
 // The search has the air that each panel was measured in.
 pub spec fn Range.has_starts(self, panels: [Panel]) -> Bool {
-  every panel in panels {
-    settled_moisture(@low * 10) <= panel.start <= settled_moisture(@high * 10)
-  }
+  every panel in panels { settled_at(@low) <= panel.start <= settled_at(@high) }
 }
 
 proof fn bears_its_own_side(panel: Panel, percent: Percent) {
-  claim if panel.start <= settled_moisture(percent * 10) { bears_dry(panel, percent) }
-  claim if settled_moisture(percent * 10) <= panel.start { bears_damp(panel, percent) }
+  claim if panel.start <= settled_at(percent) { bears_dry(panel, percent) }
+  claim if settled_at(percent) <= panel.start { bears_damp(panel, percent) }
 }
 
 // If any whole percent suits every panel, even one that wasn't searched, there's a range.

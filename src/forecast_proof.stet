@@ -55,16 +55,14 @@ proof fn damage_is_harm(row: Row, air: [Moisture]) {
 
 // So a range that's found is also given.
 pub proof fn replay_passes(panels: [Panel], range: Range, i: Size, row: Row, hours: [Humidity]) {
-  spec (low, high) = (range.low, range.high)
-
   require range.suits(panels), hours.size <= max_hours
   require i < panels.size, panels[i] == row.panel()
 
-  claim not finding.plainly(row, advice.held_air(hours, low, high)).harm.is_damage()
+  claim not finding.plainly(row, advice.held_air(hours, range)).harm.is_damage()
 
-  spec held = hours.map(humidity => Humidity(min(max(humidity, low * 10), high * 10)))
-  advice.any_weather_in_the_range_is_safe(panels, range, i, held, advice.held_air(hours, low, high))
-  damage_is_harm(row, advice.held_air(hours, low, high))
+  spec held = hours.map(humidity => Humidity(min(max(humidity, range.driest()), range.dampest())))
+  advice.any_weather_in_the_range_is_safe(panels, range, i, held, advice.held_air(hours, range))
+  damage_is_harm(row, advice.held_air(hours, range))
 }
 
 // `hours` is any weather that stays inside the range from the start, whatever air was replayed.
@@ -78,8 +76,7 @@ pub proof fn unlisted_never_binds_or_gaps(
 ) {
   require are_remaining(listed, rows, replayed, range), i < rows.size
   require range.suits([rows[i].panel()]), every risk in listed { risk.position != i }
-  require hours.size <= max_hours,
-    every humidity in hours { range.low * 10 <= humidity <= range.high * 10 }
+  require hours.size <= max_hours, every humidity in hours { range.has(humidity) }
 
   spec air = hours.map(humidity => sorption.settled_moisture(humidity))
   spec outcome = plain.after(rows[i].panel(), air, air.size).outcome

@@ -1,7 +1,7 @@
 // What's true of the plain simulation for every panel and every log, and of the findings that the
 // report takes from it. `forecast.of` proves that its findings are these.
 import time
-import ./advice { Percent, held_air }
+import ./advice { Range, held_air }
 import ./batch { Row }
 import ./extremes
 import ./finding { Finding, Harm }
@@ -283,16 +283,15 @@ pub proof fn a_longer_stay_shows_no_less(
   more: Years,
   shorter: [Humidity],
   longer: [Humidity],
-  low: Percent,
-  high: Percent,
+  range: Range,
 ) {
   require fewer <= more
   require stay.are_hours_of(shorter, log, from, fewer), stay.are_hours_of(longer, log, from, more)
 
   spec air = shorter.map(humidity => settled_moisture(humidity))
   spec more_air = longer.map(humidity => settled_moisture(humidity))
-  spec held = held_air(shorter, low, high)
-  spec more_held = held_air(longer, low, high)
+  spec held = held_air(shorter, range)
+  spec more_held = held_air(longer, range)
   claim leads_to(finding.plainly(row, air), finding.plainly(row, more_air))
   claim leads_to(finding.plainly(row, held), finding.plainly(row, more_held))
 

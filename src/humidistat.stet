@@ -1,6 +1,7 @@
 // Rounds the recommended range to one that a humidistat can be set to.
-import ./advice { Ends, Percent, Range }
+import ./advice { Ends, Range }
 import ./panel { Panel }
+import ./sorption { Percent }
 
 // The dial moves in steps of this many percent.
 pub const step = 5

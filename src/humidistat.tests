@@ -1,7 +1,7 @@
 import ./advice { End }
 import ./plain
 import ./samples
-import ./sorption { settled_moisture }
+import ./sorption { settled_at }
 
 // The panels bear any air from the one percent to the other.
 fn bearing(low: Percent, high: Percent) -> Ends {
@@ -39,7 +39,7 @@ test "no weather within a rounded range splits or crushes a panel" (seed: u64) {
   if low.percent > high.percent { return }
   exact = Range { low: low.percent, high: high.percent }
   range = round(exact, advice.ends(panels, any_air)) else return
-  air = samples.air(seed, 300, settled_moisture(range.low * 10), settled_moisture(range.high * 10))
+  air = samples.air(seed, 300, settled_at(range.low), settled_at(range.high))
   for panel in panels {
     outcome = plain.simulate(panel, air)
     expect outcome.most_tension * 5 <= panel.strain_limit * 4 and outcome.crushed == 0

@@ -2,14 +2,14 @@
 // tests hold the real report to this one, byte for byte.
 import time
 import unicode
-import ./advice { End, Percent }
+import ./advice { End }
 import ./humidity_log { HumidityLog }
 import ./panel { Outcome, Panel, TwoStrains }
 import ./parts { Part }
 import ./plain
 import ./plain_stay
 import ./risks { Risk }
-import ./sorption { Humidity, settled_moisture }
+import ./sorption { Humidity, Percent, settled_moisture }
 
 fn simulate(list: [Part], hours: [Humidity]) -> List<Outcome> {
   air = hours.map(settled_moisture)

@@ -1,5 +1,6 @@
 // Cuts a printed report apart, for the tests that only look at some of it.
-import ./advice { Percent, Range }
+import ./advice { Range }
+import ./sorption { Percent }
 
 // A line of the table of clearances, with each figure as it's printed.
 pub data Clearance { joint: Text, to_swell: Text, to_shrink: Text, of_strain_limit: Text }

@@ -9,7 +9,7 @@ import ./parts { Length, Width }
 import ./pieces { Doubt, Source }
 import ./repeats { Hashes }
 import ./sheet { least_humidity }
-import ./sorption { Humidity }
+import ./sorption { Humidity, one_percent }
 import ./words { Words }
 
 const woods = Words(Wood.all.map(wood => wood.name))
@@ -84,7 +84,7 @@ inline fn Entry.row(self) -> Row? {
   most_room = F64(width) / 1000.0
   Row {
     width,
-    measured_at: Humidity(try @scaled(:measured_at_rh, least_humidity, 100.0, 10.0)),
+    measured_at: Humidity(try @scaled(:measured_at_rh, least_humidity, 100.0, F64(one_percent))),
     rates: [1; 4],
     gains: [0; 4],
     joint: Joint.all[try @word(:joint, joints)],

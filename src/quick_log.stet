@@ -4,7 +4,7 @@ import ./cells { Cells }
 import ./humidity_log { HumidityLog, Reading, day_seconds }
 import ./pieces { Doubt, Source }
 import ./sheet { least_humidity }
-import ./sorption { Humidity }
+import ./sorption { Humidity, one_percent }
 
 // Remembers the last date, since the next reading nearly always has the same one.
 type Clock { date: (u64, u16)? = none, midnight: Int = 0 }
@@ -40,7 +40,8 @@ fn readings_in(columns: [Text], take piece: List<u8>) -> List<Reading> {
     written = line.bytes(line.cell(time_column))
     second =
       clock.usual_time(written) else humidity_log.parse_time(written.utf8_lossy()) else return false
-    tenths = line.scaled(line.cell(humidity_column), least_humidity, 100.0, 10.0) else return false
+    tenths = line.scaled(line.cell(humidity_column), least_humidity, 100.0, F64(one_percent))
+      else return false
     readings.push(Reading { second, humidity: Humidity(tenths) })
     true
   })

@@ -2,19 +2,19 @@
 import cores
 import io
 import parallel
-import ./advice { End, Ends, Percent, Range }
+import ./advice { End, Ends, Range }
 import ./batch { Batch, Row, panels_in }
 import ./finding { Findings }
 import ./forecast { Forecast, Held, Replay, Tally }
 import ./humidistat
 import ./humidity_log { HumidityLog }
-import ./sorption { Humidity, Moisture }
+import ./sorption { Humidity, Moisture, Percent, one_percent }
 import ./stay { Period, Stay }
 import ./tables { Calendar, Widths }
 import ./weather
 import ./worsening
 
-fn percent(humidity: Humidity) -> Text { "{F64(humidity) / 10.0}%" }
+fn percent(humidity: Humidity) -> Text { "{F64(humidity) / F64(one_percent)}%" }
 
 // The days that are forecast, which are the log's own unless there's a stay.
 fn period_of(log: HumidityLog, stay: Stay?) -> Period { stay?.period else Period.of(log) }
@@ -92,8 +92,8 @@ fn reasons(batches: [Batch], low: End, high: End) -> Text {
 }
 
 fn days_outside(log: HumidityLog, range: Range) -> Text {
-  too_dry = log.days_with(humidity => humidity < range.low * 10).with_noun("day", "days")
-  too_damp = log.days_with(humidity => humidity > range.high * 10).with_noun("day", "days")
+  too_dry = log.days_with(humidity => humidity < range.driest()).with_noun("day", "days")
+  too_damp = log.days_with(humidity => humidity > range.dampest()).with_noun("day", "days")
   "  The logged room is too dry on {too_dry}, and too damp on {too_damp}.\n"
 }
 
@@ -168,7 +168,7 @@ fn recommendation(
 
   // Each batch has come through the log or the stay, held within the very range that's printed.
   proved require every i in 0..batches.size {
-    replays[i].is_of(batches[i], advice.held_air(hours_of(log, stay), range.low, range.high), range)
+    replays[i].is_of(batches[i], advice.held_air(hours_of(log, stay), range), range)
   }
 
   // By `advice.any_weather_in_the_range_is_safe`, no weather in it harms a panel.
@@ -345,7 +345,7 @@ fn print_remaining(
 fn range_to_search(batches: [Batch], log: HumidityLog) -> Range {
   claim result.has_starts(panels_in(batches))
   claim result.low <= 40 and 60 <= result.high
-  claim every humidity in log.hours { result.low * 10 <= humidity <= result.high * 10 }
+  claim every humidity in log.hours { result.has(humidity) }
 
   (driest, dampest) = (batches.map(batch => batch.driest), batches.map(batch => batch.dampest))
   searched = advice.range_around(driest + dampest + [log.driest(), log.dampest()])
@@ -356,7 +356,7 @@ fn range_to_search(batches: [Batch], log: HumidityLog) -> Range {
 
 proof fn has_every_start(batches: [Batch], searched: Range) {
   require every batch in batches {
-    searched.low * 10 <= batch.driest and batch.dampest <= searched.high * 10
+    searched.driest() <= batch.driest and batch.dampest <= searched.dampest()
   }
 
   claim searched.has_starts(panels_in(batches))
@@ -364,15 +364,13 @@ proof fn has_every_start(batches: [Batch], searched: Range) {
   if batches.last() is some(last) {
     has_every_start(batches[..batches.size - 1], searched)
     prove every row in last.listed {
-      sorption.settled_moisture(searched.low * 10)
-        <= row.panel().start
-        <= sorption.settled_moisture(searched.high * 10)
+      sorption.settled_at(searched.low) <= row.panel().start <= sorption.settled_at(searched.high)
     } by {
       // It was measured in air that's no drier than the low end,
-      sorption.damper_air_wets_more(searched.low * 10, row.measured_at)
+      sorption.damper_air_wets_more(searched.driest(), row.measured_at)
 
       // and no damper than the high one.
-      sorption.damper_air_wets_more(row.measured_at, searched.high * 10)
+      sorption.damper_air_wets_more(row.measured_at, searched.dampest())
     }
   }
 }
@@ -499,8 +497,7 @@ pub fn print(batches: [Batch], log: HumidityLog, stay: Stay? = none, for_humidis
   ends = common_ends(batches, forecasts.map(forecast => forecast.ends), searched)
   bounds: ProofOnly<Range> = proof_only(searched)
   given = range_to_give(batches, ends, for_humidistat, bounds)
-  held =
-    given.map(range => Held { range, weather: advice.held_within(hours, range.low, range.high) })
+  held = given.map(range => Held { range, weather: advice.held_within(hours, range) })
 
   // The first two tables are about as long as each other, so each hides half of the replays.
   calendar = Calendar(period_of(log, stay), panel_count)
@@ -544,6 +541,6 @@ pub fn print(batches: [Batch], log: HumidityLog, stay: Stay? = none, for_humidis
     "\n{recommendation(batches, ends, range, replays, log, stay, crushes_fixed_panel, bounds)}"
       + remaining.heading("Joints still at risk within that range", panel_count)
   )
-  spec held_air = advice.held_air(hours, range.low, range.high)
+  spec held_air = advice.held_air(hours, range)
   print_remaining(remaining, batches, replays, range, calendar, proof_only(held_air))
 }

@@ -90,7 +90,7 @@ test "an owner who takes up the range too late to keep a panel safe has been war
   report = Report(Stdout.out.utf8_lossy())
   range = report.range() else return
   logged = log.hours.map(sorption.settled_moisture)
-  and_after = logged + List.filled(60 * 24, sorption.settled_moisture(range.low * 10))
+  and_after = logged + List.filled(60 * 24, sorption.settled_at(range.low))
   for part in panels {
     if is_strained(part, and_after) and not is_strained(part, logged) {
       expect report.advice.contains("Once crushed, a panel may split inside it.")
@@ -115,8 +115,7 @@ test "a joint that isn't listed after the range comes to no harm in any weather 
   print(batch.split(panels, 3), log, for_humidistat: for_humidistat)
   report = Report(Stdout.out.utf8_lossy())
   range = report.range() else return
-  (low, high) =
-    (sorption.settled_moisture(range.low * 10), sorption.settled_moisture(range.high * 10))
+  (low, high) = (sorption.settled_at(range.low), sorption.settled_at(range.high))
   air = samples.air(seed, 200, low, high) + List.filled(1000, high) + List.filled(1000, low)
   for part in panels {
     if not report.lists_after_the_range(part.name) {

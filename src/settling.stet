@@ -5,7 +5,7 @@ import ./batch { Row }
 import ./finding { Tenths }
 import ./panel { Panel, max_hours }
 import ./plain
-import ./sorption { Humidity, settled_moisture }
+import ./sorption { Humidity, settled_at, settled_moisture }
 
 // It binds at the high end, and gaps at the low one.
 pub data AtEnds { binds: Bool, gap: Tenths }
@@ -27,8 +27,8 @@ pub inline fn at_ends(row: Row, panel: Panel, range: Range) -> AtEnds {
 
   if panel.joint is :fixed { return AtEnds { binds: false, gap: 0 } }
 
-  swelling = plain.settled_swelling(panel, settled_moisture(range.high * 10))
-  shrinkage = -plain.settled_swelling(panel, settled_moisture(range.low * 10))
+  swelling = plain.settled_swelling(panel, settled_at(range.high))
+  shrinkage = -plain.settled_swelling(panel, settled_at(range.low))
   AtEnds {
     binds: swelling > panel.swell_room,
     gap: finding.tenths(max(shrinkage - panel.shrink_room, 0), row.width),
@@ -38,7 +38,7 @@ pub inline fn at_ends(row: Row, panel: Panel, range: Range) -> AtEnds {
 // `hours` is any weather, of any length, that stays inside the range from the start.
 pub proof fn no_weather_in_the_range_does_more(row: Row, range: Range, hours: [Humidity]) {
   require range.suits([row.panel()]), hours.size <= max_hours
-  require every humidity in hours { range.low * 10 <= humidity <= range.high * 10 }
+  require every humidity in hours { range.has(humidity) }
 
   spec air = hours.map(humidity => settled_moisture(humidity))
   spec (harm, ends) = (finding.plainly(row, air).harm, plainly(row, range))

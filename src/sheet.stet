@@ -1,6 +1,6 @@
 // Reads a CSV file a row at a time, and says what's wrong with a cell in the restorer's terms.
 import csv
-import ./sorption { Humidity }
+import ./sorption { Humidity, one_percent }
 
 pub data Mistake { line: Int, message: Text }
 
@@ -114,7 +114,7 @@ pub fn Sheet.scaled(self, column: Str, low: F64, high: F64, scale: F64) -> Int {
 pub const least_humidity = 1.0
 
 pub fn Sheet.humidity(self, column: Str) -> Humidity {
-  Humidity(@scaled(column, least_humidity, 100.0, 10.0)) catch _ {
+  Humidity(@scaled(column, least_humidity, 100.0, F64(one_percent))) catch _ {
     fail @bad_cell(column, "a percent from {least_humidity} to 100")
   }
 }

@@ -2,6 +2,17 @@
 
 // Relative humidity, in tenths of a percent.
 pub type Humidity = i32 where 0 <= it <= 1000
+pub const one_percent = 10
+
+// The same in whole percents, as a range gives it.
+pub type Percent = i32 where 0 <= it <= 100
+
+pub fn humidity_of(percent: Percent) -> Humidity {
+  // Both the code and its claims convert by this function, so it's held to a figure of its own.
+  claim result == percent * 10
+
+  percent * one_percent
+}
 
 // The weight of water in the wood, in thousandths of a percent of its dry weight.
 pub type Moisture = i32 where 0 <= it <= 30_000
@@ -20,6 +31,12 @@ type Curve = List<Moisture> where it.size == 1001 and it.is_sorted()
 const curve: Curve = List.filled_by(1001, hailwood_horrobin)
 
 pub fn settled_moisture(humidity: Humidity) -> Moisture { curve[humidity] }
+
+pub fn settled_at(percent: Percent) -> Moisture {
+  claim result == curve[percent * 10]
+
+  settled_moisture(humidity_of(percent))
+}
 
 pub proof fn damper_air_wets_more(drier: Humidity, damper: Humidity) {
   require drier <= damper
