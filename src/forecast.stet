@@ -9,9 +9,9 @@ import ./finding { Finding, Findings, Harm }
 import ./lanes
 import ./panel { Panel, max_hours }
 import ./plain
-import ./settling
+import ./settling { AtEnds }
 import ./sorption { Humidity, Moisture }
-import ./tables { AtRisk, Remaining, Widths }
+import ./tables { Widths }
 import ./weather { Days, Weather }
 import ./worsening
 
@@ -75,6 +75,9 @@ inline fn findings_in(rows: [Row], panels: [Panel], weather: Weather, need: Need
   findings
 }
 
+// A panel that's at risk, by its position in its batch.
+pub data AtRisk { position: Size, harm: Harm }
+
 // `found` is just the panels that are at risk, in order.
 pub spec fn are_at_risk(found: [AtRisk], findings: [Finding]) -> Bool {
   (every risk in found {
@@ -111,17 +114,25 @@ pub fn at_risk(findings: Findings) -> List<AtRisk> {
   at_risk_among(findings.size, i => findings.get(i), findings.listed)
 }
 
-// What has to be known of a table of risks before its first line is printed.
+// What has to be known of a list of joints before its first line is printed.
 pub data Tally { count: Int = 0, name_width: Int = 0 }
 
 inline fn Tally.add(edit self, batch: Batch, position: Size) {
   (@count, @name_width) = (@count + 1, max(@name_width, batch.name_width(position)))
 }
 
-pub fn Tally.of(batch: Batch, found: [AtRisk]) -> Tally {
+fn Tally.of(batch: Batch, found: [AtRisk]) -> Tally {
   var tally = Tally {}
   for risk in found { tally.add(batch, risk.position) }
   tally
+}
+
+// The whole list's tally, from each batch's.
+pub fn Tally.total(tallies: [Tally]) -> Tally {
+  Tally {
+    count: tallies.sum(tally => tally.count),
+    name_width: tallies.map(tally => tally.name_width).max() else 0,
+  }
 }
 
 pub data Forecast { findings: Findings, tally: Tally, widths: Widths, ends: Ends }
@@ -154,6 +165,9 @@ pub fn first_year(batch: Batch, weather: Weather, whole_stay: Findings) -> First
   for change in worsening.between(findings, whole_stay) { tally.add(batch, change.position) }
   FirstYear { findings, tally }
 }
+
+// A panel that's still at risk within the range, with its harm in the replay, if it has any.
+pub data Remaining { position: Size, harm: Harm, at_ends: AtEnds }
 
 spec fn remains_at_risk(row: Row, air: [Moisture], range: Range) -> Bool {
   finding.plainly(row, air).harm.is_risk() or settling.plainly(row, range).is_risk()

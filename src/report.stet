@@ -194,22 +194,12 @@ fn recommendation(
   text
 }
 
-// What the heading of a table of risks and its lines need to know of all the batches.
-data RiskTable { count: Int, name_width: Int }
-
-fn RiskTable.of(tallies: [Tally]) -> RiskTable {
-  RiskTable {
-    count: tallies.sum(tally => tally.count),
-    name_width: tallies.map(tally => tally.name_width).max() else 0,
-  }
-}
-
-fn RiskTable.heading(self, title: Str, panel_count: Size) -> Text {
-  if @count == 0 { "\n{title}: none\n" } else { "\n{title}: {@count} of {panel_count}\n" }
+fn list_heading(title: Str, tally: Tally, panel_count: Size) -> Text {
+  if tally.count == 0 { "\n{title}: none\n" } else { "\n{title}: {tally.count} of {panel_count}\n" }
 }
 
 fn first_risks(
-  risks: RiskTable,
+  risks: Tally,
   batches: [Batch],
   i: Size,
   findings: Findings,
@@ -309,8 +299,8 @@ fn print_worsening(
     i => forecast.first_year(batches[i], indoors, forecasts[i].findings),
   )
 
-  worse = RiskTable.of(first_years.map(year => year.tally))
-  io.write_stdout(worse.heading("Joints that get worse after the first year", panel_count))
+  worse = Tally.total(first_years.map(year => year.tally))
+  io.write_stdout(list_heading("Joints that get worse after the first year", worse, panel_count))
   _ = print_table(batches, i => {
     changes = worsening.between(first_years[i].findings, forecasts[i].findings)
     tables.changes(batches[i], changes, worse.name_width)
@@ -318,7 +308,7 @@ fn print_worsening(
 }
 
 fn print_remaining(
-  risks: RiskTable,
+  risks: Tally,
   batches: [Batch],
   replays: [Replay],
   range: Range,
@@ -501,8 +491,10 @@ pub fn print(batches: [Batch], log: HumidityLog, stay: Stay? = none, for_humidis
 
   // The first two tables are about as long as each other, so each hides half of the replays.
   calendar = Calendar(period_of(log, stay), panel_count)
-  risks = RiskTable.of(forecasts.map(forecast => forecast.tally))
-  io.write_stdout(heading(panel_count, log, stay) + risks.heading("Joints at risk", panel_count))
+  risks = Tally.total(forecasts.map(forecast => forecast.tally))
+  io.write_stdout(
+    heading(panel_count, log, stay) + list_heading("Joints at risk", risks, panel_count)
+  )
   even = print_table(
     batches,
     i => first_risks(risks, batches, i, forecasts[i].findings, calendar),
@@ -535,11 +527,11 @@ pub fn print(batches: [Batch], log: HumidityLog, stay: Stay? = none, for_humidis
   // Each batch was replayed exactly once.
   prove every i in 0..batches.size { (even[i] is none) != (odd[i] is none) }
   replays = List.filled_by(batches.size, i => even[i] else odd[i] else panic("it was replayed"))
-  remaining = RiskTable.of(replays.map(replay => replay.tally))
+  remaining = Tally.total(replays.map(replay => replay.tally))
   crushes_fixed_panel = has_crushed_fixed_panel(batches, forecasts, proof_only(air))
   io.write_stdout(
     "\n{recommendation(batches, ends, range, replays, log, stay, crushes_fixed_panel, bounds)}"
-      + remaining.heading("Joints still at risk within that range", panel_count)
+      + list_heading("Joints still at risk within that range", remaining, panel_count)
   )
   spec held_air = advice.held_air(hours, range)
   print_remaining(remaining, batches, replays, range, calendar, proof_only(held_air))

@@ -3,8 +3,8 @@ import time
 import ./advice { Range }
 import ./batch { Batch }
 import ./finding { Day, Findings, Harm, Tenths }
+import ./forecast { AtRisk, Remaining }
 import ./parts { Length }
-import ./settling { AtEnds }
 import ./stay { Period }
 import ./worsening { Change, Way }
 
@@ -234,9 +234,6 @@ inline fn add_harm(
   }
 }
 
-// A panel that's at risk, by its position in its batch.
-pub data AtRisk { position: Size, harm: Harm }
-
 pub fn risks(batch: Batch, at_risk: [AtRisk], name_width: Int, calendar: Calendar) -> List<u8> {
   var text = List<u8>()
   text.reserve(at_risk.size * 2 * (name_width + 64))
@@ -252,9 +249,6 @@ pub fn risks(batch: Batch, at_risk: [AtRisk], name_width: Int, calendar: Calenda
 
   text
 }
-
-// A panel that's still at risk within the range, with its harm in the replay, if it has any.
-pub data Remaining { position: Size, harm: Harm, at_ends: AtEnds }
 
 pub fn remaining(
   batch: Batch,
