@@ -3,6 +3,7 @@ part forecast_proof
 
 import ./advice { Ends, Range }
 import ./batch { Batch, Row }
+import ./clearances { Widths }
 import ./estimates { Bracket }
 import ./extremes { Extremes }
 import ./finding { Finding, Findings, Harm }
@@ -11,7 +12,6 @@ import ./panel { Panel, max_hours }
 import ./plain
 import ./settling { AtEnds }
 import ./sorption { Humidity, Moisture }
-import ./tables { Widths }
 import ./weather { Days, Weather }
 import ./worsening
 

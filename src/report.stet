@@ -4,13 +4,14 @@ import io
 import parallel
 import ./advice { End, Ends, Range }
 import ./batch { Batch, Row, panels_in }
+import ./clearances { Widths }
 import ./finding { Findings }
 import ./forecast { Forecast, Held, Replay, Tally }
 import ./humidistat
 import ./humidity_log { HumidityLog }
+import ./joint_lists { Calendar }
 import ./sorption { Humidity, Moisture, Percent, one_percent }
 import ./stay { Period, Stay }
-import ./tables { Calendar, Widths }
 import ./weather
 import ./worsening
 
@@ -194,10 +195,6 @@ fn recommendation(
   text
 }
 
-fn list_heading(title: Str, tally: Tally, panel_count: Size) -> Text {
-  if tally.count == 0 { "\n{title}: none\n" } else { "\n{title}: {tally.count} of {panel_count}\n" }
-}
-
 fn first_risks(
   risks: Tally,
   batches: [Batch],
@@ -205,13 +202,13 @@ fn first_risks(
   findings: Findings,
   calendar: Calendar,
 ) -> List<u8> {
-  claim before tables.risks(batch, at_risk, _, _) {
+  claim before joint_lists.risks(batch, at_risk, _, _) {
     i < batches.size
       and batch.listed == batches[i].listed
       and forecast.are_at_risk(at_risk, findings.listed)
   }
 
-  tables.risks(batches[i], forecast.at_risk(findings), risks.name_width, calendar)
+  joint_lists.risks(batches[i], forecast.at_risk(findings), risks.name_width, calendar)
 }
 
 // Half of the batches, by whether their numbers are even or odd.
@@ -284,7 +281,7 @@ fn print_worsening(
   }
 
   // The table is given just the panels that get worse by the two plain simulations.
-  claim before tables.changes(batch, changes, _) {
+  claim before joint_lists.changes(batch, changes, _) {
     worsening.are_worse(
       changes,
       batch.listed.map(row => finding.plainly(row, early_air)),
@@ -300,10 +297,12 @@ fn print_worsening(
   )
 
   worse = Tally.total(first_years.map(year => year.tally))
-  io.write_stdout(list_heading("Joints that get worse after the first year", worse, panel_count))
+  io.write_stdout(
+    joint_lists.heading("Joints that get worse after the first year", worse, panel_count)
+  )
   _ = print_table(batches, i => {
     changes = worsening.between(first_years[i].findings, forecasts[i].findings)
-    tables.changes(batches[i], changes, worse.name_width)
+    joint_lists.changes(batches[i], changes, worse.name_width)
   }, none, :even)
 }
 
@@ -320,13 +319,13 @@ fn print_remaining(
 
   // The last table is given just the panels that the plain simulation finds at risk in that air, or
   // once settled at an end of the range. `forecast.unlisted_never_binds_or_gaps` covers the rest.
-  claim before tables.remaining(batch, at_risk, shown, _, _) {
+  claim before joint_lists.remaining(batch, at_risk, shown, _, _) {
     shown == range and forecast.are_remaining(at_risk, batch.listed, held_air, range)
   }
 
   _ = print_table(
     batches,
-    i => tables.remaining(batches[i], replays[i].at_risk, range, risks.name_width, calendar),
+    i => joint_lists.remaining(batches[i], replays[i].at_risk, range, risks.name_width, calendar),
     none,
     :even,
   )
@@ -443,7 +442,7 @@ pub fn print(batches: [Batch], log: HumidityLog, stay: Stay? = none, for_humidis
   }
 
   // The table of clearances is given each batch's own findings, which are the plain simulation's.
-  claim before tables.clearances(batch, findings, _) {
+  claim before clearances.lines(batch, findings, _) {
     findings.listed == batch.listed.map(row => finding.plainly(row, air))
   }
 
@@ -493,7 +492,7 @@ pub fn print(batches: [Batch], log: HumidityLog, stay: Stay? = none, for_humidis
   calendar = Calendar(period_of(log, stay), panel_count)
   risks = Tally.total(forecasts.map(forecast => forecast.tally))
   io.write_stdout(
-    heading(panel_count, log, stay) + list_heading("Joints at risk", risks, panel_count)
+    heading(panel_count, log, stay) + joint_lists.heading("Joints at risk", risks, panel_count)
   )
   even = print_table(
     batches,
@@ -508,12 +507,10 @@ pub fn print(batches: [Batch], log: HumidityLog, stay: Stay? = none, for_humidis
 
   var widths = Widths {}
   for forecast in forecasts { widths.widen(forecast.widths) }
-  io.write_stdout(
-    "\nClearance that each joint needs to move freely, in mm\n{tables.clearance_headings(widths)}"
-  )
+  io.write_stdout(clearances.heading(widths))
   odd = print_table(
     batches,
-    i => tables.clearances(batches[i], forecasts[i].findings, widths),
+    i => clearances.lines(batches[i], forecasts[i].findings, widths),
     held,
     :odd,
   )
@@ -531,7 +528,7 @@ pub fn print(batches: [Batch], log: HumidityLog, stay: Stay? = none, for_humidis
   crushes_fixed_panel = has_crushed_fixed_panel(batches, forecasts, proof_only(air))
   io.write_stdout(
     "\n{recommendation(batches, ends, range, replays, log, stay, crushes_fixed_panel, bounds)}"
-      + list_heading("Joints still at risk within that range", remaining, panel_count)
+      + joint_lists.heading("Joints still at risk within that range", remaining, panel_count)
   )
   spec held_air = advice.held_air(hours, range)
   print_remaining(remaining, batches, replays, range, calendar, proof_only(held_air))
