@@ -19,9 +19,6 @@ pub fn HumidityLog.day_of(self, hour: Hour) -> time.Date {
 
 pub fn HumidityLog.is_under_a_year(self) -> Bool { @hours.size < 365 * 24 }
 
-pub fn HumidityLog.driest(self) -> Humidity { @hours.min() else panic("a log has hours") }
-pub fn HumidityLog.dampest(self) -> Humidity { @hours.max() else panic("a log has hours") }
-
 // Counts the days that have such an hour.
 pub fn HumidityLog.days_with(self, test: fn(Humidity) -> Bool) -> Int {
   var days = 0
@@ -30,6 +27,10 @@ pub fn HumidityLog.days_with(self, test: fn(Humidity) -> Bool) -> Int {
   }
 
   days
+}
+
+pub fn driest_and_dampest(hours: [Humidity]) -> (Humidity, Humidity) {
+  (hours.min() else panic("there are hours"), hours.max() else panic("there are hours"))
 }
 
 // `second` counts from the start of 1970, by the clock on the wall.

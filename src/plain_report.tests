@@ -16,6 +16,9 @@ fn simulate(list: [Part], hours: [Humidity]) -> List<Outcome> {
   list.map(part => plain.simulate(part.panel, air))
 }
 
+fn driest(log: HumidityLog) -> Humidity { log.hours.min() else panic("a log has hours") }
+fn dampest(log: HumidityLog) -> Humidity { log.hours.max() else panic("a log has hours") }
+
 fn percent(humidity: Humidity) -> Text { "{F64(humidity) / 10.0}%" }
 
 fn millimeters(micrometers: Int) -> Text {
@@ -42,7 +45,7 @@ fn heading(count: Size, log: HumidityLog, stay: HumidityLog?) -> Text {
     text.add("Air taken from the log of {log.first_day} to {log.day_of(log.hours.size - 1)}\n")
   }
 
-  text.add("Logged humidity: {percent(log.driest())} to {percent(log.dampest())}\n")
+  text.add("Logged humidity: {percent(driest(log))} to {percent(dampest(log))}\n")
   if log.longest_silence > 48h {
     silence = log.longest_silence.seconds().ceil_div(24 * 3600)
     text.add("Careful: readings are up to {silence} days apart, and each holds until the next.\n")
@@ -52,7 +55,7 @@ fn heading(count: Size, log: HumidityLog, stay: HumidityLog?) -> Text {
     text.add("Careful: the log is shorter than a year, so it may miss the worst season.\n")
   }
 
-  met = "{percent(lived.driest())} to {percent(lived.dampest())}"
+  met = "{percent(driest(lived))} to {percent(dampest(lived))}"
   if not text.contains("Logged humidity: {met}\n") {
     text.add(
       "Careful: the stay only meets {met}. Forecast the whole log too, without --from or --years.\n"
@@ -238,7 +241,7 @@ fn recommendation(
   stay: HumidityLog?,
   humidistat: Bool,
 ) -> Text {
-  searched = advice.range_around(list.map(part => part.measured_at) + [log.driest(), log.dampest()])
+  searched = advice.range_around(list.map(part => part.measured_at) + [driest(log), dampest(log)])
   var low = End { percent: searched.low, set_by: none }
   while list.find_where(part => is_too_dry(part.panel, low.percent * 10)) is some(weak) {
     low = End { percent: low.percent + 1, set_by: weak }

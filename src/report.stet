@@ -5,49 +5,41 @@ import parallel
 import ./advice { End, Ends, Range }
 import ./batch { Batch, Row, panels_in }
 import ./clearances { Widths }
+import ./exposure { Exposure }
 import ./finding { Findings }
 import ./forecast { Forecast, Held, Replay, Tally }
 import ./humidistat
 import ./humidity_log { HumidityLog }
 import ./joint_lists { Calendar }
 import ./sorption { Humidity, Moisture, Percent, one_percent }
-import ./stay { Period, Stay }
+import ./stay { Stay }
 import ./weather
 import ./worsening
 
 fn percent(humidity: Humidity) -> Text { "{F64(humidity) / F64(one_percent)}%" }
 
-// The days that are forecast, which are the log's own unless there's a stay.
-fn period_of(log: HumidityLog, stay: Stay?) -> Period { stay?.period else Period.of(log) }
-
-fn hours_of(log: HumidityLog, stay: Stay?) -> [Humidity] {
-  claim if stay is some(asked) { result == asked.hours } else { result == log.hours }
-
-  if stay is some(asked) { asked.hours } else { log.hours }
-}
-
-// Some logged hour is drier than every hour of the stay, or damper.
-spec fn misses_air(stay: Stay, log: HumidityLog) -> Bool {
-  any logged in log.hours {
-    (every met in stay.hours { logged < met }) or (every met in stay.hours { logged > met })
+// Some logged hour is drier than every hour that's met, or damper.
+spec fn misses_air(exposed: Exposure) -> Bool {
+  any logged in exposed.log.hours {
+    (every met in exposed.hours { logged < met }) or (every met in exposed.hours { logged > met })
   }
 }
 
 const whole_log_too = "Forecast the whole log too, without --from or --years.\n"
 
-fn heading(count: Size, log: HumidityLog, stay: Stay?) -> Text {
-  claim if stay is some(asked) and misses_air(asked, log) { result.ends_with(whole_log_too) }
+fn heading(count: Size, exposed: Exposure) -> Text {
+  claim if misses_air(exposed) { result.ends_with(whole_log_too) }
 
-  (period, logged) = (period_of(log, stay), Period.of(log))
+  Exposure { log, period, .. } = exposed
   days = period.days().with_noun("day", "days")
   var text =
     "{count.with_noun("panel", "panels")} over {days}, from {period.first} to {period.last}\n"
-  if stay is not none {
-    text.add("Air taken from the log of {logged.first} to {logged.last}\n")
+  if exposed.taken_from is some(source) {
+    text.add("Air taken from the log of {source.first} to {source.last}\n")
   }
 
-  (driest, dampest) = (log.driest(), log.dampest())
-  text.add("Logged humidity: {percent(driest)} to {percent(dampest)}\n")
+  logged = humidity_log.driest_and_dampest(log.hours)
+  text.add("Logged humidity: {percent(logged.0)} to {percent(logged.1)}\n")
   if log.longest_silence > 48h {
     silence = log.longest_silence.seconds().ceil_div(24 * 3600)
     text.add("Careful: readings are up to {silence} days apart, and each holds until the next.\n")
@@ -57,9 +49,9 @@ fn heading(count: Size, log: HumidityLog, stay: Stay?) -> Text {
     text.add("Careful: the log is shorter than a year, so it may miss the worst season.\n")
   }
 
-  if stay is some(asked) and (asked.driest(), asked.dampest()) != (driest, dampest) {
-    met = "{percent(asked.driest())} to {percent(asked.dampest())}"
-    text.add("Careful: the stay only meets {met}. {whole_log_too}")
+  met = humidity_log.driest_and_dampest(exposed.hours)
+  if met != logged {
+    text.add("Careful: the stay only meets {percent(met.0)} to {percent(met.1)}. {whole_log_too}")
   }
 
   text
@@ -160,8 +152,7 @@ fn recommendation(
   ends: Ends,
   range: Range,
   replays: [Replay],
-  log: HumidityLog,
-  stay: Stay?,
+  exposed: Exposure,
   crushes_fixed_panel: Bool,
   searched: ProofOnly<Range>,
 ) -> Text {
@@ -169,7 +160,7 @@ fn recommendation(
 
   // Each batch has come through the log or the stay, held within the very range that's printed.
   proved require every i in 0..batches.size {
-    replays[i].is_of(batches[i], advice.held_air(hours_of(log, stay), range), range)
+    replays[i].is_of(batches[i], advice.held_air(exposed.hours, range), range)
   }
 
   // By `advice.any_weather_in_the_range_is_safe`, no weather in it harms a panel.
@@ -182,10 +173,9 @@ fn recommendation(
 
   var text = "Recommended humidity: {range.low}% to {range.high}%\n"
   text.add(reasons(batches, ends.low, ends.high))
-  text.add(days_outside(log, range))
-  replayed = if stay is none { "log" } else { "stay" }
+  text.add(days_outside(exposed.log, range))
   text.add(
-    "  Replayed within this range, the {replayed} keeps every panel under its strain limit.\n"
+    "  Replayed within this range, the {exposed.noun} keeps every panel under its strain limit.\n"
   )
   if range.high > moldy_percent {
     text.add("  Careful: air above {moldy_percent}% also invites mold, which isn't forecast.\n")
@@ -337,7 +327,8 @@ fn range_to_search(batches: [Batch], log: HumidityLog) -> Range {
   claim every humidity in log.hours { result.has(humidity) }
 
   (driest, dampest) = (batches.map(batch => batch.driest), batches.map(batch => batch.dampest))
-  searched = advice.range_around(driest + dampest + [log.driest(), log.dampest()])
+  logged = humidity_log.driest_and_dampest(log.hours)
+  searched = advice.range_around(driest + dampest + [logged.0, logged.1])
 
   proof has_every_start(batches, searched)
   searched
@@ -430,13 +421,12 @@ fn range_to_give(
 }
 
 pub fn print(batches: [Batch], log: HumidityLog, stay: Stay? = none, for_humidistat: Bool = false) {
-  spec air = hours_of(log, stay).map(humidity => sorption.settled_moisture(humidity))
+  spec air = exposure.of(log, stay).hours.map(humidity => sorption.settled_moisture(humidity))
 
   // Every report has the opening lines, with their warnings, for its own log and stay.
   claim if succeeds {
-    any heading(_, logged, asked) returned opening {
-      logged == log
-        and asked == stay
+    any heading(_, shown) returned opening {
+      shown == exposure.of(log, stay)
         and any io.write_stdout(text) returned _ { text.starts_with(opening) }
     }
   }
@@ -452,17 +442,17 @@ pub fn print(batches: [Batch], log: HumidityLog, stay: Stay? = none, for_humidis
   }
 
   // The range that's printed is the widest, or for a humidistat, the nearest safe one to that.
-  claim before recommendation(_, ends, range, _, _, _, _, _) {
+  claim before recommendation(_, ends, range, _, _, _, _) {
     is_to_give(range, batches, ends, for_humidistat)
   }
 
   // An owner can set it on the dial.
-  claim before recommendation(_, _, range, _, _, _, _, _) {
+  claim before recommendation(_, _, range, _, _, _, _) {
     if for_humidistat { range.low % 5 == 0 and range.high % 5 == 0 }
   }
 
   // It's said to hold only from the first day just when the plain simulation crushes a fixed panel.
-  claim before recommendation(_, _, _, _, _, _, warns, _) {
+  claim before recommendation(_, _, _, _, _, warns, _) {
     warns == any batch in batches {
       any row in batch.listed { is_fixed_and_crushed(row, air) }
     }
@@ -475,7 +465,8 @@ pub fn print(batches: [Batch], log: HumidityLog, stay: Stay? = none, for_humidis
 
   panel_count = Size(batches.sum(batch => batch.size))
   searched = range_to_search(batches, log)
-  hours = hours_of(log, stay)
+  exposed = exposure.of(log, stay)
+  hours = exposed.hours
   indoors = weather.of(hours, sorption.settled_moisture)
   forecasts = parallel.map(batches, batch => forecast.of(batch, indoors, searched))
   prove indoors.air() == air
@@ -489,10 +480,10 @@ pub fn print(batches: [Batch], log: HumidityLog, stay: Stay? = none, for_humidis
   held = given.map(range => Held { range, weather: advice.held_within(hours, range) })
 
   // The first two tables are about as long as each other, so each hides half of the replays.
-  calendar = Calendar(period_of(log, stay), panel_count)
+  calendar = Calendar(exposed.period, panel_count)
   risks = Tally.total(forecasts.map(forecast => forecast.tally))
   io.write_stdout(
-    heading(panel_count, log, stay) + joint_lists.heading("Joints at risk", risks, panel_count)
+    heading(panel_count, exposed) + joint_lists.heading("Joints at risk", risks, panel_count)
   )
   even = print_table(
     batches,
@@ -501,8 +492,8 @@ pub fn print(batches: [Batch], log: HumidityLog, stay: Stay? = none, for_humidis
     :even,
   )
 
-  if stay is some(asked) and asked.years > 1 {
-    print_worsening(batches, forecasts, asked.first_year(), panel_count, proof_only(air))
+  if exposed.first_year is some(first_year) {
+    print_worsening(batches, forecasts, first_year, panel_count, proof_only(air))
   }
 
   var widths = Widths {}
@@ -527,7 +518,7 @@ pub fn print(batches: [Batch], log: HumidityLog, stay: Stay? = none, for_humidis
   remaining = Tally.total(replays.map(replay => replay.tally))
   crushes_fixed_panel = has_crushed_fixed_panel(batches, forecasts, proof_only(air))
   io.write_stdout(
-    "\n{recommendation(batches, ends, range, replays, log, stay, crushes_fixed_panel, bounds)}"
+    "\n{recommendation(batches, ends, range, replays, exposed, crushes_fixed_panel, bounds)}"
       + joint_lists.heading("Joints still at risk within that range", remaining, panel_count)
   )
   spec held_air = advice.held_air(hours, range)

@@ -104,9 +104,6 @@ pub fn of(log: HumidityLog, from: Date, years: Years) -> Stay {
   Stay { period, years, hours: written_out(period, log) }
 }
 
-pub fn Stay.driest(self) -> Humidity { @hours.min() else panic("a stay has hours") }
-pub fn Stay.dampest(self) -> Humidity { @hours.max() else panic("a stay has hours") }
-
 // The hours of a one-year stay from the same day.
 pub fn Stay.first_year(self) -> [Humidity] {
   claim every log: HumidityLog {
