@@ -1,5 +1,4 @@
 // Runs the forecast on all cores, and prints it a batch at a time.
-import cores
 import io
 import parallel
 import ./advice { End, Ends, Range }
@@ -11,6 +10,8 @@ import ./forecast { Forecast, Held, Replay, Tally }
 import ./humidistat
 import ./humidity_log { HumidityLog }
 import ./joint_lists { Calendar }
+import ./output
+import ./replays
 import ./sorption { Humidity, Moisture, Percent, one_percent }
 import ./stay { Stay }
 import ./weather
@@ -151,16 +152,16 @@ fn recommendation(
   batches: [Batch],
   ends: Ends,
   range: Range,
-  replays: [Replay],
+  replayed: [Replay],
   exposed: Exposure,
   crushes_fixed_panel: Bool,
   searched: ProofOnly<Range>,
 ) -> Text {
-  require replays.size == batches.size
+  require replayed.size == batches.size
 
   // Each batch has come through the log or the stay, held within the very range that's printed.
   proved require every i in 0..batches.size {
-    replays[i].is_of(batches[i], advice.held_air(exposed.hours, range), range)
+    replayed[i].is_of(batches[i], advice.held_air(exposed.hours, range), range)
   }
 
   // By `advice.any_weather_in_the_range_is_safe`, no weather in it harms a panel.
@@ -201,61 +202,6 @@ fn first_risks(
   joint_lists.risks(batches[i], forecast.at_risk(findings), risks.name_width, calendar)
 }
 
-// Half of the batches, by whether their numbers are even or odd.
-type Half = even | odd
-
-fn replay_if_in(half: Half, batches: [Batch], i: Size, held: Held?) -> Replay? {
-  claim if result is some(replay) {
-    held is some(within)
-      and i < batches.size
-      and replay.is_of(batches[i], within.weather.air(), within.range)
-  }
-
-  claim (result is not none) == (i % 2 == Int(half) and held is not none)
-
-  if i % 2 == Int(half) { forecast.replay(batches[i], try held) } else { none }
-}
-
-// Prints each batch's lines in order. Only one core can write at a time, so the others replay half
-// of the batches meanwhile, if there's air for that. Each replay is returned in its batch's place.
-fn print_table(
-  batches: [Batch],
-  lines: concurrent fn(Size) -> List<u8>,
-  held: Held?,
-  half: Half,
-) -> List<Replay?> {
-  claim if succeeds {
-    result.size == batches.size and every i in 0..batches.size {
-      if result[i] is some(replay) {
-        held is some(within) and replay.is_of(batches[i], within.weather.air(), within.range)
-      }
-    }
-  }
-
-  claim if succeeds {
-    every i in 0..batches.size {
-      (result[i] is not none) == (i % 2 == Int(half) and held is not none)
-    }
-  }
-
-  // For one batch, starting the other cores would take longer than the work.
-  if batches.size == 1 {
-    io.write_stdout(lines(0))
-    return [replay_if_in(half, batches, 0, held)]
-  }
-
-  cores.fold(
-    List.filled_by(batches.size, i => Size(i)),
-    :in_order,
-    List<Replay?>(),
-    i => (replay_if_in(half, batches, i, held), lines(i)),
-    (edit replays, take done) => {
-      io.write_stdout(done.1)
-      replays.push(done.0)
-    },
-  )
-}
-
 fn print_worsening(
   batches: [Batch],
   forecasts: [Forecast],
@@ -290,22 +236,22 @@ fn print_worsening(
   io.write_stdout(
     joint_lists.heading("Joints that get worse after the first year", worse, panel_count)
   )
-  _ = print_table(batches, i => {
+  output.print(batches.size, i => {
     changes = worsening.between(first_years[i].findings, forecasts[i].findings)
     joint_lists.changes(batches[i], changes, worse.name_width)
-  }, none, :even)
+  })
 }
 
 fn print_remaining(
   risks: Tally,
   batches: [Batch],
-  replays: [Replay],
+  replayed: [Replay],
   range: Range,
   calendar: Calendar,
   held_air: ProofOnly<List<Moisture>>,
 ) {
-  proved require replays.size == batches.size
-  proved require every i in 0..batches.size { replays[i].is_of(batches[i], held_air, range) }
+  proved require replayed.size == batches.size
+  proved require every i in 0..batches.size { replayed[i].is_of(batches[i], held_air, range) }
 
   // The last table is given just the panels that the plain simulation finds at risk in that air, or
   // once settled at an end of the range. `forecast.unlisted_never_binds_or_gaps` covers the rest.
@@ -313,11 +259,9 @@ fn print_remaining(
     shown == range and forecast.are_remaining(at_risk, batch.listed, held_air, range)
   }
 
-  _ = print_table(
-    batches,
-    i => joint_lists.remaining(batches[i], replays[i].at_risk, range, risks.name_width, calendar),
-    none,
-    :even,
+  output.print(
+    batches.size,
+    i => joint_lists.remaining(batches[i], replayed[i].at_risk, range, risks.name_width, calendar),
   )
 }
 
@@ -479,17 +423,16 @@ pub fn print(batches: [Batch], log: HumidityLog, stay: Stay? = none, for_humidis
   given = range_to_give(batches, ends, for_humidistat, bounds)
   held = given.map(range => Held { range, weather: advice.held_within(hours, range) })
 
-  // The first two tables are about as long as each other, so each hides half of the replays.
   calendar = Calendar(exposed.period, panel_count)
   risks = Tally.total(forecasts.map(forecast => forecast.tally))
   io.write_stdout(
     heading(panel_count, exposed) + joint_lists.heading("Joints at risk", risks, panel_count)
   )
-  even = print_table(
-    batches,
-    i => first_risks(risks, batches, i, forecasts[i].findings, calendar),
-    held,
+  even = replays.while_printing(
     :even,
+    batches,
+    held,
+    i => first_risks(risks, batches, i, forecasts[i].findings, calendar),
   )
 
   if exposed.first_year is some(first_year) {
@@ -499,11 +442,11 @@ pub fn print(batches: [Batch], log: HumidityLog, stay: Stay? = none, for_humidis
   var widths = Widths {}
   for forecast in forecasts { widths.widen(forecast.widths) }
   io.write_stdout(clearances.heading(widths))
-  odd = print_table(
-    batches,
-    i => clearances.lines(batches[i], forecasts[i].findings, widths),
-    held,
+  odd = replays.while_printing(
     :odd,
+    batches,
+    held,
+    i => clearances.lines(batches[i], forecasts[i].findings, widths),
   )
 
   if not ends.is_range() {
@@ -512,15 +455,13 @@ pub fn print(batches: [Batch], log: HumidityLog, stay: Stay? = none, for_humidis
 
   range = given else return io.write_stdout("\n{no_setting(batches, ends)}")
 
-  // Each batch was replayed exactly once.
-  prove every i in 0..batches.size { (even[i] is none) != (odd[i] is none) }
-  replays = List.filled_by(batches.size, i => even[i] else odd[i] else panic("it was replayed"))
-  remaining = Tally.total(replays.map(replay => replay.tally))
+  replayed = replays.joined(even, odd)
+  remaining = Tally.total(replayed.map(replay => replay.tally))
   crushes_fixed_panel = has_crushed_fixed_panel(batches, forecasts, proof_only(air))
   io.write_stdout(
-    "\n{recommendation(batches, ends, range, replays, exposed, crushes_fixed_panel, bounds)}"
+    "\n{recommendation(batches, ends, range, replayed, exposed, crushes_fixed_panel, bounds)}"
       + joint_lists.heading("Joints still at risk within that range", remaining, panel_count)
   )
   spec held_air = advice.held_air(hours, range)
-  print_remaining(remaining, batches, replays, range, calendar, proof_only(held_air))
+  print_remaining(remaining, batches, replayed, range, calendar, proof_only(held_air))
 }
