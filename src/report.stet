@@ -3,6 +3,7 @@ import io
 import parallel
 import ./advice { End, Ends, Range }
 import ./batch { Batch, Row, panels_in }
+import ./choice { Choice }
 import ./clearances { Widths }
 import ./exposure { Exposure }
 import ./finding { Findings }
@@ -265,105 +266,6 @@ fn print_remaining(
   )
 }
 
-fn range_to_search(batches: [Batch], log: HumidityLog) -> Range {
-  claim result.has_starts(panels_in(batches))
-  claim result.low <= 40 and 60 <= result.high
-  claim every humidity in log.hours { result.has(humidity) }
-
-  (driest, dampest) = (batches.map(batch => batch.driest), batches.map(batch => batch.dampest))
-  logged = humidity_log.driest_and_dampest(log.hours)
-  searched = advice.range_around(driest + dampest + [logged.0, logged.1])
-
-  proof has_every_start(batches, searched)
-  searched
-}
-
-proof fn has_every_start(batches: [Batch], searched: Range) {
-  require every batch in batches {
-    searched.driest() <= batch.driest and batch.dampest <= searched.dampest()
-  }
-
-  claim searched.has_starts(panels_in(batches))
-
-  if batches.last() is some(last) {
-    has_every_start(batches[..batches.size - 1], searched)
-    prove every row in last.listed {
-      sorption.settled_at(searched.low) <= row.panel().start <= sorption.settled_at(searched.high)
-    } by {
-      // It was measured in air that's no drier than the low end,
-      sorption.damper_air_wets_more(searched.driest(), row.measured_at)
-
-      // and no damper than the high one.
-      sorption.damper_air_wets_more(row.measured_at, searched.dampest())
-    }
-  }
-}
-
-fn common_ends(batches: [Batch], found: [Ends], searched: Range) -> Ends {
-  proved require found.size == batches.size
-  proved require every i in 0..batches.size { found[i].are_for(batches[i].panels(), searched) }
-
-  claim result.are_for(panels_in(batches), searched)
-
-  var ends = advice.ends([], searched), before: Size = 0
-  for i, later in found {
-    invariant before == panels_in(batches[..i]).size,
-      ends.are_for(panels_in(batches[..i]), searched)
-
-    spec earlier = ends
-    ends.narrow(later, before)
-    before += batches[i].size
-    proof advice.narrowing_joins_lists(
-      earlier,
-      panels_in(batches[..i]),
-      later,
-      batches[i].panels(),
-      searched,
-    )
-  }
-
-  ends
-}
-
-spec fn is_to_give(given: Range?, batches: [Batch], ends: Ends, for_humidistat: Bool) -> Bool {
-  if not ends.is_range() { return given is none }
-
-  exact = Range { low: ends.low.percent, high: ends.high.percent }
-  if for_humidistat {
-    humidistat.is_rounded(given, exact, panels_in(batches))
-  } else {
-    given == exact
-  }
-}
-
-fn range_to_give(
-  batches: [Batch],
-  ends: Ends,
-  for_humidistat: Bool,
-  searched: ProofOnly<Range>,
-) -> Range? {
-  proved require ends.are_for(panels_in(batches), searched)
-  claim is_to_give(result, batches, ends, for_humidistat)
-  claim if result is some(range) { range.suits(panels_in(batches)) }
-
-  exact = try ends.range()
-
-  // Every panel bears its low end,
-  proof advice.range_is_the_widest(panels_in(batches), searched, ends, exact.low)
-
-  // and its high one.
-  proof advice.range_is_the_widest(panels_in(batches), searched, ends, exact.high)
-  if not for_humidistat { return exact }
-
-  found = parallel.map(batches, batch => {
-    advice.ends(batch.rows().map(row => row.panel()), humidistat.any_air)
-  })
-
-  bearable = common_ends(batches, found, humidistat.any_air)
-  proof humidistat.rounding_is_nearest_and_safe(exact, bearable, panels_in(batches))
-  humidistat.round(exact, bearable)
-}
-
 pub fn print(batches: [Batch], log: HumidityLog, stay: Stay? = none, for_humidistat: Bool = false) {
   spec air = exposure.of(log, stay).hours.map(humidity => sorption.settled_moisture(humidity))
 
@@ -387,7 +289,7 @@ pub fn print(batches: [Batch], log: HumidityLog, stay: Stay? = none, for_humidis
 
   // The range that's printed is the widest, or for a humidistat, the nearest safe one to that.
   claim before recommendation(_, ends, range, _, _, _, _) {
-    is_to_give(range, batches, ends, for_humidistat)
+    choice.is_to_give(range, batches, ends, for_humidistat)
   }
 
   // An owner can set it on the dial.
@@ -408,7 +310,7 @@ pub fn print(batches: [Batch], log: HumidityLog, stay: Stay? = none, for_humidis
   claim if not for_humidistat { no_setting never called }
 
   panel_count = Size(batches.sum(batch => batch.size))
-  searched = range_to_search(batches, log)
+  searched = choice.range_to_search(batches, log)
   exposed = exposure.of(log, stay)
   hours = exposed.hours
   indoors = weather.of(hours, sorption.settled_moisture)
@@ -418,9 +320,9 @@ pub fn print(batches: [Batch], log: HumidityLog, stay: Stay? = none, for_humidis
     forecasts[i].findings.listed == batches[i].listed.map(row => finding.plainly(row, air))
   }
 
-  ends = common_ends(batches, forecasts.map(forecast => forecast.ends), searched)
+  Choice { ends, range: given } =
+    choice.of(batches, forecasts.map(forecast => forecast.ends), searched, for_humidistat)
   bounds: ProofOnly<Range> = proof_only(searched)
-  given = range_to_give(batches, ends, for_humidistat, bounds)
   held = given.map(range => Held { range, weather: advice.held_within(hours, range) })
 
   calendar = Calendar(exposed.period, panel_count)
