@@ -1,9 +1,18 @@
 // Replays every batch within the range, in the time that the cores would spend waiting to print.
 // The list of risks and the table of clearances are about as long as each other, so half of the
 // batches are replayed during each.
+import ./advice { Range }
 import ./batch { Batch }
 import ./forecast { Held, Replay }
 import ./output
+import ./sorption { Humidity }
+
+// Each batch has come through these hours, with their air held within this range.
+pub spec fn are_of(replayed: [Replay], batches: [Batch], hours: [Humidity], range: Range) -> Bool {
+  replayed.size == batches.size and every i in 0..batches.size {
+    replayed[i].is_of(batches[i], advice.held_air(hours, range), range)
+  }
+}
 
 // Half of the batches, by whether their numbers are even or odd.
 pub type Half = even | odd

@@ -77,7 +77,7 @@ test "a humidistat's report is the same however the list is cut into batches" (
   expect Stdout.out.utf8_lossy() == plain_report.write(panels, log, humidistat: true)
 }
 
-fn is_strained(part: parts.Part, air: [Moisture]) -> Bool {
+fn is_strained(part: parts.Part, air: [sorption.Moisture]) -> Bool {
   plain.simulate(part.panel, air).most_tension * 5 > part.panel.strain_limit * 4
 }
 
