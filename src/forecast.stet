@@ -194,6 +194,10 @@ pub spec fn are_remaining(found: [Remaining], rows: [Row], air: [Moisture], rang
 // A range, and the air of the log or the stay when it's held within that.
 pub data Held { range: Range, weather: Weather }
 
+pub fn Held.new(hours: [Humidity], range: Range) -> Held {
+  Held { range, weather: advice.held_within(hours, range) }
+}
+
 // The panels that still bind or gap, or would at an end of the range. There's a Replay only for
 // rows that have come through the air.
 pub type Replay {

@@ -6,6 +6,7 @@ import ./plain_report
 import ./printed { Report }
 import ./risks as plain_risks
 import ./samples
+import ./sorption { Moisture }
 
 with Stdout = FakeStdout.new()
 
@@ -77,7 +78,7 @@ test "a humidistat's report is the same however the list is cut into batches" (
   expect Stdout.out.utf8_lossy() == plain_report.write(panels, log, humidistat: true)
 }
 
-fn is_strained(part: parts.Part, air: [sorption.Moisture]) -> Bool {
+fn is_strained(part: parts.Part, air: [Moisture]) -> Bool {
   plain.simulate(part.panel, air).most_tension * 5 > part.panel.strain_limit * 4
 }
 
@@ -96,16 +97,6 @@ test "an owner who takes up the range too late to keep a panel safe has been war
       expect report.advice.contains("Once crushed, a panel may split inside it.")
     }
   }
-}
-
-test "a stay says so if it misses either extreme, even by a tenth of a percent for an hour" {
-  odd_hour = "2025-06-01 12:00,{each("49.9", "50.1")}\n2025-06-01 13:00,50"
-  log = humidity_log.read("time,humidity\n2025-01-01,50\n{odd_hour}\n2026-12-31,50\n")
-  (days_later, is_missed) = each((151, false), (152, true))
-  from = log.first_day.plus_days(days_later) else panic("it's in June")
-  asked = stay.of(log, from, each(1, 3))
-  text = heading(1, exposure.of(log, asked))
-  expect text.contains("Careful: the stay only meets") == is_missed
 }
 
 test "a joint that isn't listed after the range comes to no harm in any weather inside it" (

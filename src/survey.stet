@@ -32,8 +32,12 @@ pub type Survey {
       and @forecasts[i].ends.are_for(@batches[i].panels(), @searched)
   }
 
+pub spec fn Survey.is_of(self, batches: [Batch], exposed: Exposure) -> Bool {
+  identical(@batches, batches) and @exposed == exposed
+}
+
 pub fn of(batches: [Batch], exposed: Exposure) -> Survey {
-  claim identical(result.batches, batches) and result.exposed == exposed
+  claim result.is_of(batches, exposed)
 
   searched = choice.range_to_search(batches, exposed.log)
   indoors = weather.of(exposed.hours, settled_moisture)
