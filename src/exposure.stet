@@ -15,6 +15,7 @@ pub data Exposure {
 pub fn of(log: HumidityLog, stay: Stay?) -> Exposure {
   claim result.log == log
   claim if stay is some(asked) { result.hours == asked.hours } else { result.hours == log.hours }
+  claim if result.first_year is some(hours) { stay is some(asked) and hours == asked.first_year() }
 
   match stay {
     none => Exposure { log, noun: "log", period: Period.of(log), hours: log.hours }

@@ -83,9 +83,8 @@ fn print_findings(found: Survey, range: Range?, calendar: Calendar) -> List<Repl
 fn print_remaining(found: Survey, range: Range, replayed: [Replay], calendar: Calendar) {
   proved require replays.are_of(replayed, found.batches, found.exposed.hours, range)
 
-  // The last list is given just the panels that the plain simulation finds at risk in the replay,
-  // or once settled at an end of the range. `forecast.unlisted_never_binds_or_gaps` covers the
-  // rest.
+  // The list is given just the panels that the plain simulation finds at risk in the replay, or
+  // once settled at an end of the range. `forecast.unlisted_never_binds_or_gaps` covers the rest.
   spec air = advice.held_air(found.exposed.hours, range)
   claim before joint_lists.remaining(batch: shown, at_risk: listed, range: within) {
     within == range and forecast.are_remaining(listed, shown.listed, air, range)
@@ -115,10 +114,13 @@ pub fn print(batches: [Batch], log: HumidityLog, stay: Stay? = none, for_humidis
     }
   }
 
-  // Each section is of this list, in that air.
+  // The tables and the range are of this list, in that air.
   claim before print_findings(found: given) { given.is_of(batches, asked) }
   claim before wording.recommendation(found: given) { given.is_of(batches, asked) }
   claim before print_remaining(found: given) { given.is_of(batches, asked) }
+  claim before print_worsening(found: given, first_year: hours) {
+    given.is_of(batches, asked) and asked.first_year == hours
+  }
 
   // The range that's printed is the widest, or for a humidistat, the nearest safe one to that.
   claim before wording.recommendation(ends: widest, range: printed) {
