@@ -2,18 +2,18 @@
 import parallel
 import ./advice { Ends, Range }
 import ./batch { Batch, panels_in }
+import ./exposure { Exposure }
 import ./humidistat
-import ./humidity_log { HumidityLog }
 import ./sorption
 
-pub fn range_to_search(batches: [Batch], log: HumidityLog) -> Range {
+pub fn range_to_search(batches: [Batch], exposed: Exposure) -> Range {
   claim result.has_starts(panels_in(batches))
   claim result.low <= 40 and 60 <= result.high
-  claim every humidity in log.hours { result.has(humidity) }
+  claim every humidity in exposed.log.hours { result.has(humidity) }
 
   (driest, dampest) = (batches.map(batch => batch.driest), batches.map(batch => batch.dampest))
-  logged = humidity_log.driest_and_dampest(log.hours)
-  searched = advice.range_around(driest + dampest + [logged.0, logged.1])
+  logged = [exposed.logged.driest, exposed.logged.dampest]
+  searched = advice.range_around(driest + dampest + logged)
 
   proof has_every_start(batches, searched)
   searched

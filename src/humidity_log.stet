@@ -29,10 +29,6 @@ pub fn HumidityLog.days_with(self, test: fn(Humidity) -> Bool) -> Int {
   days
 }
 
-pub fn driest_and_dampest(hours: [Humidity]) -> (Humidity, Humidity) {
-  (hours.min() else panic("there are hours"), hours.max() else panic("there are hours"))
-}
-
 // `second` counts from the start of 1970, by the clock on the wall.
 pub data Reading { second: Int, humidity: Humidity }
 

@@ -39,7 +39,7 @@ pub spec fn Survey.is_of(self, batches: [Batch], exposed: Exposure) -> Bool {
 pub fn of(batches: [Batch], exposed: Exposure) -> Survey {
   claim result.is_of(batches, exposed)
 
-  searched = choice.range_to_search(batches, exposed.log)
+  searched = choice.range_to_search(batches, exposed)
   indoors = weather.of(exposed.hours, settled_moisture)
   prove indoors.air() == air_of(exposed.hours)
   forecasts = parallel.map(batches, batch => forecast.of(batch, indoors, searched))

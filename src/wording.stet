@@ -1,7 +1,7 @@
 // Words the report's opening lines and its advice.
 import ./advice { End, Ends, Range }
 import ./batch { Batch, panels_in }
-import ./exposure { Exposure }
+import ./exposure { Exposure, Spread }
 import ./forecast { Replay }
 import ./humidistat
 import ./humidity_log { HumidityLog }
@@ -10,6 +10,8 @@ import ./sorption { Humidity, Percent, one_percent }
 import ./survey { Survey }
 
 fn percent(humidity: Humidity) -> Text { "{F64(humidity) / F64(one_percent)}%" }
+
+fn percents(spread: Spread) -> Text { "{percent(spread.driest)} to {percent(spread.dampest)}" }
 
 // Some logged hour is drier than every hour that's met, or damper.
 spec fn misses_air(exposed: Exposure) -> Bool {
@@ -31,8 +33,7 @@ pub fn heading(count: Size, exposed: Exposure) -> Text {
     text.add("Air taken from the log of {source.first} to {source.last}\n")
   }
 
-  logged = humidity_log.driest_and_dampest(log.hours)
-  text.add("Logged humidity: {percent(logged.0)} to {percent(logged.1)}\n")
+  text.add("Logged humidity: {percents(exposed.logged)}\n")
   if log.longest_silence > 48h {
     silence = log.longest_silence.seconds().ceil_div(24 * 3600)
     text.add("Careful: readings are up to {silence} days apart, and each holds until the next.\n")
@@ -42,9 +43,8 @@ pub fn heading(count: Size, exposed: Exposure) -> Text {
     text.add("Careful: the log is shorter than a year, so it may miss the worst season.\n")
   }
 
-  met = humidity_log.driest_and_dampest(exposed.hours)
-  if met != logged {
-    text.add("Careful: the stay only meets {percent(met.0)} to {percent(met.1)}. {whole_log_too}")
+  if exposed.met != exposed.logged {
+    text.add("Careful: the stay only meets {percents(exposed.met)}. {whole_log_too}")
   }
 
   text
