@@ -91,27 +91,17 @@ pub spec fn are_at_risk(found: [AtRisk], findings: [Finding]) -> Bool {
     and every n in 1..found.size { found[n - 1].position < found[n].position }
 }
 
-inline fn at_risk_among(
-  count: Size,
-  finding_at: fn(Size) -> Finding,
-  findings: ProofOnly<List<Finding>>,
-) -> List<AtRisk> {
-  proved require findings.size == count and every i in 0..count { finding_at(i) == findings[i] }
-  claim are_at_risk(result, findings)
+pub fn at_risk(findings: Findings) -> List<AtRisk> {
+  claim are_at_risk(result, findings.listed)
 
   var found = List<AtRisk>()
-  for position in 0..count {
-    harm = finding_at(position).harm
+  found.reserve_exact(findings.size)
+  for position in 0..findings.size {
+    harm = findings.get(position).harm
     if harm.is_risk() { found.push(AtRisk { position, harm }) }
   }
 
   found
-}
-
-pub fn at_risk(findings: Findings) -> List<AtRisk> {
-  claim are_at_risk(result, findings.listed)
-
-  at_risk_among(findings.size, i => findings.get(i), findings.listed)
 }
 
 // What has to be known of a list of joints before its first line is printed.
@@ -121,9 +111,12 @@ inline fn Tally.add(edit self, batch: Batch, position: Size) {
   (@count, @name_width) = (@count + 1, max(@name_width, batch.name_width(position)))
 }
 
-fn Tally.of(batch: Batch, found: [AtRisk]) -> Tally {
+fn Tally.of_risks(batch: Batch, findings: [Finding]) -> Tally {
   var tally = Tally {}
-  for risk in found { tally.add(batch, risk.position) }
+  for position, found in findings {
+    if found.harm.is_risk() { tally.add(batch, position) }
+  }
+
   tally
 }
 
@@ -146,7 +139,7 @@ pub fn of(batch: Batch, weather: Weather, searched: Range) -> Forecast {
   panels = rows.map(row => row.panel())
   findings = findings_in(rows, panels, weather, :figures)
   Forecast {
-    tally: Tally.of(batch, at_risk_among(batch.size, i => findings[i], proof_only(findings))),
+    tally: Tally.of_risks(batch, findings),
     findings: Findings.of(findings),
     widths: Widths.of(batch),
     ends: advice.ends(panels, searched),
