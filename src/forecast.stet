@@ -18,12 +18,14 @@ import ./worsening
 // What the report gives of each panel. Of the replay, it only gives the harm that's a risk.
 type Need = figures | risks
 
+inline fn Need.shows(self, found: Finding) -> Bool { self is :figures or found.harm.is_risk() }
+
 // Every figure of a Finding rises with one extreme, so if the two ends of a bracket round to the
 // same figures, so does all that's between them.
 inline fn Need.is_settled(self, best: Finding, worst: Finding) -> Bool {
   match self {
     :figures => best == worst
-    :risks => not worst.harm.is_risk() or best.harm == worst.harm
+    :risks => best.harm == worst.harm
   }
 }
 
@@ -55,11 +57,13 @@ inline fn findings_in(rows: [Row], panels: [Panel], weather: Weather, need: Need
       unsettled.has(done) or need.is_met(findings[done], finding.plainly(rows[done], weather.air()))
     }
 
-    best = finding_of(rows[i], panels[i], bracket.best, weather.days)
     worst = finding_of(rows[i], panels[i], bracket.worst, weather.days)
-    proof settled_is_exact(need, rows[i], weather, bracket)
-    if not need.is_settled(best, worst) { unsettled.push(i) }
     findings.push(worst)
+    proof settled_is_exact(need, rows[i], weather, bracket)
+    if not need.shows(worst) { continue }
+
+    best = finding_of(rows[i], panels[i], bracket.best, weather.days)
+    if not need.is_settled(best, worst) { unsettled.push(i) }
   }
 
   for n, exact in lanes.simulate(unsettled.map(i => panels[i]), weather) {

@@ -38,7 +38,9 @@ proof fn settled_is_exact(need: Need, row: Row, weather: Weather, bracket: Brack
 
   require bracket.holds(exact)
 
-  claim if need.is_settled(best, worst) { need.is_met(worst, finding.plainly(row, weather.air())) }
+  claim if not need.shows(worst) or need.is_settled(best, worst) {
+    need.is_met(worst, finding.plainly(row, weather.air()))
+  }
 
   extremes_give_the_finding(row, weather)
   findings_rise(row, bracket.best, exact, weather.days)
