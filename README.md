@@ -1,13 +1,17 @@
 # panelcast
 
-Forecasts how the wooden panels of an antique will move in a year of indoor air, or over a stay of
-many years. Give it a list of panels and a humidity log. It names the joints that will gap, bind or
-risk a split, the clearance that each needs, and the humidity range to recommend to the owner.
+Wood shrinks across its grain as it dries, so old furniture can crack when it moves into a heated home.
+panelcast is a command that lets a restorer see that coming. You give it a list of a piece's wooden panels
+and a log of the room's humidity. It names the joints that will gap, bind or risk a split, the clearance
+that each one needs, and the humidity range to recommend to the owner.
+
+## Run the example
+From this folder, build the program and give it the two files:
 
     stet build -o tmp/panelcast
     tmp/panelcast examples/bureau.csv examples/apartment.csv
 
-The example is a made-up bureau that leaves a workshop at 55% humidity for a heated apartment:
+The example is a made-up bureau that leaves a workshop at 55% humidity for a heated apartment. Its report is:
 
     6 panels over 365 days, from 2025-10-01 to 2026-09-30
     Logged humidity: 22% to 68%
@@ -40,11 +44,70 @@ The example is a made-up bureau that leaves a workshop at 55% humidity for a hea
     Joints still at risk within that range: 1 of 6
       drawer side  binds, first on 2026-06-07
 
-It exits with 0 after any report, 1 for a mistake in a file, 2 for a wrong argument, a stay that's
-refused or a file that can't be read, and 3 if output was lost. If its reader goes away, it stops
-quietly with 141.
+A fixed panel *may split* when its fixings stretch it past its *strain limit* as it dries. A floating one
+*opens a gap* instead, and *binds* when it swells against its frame. Either kind is *crushed* if the frame
+squeezes it so hard that it stays narrower for good. The table gives the room that each joint needs to swell
+and to shrink, beside the room that it has.
 
-## The range
+## Write your own two files
+### The list of panels
+The first file is a CSV file with a row for each panel. Measure across the grain, and add both edges' room
+together. The example's begins:
+
+    name,wood,cut,width_mm,thickness_mm,front,back,joint,swell_room_mm,shrink_room_mm,measured_at_rh
+    left side,oak,flat,480,14,veneer,bare,fixed,0,0,55
+
+| Column | What to write |
+|-|-|
+| `name` | A name that no other panel has |
+| `wood` | ash, beech, birch, cherry, elm, lime, mahogany, maple, oak, pine, poplar, spruce, teak or walnut |
+| `cut` | flat, rift or quarter |
+| `width_mm`, `thickness_mm` | From 1 to 10,000, and from 0.1 to 1,000 |
+| `front`, `back` | Each face's finish: bare, wax, oil, veneer, shellac, varnish or paint |
+| `joint` | `fixed` if it's glued, nailed or screwed across the grain. `floating` for a panel in a groove, a door or a drawer |
+| `swell_room_mm` | How much it can widen before the frame stops it |
+| `shrink_room_mm` | How much it can narrow before its fixings pull, or if it floats, before a gap shows |
+| `measured_at_rh` | The humidity, in percent from 1 to 100, that it had settled in when you measured it |
+
+These columns are optional, and so is each of their cells. With the first two, `wood` and `cut` aren't needed.
+
+| Column | What to write | If it's blank |
+|-|-|-|
+| `swelling` | Percent of width for each percent of moisture, from 0.01 to 0.8 | By wood and cut |
+| `diffusivity` | Square mm an hour, from 0.001 to 100 | By wood |
+| `crush_limit` | The squeeze, in percent of width, past which it stays narrower | 0.4 |
+| `strain_limit` | The stretch, in percent of width, past which it may split | 0.9 |
+| `note` | Anything | |
+
+### The log
+The second file is a CSV file with the columns `time` and `humidity`, in percent from 1 to 100. Other columns
+are ignored. The example's begins:
+
+    time,humidity
+    2025-10-01,52
+    2025-10-02,52
+
+A time is `2027-01-31`, `2027-01-31 18:30` or RFC 3339. Readings can come at any intervals and in any
+order, and each holds until the next.
+
+## Before you rely on a report
+- **A joint needs both of its clearances.** "To shrink" leaves out crushing, so it's only enough if the joint
+  also has its room to swell. In one test, an oak side needs 1.4 mm to shrink and has 3.0, yet it may split,
+  because it has no room to swell and one summer leaves it 8.1 mm narrower.
+- **A log is of one sensor.** The readings of two are blended with no warning, even if a column tells them
+  apart.
+- **The first reading counts from midnight.** If a logger is switched on in a damp hand in the evening, its
+  first minute stands for most of that day, and can show as crushing.
+- **A file that's cut off inside its last number is read as it stands.** A last reading of 49 that has lost
+  its 9 is taken for 4%.
+- **A very slow board is forecast to move too much,** because each rate is rounded up. In the example's year,
+  the shrinkage of painted oak comes out 1% high at 45 mm thick and 3% at 80 mm, and that of bare oak 12% high
+  at 300 mm and 85% at 1,000 mm. This error grows in a stay. Over ten of the example's years, bare oak's
+  shrinkage is 144% high at 1,000 mm.
+- **The forecast hasn't been compared with real furniture.** The tables of woods and finishes hold typical
+  values, so give your own numbers where you have them.
+
+## The recommended range
 The range guards against splits and crushing, for a piece that's still as it was measured. A fixed panel
 that's been crushed is too narrow for its fixings, and may split inside the range: after one summer at
 68%, the left side reaches 137% of its limit at 43%. So when "Joints at risk" has a fixed panel that's
@@ -63,7 +126,7 @@ The first is left out if the joint binds in the replay, and the second if it gap
 that's given with its first day is the replay's, and other weather in the range could open it wider.
 A thick or painted board can take years to settle, and these lines don't say how long.
 
-## A stay
+## A stay of many years
 One year can mislead. A log from October meets its winter before the summer that crushes a panel, so
 the worse second winter, when the panel is already too narrow, is never forecast. A thick or painted
 board can also take more than a year to swell fully. Either of these options forecasts a stay instead:
@@ -123,37 +186,9 @@ The days too dry or damp, the replay, the warning about mold and the joints stil
 range as it's printed. The "Below" and "Above" lines keep their whole percents, and nothing above the
 range changes. If no range is safe without the option, the report is the same with it.
 
-## The list of panels
-A CSV file with a row for each panel. Measure across the grain, and add both edges' room together.
+## Mistakes and exit codes
+A mistake in either file is refused with its line, and nothing is forecast. Two kinds may surprise you.
 
-| Column | What to write |
-|-|-|
-| `name` | A name that no other panel has |
-| `wood` | ash, beech, birch, cherry, elm, lime, mahogany, maple, oak, pine, poplar, spruce, teak or walnut |
-| `cut` | flat, rift or quarter |
-| `width_mm`, `thickness_mm` | From 1 to 10,000, and from 0.1 to 1,000 |
-| `front`, `back` | Each face's finish: bare, wax, oil, veneer, shellac, varnish or paint |
-| `joint` | `fixed` if it's glued, nailed or screwed across the grain. `floating` for a panel in a groove, a door or a drawer |
-| `swell_room_mm` | How much it can widen before the frame stops it |
-| `shrink_room_mm` | How much it can narrow before its fixings pull, or if it floats, before a gap shows |
-| `measured_at_rh` | The humidity, in percent from 1 to 100, that it had settled in when you measured it |
-
-These columns are optional, and so is each of their cells. With the first two, `wood` and `cut` aren't needed.
-
-| Column | What to write | If it's blank |
-|-|-|-|
-| `swelling` | Percent of width for each percent of moisture, from 0.01 to 0.8 | By wood and cut |
-| `diffusivity` | Square mm an hour, from 0.001 to 100 | By wood |
-| `crush_limit` | The squeeze, in percent of width, past which it stays narrower | 0.4 |
-| `strain_limit` | The stretch, in percent of width, past which it may split | 0.9 |
-| `note` | Anything | |
-
-## The log
-A CSV file with the columns `time` and `humidity`, in percent from 1 to 100. Other columns are ignored.
-A time is `2027-01-31`, `2027-01-31 18:30` or RFC 3339. Readings can come at any intervals and in any
-order.
-
-## Mistakes in either file
 **Ditto marks.** In CSV, a `"` in each of two rows makes one cell of all that's between them. So a cell
 or a heading is refused if it holds a line break and at least as many commas as separate the file's
 columns. The message names the line on which its row begins. Other notes of several lines are accepted.
@@ -163,15 +198,14 @@ put on one line or lose some commas.
 **Fractions.** A humidity has to be a percent from 1 to 100. A spreadsheet can write 55% as 0.55, so
 anything less than 1 is refused with its line, even 0 or 0.99. A 1 is always taken for 1%, and never 100%.
 
+The program exits with 0 after any report, 1 for a mistake in a file, 2 for a wrong argument, a stay
+that's refused or a file that can't be read, and 3 if output was lost. If its reader goes away, it
+stops quietly with 141.
+
 ## The model
 Moisture diffuses through each board's thickness and its two finishes, an hour at a time, and the
-board's width follows its mean moisture. Frames are rigid. It leaves out temperature, cupping, creep
-and the lag between wetting and drying curves. The tables of woods and finishes hold typical values,
-and the forecast hasn't been compared with real furniture, so give your own numbers where you have them.
-
-Each rate is rounded up, so a very slow board is forecast to move too much. In the example's year, the
-shrinkage of painted oak comes out 1% high at 45 mm and 3% at 80 mm, and that of bare oak 12% high at
-300 mm and 85% at 1,000 mm. A stay uses the same rates.
+board's width follows its mean moisture. Frames are rigid. The model leaves out temperature, cupping, creep
+and the lag between wetting and drying curves.
 
 ## Speed
 Each SIMD lane steps one panel through the log, 32 panels to a block, on all cores. A first pass in
@@ -180,14 +214,18 @@ round to the same figures and days, those are the answer. The other panels, abou
 through the log again in whole numbers, exactly as the plain simulation does.
 
 The example takes a millisecond. On four cores, 500,000 panels with a year of readings a minute apart
-take about 0.27 s and 47 MB with AVX-512, and 0.5 s with AVX2. `python3 bench/load.py FOLDER` writes
+take about 0.27 s and 49 MB with AVX-512, and 0.5 s with AVX2. `python3 bench/load.py FOLDER` writes
 those files. A file with a mistake in it is read again by a slower reader that says what's wrong,
 which takes up to 2 s for a list of that size.
 
-A stay's time grows with its length. A hundred years take 0.03 s for the example, and about 16 s and
-70 MB for those 500,000 panels.
+A stay's time grows with its length. A hundred years take 0.03 s for the example. For those 500,000 panels
+they have taken from 18 to 40 s, and about 70 MB.
 
 ## What's proved, and what's only tested
+In short, the forecast's figures and the safety of its range are proved, which means that they've been checked
+for every possible input. Reading your files, turning them into a model of each board and printing the report
+are mostly only tested, which means that they've been tried on many examples.
+
 A forecast is defined by the plain simulation in src/plain.stet, which steps one panel an hour at a
 time. The proofs are about that model, and not about real wood. They start once both files have been
 turned into its numbers, and end at the figures that are handed over for printing. They hold for any
@@ -261,31 +299,58 @@ of that proof is. src/guarantees.stet, src/advice_proof.stet, src/humidistat.ste
 src/stay_proof.stet state most of the rules above, and `stet prove --list-claims` lists the claims.
 
 ### Only tested
-- That the plain readers refuse every mistake with its line, and that the quick readers as a whole
-  accept nothing else and read the same values. They're compared on generated, restyled and damaged
-  files, on a set of edits at each byte of a small one, and with a mistake far into a large one.
-- That the quick readers accept a valid file, and that an ordinary panel's bracket is narrow. The
-  proofs would allow shortcuts that never apply, and brackets so wide that every panel is run again.
-- Turning woods, finishes and readings into the simulation's numbers. The vector code for diffusion is
-  compared with the plain code. That's compared with a separate layered simulation, and agrees to 1%
-  of a change for oak of up to 25 mm.
-- That a log of 365 days has air for every day of a stay, even one from 0000-01-01. Logs that start on
-  each day of the year are compared with a plain version that has a calendar of its own.
-- That a bad date or number of years is refused, when the table of joints that get worse is printed,
-  and which lines each joint gets in it.
-- That `--humidistat` leaves the text above the range as it is, and the "Below" and "Above" lines, and a
-  report that has no safe range. The figures that the tables there are given are proved either way.
-- That a name is refused if it's blank or a repeat, but for invisible characters or how it's typed.
-- That a panel really comes to harm in air that stays a percent beyond its end of the range. The proof
-  takes it to have settled there.
-- The days too dry or damp, and the warnings about the log and mold, including that those days and the
-  warning about mold follow the range as it's printed.
-- That the warnings about a crushed panel and a stay's air are left out when they don't apply, and the
-  figures in the second.
-- That a swallowed row or a humidity under 1 is refused, and that other notes of several lines aren't.
-- Which lines a joint that's still at risk gets.
-- The rest of the printing: that no line is left out, which name goes with which line or end, the
-  columns, the counts, the dates, the wording, and the figures other than clearances and the range. The
-  whole report is compared with a plain version, byte for byte.
-- That a printed clearance reads back as the same length. Every tenth of a mm up to 10,000 mm is
-  tried, and generated lists are forecast again with the clearances that were printed for them.
+A fault in any of these could give a wrong report although every proof holds. Those that matter most come first.
+
+**Turning your files into the model.** The proofs don't cover how woods, finishes and readings become the
+simulation's numbers. The vector code for diffusion is compared with the plain code. That is compared with a
+separate layered simulation, and agrees to 1% of a change for oak of up to 25 mm.
+
+**Noticing mistakes.** Tests check that the plain readers refuse every mistake with its line. That includes a
+swallowed row, a humidity under 1, and a name that looks blank or like another. They check that other notes of
+several lines are accepted, and that a bad date or number of years is refused. Only tests show that the quick
+readers as a whole accept nothing more than the plain ones, and read the same values. The two are compared on
+generated, restyled and damaged files, on a set of edits at each byte of a small one, and with a mistake far
+into a large one.
+
+**Printing the report.** The whole report is compared with a plain version, byte for byte. Only tests show that:
+- No line is left out, and each name goes with the right line or end of the range.
+- The columns, counts, dates and wording are right, and so are the printed figures other than the clearances
+  and the range.
+- The list of joints that get worse appears when it should, and each joint gets the right lines, both there and
+  after the range.
+- `--humidistat` doesn't change the text above the range, the "Below" and "Above" lines, or a report that has no
+  safe range.
+- A printed clearance reads back as the same length. Every tenth of a mm up to 10,000 mm is tried, and generated
+  lists are forecast again with the clearances that were printed for them.
+
+**The warnings.** The warnings about the log and about mold are only tested, and so are the days too dry or damp.
+That includes that those days and the warning about mold follow the range as it's printed. The warnings about a
+crushed panel and a stay's air are proved to be given. Only tests show that they're left out when they don't
+apply, and that the second has the right figures.
+
+**The ends of the range.** Only tests show that a panel really comes to harm in air that stays a percent beyond
+its end of the range. The proof takes it to have settled there.
+
+**A stay's calendar.** Only tests show that a log of 365 days has air for every day of a stay, even one from
+0000-01-01. Logs that start on each day of the year are compared with a plain version that has a calendar of its
+own.
+
+**The shortcuts for speed.** Only tests show that the quick readers accept a valid file, and that an ordinary
+panel's bracket is narrow. A fault there would make the program slow, but not wrong.
+
+## Working on the code
+A change has to pass `stet prove --thorough` and `stet test --thorough --scripts`. NOTES.md has the rules that
+it must keep. A run goes through these modules of src/:
+
+| Job | Where to start |
+|-|-|
+| Reading the files | `main`, then `quick_list` and `quick_log`, or the plain readers `parts` and `humidity_log` |
+| Picking the air of the log or a stay | `exposure` and `stay` |
+| Forecasting | `survey` for the whole list, `forecast` for a batch, and `estimates` and `lanes` for the vectors |
+| Choosing the range and replaying it | `choice`, `advice`, `humidistat` and `replays` |
+| Writing the text | `wording`, `joint_lists` and `clearances` |
+| Printing it | `report` and `output` |
+
+A module's tests are beside it. Those of the whole tool are in src/end_to_end/, with a file for each subject, and
+the scripts in test/ run the built program. The plain readers, the plain models and the spec functions repeat the
+code that they check on purpose, so don't merge them with it.
