@@ -143,11 +143,8 @@ fn high_end(panels: [Panel], from: Percent) -> End {
 
 // The log's air, as a humidifier and a dehumidifier that were set to the range would leave it.
 pub spec fn held_air(hours: [Humidity], range: Range) -> [Moisture] {
-  hours.map(
-    humidity => settled_moisture(
-      min(max(humidity, humidity_of(range.low)), humidity_of(range.high))
-    )
-  )
+  (low, high) = (humidity_of(range.low), humidity_of(range.high))
+  hours.map(humidity => settled_moisture(min(max(humidity, low), high)))
 }
 
 pub fn held_within(hours: [Humidity], range: Range) -> Weather {
