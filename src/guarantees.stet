@@ -174,8 +174,6 @@ pub proof fn every_harm_is_a_risk(row: Row, air: [Moisture]) {
       or outcome.crushed > 0
       or outcome.widest_gap > 0
       or row.joint is :floating and outcome.first_pressed is not none)
-
-  unfold finding.plainly(row, air)
 }
 
 // The fewest tenths of a millimeter that cover this many millionths of a width in micrometers.
@@ -265,13 +263,10 @@ proof fn more_air_shows_no_less(row: Row, air: [Moisture], longer: [Moisture]) {
   require air.size <= longer.size <= max_hours, air == longer[..air.size]
   claim leads_to(finding.plainly(row, air), finding.plainly(row, longer))
 
-  unfold finding.plainly(row, air)
-  unfold finding.plainly(row, longer)
   later_air_changes_nothing_yet(row.panel(), air, longer, air.size)
   harm_is_never_undone(row.panel(), longer, air.size, longer.size)
   tension_never_falls(row.panel(), longer, air.size, longer.size)
   extremes.first_times_are_kept(row.panel(), longer, air.size, longer.size)
-  extremes.figures_follow(row.panel(), longer, longer.size)
 }
 
 // That goes for the forecast, and for the replay within any range.
